@@ -1,0 +1,46 @@
+// The routes for candidate sites.
+import error
+import json { Json }
+import server/http { Request, Response, SignedIn, Staff }
+import server/verbs { Verbs }
+import ./geo { Latitude, Longitude, Position }
+import ./names { Name }
+import ./state { database, Site, WorkMinutes }
+
+pub fn add_routes(edit router: http.Router<Text>) {
+  router.read("GET /sites", list)
+  router.write("PUT /sites/:site", save)
+}
+
+data SiteView is Json { name: Text, latitude: F64, longitude: F64, work_minutes: Int }
+data SiteList is Json { sites: List<SiteView> }
+
+fn view(name: Str, site: Site) -> SiteView {
+  SiteView {
+    name,
+    latitude: site.position.latitude(),
+    longitude: site.position.longitude(),
+    work_minutes: site.work_minutes,
+  }
+}
+
+fn list(_: SignedIn<Text>, request: Request) -> SiteList {
+  database.read(request, state => {
+    SiteList { sites: state.sites.all().to_list().map(((name, site)) => view(name, site)) }
+  })
+}
+
+data SiteEntry is Json { latitude: Latitude, longitude: Longitude, work_minutes: WorkMinutes = 90 }
+
+fn save(caller: Staff<Text>, request: Request, site: Name, entry: SiteEntry) -> Response {
+  database.write(request, caller, (state, _) => {
+    position = Position(entry.latitude, entry.longitude)
+    saved = Site { position, work_minutes: entry.work_minutes }
+    if state.sites.has_conflict(site, saved) {
+      fail error.conflict("Another site is at that position.", code: "position_taken")
+    }
+
+    state.sites.put(site, saved)
+    http.json_of(200, view(site, saved))
+  })
+}
