@@ -1,0 +1,92 @@
+// The directions in which stations lie from one point, and the gaps between them. Angles are whole
+// hundredths of a degree, clockwise from north.
+
+pub const full_circle = 36_000
+
+pub type Bearing = Int where 0 <= it < full_circle
+pub type Angle = Int where 0 <= it <= full_circle
+
+// The arc that begins at `start` and runs clockwise, through north if need be.
+pub data Gap { start: Bearing, width: Angle }
+
+pub fn Gap.end(self) -> Bearing { (@start + @width) % full_circle }
+
+pub type Compass { pub readonly bearings: List<Bearing> = [] }
+  claim every i in 0..@bearings.size {
+    every j in i + 1..@bearings.size { @bearings[i] < @bearings[j] }
+  }
+
+pub fn Compass.new() -> Compass {
+  claim result.bearings.is_empty()
+
+  Compass {}
+}
+
+pub fn Compass.add(edit self, bearing: Bearing) {
+  claim every other: Bearing {
+    @bearings.has(other) == (other == bearing or (old @bearings).has(other))
+  }
+
+  at = @bearings.find_where(other => other >= bearing) else @bearings.size
+  if at == @bearings.size or @bearings[at] != bearing { @bearings.insert(at, bearing) }
+}
+
+// How far you turn clockwise from one bearing until you next face the other. From a bearing to
+// itself, that's all the way round.
+pub spec fn turn(from: Int, to: Int) -> Int { (to - from - 1).floor_mod(full_circle) + 1 }
+
+// The gap between one station and the next one clockwise.
+fn Compass.gap_after(self, at: Size) -> Gap {
+  require at < @bearings.size
+  claim result.start == @bearings[at]
+  claim every other in @bearings { turn(result.start, other) >= result.width }
+  claim turn(result.start, @bearings[(at + 1) % @bearings.size]) == result.width
+
+  next = if at + 1 < @bearings.size { @bearings[at + 1] } else { @bearings[0] + full_circle }
+  Gap { start: @bearings[at], width: next - @bearings[at] }
+}
+
+// What seismologists call the azimuthal gap.
+pub fn Compass.widest_gap(self) -> Gap {
+  claim if @bearings.is_empty() { result.width == full_circle } else { @bearings.has(result.start) }
+
+  // No station is inside the gap.
+  claim every other in @bearings { turn(result.start, other) >= result.width }
+
+  // No gap is wider: from any station, you come to the next within that angle.
+  claim every from in @bearings {
+    any to in @bearings { turn(from, to) <= result.width }
+  }
+
+  if @bearings.is_empty() { return Gap { start: 0, width: full_circle } }
+
+  var widest = @gap_after(0)
+  for at in 1..@bearings.size {
+    invariant @bearings.has(widest.start)
+    invariant every other in @bearings { turn(widest.start, other) >= widest.width }
+    invariant every i in 0..at {
+      turn(@bearings[i], @bearings[(i + 1) % @bearings.size]) <= widest.width
+    }
+
+    gap = @gap_after(at)
+    if gap.width > widest.width { widest = gap }
+  }
+
+  widest
+}
+
+// The sum of the gaps' squares, which is least when the stations are evenly spread. It falls when
+// any gap is split, even if the widest one stays as it was.
+pub fn Compass.unevenness(self) -> Int {
+  if @bearings.is_empty() { return full_circle * full_circle }
+
+  var total = 0
+  for at in 0..@bearings.size {
+    width = @gap_after(at).width
+    total += width * width
+  }
+
+  total
+}
+
+pub fn to_degrees(angle: Angle) -> F64 { F64(angle) / 100.0 }
