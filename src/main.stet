@@ -11,12 +11,14 @@ import server/members
 import server/saved_state
 import ./access
 import ./accounts
+import ./roads
 import ./sites
 import ./state { database }
 
 fn add_routes(edit router: http.Router<Text>) {
   accounts.add_routes(edit router)
   sites.add_routes(edit router)
+  roads.add_routes(edit router)
   router.health("/healthz", () => true)
 }
 
@@ -31,7 +33,7 @@ fn main() {
   http_config = http.Config {
     max_body: 65_536,
     staff_role: access.coordinator_role,
-    logged_params: ["site"],
+    logged_params: ["site", "from", "to"],
   }
 
   // Check the settings first, since opening the data may upgrade it, and that can't be undone.

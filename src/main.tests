@@ -41,3 +41,26 @@ test "a site has to be on the Earth, and one spot can't have two names" {
     expect put_site(cora, "crest", -17.0, -180.0).text_at("error") == "position_taken"
   })
 }
+
+fn put_road(client: TestClient, from: Str, to: Str, minutes: Int, both_ways: Bool = true) -> Reply {
+  road = json.object().put("from", from).put("to", to).put("minutes", minutes)
+  client.post("/roads", "\{\"roads\":[{road.put("both_ways", both_ways).finish()}]}")
+}
+
+test "a road has a time in each direction, until it's closed" {
+  with_server(() => {
+    cora = log_in("cora")
+    expect put_road(cora, "camp", "ridge", 0).status() == 400
+    expect put_road(cora, "camp", "camp", 5).status() == 400
+    expect put_road(cora, "camp", "ridge", 40).status() == 204
+    expect put_road(cora, "ridge", "camp", 25, both_ways: false).status() == 204
+
+    first = cora.get("/roads?limit=1")
+    expect first.json_at("roads") == `[{"from":"camp","to":"ridge","minutes":40}]`
+    expect cora.get("/roads?cursor={first.text_at("next")}").int_at("roads.0.minutes") == 25
+
+    expect cora.delete("/roads/ridge/camp").status() == 204
+    expect cora.get("/roads").int_at("roads.size") == 0
+    expect cora.delete("/roads/ridge/camp").status() == 404
+  })
+}

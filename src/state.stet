@@ -2,6 +2,7 @@
 import server/saved_state { Tx }
 import server/store
 import ./geo { Position }
+import ./travel { Roads }
 
 // How long a crew needs at a site, from parking to finishing its first checks.
 pub type WorkMinutes = Int where 30 <= it <= 1440
@@ -17,25 +18,28 @@ pub SiteIndexes is store.Indexes<Text, Site> {
   }
 }
 
-pub type State { pub sites: store.Table<Text, Site, store.InMemory, SiteIndexes> = store.Table() }
+pub type State {
+  pub sites: store.Table<Text, Site, store.InMemory, SiteIndexes> = store.Table(),
+  pub roads: Roads = store.Table(),
+}
+
 pub State is store.Tables
 
 pub const database = saved_state.Database<State>.new()
-
-// This keeps the choice of a site quick enough to make inside one change.
-const max_sites = 500
 
 pub State is saved_state.Stored {
   keeps_members = true
 
   fn rules(_before: State, after: State, edit tx: Tx) {
     // A new table won't compile until it's listed here.
-    State { sites } = after
+    State { sites, roads } = after
 
+    // These keep the choice of a site quick enough to make inside one change.
+    tx.guard_rule("few enough sites", sites.size() <= 500, message: "The limit is 500 sites.")
     tx.guard_rule(
-      "sites are limited",
-      sites.size() <= max_sites,
-      message: "The limit is 500 sites.",
+      "few enough roads",
+      roads.size() <= 10_000,
+      message: "The limit is 10,000 road times, counting each direction.",
     )
   }
 }
