@@ -11,6 +11,7 @@ import server/members
 import server/saved_state
 import ./access
 import ./accounts
+import ./aftershocks
 import ./roads
 import ./sites
 import ./state { database }
@@ -19,6 +20,7 @@ fn add_routes(edit router: http.Router<Text>) {
   accounts.add_routes(edit router)
   sites.add_routes(edit router)
   roads.add_routes(edit router)
+  aftershocks.add_routes(edit router)
   router.health("/healthz", () => true)
 }
 
@@ -33,7 +35,7 @@ fn main() {
   http_config = http.Config {
     max_body: 65_536,
     staff_role: access.coordinator_role,
-    logged_params: ["site", "from", "to"],
+    logged_params: ["site", "from", "to", "id"],
   }
 
   // Check the settings first, since opening the data may upgrade it, and that can't be undone.

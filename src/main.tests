@@ -64,3 +64,27 @@ test "a road has a time in each direction, until it's closed" {
     expect cora.delete("/roads/ridge/camp").status() == 404
   })
 }
+
+fn put_aftershock(client: TestClient, id: Str, time: Str, latitude: F64, longitude: F64) -> Reply {
+  shock = json.object().put("id", id).put("time", time).put("latitude", latitude)
+  client.post("/aftershocks", "\{\"aftershocks\":[{shock.put("longitude", longitude).finish()}]}")
+}
+
+test "aftershocks can be relocated and deleted, but can't be in the future" {
+  with_server(() => {
+    cora = log_in("cora")
+    expect put_aftershock(cora, "b", "2027-03-01T07:00:00Z", 1.0, 1.0).status() == 204
+    expect put_aftershock(cora, "a", "2027-03-01T08:00:00Z", 1.0, 1.0).status() == 204
+    expect put_aftershock(cora, "a", "2027-03-01T08:00:00Z", 2.5, 1.0).status() == 204
+    expect put_aftershock(cora, "c", "2072-03-01T08:00:00Z", 1.0, 1.0).text_at("error")
+      == "in_the_future"
+
+    listed = cora.get("/aftershocks")
+    expect listed.int_at("aftershocks.size") == 2
+    expect listed.json_at("aftershocks.0.latitude") == "2.5"
+
+    expect cora.delete("/aftershocks/a").status() == 204
+    expect cora.delete("/aftershocks/a").status() == 404
+    expect cora.get("/aftershocks").text_at("aftershocks.0.id") == "b"
+  })
+}
