@@ -1,0 +1,65 @@
+const center = Position(0.0, 0.0)
+const north = Position(0.2, 0.0)
+const east = Position(0.0, 0.2)
+const south = Position(-0.2, 0.0)
+const west = Position(0.0, -0.2)
+
+// Returns the name of the best site.
+fn choose(epicenters: [Position], stations: [Position], sites: [(Str, Position, u32)]) -> Text? {
+  candidates =
+    sites.map(((name, position, minutes_out)) => Candidate { name, position, minutes_out })
+  Coverage(epicenters, stations).best(candidates)?.name
+}
+
+test "the site that closes the gap beats a nearer one" {
+  expect choose([center], [south], [("east", east, 5), ("north", north, 200)]) == "north"
+}
+
+test "the first station closes no gap, so it goes to the nearest site" {
+  expect choose([center], [], [("east", east, 50), ("north", north, 20)]) == "north"
+}
+
+test "splitting one of two equal gaps beats doubling a station" {
+  sites: List<(Str, Position, u32)> = [("behind", Position(0.3, 0.0), 5), ("west", west, 50)]
+  expect choose([center], [north, south], sites) == "west"
+}
+
+test "each aftershock has its own gap" {
+  gaps = Coverage([center, Position(0.0, 0.4)], [north, east, south, west]).gaps()
+  expect gaps[0].width == 90_00
+  expect gaps[1] == Gap { start: 296_57, width: 306_86 }
+}
+
+test "a station right above an aftershock closes no gap" {
+  expect Coverage([center], [center, south]).gaps() == [Gap { start: 180_00, width: 360_00 }]
+}
+
+type Step = Int where -3 <= it <= 3
+
+fn grid(points: [(Step, Step)]) -> List<Position> {
+  points.map(((y, x)) => Position { north: 35_000_000 + y * 100_000, east: x * 100_000 })
+}
+
+// Measures from every station to every other, with no sorting.
+fn plain_total_gap(epicenters: [Position], stations: [Position]) -> Int {
+  epicenters.sum(epicenter => {
+    bearings = stations.filter_map(station => epicenter.bearing_to(station))
+    clear_arcs = bearings.map(from => {
+      bearings.filter(to => to != from).map(to => (to - from + 360_00) % 360_00).min() else 360_00
+    })
+
+    clear_arcs.max() else 360_00
+  })
+}
+
+test "no other site would leave narrower gaps" (
+  shocks: List<(Step, Step)>,
+  built: List<(Step, Step)>,
+  offered: List<(Step, Step)>,
+) {
+  (epicenters, stations) = (grid(shocks.first_items(5)), grid(built.first_items(8)))
+  candidates = grid(offered).map(position => Candidate { name: "", position, minutes_out: 0 })
+  chosen = Coverage(epicenters, stations).best(candidates)
+  expect chosen.map(it => plain_total_gap(epicenters, stations + [it.position]))
+    == candidates.map(it => plain_total_gap(epicenters, stations + [it.position])).min()
+}
