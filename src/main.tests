@@ -88,3 +88,36 @@ test "aftershocks can be relocated and deleted, but can't be in the future" {
     expect cora.get("/aftershocks").text_at("aftershocks.0.id") == "b"
   })
 }
+
+fn add_person(coordinator: TestClient, name: Str, is_coordinator: Bool = false) -> TestClient {
+  person = json.object().put("name", name).put("password", "{name} password")
+  expect coordinator.post("/people", person.put("is_coordinator", is_coordinator).finish()).status()
+    == 201
+  log_in(name)
+}
+
+test "a scientist can read but not write, until they're removed" {
+  with_server(() => {
+    cora = log_in("cora")
+    (sam, dee) = (add_person(cora, "sam"), add_person(cora, "dee", is_coordinator: true))
+    expect sam.get("/sites").status() == 200
+    expect put_site(sam, "ridge", 0.0, 0.0).status() == 403
+    expect put_site(dee, "ridge", 0.0, 0.0).status() == 200
+    expect cora.get("/people").int_at("people.size") == 3
+
+    expect dee.delete("/people/cora").status() == 403
+    expect dee.delete("/people/sam").status() == 204
+    expect cora.delete("/people/dee").status() == 204
+    expect sam.get("/sites").status() == 401 and dee.get("/sites").status() == 401
+  })
+}
+
+test "people can replace the password that they were given" {
+  with_server(() => {
+    sam = add_person(log_in("cora"), "sam")
+    form = `{"old_password":"sam password","new_password":"known only to me"}`
+    expect sam.post("/password", form).status() == 200
+    expect anonymous().post("/login", "name=sam&password=sam+password", :form).status() == 401
+    expect anonymous().post("/login", "name=sam&password=known+only+to+me", :form).status() == 200
+  })
+}
