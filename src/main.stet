@@ -12,6 +12,7 @@ import server/saved_state
 import ./access
 import ./accounts
 import ./aftershocks
+import ./crews
 import ./roads
 import ./sites
 import ./state { database }
@@ -21,6 +22,7 @@ fn add_routes(edit router: http.Router<Text>) {
   sites.add_routes(edit router)
   roads.add_routes(edit router)
   aftershocks.add_routes(edit router)
+  crews.add_routes(edit router)
   router.health("/healthz", () => true)
 }
 
@@ -35,7 +37,7 @@ fn main() {
   http_config = http.Config {
     max_body: 65_536,
     staff_role: access.coordinator_role,
-    logged_params: ["site", "from", "to", "id"],
+    logged_params: ["site", "from", "to", "id", "crew"],
   }
 
   // Check the settings first, since opening the data may upgrade it, and that can't be undone.

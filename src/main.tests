@@ -121,3 +121,25 @@ test "people can replace the password that they were given" {
     expect anonymous().post("/login", "name=sam&password=known+only+to+me", :form).status() == 200
   })
 }
+
+// The crew's base is "camp", and its cutoff is a time on the first day, such as "18:00".
+fn put_crew(client: TestClient, name: Str, cutoff: Str, people: List<Text> = []) -> Reply {
+  crew = json.object().put("base", "camp").put("cutoff", "2027-03-01T{cutoff}:00Z")
+  client.put("/crews/{name}", crew.put("people", people).finish())
+}
+
+test "a crew is made of people who have accounts" {
+  with_server(() => {
+    cora = log_in("cora")
+    expect put_crew(cora, "alpha", "18:00", ["ann"]).text_at("error") == "unknown_person"
+    _ = add_person(cora, "ann")
+    expect put_crew(cora, "alpha", "18:00", ["Ann", "ann"]).json_at("people") == `["ann"]`
+
+    expect cora.delete("/people/ann").status() == 204
+    _ = add_person(cora, "ann")  // This is someone else.
+    expect cora.get("/crews").json_at("crews.0.people") == "[]"
+
+    expect cora.delete("/crews/alpha").status() == 204
+    expect cora.delete("/crews/alpha").status() == 404
+  })
+}

@@ -25,10 +25,14 @@ pub AftershockIndexes is store.Indexes<Text, Aftershock> {
   fn add_keys(edit self, _id: Text, shock: Aftershock) { @time.add(shock.time) }
 }
 
+// The crew has to be back at `base`, a place on the roads, before `cutoff`.
+pub data Crew { base: Text, cutoff: Moment, member_ids: List<Text> }
+
 pub type State {
   pub sites: store.Table<Text, Site, store.InMemory, SiteIndexes> = store.Table(),
   pub roads: Roads = store.Table(),
   pub aftershocks: store.Table<Text, Aftershock, store.InMemory, AftershockIndexes> = store.Table(),
+  pub crews: store.Table<Text, Crew> = store.Table(),
 }
 
 pub State is store.Tables
@@ -51,7 +55,7 @@ pub State is saved_state.Stored {
 
   fn rules(_before: State, after: State, edit tx: Tx) {
     // A new table won't compile until it's listed here.
-    State { sites, roads, aftershocks: _ } = after
+    State { sites, roads, aftershocks: _, crews: _ } = after
 
     // These keep the choice of a site quick enough to make inside one change.
     tx.guard_rule("few enough sites", sites.size() <= 500, message: "The limit is 500 sites.")

@@ -1,0 +1,53 @@
+// The routes for crews.
+import error
+import json { Json }
+import server/http { Request, Response, SignedIn, Staff }
+import server/members { Members }
+import server/verbs { Verbs }
+import ./names { Name }
+import ./state { Crew, database }
+
+pub fn add_routes(edit router: http.Router<Text>) {
+  router.read("GET /crews", list)
+  router.write("PUT /crews/:crew", save)
+  router.write("DELETE /crews/:crew", delete)
+}
+
+data CrewView is Json { name: Text, base: Text, cutoff: Moment, people: List<Text> }
+data CrewList is Json { crews: List<CrewView> }
+
+// A removed account's id stays in its crew, where it matches nobody, since ids aren't used again.
+fn view(name: Str, crew: Crew, accounts: Members) -> CrewView {
+  people = crew.member_ids.filter_map(id => accounts.get(id)?.name)
+  CrewView { name, base: crew.base, cutoff: crew.cutoff, people }
+}
+
+fn list(_: SignedIn<Text>) -> CrewList {
+  (crews, accounts) = (database.state().crews.all().to_list(), database.members())
+  CrewList { crews: crews.map(((name, crew)) => view(name, crew, accounts)) }
+}
+
+data CrewEntry is Json { base: Name, cutoff: Moment, people: List<Text> }
+
+fn save(caller: Staff<Text>, request: Request, crew: Name, entry: CrewEntry) -> Response {
+  database.write(request, caller, (state, tx) => {
+    var member_ids = List<Text>()
+    for name in entry.people {
+      member = tx.members.any_by_name(name)
+        else fail error.bad_request("One of those people has no account.", code: "unknown_person")
+      member_ids.push_unique(member.id)
+    }
+
+    saved = Crew { base: entry.base, cutoff: entry.cutoff, member_ids }
+    state.crews.put(crew, saved)
+    http.json_of(200, view(crew, saved, tx.members))
+  })
+}
+
+fn delete(caller: Staff<Text>, request: Request, crew: Name) -> Response {
+  database.write(request, caller, (state, _) => {
+    if not state.crews.has(crew) { fail error.not_found() }
+    state.crews.remove(crew)
+    http.empty(204)
+  })
+}
