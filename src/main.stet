@@ -13,6 +13,7 @@ import ./access
 import ./accounts
 import ./aftershocks
 import ./crews
+import ./fieldwork
 import ./roads
 import ./sites
 import ./state { database }
@@ -23,6 +24,7 @@ fn add_routes(edit router: http.Router<Text>) {
   roads.add_routes(edit router)
   aftershocks.add_routes(edit router)
   crews.add_routes(edit router)
+  fieldwork.add_routes(edit router)
   router.health("/healthz", () => true)
 }
 

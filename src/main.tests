@@ -1,7 +1,8 @@
 // These tests run the real server on a simulated network, disk and clock, which starts on
 // 2027-03-01 just after 09:00 UTC.
 import json
-import server/scenarios { Reply, TestClient, anonymous, as_user, kill, start }
+import tasks
+import server/scenarios { Reply, TestClient, anonymous, as_user, kill, start, wait }
 
 with scenarios
 
@@ -141,5 +142,100 @@ test "a crew is made of people who have accounts" {
 
     expect cora.delete("/crews/alpha").status() == 204
     expect cora.delete("/crews/alpha").status() == 404
+  })
+}
+
+// One aftershock with sites around it, each on its own road from camp, and two crews that are due
+// back at 18:00. Returns the coordinator.
+fn set_up_field() -> TestClient {
+  cora = log_in("cora")
+  expect put_aftershock(cora, "first", "2027-03-01T08:00:00Z", 0.0, 0.0).status() == 204
+  sites = [
+    ("north", 0.2, 0.0, 10),
+    ("east", 0.0, 0.2, 20),
+    ("west", 0.0, -0.2, 30),
+    ("south", -0.2, 0.0, 40),
+  ]
+  for (name, latitude, longitude, minutes) in sites {
+    expect put_site(cora, name, latitude, longitude).status() == 200
+    expect put_road(cora, "camp", name, minutes).status() == 204
+  }
+
+  for crew in ["alpha", "bravo"] { expect put_crew(cora, crew, "18:00").status() == 200 }
+  cora
+}
+
+fn send_out(client: TestClient, crew: Str) -> Reply {
+  client.post("/crews/{crew}/dispatch", `{"at":"camp"}`)
+}
+
+test "the second crew goes to the far side from the first" {
+  with_server(() => {
+    cora = set_up_field()
+    first = send_out(cora, "alpha")
+    expect first.text_at("site") == "north" and first.json_at("route_out") == `["camp","north"]`
+    expect first.text_at("leave_before") == "2027-03-01T17:50:00.000Z"
+    expect first.int_at("questions.size") == 4
+    expect send_out(cora, "bravo").text_at("site") == "south"
+    expect send_out(cora, "alpha").text_at("error") == "has_site"
+    expect put_site(cora, "north", 5.0, 5.0).status() == 409
+    expect cora.delete("/crews/alpha").status() == 409
+  })
+}
+
+test "a crew gets a worse site, or none, if the best would keep it out too late" {
+  with_server(() => {
+    cora = set_up_field()
+    _ = send_out(cora, "alpha")
+    _ = put_crew(cora, "bravo", "11:10")  // East takes 130 minutes in all, and it's after 09:00.
+    expect send_out(cora, "bravo").text_at("reason") == "no_site_in_reach"
+    _ = put_crew(cora, "bravo", "11:11")
+    expect send_out(cora, "bravo").text_at("site") == "east"
+  })
+}
+
+test "without aftershocks, there's nothing to surround" {
+  with_server(() => {
+    cora = set_up_field()
+    _ = cora.delete("/aftershocks/first")
+    reply = cora.post("/crews/alpha/dispatch", `{"at":"west"}`)
+    expect reply.text_at("reason") == "no_aftershocks" and reply.int_at("way_home.minutes") == 30
+  })
+}
+
+test "a crew is told to turn back once its trip no longer fits, and keeps its site till it has" {
+  with_server(() => {
+    cora = set_up_field()
+    _ = send_out(cora, "alpha")
+    expect cora.get("/crews/alpha/orders").text_at("action") == "install"
+    match each(0..4) {
+      0 => { _ = put_crew(cora, "alpha", "10:00") }
+      1 => { _ = put_road(cora, "north", "camp", 500, both_ways: false) }
+      2 => { _ = cora.delete("/roads/camp/north") }
+      else => wait(8h + 50m)
+    }
+
+    expect cora.get("/crews/alpha/orders").text_at("action") == "turn_back"
+    _ = put_crew(cora, "bravo", "23:59")
+    expect send_out(cora, "bravo").text_at("site") == "south"
+  })
+}
+
+test "crews that ask at once get different sites" {
+  with_server(() => {
+    cora = set_up_field()
+    crews = ["alpha", "bravo", "alpha"]
+    replies = simulate(only: [], () => tasks.map_index(3, i => send_out(cora, crews[i])))
+    sent = replies.filter(reply => reply.status() == 200).map(reply => reply.text_at("site"))
+    expect sent.sorted() == ["north", "south"]
+  })
+}
+
+test "only a crew's own people can send it out" {
+  with_server(() => {
+    cora = set_up_field()
+    ann = add_person(cora, "ann")
+    _ = put_crew(cora, "alpha", "18:00", ["ann"])
+    expect send_out(ann, "bravo").status() == 403 and send_out(ann, "alpha").status() == 200
   })
 }

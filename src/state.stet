@@ -1,8 +1,9 @@
 // The stored data, and the rules that every change to it has to pass.
 import server/saved_state { Tx }
 import server/store
+import ./access
 import ./geo { Position }
-import ./travel { Roads }
+import ./travel { Roads, Trip }
 
 // How long a crew needs at a site, from parking to finishing its first checks.
 pub type WorkMinutes = Int where 30 <= it <= 1440
@@ -28,11 +29,20 @@ pub AftershockIndexes is store.Indexes<Text, Aftershock> {
 // The crew has to be back at `base`, a place on the roads, before `cutoff`.
 pub data Crew { base: Text, cutoff: Moment, member_ids: List<Text> }
 
+// A crew's hold on a site. The key is the site's name, so a site has room for only one.
+pub data Assignment { crew: Text, trip: Trip }
+pub data AssignmentIndexes { crew: store.Index<Text> }
+
+pub AssignmentIndexes is store.Indexes<Text, Assignment> {
+  fn add_keys(edit self, _site: Text, assignment: Assignment) { @crew.add_unique(assignment.crew) }
+}
+
 pub type State {
   pub sites: store.Table<Text, Site, store.InMemory, SiteIndexes> = store.Table(),
   pub roads: Roads = store.Table(),
   pub aftershocks: store.Table<Text, Aftershock, store.InMemory, AftershockIndexes> = store.Table(),
   pub crews: store.Table<Text, Crew> = store.Table(),
+  pub assignments: store.Table<Text, Assignment, store.InMemory, AssignmentIndexes> = store.Table(),
 }
 
 pub State is store.Tables
@@ -50,12 +60,65 @@ pub fn State.cluster(self) -> List<(Text, Aftershock)> {
   latest.filter(((_, shock)) => newest.time - shock.time <= cluster_window)
 }
 
+pub fn State.epicenters(self) -> List<Position> { @cluster().map(((_, shock)) => shock.position) }
+
+// Returns the site's name too.
+pub fn State.assignment_of(self, crew: Str) -> (Text, Assignment)? {
+  @assignments.find(it => it.crew, crew)
+}
+
+pub fn State.held_site(self, name: Str) -> Site {
+  @sites.get(name) else panic("a held site can't be deleted")
+}
+
+// Tests each trip that a change gave out, along with its site's name and its crew.
+fn State.all_new_trips(self, before: State, rule: fn(Str, Crew, Trip) -> Bool) -> Bool {
+  @assignments.all_changes(before.assignments, (site, was, now) => {
+    assignment = now else return true
+    was?.trip == some(assignment.trip)
+      or (@crews.get(assignment.crew) is some(crew) and rule(site, crew, assignment.trip))
+  })
+}
+
 pub State is saved_state.Stored {
   keeps_members = true
 
-  fn rules(_before: State, after: State, edit tx: Tx) {
+  fn rules(before: State, after: State, edit tx: Tx) {
     // A new table won't compile until it's listed here.
-    State { sites, roads, aftershocks: _, crews: _ } = after
+    State { sites, roads, aftershocks: _, crews, assignments } = after
+
+    one_crew = assignments.all_changes(before.assignments, (_, was, now) => {
+      was is none or now is none or was?.crew == now?.crew
+    })
+
+    kept_one_crew = tx.keeps_rule("a site that one crew holds isn't given to another", one_crew)
+    proved require kept_one_crew
+
+    in_time = after.all_new_trips(before, (_, crew, trip) => {
+      trip.times.departs == tx.now and trip.times.ends_before(crew.cutoff)
+    })
+
+    kept_in_time = tx.keeps_rule("a trip ends before its crew's cutoff", in_time)
+    proved require kept_in_time
+
+    on_roads =
+      after.all_new_trips(before, (site, crew, trip) => trip.follows(roads, site, crew.base))
+    tx.guard_rule("a trip's times are those of the recorded roads", on_roads)
+
+    site_stays = sites.all_changes(before.sites, (name, _, _) => not assignments.has(name))
+    tx.guard_rule("a held site stays as it is", site_stays, message: "A crew holds that site.")
+
+    crew_stays = crews.all_changes(before.crews, (name, _, crew) => {
+      crew is not none or after.assignment_of(name) is none
+    })
+
+    tx.guard_rule("a crew that's out stays", crew_stays, message: "That crew holds a site.")
+
+    by_own_crew = assignments.all_changes(before.assignments, (_, was, now) => {
+      crews.get(now?.crew else was?.crew else "") is some(crew) and access.speaks_for(tx, crew)
+    })
+
+    tx.guard_rule("only a crew's people or a coordinator speak for it", by_own_crew)
 
     // These keep the choice of a site quick enough to make inside one change.
     tx.guard_rule("few enough sites", sites.size() <= 500, message: "The limit is 500 sites.")

@@ -1,0 +1,37 @@
+// The routes that crews use in the field.
+import error
+import json { Json }
+import server/http { Request, Response, SignedIn }
+import server/verbs { Verbs }
+import ./access
+import ./names { Name }
+import ./orders { Orders }
+import ./state { database }
+
+pub fn add_routes(edit router: http.Router<Text>) {
+  router.read("GET /crews/:crew/orders", show_orders)
+  router.write("POST /crews/:crew/dispatch", send_out)
+}
+
+fn show_orders(_: SignedIn<Text>, request: Request, crew: Name) -> Orders {
+  now = Clock.now()
+  database.read(request, state => {
+    orders.current(state, crew, error.found(state.crews.get(crew)), now)
+      else fail error.not_found("The crew has no site.")
+  })
+}
+
+// The crew always says where it is, since a remembered place could be a day old.
+data Departure is Json { at: Name }
+
+fn send_out(
+  caller: SignedIn<Text>,
+  request: Request,
+  crew: Name,
+  departure: Departure,
+) -> Response {
+  database.write(request, caller, (state, tx) => {
+    found = access.own_crew(state, tx, crew)
+    http.json_of(200, orders.send_on(edit state, crew, found, departure.at, tx.now))
+  })
+}

@@ -1,0 +1,75 @@
+// What a crew is told to do.
+import json { Json }
+import ./checks { Check }
+import ./dispatch { Idle }
+import ./state { Crew, State }
+import ./travel { Planner }
+
+pub type Orders = install(Install) | turn_back(TurnBack) | go_home(GoHome)
+pub Orders is Json { tag = :member("action") }
+
+pub data Install {
+  site: Text,
+  latitude: F64,
+  longitude: F64,
+  route_out: List<Text>,
+  arrives: Moment,
+  work_ends: Moment,
+  leave_before: Moment,
+  way_home: WayHome,
+  questions: List<Question>,
+}
+
+// The crew holds a site that no longer leaves it time to return. `way_home` starts at the site.
+pub data TurnBack { site: Text, way_home: WayHome? }
+pub data GoHome { reason: Idle, way_home: WayHome? }
+pub data WayHome { route: List<Text>, minutes: Int }
+pub data Question { check: Check, text: Text, choices: List<Text> }
+
+// Returns none if no recorded road leads to the base.
+fn way_home(planner: Planner, from: Str) -> WayHome? {
+  WayHome { route: try planner.route_home(from), minutes: try planner.minutes_home(from) }
+}
+
+// The orders of a crew that holds a site. The trip is planned again each time, since the roads or
+// the cutoff may have changed, or the crew may be running late.
+pub fn current(state: State, crew_name: Str, crew: Crew, now: Moment) -> Orders? {
+  claim if result is some(:install(orders)) {
+    now < orders.leave_before
+      and orders.work_ends < orders.leave_before
+      and orders.leave_before + 1m * orders.way_home.minutes <= crew.cutoff
+  }
+
+  (site, assignment) = try state.assignment_of(crew_name)
+  given = assignment.trip
+  planner = dispatch.planner_for(state, crew, given.route_out[0], given.times.departs)
+  turn_back = Orders.turn_back(TurnBack { site, way_home: way_home(planner, site) })
+  trip = planner.trip(site, given.times.work_minutes) else return turn_back
+  leave_before = crew.cutoff - 1m * trip.times.minutes_home
+  if now >= leave_before { return turn_back }
+
+  position = state.held_site(site).position
+  :install(Install {
+    site,
+    latitude: position.latitude(),
+    longitude: position.longitude(),
+    route_out: trip.route_out,
+    arrives: trip.times.arrives(),
+    work_ends: trip.times.work_ends(),
+    leave_before,
+    way_home: WayHome { route: trip.route_home, minutes: trip.times.minutes_home },
+    questions: Check.all.map(check => {
+      Question { check, text: checks.question(check), choices: checks.choices(check) }
+    }),
+  })
+}
+
+// Sends a crew on from `origin`, to a site or else home.
+pub fn send_on(edit state: State, crew_name: Str, crew: Crew, origin: Str, now: Moment) -> Orders {
+  if dispatch.assign(edit state, crew_name, origin, now) is some(reason) {
+    planner = dispatch.planner_for(state, crew, origin, now)
+    return :go_home(GoHome { reason, way_home: way_home(planner, origin) })
+  }
+
+  current(state, crew_name, crew, now) else panic("the crew was just given a site")
+}
