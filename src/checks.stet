@@ -46,6 +46,15 @@ pub const remedy_minutes = 30
 pub const last_round = 3
 pub type Round = Int where 1 <= it <= last_round
 
+pub fn Answers.updated_by(self, later: Answers) -> Answers {
+  Answers {
+    ground: later.ground else @ground,
+    noise: later.noise else @noise,
+    sunlight: later.sunlight else @sunlight,
+    recording: later.recording else @recording,
+  }
+}
+
 type Grade = good | unanswered | fixable | hopeless
 
 fn Answers.grade(self, check: Check) -> Grade {
@@ -76,6 +85,8 @@ fn Answers.graded(self, grade: Grade) -> List<Check> {
   Check.all.filter(check => @grade(check) == grade)
 }
 
+pub fn Answers.unanswered(self) -> List<Check> { @graded(:unanswered) }
+
 // What a station has to show before it counts. `judge` is proved against this, so doesn't call it.
 pub fn Answers.all_pass(self) -> Bool {
   @ground is some(:rock | :firm)
@@ -95,7 +106,7 @@ pub fn judge(answers: Answers, round: Round) -> Judgment {
   hopeless = answers.graded(:hopeless)
   if not hopeless.is_empty() { return :reject(hopeless) }
 
-  unanswered = answers.graded(:unanswered)
+  unanswered = answers.unanswered()
   if not unanswered.is_empty() { return :ask(unanswered) }
 
   fixable = answers.graded(:fixable)

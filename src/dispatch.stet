@@ -8,10 +8,10 @@ pub fn planner_for(state: State, crew: Crew, origin: Str, departs: Moment) -> Pl
   Planner(state.roads, Shift { origin, departs, base: crew.base, cutoff: crew.cutoff })
 }
 
-// The sites that nobody holds, and that leave time to get home.
+// The open sites that nobody holds, and that leave time to get home.
 fn candidates(state: State, planner: Planner) -> List<Candidate> {
   state.sites.all().to_list().filter_map(((name, site)) => {
-    if state.assignments.has(name) { return none }
+    if site.status is not :open or state.assignments.has(name) { return none }
     times = try planner.timetable(name, u32(site.work_minutes))
     Candidate { name, position: site.position, minutes_out: times.minutes_out }
   })
@@ -20,7 +20,7 @@ fn candidates(state: State, planner: Planner) -> List<Candidate> {
 // Expects the other crews to succeed, so that two of them don't set out to close the same gap.
 fn expected_coverage(state: State) -> Coverage {
   held = state.assignments.all().keys().map(name => state.held_site(name).position)
-  Coverage(state.epicenters(), held)
+  Coverage(state.epicenters(), state.stations() + held)
 }
 
 pub type Idle = no_aftershocks | no_site_in_reach

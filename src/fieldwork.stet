@@ -4,13 +4,16 @@ import json { Json }
 import server/http { Request, Response, SignedIn }
 import server/verbs { Verbs }
 import ./access
+import ./checks { Check }
 import ./names { Name }
 import ./orders { Orders }
 import ./state { database }
+import ./visits { Report, Verdict }
 
 pub fn add_routes(edit router: http.Router<Text>) {
   router.read("GET /crews/:crew/orders", show_orders)
   router.write("POST /crews/:crew/dispatch", send_out)
+  router.write("POST /crews/:crew/checks", report_checks)
 }
 
 fn show_orders(_: SignedIn<Text>, request: Request, crew: Name) -> Orders {
@@ -33,5 +36,18 @@ fn send_out(
   database.write(request, caller, (state, tx) => {
     found = access.own_crew(state, tx, crew)
     http.json_of(200, orders.send_on(edit state, crew, found, departure.at, tx.now))
+  })
+}
+
+data Judged is Json { verdict: Verdict, poor: List<Check>, orders: Orders }
+
+// A crew whose visit has ended is sent on in the same change.
+fn report_checks(caller: SignedIn<Text>, request: Request, crew: Name, report: Report) -> Response {
+  database.write(request, caller, (state, tx) => {
+    found = access.own_crew(state, tx, crew)
+    outcome = visits.report(edit state, crew, found, report, tx.now)
+    next = orders.current(state, crew, found, tx.now)
+      else orders.send_on(edit state, crew, found, report.site, tx.now)
+    http.json_of(200, Judged { verdict: outcome.verdict, poor: outcome.poor, orders: next })
   })
 }

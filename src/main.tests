@@ -239,3 +239,80 @@ test "only a crew's own people can send it out" {
     expect send_out(ann, "bravo").status() == 403 and send_out(ann, "alpha").status() == 200
   })
 }
+
+const good = `{"ground":"rock","noise":"quiet","sunlight":"open","recording":"clean"}`
+const loose = `{"ground":"loose","noise":"quiet","sunlight":"open","recording":"clean"}`
+
+fn answer(client: TestClient, crew: Str, site: Str, round: Int, answers: Str) -> Reply {
+  client.post(
+    "/crews/{crew}/checks",
+    "\{\"site\":\"{site}\",\"round\":{round},\"answers\":{answers}}",
+  )
+}
+
+fn site_status(client: TestClient, site: Str) -> Text {
+  listed = client.get("/sites")
+  for i in 0..listed.int_at("sites.size") {
+    if listed.text_at("sites.{i}.name") == site { return listed.text_at("sites.{i}.status") }
+  }
+
+  "missing"
+}
+
+test "a crew answers in parts, installs its station and is sent on from there" {
+  with_server(() => {
+    cora = set_up_field()
+    _ = send_out(cora, "alpha")
+    part = answer(cora, "alpha", "north", 1, `{"ground":"firm","noise":"quiet","sunlight":"open"}`)
+    expect part.text_at("verdict") == "incomplete" and site_status(cora, "north") == "assigned"
+    expect part.int_at("orders.questions.size") == 1
+
+    done = answer(cora, "alpha", "north", 1, `{"recording":"clean"}`)
+    expect done.text_at("verdict") == "installed" and site_status(cora, "north") == "installed"
+    expect done.json_at("orders.route_out") == `["north","camp","south"]`
+
+    expect answer(cora, "alpha", "north", 1, good).text_at("error") == "not_your_site"
+    expect answer(cora, "bravo", "south", 1, good).text_at("error") == "not_your_site"
+    expect put_site(cora, "north", 0.3, 0.0).text_at("error") == "installed"
+    expect put_site(cora, "north", 0.2, 0.0).text_at("status") == "installed"
+  })
+}
+
+test "after a remedy, every question is asked again" {
+  with_server(() => {
+    cora = set_up_field()
+    _ = send_out(cora, "alpha")
+    poor = answer(cora, "alpha", "north", 1, loose)
+    expect poor.text_at("verdict") == "remedy"
+      and poor.text_at("orders.remedies.0.check") == "ground"
+    expect answer(cora, "alpha", "north", 1, loose).text_at("error") == "wrong_round"
+    expect answer(cora, "alpha", "north", 2, `{"ground":"firm"}`).int_at("orders.questions.size")
+      == 3
+    expect answer(cora, "alpha", "north", 2, good).text_at("verdict") == "installed"
+  })
+}
+
+test "a hopeless site, or one that remedies don't mend, leads to another" {
+  with_server(() => {
+    cora = set_up_field()
+    _ = send_out(cora, "alpha")
+    hopeless = answer(cora, "alpha", "north", 1, `{"sunlight":"shaded"}`)
+    expect hopeless.json_at("poor") == `["sunlight"]` and hopeless.text_at("orders.site") == "east"
+
+    verdicts =
+      [1, 2, 3].map(round => answer(cora, "alpha", "east", round, loose).text_at("verdict"))
+    expect verdicts == ["remedy", "remedy", "rejected"]
+    expect site_status(cora, "north") == "rejected" and site_status(cora, "east") == "rejected"
+  })
+}
+
+test "with no time for a remedy, the crew goes home and the site stays open" {
+  with_server(() => {
+    cora = set_up_field()
+    _ = send_out(cora, "alpha")
+    wait(8h + 20m)
+    late = answer(cora, "alpha", "north", 1, loose)
+    expect late.text_at("verdict") == "out_of_time" and site_status(cora, "north") == "open"
+    expect late.json_at("orders.way_home.route") == `["north","camp"]`
+  })
+}

@@ -12,11 +12,13 @@ pub data Install {
   site: Text,
   latitude: F64,
   longitude: F64,
+  round: Int,
   route_out: List<Text>,
   arrives: Moment,
   work_ends: Moment,
   leave_before: Moment,
   way_home: WayHome,
+  remedies: List<Remedy>,
   questions: List<Question>,
 }
 
@@ -24,6 +26,7 @@ pub data Install {
 pub data TurnBack { site: Text, way_home: WayHome? }
 pub data GoHome { reason: Idle, way_home: WayHome? }
 pub data WayHome { route: List<Text>, minutes: Int }
+pub data Remedy { check: Check, text: Text }
 pub data Question { check: Check, text: Text, choices: List<Text> }
 
 // Returns none if no recorded road leads to the base.
@@ -53,12 +56,14 @@ pub fn current(state: State, crew_name: Str, crew: Crew, now: Moment) -> Orders?
     site,
     latitude: position.latitude(),
     longitude: position.longitude(),
+    round: assignment.round,
     route_out: trip.route_out,
     arrives: trip.times.arrives(),
     work_ends: trip.times.work_ends(),
     leave_before,
     way_home: WayHome { route: trip.route_home, minutes: trip.times.minutes_home },
-    questions: Check.all.map(check => {
+    remedies: assignment.remedies.map(check => Remedy { check, text: checks.remedy(check) }),
+    questions: assignment.answers.unanswered().map(check => {
       Question { check, text: checks.question(check), choices: checks.choices(check) }
     }),
   })

@@ -5,28 +5,49 @@ import server/http { Request, Response, SignedIn, Staff }
 import server/verbs { Verbs }
 import ./geo { Latitude, Longitude, Position }
 import ./names { Name }
-import ./state { database, Site, WorkMinutes }
+import ./state { database, Site, State, Visit, WorkMinutes }
 
 pub fn add_routes(edit router: http.Router<Text>) {
   router.read("GET /sites", list)
   router.write("PUT /sites/:site", save)
 }
 
-data SiteView is Json { name: Text, latitude: F64, longitude: F64, work_minutes: Int }
+type Progress = open | assigned | installed | rejected
+
+data SiteView is Json {
+  name: Text,
+  latitude: F64,
+  longitude: F64,
+  work_minutes: Int,
+  status: Progress,
+  held_by: Text?,
+  visit: Visit?,
+}
+
 data SiteList is Json { sites: List<SiteView> }
 
-fn view(name: Str, site: Site) -> SiteView {
+fn view(state: State, name: Str, site: Site) -> SiteView {
+  held_by = state.assignments.get(name)?.crew
+  (status, visit): (Progress, Visit?) = match site.status {
+    :open => (if held_by is none { :open } else { :assigned }, none)
+    :installed(station) => (:installed, station.visit)
+    :rejected(last_visit) => (:rejected, last_visit)
+  }
+
   SiteView {
     name,
     latitude: site.position.latitude(),
     longitude: site.position.longitude(),
     work_minutes: site.work_minutes,
+    status,
+    held_by,
+    visit,
   }
 }
 
 fn list(_: SignedIn<Text>, request: Request) -> SiteList {
   database.read(request, state => {
-    SiteList { sites: state.sites.all().to_list().map(((name, site)) => view(name, site)) }
+    SiteList { sites: state.sites.all().to_list().map(((name, site)) => view(state, name, site)) }
   })
 }
 
@@ -35,12 +56,20 @@ data SiteEntry is Json { latitude: Latitude, longitude: Longitude, work_minutes:
 fn save(caller: Staff<Text>, request: Request, site: Name, entry: SiteEntry) -> Response {
   database.write(request, caller, (state, _) => {
     position = Position(entry.latitude, entry.longitude)
-    saved = Site { position, work_minutes: entry.work_minutes }
+    var saved = Site { position, work_minutes: entry.work_minutes }
+    if state.sites.get(site) is some(existing) {
+      if existing.status is :installed(_) and existing.position != position {
+        fail error.conflict("A station can't be moved.", code: "installed")
+      }
+
+      saved.status = existing.status
+    }
+
     if state.sites.has_conflict(site, saved) {
       fail error.conflict("Another site is at that position.", code: "position_taken")
     }
 
     state.sites.put(site, saved)
-    http.json_of(200, view(site, saved))
+    http.json_of(200, view(state, site, saved))
   })
 }

@@ -1,14 +1,21 @@
 // The stored data, and the rules that every change to it has to pass.
+import json { Json }
 import server/saved_state { Tx }
 import server/store
 import ./access
+import ./checks { Answers, Check, Round }
 import ./geo { Position }
 import ./travel { Roads, Trip }
 
 // How long a crew needs at a site, from parking to finishing its first checks.
 pub type WorkMinutes = Int where 30 <= it <= 1440
 
-pub data Site { position: Position, work_minutes: WorkMinutes }
+// How a crew left a site.
+pub data Visit is Json { crew: Text, time: Moment, answers: Answers }
+pub data Station { visit: Visit } where visit.answers.all_pass()
+pub type Status = open | installed(Station) | rejected(Visit)
+
+pub data Site { position: Position, work_minutes: WorkMinutes, status: Status = :open }
 
 pub data SiteIndexes { position: store.Index<(Int, Int)> }
 
@@ -30,7 +37,14 @@ pub AftershockIndexes is store.Indexes<Text, Aftershock> {
 pub data Crew { base: Text, cutoff: Moment, member_ids: List<Text> }
 
 // A crew's hold on a site. The key is the site's name, so a site has room for only one.
-pub data Assignment { crew: Text, trip: Trip }
+pub data Assignment {
+  crew: Text,
+  trip: Trip,
+  round: Round = 1,
+  remedies: List<Check> = [],     // what this round has to mend
+  answers: Answers = Answers {},  // this round's, so far
+}
+
 pub data AssignmentIndexes { crew: store.Index<Text> }
 
 pub AssignmentIndexes is store.Indexes<Text, Assignment> {
@@ -61,6 +75,23 @@ pub fn State.cluster(self) -> List<(Text, Aftershock)> {
 }
 
 pub fn State.epicenters(self) -> List<Position> { @cluster().map(((_, shock)) => shock.position) }
+
+// The positions that count toward coverage.
+pub fn State.stations(self) -> List<Position> {
+  claim every position in result {
+    any site in @sites.all().values() {
+      site.position == position
+        and site.status is :installed(station)
+        and station.visit.answers.all_pass()
+    }
+  }
+
+  claim every site in @sites.all().values() {
+    if site.status is :installed(_) { result.has(site.position) }
+  }
+
+  @sites.all().values().filter(site => site.status is :installed(_)).map(site => site.position)
+}
 
 // Returns the site's name too.
 pub fn State.assignment_of(self, crew: Str) -> (Text, Assignment)? {
@@ -104,6 +135,17 @@ pub State is saved_state.Stored {
     on_roads =
       after.all_new_trips(before, (site, crew, trip) => trip.follows(roads, site, crew.base))
     tx.guard_rule("a trip's times are those of the recorded roads", on_roads)
+
+    // A station that was moved would count at a spot that nobody has checked.
+    checked_there = sites.all_changes(before.sites, (name, was, now) => {
+      site = now else return true
+      site.status is not :installed(_)
+        or (was?.position == some(site.position)
+          and (was?.status == some(site.status) or before.assignments.has(name)))
+    })
+
+    kept_checked_there = tx.keeps_rule("a station is where its crew checked it", checked_there)
+    proved require kept_checked_there
 
     site_stays = sites.all_changes(before.sites, (name, _, _) => not assignments.has(name))
     tx.guard_rule("a held site stays as it is", site_stays, message: "A crew holds that site.")

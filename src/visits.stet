@@ -1,0 +1,63 @@
+// What follows from a crew's answers at its site.
+import error
+import json { Json }
+import ./checks { Answers, Check, Round }
+import ./dispatch
+import ./state { Assignment, Crew, State, Station, Status, Visit }
+
+// The first two keep the crew at its site. The others end its visit.
+pub type Verdict = incomplete | remedy | installed | rejected | out_of_time
+
+// `poor` lists the checks that are behind a remedy, a rejection or a lack of time.
+pub data Outcome { verdict: Verdict, poor: List<Check> = [] }
+
+// The site and the round show which questions were answered. Without them, a report that was sent
+// twice would count as a failed remedy, or pass the crew's next site unseen.
+pub data Report is Json { site: Text, round: Round, answers: Answers }
+
+fn held_by(state: State, crew_name: Str, site: Str) -> Assignment {
+  if state.assignments.get(site) is some(held) and held.crew == crew_name { return held }
+  fail error.conflict("The crew doesn't hold that site.", code: "not_your_site")
+}
+
+fn end_visit(edit state: State, site: Str, take status: Status) {
+  state.assignments.remove(site)
+  _ = state.sites.update(site, it => { it.status = status })
+}
+
+pub fn report(edit state: State, crew_name: Str, crew: Crew, sent: Report, now: Moment) -> Outcome {
+  site = sent.site
+  held = held_by(state, crew_name, site)
+  if sent.round != held.round {
+    fail error.conflict("Those answers are for another round.", code: "wrong_round")
+  }
+
+  answers = held.answers.updated_by(sent.answers)
+  visit = Visit { crew: crew_name, time: now, answers }
+  match checks.judge(answers, held.round) {
+    :pass => {
+      end_visit(edit state, site, :installed(Station { visit }))
+      Outcome { verdict: :installed }
+    }
+    :reject(poor) => {
+      end_visit(edit state, site, :rejected(visit))
+      Outcome { verdict: :rejected, poor }
+    }
+    :ask(_) => {
+      state.assignments.put(site, Assignment { ..held, answers })
+      Outcome { verdict: :incomplete }
+    }
+    :remedy(poor) => {
+      // A remedy is more work, so it has to leave time to get home like any other.
+      trip = dispatch.planner_for(state, crew, site, now).trip(site, checks.remedy_minutes) else {
+        end_visit(edit state, site, :open)
+        return Outcome { verdict: :out_of_time, poor }
+      }
+
+      // Moving the sensor or the panel can spoil what was good, so no answer carries over.
+      next_round = Assignment { crew: crew_name, trip, round: held.round + 1, remedies: poor }
+      state.assignments.put(site, next_round)
+      Outcome { verdict: :remedy, poor }
+    }
+  }
+}
