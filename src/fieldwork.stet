@@ -8,12 +8,13 @@ import ./checks { Check }
 import ./names { Name }
 import ./orders { Orders }
 import ./state { database }
-import ./visits { Report, Verdict }
+import ./visits { Release, Report, Verdict }
 
 pub fn add_routes(edit router: http.Router<Text>) {
   router.read("GET /crews/:crew/orders", show_orders)
   router.write("POST /crews/:crew/dispatch", send_out)
   router.write("POST /crews/:crew/checks", report_checks)
+  router.write("POST /crews/:crew/release", give_up)
 }
 
 fn show_orders(_: SignedIn<Text>, request: Request, crew: Name) -> Orders {
@@ -49,5 +50,14 @@ fn report_checks(caller: SignedIn<Text>, request: Request, crew: Name, report: R
     next = orders.current(state, crew, found, tx.now)
       else orders.send_on(edit state, crew, found, report.site, tx.now)
     http.json_of(200, Judged { verdict: outcome.verdict, poor: outcome.poor, orders: next })
+  })
+}
+
+// This doesn't send the crew on, since it could be anywhere along its route.
+fn give_up(caller: SignedIn<Text>, request: Request, crew: Name, release: Release) -> Response {
+  database.write(request, caller, (state, tx) => {
+    _ = access.own_crew(state, tx, crew)
+    visits.release(edit state, crew, release, tx.now)
+    http.empty(204)
   })
 }

@@ -316,3 +316,32 @@ test "with no time for a remedy, the crew goes home and the site stays open" {
     expect late.json_at("orders.way_home.route") == `["north","camp"]`
   })
 }
+
+test "a released site goes to the next crew, unless it's unusable" {
+  with_server(() => {
+    cora = set_up_field()
+    _ = send_out(cora, "alpha")
+    expect cora.post("/crews/bravo/release", `{"site":"north"}`).status() == 409
+    expect cora.post("/crews/alpha/release", `{"site":"north"}`).status() == 204
+    expect cora.get("/crews/alpha/orders").status() == 404
+    expect send_out(cora, "bravo").text_at("site") == "north"
+
+    expect cora.post("/crews/bravo/release", `{"site":"north","is_unusable":true}`).status() == 204
+    expect send_out(cora, "alpha").text_at("site") == "east"
+    expect cora.post("/sites/north/reopen", "").text_at("status") == "open"
+  })
+}
+
+test "a site can't be deleted while it has a crew or a station" {
+  with_server(() => {
+    cora = set_up_field()
+    _ = send_out(cora, "alpha")
+    expect cora.delete("/sites/north").status() == 409
+    expect cora.post("/sites/north/reopen", "").status() == 409
+    _ = answer(cora, "alpha", "north", 1, good)
+    expect cora.delete("/sites/north").status() == 409
+    expect cora.post("/sites/north/reopen", "").status() == 200
+    expect cora.delete("/sites/north").status() == 204
+    expect site_status(cora, "north") == "missing"
+  })
+}

@@ -10,6 +10,8 @@ import ./state { database, Site, State, Visit, WorkMinutes }
 pub fn add_routes(edit router: http.Router<Text>) {
   router.read("GET /sites", list)
   router.write("PUT /sites/:site", save)
+  router.write("DELETE /sites/:site", delete)
+  router.write("POST /sites/:site/reopen", reopen)
 }
 
 type Progress = open | assigned | installed | rejected
@@ -71,5 +73,30 @@ fn save(caller: Staff<Text>, request: Request, site: Name, entry: SiteEntry) -> 
 
     state.sites.put(site, saved)
     http.json_of(200, view(state, site, saved))
+  })
+}
+
+fn delete(caller: Staff<Text>, request: Request, site: Name) -> Response {
+  database.write(request, caller, (state, _) => {
+    if error.found(state.sites.get(site)).status is :installed(_) {
+      fail error.conflict("Reopen the site first, to retire its station.", code: "installed")
+    }
+
+    state.sites.remove(site)
+    http.empty(204)
+  })
+}
+
+// Gives a rejected site another chance, or retires a station that has failed.
+fn reopen(caller: Staff<Text>, request: Request, site: Name) -> Response {
+  database.write(request, caller, (state, _) => {
+    found = error.found(state.sites.get(site))
+    if found.status is :open {
+      fail error.conflict("The site isn't closed.", code: "not_closed")
+    }
+
+    reopened = Site { ..found, status: :open }
+    state.sites.put(site, reopened)
+    http.json_of(200, view(state, site, reopened))
   })
 }

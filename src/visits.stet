@@ -61,3 +61,13 @@ pub fn report(edit state: State, crew_name: Str, crew: Crew, sent: Report, now: 
     }
   }
 }
+
+// A site is unusable if no crew should try it again, as when its owner refuses.
+pub data Release is Json { site: Text, is_unusable: Bool = false }
+
+// Gives up a site without finishing its checks.
+pub fn release(edit state: State, crew_name: Str, sent: Release, now: Moment) {
+  held = held_by(state, crew_name, sent.site)
+  visit = Visit { crew: crew_name, time: now, answers: held.answers }
+  end_visit(edit state, sent.site, if sent.is_unusable { :rejected(visit) } else { :open })
+}
