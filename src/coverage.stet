@@ -1,5 +1,5 @@
 // How well a set of stations surrounds a cluster, and which site would improve on that the most.
-import ./compass { Compass, Gap }
+import ./compass { Angle, Compass, Gap, full_circle }
 import ./geo { Position }
 
 // The stations as they're seen from one aftershock.
@@ -25,6 +25,21 @@ pub fn Coverage.new(epicenters: [Position], stations: [Position]) -> Coverage {
 
 // The widest gap of each epicenter, in their order.
 pub fn Coverage.gaps(self) -> List<Gap> { @viewpoints.map(it => it.compass.widest_gap()) }
+
+// An aftershock is surrounded if its gap is under 180 degrees, which puts it inside the network.
+pub data Summary { aftershocks: Int, surrounded: Int, mean_gap: Angle, worst_gap: Angle }
+
+// Returns none if there are no aftershocks.
+pub fn Coverage.summary(self) -> Summary? {
+  widths = @gaps().map<Angle>(gap => gap.width)
+  worst_gap = try widths.max()
+  Summary {
+    aftershocks: widths.size,
+    surrounded: widths.count(width => width < full_circle / 2),
+    mean_gap: (widths.sum() + widths.size / 2) / widths.size,
+    worst_gap,
+  }
+}
 
 // A site that a crew can visit and return from in time.
 pub data Candidate { name: Text, position: Position, minutes_out: u32 }

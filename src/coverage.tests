@@ -30,6 +30,13 @@ test "each aftershock has its own gap" {
   expect gaps[1] == Gap { start: 296_57, width: 306_86 }
 }
 
+test "an aftershock is surrounded only if it's inside the network" {
+  expect Coverage([center, Position(0.0, 0.4)], [north, east, south, west]).summary()
+    == Summary { aftershocks: 2, surrounded: 1, mean_gap: 198_43, worst_gap: 306_86 }
+  expect Coverage([center], [north, east, south]).summary()?.surrounded == 0
+  expect Coverage([], [north]).summary() is none
+}
+
 test "a station right above an aftershock closes no gap" {
   expect Coverage([center], [center, south]).gaps() == [Gap { start: 180_00, width: 360_00 }]
 }

@@ -14,6 +14,7 @@ import ./accounts
 import ./aftershocks
 import ./crews
 import ./fieldwork
+import ./reports
 import ./roads
 import ./sites
 import ./state { database }
@@ -25,6 +26,7 @@ fn add_routes(edit router: http.Router<Text>) {
   aftershocks.add_routes(edit router)
   crews.add_routes(edit router)
   fieldwork.add_routes(edit router)
+  reports.add_routes(edit router)
   router.health("/healthz", () => true)
 }
 

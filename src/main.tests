@@ -345,3 +345,49 @@ test "a site can't be deleted while it has a crew or a station" {
     expect site_status(cora, "north") == "missing"
   })
 }
+
+test "coverage counts only stations that passed, and its history shows each one" {
+  with_server(() => {
+    cora = set_up_field()
+    _ = send_out(cora, "alpha")
+    _ = answer(cora, "alpha", "north", 1, good)
+    _ = answer(cora, "alpha", "south", 1, loose)
+    expect cora.get("/coverage").int_at("stations") == 1
+    expect cora.get("/coverage").json_at("summary.mean_gap") == "360"
+
+    _ = answer(cora, "alpha", "south", 2, good)
+    _ = answer(cora, "alpha", "east", 1, good)
+    _ = answer(cora, "alpha", "west", 1, good)
+    expect cora.get("/coverage").int_at("summary.surrounded") == 1
+
+    _ = cora.post("/sites/north/reopen", "")
+    expect cora.get("/coverage").json_at("gaps.0")
+      == `{"aftershock":"first","gap":180,"from":270,"to":90}`
+
+    history = cora.get("/coverage/history")
+    steps = List.filled_by(history.int_at("history.size"), i => {
+      fields = ["site", "event", "before.mean_gap", "after.mean_gap"]
+      fields.map(field => history.text_at("history.{i}.{field}")).join(" ")
+    })
+
+    expect steps == [
+      "north installed 360 360",
+      "south installed 360 180",
+      "east installed 180 180",
+      "west installed 180 90",
+      "north retired 90 180",
+    ]
+  })
+}
+
+test "the next site follows the cluster as it shifts" {
+  with_server(() => {
+    cora = set_up_field()
+    _ = send_out(cora, "alpha")
+
+    // Seen from the first aftershock, the site opposite north is south. From this one, it's east.
+    _ = put_aftershock(cora, "second", "2027-03-01T08:30:00Z", 0.1, 0.1)
+    _ = put_aftershock(cora, "first", "2027-02-20T08:00:00Z", 0.0, 0.0)
+    expect answer(cora, "alpha", "north", 1, good).text_at("orders.site") == "east"
+  })
+}

@@ -4,6 +4,7 @@ import server/saved_state { Tx }
 import server/store
 import ./access
 import ./checks { Answers, Check, Round }
+import ./coverage { Coverage, Summary }
 import ./geo { Position }
 import ./travel { Roads, Trip }
 
@@ -51,12 +52,25 @@ pub AssignmentIndexes is store.Indexes<Text, Assignment> {
   fn add_keys(edit self, _site: Text, assignment: Assignment) { @crew.add_unique(assignment.crew) }
 }
 
+pub type Event = installed | retired
+
+// Both summaries are for the cluster as it was then, so that they differ only by this station.
+pub data Milestone {
+  time: Moment,
+  site: Text,
+  event: Event,
+  stations: Int,
+  before: Summary?,
+  after: Summary?,
+}
+
 pub type State {
   pub sites: store.Table<Text, Site, store.InMemory, SiteIndexes> = store.Table(),
   pub roads: Roads = store.Table(),
   pub aftershocks: store.Table<Text, Aftershock, store.InMemory, AftershockIndexes> = store.Table(),
   pub crews: store.Table<Text, Crew> = store.Table(),
   pub assignments: store.Table<Text, Assignment, store.InMemory, AssignmentIndexes> = store.Table(),
+  pub readonly history: store.Table<Text, Milestone> = store.Table(),
 }
 
 pub State is store.Tables
@@ -93,6 +107,8 @@ pub fn State.stations(self) -> List<Position> {
   @sites.all().values().filter(site => site.status is :installed(_)).map(site => site.position)
 }
 
+pub fn State.coverage(self) -> Coverage { Coverage(@epicenters(), @stations()) }
+
 // Returns the site's name too.
 pub fn State.assignment_of(self, crew: Str) -> (Text, Assignment)? {
   @assignments.find(it => it.crew, crew)
@@ -100,6 +116,20 @@ pub fn State.assignment_of(self, crew: Str) -> (Text, Assignment)? {
 
 pub fn State.held_site(self, name: Str) -> Site {
   @sites.get(name) else panic("a held site can't be deleted")
+}
+
+fn State.station_events(self, before: State) -> List<(Text, Event)> {
+  var events = List<(Text, Event)>()
+  _ = @sites.all_changes(before.sites, (name, was, now) => {
+    (had, has) = (was?.status is some(:installed(_)), now?.status is some(:installed(_)))
+    if had != has {
+      events.push((name, if has { :installed } else { :retired }))
+    }
+
+    true
+  })
+
+  events
 }
 
 // Tests each trip that a change gave out, along with its site's name and its crew.
@@ -114,9 +144,25 @@ fn State.all_new_trips(self, before: State, rule: fn(Str, Crew, Trip) -> Bool) -
 pub State is saved_state.Stored {
   keeps_members = true
 
+  // Notes each station that's gained or lost, whichever route did it.
+  fn add_to_change(before: State, edit after: State, edit tx: Tx) {
+    for (site, event) in after.station_events(before) {
+      milestone = Milestone {
+        time: tx.now,
+        site,
+        event,
+        stations: after.stations().size,
+        before: before.coverage().summary(),
+        after: after.coverage().summary(),
+      }
+
+      after.history.insert(tx.new_id(), milestone)
+    }
+  }
+
   fn rules(before: State, after: State, edit tx: Tx) {
     // A new table won't compile until it's listed here.
-    State { sites, roads, aftershocks: _, crews, assignments } = after
+    State { sites, roads, aftershocks: _, crews, assignments, history: _ } = after
 
     one_crew = assignments.all_changes(before.assignments, (_, was, now) => {
       was is none or now is none or was?.crew == now?.crew

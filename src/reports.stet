@@ -1,0 +1,74 @@
+// The routes that show scientists the coverage, and how it has changed.
+import json { Json }
+import server/http { Request, SignedIn }
+import server/verbs { Verbs }
+import ./compass { to_degrees }
+import ./coverage { Summary }
+import ./paging { Wanted }
+import ./state { database, Event }
+
+pub fn add_routes(edit router: http.Router<Text>) {
+  router.read("GET /coverage", show_coverage)
+  router.read("GET /coverage/history", show_history)
+}
+
+// Angles are in degrees.
+data SummaryView { aftershocks: Int, surrounded: Int, mean_gap: F64, worst_gap: F64 }
+
+fn view(summary: Summary) -> SummaryView {
+  SummaryView {
+    aftershocks: summary.aftershocks,
+    surrounded: summary.surrounded,
+    mean_gap: to_degrees(summary.mean_gap),
+    worst_gap: to_degrees(summary.worst_gap),
+  }
+}
+
+// The gap runs clockwise from one bearing to the other.
+data GapView { aftershock: Text, gap: F64, from: F64, to: F64 }
+data CoverageView is Json { stations: Int, summary: SummaryView?, gaps: List<GapView> }
+
+fn show_coverage(_: SignedIn<Text>, request: Request) -> CoverageView {
+  database.read(request, state => {
+    (cluster, current) = (state.cluster(), state.coverage())
+    var gaps = List<GapView>()
+    for i, gap in current.gaps() {
+      (from, to) = (to_degrees(gap.start), to_degrees(gap.end()))
+      gaps.push(GapView { aftershock: cluster[i].0, gap: to_degrees(gap.width), from, to })
+    }
+
+    CoverageView {
+      stations: state.stations().size,
+      summary: current.summary().map(it => view(it)),
+      gaps,
+    }
+  })
+}
+
+data MilestoneView {
+  time: Moment,
+  site: Text,
+  event: Event,
+  stations: Int,
+  before: SummaryView?,
+  after: SummaryView?,
+}
+
+data History is Json { history: List<MilestoneView>, next: Text? }
+
+fn show_history(_: SignedIn<Text>, request: Request, wanted: Wanted) -> History {
+  database.read(request, state => {
+    page = state.history.all().page(wanted.cursor, wanted.limit, (_, milestone) => {
+      MilestoneView {
+        time: milestone.time,
+        site: milestone.site,
+        event: milestone.event,
+        stations: milestone.stations,
+        before: milestone.before.map(it => view(it)),
+        after: milestone.after.map(it => view(it)),
+      }
+    })
+
+    History { history: page.items, next: page.next }
+  })
+}
