@@ -2,6 +2,8 @@
 // 2027-03-01 just after 09:00 UTC.
 import json
 import tasks
+import server/access_test { Customer }
+import server/request_search
 import server/scenarios { Reply, TestClient, anonymous, as_user, kill, start, wait }
 
 with scenarios
@@ -390,4 +392,57 @@ test "the next site follows the cluster as it shifts" {
     _ = put_aftershock(cora, "first", "2027-02-20T08:00:00Z", 0.0, 0.0)
     expect answer(cora, "alpha", "north", 1, good).text_at("orders.site") == "east"
   })
+}
+
+test "whatever fails, a retried report installs one station and gets one next site" {
+  with_server(() => {
+    cora = set_up_field()
+    _ = send_out(cora, "alpha")
+    keyed = cora.with_header("idempotency-key", "report")
+    first = simulate(() => answer(keyed, "alpha", "north", 1, good))
+    if first.end is :status(200) { expect site_status(cora, "north") == "installed" }
+
+    expect answer(keyed, "alpha", "north", 1, good).text_at("orders.site") == "south"
+    expect cora.get("/coverage/history").int_at("history.size") == 1
+    expect cora.get("/crews/alpha/orders").text_at("site") == "south"
+    expect send_out(cora, "bravo").text_at("site") == "east"
+  })
+}
+
+// Takes a crew through a day's work, so that the next two tests have requests to vary.
+fn set_up_team(name: Str) -> Customer {
+  cora = set_up_field()
+  (worker, scientist) = (add_person(cora, name), add_person(cora, "{name}-scientist"))
+  leaver = add_person(cora, "{name}-leaver", is_coordinator: true)
+  _ = cora.put("/sites/mistake", `{"latitude":1,"longitude":1,"work_minutes":60}`)
+  _ = cora.delete("/sites/mistake")
+  _ = put_crew(cora, name, "18:00", [name])
+  first = send_out(worker, name).text_at("site")
+  poor = `{"ground":"loose","noise":"nearby_source","sunlight":"partial","recording":"faulty"}`
+  _ = answer(worker, name, first, 1, poor)
+  second = answer(worker, name, first, 2, good).text_at("orders.site")
+  _ = worker.post("/crews/{name}/release", json.object().put("site", second).finish())
+  _ = send_out(worker, name)
+  _ = cora.post("/sites/{first}/reopen", "")
+  Customer {
+    people: [cora, worker, scientist],
+    refused: [
+      (scientist, "POST PUT DELETE /* except /login /logout /password"),
+      (
+        worker,
+        "POST PUT DELETE /* except /login /logout /password /crews/:crew/dispatch /crews/:crew/checks /crews/:crew/release",
+      ),
+    ],
+    leavers: [(leaver, cora.new_request("DELETE", "/people/{name}-leaver", ""))],
+  }
+}
+
+test "each route refuses those who may not use it" {
+  set_time_limit(5m)
+  access_test.run(with_server, set_up_team, [:shared("/*")])
+}
+
+test "no sequence of requests breaks a rule" (seed: request_search.Seed) {
+  set_time_limit(5m)
+  request_search.run(with_server, seed, set_up_team)
 }

@@ -1,3 +1,5 @@
+import ./travel { Timetable }
+
 fn add_aftershock(edit state: State, id: Str, after: Duration) {
   state.aftershocks.put(id, Aftershock {
     time: Moment.epoch() + after,
@@ -19,4 +21,86 @@ test "a busy cluster is its latest 200 aftershocks" {
   var state = State {}
   for i in 0..250 { add_aftershock(edit state, "{i}", 1m * i) }
   expect state.cluster().size == 200 and state.cluster()[199].0 == "50"
+}
+
+// The rest break each rule on purpose. The routes never do, so nothing else would notice if one
+// were weakened.
+
+fn assignment(crew: Str, site: Str, work_minutes: u32 = 90, minutes_home: u32 = 10) -> Assignment {
+  times = Timetable { departs: Moment.epoch(), minutes_out: 10, work_minutes, minutes_home }
+  Assignment { crew, trip: Trip { times, route_out: ["camp", site], route_home: [site, "camp"] } }
+}
+
+const passed = Status.installed(Station {
+  visit: Visit {
+    crew: "alpha",
+    time: Moment.epoch(),
+    answers: Answers { ground: :rock, noise: :quiet, sunlight: :open, recording: :clean },
+  },
+})
+
+// Returns the rule that Ann breaks by this edit, or "". She's in the crews alpha and bravo, which
+// have two hours left, and alpha holds the site "held".
+fn broken_by(make_edit: fn(edit State)) -> Text {
+  var before = State {}
+  for i, (name, status) in [("held", Status.open), ("free", Status.open), ("done", passed)] {
+    before.sites.put(name, Site {
+      position: Position { north: i, east: 0 },
+      work_minutes: 90,
+      status,
+    })
+
+    before.roads.put(("camp", name), 10)
+    before.roads.put((name, "camp"), 10)
+  }
+
+  for (name, member) in [("alpha", "ann"), ("bravo", "ann"), ("other", "bo")] {
+    before.crews.put(name, Crew { base: "camp", cutoff: Moment.epoch() + 2h, member_ids: [member] })
+  }
+
+  before.assignments.put("held", assignment("alpha", "held"))
+  var after = copy before, tx = saved_state.fake_tx("ann", Moment.epoch())
+  make_edit(edit after)
+  saved_state.run_rules(before, after, edit tx)
+  tx.broken_rule.map(broken => "{broken.text()}") else ""
+}
+
+test "a site that one crew holds isn't given to another" {
+  expect broken_by(state => state.assignments.put("free", assignment("bravo", "free"))) == ""
+  expect broken_by(state => state.assignments.put("held", assignment("bravo", "held")))
+    .contains("given to another")
+}
+
+test "a trip ends before the cutoff, by the recorded times" {
+  expect broken_by(state => state.assignments.put("free", assignment("bravo", "free", 100)))
+    .contains("cutoff")
+  expect broken_by(state => state.assignments.put("held", assignment("alpha", "held", 100)))
+    .contains("cutoff")
+  expect broken_by(state => state.assignments.put("free", assignment("bravo", "free", 100, 9)))
+    .contains("recorded roads")
+}
+
+test "a station is where its crew checked it" {
+  expect broken_by(state => {
+    _ = state.sites.update("free", site => { site.status = passed })
+  }).contains("checked it")
+
+  expect broken_by(state => {
+    _ = state.sites.update("done", site => { site.position.east = 1 })
+  }).contains("checked it")
+}
+
+test "nobody speaks for another crew" {
+  expect broken_by(state => state.assignments.put("free", assignment("other", "free")))
+    .contains("speak for it")
+}
+
+test "sites and roads are limited" {
+  expect broken_by(
+    state => for i in 3..501 {
+      state.sites.put("{i}", Site { position: Position { north: i, east: 0 }, work_minutes: 90 })
+    }
+  ).contains("500 sites")
+  expect broken_by(state => for i in 6..10_001 { state.roads.put(("camp", "{i}"), 1) })
+    .contains("10,000 road times")
 }
