@@ -12,9 +12,13 @@ import ./visits { Release, Report, Verdict }
 
 pub fn add_routes(edit router: http.Router<Text>) {
   router.read("GET /crews/:crew/orders", show_orders)
-  router.write("POST /crews/:crew/dispatch", send_out)
-  router.write("POST /crews/:crew/checks", report_checks)
   router.write("POST /crews/:crew/release", give_up)
+
+  // These choose a site, which at the limits could pass the usual 250 ms on a slow machine.
+  router.with(http.Options { cpu: 1s }, group => {
+    group.write("POST /crews/:crew/dispatch", send_out)
+    group.write("POST /crews/:crew/checks", report_checks)
+  })
 }
 
 fn show_orders(_: SignedIn<Text>, request: Request, crew: Name) -> Orders {

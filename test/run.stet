@@ -1,14 +1,33 @@
-// Runs the built server, for what a simulation can't show: real sockets and files.
+// Runs the built server at its limits: 500 sites, 10,000 road times and a full cluster. One crew
+// installs some stations, and the server is then killed.
 import exec
 import json { Json }
+import random
 import settings
 import unix
 import web
 
 data Login is Json { name: Text, password: Text }
 data Session is Json { token: Text }
-data Site is Json { name: Text }
-data Sites is Json { sites: List<Site> }
+data Road { from: Text, to: Text, minutes: Int }
+data Roads is Json { roads: List<Road> }
+data Site is Json { latitude: F64, longitude: F64 }
+data Aftershock { id: Text, time: Moment, latitude: F64, longitude: F64 }
+data Aftershocks is Json { aftershocks: List<Aftershock> }
+data Crew is Json { base: Text, cutoff: Moment, people: List<Text> }
+data Orders is Json { site: Text? }
+data Judged is Json { orders: Orders }
+data Summary { aftershocks: Int, surrounded: Int }
+data Coverage is Json { stations: Int, summary: Summary }
+
+pub const site_count = 500
+
+const good: Map<Text, Text> = Map.of_pairs([
+  ("ground", "rock"),
+  ("noise", "quiet"),
+  ("sunlight", "open"),
+  ("recording", "clean"),
+])
 
 // Starts the server, and waits until it says that it's ready.
 fn start() -> exec.Child {
@@ -32,18 +51,68 @@ fn put(api: web.Client, path: Url, body: Str) {
   _ = api.request(path, web.Request { method: "PUT", body: :json(body) })
 }
 
-fn main() {
+fn post(api: web.Client, path: Url, body: Str) { _ = api.post(path, :json(body)) }
+
+// The roads form one long chain, with the sites at its far end, so that routes are long too.
+fn enter_field(api: web.Client) {
+  for batch in 0..10 {
+    roads = List.filled_by(500, i => {
+      Road { from: "p{batch * 500 + i}", to: "p{batch * 500 + i + 1}", minutes: 1 }
+    })
+
+    post(api, "/roads", json.encode(Roads { roads }))
+  }
+
+  var rng = random.new(1)
+  for i in 0..site_count {
+    site = Site { latitude: 35.0 + rng.float(), longitude: -118.0 + rng.float() }
+    put(api, "/sites/p{5000 - i}", json.encode(site))
+  }
+
+  now = Clock.now()
+  for batch in 0..40 {
+    aftershocks = List.filled_by(500, i => {
+      (latitude, longitude) = (35.4 + rng.float() / 5.0, -117.6 + rng.float() / 5.0)
+      Aftershock { id: "a{batch}-{i}", time: now - 1s * (batch * 500 + i), latitude, longitude }
+    })
+
+    post(api, "/aftershocks", json.encode(Aftershocks { aftershocks }))
+  }
+
+  put(api, "/crews/alpha", json.encode(Crew { base: "p0", cutoff: now + 1000h, people: [] }))
+}
+
+fn install_stations(api: web.Client, count: Int) {
+  var orders = api.post_json<Orders>("/crews/alpha/dispatch", `{"at":"p0"}`), slowest = 0s
+  for _ in 0..count {
+    site = orders.site else panic("the crew was sent home")
+    report = json.object().put("site", site).put("round", 1).put("answers", good)
+    began = Clock.monotonic()
+    orders = api.post_json<Judged>("/crews/alpha/checks", report.finish()).orders
+    slowest = max(slowest, Clock.monotonic() - began)
+  }
+
+  Console.print("The slowest report took {slowest}.")
+}
+
+fn main() { deploy(40) }
+
+pub fn deploy(stations: Int) {
   url = settings.url("URL") else panic("URL isn't set")
   var api = web.Client { site: web.site(url) }, server = start()
   login = Login { name: "cora", password: "a long password" }
   token = api.post_json<Session>("/login", json.encode(login)).token
   api.auth = web.bearer_from_secret(copy token, url)
-  put(api, "/sites/ridge", `{"latitude":35.5,"longitude":-117.25}`)
+  enter_field(api)
+  install_stations(api, stations)
 
-  // The site is really on the disk.
+  // The stations are really on the disk.
   _ = exec.stop(server, :kill, 0s)
   server = start()
-  if api.get_json<Sites>("/sites").sites.size != 1 { panic("the site is lost") }
+  summary = Summary { aftershocks: 200, surrounded: 200 }
+  if api.get_json<Coverage>("/coverage") != (Coverage { stations, summary }) {
+    panic("the coverage is wrong")
+  }
 
   // On Windows, :term is a kill.
   stopped = exec.stop(server, :term, 10s)
