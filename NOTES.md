@@ -17,3 +17,26 @@
 5. A crew is sent to the reachable site that most improves the network, if there is one.
 6. Only a coordinator enters sites, roads, aftershocks and crews, and only a crew's own people or a
    coordinator report for it.
+
+## Other rules
+- The cluster is the latest 200 aftershocks within 72 hours of the newest one. Each weighs the same.
+- An aftershock more than five minutes in the future is refused, along with the rest of its batch.
+- The best site leaves the smallest mean gap over the cluster. Ties go to the most even spread of
+  stations, then the shortest drive, then the first name. So the first station goes to the nearest
+  site, and a crew is still sent when no site in reach would narrow a gap.
+- The choice assumes that the sites that other crews hold will pass. The reports don't.
+- An aftershock is `surrounded` if its gap is under 180 degrees. With fewer than two directions to
+  stations, the gap is 360. A station right above an aftershock gives it no direction.
+- Bearings are rounded to a hundredth of a degree, and positions to a millionth.
+- A trip starts when it's given, and allows the site's `work_minutes` (30 to 1440, or 90 if they're
+  left out). It has no margin, but getting back exactly at the cutoff is too late.
+- A round of remedies takes 30 minutes, and all four questions are then asked again. Answers that
+  are still poor in round 3 reject the site. If a remedy doesn't fit in the day, the site stays open.
+- Passing answers are accepted even after the crew should have left.
+- A crew holds its site until it finishes or releases it, even past its cutoff. Meanwhile the site
+  can't be edited, and neither it nor the crew can be deleted. A station can't be moved or deleted.
+- Orders are replanned from where the trip began, so closing a road behind a crew can turn it back.
+- A name is 1 to 64 letters, digits, dashes or underscores, and its case matters.
+- There may be 500 sites and 10,000 road times, counting each direction. A road takes 1 to 1440
+  minutes, and a request's body may be 64 KiB.
+- Only the coordinator from the settings can remove other coordinators.

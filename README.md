@@ -1,4 +1,88 @@
 # Aftershock Station Placement
 
 An HTTP service that sends field crews to the seismometer sites that best surround a cluster of
-aftershocks.
+aftershocks. A coordinator enters sites, road times and aftershocks. Each crew gets the site that
+most narrows the gaps, among those that it can return from in time, and its answers there lead to a
+station, a remedy or another site. Scientists see what each station did for the coverage.
+
+## Running it
+    stet build
+    ADMIN_NAME=cora ADMIN_PASSWORD='a long password' tmp/main
+
+It listens on `HOST` and `PORT` (127.0.0.1:8080), and keeps its data in `DATA` (data/). The two
+settings above make the first coordinator. In another shell:
+
+```sh
+TOKEN=$(curl -s 127.0.0.1:8080/login --json '{"name":"cora","password":"a long password"}' |
+  sed 's/.*"token":"\([^"]*\)".*/\1/')
+api() { curl -s -w '\n' -H "Authorization: Bearer $TOKEN" -X "$1" "127.0.0.1:8080$2" ${3:+--json} ${3:+"$3"}; }
+
+api PUT /sites/ridge '{"latitude":35.9,"longitude":-117.6}'
+api PUT /sites/playa '{"latitude":35.6,"longitude":-117.4,"work_minutes":120}'
+api POST /roads '{"roads":[{"from":"camp","to":"ridge","minutes":25},{"from":"camp","to":"playa","minutes":40}]}'
+api POST /aftershocks '{"aftershocks":[{"id":"a1","time":"2027-01-08T06:00:00Z","latitude":35.77,"longitude":-117.6}]}'
+api POST /people '{"name":"ann","password":"another long one"}'
+api PUT /crews/alpha '{"base":"camp","cutoff":"2099-01-01T18:00:00Z","people":["ann"]}'
+
+api POST /crews/alpha/dispatch '{"at":"camp"}'
+api POST /crews/alpha/checks '{"site":"ridge","round":1,"answers":{"ground":"loose","noise":"quiet","sunlight":"open","recording":"clean"}}'
+api POST /crews/alpha/checks '{"site":"ridge","round":2,"answers":{"ground":"firm","noise":"quiet","sunlight":"open","recording":"clean"}}'
+api POST /crews/alpha/checks '{"site":"playa","round":1,"answers":{"ground":"rock","noise":"quiet","sunlight":"open","recording":"clean"}}'
+api GET /coverage
+api GET /coverage/history
+```
+
+## Routes
+| Who | Route | What it does |
+|-|-|-|
+| Anyone | `POST /login`, `GET /healthz` | |
+| Any account | `GET /coverage` | Each aftershock's widest gap, clockwise `from` one bearing `to` another, in degrees |
+| | `GET /coverage/history` | The coverage before and after each station was installed or retired |
+| | `GET /sites`, `/roads`, `/aftershocks`, `/crews` | What has been entered, and each site's status and answers |
+| | `GET /crews/:crew/orders` | The orders of a crew that holds a site, by the latest roads and cutoff |
+| | `POST /password`, `POST /logout` | The first takes `old_password` and `new_password` |
+| The crew's people, or a coordinator | `POST /crews/:crew/dispatch` | Sends the crew out from where it's `at` |
+| | `POST /crews/:crew/checks` | Takes some or all of a round's answers, and returns a `verdict` and new `orders` |
+| | `POST /crews/:crew/release` | Gives up a `site`, which is rejected if `is_unusable` is true |
+| Coordinators | `PUT`, `DELETE /sites/:site` | A site is also the place on the roads that has its name |
+| | `POST /sites/:site/reopen` | Offers a rejected site again, or retires a station |
+| | `POST /roads`, `DELETE /roads/:from/:to` | With `"both_ways":false`, a time is for one direction. Deleting closes both |
+| | `POST /aftershocks`, `DELETE /aftershocks/:id` | Sending an id again replaces its aftershock |
+| | `PUT`, `DELETE /crews/:crew` | Send a new `cutoff` each day |
+| | `GET`, `POST /people`, `DELETE /people/:name` | A new person may have `"is_coordinator":true` |
+
+Roads, aftershocks and the history come in pages: pass a reply's `next` as `?cursor=`. A write that
+repeats an `idempotency-key` header gets its first reply again.
+
+The `action` in a crew's orders is `install`, `go_home` or `turn_back`. A crew that turns back
+releases its site, and asks to be dispatched from where it is. If `way_home` is missing, no recorded
+road leads to its base. A `verdict` is `incomplete`, `remedy`, `installed`, `rejected` or
+`out_of_time`, and after the last three the crew is sent on at once.
+
+| Check | Passes | Gets a remedy | Rejects the site |
+|-|-|-|-|
+| `ground` | `rock`, `firm` | `loose` | `unstable` |
+| `noise` | `quiet` | `nearby_source` | `everywhere` |
+| `sunlight` | `open` | `partial` | `shaded` |
+| `recording` | `clean` | `faulty` | |
+
+NOTES.md has the finer rules, and the open questions.
+
+## What's proved, and what isn't
+- **Stations.** It's proved that answers pass exactly when all four are good, that the list of
+  stations has every installed site and only sites with passing answers, and that a station is at
+  the position that a crew held. That the reports are worked out from this list is only tested.
+- **Gaps.** It's proved that the widest gap among any bearings has no station inside it and that no
+  gap is wider, across north too. Working out bearings from positions is only tested.
+- **One crew to a site.** A site has room for one assignment, and it's proved that no request
+  hands a held site to another crew. The store refuses a second site at the same coordinates.
+- **Cutoffs.** It's proved that no trip is saved, even for a remedy, unless its drive out, work and
+  drive home end before the crew's cutoff. That its drives are the sums of recorded road times, and
+  end at the base, is checked on every change. That they're the quickest, and that a crew is told to
+  turn back when things change, is only tested.
+- **The best site.** It's proved that the chosen site ranks first among the candidates, and that one
+  is chosen if there are any. Finding the candidates and working out their ranks is only tested.
+- **Access** is tested for each role. Who may speak for a crew is also checked on every change.
+
+Tests also cover crashes, retries and crews that ask at once. test/run.stet runs the built server
+with 500 sites and 10,000 road times, where a report and the next choice take about 0.1 s at worst.
