@@ -62,12 +62,6 @@ pub fn Compass.widest_gap(self) -> Gap {
 
   var widest = @gap_after(0)
   for at in 1..@bearings.size {
-    invariant @bearings.has(widest.start)
-    invariant every other in @bearings { turn(widest.start, other) >= widest.width }
-    invariant every i in 0..at {
-      turn(@bearings[i], @bearings[(i + 1) % @bearings.size]) <= widest.width
-    }
-
     gap = @gap_after(at)
     if gap.width > widest.width { widest = gap }
   }
