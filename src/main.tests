@@ -171,6 +171,11 @@ fn send_out(client: TestClient, crew: Str) -> Reply {
   client.post("/crews/{crew}/dispatch", `{"at":"camp"}`)
 }
 
+fn time_at_work(reply: Reply, orders: Str = "") -> Duration {
+  json.decode<Moment>(reply.json_at("{orders}work_ends"))
+    - json.decode<Moment>(reply.json_at("{orders}arrives"))
+}
+
 test "the second crew goes to the far side from the first" {
   with_server(() => {
     cora = set_up_field()
@@ -193,6 +198,19 @@ test "a crew gets a worse site, or none, if the best would keep it out too late"
     expect send_out(cora, "bravo").text_at("reason") == "no_site_in_reach"
     _ = put_crew(cora, "bravo", "11:11")
     expect send_out(cora, "bravo").text_at("site") == "east"
+  })
+}
+
+test "a site's own work time decides whether it fits in the day" {
+  with_server(() => {
+    cora = set_up_field()
+    _ = cora.put("/sites/north", `{"latitude":0.2,"longitude":0,"work_minutes":520}`)
+    expect send_out(cora, "alpha").text_at("site") == "east"  // North takes 9 hours in all.
+
+    _ = cora.put("/sites/north", `{"latitude":0.2,"longitude":0,"work_minutes":519}`)
+    for site in ["west", "south"] { _ = cora.delete("/sites/{site}") }
+    sent = send_out(cora, "bravo")
+    expect sent.text_at("site") == "north" and time_at_work(sent) == 519m
   })
 }
 
@@ -287,6 +305,7 @@ test "after a remedy, every question is asked again" {
     poor = answer(cora, "alpha", "north", 1, loose)
     expect poor.text_at("verdict") == "remedy"
       and poor.text_at("orders.remedies.0.check") == "ground"
+    expect time_at_work(poor, "orders.") == 30m
     expect answer(cora, "alpha", "north", 1, loose).text_at("error") == "wrong_round"
     expect answer(cora, "alpha", "north", 2, `{"ground":"firm"}`).int_at("orders.questions.size")
       == 3

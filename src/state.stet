@@ -132,12 +132,13 @@ fn State.station_events(self, before: State) -> List<(Text, Event)> {
   events
 }
 
-// Tests each trip that a change gave out, along with its site's name and its crew.
-fn State.all_new_trips(self, before: State, rule: fn(Str, Crew, Trip) -> Bool) -> Bool {
+// Tests the work that a change gave out, along with its site's name and its crew. Another round is
+// new work, even if its trip is the old one.
+fn State.all_new_work(self, before: State, rule: fn(Str, Crew, Assignment) -> Bool) -> Bool {
   @assignments.all_changes(before.assignments, (site, was, now) => {
-    assignment = now else return true
-    was?.trip == some(assignment.trip)
-      or (@crews.get(assignment.crew) is some(crew) and rule(site, crew, assignment.trip))
+    work = now else return true
+    (was?.trip == some(work.trip) and was?.round == some(work.round))
+      or (@crews.get(work.crew) is some(crew) and rule(site, crew, work))
   })
 }
 
@@ -171,15 +172,36 @@ pub State is saved_state.Stored {
     kept_one_crew = tx.keeps_rule("a site that one crew holds isn't given to another", one_crew)
     proved require kept_one_crew
 
-    in_time = after.all_new_trips(before, (_, crew, trip) => {
-      trip.times.departs == tx.now and trip.times.ends_before(crew.cutoff)
+    in_time = after.all_new_work(before, (_, crew, work) => {
+      work.trip.times.departs == tx.now and work.trip.times.ends_before(crew.cutoff)
     })
 
     kept_in_time = tx.keeps_rule("a trip ends before its crew's cutoff", in_time)
     proved require kept_in_time
 
+    // A trip that allowed less would end in time only on paper.
+    time_to_work = after.all_new_work(before, (name, _, work) => {
+      allowed = Int(work.trip.times.work_minutes)
+      if work.round == 1 {
+        return sites.get(name) is some(site) and allowed == site.work_minutes
+      }
+
+      before.assignments.get(name)?.round == some(work.round - 1)
+        and allowed == checks.remedy_minutes
+    })
+
+    kept_time_to_work = tx.keeps_rule("a trip allows the time that its work takes", time_to_work)
+    proved require kept_time_to_work
+
+    to_open_site = after.all_new_work(before, (name, _, work) => {
+      work.round > 1 or sites.get(name)?.status is some(:open)
+    })
+
+    kept_to_open_site = tx.keeps_rule("a crew is only sent to an open site", to_open_site)
+    proved require kept_to_open_site
+
     on_roads =
-      after.all_new_trips(before, (site, crew, trip) => trip.follows(roads, site, crew.base))
+      after.all_new_work(before, (site, crew, work) => work.trip.follows(roads, site, crew.base))
     tx.guard_rule("a trip's times are those of the recorded roads", on_roads)
 
     // A station that was moved would count at a spot that nobody has checked.

@@ -76,8 +76,34 @@ test "a trip ends before the cutoff, by the recorded times" {
     .contains("cutoff")
   expect broken_by(state => state.assignments.put("held", assignment("alpha", "held", 100)))
     .contains("cutoff")
-  expect broken_by(state => state.assignments.put("free", assignment("bravo", "free", 100, 9)))
+  expect broken_by(state => state.assignments.put("free", assignment("bravo", "free", 90, 9)))
     .contains("recorded roads")
+}
+
+// A round of remedies, for a crew that's already at the site.
+fn remedy(crew: Str, site: Str, round: Round = 2, work_minutes: u32 = 30) -> Assignment {
+  times = Timetable { departs: Moment.epoch(), minutes_out: 0, work_minutes, minutes_home: 10 }
+  Assignment { crew, round, trip: Trip { times, route_out: [site], route_home: [site, "camp"] } }
+}
+
+test "a trip allows its site's work time, and only a remedy takes less" {
+  expect broken_by(state => state.assignments.put("held", remedy("alpha", "held"))) == ""
+
+  (site, too_short) = each(
+    ("free", assignment("bravo", "free", 89)),
+    ("free", remedy("bravo", "free")),
+    ("held", remedy("alpha", "held", round: 1)),
+    ("held", remedy("alpha", "held", round: 3)),
+    ("held", remedy("alpha", "held", work_minutes: 29)),
+    ("held", Assignment { ..assignment("alpha", "held"), round: 2 }),
+  )
+
+  expect broken_by(state => state.assignments.put(site, too_short)).contains("its work takes")
+}
+
+test "a crew isn't sent to a station" {
+  expect broken_by(state => state.assignments.put("done", assignment("bravo", "done")))
+    .contains("open site")
 }
 
 test "a station is where its crew checked it" {
