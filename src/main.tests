@@ -190,6 +190,20 @@ test "the second crew goes to the far side from the first" {
   })
 }
 
+test "a trip starts where the crew says it is" {
+  with_server(() => {
+    cora = set_up_field()
+    _ = put_road(cora, "motel", "west", 5, both_ways: false)
+    sent = cora.post("/crews/alpha/dispatch", `{"at":"motel"}`)
+    expect sent.json_at("route_out") == `["motel","west"]`
+    expect cora.get("/crews/alpha/orders").json_at("route_out") == `["motel","west"]`
+    expect answer(cora, "alpha", "west", 1, loose).json_at("orders.route_out") == `["west"]`
+
+    lost = cora.post("/crews/bravo/dispatch", `{"at":"nowhere"}`)
+    expect lost.body == `{"action":"go_home","reason":"no_site_in_reach"}`
+  })
+}
+
 test "a crew gets a worse site, or none, if the best would keep it out too late" {
   with_server(() => {
     cora = set_up_field()

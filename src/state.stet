@@ -204,6 +204,14 @@ pub State is saved_state.Stored {
       after.all_new_work(before, (site, crew, work) => work.trip.follows(roads, site, crew.base))
     tx.guard_rule("a trip's times are those of the recorded roads", on_roads)
 
+    // A crew with no site says where it is, which only its request shows.
+    from_last_site = after.all_new_work(before, (_, _, work) => {
+      (last_site, _) = before.assignment_of(work.crew) else return true
+      work.trip.route_out.first() == some(last_site)
+    })
+
+    tx.guard_rule("a crew that's at a site sets out from there", from_last_site)
+
     // A station that was moved would count at a spot that nobody has checked.
     checked_there = sites.all_changes(before.sites, (name, was, now) => {
       site = now else return true

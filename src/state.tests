@@ -43,10 +43,11 @@ const passed = Status.installed(Station {
 // have two hours left, and alpha holds the site "held".
 fn broken_by(make_edit: fn(edit State)) -> Text {
   var before = State {}
-  for i, (name, status) in [("held", Status.open), ("free", Status.open), ("done", passed)] {
+  sites = [("held", Status.open), ("free", Status.open), ("done", passed), ("quick", Status.open)]
+  for i, (name, status) in sites {
     before.sites.put(name, Site {
       position: Position { north: i, east: 0 },
-      work_minutes: 90,
+      work_minutes: if name == "quick" { 60 } else { 90 },
       status,
     })
 
@@ -101,6 +102,23 @@ test "a trip allows its site's work time, and only a remedy takes less" {
   expect broken_by(state => state.assignments.put(site, too_short)).contains("its work takes")
 }
 
+test "a crew that's at a site sets out from there, for a remedy or another site" {
+  from_camp = Assignment { ..assignment("alpha", "held", 30), round: 2 }
+  expect broken_by(state => state.assignments.put("held", from_camp)).contains("from there")
+
+  var onward = assignment("alpha", "quick", 60)
+  expect broken_by(state => move_on(edit state, onward)).contains("from there")
+
+  onward.trip.route_out = ["held", "camp", "quick"]
+  onward.trip.times.minutes_out = 20
+  expect broken_by(state => move_on(edit state, onward)) == ""
+}
+
+fn move_on(edit state: State, onward: Assignment) {
+  state.assignments.remove("held")
+  state.assignments.put("quick", onward)
+}
+
 test "a crew isn't sent to a station" {
   expect broken_by(state => state.assignments.put("done", assignment("bravo", "done")))
     .contains("open site")
@@ -123,10 +141,10 @@ test "nobody speaks for another crew" {
 
 test "sites and roads are limited" {
   expect broken_by(
-    state => for i in 3..501 {
+    state => for i in 4..501 {
       state.sites.put("{i}", Site { position: Position { north: i, east: 0 }, work_minutes: 90 })
     }
   ).contains("500 sites")
-  expect broken_by(state => for i in 6..10_001 { state.roads.put(("camp", "{i}"), 1) })
+  expect broken_by(state => for i in 8..10_001 { state.roads.put(("camp", "{i}"), 1) })
     .contains("10,000 road times")
 }
