@@ -255,6 +255,31 @@ test "a crew is told to turn back once its trip no longer fits, and keeps its si
   })
 }
 
+test "orders give the way home from the site, by the latest roads and base" {
+  with_server(() => {
+    cora = set_up_field()
+    _ = put_road(cora, "north", "ford", 3, both_ways: false)
+    _ = put_road(cora, "ford", "camp", 4, both_ways: false)
+    sent = send_out(cora, "alpha")
+    expect sent.json_at("route_out") == `["camp","north"]`
+    expect sent.json_at("way_home") == `{"route":["north","ford","camp"],"minutes":7}`
+    expect sent.text_at("leave_before") == "2027-03-01T17:53:00.000Z"
+    expect sent.json_at("latitude") == "0.2" and sent.json_at("longitude") == "0"
+
+    _ = cora.delete("/roads/ford/camp")
+    expect cora.get("/crews/alpha/orders").json_at("way_home")
+      == `{"route":["north","camp"],"minutes":10}`
+
+    _ = cora.put("/crews/alpha", `{"base":"east","cutoff":"2027-03-01T18:00:00Z","people":[]}`)
+    to_east = `{"route":["north","camp","east"],"minutes":30}`
+    expect cora.get("/crews/alpha/orders").json_at("way_home") == to_east
+
+    wait(8h + 30m)
+    late = cora.get("/crews/alpha/orders")
+    expect late.text_at("action") == "turn_back" and late.json_at("way_home") == to_east
+  })
+}
+
 test "crews that ask at once get different sites" {
   with_server(() => {
     cora = set_up_field()
