@@ -1,6 +1,6 @@
 // The quickest routes over the recorded roads, and whether a visit ends in time.
-import graph
 import server/store
+import ./routes { RoadMap, Routes, is_drive }
 
 pub type DriveMinutes = Int where 1 <= it <= 1440
 
@@ -20,10 +20,9 @@ pub fn Timetable.work_ends(self) -> Moment { @arrives() + 1m * @work_minutes }
 pub fn Timetable.returns(self) -> Moment { @work_ends() + 1m * @minutes_home }
 
 pub fn Timetable.ends_before(self, cutoff: Moment) -> Bool {
-  claim if result {
-    @departs.micros() + 60_000_000 * (@minutes_out + @work_minutes + @minutes_home)
-      < cutoff.micros()
-  }
+  claim result
+    == (@departs.micros() + 60_000_000 * (@minutes_out + @work_minutes + @minutes_home)
+      < cutoff.micros())
 
   @returns() < cutoff
 }
@@ -48,56 +47,27 @@ pub fn Trip.follows(self, roads: Roads, site: Str, base: Str) -> Bool {
 }
 
 // The quickest routes from a shift's origin to every place, and from every place to its base.
-pub type Planner {
-  pub readonly shift: Shift,
-  nodes: Map<Text, Size>,
-  places: List<Text>,
-  outward: graph.ShortestPaths,
-  homeward: graph.ShortestPaths,  // These run backward, from the base.
-}
+pub type Planner { pub readonly shift: Shift, outward: Routes, homeward: Routes }
+  claim @outward.way is :out and @outward.hub == @shift.origin
+  claim @homeward.way is :home and @homeward.hub == @shift.base
+  claim identical(@outward.map.roads, @homeward.map.roads)
 
-fn node_for(edit nodes: Map<Text, Size>, place: Str) -> Size {
-  next = nodes.size
-  nodes.get_or_insert(place, next)
-}
+pub spec fn Planner.roads(self) -> Roads { @outward.map.roads }
 
 pub fn Planner.new(roads: Roads, take shift: Shift) -> Planner {
-  claim result.shift == old shift
+  claim result.shift == old shift and identical(result.roads(), roads)
 
-  var nodes = Map<Text, Size>(), edges = List<(Int, Int)>(), costs = List<u32>()
-  origin = node_for(edit nodes, shift.origin)
-  base = node_for(edit nodes, shift.base)
-  for road in roads.all() {
-    (from, to) = road.key()
-    start = node_for(edit nodes, from)
-    edges.push((start, node_for(edit nodes, to)))
-    costs.push(u32(road.value()))
-  }
-
-  network = graph.Network.from_edges(nodes.size, edges) else panic("every place has a node")
+  map = Frozen.of(RoadMap(roads, [shift.origin, shift.base]))
   Planner {
+    outward: Routes(map, :out, shift.origin),
+    homeward: Routes(map, :home, shift.base),
     shift,
-    places: nodes.keys(),
-    nodes,
-    // allow(slow-guard): there's one start to check
-    outward: network.shortest_paths([origin], costs),
-    // allow(slow-guard): the same
-    homeward: network.reversed().shortest_paths([base], costs),
   }
 }
 
-fn Planner.route(self, paths: graph.ShortestPaths, place: Str) -> List<Text>? {
-  path = try paths.path(try @nodes.get(place))
-  path.nodes.map<Text>(node => @places[node])
-}
+pub fn Planner.route_home(self, place: Str) -> List<Text>? { @homeward.route(place) }
 
-pub fn Planner.route_home(self, place: Str) -> List<Text>? {
-  (try @route(@homeward, place)).reversed()
-}
-
-pub fn Planner.minutes_home(self, place: Str) -> u32? {
-  u32(try @homeward.cost(try @nodes.get(place)))
-}
+pub fn Planner.minutes_home(self, place: Str) -> u32? { u32(try @homeward.minutes(place)) }
 
 // Returns none unless the crew can get to the site, do the work and be back before its cutoff.
 pub fn Planner.timetable(self, site: Str, work_minutes: u32) -> Timetable? {
@@ -107,9 +77,25 @@ pub fn Planner.timetable(self, site: Str, work_minutes: u32) -> Timetable? {
       and times.ends_before(@shift.cutoff)
   }
 
+  // No recorded drive is quicker, and the site is only refused if none would be in time.
+  claim every out: List<Text>, home: List<Text>, minutes_out: u32, minutes_home: u32 {
+    if is_drive(@roads(), out, @shift.origin, site, minutes_out)
+        and is_drive(@roads(), home, site, @shift.base, minutes_home) {
+      if result is some(times) {
+        times.minutes_out <= minutes_out and times.minutes_home <= minutes_home
+      } else {
+        @shift.departs.micros() + 60_000_000 * (minutes_out + work_minutes + minutes_home)
+          >= @shift.cutoff.micros()
+      }
+    }
+  } by {
+    routes.no_drive_is_quicker(@outward, out, site, minutes_out)
+    routes.no_drive_is_quicker(@homeward, home, site, minutes_home)
+  }
+
   times = Timetable {
     departs: @shift.departs,
-    minutes_out: u32(try @outward.cost(try @nodes.get(site))),
+    minutes_out: u32(try @outward.minutes(site)),
     work_minutes,
     minutes_home: try @minutes_home(site),
   }
@@ -120,10 +106,14 @@ pub fn Planner.timetable(self, site: Str, work_minutes: u32) -> Timetable? {
 // The same, with the routes.
 pub fn Planner.trip(self, site: Str, work_minutes: u32) -> Trip? {
   claim result?.times == @timetable(site, work_minutes)
+  claim if result is some(trip) {
+    is_drive(@roads(), trip.route_out, @shift.origin, site, trip.times.minutes_out)
+      and is_drive(@roads(), trip.route_home, site, @shift.base, trip.times.minutes_home)
+  }
 
   Trip {
     times: try @timetable(site, work_minutes),
-    route_out: @route(@outward, site) else panic("a timetable has a route out"),
+    route_out: @outward.route(site) else panic("a timetable has a route out"),
     route_home: @route_home(site) else panic("a timetable has a route home"),
   }
 }
