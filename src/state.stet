@@ -202,7 +202,8 @@ pub State is saved_state.Stored {
 
     on_roads =
       after.all_new_work(before, (site, crew, work) => work.trip.follows(roads, site, crew.base))
-    tx.guard_rule("a trip's times are those of the recorded roads", on_roads)
+    kept_on_roads = tx.keeps_rule("a trip's times are those of the recorded roads", on_roads)
+    proved require kept_on_roads
 
     // A crew with no site says where it is, which only its request shows.
     from_last_site = after.all_new_work(before, (_, _, work) => {
@@ -210,7 +211,9 @@ pub State is saved_state.Stored {
       work.trip.route_out.first() == some(last_site)
     })
 
-    tx.guard_rule("a crew that's at a site sets out from there", from_last_site)
+    kept_from_last_site =
+      tx.keeps_rule("a crew that's at a site sets out from there", from_last_site)
+    proved require kept_from_last_site
 
     // A station that was moved would count at a spot that nobody has checked.
     checked_there = sites.all_changes(before.sites, (name, was, now) => {

@@ -1,6 +1,6 @@
 // The quickest routes over the recorded roads, and whether a visit ends in time.
 import server/store
-import ./routes { RoadMap, Routes, is_drive }
+import ./routes { RoadMap, Routes, driving_time, is_drive, leg_time }
 
 pub type DriveMinutes = Int where 1 <= it <= 1440
 
@@ -32,13 +32,30 @@ pub data Trip { times: Timetable, route_out: List<Text>, route_home: List<Text> 
 
 // Adds up a route's legs, or returns none if one of them isn't recorded.
 fn recorded_minutes(roads: Roads, route: [Text]) -> Int? {
+  require not route.is_empty()
+  claim (result is not none)
+    == every i in 0..route.size - 1 { leg_time(roads, route, i) is not none }
+  claim if result is some(total) { total == driving_time(roads, route, 0, route.size - 1) }
+
   var total = 0
-  for i in 1..route.size { total += try roads.get((route[i - 1], route[i])) }
+  for i in 0..route.size - 1 {
+    invariant total == driving_time(roads, route, 0, i)
+    invariant every earlier in 0..i { leg_time(roads, route, earlier) is not none }
+
+    prove leg_time(roads, route, i) == roads.row((route[i], route[i + 1]))
+    total += try roads.get((route[i], route[i + 1]))
+  }
+
   total
 }
 
 // Checks a trip against the roads, without trusting the search that found it.
 pub fn Trip.follows(self, roads: Roads, site: Str, base: Str) -> Bool {
+  claim result
+    == (@route_out.size > 0
+      and is_drive(roads, @route_out, @route_out[0], site, @times.minutes_out)
+      and is_drive(roads, @route_home, site, base, @times.minutes_home))
+
   @route_out.last() == some(site)
     and @route_home.first() == some(site)
     and @route_home.last() == some(base)
