@@ -2,6 +2,7 @@
 import json { Json }
 import ./checks { Check }
 import ./dispatch { Idle }
+import ./routes { is_drive }
 import ./state { Crew, State }
 import ./travel { Planner }
 
@@ -29,6 +30,20 @@ pub data WayHome { route: List<Text>, minutes: Int }
 pub data Remedy { check: Check, text: Text }
 pub data Question { check: Check, text: Text, choices: List<Text> }
 
+spec fn Install.sets_out(self, state: State, from: Str, departs: Moment) -> Bool {
+  is_drive(
+    state.roads,
+    @route_out,
+    from,
+    @site,
+    (@arrives.micros() - departs.micros()) / 60_000_000,
+  )
+}
+
+spec fn WayHome.leads(self, state: State, from: Str, crew: Crew) -> Bool {
+  is_drive(state.roads, @route, from, crew.base, @minutes)
+}
+
 // Returns none if no recorded road leads to the base.
 fn way_home(planner: Planner, from: Str) -> WayHome? {
   WayHome { route: try planner.route_home(from), minutes: try planner.minutes_home(from) }
@@ -41,6 +56,21 @@ pub fn current(state: State, crew_name: Str, crew: Crew, now: Moment) -> Orders?
     now < orders.leave_before
       and orders.work_ends < orders.leave_before
       and orders.leave_before + 1m * orders.way_home.minutes <= crew.cutoff
+  }
+
+  // They're for the site that the crew holds, and their routes and times are on today's roads.
+  claim (result is none) == (state.assignment_of(crew_name) is none)
+  claim if state.assignment_of(crew_name) is some((site, held)) {
+    match result {
+      some(:install(orders)) => orders.site == site
+        and orders.round == held.round
+        and orders.sets_out(state, held.trip.route_out[0], held.trip.times.departs)
+        and orders.work_ends == orders.arrives + 1m * held.trip.times.work_minutes
+        and orders.way_home.leads(state, site, crew)
+      some(:turn_back(orders)) =>
+        orders.site == site and (orders.way_home is not some(way) or way.leads(state, site, crew))
+      else => false
+    }
   }
 
   (site, assignment) = try state.assignment_of(crew_name)
@@ -71,6 +101,16 @@ pub fn current(state: State, crew_name: Str, crew: Crew, now: Moment) -> Orders?
 
 // Sends a crew on from `origin`, to a site or else home.
 pub fn send_on(edit state: State, crew_name: Str, crew: Crew, origin: Str, now: Moment) -> Orders {
+  claim if succeeds {
+    match result {
+      :install(orders) => orders.sets_out(state, origin, now)
+        and state.sites.row(orders.site) is some(site)
+        and orders.work_ends == orders.arrives + 1m * site.work_minutes
+      :go_home(orders) => orders.way_home is not some(way) or way.leads(state, origin, crew)
+      :turn_back(_) => state.crews.row(crew_name) != some(crew)
+    }
+  }
+
   if dispatch.assign(edit state, crew_name, origin, now) is some(reason) {
     planner = dispatch.planner_for(state, crew, origin, now)
     return :go_home(GoHome { reason, way_home: way_home(planner, origin) })
