@@ -35,6 +35,28 @@ pub fn Compass.add(edit self, bearing: Bearing) {
 // itself, that's all the way round.
 pub spec fn turn(from: Int, to: Int) -> Int { (to - from - 1).floor_mod(full_circle) + 1 }
 
+// The widest gap by its definition: the farthest that you can turn from one station without
+// passing another. The bearings may come in any order, and may repeat.
+pub spec fn widest_turn(bearings: [Bearing]) -> Int {
+  if bearings.size == 0 { full_circle } else { widest_from(bearings, bearings) }
+}
+
+spec fn widest_from(starts: [Bearing], bearings: [Bearing]) -> Int {
+  claim every from in starts { clear_turn(from, bearings) <= result }
+  claim result == 0 or any from in starts { clear_turn(from, bearings) == result }
+
+  last = starts.last() else return 0
+  max(clear_turn(last, bearings), widest_from(starts[..starts.size - 1], bearings))
+}
+
+spec fn clear_turn(from: Bearing, bearings: [Bearing]) -> Int {
+  claim result <= full_circle and every to in bearings { result <= turn(from, to) }
+  claim result == full_circle or any to in bearings { result == turn(from, to) }
+
+  last = bearings.last() else return full_circle
+  min(turn(from, last), clear_turn(from, bearings[..bearings.size - 1]))
+}
+
 // The gap between one station and the next one clockwise.
 fn Compass.gap_after(self, at: Size) -> Gap {
   require at < @bearings.size
@@ -67,6 +89,17 @@ pub fn Compass.widest_gap(self) -> Gap {
   }
 
   widest
+}
+
+pub proof fn widest_gap_is_widest_turn(compass: Compass, bearings: [Bearing]) {
+  require every bearing: Bearing { compass.bearings.has(bearing) == bearings.has(bearing) }
+  claim compass.widest_gap().width == widest_turn(bearings)
+
+  gap = compass.widest_gap()
+  prove every from in bearings { clear_turn(from, bearings) <= gap.width }
+  prove if bearings.size > 0 {
+    bearings.has(gap.start) and clear_turn(gap.start, bearings) >= gap.width
+  }
 }
 
 // The sum of the gaps' squares, which is least when the stations are evenly spread. It falls when

@@ -1,36 +1,110 @@
 // How well a set of stations surrounds a cluster, and which site would improve on that the most.
-import ./compass { Angle, Compass, Gap, full_circle }
+import ./compass { Angle, Bearing, Compass, Gap, full_circle }
 import ./geo { Position }
+
+pub spec fn bearings_from(epicenter: Position, stations: [Position]) -> [Bearing] {
+  stations.filter_map(station => epicenter.bearing_to(station))
+}
+
+// An aftershock's widest gap, by its definition.
+pub spec fn gap_at(epicenter: Position, stations: [Position]) -> Int {
+  compass.widest_turn(bearings_from(epicenter, stations))
+}
+
+pub spec fn total_gap(epicenters: [Position], stations: [Position]) -> Int {
+  epicenters.sum(epicenter => gap_at(epicenter, stations))
+}
 
 // The stations as they're seen from one aftershock.
 type Viewpoint { epicenter: Position, compass: Compass }
 
+spec fn Viewpoint.sees(self, stations: [Position]) -> Bool {
+  every bearing: Bearing {
+    @compass.bearings.has(bearing) == bearings_from(@epicenter, stations).has(bearing)
+  }
+}
+
 // A station that's right above an aftershock lies in no direction, so it closes no gap.
 fn Viewpoint.add(edit self, station: Position) {
+  claim @epicenter == old @epicenter
+  claim every bearing: Bearing {
+    @compass.bearings.has(bearing)
+      == ((old @compass).bearings.has(bearing) or @epicenter.bearing_to(station) == some(bearing))
+  }
+
   if @epicenter.bearing_to(station) is some(bearing) { @compass.add(bearing) }
+}
+
+fn Viewpoint.new(epicenter: Position, stations: [Position]) -> Viewpoint {
+  claim result.epicenter == epicenter and result.sees(stations)
+
+  var viewpoint = Viewpoint { epicenter, compass: Compass() }
+  for done, station in stations {
+    invariant viewpoint.epicenter == epicenter and viewpoint.sees(stations[..done])
+
+    viewpoint.add(station)
+  }
+
+  viewpoint
 }
 
 // Each aftershock has its own gap, since a long cluster can be surrounded at its middle and open at
 // its ends.
-pub type Coverage { viewpoints: List<Viewpoint> }
-
-pub fn Coverage.new(epicenters: [Position], stations: [Position]) -> Coverage {
-  var viewpoints = epicenters.map(epicenter => Viewpoint { epicenter, compass: Compass() })
-  for edit viewpoint in viewpoints {
-    for station in stations { viewpoint.add(station) }
+pub type Coverage {
+  pub readonly epicenters: ProofOnly<List<Position>>,
+  pub readonly stations: ProofOnly<List<Position>>,
+  viewpoints: List<Viewpoint>,
+}
+  claim @viewpoints.size == @epicenters.size
+  claim every i, viewpoint in @viewpoints {
+    viewpoint.epicenter == @epicenters[i] and viewpoint.sees(@stations)
   }
 
-  Coverage { viewpoints }
+pub fn Coverage.new(epicenters: [Position], stations: [Position]) -> Coverage {
+  claim result.epicenters == epicenters and result.stations == stations
+
+  Coverage {
+    epicenters: proof_only(epicenters),
+    stations: proof_only(stations),
+    viewpoints: epicenters.map(epicenter => Viewpoint(epicenter, stations)),
+  }
 }
 
 // The widest gap of each epicenter, in their order.
-pub fn Coverage.gaps(self) -> List<Gap> { @viewpoints.map(it => it.compass.widest_gap()) }
+pub fn Coverage.gaps(self) -> List<Gap> {
+  claim result.size == @epicenters.size
+  claim every i, gap in result { gap.width == gap_at(@epicenters[i], @stations) } by {
+    compass.widest_gap_is_widest_turn(
+      @viewpoints[i].compass,
+      bearings_from(@epicenters[i], @stations),
+    )
+  }
+
+  // No station is inside a gap.
+  claim every i, gap in result {
+    every bearing in bearings_from(@epicenters[i], @stations) {
+      compass.turn(gap.start, bearing) >= gap.width
+    }
+  }
+
+  @viewpoints.map(it => it.compass.widest_gap())
+}
 
 // An aftershock is surrounded if its gap is under 180 degrees, which puts it inside the network.
 pub data Summary { aftershocks: Int, surrounded: Int, mean_gap: Angle, worst_gap: Angle }
 
 // Returns none if there are no aftershocks.
 pub fn Coverage.summary(self) -> Summary? {
+  claim (result is none) == @epicenters.is_empty()
+  claim if result is some(summary) {
+    summary.aftershocks == @epicenters.size
+      and summary.surrounded == @epicenters.count(it => gap_at(it, @stations) < 180_00)
+      and (every it in @epicenters { gap_at(it, @stations) <= summary.worst_gap })
+      and (any it in @epicenters { gap_at(it, @stations) == summary.worst_gap })
+      and 2 * (summary.mean_gap * summary.aftershocks - total_gap(@epicenters, @stations)).abs()
+        <= summary.aftershocks
+  }
+
   widths = @gaps().map<Angle>(gap => gap.width)
   worst_gap = try widths.max()
   Summary {
@@ -48,15 +122,22 @@ pub data Candidate { name: Text, position: Position, minutes_out: u32 }
 pub data Rank is Ordered { total_gap: Int, unevenness: Int, minutes_out: u32 }
 
 pub fn Coverage.rank(self, candidate: Candidate) -> Rank {
-  var total_gap = 0, unevenness = 0
-  for viewpoint in @viewpoints {
+  claim result.total_gap == total_gap(@epicenters, @stations + [candidate.position])
+  claim result.minutes_out == candidate.minutes_out
+
+  spec stations = @stations + [candidate.position]
+  var gaps = 0, unevenness = 0
+  for done, viewpoint in @viewpoints {
+    invariant gaps == total_gap(@epicenters[..done], stations)
+
     var trial = copy viewpoint
     trial.add(candidate.position)
-    total_gap += trial.compass.widest_gap().width
+    proof compass.widest_gap_is_widest_turn(trial.compass, bearings_from(trial.epicenter, stations))
+    gaps += trial.compass.widest_gap().width
     unevenness += trial.compass.unevenness()
   }
 
-  Rank { total_gap, unevenness, minutes_out: candidate.minutes_out }
+  Rank { total_gap: gaps, unevenness, minutes_out: candidate.minutes_out }
 }
 
 pub fn Coverage.best(self, candidates: [Candidate]) -> Candidate? {
