@@ -83,12 +83,47 @@ const cluster_size = 200
 // The aftershocks to surround, newest first. The window ends at the newest one and not at the
 // present, so that crews still have a target when the catalog falls behind.
 pub fn State.cluster(self) -> List<(Text, Aftershock)> {
+  claim result.size <= 200 and result.is_empty() == (@aftershocks.size() == 0)
+  claim every i, (id, shock) in result {
+    @aftershocks.row(id) == some(shock)
+      and result[0].1.time - shock.time <= 72h
+      and every j in 0..i { result[j].1.time >= shock.time }
+  }
+
+  // An aftershock is only left out if it's too old, or the cluster is full of later ones.
+  claim every (id, shock) in @aftershocks.entries() {
+    result.has((id, shock))
+      or (result.size > 0 and result[0].1.time - shock.time > 72h)
+      or (result.size == 200 and result[199].1.time >= shock.time)
+  }
+
   latest = @aftershocks.all_by(it => it.time).reversed().limit(cluster_size).to_list()
+  prove every i in 0..latest.size {
+    every j in 0..i { latest[j].1.time >= latest[i].1.time }
+  }
+
+  prove every (id, shock) in @aftershocks.entries() {
+    latest.has((id, shock)) or latest.size == 200
+  }
+
+  prove every (id, shock) in @aftershocks.entries() {
+    latest.has((id, shock)) or (latest.size == 200 and latest[199].1.time >= shock.time)
+  }
+
   (_, newest) = latest.first() else return []
+  prove if latest.size == 200 and newest.time - latest[199].1.time <= 72h {
+    every (_, shock) in latest { newest.time - shock.time <= 72h }
+  }
+
   latest.filter(((_, shock)) => newest.time - shock.time <= cluster_window)
 }
 
-pub fn State.epicenters(self) -> List<Position> { @cluster().map(((_, shock)) => shock.position) }
+pub fn State.epicenters(self) -> List<Position> {
+  claim result.size == @cluster().size
+  claim every i, (_, shock) in @cluster() { result[i] == shock.position }
+
+  @cluster().map(((_, shock)) => shock.position)
+}
 
 // The positions that count toward coverage.
 pub fn State.stations(self) -> List<Position> {
@@ -107,7 +142,11 @@ pub fn State.stations(self) -> List<Position> {
   @sites.all().values().filter(site => site.status is :installed(_)).map(site => site.position)
 }
 
-pub fn State.coverage(self) -> Coverage { Coverage(@epicenters(), @stations()) }
+pub fn State.coverage(self) -> Coverage {
+  claim result.epicenters == @epicenters() and result.stations == @stations()
+
+  Coverage(@epicenters(), @stations())
+}
 
 // Returns the site's name too.
 pub fn State.assignment_of(self, crew: Str) -> (Text, Assignment)? {

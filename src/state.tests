@@ -23,6 +23,13 @@ test "a busy cluster is its latest 200 aftershocks" {
   expect state.cluster().size == 200 and state.cluster()[199].0 == "50"
 }
 
+test "aftershocks at the same time each count once" {
+  var state = State {}
+  for id in ["a", "b", "c"] { add_aftershock(edit state, id, 1h) }
+  add_aftershock(edit state, "b", 1h)
+  expect state.cluster().map(((id, _)) => id).sorted() == ["a", "b", "c"]
+}
+
 // The rest break each rule on purpose. The routes never do, so nothing else would notice if one
 // were weakened.
 
