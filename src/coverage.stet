@@ -146,6 +146,13 @@ pub fn Coverage.best(self, candidates: [Candidate]) -> Candidate? {
     candidates.has(chosen) and every other in candidates { @rank(chosen) <= @rank(other) }
   }
 
+  // Of those that tie, it's the first.
+  claim if result is some(chosen) {
+    any at in 0..candidates.size {
+      candidates[at] == chosen and every i in 0..at { @rank(chosen) < @rank(candidates[i]) }
+    }
+  }
+
   ranks = candidates.map(candidate => @rank(candidate))
   candidates[try ranks.find_min_by(rank => rank)]
 }

@@ -1,15 +1,36 @@
 // Sending crews to sites.
 import error
-import ./coverage { Candidate, Coverage }
+import ./coverage { Candidate, Coverage, total_gap }
 import ./state { Assignment, Crew, State }
 import ./travel { Planner, Shift }
 
 pub fn planner_for(state: State, crew: Crew, origin: Str, departs: Moment) -> Planner {
+  claim identical(result.roads(), state.roads)
+  claim result.shift == Shift { origin, departs, base: crew.base, cutoff: crew.cutoff }
+
   Planner(state.roads, Shift { origin, departs, base: crew.base, cutoff: crew.cutoff })
 }
 
-// The open sites that nobody holds, and that leave time to get home.
+// Whether the crew could be sent to this site, as this candidate.
+spec fn is_on_offer(state: State, planner: Planner, candidate: Candidate) -> Bool {
+  state.sites.row(candidate.name) is some(site)
+    and site.status is :open
+    and site.position == candidate.position
+    and state.assignments.row(candidate.name) is none
+    and planner.timetable(candidate.name, u32(site.work_minutes))?.minutes_out
+      == some(candidate.minutes_out)
+}
+
+// The open sites that nobody holds, and that leave time to get home, in order of their names.
 fn candidates(state: State, planner: Planner) -> List<Candidate> {
+  claim every candidate: Candidate {
+    result.has(candidate) == is_on_offer(state, planner, candidate)
+  }
+
+  claim every i in 0..result.size {
+    every j in 0..i { result[j].name < result[i].name }
+  }
+
   state.sites.all().to_list().filter_map(((name, site)) => {
     if site.status is not :open or state.assignments.has(name) { return none }
     times = try planner.timetable(name, u32(site.work_minutes))
@@ -19,14 +40,62 @@ fn candidates(state: State, planner: Planner) -> List<Candidate> {
 
 // Expects the other crews to succeed, so that two of them don't set out to close the same gap.
 fn expected_coverage(state: State) -> Coverage {
+  claim result.epicenters == state.epicenters()
+  claim every position in result.stations {
+    any (name, site) in state.sites.entries() {
+      site.position == position
+        and (site.status is :installed(_) or state.assignments.row(name) is not none)
+    }
+  }
+
+  claim every (name, site) in state.sites.entries() {
+    if site.status is :installed(_) or state.assignments.row(name) is not none {
+      result.stations.has(site.position)
+    }
+  }
+
   held = state.assignments.all().keys().map(name => state.held_site(name).position)
   Coverage(state.epicenters(), state.stations() + held)
+}
+
+// The order of preference in NOTES.md. Lower is better.
+spec fn is_preferred(coverage: Coverage, chosen: Candidate, other: Candidate) -> Bool {
+  gap = total_gap(coverage.epicenters, coverage.stations + [chosen.position])
+  other_gap = total_gap(coverage.epicenters, coverage.stations + [other.position])
+  gap < other_gap
+    or (gap == other_gap
+      and (coverage.rank(chosen).unevenness, chosen.minutes_out, chosen.name)
+        <= (coverage.rank(other).unevenness, other.minutes_out, other.name))
+}
+
+fn best_site(state: State, planner: Planner) -> Candidate? {
+  claim if result is some(chosen) { is_on_offer(state, planner, chosen) }
+  claim every other: Candidate {
+    if is_on_offer(state, planner, other) {
+      result is some(chosen) and is_preferred(expected_coverage(state), chosen, other)
+    }
+  }
+
+  expected_coverage(state).best(candidates(state, planner))
 }
 
 pub type Idle = no_aftershocks | no_site_in_reach
 
 // Gives the crew the best site that it can reach from `origin`, or returns why there's none.
 pub fn assign(edit state: State, crew_name: Str, origin: Str, now: Moment) -> Idle? {
+  claim fails
+    == ((old state).crews.row(crew_name) is none
+      or (old state).assignment_of(crew_name) is not none)
+  claim if succeeds and (old state).crews.row(crew_name) is some(crew) {
+    if (old state).cluster().is_empty() {
+      result == some(:no_aftershocks)
+    } else if best_site(old state, planner_for(old state, crew, origin, now)) is some(best) {
+      result is none and state.assignments.row(best.name)?.crew == some(crew_name)
+    } else {
+      result == some(:no_site_in_reach)
+    }
+  }
+
   crew = error.found(state.crews.get(crew_name))
   if state.assignment_of(crew_name) is not none {
     fail error.conflict("The crew has to finish or release its site first.", code: "has_site")
@@ -35,7 +104,7 @@ pub fn assign(edit state: State, crew_name: Str, origin: Str, now: Moment) -> Id
   if state.aftershocks.size() == 0 { return :no_aftershocks }
 
   planner = planner_for(state, crew, origin, now)
-  chosen = expected_coverage(state).best(candidates(state, planner)) else return :no_site_in_reach
+  chosen = best_site(state, planner) else return :no_site_in_reach
   site = state.sites.get(chosen.name) else panic("a candidate is a site")
   trip = planner.trip(chosen.name, u32(site.work_minutes)) else panic("a candidate is in reach")
   state.assignments.insert(chosen.name, Assignment { crew: crew_name, trip })

@@ -190,6 +190,18 @@ test "the second crew goes to the far side from the first" {
   })
 }
 
+test "a full tie goes to the first name, whichever was entered first" {
+  with_server(() => {
+    cora = set_up_field()
+    _ = send_out(cora, "alpha")
+    _ = cora.delete("/sites/south")
+    _ = put_road(cora, "camp", "west", 20)  // It's now the mirror image of east.
+    _ = put_site(cora, "distant", 0.0, -0.4)
+    _ = put_road(cora, "camp", "distant", 20)
+    expect send_out(cora, "bravo").text_at("site") == "distant"
+  })
+}
+
 test "a trip starts where the crew says it is" {
   with_server(() => {
     cora = set_up_field()
