@@ -1,10 +1,13 @@
 // These tests run the real server on a simulated network, disk and clock, which starts on
 // 2027-03-01 just after 09:00 UTC.
 import json
+import random
 import tasks
 import server/access_test { Customer }
 import server/request_search
 import server/scenarios { Reply, TestClient, anonymous, as_user, kill, start, wait }
+import ./geo { Position }
+import ./model { Finding, Model, Standing }
 
 with scenarios
 
@@ -476,6 +479,165 @@ test "whatever fails, a retried report installs one station and gets one next si
     expect cora.get("/coverage/history").int_at("history.size") == 1
     expect cora.get("/crews/alpha/orders").text_at("site") == "south"
     expect send_out(cora, "bravo").text_at("site") == "east"
+  })
+}
+
+// A server and a model of it, which are given the same random day. Places are on a small grid and
+// times are round, so that there are ties, and trips that end just at a cutoff.
+type Day { cora: TestClient, rng: random.Rng, model: Model = Model {} }
+
+const site_names: List<Text> = ["a", "b", "c", "d", "e", "f", "g", "h", "i", "j"]
+const place_names: List<Text> = site_names + ["camp", "ford"]
+const crew_names: List<Text> = ["alpha", "bravo", "delta"]
+
+fn Day.pick(edit self, names: [Text]) -> Text { names[@rng.below(names.size)] }
+
+fn Day.spot(edit self, reach: Int) -> Position {
+  (north, east) = (@rng.between(-reach, reach), @rng.between(-reach, reach))
+  Position { north: 35_000_000 + 100_000 * north, east: -117_000_000 + 100_000 * east }
+}
+
+// 2027-03-01T09:00:00Z is minute 0.
+fn at_minute(minute: Int) -> Text { "{Moment.from_seconds(1_803_891_600) + 1m * minute}" }
+
+fn Day.enter_site(edit self, name: Str) {
+  site = model.Site { position: @spot(3), work_minutes: 30 * @rng.between(1, 6) }
+  body = json.object()
+    .put("latitude", site.position.latitude())
+    .put("longitude", site.position.longitude())
+  reply = @cora.put("/sites/{name}", body.put("work_minutes", site.work_minutes).finish())
+  is_taken = @model.sites.any((_, other) => other.position == site.position)
+  expect reply.status() == if is_taken { 409 } else { 200 }
+  if not is_taken { @model.sites[name] = site }
+}
+
+fn Day.enter_road(edit self, from: Str, to: Str) {
+  if from == to { return }
+  (minutes, both_ways) = (10 * @rng.between(1, 6), @rng.chance(0.7))
+  expect put_road(@cora, from, to, minutes, both_ways).status() == 204
+  @model.roads[(from, to)] = minutes
+  if both_ways { @model.roads[(to, from)] = minutes }
+}
+
+// Some are too old to be in the cluster, and one that's entered again has moved.
+fn Day.enter_aftershock(edit self) {
+  id = "shock-{@rng.below(8)}"
+  shock = model.Shock { position: @spot(2), minute: -24 * 60 * @rng.below(6) }
+  (latitude, longitude) = (shock.position.latitude(), shock.position.longitude())
+  expect put_aftershock(@cora, id, at_minute(shock.minute), latitude, longitude).status() == 204
+  @model.shocks[id] = shock
+}
+
+fn Day.enter_crew(edit self, name: Str) {
+  crew = model.Crew { base: @pick(["camp", "ford"]), cutoff: 10 * @rng.between(15, 50) }
+  body = json.object().put("base", crew.base).put("cutoff", at_minute(crew.cutoff))
+  expect @cora.put("/crews/{name}", body.put("people", List<Text>()).finish()).status() == 200
+  @model.crews[name] = crew
+}
+
+// Checks orders that were just given to a crew at `from`.
+fn Day.expect_orders(self, reply: Reply, orders: Str, name: Str, from: Str) {
+  crew = @model.crews[name]
+  expect reply.text_at("{orders}action") == if crew.site is none { "go_home" } else { "install" }
+  if crew.site is some(site) {
+    expect reply.text_at("{orders}site") == site
+    work_minutes = if crew.round == 1 { @model.sites[site].work_minutes } else { 30 }
+    expect time_at_work(reply, orders) == 1m * work_minutes
+    @expect_route(reply.json_at("{orders}route_out"), from, site)
+  }
+
+  last_stop = crew.site else from
+  if @model.quickest(last_stop, crew.base) is some(minutes) {
+    expect reply.int_at("{orders}way_home.minutes") == minutes
+    @expect_route(reply.json_at("{orders}way_home.route"), last_stop, crew.base)
+  } else {
+    expect not reply.contains("way_home")
+  }
+}
+
+fn Day.expect_route(self, route_json: Str, from: Str, to: Str) {
+  route = json.decode<List<Text>>(route_json)
+  expect route.first() == some(from) and route.last() == some(to)
+  legs = List.filled_by(route.size - 1, i => @model.roads[(route[i], route[i + 1])])
+  expect @model.quickest(from, to) == some(legs.sum())
+}
+
+fn Day.work(edit self, crew: Str) {
+  site = @model.crews[crew].site else {
+    from = @pick(place_names)
+    reply = @cora.post("/crews/{crew}/dispatch", json.object().put("at", from).finish())
+    @model.send(crew, from)
+    return @expect_orders(reply, "", crew, from)
+  }
+
+  if @rng.chance(0.1) {
+    is_unusable = @rng.chance(0.5)
+    body = json.object().put("site", site).put("is_unusable", is_unusable).finish()
+    expect @cora.post("/crews/{crew}/release", body).status() == 204
+    return @model.leave(crew, if is_unusable { :rejected } else { :open })
+  }
+
+  (finding, answers): (Finding, Str) = match @rng.below(10) {
+    0..=3 => (:good, good)
+    4 => (:hopeless, `{"noise":"everywhere"}`)
+    else => (:fixable, loose)
+  }
+
+  reply = answer(@cora, crew, site, @model.crews[crew].round, answers)
+  expect reply.text_at("verdict") == @model.report(crew, site, finding)
+  @expect_orders(reply, "orders.", crew, site)
+}
+
+fn Day.reopen(edit self, name: Str) {
+  is_closed = @model.sites.get(name)?.standing is some(:installed | :rejected)
+  expect (@cora.post("/sites/{name}/reopen", "").status() == 200) == is_closed
+  if is_closed { @model.sites[name].standing = :open }
+}
+
+fn Day.expect_reports(self) {
+  listed = @cora.get("/sites")
+  for i in 0..@model.sites.size {
+    expect listed.text_at("sites.{i}.status")
+      == @model.sites[listed.text_at("sites.{i}.name")].standing.name
+  }
+
+  (shown, stations) = (@cora.get("/coverage"), @model.positions([Standing.installed]))
+  expect shown.int_at("stations") == stations.size
+  expect shown.int_at("gaps.size") == @model.cluster().size
+  for i in 0..shown.int_at("gaps.size") {
+    epicenter = @model.shocks[shown.text_at("gaps.{i}.aftershock")].position
+    expect json.decode<F64>(shown.json_at("gaps.{i}.gap"))
+      == F64(model.widest_arc(epicenter, stations)) / 100.0
+  }
+}
+
+test "through a random day, the server agrees with a plain model" (seed: u64) {
+  set_time_limit(2m)
+  with_server(() => {
+    var day = Day { cora: log_in("cora"), rng: random.new(seed) }
+    for name in site_names {
+      day.enter_site(name)
+      for _ in 0..2 { day.enter_road(day.pick(place_names), name) }
+      if day.rng.chance(0.4) { day.enter_road(name, day.pick(["camp", "ford"])) }
+    }
+
+    for _ in 0..day.rng.below(8) { day.enter_aftershock() }
+    for name in crew_names { day.enter_crew(name) }
+    for step in 1..=30 {
+      match day.rng.below(12) {
+        0 => day.enter_aftershock()
+        1 => day.enter_road(day.pick(place_names), day.pick(place_names))
+        2 => day.reopen(day.pick(site_names))
+        3 | 4 => {
+          minutes = 10 * day.rng.between(1, 8)
+          wait(1m * minutes)
+          day.model.now += minutes
+        }
+        else => day.work(day.pick(crew_names))
+      }
+
+      if step % 10 == 0 { day.expect_reports() }
+    }
   })
 }
 

@@ -1,0 +1,112 @@
+// A slow, plain version of the rules in NOTES.md, which main.tests compares with the server. It
+// shares no code with the server but `bearing_to`, which is tested by itself.
+// Times are whole minutes after 09:00 on the first day.
+import ./geo { Position }
+
+pub type Standing = open | assigned | installed | rejected
+pub data Site { position: Position, work_minutes: Int, standing: Standing = :open }
+pub data Shock { position: Position, minute: Int }
+pub data Crew { base: Text, cutoff: Int, site: Text? = none, round: Int = 1 }
+
+pub data Model {
+  now: Int = 0,
+  sites: Map<Text, Site> = Map(),
+  roads: Map<(Text, Text), Int> = Map(),
+  shocks: Map<Text, Shock> = Map(),
+  crews: Map<Text, Crew> = Map(),
+}
+
+// Tries every road again, until none gives a quicker way to anywhere.
+pub fn Model.quickest(self, from: Str, to: Str) -> Int? {
+  var best = Map<Text, Int>(), has_changed = true
+  best[from] = 0
+  while has_changed {
+    has_changed = false
+    for (start, end), minutes in @roads {
+      total = (best.get(start) else continue) + minutes
+      if best.get(end) is some(known) and known <= total { continue }
+      best[end] = total
+      has_changed = true
+    }
+  }
+
+  best.get(to)
+}
+
+// Returns the drive out, if the crew can do that much work at the site and be home in time.
+pub fn Model.drive_out(self, crew: Crew, from: Str, site: Str, work_minutes: Int) -> Int? {
+  (out, home) = (try @quickest(from, site), try @quickest(site, crew.base))
+  if @now + out + work_minutes + home < crew.cutoff { out } else { none }
+}
+
+pub fn Model.cluster(self) -> List<Position> {
+  shocks = @shocks.values()
+  recent = shocks.filter(shock => shocks.all(other => other.minute - shock.minute <= 72 * 60))
+  recent.map(shock => shock.position)
+}
+
+pub fn Model.positions(self, standings: [Standing]) -> List<Position> {
+  @sites.values().filter(site => standings.has(site.standing)).map(site => site.position)
+}
+
+// The angle from each direction that has a station to the next one clockwise.
+fn arcs(epicenter: Position, stations: [Position]) -> List<Int> {
+  bearings = Set.of(stations.filter_map(station => epicenter.bearing_to(station))).keys()
+  if bearings.size < 2 { return [360_00] }
+  bearings.filter_map(from => {
+    bearings.filter(to => to != from).map(to => (to - from + 360_00) % 360_00).min()
+  })
+}
+
+pub fn widest_arc(epicenter: Position, stations: [Position]) -> Int {
+  arcs(epicenter, stations).max() else panic("there's always an arc")
+}
+
+pub fn Model.best_site(self, crew: Crew, from: Str) -> Text? {
+  cluster = @cluster()
+  if cluster.is_empty() { return none }
+
+  scores = @sites.filter_map((name, site) => {
+    if site.standing is not :open { return none }
+    out = try @drive_out(crew, from, name, site.work_minutes)
+    network = @positions([:installed, :assigned]) + [site.position]
+    gaps = cluster.sum(epicenter => widest_arc(epicenter, network))
+    squares = cluster.sum(epicenter => arcs(epicenter, network).sum(arc => arc * arc))
+    (gaps, squares, out, copy name)
+  })
+
+  (try scores.min()).3
+}
+
+// Gives the crew the best site, if there's one in reach.
+pub fn Model.send(edit self, crew: Str, from: Str) {
+  site = @best_site(@crews[crew], from) else return
+  @sites[site].standing = :assigned
+  @crews[crew].site = site
+  @crews[crew].round = 1
+}
+
+pub fn Model.leave(edit self, crew: Str, standing: Standing) {
+  site = @crews[crew].site.take() else panic("the crew has a site")
+  @sites[site].standing = standing
+}
+
+pub type Finding = good | fixable | hopeless
+
+// Returns the verdict on a full round of answers.
+pub fn Model.report(edit self, crew: Str, site: Str, finding: Finding) -> Text {
+  (verdict, standing): (Text, Standing) = if finding is :good {
+    ("installed", :installed)
+  } else if finding is :hopeless or @crews[crew].round == 3 {
+    ("rejected", :rejected)
+  } else if @drive_out(@crews[crew], site, site, 30) is none {
+    ("out_of_time", :open)
+  } else {
+    @crews[crew].round += 1
+    return "remedy"
+  }
+
+  @leave(crew, standing)
+  @send(crew, site)
+  verdict
+}
