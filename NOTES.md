@@ -32,6 +32,7 @@
   left out). It has no margin, but getting back exactly at the cutoff is too late.
 - A round of remedies takes 30 minutes, and all four questions are then asked again. Answers that
   are still poor in round 3 reject the site. If a remedy doesn't fit in the day, the site stays open.
+- Within a round, a later answer to a question replaces the earlier one.
 - Passing answers are accepted even after the crew should have left.
 - A crew holds its site until it finishes or releases it, even past its cutoff. Meanwhile the site
   can't be edited, and neither it nor the crew can be deleted. A station can't be moved or deleted.

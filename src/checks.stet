@@ -47,6 +47,14 @@ pub const last_round = 3
 pub type Round = Int where 1 <= it <= last_round
 
 pub fn Answers.updated_by(self, later: Answers) -> Answers {
+  // A good answer never hides a poor one that came after it, and none is made up.
+  claim if result.all_pass() {
+    (later.ground else @ground) is some(:rock | :firm)
+      and (later.noise else @noise) is some(:quiet)
+      and (later.sunlight else @sunlight) is some(:open)
+      and (later.recording else @recording) is some(:clean)
+  }
+
   Answers {
     ground: later.ground else @ground,
     noise: later.noise else @noise,

@@ -352,6 +352,17 @@ test "a crew answers in parts, installs its station and is sent on from there" {
   })
 }
 
+test "a poor answer replaces a good one from earlier in the round" {
+  with_server(() => {
+    cora = set_up_field()
+    _ = send_out(cora, "alpha")
+    _ = answer(cora, "alpha", "north", 1, `{"ground":"firm","noise":"quiet","sunlight":"open"}`)
+    second_look = answer(cora, "alpha", "north", 1, `{"noise":"nearby_source","recording":"clean"}`)
+    expect second_look.text_at("verdict") == "remedy" and second_look.json_at("poor") == `["noise"]`
+    expect cora.get("/coverage").int_at("stations") == 0
+  })
+}
+
 test "after a remedy, every question is asked again" {
   with_server(() => {
     cora = set_up_field()

@@ -26,6 +26,30 @@ fn end_visit(edit state: State, site: Str, take status: Status) {
 }
 
 pub fn report(edit state: State, crew_name: Str, crew: Crew, sent: Report, now: Moment) -> Outcome {
+  // Only the site's own crew can report, and only on the round that it was asked about.
+  claim succeeds
+    == ((old state).assignments.row(sent.site) is some(held)
+      and held.crew == crew_name
+      and held.round == sent.round)
+
+  // The site becomes a station exactly when this round's answers pass, and no other site changes.
+  claim if succeeds
+      and (old state).assignments.row(sent.site) is some(held)
+      and (old state).sites.row(sent.site)?.status is some(:open) {
+    has_passed = held.answers.updated_by(sent.answers).all_pass()
+    (state.sites.row(sent.site)?.status is some(:installed(_))) == has_passed
+      and (result.verdict is :installed) == has_passed
+  }
+
+  claim every other: Text {
+    other == sent.site or state.sites.row(other) == (old state).sites.row(other)
+  }
+
+  // No answer outlasts a remedy.
+  claim if succeeds and result.verdict is :remedy {
+    state.assignments.row(sent.site)?.answers == some(Answers {})
+  }
+
   site = sent.site
   held = held_by(state, crew_name, site)
   if sent.round != held.round {
