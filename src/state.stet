@@ -202,7 +202,7 @@ pub State is saved_state.Stored {
 
   fn rules(before: State, after: State, edit tx: Tx) {
     // A new table won't compile until it's listed here.
-    State { sites, roads, aftershocks: _, crews, assignments, history: _ } = after
+    State { sites, roads, aftershocks, crews, assignments, history: _ } = after
 
     one_crew = assignments.all_changes(before.assignments, (_, was, now) => {
       was is none or now is none or was?.crew == now?.crew
@@ -287,5 +287,20 @@ pub State is saved_state.Stored {
       roads.size() <= 10_000,
       message: "The limit is 10,000 road times, counting each direction.",
     )
+
+    // A crew's people change nothing but their assignment, and the status of the site that it's
+    // for.
+    is_fieldwork = roads.all_changes(before.roads, (_, _, _) => false)
+      and aftershocks.all_changes(before.aftershocks, (_, _, _) => false)
+      and crews.all_changes(before.crews, (_, _, _) => false)
+      and sites.all_changes(before.sites, (name, was, now) => {
+        before.assignments.has(name)
+          and now is some(site)
+          and was?.position == some(site.position)
+          and was?.work_minutes == some(site.work_minutes)
+      })
+
+    by_coordinator = tx.role >= access.coordinator_role or is_fieldwork
+    tx.guard_rule("only a coordinator enters sites, roads, aftershocks and crews", by_coordinator)
   }
 }

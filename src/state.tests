@@ -48,7 +48,7 @@ const passed = Status.installed(Station {
 
 // Returns the rule that Ann breaks by this edit, or "". She's in the crews alpha and bravo, which
 // have two hours left, and alpha holds the site "held".
-fn broken_by(make_edit: fn(edit State)) -> Text {
+fn broken_by(make_edit: fn(edit State), role: Int = 0) -> Text {
   var before = State {}
   sites = [("held", Status.open), ("free", Status.open), ("done", passed), ("quick", Status.open)]
   for i, (name, status) in sites {
@@ -67,7 +67,7 @@ fn broken_by(make_edit: fn(edit State)) -> Text {
   }
 
   before.assignments.put("held", assignment("alpha", "held"))
-  var after = copy before, tx = saved_state.fake_tx("ann", Moment.epoch())
+  var after = copy before, tx = saved_state.fake_tx("ann", Moment.epoch(), role)
   make_edit(edit after)
   saved_state.run_rules(before, after, edit tx)
   tx.broken_rule.map(broken => "{broken.text()}") else ""
@@ -144,6 +144,36 @@ test "a station is where its crew checked it" {
 test "nobody speaks for another crew" {
   expect broken_by(state => state.assignments.put("free", assignment("other", "free")))
     .contains("speak for it")
+}
+
+fn enter(edit state: State, which: Int) {
+  match which {
+    0 => state.roads.put(("camp", "free"), 1)
+    1 => state.roads.remove(("camp", "free"))
+    2 => add_aftershock(edit state, "new", 0s)
+    3 => state.crews.remove("other")
+    4 => {
+      _ = state.crews.update("alpha", crew => { crew.cutoff += 1h })
+    }
+    5 => state.sites.remove("free")
+    6 => {
+      _ = state.sites.update("done", site => { site.status = :open })
+    }
+    7 => {
+      state.assignments.remove("held")
+      _ = state.sites.update("held", site => { site.position.east = 1 })
+    }
+    else => {
+      state.assignments.remove("held")
+      _ = state.sites.update("held", site => { site.work_minutes = 30 })
+    }
+  }
+}
+
+test "only a coordinator enters sites, roads, aftershocks and crews" {
+  which = each(0..=8)
+  expect broken_by(state => enter(edit state, which)).contains("only a coordinator")
+  expect broken_by(state => enter(edit state, which), access.coordinator_role) == ""
 }
 
 test "sites and roads are limited" {
