@@ -21,8 +21,8 @@ fn log_in(name: Str) -> TestClient {
 }
 
 fn put_site(client: TestClient, name: Str, latitude: F64, longitude: F64) -> Reply {
-  body = json.object().put("latitude", latitude).put("longitude", longitude).finish()
-  client.put("/sites/{name}", body)
+  body = json.object().put("latitude", latitude).put("longitude", longitude)
+  client.put("/sites/{name}", body.put("work_minutes", 90).finish())
 }
 
 test "a site survives a crash, and strangers can't see or change it" {
@@ -35,6 +35,19 @@ test "a site survives a crash, and strangers can't see or change it" {
     kill()
     start([])
     expect cora.get("/sites").json_at("sites.0.longitude") == "-117.25"
+  })
+}
+
+test "a site takes 30 to 1440 minutes of work, or 90 if it doesn't say" {
+  with_server(() => {
+    cora = log_in("cora")
+    expect cora.put("/sites/ridge", `{"latitude":1,"longitude":2}`).int_at("work_minutes") == 90
+    for (minutes, status) in [(29, 400), (30, 200), (1440, 200), (1441, 400)] {
+      body = json.object().put("latitude", 1).put("longitude", 2).put("work_minutes", minutes)
+      expect cora.put("/sites/ridge", body.finish()).status() == status
+    }
+
+    expect cora.get("/sites").int_at("sites.0.work_minutes") == 1440
   })
 }
 
@@ -660,13 +673,19 @@ fn set_up_team(name: Str) -> Customer {
   _ = cora.put("/sites/mistake", `{"latitude":1,"longitude":1,"work_minutes":60}`)
   _ = cora.delete("/sites/mistake")
   _ = put_crew(cora, name, "18:00", [name])
-  first = send_out(worker, name).text_at("site")
+  unfit = send_out(worker, name).text_at("site")
+  hopeless = `{"ground":"unstable","noise":"everywhere","sunlight":"shaded"}`
+  first = answer(worker, name, unfit, 1, hopeless).text_at("orders.site")
+  _ = cora.post("/sites/{unfit}/reopen", "")
   poor = `{"ground":"loose","noise":"nearby_source","sunlight":"partial","recording":"faulty"}`
   _ = answer(worker, name, first, 1, poor)
   second = answer(worker, name, first, 2, good).text_at("orders.site")
   _ = worker.post("/crews/{name}/release", json.object().put("site", second).finish())
-  _ = send_out(worker, name)
+  _ = answer(worker, name, send_out(worker, name).text_at("site"), 1, `{"ground":"firm"}`)
   _ = cora.post("/sites/{first}/reopen", "")
+  change = json.object().put("old_password", "{name}-mover password")
+  _ = add_person(cora, "{name}-mover")
+    .post("/password", change.put("new_password", "a newer password").finish())
   Customer {
     people: [cora, worker, scientist],
     refused: [
