@@ -70,3 +70,12 @@ test "no other site would leave narrower gaps" (
   expect chosen.map(it => plain_total_gap(epicenters, stations + [it.position]))
     == candidates.map(it => plain_total_gap(epicenters, stations + [it.position])).min()
 }
+
+test "the spread of stations counts around every aftershock" {
+  // With the new site, the first has gaps of 90, 90 and 180 degrees. The second is right under a
+  // station, and has two gaps of 45 and 315.
+  coverage = Coverage([center, east], [north, east])
+  rank = coverage.rank(Candidate { name: "", position: west, minutes_out: 0 })
+  expect rank.total_gap == 180_00 + 315_00
+  expect rank.unevenness == [90_00, 90_00, 180_00, 45_00, 315_00].sum(gap => gap * gap)
+}

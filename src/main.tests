@@ -108,6 +108,18 @@ test "aftershocks can be relocated and deleted, but can't be in the future" {
   })
 }
 
+test "an aftershock may be five minutes ahead, and a later one takes its batch with it" {
+  with_server(() => {
+    cora = log_in("cora")
+    expect put_aftershock(cora, "a", "2027-03-01T09:05:00Z", 1.0, 1.0).status() == 204
+
+    past = `{"id":"b","time":"2027-03-01T08:00:00Z","latitude":1,"longitude":1}`
+    future = `{"id":"c","time":"2027-03-01T09:06:00Z","latitude":1,"longitude":1}`
+    expect cora.post("/aftershocks", "\{\"aftershocks\":[{past},{future}]}").status() == 400
+    expect cora.get("/aftershocks").int_at("aftershocks.size") == 1
+  })
+}
+
 fn add_person(coordinator: TestClient, name: Str, is_coordinator: Bool = false) -> TestClient {
   person = json.object().put("name", name).put("password", "{name} password")
   expect coordinator.post("/people", person.put("is_coordinator", is_coordinator).finish()).status()
@@ -327,6 +339,22 @@ test "only a crew's own people can send it out" {
   })
 }
 
+test "any coordinator may speak for a crew, but a crew's people aren't coordinators" {
+  with_server(() => {
+    cora = set_up_field()
+    (ann, dee) = (add_person(cora, "ann"), add_person(cora, "dee", is_coordinator: true))
+    _ = put_crew(cora, "alpha", "18:00", ["ann"])
+    expect send_out(dee, "bravo").text_at("site") == "north"
+    expect answer(ann, "bravo", "north", 1, good).status() == 403
+    expect ann.post("/crews/bravo/release", `{"site":"north"}`).status() == 403
+
+    expect put_crew(ann, "alpha", "23:00", ["ann"]).status() == 403
+    for path in ["/roads/camp/east", "/sites/east", "/aftershocks/first", "/crews/alpha"] {
+      expect ann.delete(path).status() == 403
+    }
+  })
+}
+
 const good = `{"ground":"rock","noise":"quiet","sunlight":"open","recording":"clean"}`
 const loose = `{"ground":"loose","noise":"quiet","sunlight":"open","recording":"clean"}`
 
@@ -405,6 +433,31 @@ test "a hopeless site, or one that remedies don't mend, leads to another" {
   })
 }
 
+test "a crew may work until it has to leave, and its passing answers count even after that" {
+  with_server(() => {
+    cora = set_up_field()
+    _ = send_out(cora, "alpha")
+    wait(8h + 49m)
+    expect cora.get("/crews/alpha/orders").text_at("action") == "install"
+
+    wait(3h)
+    late = answer(cora, "alpha", "north", 1, good)
+    expect late.text_at("verdict") == "installed" and late.text_at("orders.action") == "go_home"
+  })
+}
+
+test "editing a site doesn't reopen it, or change the work of a crew that's there" {
+  with_server(() => {
+    cora = set_up_field()
+    _ = send_out(cora, "alpha")
+    longer = `{"latitude":0.2,"longitude":0,"work_minutes":600}`
+    expect cora.put("/sites/north", longer).status() == 409
+
+    _ = answer(cora, "alpha", "north", 1, `{"ground":"unstable"}`)
+    expect cora.put("/sites/north", longer).text_at("status") == "rejected"
+  })
+}
+
 test "with no time for a remedy, the crew goes home and the site stays open" {
   with_server(() => {
     cora = set_up_field()
@@ -465,17 +518,36 @@ test "coverage counts only stations that passed, and its history shows each one"
 
     history = cora.get("/coverage/history")
     steps = List.filled_by(history.int_at("history.size"), i => {
-      fields = ["site", "event", "before.mean_gap", "after.mean_gap"]
+      fields = ["site", "event", "stations", "before.mean_gap", "after.mean_gap"]
       fields.map(field => history.text_at("history.{i}.{field}")).join(" ")
     })
 
     expect steps == [
-      "north installed 360 360",
-      "south installed 360 180",
-      "east installed 180 180",
-      "west installed 180 90",
-      "north retired 90 180",
+      "north installed 1 360 360",
+      "south installed 2 360 180",
+      "east installed 3 180 180",
+      "west installed 4 180 90",
+      "north retired 3 90 180",
     ]
+  })
+}
+
+test "the reports say who installed a station and when, and sum up every aftershock" {
+  with_server(() => {
+    cora = set_up_field()
+    _ = send_out(cora, "alpha")
+    wait(2h)
+    for site in ["north", "south", "east", "west"] { _ = answer(cora, "alpha", site, 1, good) }
+    expect cora.get("/coverage/history").text_at("history.0.time").starts_with("2027-03-01T11:00")
+
+    listed = cora.get("/sites")
+    expect listed.text_at("sites.0.visit.crew") == "alpha"
+      and listed.json_at("sites.0.visit.answers") == good
+    expect listed.text_at("sites.0.visit.time").starts_with("2027-03-01T11:00")
+
+    _ = put_aftershock(cora, "outside", "2027-03-01T08:30:00Z", 0.0, 0.4)
+    expect cora.get("/coverage").json_at("summary")
+      == `{"aftershocks":2,"surrounded":1,"mean_gap":198.43,"worst_gap":306.86}`
   })
 }
 

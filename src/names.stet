@@ -4,3 +4,6 @@ pub type Name = Text where is_name(it), "must be 1 to 64 letters, digits, dashes
 fn is_name(text: Str) -> Bool {
   1 <= text.size <= 64 and text.bytes.all(c => c.is_letter() or c.is_digit() or c is '-' | '_')
 }
+
+expect is_name("Ridge_2-b") and is_name("a".repeat(64))
+expect not ["", "a b", "a/b", "é"].any(text => is_name(text)) and not is_name("a".repeat(65))

@@ -177,6 +177,15 @@ test "only a coordinator enters sites, roads, aftershocks and crews" {
 }
 
 test "sites and roads are limited" {
+  up_to_the_limits = broken_by(state => {
+    for i in 4..500 {
+      state.sites.put("{i}", Site { position: Position { north: i, east: 0 }, work_minutes: 90 })
+    }
+
+    for i in 8..10_000 { state.roads.put(("camp", "{i}"), 1) }
+  }, access.coordinator_role)
+
+  expect up_to_the_limits == ""
   expect broken_by(
     state => for i in 4..501 {
       state.sites.put("{i}", Site { position: Position { north: i, east: 0 }, work_minutes: 90 })
