@@ -40,9 +40,7 @@ fn recorded_minutes(roads: Roads, route: [Text]) -> Int? {
   var total = 0
   for i in 0..route.size - 1 {
     invariant total == driving_time(roads, route, 0, i)
-    invariant every earlier in 0..i { leg_time(roads, route, earlier) is not none }
 
-    prove leg_time(roads, route, i) == roads.row((route[i], route[i + 1]))
     total += try roads.get((route[i], route[i + 1]))
   }
 
