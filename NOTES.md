@@ -12,8 +12,9 @@
 ## What must always hold
 1. A station counts toward coverage only after its checks pass.
 2. Gaps are right, including one that spans north.
-3. Two crews are never sent to one site.
-4. No crew is given work unless the recorded road times get it back to base before its cutoff.
+3. Two crews are never sent to one site, and a crew is only sent to a site that's open.
+4. No crew is given work unless the recorded road times get it back to base before its cutoff,
+   starting from where it is and allowing the time that the work takes.
 5. A crew is sent to the reachable site that most improves the network, if there is one.
 6. Only a coordinator enters sites, roads, aftershocks and crews, and only a crew's own people or a
    coordinator report for it.

@@ -69,20 +69,40 @@ road leads to its base. A `verdict` is `incomplete`, `remedy`, `installed`, `rej
 NOTES.md has the finer rules, and the open questions.
 
 ## What's proved, and what isn't
-- **Stations.** It's proved that answers pass exactly when all four are good, that the list of
-  stations has every installed site and only sites with passing answers, and that a station is at
-  the position that a crew held. That the reports are worked out from this list is only tested.
-- **Gaps.** It's proved that the widest gap among any bearings has no station inside it and that no
-  gap is wider, across north too. Working out bearings from positions is only tested.
+- **Stations.** It's proved that answers pass exactly when all four are good, that a report makes a
+  station exactly when its round's latest answers pass, and that no answer outlasts a remedy. It's
+  also proved that a station is at the position that a crew held, and that the coverage is worked
+  out from every installed site and no other. Which poor answers get a remedy is only tested.
+- **Gaps.** It's proved that each aftershock's gap is the widest between its bearings to the
+  stations, across north too, and that the summary's figures are those of these gaps. It's proved
+  which aftershocks are in the cluster, but only tested that none is in it twice. Working out
+  bearings from positions is only tested, against outside values from around the globe. So is
+  copying the figures into the reports and the history.
 - **One crew to a site.** A site has room for one assignment, and it's proved that no request
-  hands a held site to another crew. The store refuses a second site at the same coordinates.
-- **Cutoffs.** It's proved that no trip is saved, even for a remedy, unless its drive out, work and
-  drive home end before the crew's cutoff. That its drives are the sums of recorded road times, and
-  end at the base, is checked on every change. That they're the quickest, and that a crew is told to
-  turn back when things change, is only tested.
-- **The best site.** It's proved that the chosen site ranks first among the candidates, and that one
-  is chosen if there are any. Finding the candidates and working out their ranks is only tested.
-- **Access** is tested for each role. Who may speak for a crew is also checked on every change.
+  hands a held site to another crew, or sends a crew to a site that isn't open. That a held site
+  stays as it is, and that no two sites have the same coordinates, is checked on every change.
+- **Cutoffs.** It's proved that no trip is saved unless its drive out, work and drive home end
+  before the crew's cutoff, that its drives follow recorded roads to the site and then to the base
+  and take those roads' times, and that it allows the site's `work_minutes`, or a remedy's time.
+- **Where a trip starts.** It's proved that a crew at a site sets out from there, for a remedy or
+  its next site. The store doesn't know where any other crew is. It's proved that its trip starts
+  at the place that the planner is given, and only tested that this is the request's `at`.
+- **Orders.** It's proved that any route in a crew's orders follows the roads as they now are, that
+  the way home ends at its base, and that orders to install leave time to get there by the cutoff.
+  That a crew isn't turned back needlessly, and gets a way home if there is one, is only tested.
+- **The best site.** It's proved that a crew is sent out if there's an aftershock and any recorded
+  roads put an open, unheld site in reach, and that no such site would leave a smaller mean gap
+  around the cluster, counting the stations and the held sites. It's also proved that a trip's
+  drives are the quickest, and that ties go to the spread, the drive and the name, in that order.
+  Measuring the spread is only tested.
+- **Access** is tested for each role. That only a coordinator enters sites, roads, aftershocks and
+  crews, and who may speak for a crew, is also checked on every change.
 
-Tests also cover crashes, retries and crews that ask at once. test/run.stet runs the built server
-with 500 sites and 10,000 road times, where a report and the next choice take about 0.1 s at worst.
+The proofs cover the calls that return, so they don't rule out a panic, which fails its request and
+saves nothing. They take the store's word for what its tables do, and start from the stored rows:
+that a request's values are saved as they were sent is only tested. The rules for every change
+don't look again at a trip that's already saved.
+
+Tests also compare the server with a plain model (src/model.tests) through random days of fieldwork,
+and cover crashes, retries and crews that ask at once. test/run.stet runs the built server with 500
+sites and 10,000 road times, where a report and the next choice take about 0.1 s at worst.
