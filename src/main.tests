@@ -469,6 +469,66 @@ test "with no time for a remedy, the crew goes home and the site stays open" {
   })
 }
 
+// Alpha is sent to north, four hours from camp, and comes home without reporting. The next morning
+// at 09:00 it has six hours, which would be plenty if it were still there. Returns the coordinator.
+fn hold_overnight() -> TestClient {
+  cora = set_up_field()
+  for site in ["west", "south"] { _ = cora.delete("/sites/{site}") }
+  for (from, to, minutes) in [
+    ("camp", "north", 240),
+    ("camp", "east", 250),
+    ("north", "east", 10),
+  ] {
+    _ = put_road(cora, from, to, minutes)
+  }
+
+  _ = put_crew(cora, "alpha", "19:00")
+  expect send_out(cora, "alpha").text_at("site") == "north"
+  wait(24h)
+  next_day = `{"base":"camp","cutoff":"2027-03-02T15:00:00Z","people":[]}`
+  expect cora.put("/crews/alpha", next_day).status() == 200
+  cora
+}
+
+test "the next day's cutoff doesn't bring back yesterday's orders" {
+  with_server(() => {
+    cora = hold_overnight()
+    expect cora.get("/crews/alpha/orders").text_at("action") == "turn_back"
+    expect site_status(cora, "north") == "assigned"
+
+    expect cora.post("/crews/alpha/release", `{"site":"north"}`).status() == 204
+    expect send_out(cora, "alpha").text_at("reason") == "no_site_in_reach"
+  })
+}
+
+test "yesterday's answers count, but lead to no work that starts from yesterday's site" {
+  with_server(() => {
+    cora = hold_overnight()
+    (answers, verdict, action, status) = each(
+      (good, "installed", "go_home", "installed"),
+      (`{"ground":"unstable"}`, "rejected", "go_home", "rejected"),
+      (loose, "out_of_time", "go_home", "open"),
+      (`{"ground":"firm"}`, "incomplete", "turn_back", "assigned"),
+    )
+
+    late = answer(cora, "alpha", "north", 1, answers)
+    expect late.text_at("orders.action") == action
+    expect late.text_at("verdict") == verdict and site_status(cora, "north") == status
+  })
+}
+
+test "a later cutoff lets a crew stay only if it comes before the crew has to leave" {
+  with_server(() => {
+    cora = set_up_field()
+    _ = send_out(cora, "alpha")
+    (waited, action) = each((8h + 49m, "install"), (8h + 50m, "turn_back"))
+    wait(waited)
+    _ = put_crew(cora, "alpha", "22:00")
+    wait(2h)
+    expect cora.get("/crews/alpha/orders").text_at("action") == action
+  })
+}
+
 test "a released site goes to the next crew, unless it's unusable" {
   with_server(() => {
     cora = set_up_field()
