@@ -58,6 +58,10 @@ pub fn current(state: State, crew_name: Str, crew: Crew, now: Moment) -> Orders?
       and orders.leave_before + 1m * orders.way_home.minutes <= crew.cutoff
   }
 
+  claim if state.assignment_of(crew_name) is some((_, held)) and held.is_expired {
+    result is some(:turn_back(_))
+  }
+
   // They're for the site that the crew holds, and their routes and times are on today's roads.
   claim (result is none) == (state.assignment_of(crew_name) is none)
   claim if state.assignment_of(crew_name) is some((site, held)) {

@@ -44,6 +44,9 @@ pub data Assignment {
   round: Round = 1,
   remedies: List<Check> = [],     // what this round has to mend
   answers: Answers = Answers {},  // this round's, so far
+
+  // The crew's time to leave came before it got its present cutoff, so it could be anywhere.
+  is_expired: Bool = false,
 }
 
 pub data AssignmentIndexes { crew: store.Index<Text> }
@@ -253,6 +256,28 @@ pub State is saved_state.Stored {
     kept_from_last_site =
       tx.keeps_rule("a crew that's at a site sets out from there", from_last_site)
     proved require kept_from_last_site
+
+    // Otherwise, yesterday's trip would fit in today's cutoff.
+    expires = crews.all_changes(before.crews, (name, was, now) => {
+      (_, held) = after.assignment_of(name) else return true
+      held.is_expired or now is none or was is not some(crew) or tx.now < crew.cutoff
+    })
+
+    kept_expires = tx.keeps_rule("a trip doesn't outlive a cutoff that has passed", expires)
+    proved require kept_expires
+
+    stays_expired = assignments.all_changes(before.assignments, (_, was, now) => {
+      was?.is_expired != some(true) or now?.is_expired != some(false)
+    })
+
+    nothing_follows = after.all_new_work(before, (_, _, work) => {
+      (_, held) = before.assignment_of(work.crew) else return true
+      not held.is_expired
+    })
+
+    kept_expired =
+      tx.keeps_rule("an expired trip leads to no more work", stays_expired and nothing_follows)
+    proved require kept_expired
 
     // A station that was moved would count at a spot that nobody has checked.
     checked_there = sites.all_changes(before.sites, (name, was, now) => {

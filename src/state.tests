@@ -49,6 +49,11 @@ const passed = Status.installed(Station {
 // Returns the rule that Ann breaks by this edit, or "". She's in the crews alpha and bravo, which
 // have two hours left, and alpha holds the site "held".
 fn broken_by(make_edit: fn(edit State), role: Int = 0) -> Text {
+  broken_after(_ => {}, make_edit, role)
+}
+
+// The same, with something changed beforehand.
+fn broken_after(prepare: fn(edit State), make_edit: fn(edit State), role: Int = 0) -> Text {
   var before = State {}
   sites = [("held", Status.open), ("free", Status.open), ("done", passed), ("quick", Status.open)]
   for i, (name, status) in sites {
@@ -67,6 +72,7 @@ fn broken_by(make_edit: fn(edit State), role: Int = 0) -> Text {
   }
 
   before.assignments.put("held", assignment("alpha", "held"))
+  prepare(edit before)
   var after = copy before, tx = saved_state.fake_tx("ann", Moment.epoch(), role)
   make_edit(edit after)
   saved_state.run_rules(before, after, edit tx)
@@ -124,6 +130,45 @@ test "a crew that's at a site sets out from there, for a remedy or another site"
 fn move_on(edit state: State, onward: Assignment) {
   state.assignments.remove("held")
   state.assignments.put("quick", onward)
+}
+
+fn set_cutoff(edit state: State, left: Duration) {
+  _ = state.crews.update("alpha", crew => { crew.cutoff = Moment.epoch() + left })
+}
+
+fn set_expired(edit state: State, is_expired: Bool) {
+  _ = state.assignments.update("held", held => { held.is_expired = is_expired })
+}
+
+test "a trip doesn't outlive a cutoff that has passed" {
+  (left, is_expired) = (each(0s, 1ms), each(false, true))
+  broken = broken_after(
+    state => set_cutoff(edit state, left),
+    state => {
+      set_cutoff(edit state, 24h)
+      set_expired(edit state, is_expired)
+    },
+    access.coordinator_role,
+  )
+
+  expect if left == 0s and not is_expired { broken.contains("outlive") } else { broken == "" }
+}
+
+test "an expired trip leads to no more work" {
+  var onward = assignment("alpha", "quick", 60)
+  onward.trip.route_out = ["held", "camp", "quick"]
+  onward.trip.times.minutes_out = 20
+  which = each(0..3)
+  broken = broken_after(
+    state => set_expired(edit state, true),
+    state => match which {
+      0 => set_expired(edit state, false)
+      1 => state.assignments.put("held", Assignment { ..remedy("alpha", "held"), is_expired: true })
+      else => move_on(edit state, onward)
+    },
+  )
+
+  expect broken.contains("no more work")
 }
 
 test "a crew isn't sent to a station" {
