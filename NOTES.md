@@ -37,6 +37,9 @@
 - Passing answers are accepted even after the crew should have left.
 - A crew holds its site until it finishes or releases it, even past its cutoff. Meanwhile the site
   can't be edited, and neither it nor the crew can be deleted. A station can't be moved or deleted.
+- A later cutoff extends a trip only if it's entered before the crew has to leave its site. After
+  that, the trip has expired. The crew keeps its site and its answers count, but it gets no more
+  work until it's dispatched again.
 - Orders are replanned from where the trip began, so closing a road behind a crew can turn it back.
 - A name is 1 to 64 letters, digits, dashes or underscores, and its case matters.
 - There may be 500 sites and 10,000 road times, counting each direction. A road takes 1 to 1440

@@ -48,7 +48,7 @@ api GET /coverage/history
 | | `POST /sites/:site/reopen` | Offers a rejected site again, or retires a station |
 | | `POST /roads`, `DELETE /roads/:from/:to` | With `"both_ways":false`, a time is for one direction. Deleting closes both |
 | | `POST /aftershocks`, `DELETE /aftershocks/:id` | Sending an id again replaces its aftershock |
-| | `PUT`, `DELETE /crews/:crew` | Send a new `cutoff` each day |
+| | `PUT`, `DELETE /crews/:crew` | Send a new `cutoff` each day, once the crew is back |
 | | `GET`, `POST /people`, `DELETE /people/:name` | A new person may have `"is_coordinator":true` |
 
 Roads, aftershocks and the history come in pages: pass a reply's `next` as `?cursor=`. A write that
@@ -57,7 +57,9 @@ repeats an `idempotency-key` header gets its first reply again.
 The `action` in a crew's orders is `install`, `go_home` or `turn_back`. A crew that turns back
 releases its site, and asks to be dispatched from where it is. If `way_home` is missing, no recorded
 road leads to its base. A `verdict` is `incomplete`, `remedy`, `installed`, `rejected` or
-`out_of_time`, and after the last three the crew is sent on at once.
+`out_of_time`, and after the last three the crew is sent on at once, from the site. But if it got a
+new cutoff after its time to leave, it's told `go_home` with the `reason` `trip_expired`, and asks to
+be dispatched from where it is.
 
 | Check | Passes | Gets a remedy | Rejects the site |
 |-|-|-|-|

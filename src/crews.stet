@@ -4,6 +4,7 @@ import json { Json }
 import server/http { Request, Response, SignedIn, Staff }
 import server/members { Members }
 import server/verbs { Verbs }
+import ./dispatch
 import ./names { Name }
 import ./state { Crew, database }
 
@@ -39,6 +40,7 @@ fn save(caller: Staff<Text>, request: Request, crew: Name, entry: CrewEntry) -> 
     }
 
     saved = Crew { base: entry.base, cutoff: entry.cutoff, member_ids }
+    dispatch.expire_overdue_trip(edit state, crew, tx.now)
     state.crews.put(crew, saved)
     http.json_of(200, view(crew, saved, tx.members))
   })

@@ -79,7 +79,7 @@ fn best_site(state: State, planner: Planner) -> Candidate? {
   expected_coverage(state).best(candidates(state, planner))
 }
 
-pub type Idle = no_aftershocks | no_site_in_reach
+pub type Idle = no_aftershocks | no_site_in_reach | trip_expired
 
 // Gives the crew the best site that it can reach from `origin`, or returns why there's none.
 pub fn assign(edit state: State, crew_name: Str, origin: Str, now: Moment) -> Idle? {
@@ -109,4 +109,16 @@ pub fn assign(edit state: State, crew_name: Str, origin: Str, now: Moment) -> Id
   trip = planner.trip(chosen.name, u32(site.work_minutes)) else panic("a candidate is in reach")
   state.assignments.insert(chosen.name, Assignment { crew: crew_name, trip })
   none
+}
+
+// A crew that's due to have left its site may have, so a new cutoff or base can't keep it there.
+// It still holds the site, in case it hasn't. Call this before changing the crew.
+pub fn expire_overdue_trip(edit state: State, crew_name: Str, now: Moment) {
+  crew = state.crews.get(crew_name) else return
+  (site, held) = state.assignment_of(crew_name) else return
+  minutes_home =
+    planner_for(state, crew, site, now).minutes_home(site) else held.trip.times.minutes_home
+  if now >= crew.cutoff - 1m * minutes_home {
+    state.assignments.put(site, Assignment { ..held, is_expired: true })
+  }
 }

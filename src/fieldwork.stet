@@ -46,13 +46,19 @@ fn send_out(
 
 data Judged is Json { verdict: Verdict, poor: List<Check>, orders: Orders }
 
-// A crew whose visit has ended is sent on in the same change.
+// A crew whose visit has ended is sent on in the same change, unless it may have left the site.
 fn report_checks(caller: SignedIn<Text>, request: Request, crew: Name, report: Report) -> Response {
   database.write(request, caller, (state, tx) => {
     found = access.own_crew(state, tx, crew)
+    is_expired = state.assignments.get(report.site)?.is_expired == some(true)
     outcome = visits.report(edit state, crew, found, report, tx.now)
     next = orders.current(state, crew, found, tx.now)
-      else orders.send_on(edit state, crew, found, report.site, tx.now)
+      else if is_expired {
+        orders.go_home(state, found, report.site, tx.now, :trip_expired)
+      } else {
+        orders.send_on(edit state, crew, found, report.site, tx.now)
+      }
+
     http.json_of(200, Judged { verdict: outcome.verdict, poor: outcome.poor, orders: next })
   })
 }

@@ -514,6 +514,7 @@ test "yesterday's answers count, but lead to no work that starts from yesterday'
     late = answer(cora, "alpha", "north", 1, answers)
     expect late.text_at("orders.action") == action
     expect late.text_at("verdict") == verdict and site_status(cora, "north") == status
+    if action == "go_home" { expect late.text_at("orders.reason") == "trip_expired" }
   })
 }
 

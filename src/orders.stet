@@ -81,6 +81,8 @@ pub fn current(state: State, crew_name: Str, crew: Crew, now: Moment) -> Orders?
   given = assignment.trip
   planner = dispatch.planner_for(state, crew, given.route_out[0], given.times.departs)
   turn_back = Orders.turn_back(TurnBack { site, way_home: way_home(planner, site) })
+  if assignment.is_expired { return turn_back }
+
   trip = planner.trip(site, given.times.work_minutes) else return turn_back
   leave_before = crew.cutoff - 1m * trip.times.minutes_home
   if now >= leave_before { return turn_back }
@@ -103,6 +105,14 @@ pub fn current(state: State, crew_name: Str, crew: Crew, now: Moment) -> Orders?
   })
 }
 
+pub fn go_home(state: State, crew: Crew, origin: Str, now: Moment, reason: Idle) -> Orders {
+  claim result is :go_home(orders)
+    and (orders.way_home is not some(way) or way.leads(state, origin, crew))
+
+  planner = dispatch.planner_for(state, crew, origin, now)
+  :go_home(GoHome { reason, way_home: way_home(planner, origin) })
+}
+
 // Sends a crew on from `origin`, to a site or else home.
 pub fn send_on(edit state: State, crew_name: Str, crew: Crew, origin: Str, now: Moment) -> Orders {
   claim if succeeds {
@@ -116,8 +126,7 @@ pub fn send_on(edit state: State, crew_name: Str, crew: Crew, origin: Str, now: 
   }
 
   if dispatch.assign(edit state, crew_name, origin, now) is some(reason) {
-    planner = dispatch.planner_for(state, crew, origin, now)
-    return :go_home(GoHome { reason, way_home: way_home(planner, origin) })
+    return go_home(state, crew, origin, now, reason)
   }
 
   current(state, crew_name, crew, now) else panic("the crew was just given a site")

@@ -73,7 +73,9 @@ pub fn report(edit state: State, crew_name: Str, crew: Crew, sent: Report, now: 
     }
     :remedy(poor) => {
       // A remedy is more work, so it has to leave time to get home like any other.
-      trip = dispatch.planner_for(state, crew, site, now).trip(site, checks.remedy_minutes) else {
+      planner = dispatch.planner_for(state, crew, site, now)
+      possible = if held.is_expired { none } else { planner.trip(site, checks.remedy_minutes) }
+      trip = possible else {
         end_visit(edit state, site, :open)
         return Outcome { verdict: :out_of_time, poor }
       }
