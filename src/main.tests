@@ -295,6 +295,49 @@ test "a crew is told to turn back once its trip no longer fits, and keeps its si
   })
 }
 
+// Alpha is sent to north over the pass, which takes 120 minutes, and is due back at 15:00. Returns
+// the coordinator at 10:40, when the crew has got to the pass.
+fn drive_to_the_pass() -> TestClient {
+  cora = set_up_field()
+  for site in ["east", "west", "south"] { _ = cora.delete("/sites/{site}") }
+  _ = cora.delete("/roads/camp/north")
+  for (from, to, minutes) in [("camp", "pass", 100), ("pass", "north", 20)] {
+    _ = put_road(cora, from, to, minutes)
+  }
+
+  for place in ["camp", "north"] { _ = put_road(cora, place, "ford", 65) }
+  _ = put_crew(cora, "alpha", "15:00")
+  expect send_out(cora, "alpha").json_at("route_out") == `["camp","pass","north"]`
+  wait(100m)
+  cora
+}
+
+test "a crew whose road closes isn't given a detour that it would have had to start earlier" {
+  with_server(() => {
+    cora = drive_to_the_pass()
+    _ = cora.delete("/roads/pass/north")
+
+    // By the ford, it would now get to north at 14:30, and home at 16:40 with no work done.
+    expect cora.get("/crews/alpha/orders").text_at("action") == "turn_back"
+    _ = cora.post("/crews/alpha/release", `{"site":"north"}`)
+    expect cora.post("/crews/alpha/dispatch", `{"at":"pass"}`).json_at("way_home.route")
+      == `["pass","camp"]`
+  })
+}
+
+test "a road that gets quicker behind a crew doesn't bring its arrival forward" {
+  with_server(() => {
+    cora = drive_to_the_pass()
+    _ = put_road(cora, "camp", each("pass", "north"), 10, both_ways: false)
+    orders = cora.get("/crews/alpha/orders")
+    expect orders.text_at("arrives").starts_with("2027-03-01T11:00")
+    expect orders.json_at("route_out") == `["camp","pass","north"]`
+
+    _ = put_crew(cora, "alpha", "12:50")  // Without even stopping, it would be home at 13:00.
+    expect cora.get("/crews/alpha/orders").text_at("action") == "turn_back"
+  })
+}
+
 test "orders give the way home from the site, by the latest roads and base" {
   with_server(() => {
     cora = set_up_field()
