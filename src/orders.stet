@@ -62,6 +62,11 @@ pub fn current(state: State, crew_name: Str, crew: Crew, now: Moment) -> Orders?
     result is some(:turn_back(_))
   }
 
+  // They never count on driving that the crew wasn't told to do.
+  claim if state.assignment_of(crew_name) is some((_, held)) and result is some(:install(orders)) {
+    orders.route_out == held.trip.route_out and orders.arrives >= held.trip.times.arrives()
+  }
+
   // They're for the site that the crew holds, and their routes and times are on today's roads.
   claim (result is none) == (state.assignment_of(crew_name) is none)
   claim if state.assignment_of(crew_name) is some((site, held)) {
