@@ -40,7 +40,8 @@
 - A later cutoff extends a trip only if it's entered before the crew has to leave its site. After
   that, the trip has expired. The crew keeps its site and its answers count, but it gets no more
   work until it's dispatched again.
-- Orders are replanned from where the trip began, so closing a road behind a crew can turn it back.
+- A crew keeps the route out that it was given, and never arrives sooner than was first planned.
+  Closing a road on that route turns it back, even if there's a detour or the road is behind it.
 - A name is 1 to 64 letters, digits, dashes or underscores, and its case matters.
 - There may be 500 sites and 10,000 road times, counting each direction. A road takes 1 to 1440
   minutes, and a request's body may be 64 KiB.

@@ -325,6 +325,16 @@ test "a crew whose road closes isn't given a detour that it would have had to st
   })
 }
 
+test "a slower road on a crew's way delays it, until the work no longer fits" {
+  with_server(() => {
+    cora = drive_to_the_pass()
+    _ = put_road(cora, "pass", "north", 49, both_ways: false)
+    expect cora.get("/crews/alpha/orders").text_at("arrives").starts_with("2027-03-01T11:29")
+    _ = put_road(cora, "pass", "north", 50, both_ways: false)
+    expect cora.get("/crews/alpha/orders").text_at("action") == "turn_back"
+  })
+}
+
 test "a road that gets quicker behind a crew doesn't bring its arrival forward" {
   with_server(() => {
     cora = drive_to_the_pass()

@@ -2,9 +2,9 @@
 import json { Json }
 import ./checks { Check }
 import ./dispatch { Idle }
-import ./routes { is_drive }
+import ./routes { driving_time, is_drive, leg_time }
 import ./state { Crew, State }
-import ./travel { Planner }
+import ./travel { Planner, Trip }
 
 pub type Orders = install(Install) | turn_back(TurnBack) | go_home(GoHome)
 pub Orders is Json { tag = :member("action") }
@@ -40,6 +40,14 @@ spec fn Install.sets_out(self, state: State, from: Str, departs: Moment) -> Bool
   )
 }
 
+// Whether the route out is open, and is allowed the longer of its time today and its time at first.
+spec fn Install.keeps_to(self, state: State, given: Trip) -> Bool {
+  legs = @route_out.size - 1
+  minutes = max(driving_time(state.roads, @route_out, 0, legs), given.times.minutes_out)
+  (every i in 0..legs { leg_time(state.roads, @route_out, i) is not none })
+    and @arrives == given.times.departs + 1m * minutes
+}
+
 spec fn WayHome.leads(self, state: State, from: Str, crew: Crew) -> Bool {
   is_drive(state.roads, @route, from, crew.base, @minutes)
 }
@@ -49,7 +57,7 @@ fn way_home(planner: Planner, from: Str) -> WayHome? {
   WayHome { route: try planner.route_home(from), minutes: try planner.minutes_home(from) }
 }
 
-// The orders of a crew that holds a site. The trip is planned again each time, since the roads or
+// The orders of a crew that holds a site. The trip is timed again each time, since the roads or
 // the cutoff may have changed, or the crew may be running late.
 pub fn current(state: State, crew_name: Str, crew: Crew, now: Moment) -> Orders? {
   claim if result is some(:install(orders)) {
@@ -73,7 +81,7 @@ pub fn current(state: State, crew_name: Str, crew: Crew, now: Moment) -> Orders?
     match result {
       some(:install(orders)) => orders.site == site
         and orders.round == held.round
-        and orders.sets_out(state, held.trip.route_out[0], held.trip.times.departs)
+        and orders.keeps_to(state, held.trip)
         and orders.work_ends == orders.arrives + 1m * held.trip.times.work_minutes
         and orders.way_home.leads(state, site, crew)
       some(:turn_back(orders)) =>
@@ -85,12 +93,15 @@ pub fn current(state: State, crew_name: Str, crew: Crew, now: Moment) -> Orders?
   (site, assignment) = try state.assignment_of(crew_name)
   given = assignment.trip
   planner = dispatch.planner_for(state, crew, given.route_out[0], given.times.departs)
-  turn_back = Orders.turn_back(TurnBack { site, way_home: way_home(planner, site) })
+  home = way_home(planner, site)
+  turn_back = Orders.turn_back(TurnBack { site, way_home: home })
   if assignment.is_expired { return turn_back }
 
-  trip = planner.trip(site, given.times.work_minutes) else return turn_back
-  leave_before = crew.cutoff - 1m * trip.times.minutes_home
-  if now >= leave_before { return turn_back }
+  way = home else return turn_back
+  arrives = given.arrives_by(state.roads) else return turn_back
+  work_ends = arrives + 1m * given.times.work_minutes
+  leave_before = crew.cutoff - 1m * way.minutes
+  if max(now, work_ends) >= leave_before { return turn_back }
 
   position = state.held_site(site).position
   :install(Install {
@@ -98,11 +109,11 @@ pub fn current(state: State, crew_name: Str, crew: Crew, now: Moment) -> Orders?
     latitude: position.latitude(),
     longitude: position.longitude(),
     round: assignment.round,
-    route_out: trip.route_out,
-    arrives: trip.times.arrives(),
-    work_ends: trip.times.work_ends(),
+    route_out: given.route_out,
+    arrives,
+    work_ends,
     leave_before,
-    way_home: WayHome { route: trip.route_home, minutes: trip.times.minutes_home },
+    way_home: way,
     remedies: assignment.remedies.map(check => Remedy { check, text: checks.remedy(check) }),
     questions: assignment.answers.unanswered().map(check => {
       Question { check, text: checks.question(check), choices: checks.choices(check) }
