@@ -446,6 +446,26 @@ test "a crew answers in parts, installs its station and is sent on from there" {
   })
 }
 
+test "a crew that has answered from its site isn't turned back by the road behind it" {
+  with_server(() => {
+    cora = drive_to_the_pass()
+    wait(30m)
+    _ = answer(cora, "alpha", "north", 1, `{"ground":"firm"}`)
+    match each(0..2) {
+      0 => { _ = cora.delete("/roads/camp/pass") }
+      else => { _ = put_road(cora, "camp", "pass", 600) }
+    }
+
+    orders = cora.get("/crews/alpha/orders")
+    expect orders.text_at("action") == "install" and orders.json_at("route_out") == `["north"]`
+    expect orders.text_at("work_ends").starts_with("2027-03-01T12:30")
+    expect orders.json_at("way_home") == `{"route":["north","ford","camp"],"minutes":130}`
+
+    _ = put_road(cora, "ford", "camp", 85)  // Its way home still counts.
+    expect cora.get("/crews/alpha/orders").text_at("action") == "turn_back"
+  })
+}
+
 test "a poor answer replaces a good one from earlier in the round" {
   with_server(() => {
     cora = set_up_field()
