@@ -1,6 +1,6 @@
 // What a crew is told to do.
 import json { Json }
-import ./checks { Check }
+import ./checks { Answers, Check }
 import ./dispatch { Idle }
 import ./routes { driving_time, is_drive, leg_time }
 import ./state { Crew, State }
@@ -68,6 +68,16 @@ pub fn current(state: State, crew_name: Str, crew: Crew, now: Moment) -> Orders?
 
   claim if state.assignment_of(crew_name) is some((_, held)) and held.is_expired {
     result is some(:turn_back(_))
+  }
+
+  // A crew that has answered from its site is only turned back by the time that it takes to get
+  // home.
+  claim if state.assignment_of(crew_name) is some((_, held))
+      and held.answers != (Answers {})
+      and not held.is_expired
+      and result is some(:turn_back(orders))
+      and orders.way_home is some(way) {
+    max(now, held.trip.times.work_ends()) + 1m * way.minutes >= crew.cutoff
   }
 
   // They never count on driving that the crew wasn't told to do.
