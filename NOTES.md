@@ -42,6 +42,7 @@
   work until it's dispatched again.
 - A crew keeps the route out that it was given, and never arrives sooner than was first planned.
   Closing a road on that route turns it back, even if there's a detour or the road is behind it.
+  Once it has given an answer, it's known to be at its site, and its route out no longer matters.
 - A name is 1 to 64 letters, digits, dashes or underscores, and its case matters.
 - There may be 500 sites and 10,000 road times, counting each direction. A road takes 1 to 1440
   minutes, and a request's body may be 64 KiB.

@@ -81,8 +81,14 @@ pub fn current(state: State, crew_name: Str, crew: Crew, now: Moment) -> Orders?
   }
 
   // They never count on driving that the crew wasn't told to do.
-  claim if state.assignment_of(crew_name) is some((_, held)) and result is some(:install(orders)) {
-    orders.route_out == held.trip.route_out and orders.arrives >= held.trip.times.arrives()
+  claim if state.assignment_of(crew_name) is some((site, held))
+      and result is some(:install(orders)) {
+    orders.arrives >= held.trip.times.arrives()
+      and if held.answers == (Answers {}) {
+        orders.route_out == held.trip.route_out
+      } else {
+        orders.route_out == [site]
+      }
   }
 
   // They're for the site that the crew holds, and their routes and times are on today's roads.
@@ -101,7 +107,7 @@ pub fn current(state: State, crew_name: Str, crew: Crew, now: Moment) -> Orders?
   }
 
   (site, assignment) = try state.assignment_of(crew_name)
-  given = assignment.trip
+  given = assignment.remaining_trip(site)
   planner = dispatch.planner_for(state, crew, given.route_out[0], given.times.departs)
   home = way_home(planner, site)
   turn_back = Orders.turn_back(TurnBack { site, way_home: home })

@@ -49,6 +49,11 @@ pub data Assignment {
   is_expired: Bool = false,
 }
 
+// A crew that has answered is at its site, so it has no more roads to drive on its way out.
+pub fn Assignment.remaining_trip(self, site: Str) -> Trip {
+  if @answers == (Answers {}) { @trip } else { Trip { ..@trip, route_out: [site] } }
+}
+
 pub data AssignmentIndexes { crew: store.Index<Text> }
 
 pub AssignmentIndexes is store.Indexes<Text, Assignment> {
