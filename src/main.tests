@@ -143,6 +143,19 @@ test "a scientist can read but not write, until they're removed" {
   })
 }
 
+fn restart_with_admin(name: Str) -> TestClient {
+  start(["ADMIN_NAME={name}", "ADMIN_PASSWORD={name} password"])
+  log_in(name)
+}
+
+test "a new coordinator in the settings can remove the old one" {
+  with_server(() => {
+    cora = log_in("cora")
+    expect restart_with_admin("nia").delete("/people/cora").status() == 204
+    expect cora.get("/sites").status() == 401
+  })
+}
+
 test "people can replace the password that they were given" {
   with_server(() => {
     sam = add_person(log_in("cora"), "sam")
