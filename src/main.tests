@@ -156,6 +156,26 @@ test "a new coordinator in the settings can remove the old one" {
   })
 }
 
+test "whoever came before, the newest coordinator from the settings outranks them all" {
+  with_server(() => {
+    var admin = log_in("cora"), others = List<(Text, TestClient)>(), name: Text = "cora"
+    for i in 0..each(1..=3) {
+      others.push(("helper-{i}", add_person(admin, "helper-{i}", is_coordinator: true)))
+      others.push((name, admin))
+      name = "admin-{i}"
+      admin = restart_with_admin(name)
+      if each(false, true) { admin = restart_with_admin(name) }
+    }
+
+    for (other_name, other) in others {
+      expect other.delete("/people/{name}").status() == 403
+      expect admin.delete("/people/{other_name}").status() == 204
+    }
+
+    expect admin.get("/people").int_at("people.size") == 1
+  })
+}
+
 test "people can replace the password that they were given" {
   with_server(() => {
     sam = add_person(log_in("cora"), "sam")
