@@ -46,4 +46,5 @@
 - A name is 1 to 64 letters, digits, dashes or underscores, and its case matters.
 - There may be 500 sites and 10,000 road times, counting each direction. A road takes 1 to 1440
   minutes, and a request's body may be 64 KiB.
-- Only the coordinator from the settings can remove other coordinators.
+- Only a coordinator from the settings can remove other coordinators. To replace that one, start
+  the server with an `ADMIN_NAME` that hasn't been used, and have the new one remove the old.

@@ -1,13 +1,17 @@
 // Who may do what. Everyone with an account may read everything, which is all that a scientist
 // needs. Routes that take `Staff` are for coordinators.
 import error
+import server/members { Members }
 import server/saved_state { Tx }
 import ./state { Crew, State }
 
 pub const coordinator_role = 1
 
-// The coordinator who comes from the settings, and is the only one who can remove the others.
-pub const admin_role = 2
+// A coordinator who comes from the settings outranks everyone before them, and so can remove them.
+pub fn next_admin_role(accounts: Members) -> Int {
+  highest = accounts.list().items.map(member => member.role).max() else coordinator_role
+  max(highest, coordinator_role) + 1
+}
 
 // A coordinator may speak for any crew, as when it reports by radio.
 pub fn speaks_for(tx: Tx, crew: Crew) -> Bool {
