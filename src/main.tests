@@ -792,14 +792,14 @@ fn Day.enter_aftershock(edit self) {
 }
 
 fn Day.enter_crew(edit self, name: Str) {
-  crew = model.Crew { base: @pick(["camp", "ford"]), cutoff: 10 * @rng.between(15, 50) }
-  body = json.object().put("base", crew.base).put("cutoff", at_minute(crew.cutoff))
+  (base, cutoff) = (@pick(["camp", "ford"]), @model.now + 10 * @rng.between(15, 50))
+  body = json.object().put("base", base).put("cutoff", at_minute(cutoff))
   expect @cora.put("/crews/{name}", body.put("people", List<Text>()).finish()).status() == 200
-  @model.crews[name] = crew
+  @model.change_crew(name, base, cutoff)
 }
 
 // Checks orders that were just given to a crew at `from`.
-fn Day.expect_orders(self, reply: Reply, orders: Str, name: Str, from: Str) {
+fn Day.expect_orders(edit self, reply: Reply, orders: Str, name: Str, from: Str) {
   crew = @model.crews[name]
   expect reply.text_at("{orders}action") == if crew.site is none { "go_home" } else { "install" }
   if crew.site is some(site) {
@@ -807,6 +807,7 @@ fn Day.expect_orders(self, reply: Reply, orders: Str, name: Str, from: Str) {
     work_minutes = if crew.round == 1 { @model.sites[site].work_minutes } else { 30 }
     expect time_at_work(reply, orders) == 1m * work_minutes
     @expect_route(reply.json_at("{orders}route_out"), from, site)
+    @model.crews[name].trip.route = json.decode<List<Text>>(reply.json_at("{orders}route_out"))
   }
 
   last_stop = crew.site else from
@@ -851,6 +852,41 @@ fn Day.work(edit self, crew: Str) {
   @expect_orders(reply, "orders.", crew, site)
 }
 
+// Closes a road that the crew was sent along, or gives it a new time.
+fn Day.disturb_route(edit self, crew: Str) {
+  route = @model.crews[crew].trip.route
+  if route.size < 2 { return }
+  leg = @rng.below(route.size - 1)
+  (from, to) = (route[leg], route[leg + 1])
+  if @rng.chance(0.6) { return @enter_road(from, to) }
+
+  _ = @cora.delete("/roads/{from}/{to}")
+  @model.roads.retain((road, _) => road != (from, to) and road != (to, from))
+}
+
+fn Day.answer_one(edit self, crew: Str) {
+  site = @model.crews[crew].site else return
+  reply = answer(@cora, crew, site, @model.crews[crew].round, `{"ground":"firm"}`)
+  expect reply.text_at("verdict") == "incomplete"
+  @model.crews[crew].trip.has_answered = true
+}
+
+// Checks the orders of each crew that's out, after whatever has changed since it got them.
+fn Day.expect_standing_orders(self) {
+  for name, crew in @model.crews {
+    site = crew.site else continue
+    reply = @cora.get("/crews/{name}/orders")
+    if @model.arrival(crew, site) is some(minute) {
+      expect reply.text_at("action") == "install"
+      expect reply.text_at("arrives").first_bytes(16) == at_minute(minute).first_bytes(16)
+    } else {
+      expect reply.text_at("action") == "turn_back"
+    }
+
+    expect reply.contains("way_home") == (@model.quickest(site, crew.base) is not none)
+  }
+}
+
 fn Day.reopen(edit self, name: Str) {
   is_closed = @model.sites.get(name)?.standing is some(:installed | :rejected)
   expect (@cora.post("/sites/{name}/reopen", "").status() == 200) == is_closed
@@ -886,8 +922,8 @@ test "through a random day, the server agrees with a plain model" (seed: u64) {
 
     for _ in 0..day.rng.below(8) { day.enter_aftershock() }
     for name in crew_names { day.enter_crew(name) }
-    for step in 1..=30 {
-      match day.rng.below(12) {
+    for step in 1..=40 {
+      match day.rng.below(16) {
         0 => day.enter_aftershock()
         1 => day.enter_road(day.pick(place_names), day.pick(place_names))
         2 => day.reopen(day.pick(site_names))
@@ -896,9 +932,13 @@ test "through a random day, the server agrees with a plain model" (seed: u64) {
           wait(1m * minutes)
           day.model.now += minutes
         }
+        5 => day.enter_crew(day.pick(crew_names))
+        6 => day.answer_one(day.pick(crew_names))
+        7 => day.disturb_route(day.pick(crew_names))
         else => day.work(day.pick(crew_names))
       }
 
+      if step % 2 == 0 { day.expect_standing_orders() }
       if step % 10 == 0 { day.expect_reports() }
     }
   })

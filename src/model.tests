@@ -6,7 +6,18 @@ import ./geo { Position }
 pub type Standing = open | assigned | installed | rejected
 pub data Site { position: Position, work_minutes: Int, standing: Standing = :open }
 pub data Shock { position: Position, minute: Int }
-pub data Crew { base: Text, cutoff: Int, site: Text? = none, round: Int = 1 }
+pub data Crew { base: Text, cutoff: Int, site: Text? = none, round: Int = 1, trip: Trip = Trip {} }
+
+// A crew's latest trip. Routes can tie, so `route` is the one that the server picked.
+pub data Trip {
+  route: List<Text> = [],
+  departs: Int = 0,
+  minutes_out: Int = 0,
+  work_minutes: Int = 0,
+  minutes_home: Int = 0,
+  has_answered: Bool = false,
+  is_expired: Bool = false,
+}
 
 pub data Model {
   now: Int = 0,
@@ -84,6 +95,36 @@ pub fn Model.send(edit self, crew: Str, from: Str) {
   @sites[site].standing = :assigned
   @crews[crew].site = site
   @crews[crew].round = 1
+  @set_out(crew, from, site, @sites[site].work_minutes)
+}
+
+fn Model.set_out(edit self, crew: Str, from: Str, site: Str, work_minutes: Int) {
+  minutes_out = @quickest(from, site) else panic("the site is in reach")
+  minutes_home = @quickest(site, @crews[crew].base) else panic("the site is in reach")
+  @crews[crew].trip = Trip { departs: @now, minutes_out, work_minutes, minutes_home }
+}
+
+// The minute at which a crew gets to its site, or none if it has to turn back.
+pub fn Model.arrival(self, crew: Crew, site: Str) -> Int? {
+  trip = crew.trip
+  var driven = 0
+  if not trip.has_answered {
+    for i in 1..trip.route.size { driven += try @roads.get((trip.route[i - 1], trip.route[i])) }
+  }
+
+  arrives = trip.departs + max(driven, trip.minutes_out)
+  returns = max(@now, arrives + trip.work_minutes) + try @quickest(site, crew.base)
+  if returns < crew.cutoff and not trip.is_expired { arrives } else { none }
+}
+
+pub fn Model.change_crew(edit self, name: Str, base: Str, cutoff: Int) {
+  var crew = copy (@crews.get(name) else Crew { base, cutoff })
+  if crew.site is some(site) {
+    minutes_home = @quickest(site, crew.base) else crew.trip.minutes_home
+    if @now + minutes_home >= crew.cutoff { crew.trip.is_expired = true }
+  }
+
+  @crews[name] = Crew { ..crew, base, cutoff }
 }
 
 pub fn Model.leave(edit self, crew: Str, standing: Standing) {
@@ -95,18 +136,20 @@ pub type Finding = good | fixable | hopeless
 
 // Returns the verdict on a full round of answers.
 pub fn Model.report(edit self, crew: Str, site: Str, finding: Finding) -> Text {
+  is_expired = @crews[crew].trip.is_expired
   (verdict, standing): (Text, Standing) = if finding is :good {
     ("installed", :installed)
   } else if finding is :hopeless or @crews[crew].round == 3 {
     ("rejected", :rejected)
-  } else if @drive_out(@crews[crew], site, site, 30) is none {
+  } else if is_expired or @drive_out(@crews[crew], site, site, 30) is none {
     ("out_of_time", :open)
   } else {
     @crews[crew].round += 1
+    @set_out(crew, site, site, 30)
     return "remedy"
   }
 
   @leave(crew, standing)
-  @send(crew, site)
+  if not is_expired { @send(crew, site) }
   verdict
 }
