@@ -156,6 +156,16 @@ test "a new coordinator in the settings can remove the old one" {
   })
 }
 
+test "a restart finds the coordinator from the settings, and doesn't warn of a missing one" {
+  with_server(() => {
+    since = scenarios.checkpoint()
+    for name in ["cora", "nia", "nia"] { _ = restart_with_admin(name) }
+    expect log_in("nia").delete("/people/cora").status() == 204
+    _ = restart_with_admin("nia")
+    expect not since.was_logged("no working admin")
+  })
+}
+
 test "whoever came before, the newest coordinator from the settings outranks them all" {
   with_server(() => {
     var admin = log_in("cora"), others = List<(Text, TestClient)>(), name: Text = "cora"
