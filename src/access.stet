@@ -8,8 +8,10 @@ import ./state { Crew, State }
 pub const coordinator_role = 1
 
 // A coordinator who comes from the settings outranks everyone before them, and so can remove them.
-pub fn next_admin_role(accounts: Members) -> Int {
-  highest = accounts.list().items.map(member => member.role).max() else coordinator_role
+pub fn admin_role(accounts: Members, admin_name: Str) -> Int {
+  admin_id = accounts.any_by_name(admin_name)?.id
+  others = accounts.list().items.filter(member => admin_id != some(member.id))
+  highest = others.map(member => member.role).max() else coordinator_role
   max(highest, coordinator_role) + 1
 }
 

@@ -47,7 +47,7 @@ fn main() {
   // Check the settings first, since opening the data may upgrade it, and that can't be undone.
   http_config.validate(host)
   with saved_state.Store = database.open() {
-    admin_role = access.next_admin_role(database.members())
+    admin_role = access.admin_role(database.members(), settings.text("ADMIN_NAME") else "")
     members.add_admin_from_env("ADMIN_NAME", "ADMIN_PASSWORD", database, admin_role)
     cores.each(config.core_count(port), _ => {
       http.serve(
