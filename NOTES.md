@@ -1,12 +1,25 @@
 # Notes
 
 ## Open questions
+- **Should a crew say where it is whenever it reports or asks for its orders?** Today it says so only
+  when it's dispatched, and is then taken to keep to its trip. These cases can bring it home late:
+  - It sets out late. Five hours after dispatch, its orders still say `install`, with an `arrives`
+    that's in the past. The same goes if it turned back without releasing, and the road reopens.
+  - It reports from somewhere else, as when the site has no signal. Its remedy or next trip is still
+    timed from the site, even if it can't have got there yet.
+  - Tomorrow's cutoff is entered before its time to leave today, which counts as an extension.
+- **Should a hold ever lapse?** A site that a crew never releases is kept from the others for good,
+  and the choice goes on assuming that it will pass. A coordinator can release it for the crew.
 - **Do permanent stations count?** SPEC.md says that a station counts only after its checks pass, so
   there's no way to enter one that's already running. Coverage starts from an empty network.
 - **Does distance matter?** SPEC.md speaks only of compass direction, so a far site is as good as a
-  near one in the same direction. The coordinator should enter only sites that are near enough.
+  near one in the same direction, and one 2,000 km away beats a near one that's a few degrees off.
+  Two sites 11 cm apart can each get a crew. The coordinator has to enter only sensible sites.
+- **Should moving a site drop its road times?** It keeps them, however far it moves, so they have to
+  be entered again by hand.
 - **What if a road or a cutoff changes while a crew is out?** The change is accepted, since it's a
-  fact, and the crew's orders then say to turn back. Nothing is pushed to the crew: it has to ask.
+  fact, and if the trip no longer fits, the crew's orders say to turn back. Nothing is pushed to the
+  crew: it has to ask.
 - **One earthquake or several?** One server runs one deployment. Another needs its own data folder.
 
 ## What must always hold
@@ -14,7 +27,8 @@
 2. Gaps are right, including one that spans north.
 3. Two crews are never sent to one site, and a crew is only sent to a site that's open.
 4. No crew is given work unless the recorded road times get it back to base before its cutoff,
-   starting from where it is and allowing the time that the work takes.
+   starting from where it is and allowing the time that the work takes. So a trip that has run out
+   is never revived, and orders never count on driving that the crew wasn't told to do.
 5. A crew is sent to the reachable site that most improves the network, if there is one.
 6. Only a coordinator enters sites, roads, aftershocks and crews, and only a crew's own people or a
    coordinator report for it.

@@ -55,11 +55,12 @@ Roads, aftershocks and the history come in pages: pass a reply's `next` as `?cur
 repeats an `idempotency-key` header gets its first reply again.
 
 The `action` in a crew's orders is `install`, `go_home` or `turn_back`. A crew that turns back
-releases its site, and asks to be dispatched from where it is. If `way_home` is missing, no recorded
-road leads to its base. A `verdict` is `incomplete`, `remedy`, `installed`, `rejected` or
-`out_of_time`, and after the last three the crew is sent on at once, from the site. But if it got a
-new cutoff after its time to leave, it's told `go_home` with the `reason` `trip_expired`, and asks to
-be dispatched from where it is.
+releases its site, and asks to be dispatched from where it is. The `way_home` in those orders starts
+at the site, even if the crew isn't there yet. If it's missing, no recorded road leads to the base.
+
+A `verdict` is `incomplete`, `remedy`, `installed`, `rejected` or `out_of_time`, and after the last
+three the crew is sent on at once, from the site. But if it got a new cutoff after its time to leave,
+it's told `go_home` with the `reason` `trip_expired`, and asks to be dispatched from where it is.
 
 | Check | Passes | Gets a remedy | Rejects the site |
 |-|-|-|-|
@@ -86,24 +87,27 @@ NOTES.md has the finer rules, and the open questions.
 - **Cutoffs.** It's proved that no trip is saved unless its drive out, work and drive home end
   before the crew's cutoff, that its drives follow recorded roads to the site and then to the base
   and take those roads' times, and that it allows the site's `work_minutes`, or a remedy's time.
-- **Where a trip starts.** It's proved that a crew at a site sets out from there, for a remedy or
-  its next site. The store doesn't know where any other crew is. It's proved that its trip starts
-  at the place that the planner is given, and only tested that this is the request's `at`.
+  It's also proved that replacing a cutoff that has passed expires the crew's trip, and that an
+  expired trip leads to no more work. That this begins at its time to leave is only tested.
+- **Where a trip starts.** It's proved that a remedy or a next trip starts at the site that the crew
+  held. That any other trip starts at the request's `at` is only tested. The service can't see where
+  a crew really is, so its times only hold for one that sets out at once and reports from its site.
 - **Orders.** It's proved that any route in a crew's orders follows the roads as they now are, that
   the way home ends at its base, and that orders to install leave time to get there by the cutoff.
-  That a crew isn't turned back needlessly, and gets a way home if there is one, is only tested.
-- **The best site.** It's proved that a crew is sent out if there's an aftershock and any recorded
-  roads put an open, unheld site in reach, and that no such site would leave a smaller mean gap
-  around the cluster, counting the stations and the held sites. It's also proved that a trip's
-  drives are the quickest, and that ties go to the spread, the drive and the name, in that order.
-  Measuring the spread is only tested.
+  It's proved that they never change its route out or bring its arrival forward, and that its
+  route out can't turn it back once it has answered. The other reasons for turning back are only
+  tested, and so is getting a way home if there is one.
+- **The best site.** It's proved that a crew that's dispatched or sent on gets a site if there's an
+  aftershock and any recorded roads put an open, unheld one in reach, and that no such site would
+  leave a smaller mean gap around the cluster, counting the stations and the held sites. It's also
+  proved that a new trip's drives are the quickest, and that ties go to the spread, the drive and
+  the name, in that order. Measuring the spread is only tested.
 - **Access** is tested for each role. That only a coordinator enters sites, roads, aftershocks and
   crews, and who may speak for a crew, is also checked on every change.
 
 The proofs cover the calls that return, so they don't rule out a panic, which fails its request and
 saves nothing. They take the store's word for what its tables do, and start from the stored rows:
-that a request's values are saved as they were sent is only tested. The rules for every change
-don't look again at a trip that's already saved.
+that a request's values are saved as they were sent is only tested.
 
 Tests also compare the server with a plain model (src/model.tests) through random days of fieldwork,
 and cover crashes, retries and crews that ask at once. test/run.stet runs the built server with 500

@@ -23,7 +23,7 @@ pub data Install {
   questions: List<Question>,
 }
 
-// The crew holds a site that no longer leaves it time to return. `way_home` starts at the site.
+// The crew's trip has expired, is blocked or no longer fits. `way_home` starts at the site.
 pub data TurnBack { site: Text, way_home: WayHome? }
 pub data GoHome { reason: Idle, way_home: WayHome? }
 pub data WayHome { route: List<Text>, minutes: Int }
@@ -70,8 +70,7 @@ pub fn current(state: State, crew_name: Str, crew: Crew, now: Moment) -> Orders?
     result is some(:turn_back(_))
   }
 
-  // A crew that has answered from its site is only turned back by the time that it takes to get
-  // home.
+  // Only its way home can turn back a crew that has answered from its site.
   claim if state.assignment_of(crew_name) is some((_, held))
       and held.answers != (Answers {})
       and not held.is_expired
@@ -80,7 +79,7 @@ pub fn current(state: State, crew_name: Str, crew: Crew, now: Moment) -> Orders?
     max(now, held.trip.times.work_ends()) + 1m * way.minutes >= crew.cutoff
   }
 
-  // They never count on driving that the crew wasn't told to do.
+  // Orders never count on driving that the crew wasn't told to do.
   claim if state.assignment_of(crew_name) is some((site, held))
       and result is some(:install(orders)) {
     orders.arrives >= held.trip.times.arrives()
