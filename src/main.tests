@@ -454,10 +454,18 @@ test "any coordinator may speak for a crew, but a crew's people aren't coordinat
 const good = `{"ground":"rock","noise":"quiet","sunlight":"open","recording":"clean"}`
 const loose = `{"ground":"loose","noise":"quiet","sunlight":"open","recording":"clean"}`
 
-fn answer(client: TestClient, crew: Str, site: Str, round: Int, answers: Str) -> Reply {
+fn answer(
+  client: TestClient,
+  crew: Str,
+  site: Str,
+  round: Int,
+  answers: Str,
+  at: Str? = none,
+) -> Reply {
+  place = if at is some(name) { ",\"at\":{json.quote(name)}" } else { "" }
   client.post(
     "/crews/{crew}/checks",
-    "\{\"site\":\"{site}\",\"round\":{round},\"answers\":{answers}}",
+    "\{\"site\":\"{site}\",\"round\":{round},\"answers\":{answers}{place}}",
   )
 }
 
@@ -755,6 +763,140 @@ test "whatever fails, a retried report installs one station and gets one next si
   })
 }
 
+const minute_zero = Moment.from_seconds(1_803_891_600)  // 2027-03-01T09:00:00Z
+
+fn at_minute(minute: Int) -> Text { "{minute_zero + 1m * minute}" }
+
+// Rounds down, since the clock starts a little after minute 0.
+fn minute_at(reply: Reply, path: Str) -> Int {
+  (json.decode<Moment>(reply.json_at(path)) - minute_zero).seconds().floor_div(60)
+}
+
+fn put_alpha(client: TestClient, cutoff: Int) -> Reply {
+  crew = json.object().put("base", "camp").put("cutoff", at_minute(cutoff))
+  client.put("/crews/alpha", crew.put("people", List<Text>()).finish())
+}
+
+// Two sites near camp, and a town beyond one of them. Returns the coordinator.
+fn set_up_valley(cutoff: Int = 400) -> TestClient {
+  cora = log_in("cora")
+  expect put_site(cora, "ridge", 35.9, -117.6).status() == 200
+  expect put_site(cora, "playa", 35.6, -117.4).status() == 200
+  expect put_aftershock(cora, "first", at_minute(-60), 35.77, -117.6).status() == 204
+  for (from, to, minutes) in [("camp", "ridge", 25), ("camp", "playa", 40), ("ridge", "town", 60)] {
+    expect put_road(cora, from, to, minutes).status() == 204
+  }
+
+  expect put_alpha(cora, cutoff).status() == 200
+  cora
+}
+
+// Alpha is sent there at minute 0. Returns the coordinator at minute 180.
+fn work_at_ridge(cutoff: Int = 400) -> TestClient {
+  cora = set_up_valley(cutoff)
+  expect send_out(cora, "alpha").text_at("site") == "ridge"
+  wait(180m)
+  cora
+}
+
+const home_from_town = `{"route":["town","ridge","camp"],"minutes":85}`
+
+test "a crew that reports from town goes home, if the next site is too far from there" {
+  with_server(() => {
+    done = answer(work_at_ridge(), "alpha", "ridge", 1, good, at: "town")
+    expect done.text_at("verdict") == "installed" and done.text_at("orders.action") == "go_home"
+    expect done.text_at("orders.reason") == "no_site_in_reach"
+    expect done.json_at("orders.way_home") == home_from_town
+  })
+}
+
+test "a report is from the site, whether it says so or names no place" {
+  with_server(() => {
+    at: Str? = if each(false, true) { "ridge" } else { none }
+    done = answer(work_at_ridge(), "alpha", "ridge", 1, good, at)
+    expect done.text_at("orders.site") == "playa" and minute_at(done, "orders.arrives") == 245
+  })
+}
+
+test "the next trip starts where the crew reports from" {
+  with_server(() => {
+    done = answer(work_at_ridge(cutoff: 600), "alpha", "ridge", 1, good, at: "town")
+    expect done.json_at("orders.route_out") == `["town","ridge","camp","playa"]`
+    expect minute_at(done, "orders.arrives") == 305 and minute_at(done, "orders.work_ends") == 395
+    expect minute_at(done, "orders.leave_before") == 560
+  })
+}
+
+test "a remedy includes the drive back to the site, and outlasts a restart" {
+  with_server(() => {
+    cora = work_at_ridge()
+    poor = answer(cora, "alpha", "ridge", 1, loose, at: "town")
+    expect poor.text_at("verdict") == "remedy" and poor.int_at("orders.round") == 2
+    expect poor.json_at("orders.route_out") == `["town","ridge"]`
+    expect minute_at(poor, "orders.arrives") == 240 and minute_at(poor, "orders.work_ends") == 270
+    expect minute_at(poor, "orders.leave_before") == 375
+
+    kill()
+    start([])
+    expect cora.get("/crews/alpha/orders").body == poor.json_at("orders")
+  })
+}
+
+test "there's no remedy if the drive back doesn't fit, or has no road" {
+  with_server(() => {
+    has_road = each(true, false)
+    cora = work_at_ridge(cutoff: if has_road { 295 } else { 400 })
+    if not has_road {
+      _ = cora.delete("/roads/town/ridge")
+      _ = put_road(cora, "ridge", "town", 60, both_ways: false)
+    }
+
+    poor = answer(cora, "alpha", "ridge", 1, loose, at: "town")
+    expect poor.text_at("verdict") == "out_of_time" and site_status(cora, "ridge") == "open"
+    expect poor.text_at("orders.action") == "go_home"
+    expect if has_road {
+      poor.json_at("orders.way_home") == home_from_town
+    } else {
+      not poor.contains("way_home")
+    }
+  })
+}
+
+test "answers from elsewhere are refused unless they settle the round" {
+  with_server(() => {
+    cora = work_at_ridge()
+    part = answer(cora, "alpha", "ridge", 1, `{"ground":"firm"}`, at: "town")
+    expect part.status() == 409 and part.text_at("error") == "not_at_site"
+    expect cora.get("/crews/alpha/orders").int_at("questions.size") == 4
+
+    hopeless = answer(cora, "alpha", "ridge", 1, `{"ground":"unstable"}`, at: "town")
+    expect hopeless.text_at("verdict") == "rejected" and site_status(cora, "ridge") == "rejected"
+    expect hopeless.text_at("orders.action") == "go_home"
+    expect hopeless.json_at("orders.way_home") == home_from_town
+  })
+}
+
+test "a round that was begun at the site can be finished from elsewhere" {
+  with_server(() => {
+    cora = work_at_ridge()
+    _ = answer(cora, "alpha", "ridge", 1, `{"ground":"loose","noise":"quiet","sunlight":"open"}`)
+    rest = answer(cora, "alpha", "ridge", 1, `{"recording":"clean"}`, at: "town")
+    expect rest.text_at("verdict") == "remedy"
+    expect rest.json_at("orders.route_out") == `["town","ridge"]`
+  })
+}
+
+test "an expired trip's way home starts where the crew reports from" {
+  with_server(() => {
+    cora = work_at_ridge()
+    wait(24h)
+    _ = put_alpha(cora, 3000)
+    late = answer(cora, "alpha", "ridge", 1, each(good, loose), at: "town")
+    expect late.text_at("orders.reason") == "trip_expired"
+    expect late.json_at("orders.way_home") == home_from_town
+  })
+}
+
 // A server and a model of it, which are given the same random day. Places are on a small grid and
 // times are round, so that there are ties, and trips that end just at a cutoff.
 type Day { cora: TestClient, rng: random.Rng, model: Model = Model {} }
@@ -769,9 +911,6 @@ fn Day.spot(edit self, reach: Int) -> Position {
   (north, east) = (@rng.between(-reach, reach), @rng.between(-reach, reach))
   Position { north: 35_000_000 + 100_000 * north, east: -117_000_000 + 100_000 * east }
 }
-
-// 2027-03-01T09:00:00Z is minute 0.
-fn at_minute(minute: Int) -> Text { "{Moment.from_seconds(1_803_891_600) + 1m * minute}" }
 
 fn Day.enter_site(edit self, name: Str) {
   site = model.Site { position: @spot(3), work_minutes: 30 * @rng.between(1, 6) }
