@@ -4,11 +4,10 @@ import json { Json }
 import server/http { Request, Response, SignedIn }
 import server/verbs { Verbs }
 import ./access
-import ./checks { Check }
 import ./names { Name }
 import ./orders { Orders }
 import ./state { database }
-import ./visits { Release, Report, Verdict }
+import ./visits { Release, Report }
 
 pub fn add_routes(edit router: http.Router<Text>) {
   router.read("GET /crews/:crew/orders", show_orders)
@@ -44,22 +43,10 @@ fn send_out(
   })
 }
 
-data Judged is Json { verdict: Verdict, poor: List<Check>, orders: Orders }
-
-// A crew whose visit has ended is sent on in the same change, unless it may have left the site.
 fn report_checks(caller: SignedIn<Text>, request: Request, crew: Name, report: Report) -> Response {
   database.write(request, caller, (state, tx) => {
     found = access.own_crew(state, tx, crew)
-    is_expired = state.assignments.get(report.site)?.is_expired == some(true)
-    outcome = visits.report(edit state, crew, found, report, tx.now)
-    next = orders.current(state, crew, found, tx.now)
-      else if is_expired {
-        orders.go_home(state, found, report.site, tx.now, :trip_expired)
-      } else {
-        orders.send_on(edit state, crew, found, report.site, tx.now)
-      }
-
-    http.json_of(200, Judged { verdict: outcome.verdict, poor: outcome.poor, orders: next })
+    http.json_of(200, orders.after_report(edit state, crew, found, report, tx.now))
   })
 }
 

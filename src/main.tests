@@ -996,9 +996,14 @@ fn Day.work(edit self, crew: Str) {
     else => (:fixable, loose)
   }
 
-  reply = answer(@cora, crew, site, @model.crews[crew].round, answers)
-  expect reply.text_at("verdict") == @model.report(crew, site, finding)
-  @expect_orders(reply, "orders.", crew, site)
+  at = @report_place()
+  reply = answer(@cora, crew, site, @model.crews[crew].round, answers, at)
+  expect reply.text_at("verdict") == @model.report(crew, site, finding, at else site)
+  @expect_orders(reply, "orders.", crew, at else site)
+}
+
+fn Day.report_place(edit self) -> Text? {
+  if @rng.chance(0.4) { @pick(place_names) } else { none }
 }
 
 // Closes a road that the crew was sent along, or gives it a new time.
@@ -1015,7 +1020,13 @@ fn Day.disturb_route(edit self, crew: Str) {
 
 fn Day.answer_one(edit self, crew: Str) {
   site = @model.crews[crew].site else return
-  reply = answer(@cora, crew, site, @model.crews[crew].round, `{"ground":"firm"}`)
+  at = @report_place()
+  reply = answer(@cora, crew, site, @model.crews[crew].round, `{"ground":"firm"}`, at)
+  if (at else site) != site {
+    expect reply.text_at("error") == "not_at_site"
+    return
+  }
+
   expect reply.text_at("verdict") == "incomplete"
   @model.crews[crew].trip.has_answered = true
 }

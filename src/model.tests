@@ -134,22 +134,22 @@ pub fn Model.leave(edit self, crew: Str, standing: Standing) {
 
 pub type Finding = good | fixable | hopeless
 
-// Returns the verdict on a full round of answers.
-pub fn Model.report(edit self, crew: Str, site: Str, finding: Finding) -> Text {
+// Returns the verdict on a full round of answers, from a crew that's now at `from`.
+pub fn Model.report(edit self, crew: Str, site: Str, finding: Finding, from: Str) -> Text {
   is_expired = @crews[crew].trip.is_expired
   (verdict, standing): (Text, Standing) = if finding is :good {
     ("installed", :installed)
   } else if finding is :hopeless or @crews[crew].round == 3 {
     ("rejected", :rejected)
-  } else if is_expired or @drive_out(@crews[crew], site, site, 30) is none {
+  } else if is_expired or @drive_out(@crews[crew], from, site, 30) is none {
     ("out_of_time", :open)
   } else {
     @crews[crew].round += 1
-    @set_out(crew, site, site, 30)
+    @set_out(crew, from, site, 30)
     return "remedy"
   }
 
   @leave(crew, standing)
-  if not is_expired { @send(crew, site) }
+  if not is_expired { @send(crew, from) }
   verdict
 }

@@ -5,6 +5,7 @@ import ./dispatch { Idle }
 import ./routes { driving_time, is_drive, leg_time }
 import ./state { Crew, State }
 import ./travel { Planner, Trip }
+import ./visits { Report, Verdict }
 
 pub type Orders = install(Install) | turn_back(TurnBack) | go_home(GoHome)
 pub Orders is Json { tag = :member("action") }
@@ -136,7 +137,7 @@ pub fn current(state: State, crew_name: Str, crew: Crew, now: Moment) -> Orders?
   })
 }
 
-pub fn go_home(state: State, crew: Crew, origin: Str, now: Moment, reason: Idle) -> Orders {
+fn go_home(state: State, crew: Crew, origin: Str, now: Moment, reason: Idle) -> Orders {
   claim result is :go_home(orders)
     and (orders.way_home is not some(way) or way.leads(state, origin, crew))
 
@@ -161,4 +162,42 @@ pub fn send_on(edit state: State, crew_name: Str, crew: Crew, origin: Str, now: 
   }
 
   current(state, crew_name, crew, now) else panic("the crew was just given a site")
+}
+
+pub data Judged is Json { verdict: Verdict, poor: List<Check>, orders: Orders }
+
+// Takes a report. A crew whose visit has ended is sent on at once, unless its trip has expired.
+pub fn after_report(
+  edit state: State,
+  crew_name: Str,
+  crew: Crew,
+  sent: Report,
+  now: Moment,
+) -> Judged {
+  // Whatever a crew is told next starts from where it is, and gets it back before its cutoff.
+  claim if succeeds {
+    place = sent.at else sent.site
+    if result.verdict is :incomplete {
+      place == sent.site
+    } else {
+      match result.orders {
+        :install(orders) => orders.sets_out(state, place, now)
+          and orders.way_home.leads(state, orders.site, crew)
+          and orders.work_ends + 1m * orders.way_home.minutes < crew.cutoff
+        :go_home(orders) => orders.way_home is not some(way) or way.leads(state, place, crew)
+        :turn_back(_) => state.crews.row(crew_name) != some(crew)
+      }
+    }
+  }
+
+  is_expired = state.assignments.get(sent.site)?.is_expired == some(true)
+  outcome = visits.report(edit state, crew_name, crew, sent, now)
+  next = current(state, crew_name, crew, now)
+    else if is_expired {
+      go_home(state, crew, sent.site, now, :trip_expired)
+    } else {
+      send_on(edit state, crew_name, crew, sent.site, now)
+    }
+
+  Judged { verdict: outcome.verdict, poor: outcome.poor, orders: next }
 }

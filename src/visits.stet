@@ -12,8 +12,9 @@ pub type Verdict = incomplete | remedy | installed | rejected | out_of_time
 pub data Outcome { verdict: Verdict, poor: List<Check> = [] }
 
 // The site and the round show which questions were answered. Without them, a report that was sent
-// twice would count as a failed remedy, or pass the crew's next site unseen.
-pub data Report is Json { site: Text, round: Round, answers: Answers }
+// twice would count as a failed remedy, or pass the crew's next site unseen. `at` is where
+// the crew is, if that isn't the site.
+pub data Report is Json { site: Text, round: Round, answers: Answers, at: Text? = none }
 
 fn held_by(state: State, crew_name: Str, site: Str) -> Assignment {
   if state.assignments.get(site) is some(held) and held.crew == crew_name { return held }
