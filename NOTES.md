@@ -1,12 +1,10 @@
 # Notes
 
 ## Open questions
-- **Should a crew say where it is whenever it reports or asks for its orders?** Today it says so only
-  when it's dispatched, and is then taken to keep to its trip. These cases can bring it home late:
+- **Should a crew say where it is whenever it asks for its orders?** Today it says so only when it's
+  dispatched or reports, and is then taken to keep to its trip. These cases can bring it home late:
   - It sets out late. Five hours after dispatch, its orders still say `install`, with an `arrives`
     that's in the past. The same goes if it turned back without releasing, and the road reopens.
-  - It reports from somewhere else, as when the site has no signal. Its remedy or next trip is still
-    timed from the site, even if it can't have got there yet.
   - Tomorrow's cutoff is entered before its time to leave today, which counts as an extension.
 - **Should a hold ever lapse?** A site that a crew never releases is kept from the others for good,
   and the choice goes on assuming that it will pass. A coordinator can release it for the crew.
@@ -27,8 +25,9 @@
 2. Gaps are right, including one that spans north.
 3. Two crews are never sent to one site, and a crew is only sent to a site that's open.
 4. No crew is given work unless the recorded road times get it back to base before its cutoff,
-   starting from where it is and allowing the time that the work takes. So a trip that has run out
-   is never revived, and orders never count on driving that the crew wasn't told to do.
+   starting from the place that its dispatch or report gives, and allowing the time that the work
+   takes. So a trip that has run out is never revived, and orders never count on driving that the
+   crew wasn't told to do.
 5. A crew is sent to the reachable site that most improves the network, if there is one.
 6. Only a coordinator enters sites, roads, aftershocks and crews, and only a crew's own people or a
    coordinator report for it.
@@ -46,7 +45,8 @@
 - A trip starts when it's given, and allows the site's `work_minutes` (30 to 1440, or 90 if they're
   left out). It has no margin, but getting back exactly at the cutoff is too late.
 - A round of remedies takes 30 minutes, and all four questions are then asked again. Answers that
-  are still poor in round 3 reject the site. If a remedy doesn't fit in the day, the site stays open.
+  are still poor in round 3 reject the site. If a remedy doesn't fit in the day, or no road leads
+  back to the site, the site stays open.
 - Within a round, a later answer to a question replaces the earlier one.
 - Passing answers are accepted even after the crew should have left.
 - A crew holds its site until it finishes or releases it, even past its cutoff. Meanwhile the site

@@ -42,7 +42,7 @@ api GET /coverage/history
 | | `GET /crews/:crew/orders` | The orders of a crew that holds a site, by the latest roads and cutoff |
 | | `POST /password`, `POST /logout` | The first takes `old_password` and `new_password` |
 | The crew's people, or a coordinator | `POST /crews/:crew/dispatch` | Sends the crew out from where it's `at` |
-| | `POST /crews/:crew/checks` | Takes some or all of a round's answers, and returns a `verdict` and new `orders` |
+| | `POST /crews/:crew/checks` | Takes some or all of a round's answers, and where the crew is `at` if that isn't the site. Returns a `verdict` and new `orders` |
 | | `POST /crews/:crew/release` | Gives up a `site`, which is rejected if `is_unusable` is true |
 | Coordinators | `PUT`, `DELETE /sites/:site` | A site is also the place on the roads that has its name |
 | | `POST /sites/:site/reopen` | Offers a rejected site again, or retires a station |
@@ -59,8 +59,15 @@ releases its site, and asks to be dispatched from where it is. The `way_home` in
 at the site, even if the crew isn't there yet. If it's missing, no recorded road leads to the base.
 
 A `verdict` is `incomplete`, `remedy`, `installed`, `rejected` or `out_of_time`, and after the last
-three the crew is sent on at once, from the site. But if it got a new cutoff after its time to leave,
-it's told `go_home` with the `reason` `trip_expired`, and asks to be dispatched from where it is.
+three the crew is sent on at once. But if it got a new cutoff after its time to leave, it's told
+`go_home` with the `reason` `trip_expired`, and asks to be dispatched from where it is.
+
+A remedy, a next trip or a way home starts now, from the report's `at`, so a remedy includes the
+drive back to the site. A report from elsewhere that would be `incomplete` gets 409 `not_at_site`,
+and none of its answers is saved.
+
+**The service can't see where a crew is.** Its times hold for a crew that sets out at once, and
+gives `at` when it reports from elsewhere.
 
 | Check | Passes | Gets a remedy | Rejects the site |
 |-|-|-|-|
@@ -89,9 +96,10 @@ NOTES.md has the finer rules, and the open questions.
   and take those roads' times, and that it allows the site's `work_minutes`, or a remedy's time.
   It's also proved that replacing a cutoff that has passed expires the crew's trip, and that an
   expired trip leads to no more work. That this begins at its time to leave is only tested.
-- **Where a trip starts.** It's proved that a remedy or a next trip starts at the site that the crew
-  held. That any other trip starts at the request's `at` is only tested. The service can't see where
-  a crew really is, so its times only hold for one that sets out at once and reports from its site.
+- **Where a trip starts.** It's proved that the remedy, next trip or way home that follows a report
+  starts from the place that the report gives, and that such work gets the crew back before its
+  cutoff. It's proved that an incomplete report from elsewhere is refused, and saves nothing. That a
+  dispatch starts at the request's `at` is only tested.
 - **Orders.** It's proved that any route in a crew's orders follows the roads as they now are, that
   the way home ends at its base, and that orders to install leave time to get there by the cutoff.
   It's proved that they never change its route out or bring its arrival forward, and that its

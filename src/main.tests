@@ -1117,7 +1117,7 @@ fn set_up_team(name: Str) -> Customer {
   first = answer(worker, name, unfit, 1, hopeless).text_at("orders.site")
   _ = cora.post("/sites/{unfit}/reopen", "")
   poor = `{"ground":"loose","noise":"nearby_source","sunlight":"partial","recording":"faulty"}`
-  _ = answer(worker, name, first, 1, poor)
+  _ = answer(worker, name, first, 1, poor, at: "camp")
   second = answer(worker, name, first, 2, good).text_at("orders.site")
   _ = worker.post("/crews/{name}/release", json.object().put("site", second).finish())
   _ = answer(worker, name, send_out(worker, name).text_at("site"), 1, `{"ground":"firm"}`)

@@ -53,6 +53,10 @@ spec fn WayHome.leads(self, state: State, from: Str, crew: Crew) -> Bool {
   is_drive(state.roads, @route, from, crew.base, @minutes)
 }
 
+spec fn Install.returns_in_time(self, state: State, crew: Crew) -> Bool {
+  @way_home.leads(state, @site, crew) and @work_ends + 1m * @way_home.minutes < crew.cutoff
+}
+
 // Returns none if no recorded road leads to the base.
 fn way_home(planner: Planner, from: Str) -> WayHome? {
   WayHome { route: try planner.route_home(from), minutes: try planner.minutes_home(from) }
@@ -65,6 +69,7 @@ pub fn current(state: State, crew_name: Str, crew: Crew, now: Moment) -> Orders?
     now < orders.leave_before
       and orders.work_ends < orders.leave_before
       and orders.leave_before + 1m * orders.way_home.minutes <= crew.cutoff
+      and orders.returns_in_time(state, crew)
   }
 
   claim if state.assignment_of(crew_name) is some((_, held)) and held.is_expired {
@@ -91,6 +96,16 @@ pub fn current(state: State, crew_name: Str, crew: Crew, now: Moment) -> Orders?
       }
   }
 
+  // A trip that has just been given is ordered as it was planned.
+  claim if state.assignment_of(crew_name) is some((site, held))
+      and not held.is_expired
+      and held.answers == (Answers {})
+      and held.trip.times.departs == now
+      and held.trip.times.ends_before(crew.cutoff)
+      and held.trip.follows(state.roads, site, crew.base) {
+    result is some(:install(orders)) and orders.arrives == held.trip.times.arrives()
+  }
+
   // They're for the site that the crew holds, and their routes and times are on today's roads.
   claim (result is none) == (state.assignment_of(crew_name) is none)
   claim if state.assignment_of(crew_name) is some((site, held)) {
@@ -110,6 +125,12 @@ pub fn current(state: State, crew_name: Str, crew: Crew, now: Moment) -> Orders?
   given = assignment.remaining_trip(site)
   planner = dispatch.planner_for(state, crew, given.route_out[0], given.times.departs)
   home = way_home(planner, site)
+  prove if is_drive(state.roads, given.route_home, site, crew.base, given.times.minutes_home) {
+    is_drive(planner.roads(), given.route_home, site, planner.shift.base, given.times.minutes_home)
+      and home is some(quickest)
+      and quickest.minutes <= given.times.minutes_home
+  }
+
   turn_back = Orders.turn_back(TurnBack { site, way_home: home })
   if assignment.is_expired { return turn_back }
 
@@ -150,6 +171,7 @@ pub fn send_on(edit state: State, crew_name: Str, crew: Crew, origin: Str, now: 
   claim if succeeds {
     match result {
       :install(orders) => orders.sets_out(state, origin, now)
+        and orders.returns_in_time(state, crew)
         and state.sites.row(orders.site) is some(site)
         and orders.work_ends == orders.arrives + 1m * site.work_minutes
       :go_home(orders) => orders.way_home is not some(way) or way.leads(state, origin, crew)
@@ -181,9 +203,8 @@ pub fn after_report(
       place == sent.site
     } else {
       match result.orders {
-        :install(orders) => orders.sets_out(state, place, now)
-          and orders.way_home.leads(state, orders.site, crew)
-          and orders.work_ends + 1m * orders.way_home.minutes < crew.cutoff
+        :install(orders) =>
+          orders.sets_out(state, place, now) and orders.returns_in_time(state, crew)
         :go_home(orders) => orders.way_home is not some(way) or way.leads(state, place, crew)
         :turn_back(_) => state.crews.row(crew_name) != some(crew)
       }
@@ -192,12 +213,16 @@ pub fn after_report(
 
   is_expired = state.assignments.get(sent.site)?.is_expired == some(true)
   outcome = visits.report(edit state, crew_name, crew, sent, now)
-  next = current(state, crew_name, crew, now)
-    else if is_expired {
-      go_home(state, crew, sent.site, now, :trip_expired)
-    } else {
-      send_on(edit state, crew_name, crew, sent.site, now)
-    }
+  next = if outcome.verdict is :incomplete | :remedy {
+    standing = current(state, crew_name, crew, now) else panic("the crew still holds its site")
+    prove identical(state.roads, (old state).roads)
+    prove if outcome.verdict is :remedy { state.assignment_of(crew_name)?.0 == some(sent.site) }
+    standing
+  } else if is_expired {
+    go_home(state, crew, sent.place(), now, :trip_expired)
+  } else {
+    send_on(edit state, crew_name, crew, sent.place(), now)
+  }
 
   Judged { verdict: outcome.verdict, poor: outcome.poor, orders: next }
 }

@@ -252,16 +252,6 @@ pub State is saved_state.Stored {
     kept_on_roads = tx.keeps_rule("a trip's times are those of the recorded roads", on_roads)
     proved require kept_on_roads
 
-    // A crew with no site says where it is, which only its request shows.
-    from_last_site = after.all_new_work(before, (_, _, work) => {
-      (last_site, _) = before.assignment_of(work.crew) else return true
-      work.trip.route_out.first() == some(last_site)
-    })
-
-    kept_from_last_site =
-      tx.keeps_rule("a crew that's at a site sets out from there", from_last_site)
-    proved require kept_from_last_site
-
     // Otherwise, yesterday's trip would fit in today's cutoff.
     expires = crews.all_changes(before.crews, (name, was, now) => {
       (_, held) = after.assignment_of(name) else return true

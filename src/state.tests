@@ -115,12 +115,12 @@ test "a trip allows its site's work time, and only a remedy takes less" {
   expect broken_by(state => state.assignments.put(site, too_short)).contains("its work takes")
 }
 
-test "a crew that's at a site sets out from there, for a remedy or another site" {
+test "a crew that holds a site may set out from there or elsewhere, for a remedy or another site" {
   from_camp = Assignment { ..assignment("alpha", "held", 30), round: 2 }
-  expect broken_by(state => state.assignments.put("held", from_camp)).contains("from there")
+  expect broken_by(state => state.assignments.put("held", from_camp)) == ""
 
   var onward = assignment("alpha", "quick", 60)
-  expect broken_by(state => move_on(edit state, onward)).contains("from there")
+  expect broken_by(state => move_on(edit state, onward)) == ""
 
   onward.trip.route_out = ["held", "camp", "quick"]
   onward.trip.times.minutes_out = 20

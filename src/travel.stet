@@ -89,7 +89,17 @@ pub fn Planner.new(roads: Roads, take shift: Shift) -> Planner {
 
 pub fn Planner.route_home(self, place: Str) -> List<Text>? { @homeward.route(place) }
 
-pub fn Planner.minutes_home(self, place: Str) -> u32? { u32(try @homeward.minutes(place)) }
+pub fn Planner.minutes_home(self, place: Str) -> u32? {
+  claim every home: List<Text>, minutes: u32 {
+    if is_drive(@roads(), home, place, @shift.base, minutes) {
+      result is some(least) and least <= minutes
+    }
+  } by {
+    routes.no_drive_is_quicker(@homeward, home, place, minutes)
+  }
+
+  u32(try @homeward.minutes(place))
+}
 
 // Returns none unless the crew can get to the site, do the work and be back before its cutoff.
 pub fn Planner.timetable(self, site: Str, work_minutes: u32) -> Timetable? {

@@ -16,6 +16,8 @@ pub data Outcome { verdict: Verdict, poor: List<Check> = [] }
 // the crew is, if that isn't the site.
 pub data Report is Json { site: Text, round: Round, answers: Answers, at: Text? = none }
 
+pub fn Report.place(self) -> Text { @at else @site }
+
 fn held_by(state: State, crew_name: Str, site: Str) -> Assignment {
   if state.assignments.get(site) is some(held) and held.crew == crew_name { return held }
   fail error.conflict("The crew doesn't hold that site.", code: "not_your_site")
@@ -27,11 +29,15 @@ fn end_visit(edit state: State, site: Str, take status: Status) {
 }
 
 pub fn report(edit state: State, crew_name: Str, crew: Crew, sent: Report, now: Moment) -> Outcome {
-  // Only the site's own crew can report, and only on the round that it was asked about.
+  // Only the site's own crew can report, and only on the round that it was asked about. From
+  // elsewhere, it has to settle that round.
   claim succeeds
     == ((old state).assignments.row(sent.site) is some(held)
       and held.crew == crew_name
-      and held.round == sent.round)
+      and held.round == sent.round
+      and (sent.place() == sent.site
+        or checks.judge(held.answers.updated_by(sent.answers), held.round) is not :ask(_)))
+  claim if fails { identical(state, old state) }
 
   // The site becomes a station exactly when this round's answers pass, and no other site changes.
   claim if succeeds
@@ -49,6 +55,17 @@ pub fn report(edit state: State, crew_name: Str, crew: Crew, sent: Report, now: 
   // No answer outlasts a remedy.
   claim if succeeds and result.verdict is :remedy {
     state.assignments.row(sent.site)?.answers == some(Answers {})
+  }
+
+  // A remedy starts now from the report's place, and includes the drive back to the site.
+  claim if succeeds and result.verdict is :remedy {
+    state.assignments.row(sent.site) is some(next)
+      and next.crew == crew_name
+      and not next.is_expired
+      and next.trip.times.departs == now
+      and next.trip.times.ends_before(crew.cutoff)
+      and next.trip.route_out.first() == some(sent.place())
+      and next.trip.follows(state.roads, sent.site, crew.base)
   }
 
   site = sent.site
@@ -69,12 +86,20 @@ pub fn report(edit state: State, crew_name: Str, crew: Crew, sent: Report, now: 
       Outcome { verdict: :rejected, poor }
     }
     :ask(_) => {
+      // A saved answer shows that the crew is at its site, so its orders would skip the drive back.
+      if sent.place() != site {
+        fail error.conflict(
+          "Answer the other questions too, or release the site and ask to be dispatched again.",
+          code: "not_at_site",
+        )
+      }
+
       state.assignments.put(site, Assignment { ..held, answers })
       Outcome { verdict: :incomplete }
     }
     :remedy(poor) => {
       // A remedy is more work, so it has to leave time to get home like any other.
-      planner = dispatch.planner_for(state, crew, site, now)
+      planner = dispatch.planner_for(state, crew, sent.place(), now)
       possible = if held.is_expired { none } else { planner.trip(site, checks.remedy_minutes) }
       trip = possible else {
         end_visit(edit state, site, :open)
