@@ -824,6 +824,7 @@ test "the next trip starts where the crew reports from" {
     expect done.json_at("orders.route_out") == `["town","ridge","camp","playa"]`
     expect minute_at(done, "orders.arrives") == 305 and minute_at(done, "orders.work_ends") == 395
     expect minute_at(done, "orders.leave_before") == 560
+    expect minute_at(done, "orders.set_out_before") == 345
   })
 }
 
@@ -835,6 +836,7 @@ test "a remedy includes the drive back to the site, and outlasts a restart" {
     expect poor.json_at("orders.route_out") == `["town","ridge"]`
     expect minute_at(poor, "orders.arrives") == 240 and minute_at(poor, "orders.work_ends") == 270
     expect minute_at(poor, "orders.leave_before") == 375
+    expect minute_at(poor, "orders.set_out_before") == 285
 
     kill()
     start([])
@@ -894,6 +896,23 @@ test "an expired trip's way home starts where the crew reports from" {
     late = answer(cora, "alpha", "ridge", 1, each(good, loose), at: "town")
     expect late.text_at("orders.reason") == "trip_expired"
     expect late.json_at("orders.way_home") == home_from_town
+  })
+}
+
+test "orders say how long a crew may wait, by the drive out that they allow" {
+  with_server(() => {
+    cora = set_up_valley()
+    expect minute_at(send_out(cora, "alpha"), "set_out_before") == 260
+
+    _ = put_road(cora, "camp", "ridge", 45)
+    expect minute_at(cora.get("/crews/alpha/orders"), "set_out_before") == 220
+
+    _ = put_road(cora, "camp", "ridge", 10)  // The way home is quicker, but the drive out stays 25.
+    expect minute_at(cora.get("/crews/alpha/orders"), "set_out_before") == 275
+
+    part = answer(cora, "alpha", "ridge", 1, `{"ground":"firm"}`)
+    expect part.text_at("orders.action") == "install" and not part.contains("set_out_before")
+    expect not cora.get("/crews/alpha/orders").contains("set_out_before")
   })
 }
 
