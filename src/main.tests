@@ -1058,6 +1058,11 @@ fn Day.expect_standing_orders(self) {
     if @model.arrival(crew, site) is some(minute) {
       expect reply.text_at("action") == "install"
       expect reply.text_at("arrives").first_bytes(16) == at_minute(minute).first_bytes(16)
+      if @model.set_out_before(crew, site) is some(limit) {
+        expect minute_at(reply, "set_out_before") == limit
+      } else {
+        expect not reply.contains("set_out_before")
+      }
     } else {
       expect reply.text_at("action") == "turn_back"
     }

@@ -117,6 +117,14 @@ pub fn Model.arrival(self, crew: Crew, site: Str) -> Int? {
   if returns < crew.cutoff and not trip.is_expired { arrives } else { none }
 }
 
+// The first minute at which it's too late to set out, or none if the crew has nowhere to drive.
+pub fn Model.set_out_before(self, crew: Crew, site: Str) -> Int? {
+  trip = crew.trip
+  if trip.has_answered or trip.route.size == 1 { return none }
+  drive_out = (try @arrival(crew, site)) - trip.departs
+  crew.cutoff - (try @quickest(site, crew.base)) - trip.work_minutes - drive_out
+}
+
 pub fn Model.change_crew(edit self, name: Str, base: Str, cutoff: Int) {
   var crew = copy (@crews.get(name) else Crew { base, cutoff })
   if crew.site is some(site) {

@@ -16,6 +16,7 @@ pub data Install {
   longitude: F64,
   round: Int,
   route_out: List<Text>,
+  set_out_before: Moment?,  // none if there's no drive out
   arrives: Moment,
   work_ends: Moment,
   leave_before: Moment,
@@ -70,6 +71,18 @@ pub fn current(state: State, crew_name: Str, crew: Crew, now: Moment) -> Orders?
       and orders.work_ends < orders.leave_before
       and orders.leave_before + 1m * orders.way_home.minutes <= crew.cutoff
       and orders.returns_in_time(state, crew)
+  }
+
+  // However long a crew waits, it's back in time if it sets out while its orders say that it may.
+  claim every sets_out: Moment {
+    if state.assignment_of(crew_name) is some((site, held))
+        and result is some(:install(orders))
+        and orders.route_out != [site]
+        and (orders.set_out_before is not some(limit) or sets_out < limit) {
+      drive = driving_time(state.roads, orders.route_out, 0, orders.route_out.size - 1)
+      minutes = drive + held.trip.times.work_minutes + orders.way_home.minutes
+      sets_out.micros() + 60_000_000 * minutes < crew.cutoff.micros()
+    }
   }
 
   claim if state.assignment_of(crew_name) is some((_, held)) and held.is_expired {
@@ -147,6 +160,7 @@ pub fn current(state: State, crew_name: Str, crew: Crew, now: Moment) -> Orders?
     longitude: position.longitude(),
     round: assignment.round,
     route_out: given.route_out,
+    set_out_before: none,
     arrives,
     work_ends,
     leave_before,
