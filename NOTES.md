@@ -3,8 +3,6 @@
 ## Open questions
 - **Should a crew say where it is whenever it asks for its orders?** Today it says so only when it's
   dispatched or reports, and is then taken to keep to its trip. These cases can bring it home late:
-  - It sets out late. Five hours after dispatch, its orders still say `install`, with an `arrives`
-    that's in the past. The same goes if it turned back without releasing, and the road reopens.
   - Tomorrow's cutoff is entered before its time to leave today, which counts as an extension.
 - **Should a hold ever lapse?** A site that a crew never releases is kept from the others for good,
   and the choice goes on assuming that it will pass. A coordinator can release it for the crew.
@@ -27,7 +25,8 @@
 4. No crew is given work unless the recorded road times get it back to base before its cutoff,
    starting from the place that its dispatch or report gives, and allowing the time that the work
    takes. So a trip that has run out is never revived, and orders never count on driving that the
-   crew wasn't told to do.
+   crew wasn't told to do. A crew that sets out before `set_out_before`, and keeps to its orders, is
+   back before its cutoff.
 5. A crew is sent to the reachable site that most improves the network, if there is one.
 6. Only a coordinator enters sites, roads, aftershocks and crews, and only a crew's own people or a
    coordinator report for it.
@@ -44,6 +43,8 @@
 - Bearings are rounded to a hundredth of a degree, and positions to a millionth.
 - A trip starts when it's given, and allows the site's `work_minutes` (30 to 1440, or 90 if they're
   left out). It has no margin, but getting back exactly at the cutoff is too late.
+- `arrives` and `work_ends` are for a crew that set out when its trip was given. Orders go on saying
+  `install` after `set_out_before`, since the crew may be on its way.
 - A round of remedies takes 30 minutes, and all four questions are then asked again. Answers that
   are still poor in round 3 reject the site. If a remedy doesn't fit in the day, or no road leads
   back to the site, the site stays open.

@@ -58,6 +58,10 @@ The `action` in a crew's orders is `install`, `go_home` or `turn_back`. A crew t
 releases its site, and asks to be dispatched from where it is. The `way_home` in those orders starts
 at the site, even if the crew isn't there yet. If it's missing, no recorded road leads to the base.
 
+Orders to install give `set_out_before`, which is `leave_before` less the work and the drive out that
+they allow. It's left out when `route_out` is only the site. A crew that hasn't set out by then
+releases its site, and asks to be dispatched again.
+
 A `verdict` is `incomplete`, `remedy`, `installed`, `rejected` or `out_of_time`, and after the last
 three the crew is sent on at once. But if it got a new cutoff after its time to leave, it's told
 `go_home` with the `reason` `trip_expired`, and asks to be dispatched from where it is.
@@ -66,8 +70,8 @@ A remedy, a next trip or a way home starts now, from the report's `at`, so a rem
 drive back to the site. A report from elsewhere that would be `incomplete` gets 409 `not_at_site`,
 and none of its answers is saved.
 
-**The service can't see where a crew is.** Its times hold for a crew that sets out at once, and
-gives `at` when it reports from elsewhere.
+**The service can't see where a crew is.** The times hold for a crew that sets out before
+`set_out_before`, and gives `at` when it reports from elsewhere.
 
 | Check | Passes | Gets a remedy | Rejects the site |
 |-|-|-|-|
@@ -105,6 +109,9 @@ NOTES.md has the finer rules, and the open questions.
   It's proved that they never change its route out or bring its arrival forward, and that its
   route out can't turn it back once it has answered. The other reasons for turning back are only
   tested, and so is getting a way home if there is one.
+- **Setting out late.** It's proved that a crew that sets out before `set_out_before` has time for
+  the drive, the work and the way home in those orders, and that this limit gives it all the time
+  that its trip has to spare.
 - **The best site.** It's proved that a crew that's dispatched or sent on gets a site if there's an
   aftershock and any recorded roads put an open, unheld one in reach, and that no such site would
   leave a smaller mean gap around the cluster, counting the stations and the held sites. It's also

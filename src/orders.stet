@@ -85,6 +85,18 @@ pub fn current(state: State, crew_name: Str, crew: Crew, now: Moment) -> Orders?
     }
   }
 
+  // It may wait for all the time that its trip has to spare.
+  claim if state.assignment_of(crew_name) is some((site, held))
+      and result is some(:install(orders)) {
+    if orders.set_out_before is some(limit) {
+      orders.route_out != [site]
+        and limit - held.trip.times.departs
+          == crew.cutoff - 1m * orders.way_home.minutes - orders.work_ends
+    } else {
+      orders.route_out == [site]
+    }
+  }
+
   claim if state.assignment_of(crew_name) is some((_, held)) and held.is_expired {
     result is some(:turn_back(_))
   }
@@ -153,6 +165,7 @@ pub fn current(state: State, crew_name: Str, crew: Crew, now: Moment) -> Orders?
   leave_before = crew.cutoff - 1m * way.minutes
   if max(now, work_ends) >= leave_before { return turn_back }
 
+  drive_and_work = work_ends - given.times.departs
   position = state.held_site(site).position
   :install(Install {
     site,
@@ -160,7 +173,7 @@ pub fn current(state: State, crew_name: Str, crew: Crew, now: Moment) -> Orders?
     longitude: position.longitude(),
     round: assignment.round,
     route_out: given.route_out,
-    set_out_before: none,
+    set_out_before: if given.route_out == [site] { none } else { leave_before - drive_and_work },
     arrives,
     work_ends,
     leave_before,
