@@ -772,8 +772,9 @@ fn minute_at(reply: Reply, path: Str) -> Int {
   (json.decode<Moment>(reply.json_at(path)) - minute_zero).seconds().floor_div(60)
 }
 
-fn put_alpha(client: TestClient, cutoff: Int) -> Reply {
-  crew = json.object().put("base", "camp").put("cutoff", at_minute(cutoff))
+fn put_alpha(client: TestClient, cutoff: Int, is_extension: Bool = false) -> Reply {
+  var crew = json.object().put("base", "camp").put("cutoff", at_minute(cutoff))
+  if is_extension { crew = crew.put("is_extension", true) }
   client.put("/crews/alpha", crew.put("people", List<Text>()).finish())
 }
 
@@ -913,6 +914,44 @@ test "orders say how long a crew may wait, by the drive out that they allow" {
     part = answer(cora, "alpha", "ridge", 1, `{"ground":"firm"}`)
     expect part.text_at("orders.action") == "install" and not part.contains("set_out_before")
     expect not cora.get("/crews/alpha/orders").contains("set_out_before")
+  })
+}
+
+test "a later cutoff for a crew that's out has to be called an extension" {
+  with_server(() => {
+    cora = set_up_valley()
+    _ = send_out(cora, "alpha")
+    wait(100m)
+    tomorrow = put_alpha(cora, 1840)
+    expect tomorrow.status() == 409 and tomorrow.text_at("error") == "crew_is_out"
+    expect tomorrow.text_at("message").contains("is_extension")
+    expect minute_at(cora.get("/crews"), "crews.0.cutoff") == 400
+
+    expect put_alpha(cora, 400).status() == 200 and put_alpha(cora, 390).status() == 200
+    expect put_alpha(cora, 400).status() == 409
+    expect put_alpha(cora, 500, is_extension: true).status() == 200
+    expect minute_at(cora.get("/crews/alpha/orders"), "leave_before") == 475
+
+    wait(375m)
+    expect put_alpha(cora, 1840, is_extension: each(false, true)).status() == 200
+    expect cora.get("/crews/alpha/orders").text_at("action") == "turn_back"
+
+    // The trip has expired, so there's nothing left to extend.
+    expect put_alpha(cora, 1900, is_extension: each(false, true)).status() == 200
+    expect cora.get("/crews/alpha/orders").text_at("action") == "turn_back"
+  })
+}
+
+test "when a dispatch races a later cutoff, the crew's orders are for the cutoff that's kept" {
+  with_server(() => {
+    cora = set_up_valley()
+    replies = simulate(only: [], () => {
+      tasks.map_index(2, i => if i == 0 { send_out(cora, "alpha") } else { put_alpha(cora, 1840) })
+    })
+
+    cutoff = minute_at(cora.get("/crews"), "crews.0.cutoff")
+    expect (replies[1].status(), cutoff) is (200, 1840) | (409, 400)
+    expect minute_at(replies[0], "leave_before") == cutoff - 25
   })
 }
 
