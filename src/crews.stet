@@ -28,7 +28,12 @@ fn list(_: SignedIn<Text>) -> CrewList {
   CrewList { crews: crews.map(((name, crew)) => view(name, crew, accounts)) }
 }
 
-data CrewEntry is Json { base: Name, cutoff: Moment, people: List<Text> }
+data CrewEntry is Json {
+  base: Name,
+  cutoff: Moment,
+  people: List<Text>,
+  is_extension: Bool = false,
+}
 
 fn save(caller: Staff<Text>, request: Request, crew: Name, entry: CrewEntry) -> Response {
   database.write(request, caller, (state, tx) => {
@@ -40,8 +45,7 @@ fn save(caller: Staff<Text>, request: Request, crew: Name, entry: CrewEntry) -> 
     }
 
     saved = Crew { base: entry.base, cutoff: entry.cutoff, member_ids }
-    dispatch.expire_overdue_trip(edit state, crew, tx.now)
-    state.crews.put(crew, saved)
+    dispatch.save_crew(edit state, crew, saved, entry.is_extension, tx.now)
     http.json_of(200, view(crew, saved, tx.members))
   })
 }

@@ -111,14 +111,30 @@ pub fn assign(edit state: State, crew_name: Str, origin: Str, now: Moment) -> Id
   none
 }
 
-// A crew that's due to have left its site may have, so a new cutoff or base can't keep it there.
-// It still holds the site, in case it hasn't. Call this before changing the crew.
-pub fn expire_overdue_trip(edit state: State, crew_name: Str, now: Moment) {
-  crew = state.crews.get(crew_name) else return
-  (site, held) = state.assignment_of(crew_name) else return
+// When a crew has to leave its site. If no road leads home, that's when it had planned to.
+fn time_to_leave(state: State, crew: Crew, site: Str, held: Assignment, now: Moment) -> Moment {
   minutes_home =
     planner_for(state, crew, site, now).minutes_home(site) else held.trip.times.minutes_home
-  if now >= crew.cutoff - 1m * minutes_home {
-    state.assignments.put(site, Assignment { ..held, is_expired: true })
+  crew.cutoff - 1m * minutes_home
+}
+
+// Adds a crew, or replaces one that may be out.
+pub fn save_crew(edit state: State, name: Str, saved: Crew, _is_extension: Bool, now: Moment) {
+  // A trip never gains time from a later cutoff, unless that was called an extension.
+  claim if (old state).crews.row(name) is some(was)
+      and (old state).assignment_of(name) is some((site, _))
+      and not _is_extension {
+    (state.crews.row(name) is some(crew) and crew.cutoff <= was.cutoff)
+      or state.assignments.row(site)?.is_expired == some(true)
   }
+
+  if state.crews.get(name) is some(crew) and state.assignment_of(name) is some((site, held)) {
+    // A crew that's due to have left its site may have, so a new cutoff or base can't keep it
+    // there. It still holds the site, in case it hasn't.
+    if now >= time_to_leave(state, crew, site, held, now) {
+      state.assignments.put(site, Assignment { ..held, is_expired: true })
+    }
+  }
+
+  state.crews.put(name, saved)
 }

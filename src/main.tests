@@ -1000,9 +1000,14 @@ fn Day.enter_aftershock(edit self) {
 
 fn Day.enter_crew(edit self, name: Str) {
   (base, cutoff) = (@pick(["camp", "ford"]), @model.now + 10 * @rng.between(15, 50))
-  body = json.object().put("base", base).put("cutoff", at_minute(cutoff))
-  expect @cora.put("/crews/{name}", body.put("people", List<Text>()).finish()).status() == 200
-  @model.change_crew(name, base, cutoff)
+  is_extension = @rng.chance(0.5)
+  body = json.object()
+    .put("base", base)
+    .put("cutoff", at_minute(cutoff))
+    .put("is_extension", is_extension)
+  reply = @cora.put("/crews/{name}", body.put("people", List<Text>()).finish())
+  expect reply.status()
+    == if @model.change_crew(name, base, cutoff, is_extension) { 200 } else { 409 }
 }
 
 // Checks orders that were just given to a crew at `from`.

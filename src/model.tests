@@ -125,14 +125,17 @@ pub fn Model.set_out_before(self, crew: Crew, site: Str) -> Int? {
   crew.cutoff - (try @quickest(site, crew.base)) - trip.work_minutes - drive_out
 }
 
-pub fn Model.change_crew(edit self, name: Str, base: Str, cutoff: Int) {
+// Returns false if the change is refused.
+pub fn Model.change_crew(edit self, name: Str, base: Str, cutoff: Int, is_extension: Bool) -> Bool {
   var crew = copy (@crews.get(name) else Crew { base, cutoff })
   if crew.site is some(site) {
     minutes_home = @quickest(site, crew.base) else crew.trip.minutes_home
     if @now + minutes_home >= crew.cutoff { crew.trip.is_expired = true }
+    if not crew.trip.is_expired and cutoff > crew.cutoff and not is_extension { return false }
   }
 
   @crews[name] = Crew { ..crew, base, cutoff }
+  true
 }
 
 pub fn Model.leave(edit self, crew: Str, standing: Standing) {
