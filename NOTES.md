@@ -1,9 +1,6 @@
 # Notes
 
 ## Open questions
-- **Should a crew say where it is whenever it asks for its orders?** Today it says so only when it's
-  dispatched or reports, and is then taken to keep to its trip. These cases can bring it home late:
-  - Tomorrow's cutoff is entered before its time to leave today, which counts as an extension.
 - **Should a hold ever lapse?** A site that a crew never releases is kept from the others for good,
   and the choice goes on assuming that it will pass. A coordinator can release it for the crew.
 - **Do permanent stations count?** SPEC.md says that a station counts only after its checks pass, so
@@ -30,6 +27,8 @@
 5. A crew is sent to the reachable site that most improves the network, if there is one.
 6. Only a coordinator enters sites, roads, aftershocks and crews, and only a crew's own people or a
    coordinator report for it.
+7. A crew that holds a site never gets more time for its trip from a later cutoff, unless a
+   coordinator called it an extension.
 
 ## Other rules
 - The cluster is the latest 200 aftershocks within 72 hours of the newest one. Each weighs the same.
@@ -52,9 +51,11 @@
 - Passing answers are accepted even after the crew should have left.
 - A crew holds its site until it finishes or releases it, even past its cutoff. Meanwhile the site
   can't be edited, and neither it nor the crew can be deleted. A station can't be moved or deleted.
-- A later cutoff extends a trip only if it's entered before the crew has to leave its site. After
-  that, the trip has expired. The crew keeps its site and its answers count, but it gets no more
+- An extension counts only if it's entered before the crew has to leave its site. Saving the crew
+  after that expires its trip. The crew keeps its site and its answers count, but it gets no more
   work until it's dispatched again.
+- A cutoff is later if it's after the crew's present one, so putting back one that was brought
+  forward is an extension too.
 - A crew keeps the route out that it was given, and never arrives sooner than was first planned.
   Closing a road on that route turns it back, even if there's a detour or the road is behind it.
   Once it has given an answer, it's known to be at its site, and its route out no longer matters.

@@ -48,7 +48,7 @@ api GET /coverage/history
 | | `POST /sites/:site/reopen` | Offers a rejected site again, or retires a station |
 | | `POST /roads`, `DELETE /roads/:from/:to` | With `"both_ways":false`, a time is for one direction. Deleting closes both |
 | | `POST /aftershocks`, `DELETE /aftershocks/:id` | Sending an id again replaces its aftershock |
-| | `PUT`, `DELETE /crews/:crew` | Send a new `cutoff` each day, once the crew is back |
+| | `PUT`, `DELETE /crews/:crew` | Send a new `cutoff` each day, once the crew is back. To give it longer today, add `"is_extension":true` |
 | | `GET`, `POST /people`, `DELETE /people/:name` | A new person may have `"is_coordinator":true` |
 
 Roads, aftershocks and the history come in pages: pass a reply's `next` as `?cursor=`. A write that
@@ -69,6 +69,10 @@ three the crew is sent on at once. But if it got a new cutoff after its time to 
 A remedy, a next trip or a way home starts now, from the report's `at`, so a remedy includes the
 drive back to the site. A report from elsewhere that would be `incomplete` gets 409 `not_at_site`,
 and none of its answers is saved.
+
+While a crew holds a site, its trip hasn't expired and its time to leave hasn't come, a later cutoff
+gets 409 `crew_is_out` and nothing changes, unless the request has `"is_extension":true`. In every
+other case the flag makes no difference.
 
 **The service can't see where a crew is.** The times hold for a crew that sets out before
 `set_out_before`, and gives `at` when it reports from elsewhere.
@@ -99,7 +103,9 @@ NOTES.md has the finer rules, and the open questions.
   before the crew's cutoff, that its drives follow recorded roads to the site and then to the base
   and take those roads' times, and that it allows the site's `work_minutes`, or a remedy's time.
   It's also proved that replacing a cutoff that has passed expires the crew's trip, and that an
-  expired trip leads to no more work. That this begins at its time to leave is only tested.
+  expired trip leads to no more work. It's proved that saving a later cutoff for a crew that holds
+  a site is refused or leaves its trip expired, unless it's called an extension, and that the flag
+  never keeps a trip from expiring. Working out the time to leave for this is only tested.
 - **Where a trip starts.** It's proved that the remedy, next trip or way home that follows a report
   starts from the place that the report gives, and that such work gets the crew back before its
   cutoff. It's proved that an incomplete report from elsewhere is refused, and saves nothing. That a

@@ -119,20 +119,37 @@ fn time_to_leave(state: State, crew: Crew, site: Str, held: Assignment, now: Mom
 }
 
 // Adds a crew, or replaces one that may be out.
-pub fn save_crew(edit state: State, name: Str, saved: Crew, _is_extension: Bool, now: Moment) {
+pub fn save_crew(edit state: State, name: Str, saved: Crew, is_extension: Bool, now: Moment) {
   // A trip never gains time from a later cutoff, unless that was called an extension.
   claim if (old state).crews.row(name) is some(was)
       and (old state).assignment_of(name) is some((site, _))
-      and not _is_extension {
+      and not is_extension {
     (state.crews.row(name) is some(crew) and crew.cutoff <= was.cutoff)
       or state.assignments.row(site)?.is_expired == some(true)
   }
 
+  // Nothing else is refused, and an extension never keeps a trip from expiring.
+  claim if (old state).crews.row(name) is some(was)
+      and (old state).assignment_of(name) is some((site, held)) {
+    is_over = held.is_expired or now >= time_to_leave(old state, was, site, held, now)
+    fails == (saved.cutoff > was.cutoff and not is_over and not is_extension)
+      and state.assignments.row(site)?.is_expired == some(is_over)
+  } else {
+    succeeds
+  }
+
+  claim if succeeds { state.crews.row(name) == some(saved) } else { identical(state, old state) }
+
   if state.crews.get(name) is some(crew) and state.assignment_of(name) is some((site, held)) {
-    // A crew that's due to have left its site may have, so a new cutoff or base can't keep it
-    // there. It still holds the site, in case it hasn't.
     if now >= time_to_leave(state, crew, site, held, now) {
+      // A crew that's due to have left its site may have, so a new cutoff or base can't keep it
+      // there. It still holds the site, in case it hasn't.
       state.assignments.put(site, Assignment { ..held, is_expired: true })
+    } else if saved.cutoff > crew.cutoff and not held.is_expired and not is_extension {
+      fail error.conflict(
+        `The crew is out, so a later cutoff would extend its trip. To do that, send "is_extension":true.`,
+        code: "crew_is_out",
+      )
     }
   }
 

@@ -642,13 +642,13 @@ test "yesterday's answers count, but lead to no work that starts from yesterday'
   })
 }
 
-test "a later cutoff lets a crew stay only if it comes before the crew has to leave" {
+test "an extension lets a crew stay only if it comes before the crew has to leave" {
   with_server(() => {
     cora = set_up_field()
     _ = send_out(cora, "alpha")
     (waited, action) = each((8h + 49m, "install"), (8h + 50m, "turn_back"))
     wait(waited)
-    _ = put_crew(cora, "alpha", "22:00")
+    expect put_alpha(cora, 13 * 60, is_extension: true).status() == 200  // It was 9 hours.
     wait(2h)
     expect cora.get("/crews/alpha/orders").text_at("action") == action
   })
