@@ -955,6 +955,45 @@ test "when a dispatch races a later cutoff, the crew's orders are for the cutoff
   })
 }
 
+fn send_out_from(client: TestClient, at: Str) -> Reply {
+  client.post("/crews/alpha/dispatch", json.object().put("at", at).finish())
+}
+
+test "a mistyped place is refused, and nothing changes" {
+  with_server(() => {
+    cora = set_up_valley()
+    (not_camp, not_town) = each(("Camp", "Town"), ("the camp", "tówn"), ("", ""))
+    lost = send_out_from(cora, not_camp)
+    expect lost.status() == 400 and lost.text_at("error") == "unknown_place"
+    expect not cora.get("/sites").contains("held_by")
+
+    _ = put_site(cora, "island", 35.7, -117.8)
+    expect send_out_from(cora, "island").body == `{"action":"go_home","reason":"no_site_in_reach"}`
+    expect send_out_from(cora, "camp").text_at("site") == "ridge"
+
+    done = answer(cora, "alpha", "ridge", 1, good, at: not_town)
+    expect done.status() == 400 and done.text_at("error") == "unknown_place"
+    expect site_status(cora, "ridge") == "assigned"
+      and cora.get("/coverage").int_at("stations") == 0
+  })
+}
+
+test "a crew may be at its own base or either end of a road, until that road is closed" {
+  with_server(() => {
+    cora = set_up_valley()
+    for (crew, base) in [("alpha", "depot"), ("bravo", "yard")] {
+      entry = json.object().put("base", base).put("cutoff", at_minute(400))
+      _ = cora.put("/crews/{crew}", entry.put("people", List<Text>()).finish())
+    }
+
+    _ = put_road(cora, "summit", "gully", 5, both_ways: false)
+    for place in ["depot", "summit", "gully"] { expect send_out_from(cora, place).status() == 200 }
+
+    _ = cora.delete("/roads/summit/gully")
+    for place in ["yard", "summit", "gully"] { expect send_out_from(cora, place).status() == 400 }
+  })
+}
+
 // A server and a model of it, which are given the same random day. Places are on a small grid and
 // times are round, so that there are ties, and trips that end just at a cutoff.
 type Day { cora: TestClient, rng: random.Rng, model: Model = Model {} }
