@@ -84,7 +84,8 @@ pub type Idle = no_aftershocks | no_site_in_reach | trip_expired
 // Gives the crew the best site that it can reach from `origin`, or returns why there's none.
 pub fn assign(edit state: State, crew_name: Str, origin: Str, now: Moment) -> Idle? {
   claim fails
-    == ((old state).crews.row(crew_name) is none
+    == ((old state).crews.row(crew_name) is not some(crew)
+      or not (old state).knows_place(crew, origin)
       or (old state).assignment_of(crew_name) is not none)
   claim if succeeds and (old state).crews.row(crew_name) is some(crew) {
     if (old state).cluster().is_empty() {

@@ -1079,8 +1079,9 @@ fn Day.expect_route(self, route_json: Str, from: Str, to: Str) {
 
 fn Day.work(edit self, crew: Str) {
   site = @model.crews[crew].site else {
-    from = @pick(place_names)
+    from = @typed_place()
     reply = @cora.post("/crews/{crew}/dispatch", json.object().put("at", from).finish())
+    if @refuses_place(reply, crew, from) { return }
     @model.send(crew, from)
     return @expect_orders(reply, "", crew, from)
   }
@@ -1100,12 +1101,25 @@ fn Day.work(edit self, crew: Str) {
 
   at = @report_place()
   reply = answer(@cora, crew, site, @model.crews[crew].round, answers, at)
+  if @refuses_place(reply, crew, at else site) { return }
   expect reply.text_at("verdict") == @model.report(crew, site, finding, at else site)
   @expect_orders(reply, "orders.", crew, at else site)
 }
 
+fn Day.typed_place(edit self) -> Text {
+  place = @pick(place_names)
+  if @rng.chance(0.1) { place.upper_ascii() } else { place }
+}
+
+// Returns whether the place is unknown, and expects a refusal if so.
+fn Day.refuses_place(self, reply: Reply, crew: Str, place: Str) -> Bool {
+  if @model.places(crew).has(place) { return false }
+  expect reply.status() == 400 and reply.text_at("error") == "unknown_place"
+  true
+}
+
 fn Day.report_place(edit self) -> Text? {
-  if @rng.chance(0.4) { @pick(place_names) } else { none }
+  if @rng.chance(0.4) { @typed_place() } else { none }
 }
 
 // Closes a road that the crew was sent along, or gives it a new time.
@@ -1124,6 +1138,7 @@ fn Day.answer_one(edit self, crew: Str) {
   site = @model.crews[crew].site else return
   at = @report_place()
   reply = answer(@cora, crew, site, @model.crews[crew].round, `{"ground":"firm"}`, at)
+  if @refuses_place(reply, crew, at else site) { return }
   if (at else site) != site {
     expect reply.text_at("error") == "not_at_site"
     return

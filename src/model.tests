@@ -27,6 +27,13 @@ pub data Model {
   crews: Map<Text, Crew> = Map(),
 }
 
+pub fn Model.places(self, crew: Str) -> Set<Text> {
+  var places = Set.of(@sites.keys())
+  places.add(@crews[crew].base)
+  for (from, to), _ in @roads { places.extend([from, to]) }
+  places
+}
+
 // Tries every road again, until none gives a quicker way to anywhere.
 pub fn Model.quickest(self, from: Str, to: Str) -> Int? {
   var best = Map<Text, Int>(), has_changed = true

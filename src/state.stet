@@ -161,6 +161,13 @@ pub fn State.assignment_of(self, crew: Str) -> (Text, Assignment)? {
   @assignments.find(it => it.crew, crew)
 }
 
+// Whether the crew could be there: it's a site, its base or an end of a recorded road.
+pub fn State.knows_place(self, crew: Crew, place: Str) -> Bool {
+  @sites.has(place)
+    or place == crew.base
+    or @roads.all().keys().any(((from, to)) => from == place or to == place)
+}
+
 pub fn State.held_site(self, name: Str) -> Site {
   @sites.get(name) else panic("a held site can't be deleted")
 }

@@ -30,11 +30,12 @@ fn end_visit(edit state: State, site: Str, take status: Status) {
 
 pub fn report(edit state: State, crew_name: Str, crew: Crew, sent: Report, now: Moment) -> Outcome {
   // Only the site's own crew can report, and only on the round that it was asked about. From
-  // elsewhere, it has to settle that round.
+  // elsewhere, it has to name a known place, and settle that round.
   claim succeeds
     == ((old state).assignments.row(sent.site) is some(held)
       and held.crew == crew_name
       and held.round == sent.round
+      and (sent.at is not some(place) or (old state).knows_place(crew, place))
       and (sent.place() == sent.site
         or checks.judge(held.answers.updated_by(sent.answers), held.round) is not :ask(_)))
   claim if fails { identical(state, old state) }
