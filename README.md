@@ -66,6 +66,9 @@ A `verdict` is `incomplete`, `remedy`, `installed`, `rejected` or `out_of_time`,
 three the crew is sent on at once. But if it got a new cutoff after its time to leave, it's told
 `go_home` with the `reason` `trip_expired`, and asks to be dispatched from where it is.
 
+An `at`, in a dispatch or a report, has to be a site, the crew's base or an end of a recorded road.
+Any other gets 400 `unknown_place`, and nothing changes.
+
 A remedy, a next trip or a way home starts now, from the report's `at`, so a remedy includes the
 drive back to the site. A report from elsewhere that would be `incomplete` gets 409 `not_at_site`,
 and none of its answers is saved.
@@ -108,8 +111,9 @@ NOTES.md has the finer rules, and the open questions.
   never keeps a trip from expiring. Working out the time to leave for this is only tested.
 - **Where a trip starts.** It's proved that the remedy, next trip or way home that follows a report
   starts from the place that the report gives, and that such work gets the crew back before its
-  cutoff. It's proved that an incomplete report from elsewhere is refused, and saves nothing. That a
-  dispatch starts at the request's `at` is only tested.
+  cutoff. It's proved that an incomplete report from elsewhere is refused, and saves nothing. So is
+  a dispatch or a report from an unknown place, but which places are known is only tested. That a
+  dispatch starts at the request's `at` is only tested too.
 - **Orders.** It's proved that any route in a crew's orders follows the roads as they now are, that
   the way home ends at its base, and that orders to install leave time to get there by the cutoff.
   It's proved that they never change its route out or bring its arrival forward, and that its

@@ -79,6 +79,16 @@ fn best_site(state: State, planner: Planner) -> Candidate? {
   expected_coverage(state).best(candidates(state, planner))
 }
 
+// No road leads from a mistyped place, so its crew would be sent home for nothing.
+pub fn check_place(state: State, crew: Crew, place: Str) {
+  if not state.knows_place(crew, place) {
+    fail error.bad_request(
+      "That place isn't a site, the crew's base or an end of a recorded road.",
+      code: "unknown_place",
+    )
+  }
+}
+
 pub type Idle = no_aftershocks | no_site_in_reach | trip_expired
 
 // Gives the crew the best site that it can reach from `origin`, or returns why there's none.
@@ -98,6 +108,7 @@ pub fn assign(edit state: State, crew_name: Str, origin: Str, now: Moment) -> Id
   }
 
   crew = error.found(state.crews.get(crew_name))
+  check_place(state, crew, origin)
   if state.assignment_of(crew_name) is not none {
     fail error.conflict("The crew has to finish or release its site first.", code: "has_site")
   }

@@ -29,7 +29,7 @@ fn show_orders(_: SignedIn<Text>, request: Request, crew: Name) -> Orders {
 }
 
 // The crew always says where it is, since a remembered place could be a day old.
-data Departure is Json { at: Name }
+data Departure is Json { at: Text }
 
 fn send_out(
   caller: SignedIn<Text>,

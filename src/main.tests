@@ -283,7 +283,7 @@ test "a trip starts where the crew says it is" {
     expect answer(cora, "alpha", "west", 1, loose).json_at("orders.route_out") == `["west"]`
 
     lost = cora.post("/crews/bravo/dispatch", `{"at":"nowhere"}`)
-    expect lost.body == `{"action":"go_home","reason":"no_site_in_reach"}`
+    expect lost.status() == 400 and lost.text_at("error") == "unknown_place"
   })
 }
 

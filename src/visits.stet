@@ -69,6 +69,7 @@ pub fn report(edit state: State, crew_name: Str, crew: Crew, sent: Report, now: 
       and next.trip.follows(state.roads, sent.site, crew.base)
   }
 
+  if sent.at is some(place) { dispatch.check_place(state, crew, place) }
   site = sent.site
   held = held_by(state, crew_name, site)
   if sent.round != held.round {
