@@ -994,6 +994,26 @@ test "a crew may be at its own base or either end of a road, until that road is 
   })
 }
 
+// Enters a site or a crew, with a good body. `name` is as it's written in the path.
+fn put_named(client: TestClient, kind: Str, name: Str) -> Reply {
+  if kind == "sites" { put_site(client, name, 1.0, 2.0) } else { put_crew(client, name, "18:00") }
+}
+
+fn explains_names(reply: Reply) -> Bool {
+  reply.status() == 400
+    and reply.text_at("message").contains("letters, digits, dashes or underscores")
+}
+
+test "a site or a crew with a bad name is told what a name may be" {
+  with_server(() => {
+    (cora, kind) = (log_in("cora"), each("sites", "crews"))
+    for name in ["Ca%C3%B1ada", "team%20one"] { expect explains_names(put_named(cora, kind, name)) }
+    expect explains_names(put_named(cora, kind, "a".repeat(65)))
+    expect put_named(cora, kind, "a".repeat(64)).status() == 200
+    expect cora.get("/{kind}").int_at("{kind}.size") == 1
+  })
+}
+
 // A server and a model of it, which are given the same random day. Places are on a small grid and
 // times are round, so that there are ties, and trips that end just at a cutoff.
 type Day { cora: TestClient, rng: random.Rng, model: Model = Model {} }
