@@ -1014,6 +1014,25 @@ test "a site or a crew with a bad name is told what a name may be" {
   })
 }
 
+test "whatever is in a new name, it's either saved as it is or explained" {
+  allowed = "abcdefghijklmnopqrstuvwxyzABCDEFGHIJKLMNOPQRSTUVWXYZ0123456789-_"
+  printable = List.filled_by(95, i => Char(u8(32 + i)))
+  with_server(() => {
+    (cora, kind) = (log_in("cora"), each("sites", "crews"))
+    for character in printable + "ñß東🙂".char_list() {
+      name = "a{character}z"
+      reply = put_named(cora, kind, name.percent_encode())
+      if allowed.contains("{character}") {
+        expect reply.text_at("name") == name and cora.delete("/{kind}/{name}").status() == 204
+      } else {
+        expect explains_names(reply)
+      }
+    }
+
+    expect cora.get("/{kind}").int_at("{kind}.size") == 0
+  })
+}
+
 // A server and a model of it, which are given the same random day. Places are on a small grid and
 // times are round, so that there are ties, and trips that end just at a cutoff.
 type Day { cora: TestClient, rng: random.Rng, model: Model = Model {} }
