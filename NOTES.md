@@ -59,7 +59,9 @@
 - A crew keeps the route out that it was given, and never arrives sooner than was first planned.
   Closing a road on that route turns it back, even if there's a detour or the road is behind it.
   Once it has given an answer, it's known to be at its site, and its route out no longer matters.
-- A name is 1 to 64 letters, digits, dashes or underscores, and its case matters.
+- A name is 1 to 64 letters, digits, dashes or underscores, and its case matters. A PUT of a site or
+  a crew under any other name gets 400, which says so. But `.`, `..` and a name with a control
+  character get the server's own 400, about the path.
 - There may be 500 sites and 10,000 road times, counting each direction. A road takes 1 to 1440
   minutes, and a request's body may be 64 KiB.
 - Only a coordinator from the settings can remove other coordinators. To replace that one, start

@@ -10,7 +10,7 @@ import ./state { Crew, database }
 
 pub fn add_routes(edit router: http.Router<Text>) {
   router.read("GET /crews", list)
-  router.write("PUT /crews/:crew", save)
+  router.write("PUT /crews/:crew*", save)
   router.write("DELETE /crews/:crew", delete)
 }
 
@@ -35,18 +35,24 @@ data CrewEntry is Json {
   is_extension: Bool = false,
 }
 
-fn save(caller: Staff<Text>, request: Request, crew: Name, entry: CrewEntry) -> Response {
+fn save(
+  caller: Staff<Text>,
+  request: Request,
+  crew: http.WithSlashes,
+  entry: CrewEntry,
+) -> Response {
+  name = names.checked("crew", crew.text)
   database.write(request, caller, (state, tx) => {
     var member_ids = List<Text>()
-    for name in entry.people {
-      member = tx.members.any_by_name(name)
+    for person in entry.people {
+      member = tx.members.any_by_name(person)
         else fail error.bad_request("One of those people has no account.", code: "unknown_person")
       member_ids.push_unique(member.id)
     }
 
     saved = Crew { base: entry.base, cutoff: entry.cutoff, member_ids }
-    dispatch.save_crew(edit state, crew, saved, entry.is_extension, tx.now)
-    http.json_of(200, view(crew, saved, tx.members))
+    dispatch.save_crew(edit state, name, saved, entry.is_extension, tx.now)
+    http.json_of(200, view(name, saved, tx.members))
   })
 }
 

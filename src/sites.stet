@@ -9,7 +9,7 @@ import ./state { database, Site, State, Visit, WorkMinutes }
 
 pub fn add_routes(edit router: http.Router<Text>) {
   router.read("GET /sites", list)
-  router.write("PUT /sites/:site", save)
+  router.write("PUT /sites/:site*", save)
   router.write("DELETE /sites/:site", delete)
   router.write("POST /sites/:site/reopen", reopen)
 }
@@ -55,11 +55,17 @@ fn list(_: SignedIn<Text>, request: Request) -> SiteList {
 
 data SiteEntry is Json { latitude: Latitude, longitude: Longitude, work_minutes: WorkMinutes = 90 }
 
-fn save(caller: Staff<Text>, request: Request, site: Name, entry: SiteEntry) -> Response {
+fn save(
+  caller: Staff<Text>,
+  request: Request,
+  site: http.WithSlashes,
+  entry: SiteEntry,
+) -> Response {
+  name = names.checked("site", site.text)
   database.write(request, caller, (state, _) => {
     position = Position(entry.latitude, entry.longitude)
     var saved = Site { position, work_minutes: entry.work_minutes }
-    if state.sites.get(site) is some(existing) {
+    if state.sites.get(name) is some(existing) {
       if existing.status is :installed(_) and existing.position != position {
         fail error.conflict("A station can't be moved.", code: "installed")
       }
@@ -67,12 +73,12 @@ fn save(caller: Staff<Text>, request: Request, site: Name, entry: SiteEntry) -> 
       saved.status = existing.status
     }
 
-    if state.sites.has_conflict(site, saved) {
+    if state.sites.has_conflict(name, saved) {
       fail error.conflict("Another site is at that position.", code: "position_taken")
     }
 
-    state.sites.put(site, saved)
-    http.json_of(200, view(state, site, saved))
+    state.sites.put(name, saved)
+    http.json_of(200, view(state, name, saved))
   })
 }
 
