@@ -1,19 +1,16 @@
 # Notes
 
 ## Open questions
-- **Should a hold ever lapse?** A site that a crew never releases is kept from the others for good,
-  and the choice goes on assuming that it will pass. A coordinator can release it for the crew.
+- **Should tomorrow's cutoff wait for a crew that holds no site?** It's accepted at once, and counts
+  from then on. So a crew that has released its site, or is on its way home, and asks to be
+  dispatched that evening can still be sent from site to site all night.
+
+The owner has left these two as they are for now:
 - **Do permanent stations count?** SPEC.md says that a station counts only after its checks pass, so
   there's no way to enter one that's already running. Coverage starts from an empty network.
 - **Does distance matter?** SPEC.md speaks only of compass direction, so a far site is as good as a
   near one in the same direction, and one 2,000 km away beats a near one that's a few degrees off.
   Two sites 11 cm apart can each get a crew. The coordinator has to enter only sensible sites.
-- **Should moving a site drop its road times?** It keeps them, however far it moves, so they have to
-  be entered again by hand.
-- **What if a road or a cutoff changes while a crew is out?** The change is accepted, since it's a
-  fact, and if the trip no longer fits, the crew's orders say to turn back. Nothing is pushed to the
-  crew: it has to ask.
-- **One earthquake or several?** One server runs one deployment. Another needs its own data folder.
 
 ## What must always hold
 1. A station counts toward coverage only after its checks pass.
@@ -49,8 +46,12 @@
   back to the site, the site stays open.
 - Within a round, a later answer to a question replaces the earlier one.
 - Passing answers are accepted even after the crew should have left.
-- A crew holds its site until it finishes or releases it, even past its cutoff. Meanwhile the site
-  can't be edited, and neither it nor the crew can be deleted. A station can't be moved or deleted.
+- A hold never lapses by itself. A crew holds its site until it finishes, or it or a coordinator
+  releases it, even past its cutoff. Meanwhile the site can't be edited, and neither it nor the crew
+  can be deleted. A station can't be moved or deleted.
+- A site that's moved keeps its road times.
+- Nothing is pushed to a crew: it has to ask. If a road or its cutoff changes while it's out, the
+  times in its orders change too, and they say to turn back if the trip no longer fits.
 - An extension counts only if it's entered before the crew has to leave its site. Saving the crew
   after that expires its trip. The crew keeps its site and its answers count, but it gets no more
   work until it's dispatched again.
@@ -62,6 +63,7 @@
 - A name is 1 to 64 letters, digits, dashes or underscores, and its case matters. A PUT of a site or
   a crew under any other name gets 400, which says so. But `.`, `..` and a name with a control
   character get the server's own 400, about the path.
+- One server runs one deployment. Another needs its own data folder.
 - There may be 500 sites and 10,000 road times, counting each direction. A road takes 1 to 1440
   minutes, and a request's body may be 64 KiB.
 - Only a coordinator from the settings can remove other coordinators. To replace that one, start
