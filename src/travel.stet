@@ -122,7 +122,6 @@ pub fn Planner.timetable(self, site: Str, work_minutes: u32) -> Timetable? {
     }
   } by {
     routes.no_drive_is_quicker(@outward, out, site, minutes_out)
-    routes.no_drive_is_quicker(@homeward, home, site, minutes_home)
   }
 
   times = Timetable {
