@@ -84,9 +84,12 @@ fn enter_field(api: web.Client) {
 
 fn install_stations(api: web.Client, count: Int) {
   var orders = api.post_json<Orders>("/crews/alpha/dispatch", `{"at":"p0"}`), slowest = 0s
-  for _ in 0..count {
+  for i in 0..count {
     site = orders.site else panic("the crew was sent home")
-    report = json.object().put("site", site).put("round", 1).put("answers", good)
+    var report = json.object().put("site", site).put("round", 1).put("answers", good)
+
+    // Half are from the place that's slowest to look up, since it's last in the order of the roads.
+    if i % 2 == 1 { report = report.put("at", "p999") }
     began = Clock.monotonic()
     orders = api.post_json<Judged>("/crews/alpha/checks", report.finish()).orders
     slowest = max(slowest, Clock.monotonic() - began)
