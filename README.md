@@ -58,8 +58,8 @@ The `action` in a crew's orders is `install`, `go_home` or `turn_back`. A crew t
 releases its site, and asks to be dispatched from where it is. The `way_home` in those orders starts
 at the site, even if the crew isn't there yet. If it's missing, no recorded road leads to the base.
 
-Orders to install give `set_out_before`, which is `leave_before` less the work and the drive out that
-they allow. It's left out when `route_out` is only the site. A crew that hasn't set out by then
+Orders to install give `set_out_before`, which is `leave_before` less the work and the drive out
+that they allow. It's left out when `route_out` is only the site. A crew that hasn't set out by then
 releases its site, and asks to be dispatched again.
 
 A `verdict` is `incomplete`, `remedy`, `installed`, `rejected` or `out_of_time`, and after the last
@@ -111,9 +111,9 @@ NOTES.md has the finer rules, and the open questions.
   never keeps a trip from expiring. Working out the time to leave for this is only tested.
 - **Where a trip starts.** It's proved that the remedy, next trip or way home that follows a report
   starts from the place that the report gives, and that such work gets the crew back before its
-  cutoff. It's proved that an incomplete report from elsewhere is refused, and saves nothing. So is
-  a dispatch or a report from an unknown place, but which places are known is only tested. That a
-  dispatch starts at the request's `at` is only tested too.
+  cutoff. It's proved that an incomplete report from elsewhere is refused, as is a dispatch or a
+  report from an unknown place. Which places are known is only tested, and so is that a dispatch
+  starts at the request's `at`.
 - **Orders.** It's proved that any route in a crew's orders follows the roads as they now are, that
   the way home ends at its base, and that orders to install leave time to get there by the cutoff.
   It's proved that they never change its route out or bring its arrival forward, and that its
