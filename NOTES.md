@@ -1,19 +1,11 @@
 # Notes
 
 ## Open questions
-- **Should tomorrow's cutoff wait for a crew that holds no site?** It's accepted at once, and counts
-  from then on. So a crew that has released its site, or is on its way home, and asks to be
-  dispatched that evening can still be sent from site to site all night.
-
-The owner has left these two as they are for now:
-- **Do permanent stations count?** SPEC.md says that a station counts only after its checks pass, so
-  there's no way to enter one that's already running. Coverage starts from an empty network.
-- **Does distance matter?** SPEC.md speaks only of compass direction, so a far site is as good as a
-  near one in the same direction, and one 2,000 km away beats a near one that's a few degrees off.
-  Two sites 11 cm apart can each get a crew. The coordinator has to enter only sensible sites.
+None.
 
 ## What must always hold
-1. A station counts toward coverage only after its checks pass.
+1. A station counts toward coverage only after its checks pass, and a permanent one only while its
+   latest answers all pass.
 2. Gaps are right, including one that spans north.
 3. Two crews are never sent to one site, and a crew is only sent to a site that's open.
 4. No crew is given work unless the recorded road times get it back to base before its cutoff,
@@ -21,21 +13,39 @@ The owner has left these two as they are for now:
    takes. So a trip that has run out is never revived, and orders never count on driving that the
    crew wasn't told to do. A crew that sets out before `set_out_before`, and keeps to its orders, is
    back before its cutoff.
-5. A crew is sent to the reachable site that most improves the network, if there is one.
-6. Only a coordinator enters sites, roads, aftershocks and crews, and only a crew's own people or a
-   coordinator report for it.
+5. A crew is sent to the reachable site in range that most improves the whole network, permanent
+   stations included, if there is one.
+6. Only a coordinator enters sites, roads, aftershocks, crews, permanent stations and the range, and
+   only a crew's own people or a coordinator report for it.
 7. A crew that holds a site never gets more time for its trip from a later cutoff, unless a
    coordinator called it an extension.
+8. A station beyond the range of an aftershock never narrows that aftershock's gap, in any report or
+   choice.
 
 ## Other rules
 - The cluster is the latest 200 aftershocks within 72 hours of the newest one. Each weighs the same.
 - An aftershock more than five minutes in the future is refused, along with the rest of its batch.
-- The best site leaves the smallest mean gap over the cluster. Ties go to the most even spread of
-  stations, then the shortest drive, then the first name. So the first station goes to the nearest
-  site, and a crew is still sent when no site in reach would narrow a gap.
+- The best site leaves the smallest mean gap over the cluster. Ties go to the site that's in range
+  of the most aftershocks, then the most even spread of stations, then the shortest drive, then the
+  first name. So a crew is still sent when no site on offer would narrow a gap.
+- A site that's in range of no aftershock in the cluster isn't offered. The range applies to the
+  candidate, the held sites and the spread, as it does to stations.
+- Distance is along the great circle, on a sphere of radius 6,371 km, rounded to a meter. Exactly at
+  the range is in range.
+- Changing the range or the permanent stations never takes a site from a crew, or stops its remedies.
+- Sites that are close together are the coordinator's concern: two that are 11 cm apart can each get
+  a crew.
 - The choice assumes that the sites that other crews hold will pass. The reports don't.
 - An aftershock is `surrounded` if its gap is under 180 degrees. With fewer than two directions to
-  stations, the gap is 360. A station right above an aftershock gives it no direction.
+  stations, the gap is 360. A station right above an aftershock gives it no direction, though it's
+  in range.
+- A permanent station that counts can't be moved, even by a request whose answers would retire it.
+  It may share its position with anything, and is then still a station of its own in every count.
+- A site and a permanent station can't share a name. A permanent station isn't a place on the roads.
+- Each permanent station that starts or stops counting gets an entry in the history, in the order
+  sent, and that entry's summaries differ by that station alone.
+- A history entry uses the range that was in force when it was made. Changing the range adds no
+  entry, and changes none.
 - Bearings are rounded to a hundredth of a degree, and positions to a millionth.
 - A trip starts when it's given, and allows the site's `work_minutes` (30 to 1440, or 90 if they're
   left out). It has no margin, but getting back exactly at the cutoff is too late.
@@ -64,7 +74,8 @@ The owner has left these two as they are for now:
   a crew under any other name gets 400, which says so. But `.`, `..` and a name with a control
   character get the server's own 400, about the path.
 - One server runs one deployment. Another needs its own data folder.
-- There may be 500 sites and 10,000 road times, counting each direction. A road takes 1 to 1440
-  minutes, and a request's body may be 64 KiB.
+- There may be 500 sites, 200 permanent stations and 10,000 road times, counting each direction. A
+  road takes 1 to 1440 minutes. A request's body may be 64 KiB, or 256 KiB for permanent stations, so
+  that all 200 fit even if their JSON is indented.
 - Only a coordinator from the settings can remove other coordinators. To replace that one, start
   the server with an `ADMIN_NAME` that hasn't been used, and have the new one remove the old.
