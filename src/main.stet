@@ -14,6 +14,7 @@ import ./accounts
 import ./aftershocks
 import ./crews
 import ./fieldwork
+import ./permanent
 import ./reports
 import ./roads
 import ./sites
@@ -22,6 +23,7 @@ import ./state { database }
 fn add_routes(edit router: http.Router<Text>) {
   accounts.add_routes(edit router)
   sites.add_routes(edit router)
+  permanent.add_routes(edit router)
   roads.add_routes(edit router)
   aftershocks.add_routes(edit router)
   crews.add_routes(edit router)
@@ -41,7 +43,7 @@ fn main() {
   http_config = http.Config {
     max_body: 65_536,
     staff_role: access.coordinator_role,
-    logged_params: ["site", "from", "to", "id", "crew"],
+    logged_params: ["site", "from", "to", "id", "crew", "station"],
   }
 
   // Check the settings first, since opening the data may upgrade it, and that can't be undone.

@@ -1033,6 +1033,124 @@ test "whatever is in a new name, it's either saved as it is or explained" {
   })
 }
 
+// One aftershock with three sites near it and one far off, and a crew that has ten hours. Returns
+// the coordinator.
+fn set_up_region() -> TestClient {
+  cora = log_in("cora")
+  expect put_aftershock(cora, "a1", at_minute(-60), 0.0, 0.0).status() == 204
+  sites = [
+    ("north", 0.2, 0.0, 10),
+    ("south", -0.2, 0.0, 20),
+    ("east", 0.0, 0.2, 30),
+    ("far", -0.9, 0.9, 100),
+  ]
+  for (name, latitude, longitude, minutes) in sites {
+    expect put_site(cora, name, latitude, longitude).status() == 200
+    expect put_road(cora, "camp", name, minutes).status() == 204
+  }
+
+  expect put_alpha(cora, 600).status() == 200
+  cora
+}
+
+const faulty = `{"ground":"rock","noise":"quiet","sunlight":"open","recording":"faulty"}`
+
+// A permanent station, as it's sent.
+fn station(name: Str, latitude: F64, longitude: F64, answers: Str = good) -> Text {
+  "\{\"name\":\"{name}\",\"latitude\":{latitude},\"longitude\":{longitude},\"answers\":{answers}}"
+}
+
+fn post_permanent(client: TestClient, stations: [Text]) -> Reply {
+  client.post("/permanent", "\{\"stations\":[{stations.join(",")}]}")
+}
+
+fn enter_pair(client: TestClient) {
+  expect post_permanent(client, [station("pw", 0.0, -0.3), station("pn", 0.3, 0.0)]).status() == 204
+}
+
+fn is_refused(reply: Reply, status: Int, code: Str) -> Bool {
+  reply.status() == status and reply.text_at("error") == code
+}
+
+test "permanent stations are listed by name, replaced whole and deleted" {
+  with_server(() => {
+    cora = set_up_region()
+    enter_pair(cora)
+    expect post_permanent(cora, [station("pw", 0.0, -0.3, `{"noise":"quiet"}`)]).status() == 204
+    listed = add_person(cora, "sam").get("/permanent")
+    expect listed.text_at("stations.0.name") == "pn"
+      and listed.json_at("stations.0.answers") == good
+    expect listed.json_at("stations.1")
+      == `{"name":"pw","latitude":0,"longitude":-0.3,"answers":{"noise":"quiet"}}`
+
+    expect cora.delete("/permanent/pn").status() == 204
+    expect cora.delete("/permanent/pn").status() == 404
+    expect cora.get("/permanent").int_at("stations.size") == 1
+    expect put_site(cora, "pn", 0.3, 0.0).status() == 200
+  })
+}
+
+fn more_stations(count: Int) -> List<Text> {
+  List.filled_by(count, i => station("more-{i}", 0.5, F64(i) / 100.0))
+}
+
+// Everything that a change to the network could show in.
+fn network_shown(client: TestClient) -> List<Text> {
+  paths = ["/permanent", "/sites", "/coverage", "/coverage/history?limit=1000"]
+  paths.map(path => client.get(path).body)
+}
+
+test "a refused change to the network saves nothing" {
+  with_server(() => {
+    cora = set_up_region()
+    ann = add_person(cora, "ann")
+    _ = put_crew(cora, "alpha", "19:00", ["ann"])
+    enter_pair(cora)
+    (shown, px) = (network_shown(cora), station("px", 0.1, 0.1))
+
+    expect is_refused(post_permanent(cora, [px, station("north", 0.5, 0.0)]), 409, "name_taken")
+    expect is_refused(put_site(cora, "pw", 0.5, 0.5), 409, "name_taken")
+    expect is_refused(post_permanent(cora, [px, station("py", 0.2, 0.2), px]), 400, "repeated_name")
+    expect post_permanent(cora, more_stations(199)).status() == 409
+    expect post_permanent(ann, [px]).status() == 403 and ann.delete("/permanent/pw").status() == 403
+    expect network_shown(ann) == shown
+
+    expect put_site(cora, "spare", 0.0, -0.3).status() == 200
+    expect post_permanent(cora, more_stations(198)).status() == 204
+  })
+}
+
+test "one request may carry every permanent station, with long names and indented JSON" {
+  with_server(() => {
+    cora = log_in("cora")
+    stations = List.filled_by(200, i => {
+      station("{i}".pad_start(64, 'p'), -12.345678, -123.456789)
+        .replace(",", ",\n" + " ".repeat(24))
+    })
+
+    expect stations.sum(text => text.size) > 65_536
+    expect post_permanent(cora, stations).status() == 204
+    expect cora.get("/permanent").int_at("stations.size") == 200
+  })
+}
+
+test "when a site and a permanent station race for a name, only one gets it" {
+  with_server(() => {
+    cora = log_in("cora")
+    replies = simulate(only: [], () => {
+      tasks.map_index(2, i => {
+        if i == 0 {
+          put_site(cora, "ridge", 1.0, 1.0)
+        } else {
+          post_permanent(cora, [station("ridge", 1.0, 1.0)])
+        }
+      })
+    })
+
+    expect (replies[0].status(), replies[1].status()) is (200, 409) | (409, 204)
+  })
+}
+
 // A server and a model of it, which are given the same random day. Places are on a small grid and
 // times are round, so that there are ties, and trips that end just at a cutoff.
 type Day { cora: TestClient, rng: random.Rng, model: Model = Model {} }
@@ -1272,6 +1390,8 @@ fn set_up_team(name: Str) -> Customer {
   leaver = add_person(cora, "{name}-leaver", is_coordinator: true)
   _ = cora.put("/sites/mistake", `{"latitude":1,"longitude":1,"work_minutes":60}`)
   _ = cora.delete("/sites/mistake")
+  _ = post_permanent(cora, [station("old", 0.0, -0.3), station("failed", 0.3, 0.0, faulty)])
+  _ = cora.delete("/permanent/failed")
   _ = put_crew(cora, name, "18:00", [name])
   unfit = send_out(worker, name).text_at("site")
   hopeless = `{"ground":"unstable","noise":"everywhere","sunlight":"shaded"}`

@@ -63,6 +63,10 @@ fn save(
 ) -> Response {
   name = names.checked("site", site.text)
   database.write(request, caller, (state, _) => {
+    if state.permanent.has(name) {
+      fail error.conflict("A permanent station has that name.", code: "name_taken")
+    }
+
     position = Position(entry.latitude, entry.longitude)
     var saved = Site { position, work_minutes: entry.work_minutes }
     if state.sites.get(name) is some(existing) {

@@ -27,6 +27,9 @@ pub SiteIndexes is store.Indexes<Text, Site> {
   }
 }
 
+// A station that someone else runs, with their latest answers to the checks.
+pub data PermanentStation { position: Position, answers: Answers }
+
 pub data Aftershock { time: Moment, position: Position }
 pub data AftershockIndexes { time: store.Index<Moment> }
 
@@ -74,6 +77,7 @@ pub data Milestone {
 
 pub type State {
   pub sites: store.Table<Text, Site, store.InMemory, SiteIndexes> = store.Table(),
+  pub permanent: store.Table<Text, PermanentStation> = store.Table(),
   pub roads: Roads = store.Table(),
   pub aftershocks: store.Table<Text, Aftershock, store.InMemory, AftershockIndexes> = store.Table(),
   pub crews: store.Table<Text, Crew> = store.Table(),
@@ -217,7 +221,7 @@ pub State is saved_state.Stored {
 
   fn rules(before: State, after: State, edit tx: Tx) {
     // A new table won't compile until it's listed here.
-    State { sites, roads, aftershocks, crews, assignments, history: _ } = after
+    State { sites, permanent, roads, aftershocks, crews, assignments, history: _ } = after
 
     one_crew = assignments.all_changes(before.assignments, (_, was, now) => {
       was is none or now is none or was?.crew == now?.crew
@@ -292,6 +296,17 @@ pub State is saved_state.Stored {
     kept_checked_there = tx.keeps_rule("a station is where its crew checked it", checked_there)
     proved require kept_checked_there
 
+    // The history gives a station of either kind by its name.
+    names_apart = sites.all_changes(
+      before.sites,
+      (name, _, now) => now is none or not permanent.has(name),
+    )
+      and permanent.all_changes(
+        before.permanent,
+        (name, _, now) => now is none or not sites.has(name),
+      )
+    tx.guard_rule("a site and a permanent station don't share a name", names_apart)
+
     site_stays = sites.all_changes(before.sites, (name, _, _) => not assignments.has(name))
     tx.guard_rule("a held site stays as it is", site_stays, message: "A crew holds that site.")
 
@@ -309,6 +324,12 @@ pub State is saved_state.Stored {
 
     // These keep the choice of a site quick enough to make inside one change.
     tx.guard_rule("few enough sites", sites.size() <= 500, message: "The limit is 500 sites.")
+    tx.guard_rule(
+      "few enough permanent stations",
+      permanent.size() <= 200,
+      message: "The limit is 200 permanent stations.",
+    )
+
     tx.guard_rule(
       "few enough roads",
       roads.size() <= 10_000,
@@ -329,5 +350,11 @@ pub State is saved_state.Stored {
 
     by_coordinator = tx.role >= access.coordinator_role or is_fieldwork
     tx.guard_rule("only a coordinator enters sites, roads, aftershocks and crews", by_coordinator)
+
+    is_untouched = permanent.all_changes(before.permanent, (_, _, _) => false)
+    tx.guard_rule(
+      "only a coordinator changes permanent stations",
+      tx.role >= access.coordinator_role or is_untouched,
+    )
   }
 }

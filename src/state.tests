@@ -239,3 +239,39 @@ test "sites and roads are limited" {
   expect broken_by(state => for i in 8..10_001 { state.roads.put(("camp", "{i}"), 1) })
     .contains("10,000 road times")
 }
+
+fn add_permanent(edit state: State, name: Str) {
+  state.permanent.put(name, PermanentStation { position: Position(0.0, 0.0), answers: Answers {} })
+}
+
+test "a site and a permanent station don't share a name" {
+  expect broken_by(state => add_permanent(edit state, "free")).contains("share a name")
+  expect broken_after(
+    state => add_permanent(edit state, "old"),
+    state => state.sites.put("old", Site { position: Position(1.0, 1.0), work_minutes: 90 }),
+  ).contains("share a name")
+}
+
+test "only a coordinator changes permanent stations" {
+  (role, is_removal) = (each(0, access.coordinator_role), each(false, true))
+  broken = broken_after(
+    state => add_permanent(edit state, "old"),
+    state => if is_removal {
+      state.permanent.remove("old")
+    } else {
+      add_permanent(edit state, "new")
+    },
+    role,
+  )
+
+  expect if role == 0 { broken.contains("only a coordinator") } else { broken == "" }
+}
+
+test "permanent stations are limited" {
+  count = each(200, 201)
+  broken = broken_by(
+    state => for i in 0..count { add_permanent(edit state, "{i}") },
+    access.coordinator_role,
+  )
+  expect if count == 200 { broken == "" } else { broken.contains("200 permanent stations") }
+}

@@ -1,0 +1,62 @@
+// The routes for permanent stations, which were running before any crew came.
+import error
+import json { Json }
+import server/http { Request, Response, SignedIn, Staff }
+import server/verbs { Verbs }
+import ./checks { Answers }
+import ./geo { Latitude, Longitude, Position }
+import ./names { Name }
+import ./state { database, PermanentStation }
+
+pub fn add_routes(edit router: http.Router<Text>) {
+  router.read("GET /permanent", list)
+  router.write("DELETE /permanent/:station", delete)
+
+  // One request may carry every station, which takes over 64 KiB if its JSON is indented.
+  router.with(http.Options { max_body: 262_144 }, group => group.write("POST /permanent", record))
+}
+
+data StationView { name: Text, latitude: F64, longitude: F64, answers: Answers }
+data StationList is Json { stations: List<StationView> }
+
+fn list(_: SignedIn<Text>, request: Request) -> StationList {
+  database.read(request, state => {
+    stations = state.permanent.all().to_list().map(((name, station)) => {
+      (latitude, longitude) = (station.position.latitude(), station.position.longitude())
+      StationView { name, latitude, longitude, answers: station.answers }
+    })
+
+    StationList { stations }
+  })
+}
+
+data StationEntry { name: Name, latitude: Latitude, longitude: Longitude, answers: Answers }
+data StationEntries is Json { stations: List<StationEntry> }
+
+// A name that's sent again replaces its station, answers and all.
+fn record(caller: Staff<Text>, request: Request, entries: StationEntries) -> Response {
+  if Set.of(entries.stations.map<Text>(entry => entry.name)).size < entries.stations.size {
+    fail error.bad_request("Two of those stations have the same name.", code: "repeated_name")
+  }
+
+  database.write(request, caller, (state, _) => {
+    for entry in entries.stations {
+      if state.sites.has(entry.name) {
+        fail error.conflict("A site has one of those names.", code: "name_taken")
+      }
+
+      position = Position(entry.latitude, entry.longitude)
+      state.permanent.put(entry.name, PermanentStation { position, answers: entry.answers })
+    }
+
+    http.empty(204)
+  })
+}
+
+fn delete(caller: Staff<Text>, request: Request, station: Name) -> Response {
+  database.write(request, caller, (state, _) => {
+    if not state.permanent.has(station) { fail error.not_found() }
+    state.permanent.remove(station)
+    http.empty(204)
+  })
+}
