@@ -42,16 +42,23 @@ fn candidates(state: State, planner: Planner) -> List<Candidate> {
 fn expected_coverage(state: State) -> Coverage {
   claim result.epicenters == state.epicenters()
   claim every position in result.stations {
-    any (name, site) in state.sites.entries() {
+    (any (name, site) in state.sites.entries() {
       site.position == position
         and (site.status is :installed(_) or state.assignments.row(name) is not none)
-    }
+    })
+      or any (_, station) in state.permanent.entries() {
+        station.position == position and station.answers.all_pass()
+      }
   }
 
   claim every (name, site) in state.sites.entries() {
     if site.status is :installed(_) or state.assignments.row(name) is not none {
       result.stations.has(site.position)
     }
+  }
+
+  claim every (_, station) in state.permanent.entries() {
+    if station.answers.all_pass() { result.stations.has(station.position) }
   }
 
   held = state.assignments.all().keys().map(name => state.held_site(name).position)

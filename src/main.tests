@@ -1081,7 +1081,7 @@ test "permanent stations are listed by name, replaced whole and deleted" {
     expect listed.text_at("stations.0.name") == "pn"
       and listed.json_at("stations.0.answers") == good
     expect listed.json_at("stations.1")
-      == `{"name":"pw","latitude":0,"longitude":-0.3,"answers":{"noise":"quiet"}}`
+      == `{"name":"pw","latitude":0,"longitude":-0.3,"answers":{"noise":"quiet"},"is_counted":false}`
 
     expect cora.delete("/permanent/pn").status() == 204
     expect cora.delete("/permanent/pn").status() == 404
@@ -1111,6 +1111,14 @@ test "a refused change to the network saves nothing" {
     expect is_refused(post_permanent(cora, [px, station("north", 0.5, 0.0)]), 409, "name_taken")
     expect is_refused(put_site(cora, "pw", 0.5, 0.5), 409, "name_taken")
     expect is_refused(post_permanent(cora, [px, station("py", 0.2, 0.2), px]), 400, "repeated_name")
+    for answers in [good, faulty] {
+      expect is_refused(
+        post_permanent(cora, [px, station("pn", 0.4, 0.0, answers)]),
+        409,
+        "installed",
+      )
+    }
+
     expect post_permanent(cora, more_stations(199)).status() == 409
     expect post_permanent(ann, [px]).status() == 403 and ann.delete("/permanent/pw").status() == 403
     expect network_shown(ann) == shown
@@ -1148,6 +1156,47 @@ test "when a site and a permanent station race for a name, only one gets it" {
     })
 
     expect (replies[0].status(), replies[1].status()) is (200, 409) | (409, 204)
+  })
+}
+
+test "a crew closes the gap that the permanent stations leave" {
+  with_server(() => {
+    cora = set_up_region()
+    has_pair = each(false, true)
+    if has_pair {
+      enter_pair(cora)
+      shown = cora.get("/coverage")
+      expect shown.int_at("stations") == 2
+      expect shown.json_at("gaps.0") == `{"aftershock":"a1","gap":270,"from":0,"to":270}`
+    }
+
+    expect send_out(cora, "alpha").text_at("site") == if has_pair { "far" } else { "north" }
+  })
+}
+
+fn first_gap(client: TestClient) -> Int { client.get("/coverage").int_at("gaps.0.gap") }
+
+test "a permanent station counts only while its latest answers all pass" {
+  with_server(() => {
+    cora = set_up_region()
+    for _ in 0..2 { enter_pair(cora) }
+    expect cora.get("/permanent").json_at("stations.0.is_counted") == "true"
+
+    for answers in [faulty, `{"recording":"clean"}`] {
+      expect post_permanent(cora, [station("pn", 0.3, 0.0, answers)]).status() == 204
+      expect cora.get("/permanent").json_at("stations.0.is_counted") == "false"
+      expect first_gap(cora) == 360
+    }
+
+    expect post_permanent(cora, [station("pn", 0.0, 0.3)]).status() == 204
+    expect first_gap(cora) == 180
+    expect cora.delete("/permanent/pw").status() == 204
+    expect first_gap(cora) == 360
+
+    shown = network_shown(cora)
+    kill()
+    start([])
+    expect network_shown(cora) == shown
   })
 }
 

@@ -16,14 +16,20 @@ pub fn add_routes(edit router: http.Router<Text>) {
   router.with(http.Options { max_body: 262_144 }, group => group.write("POST /permanent", record))
 }
 
-data StationView { name: Text, latitude: F64, longitude: F64, answers: Answers }
+data StationView { name: Text, latitude: F64, longitude: F64, answers: Answers, is_counted: Bool }
 data StationList is Json { stations: List<StationView> }
 
 fn list(_: SignedIn<Text>, request: Request) -> StationList {
   database.read(request, state => {
     stations = state.permanent.all().to_list().map(((name, station)) => {
       (latitude, longitude) = (station.position.latitude(), station.position.longitude())
-      StationView { name, latitude, longitude, answers: station.answers }
+      StationView {
+        name,
+        latitude,
+        longitude,
+        answers: station.answers,
+        is_counted: station.is_counted(),
+      }
     })
 
     StationList { stations }
@@ -46,6 +52,12 @@ fn record(caller: Staff<Text>, request: Request, entries: StationEntries) -> Res
       }
 
       position = Position(entry.latitude, entry.longitude)
+      if state.permanent.get(entry.name) is some(was)
+          and was.is_counted()
+          and was.position != position {
+        fail error.conflict("A station that counts can't be moved.", code: "installed")
+      }
+
       state.permanent.put(entry.name, PermanentStation { position, answers: entry.answers })
     }
 

@@ -30,6 +30,8 @@ pub SiteIndexes is store.Indexes<Text, Site> {
 // A station that someone else runs, with their latest answers to the checks.
 pub data PermanentStation { position: Position, answers: Answers }
 
+pub fn PermanentStation.is_counted(self) -> Bool { @answers.all_pass() }
+
 pub data Aftershock { time: Moment, position: Position }
 pub data AftershockIndexes { time: store.Index<Moment> }
 
@@ -140,18 +142,27 @@ pub fn State.epicenters(self) -> List<Position> {
 // The positions that count toward coverage.
 pub fn State.stations(self) -> List<Position> {
   claim every position in result {
-    any site in @sites.all().values() {
+    (any site in @sites.all().values() {
       site.position == position
         and site.status is :installed(station)
         and station.visit.answers.all_pass()
-    }
+    })
+      or any station in @permanent.all().values() {
+        station.position == position and station.answers.all_pass()
+      }
   }
 
   claim every site in @sites.all().values() {
     if site.status is :installed(_) { result.has(site.position) }
   }
 
-  @sites.all().values().filter(site => site.status is :installed(_)).map(site => site.position)
+  claim every station in @permanent.all().values() {
+    if station.answers.all_pass() { result.has(station.position) }
+  }
+
+  installed = @sites.all().values().filter(site => site.status is :installed(_))
+  counted = @permanent.all().values().filter(station => station.is_counted())
+  installed.map(site => site.position) + counted.map(station => station.position)
 }
 
 pub fn State.coverage(self) -> Coverage {
@@ -295,6 +306,12 @@ pub State is saved_state.Stored {
 
     kept_checked_there = tx.keeps_rule("a station is where its crew checked it", checked_there)
     proved require kept_checked_there
+
+    stays_put = permanent.all_changes(before.permanent, (_, was, now) => {
+      now is none or was?.is_counted() != some(true) or was?.position == now?.position
+    })
+
+    tx.guard_rule("a permanent station that counts isn't moved", stays_put)
 
     // The history gives a station of either kind by its name.
     names_apart = sites.all_changes(

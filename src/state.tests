@@ -275,3 +275,21 @@ test "permanent stations are limited" {
   )
   expect if count == 200 { broken == "" } else { broken.contains("200 permanent stations") }
 }
+
+test "a permanent station that counts isn't moved, whatever its new answers" {
+  good = Answers { ground: :rock, noise: :quiet, sunlight: :open, recording: :clean }
+  (was, now) = (each(good, Answers {}), each(good, Answers {}))
+  broken = broken_after(
+    state => state.permanent.put("old", PermanentStation {
+      position: Position(0.0, 0.0),
+      answers: was,
+    }),
+    state => state.permanent.put("old", PermanentStation {
+      position: Position(0.0, 1.0),
+      answers: now,
+    }),
+    access.coordinator_role,
+  )
+
+  expect if was == good { broken.contains("isn't moved") } else { broken == "" }
+}
