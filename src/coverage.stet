@@ -70,6 +70,13 @@ pub fn Coverage.new(epicenters: [Position], stations: [Position]) -> Coverage {
   }
 }
 
+fn Coverage.add(edit self, station: Position) {
+  claim @epicenters == old @epicenters and @stations == old @stations + [station]
+
+  for edit viewpoint in @viewpoints { viewpoint.add(station) }
+  @stations = proof_only(@stations + [station])
+}
+
 // The widest gap of each epicenter, in their order.
 pub fn Coverage.gaps(self) -> List<Gap> {
   claim result.size == @epicenters.size
@@ -113,6 +120,30 @@ pub fn Coverage.summary(self) -> Summary? {
     mean_gap: (widths.sum() + widths.size / 2) / widths.size,
     worst_gap,
   }
+}
+
+// A station that starts or stops counting.
+pub data Change { position: Position, is_gain: Bool }
+
+fn Coverage.plus(self, changes: [Change], is_gain: Bool) -> Coverage {
+  var larger = copy self
+  for change in changes {
+    if change.is_gain == is_gain { larger.add(change.position) }
+  }
+
+  larger
+}
+
+// The summaries before the first change and after each one, where `self` has just the stations that
+// stay throughout. Working each out afresh would take seconds for 200 changes, so each half of them
+// shares the stations that count all through that half.
+pub fn Coverage.summaries(self, changes: [Change]) -> List<Summary?> {
+  if changes.is_empty() { return [@summary()] }
+
+  middle = changes.size / 2
+  earlier = @plus(changes[middle..], is_gain: false).summaries(changes[..middle])
+  later = @plus(changes[..middle + 1], is_gain: true).summaries(changes[middle + 1..])
+  earlier + later
 }
 
 // A site that a crew can visit and return from in time.

@@ -79,3 +79,18 @@ test "the spread of stations counts around every aftershock" {
   expect rank.total_gap == 180_00 + 315_00
   expect rank.unevenness == [90_00, 90_00, 180_00, 45_00, 315_00].sum(gap => gap * gap)
 }
+
+test "the summaries of a run of changes are those of each network in turn" (
+  shocks: List<(Step, Step)>,
+  built: List<(Step, Step)>,
+  changed: List<((Step, Step), Bool)>,
+) {
+  (epicenters, staying) = (grid(shocks.first_items(5)), grid(built.first_items(3)))
+  changes = changed.map(((point, is_gain)) => Change { position: grid([point])[0], is_gain })
+  expect Coverage(epicenters, staying).summaries(changes)
+    == List.filled_by(changes.size + 1, done => {
+      counting =
+        changes[..done].filter(it => it.is_gain) + changes[done..].filter(it => not it.is_gain)
+      Coverage(epicenters, staying + counting.map(it => it.position)).summary()
+    })
+}

@@ -1174,6 +1174,14 @@ test "a crew closes the gap that the permanent stations leave" {
   })
 }
 
+fn history_steps(client: TestClient) -> List<Text> {
+  history = client.get("/coverage/history?limit=1000")
+  List.filled_by(history.int_at("history.size"), i => {
+    fields = ["site", "event", "stations", "before.mean_gap", "after.mean_gap", "is_permanent"]
+    fields.map(field => history.text_at("history.{i}.{field}")).join(" ")
+  })
+}
+
 fn first_gap(client: TestClient) -> Int { client.get("/coverage").int_at("gaps.0.gap") }
 
 test "a permanent station counts only while its latest answers all pass" {
@@ -1193,10 +1201,56 @@ test "a permanent station counts only while its latest answers all pass" {
     expect cora.delete("/permanent/pw").status() == 204
     expect first_gap(cora) == 360
 
+    expect history_steps(cora) == [
+      "pw installed 1 360 360 true",
+      "pn installed 2 360 270 true",
+      "pn retired 1 270 360 true",
+      "pn installed 2 360 180 true",
+      "pw retired 1 180 360 true",
+    ]
+
     shown = network_shown(cora)
     kill()
     start([])
     expect network_shown(cora) == shown
+  })
+}
+
+test "the history takes a request's stations one at a time, even if they share a position" {
+  with_server(() => {
+    cora = set_up_region()
+    enter_pair(cora)
+    _ = post_permanent(cora, [
+      station("twin", 0.3, 0.0),
+      station("pn", 0.3, 0.0, faulty),
+      station("unchecked", 0.1, 0.1, "\{}"),
+      station("ps", -0.3, 0.0),
+      station("pw", 0.0, -0.3, faulty),
+      station("pe", 0.0, 0.3),
+    ])
+
+    expect history_steps(cora)[2..] == [
+      "twin installed 3 270 270 true",
+      "pn retired 2 270 270 true",
+      "ps installed 3 270 180 true",
+      "pw retired 2 180 180 true",
+      "pe installed 3 180 180 true",
+    ]
+
+    expect cora.delete("/permanent/unchecked").status() == 204
+    expect history_steps(cora).size == 7
+  })
+}
+
+test "whatever fails, a request's stations are saved with their history or not at all" {
+  with_server(() => {
+    cora = set_up_region()
+    sent = simulate(() => post_permanent(cora, [station("pw", 0.0, -0.3), station("pn", 0.3, 0.0)]))
+    saved = (cora.get("/permanent").int_at("stations.size"), history_steps(cora).size)
+    expect saved == (2, 2) or (saved == (0, 0) and sent.end is not :status(204))
+
+    enter_pair(cora)
+    expect history_steps(cora) == ["pw installed 1 360 360 true", "pn installed 2 360 270 true"]
   })
 }
 

@@ -12,8 +12,11 @@ pub fn add_routes(edit router: http.Router<Text>) {
   router.read("GET /permanent", list)
   router.write("DELETE /permanent/:station", delete)
 
-  // One request may carry every station, which takes over 64 KiB if its JSON is indented.
-  router.with(http.Options { max_body: 262_144 }, group => group.write("POST /permanent", record))
+  // One request may carry every station, which takes over 64 KiB if its JSON is indented. Their
+  // entries in the history could pass the usual 250 ms.
+  router.with(http.Options { max_body: 262_144, cpu: 1s }, group => {
+    group.write("POST /permanent", record)
+  })
 }
 
 data StationView { name: Text, latitude: F64, longitude: F64, answers: Answers, is_counted: Bool }
@@ -46,7 +49,7 @@ fn record(caller: Staff<Text>, request: Request, entries: StationEntries) -> Res
   }
 
   database.write(request, caller, (state, _) => {
-    for entry in entries.stations {
+    for order, entry in entries.stations {
       if state.sites.has(entry.name) {
         fail error.conflict("A site has one of those names.", code: "name_taken")
       }
@@ -58,7 +61,7 @@ fn record(caller: Staff<Text>, request: Request, entries: StationEntries) -> Res
         fail error.conflict("A station that counts can't be moved.", code: "installed")
       }
 
-      state.permanent.put(entry.name, PermanentStation { position, answers: entry.answers })
+      state.permanent.put(entry.name, PermanentStation { position, answers: entry.answers, order })
     }
 
     http.empty(204)

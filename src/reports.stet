@@ -48,6 +48,7 @@ fn show_coverage(_: SignedIn<Text>, request: Request) -> CoverageView {
 data MilestoneView {
   time: Moment,
   site: Text,
+  is_permanent: Bool,
   event: Event,
   stations: Int,
   before: SummaryView?,
@@ -62,6 +63,7 @@ fn show_history(_: SignedIn<Text>, request: Request, wanted: Wanted) -> History 
       MilestoneView {
         time: milestone.time,
         site: milestone.site,
+        is_permanent: milestone.is_permanent,
         event: milestone.event,
         stations: milestone.stations,
         before: milestone.before.map(it => view(it)),

@@ -4,7 +4,7 @@ import server/saved_state { Tx }
 import server/store
 import ./access
 import ./checks { Answers, Check, Round }
-import ./coverage { Coverage, Summary }
+import ./coverage { Change, Coverage, Summary }
 import ./geo { Position }
 import ./travel { Roads, Trip }
 
@@ -28,7 +28,11 @@ pub SiteIndexes is store.Indexes<Text, Site> {
 }
 
 // A station that someone else runs, with their latest answers to the checks.
-pub data PermanentStation { position: Position, answers: Answers }
+pub data PermanentStation {
+  position: Position,
+  answers: Answers,
+  order: Int = 0,  // its place in the request that last sent it, which the history follows
+}
 
 pub fn PermanentStation.is_counted(self) -> Bool { @answers.all_pass() }
 
@@ -75,6 +79,7 @@ pub data Milestone {
   stations: Int,
   before: Summary?,
   after: Summary?,
+  is_permanent: Bool = false,
 }
 
 pub type State {
@@ -187,18 +192,60 @@ pub fn State.held_site(self, name: Str) -> Site {
   @sites.get(name) else panic("a held site can't be deleted")
 }
 
-fn State.station_events(self, before: State) -> List<(Text, Event)> {
-  var events = List<(Text, Event)>()
+data StationEvent { name: Text, change: Change, is_permanent: Bool = false, order: Int = 0 }
+
+// The stations that have started or stopped counting, in the order that they were sent.
+fn State.station_events(self, before: State) -> List<StationEvent> {
+  var events = List<StationEvent>()
   _ = @sites.all_changes(before.sites, (name, was, now) => {
     (had, has) = (was?.status is some(:installed(_)), now?.status is some(:installed(_)))
-    if had != has {
-      events.push((name, if has { :installed } else { :retired }))
+    if had != has and (if has { now } else { was }) is some(site) {
+      events.push(StationEvent { name, change: Change { position: site.position, is_gain: has } })
     }
 
     true
   })
 
-  events
+  _ = @permanent.all_changes(before.permanent, (name, was, now) => {
+    (had, has) = (was?.is_counted() == some(true), now?.is_counted() == some(true))
+    if had != has and (if has { now } else { was }) is some(station) {
+      change = Change { position: station.position, is_gain: has }
+      events.push(StationEvent { name, change, is_permanent: true, order: now?.order else 0 })
+    }
+
+    true
+  })
+
+  events.sorted_by(event => event.order)
+}
+
+// The history's entries for a change to the state, with one station gained or lost in each.
+fn State.milestones(self, before: State, now: Moment) -> List<Milestone> {
+  events = @station_events(before)
+  if events.is_empty() { return [] }
+
+  changes = events.map(event => event.change)
+  var staying = before.stations(), count = staying.size
+  for lost in changes.filter(change => not change.is_gain) {
+    _ = staying.remove(staying.find(lost.position) else panic("a station that's lost had counted"))
+  }
+
+  summaries = Coverage(@epicenters(), staying).summaries(changes)
+  var milestones = List<Milestone>()
+  for i, event in events {
+    count += if event.change.is_gain { 1 } else { -1 }
+    milestones.push(Milestone {
+      time: now,
+      site: event.name,
+      event: if event.change.is_gain { :installed } else { :retired },
+      stations: count,
+      before: summaries[i],
+      after: summaries[i + 1],
+      is_permanent: event.is_permanent,
+    })
+  }
+
+  milestones
 }
 
 // Tests the work that a change gave out, along with its site's name and its crew. Another round is
@@ -216,18 +263,8 @@ pub State is saved_state.Stored {
 
   // Notes each station that's gained or lost, whichever route did it.
   fn add_to_change(before: State, edit after: State, edit tx: Tx) {
-    for (site, event) in after.station_events(before) {
-      milestone = Milestone {
-        time: tx.now,
-        site,
-        event,
-        stations: after.stations().size,
-        before: before.coverage().summary(),
-        after: after.coverage().summary(),
-      }
-
-      after.history.insert(tx.new_id(), milestone)
-    }
+    milestones = after.milestones(before, tx.now)
+    for milestone in milestones { after.history.insert(tx.new_id(), milestone) }
   }
 
   fn rules(before: State, after: State, edit tx: Tx) {
