@@ -1,4 +1,4 @@
-// Positions on the Earth, and the directions between them.
+// Positions on the Earth, and the directions and distances between them.
 import ./compass { Bearing, full_circle }
 
 pub type Latitude = F64 where -90.0 <= it <= 90.0
@@ -35,6 +35,20 @@ pub fn Position.bearing_to(self, target: Position) -> Bearing? {
   hundredths = (east.atan2(north).to_degrees() * 100.0).round().to_int()
     else panic("an angle is a small number")
   hundredths.floor_mod(full_circle)
+}
+
+const earth_radius_meters = 6_371_000.0
+
+// The distance along the great circle, on a sphere. This formula stays accurate both for
+// neighboring points and for opposite ones.
+pub fn Position.meters_to(self, target: Position) -> Int {
+  (from, to) = (@latitude().to_radians(), target.latitude().to_radians())
+  apart = (target.longitude() - @longitude()).to_radians()
+  east = apart.sin() * to.cos()
+  north = from.cos() * to.sin() - from.sin() * to.cos() * apart.cos()
+  up = from.sin() * to.sin() + from.cos() * to.cos() * apart.cos()
+  angle = (east * east + north * north).sqrt().atan2(up)
+  (angle * earth_radius_meters).round().to_int() else panic("a distance is a small number")
 }
 
 test "bearings run clockwise from north" {

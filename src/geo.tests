@@ -43,6 +43,35 @@ test bearing {
   -42.69, 173.02, -42.690001, 173.019998 => 235_77
 }
 
+fn meters(latitude: Latitude, longitude: Longitude, to_north: Latitude, to_east: Longitude) -> Int {
+  Position(latitude, longitude).meters_to(Position(to_north, to_east))
+}
+
+// These were worked out to 60 digits with Python's decimal, by chords and not by this formula.
+test meters {
+  // On either side of 60 km
+  0.0, 0.0, 0.0, 0.539593          => 60_000
+  0.0, 0.0, -0.539602, 0.0         => 60_001
+
+  // Ridgecrest, Kaikoura, Chile and Svalbard
+  35.77, -117.6, 35.9, -117.45     => 19_794
+  -42.69, 173.02, -43.53, 172.63   => 98_623
+  -36.12, -72.9, -35.43, -71.66    => 135_647
+  78.2, 15.6, 78.3, 16.6           => 25_226
+
+  // Across the date line and the pole, and from the pole
+  51.4, 179.8, 51.9, -179.5        => 73_643
+  89.5, 10.0, 89.6, -150.0         => 98_574
+  -90.0, 0.0, -89.0, 77.0          => 111_195
+
+  // The same point, near ones and opposite ones
+  35.77, -117.6, 35.77, -117.6     => 0
+  35.77, -117.6, 35.770004, -117.6 => 0
+  35.77, -117.6, 35.770005, -117.6 => 1
+  35.0, 45.0, 35.0, 135.0          => 7_871_769
+  35.77, -117.6, -35.77, 62.4      => 20_015_087
+}
+
 type Vector = (F64, F64, F64)
 
 fn vector(position: Position) -> Vector {
@@ -72,4 +101,15 @@ test "anywhere on Earth, a bearing points at its target" (seed: u64) {
 
   // Rounding moves it by half a hundredth of a degree at most.
   expect [exact, exact + 360_00.0].any(it => (F64(found) - it).abs() < 0.501)
+}
+
+test "anywhere on Earth, a distance is the arc over its chord" (seed: u64) {
+  var rng = random.new(seed)
+  from = Position(180.0 * rng.float() - 90.0, 360.0 * rng.float() - 180.0)
+  to = Position(180.0 * rng.float() - 90.0, 360.0 * rng.float() - 180.0)
+  (a, b) = (vector(from), vector(to))
+  chord = (a.0 - b.0, a.1 - b.1, a.2 - b.2)
+  sum = (a.0 + b.0, a.1 + b.1, a.2 + b.2)
+  exact = 2.0 * dot(chord, chord).sqrt().atan2(dot(sum, sum).sqrt()) * 6_371_000.0
+  expect (F64(from.meters_to(to)) - exact).abs() < 0.501
 }

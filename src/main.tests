@@ -699,7 +699,7 @@ test "coverage counts only stations that passed, and its history shows each one"
 
     _ = cora.post("/sites/north/reopen", "")
     expect cora.get("/coverage").json_at("gaps.0")
-      == `{"aftershock":"first","gap":180,"from":270,"to":90}`
+      == `{"aftershock":"first","gap":180,"from":270,"to":90,"nearest_km":22.239}`
 
     history = cora.get("/coverage/history")
     steps = List.filled_by(history.int_at("history.size"), i => {
@@ -1167,7 +1167,8 @@ test "a crew closes the gap that the permanent stations leave" {
       enter_pair(cora)
       shown = cora.get("/coverage")
       expect shown.int_at("stations") == 2
-      expect shown.json_at("gaps.0") == `{"aftershock":"a1","gap":270,"from":0,"to":270}`
+      expect shown.json_at("gaps.0")
+        == `{"aftershock":"a1","gap":270,"from":0,"to":270,"nearest_km":33.358}`
     }
 
     expect send_out(cora, "alpha").text_at("site") == if has_pair { "far" } else { "north" }
@@ -1251,6 +1252,18 @@ test "whatever fails, a request's stations are saved with their history or not a
 
     enter_pair(cora)
     expect history_steps(cora) == ["pw installed 1 360 360 true", "pn installed 2 360 270 true"]
+  })
+}
+
+test "an aftershock has no nearest station until one counts" {
+  with_server(() => {
+    cora = set_up_region()
+    _ = post_permanent(cora, [station("near", 0.1, 0.0, faulty)])
+    _ = send_out(cora, "alpha")
+    expect not cora.get("/coverage").contains("nearest_km")
+
+    _ = post_permanent(cora, [station("above", 0.0, 0.0)])
+    expect cora.get("/coverage").json_at("gaps.0.nearest_km") == "0"
   })
 }
 

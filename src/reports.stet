@@ -25,23 +25,27 @@ fn view(summary: Summary) -> SummaryView {
 }
 
 // The gap runs clockwise from one bearing to the other.
-data GapView { aftershock: Text, gap: F64, from: F64, to: F64 }
+data GapView { aftershock: Text, gap: F64, from: F64, to: F64, nearest_km: F64? }
 data CoverageView is Json { stations: Int, summary: SummaryView?, gaps: List<GapView> }
 
 fn show_coverage(_: SignedIn<Text>, request: Request) -> CoverageView {
   database.read(request, state => {
-    (cluster, current) = (state.cluster(), state.coverage())
+    (cluster, stations, current) = (state.cluster(), state.stations(), state.coverage())
     var gaps = List<GapView>()
     for i, gap in current.gaps() {
       (from, to) = (to_degrees(gap.start), to_degrees(gap.end()))
-      gaps.push(GapView { aftershock: cluster[i].0, gap: to_degrees(gap.width), from, to })
+      (aftershock, shock) = cluster[i]
+      nearest = stations.map(station => shock.position.meters_to(station)).min()
+      gaps.push(GapView {
+        aftershock,
+        gap: to_degrees(gap.width),
+        from,
+        to,
+        nearest_km: nearest.map(meters => F64(meters) / 1000.0),
+      })
     }
 
-    CoverageView {
-      stations: state.stations().size,
-      summary: current.summary().map(it => view(it)),
-      gaps,
-    }
+    CoverageView { stations: stations.size, summary: current.summary().map(it => view(it)), gaps }
   })
 }
 
