@@ -2,47 +2,64 @@
 import ./compass { Angle, Bearing, Compass, Gap, full_circle }
 import ./geo { Position }
 
-pub spec fn bearings_from(epicenter: Position, stations: [Position]) -> [Bearing] {
-  stations.filter_map(station => epicenter.bearing_to(station))
+pub type RangeKm = Int where 1 <= it <= 1000
+
+// With no range, everything is in range.
+pub fn is_in_range(epicenter: Position, station: Position, range_km: RangeKm?) -> Bool {
+  range_km is not some(km) or epicenter.meters_to(station) <= 1000 * km
+}
+
+// A station that's out of range closes no gap. Nor does one that's right above the aftershock,
+// since it lies in no direction.
+fn useful_bearing(epicenter: Position, station: Position, range_km: RangeKm?) -> Bearing? {
+  if is_in_range(epicenter, station, range_km) { epicenter.bearing_to(station) } else { none }
+}
+
+pub spec fn bearings_from(
+  epicenter: Position,
+  stations: [Position],
+  range_km: RangeKm?,
+) -> [Bearing] {
+  stations.filter_map(station => useful_bearing(epicenter, station, range_km))
 }
 
 // An aftershock's widest gap, by its definition.
-pub spec fn gap_at(epicenter: Position, stations: [Position]) -> Int {
-  compass.widest_turn(bearings_from(epicenter, stations))
+pub spec fn gap_at(epicenter: Position, stations: [Position], range_km: RangeKm?) -> Int {
+  compass.widest_turn(bearings_from(epicenter, stations, range_km))
 }
 
-pub spec fn total_gap(epicenters: [Position], stations: [Position]) -> Int {
-  epicenters.sum(epicenter => gap_at(epicenter, stations))
+pub spec fn total_gap(epicenters: [Position], stations: [Position], range_km: RangeKm?) -> Int {
+  epicenters.sum(epicenter => gap_at(epicenter, stations, range_km))
 }
 
 // The stations as they're seen from one aftershock.
 type Viewpoint { epicenter: Position, compass: Compass }
 
-spec fn Viewpoint.sees(self, stations: [Position]) -> Bool {
+spec fn Viewpoint.sees(self, stations: [Position], range_km: RangeKm?) -> Bool {
   every bearing: Bearing {
-    @compass.bearings.has(bearing) == bearings_from(@epicenter, stations).has(bearing)
+    @compass.bearings.has(bearing) == bearings_from(@epicenter, stations, range_km).has(bearing)
   }
 }
 
-// A station that's right above an aftershock lies in no direction, so it closes no gap.
-fn Viewpoint.add(edit self, station: Position) {
+fn Viewpoint.add(edit self, station: Position, range_km: RangeKm?) {
   claim @epicenter == old @epicenter
   claim every bearing: Bearing {
     @compass.bearings.has(bearing)
-      == ((old @compass).bearings.has(bearing) or @epicenter.bearing_to(station) == some(bearing))
+      == ((old @compass).bearings.has(bearing)
+        or useful_bearing(@epicenter, station, range_km) == some(bearing))
   }
 
-  if @epicenter.bearing_to(station) is some(bearing) { @compass.add(bearing) }
+  if useful_bearing(@epicenter, station, range_km) is some(bearing) { @compass.add(bearing) }
 }
 
-fn Viewpoint.new(epicenter: Position, stations: [Position]) -> Viewpoint {
-  claim result.epicenter == epicenter and result.sees(stations)
+fn Viewpoint.new(epicenter: Position, stations: [Position], range_km: RangeKm?) -> Viewpoint {
+  claim result.epicenter == epicenter and result.sees(stations, range_km)
 
   var viewpoint = Viewpoint { epicenter, compass: Compass() }
   for done, station in stations {
-    invariant viewpoint.epicenter == epicenter and viewpoint.sees(stations[..done])
+    invariant viewpoint.epicenter == epicenter and viewpoint.sees(stations[..done], range_km)
 
-    viewpoint.add(station)
+    viewpoint.add(station, range_km)
   }
 
   viewpoint
@@ -53,43 +70,48 @@ fn Viewpoint.new(epicenter: Position, stations: [Position]) -> Viewpoint {
 pub type Coverage {
   pub readonly epicenters: ProofOnly<List<Position>>,
   pub readonly stations: ProofOnly<List<Position>>,
+  pub readonly range_km: RangeKm?,
   viewpoints: List<Viewpoint>,
 }
   claim @viewpoints.size == @epicenters.size
   claim every i, viewpoint in @viewpoints {
-    viewpoint.epicenter == @epicenters[i] and viewpoint.sees(@stations)
+    viewpoint.epicenter == @epicenters[i] and viewpoint.sees(@stations, @range_km)
   }
 
-pub fn Coverage.new(epicenters: [Position], stations: [Position]) -> Coverage {
-  claim result.epicenters == epicenters and result.stations == stations
+pub fn Coverage.new(epicenters: [Position], stations: [Position], range_km: RangeKm?) -> Coverage {
+  claim result.epicenters == epicenters
+    and result.stations == stations
+    and result.range_km == range_km
 
   Coverage {
     epicenters: proof_only(epicenters),
     stations: proof_only(stations),
-    viewpoints: epicenters.map(epicenter => Viewpoint(epicenter, stations)),
+    range_km,
+    viewpoints: epicenters.map(epicenter => Viewpoint(epicenter, stations, range_km)),
   }
 }
 
 fn Coverage.add(edit self, station: Position) {
   claim @epicenters == old @epicenters and @stations == old @stations + [station]
+  claim @range_km == old @range_km
 
-  for edit viewpoint in @viewpoints { viewpoint.add(station) }
+  for edit viewpoint in @viewpoints { viewpoint.add(station, @range_km) }
   @stations = proof_only(@stations + [station])
 }
 
 // The widest gap of each epicenter, in their order.
 pub fn Coverage.gaps(self) -> List<Gap> {
   claim result.size == @epicenters.size
-  claim every i, gap in result { gap.width == gap_at(@epicenters[i], @stations) } by {
+  claim every i, gap in result { gap.width == gap_at(@epicenters[i], @stations, @range_km) } by {
     compass.widest_gap_is_widest_turn(
       @viewpoints[i].compass,
-      bearings_from(@epicenters[i], @stations),
+      bearings_from(@epicenters[i], @stations, @range_km),
     )
   }
 
   // No station is inside a gap.
   claim every i, gap in result {
-    every bearing in bearings_from(@epicenters[i], @stations) {
+    every bearing in bearings_from(@epicenters[i], @stations, @range_km) {
       compass.turn(gap.start, bearing) >= gap.width
     }
   }
@@ -105,10 +127,13 @@ pub fn Coverage.summary(self) -> Summary? {
   claim (result is none) == @epicenters.is_empty()
   claim if result is some(summary) {
     summary.aftershocks == @epicenters.size
-      and summary.surrounded == @epicenters.count(it => gap_at(it, @stations) < 180_00)
-      and (every it in @epicenters { gap_at(it, @stations) <= summary.worst_gap })
-      and (any it in @epicenters { gap_at(it, @stations) == summary.worst_gap })
-      and 2 * (summary.mean_gap * summary.aftershocks - total_gap(@epicenters, @stations)).abs()
+      and summary.surrounded == @epicenters.count(it => gap_at(it, @stations, @range_km) < 180_00)
+      and (every it in @epicenters { gap_at(it, @stations, @range_km) <= summary.worst_gap })
+      and (any it in @epicenters { gap_at(it, @stations, @range_km) == summary.worst_gap })
+      and 2
+          * (
+            summary.mean_gap * summary.aftershocks - total_gap(@epicenters, @stations, @range_km)
+          ).abs()
         <= summary.aftershocks
   }
 
@@ -153,17 +178,20 @@ pub data Candidate { name: Text, position: Position, minutes_out: u32 }
 pub data Rank is Ordered { total_gap: Int, unevenness: Int, minutes_out: u32 }
 
 pub fn Coverage.rank(self, candidate: Candidate) -> Rank {
-  claim result.total_gap == total_gap(@epicenters, @stations + [candidate.position])
+  claim result.total_gap == total_gap(@epicenters, @stations + [candidate.position], @range_km)
   claim result.minutes_out == candidate.minutes_out
 
   spec stations = @stations + [candidate.position]
   var gaps = 0, unevenness = 0
   for done, viewpoint in @viewpoints {
-    invariant gaps == total_gap(@epicenters[..done], stations)
+    invariant gaps == total_gap(@epicenters[..done], stations, @range_km)
 
     var trial = copy viewpoint
-    trial.add(candidate.position)
-    proof compass.widest_gap_is_widest_turn(trial.compass, bearings_from(trial.epicenter, stations))
+    trial.add(candidate.position, @range_km)
+    proof compass.widest_gap_is_widest_turn(
+      trial.compass,
+      bearings_from(trial.epicenter, stations, @range_km),
+    )
     gaps += trial.compass.widest_gap().width
     unevenness += trial.compass.unevenness()
   }

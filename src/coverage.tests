@@ -8,7 +8,7 @@ const west = Position(0.0, -0.2)
 fn choose(epicenters: [Position], stations: [Position], sites: [(Str, Position, u32)]) -> Text? {
   candidates =
     sites.map(((name, position, minutes_out)) => Candidate { name, position, minutes_out })
-  Coverage(epicenters, stations).best(candidates)?.name
+  Coverage(epicenters, stations, none).best(candidates)?.name
 }
 
 test "the site that closes the gap beats a nearer one" {
@@ -25,20 +25,20 @@ test "splitting one of two equal gaps beats doubling a station" {
 }
 
 test "each aftershock has its own gap" {
-  gaps = Coverage([center, Position(0.0, 0.4)], [north, east, south, west]).gaps()
+  gaps = Coverage([center, Position(0.0, 0.4)], [north, east, south, west], none).gaps()
   expect gaps[0].width == 90_00
   expect gaps[1] == Gap { start: 296_57, width: 306_86 }
 }
 
 test "an aftershock is surrounded only if it's inside the network" {
-  expect Coverage([center, Position(0.0, 0.4)], [north, east, south, west]).summary()
+  expect Coverage([center, Position(0.0, 0.4)], [north, east, south, west], none).summary()
     == Summary { aftershocks: 2, surrounded: 1, mean_gap: 198_43, worst_gap: 306_86 }
-  expect Coverage([center], [north, east, south]).summary()?.surrounded == 0
-  expect Coverage([], [north]).summary() is none
+  expect Coverage([center], [north, east, south], none).summary()?.surrounded == 0
+  expect Coverage([], [north], none).summary() is none
 }
 
 test "a station right above an aftershock closes no gap" {
-  expect Coverage([center], [center, south]).gaps() == [Gap { start: 180_00, width: 360_00 }]
+  expect Coverage([center], [center, south], none).gaps() == [Gap { start: 180_00, width: 360_00 }]
 }
 
 type Step = Int where -3 <= it <= 3
@@ -66,7 +66,7 @@ test "no other site would leave narrower gaps" (
 ) {
   (epicenters, stations) = (grid(shocks.first_items(5)), grid(built.first_items(8)))
   candidates = grid(offered).map(position => Candidate { name: "", position, minutes_out: 0 })
-  chosen = Coverage(epicenters, stations).best(candidates)
+  chosen = Coverage(epicenters, stations, none).best(candidates)
   expect chosen.map(it => plain_total_gap(epicenters, stations + [it.position]))
     == candidates.map(it => plain_total_gap(epicenters, stations + [it.position])).min()
 }
@@ -74,7 +74,7 @@ test "no other site would leave narrower gaps" (
 test "the spread of stations counts around every aftershock" {
   // With the new site, the first has gaps of 90, 90 and 180 degrees. The second is right under a
   // station, and has two gaps of 45 and 315.
-  coverage = Coverage([center, east], [north, east])
+  coverage = Coverage([center, east], [north, east], none)
   rank = coverage.rank(Candidate { name: "", position: west, minutes_out: 0 })
   expect rank.total_gap == 180_00 + 315_00
   expect rank.unevenness == [90_00, 90_00, 180_00, 45_00, 315_00].sum(gap => gap * gap)
@@ -86,11 +86,24 @@ test "the summaries of a run of changes are those of each network in turn" (
   changed: List<((Step, Step), Bool)>,
 ) {
   (epicenters, staying) = (grid(shocks.first_items(5)), grid(built.first_items(3)))
+  range_km: RangeKm? = if each(false, true) { 30 } else { none }
   changes = changed.map(((point, is_gain)) => Change { position: grid([point])[0], is_gain })
-  expect Coverage(epicenters, staying).summaries(changes)
+  expect Coverage(epicenters, staying, range_km).summaries(changes)
     == List.filled_by(changes.size + 1, done => {
       counting =
         changes[..done].filter(it => it.is_gain) + changes[done..].filter(it => not it.is_gain)
-      Coverage(epicenters, staying + counting.map(it => it.position)).summary()
+      Coverage(epicenters, staying + counting.map(it => it.position), range_km).summary()
     })
+}
+
+test "a station counts only for the aftershocks that have it in range" {
+  // North and south are 22 km from the center, and 50 km from the other aftershock.
+  gaps = Coverage([center, Position(0.0, 0.4)], [north, south, east], 30).gaps()
+  expect gaps == [Gap { start: 180_00, width: 180_00 }, Gap { start: 270_00, width: 360_00 }]
+}
+
+test "a site that's out of an aftershock's range does nothing for its gap or its spread" {
+  coverage = Coverage([center], [north, east], 30)
+  rank = coverage.rank(Candidate { name: "", position: Position(-0.3, 0.0), minutes_out: 0 })
+  expect rank.total_gap == 270_00 and rank.unevenness == 90_00 * 90_00 + 270_00 * 270_00
 }

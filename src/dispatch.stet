@@ -40,7 +40,7 @@ fn candidates(state: State, planner: Planner) -> List<Candidate> {
 
 // Expects the other crews to succeed, so that two of them don't set out to close the same gap.
 fn expected_coverage(state: State) -> Coverage {
-  claim result.epicenters == state.epicenters()
+  claim result.epicenters == state.epicenters() and result.range_km == state.range_km
   claim every position in result.stations {
     (any (name, site) in state.sites.entries() {
       site.position == position
@@ -62,13 +62,14 @@ fn expected_coverage(state: State) -> Coverage {
   }
 
   held = state.assignments.all().keys().map(name => state.held_site(name).position)
-  Coverage(state.epicenters(), state.stations() + held)
+  Coverage(state.epicenters(), state.stations() + held, state.range_km)
 }
 
 // The order of preference in NOTES.md. Lower is better.
 spec fn is_preferred(coverage: Coverage, chosen: Candidate, other: Candidate) -> Bool {
-  gap = total_gap(coverage.epicenters, coverage.stations + [chosen.position])
-  other_gap = total_gap(coverage.epicenters, coverage.stations + [other.position])
+  gap = total_gap(coverage.epicenters, coverage.stations + [chosen.position], coverage.range_km)
+  other_gap =
+    total_gap(coverage.epicenters, coverage.stations + [other.position], coverage.range_km)
   gap < other_gap
     or (gap == other_gap
       and (coverage.rank(chosen).unevenness, chosen.minutes_out, chosen.name)

@@ -15,6 +15,7 @@ import ./aftershocks
 import ./crews
 import ./fieldwork
 import ./permanent
+import ./range
 import ./reports
 import ./roads
 import ./sites
@@ -24,6 +25,7 @@ fn add_routes(edit router: http.Router<Text>) {
   accounts.add_routes(edit router)
   sites.add_routes(edit router)
   permanent.add_routes(edit router)
+  range.add_routes(edit router)
   roads.add_routes(edit router)
   aftershocks.add_routes(edit router)
   crews.add_routes(edit router)

@@ -699,7 +699,7 @@ test "coverage counts only stations that passed, and its history shows each one"
 
     _ = cora.post("/sites/north/reopen", "")
     expect cora.get("/coverage").json_at("gaps.0")
-      == `{"aftershock":"first","gap":180,"from":270,"to":90,"nearest_km":22.239}`
+      == `{"aftershock":"first","gap":180,"from":270,"to":90,"in_range":3,"nearest_km":22.239}`
 
     history = cora.get("/coverage/history")
     steps = List.filled_by(history.int_at("history.size"), i => {
@@ -1068,6 +1068,10 @@ fn enter_pair(client: TestClient) {
   expect post_permanent(client, [station("pw", 0.0, -0.3), station("pn", 0.3, 0.0)]).status() == 204
 }
 
+fn set_range(client: TestClient, km: Int) {
+  expect client.put("/range", "\{\"km\":{km}}").int_at("km") == km
+}
+
 fn is_refused(reply: Reply, status: Int, code: Str) -> Bool {
   reply.status() == status and reply.text_at("error") == code
 }
@@ -1121,10 +1125,16 @@ test "a refused change to the network saves nothing" {
 
     expect post_permanent(cora, more_stations(199)).status() == 409
     expect post_permanent(ann, [px]).status() == 403 and ann.delete("/permanent/pw").status() == 403
+    for body in [`{"km":0}`, `{"km":1001}`, `{"km":60.5}`, `{}`] {
+      expect cora.put("/range", body).status() == 400
+    }
+
+    expect ann.put("/range", `{"km":60}`).status() == 403 and ann.delete("/range").status() == 403
     expect network_shown(ann) == shown
 
     expect put_site(cora, "spare", 0.0, -0.3).status() == 200
     expect post_permanent(cora, more_stations(198)).status() == 204
+    for km in [1, 1000] { set_range(cora, km) }
   })
 }
 
@@ -1168,7 +1178,7 @@ test "a crew closes the gap that the permanent stations leave" {
       shown = cora.get("/coverage")
       expect shown.int_at("stations") == 2
       expect shown.json_at("gaps.0")
-        == `{"aftershock":"a1","gap":270,"from":0,"to":270,"nearest_km":33.358}`
+        == `{"aftershock":"a1","gap":270,"from":0,"to":270,"in_range":2,"nearest_km":33.358}`
     }
 
     expect send_out(cora, "alpha").text_at("site") == if has_pair { "far" } else { "north" }
@@ -1263,7 +1273,80 @@ test "an aftershock has no nearest station until one counts" {
     expect not cora.get("/coverage").contains("nearest_km")
 
     _ = post_permanent(cora, [station("above", 0.0, 0.0)])
-    expect cora.get("/coverage").json_at("gaps.0.nearest_km") == "0"
+    shown = cora.get("/coverage")
+    expect shown.json_at("gaps.0.nearest_km") == "0" and shown.int_at("gaps.0.in_range") == 1
+  })
+}
+
+test "a station exactly at the range is in it, and a new range leaves the history alone" {
+  with_server(() => {
+    cora = set_up_region()
+    enter_pair(cora)
+    _ = post_permanent(cora, [station("pe", 0.0, 0.539593), station("ps", -0.539602, 0.0)])
+    history = cora.get("/coverage/history")
+    expect first_gap(cora) == 90 and not cora.get("/coverage").contains("range_km")
+    expect history.int_at("history.size") == 4 and not history.contains("range_km")
+
+    set_range(cora, 60)
+    shown = cora.get("/coverage")
+    expect shown.int_at("stations") == 4 and shown.int_at("range_km") == 60
+    expect shown.json_at("gaps.0")
+      == `{"aftershock":"a1","gap":180,"from":90,"to":270,"in_range":3,"nearest_km":33.358}`
+
+    set_range(cora, 59)
+    expect first_gap(cora) == 270 and cora.get("/coverage/history").body == history.body
+    kill()
+    start([])
+    expect cora.get("/coverage").int_at("range_km") == 59
+
+    for _ in 0..2 { expect cora.delete("/range").status() == 204 }
+    expect first_gap(cora) == 90 and not cora.get("/coverage").contains("range_km")
+    expect cora.get("/coverage/history").body == history.body
+  })
+}
+
+test "each aftershock has its own stations in range" {
+  with_server(() => {
+    cora = set_up_region()
+    enter_pair(cora)
+    set_range(cora, 60)
+    _ = put_aftershock(cora, "a2", at_minute(-30), 0.0, 1.0)
+    shown = cora.get("/coverage")
+    expect shown.json_at("gaps.0")
+      == `{"aftershock":"a2","gap":360,"from":0,"to":0,"in_range":0,"nearest_km":116.09}`
+    expect shown.int_at("gaps.1.gap") == 270 and shown.int_at("summary.mean_gap") == 315
+  })
+}
+
+test "a new range leaves a crew its site and its remedies, though the station then closes no gap" {
+  with_server(() => {
+    cora = set_up_region()
+    enter_pair(cora)
+    expect send_out(cora, "alpha").text_at("site") == "far"
+    set_range(cora, 60)
+    orders = cora.get("/crews/alpha/orders")
+    expect orders.text_at("action") == "install" and orders.text_at("site") == "far"
+    expect answer(cora, "alpha", "far", 1, loose).text_at("verdict") == "remedy"
+
+    done = answer(cora, "alpha", "far", 2, good)
+    expect done.text_at("verdict") == "installed" and done.text_at("orders.site") == "south"
+    expect history_steps(cora)[2..] == ["far installed 3 270 270 false"]
+
+    _ = cora.delete("/range")
+    expect cora.get("/coverage/history").int_at("history.2.range_km") == 60
+  })
+}
+
+test "a held site that's out of range isn't expected to close a gap" {
+  with_server(() => {
+    cora = set_up_region()
+    enter_pair(cora)
+    _ = send_out(cora, "alpha")
+    _ = put_crew(cora, "bravo", "19:00")
+    _ = put_site(cora, "short", -0.2, 0.2)  // It's on the way to far.
+    _ = put_road(cora, "camp", "short", 50)
+    set_range(cora, 60)
+    expect send_out(cora, "bravo").text_at("site") == "short"
   })
 }
 
@@ -1508,6 +1591,8 @@ fn set_up_team(name: Str) -> Customer {
   _ = cora.delete("/sites/mistake")
   _ = post_permanent(cora, [station("old", 0.0, -0.3), station("failed", 0.3, 0.0, faulty)])
   _ = cora.delete("/permanent/failed")
+  _ = cora.delete("/range")
+  set_range(cora, 60)
   _ = put_crew(cora, name, "18:00", [name])
   unfit = send_out(worker, name).text_at("site")
   hopeless = `{"ground":"unstable","noise":"everywhere","sunlight":"shaded"}`

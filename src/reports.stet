@@ -3,7 +3,7 @@ import json { Json }
 import server/http { Request, SignedIn }
 import server/verbs { Verbs }
 import ./compass { to_degrees }
-import ./coverage { Summary }
+import ./coverage { RangeKm, Summary, is_in_range }
 import ./paging { Wanted }
 import ./state { database, Event }
 
@@ -25,8 +25,14 @@ fn view(summary: Summary) -> SummaryView {
 }
 
 // The gap runs clockwise from one bearing to the other.
-data GapView { aftershock: Text, gap: F64, from: F64, to: F64, nearest_km: F64? }
-data CoverageView is Json { stations: Int, summary: SummaryView?, gaps: List<GapView> }
+data GapView { aftershock: Text, gap: F64, from: F64, to: F64, in_range: Int, nearest_km: F64? }
+
+data CoverageView is Json {
+  stations: Int,
+  range_km: RangeKm?,
+  summary: SummaryView?,
+  gaps: List<GapView>,
+}
 
 fn show_coverage(_: SignedIn<Text>, request: Request) -> CoverageView {
   database.read(request, state => {
@@ -41,11 +47,17 @@ fn show_coverage(_: SignedIn<Text>, request: Request) -> CoverageView {
         gap: to_degrees(gap.width),
         from,
         to,
+        in_range: stations.count(station => is_in_range(shock.position, station, state.range_km)),
         nearest_km: nearest.map(meters => F64(meters) / 1000.0),
       })
     }
 
-    CoverageView { stations: stations.size, summary: current.summary().map(it => view(it)), gaps }
+    CoverageView {
+      stations: stations.size,
+      range_km: state.range_km,
+      summary: current.summary().map(it => view(it)),
+      gaps,
+    }
   })
 }
 
@@ -55,6 +67,7 @@ data MilestoneView {
   is_permanent: Bool,
   event: Event,
   stations: Int,
+  range_km: RangeKm?,
   before: SummaryView?,
   after: SummaryView?,
 }
@@ -70,6 +83,7 @@ fn show_history(_: SignedIn<Text>, request: Request, wanted: Wanted) -> History 
         is_permanent: milestone.is_permanent,
         event: milestone.event,
         stations: milestone.stations,
+        range_km: milestone.range_km,
         before: milestone.before.map(it => view(it)),
         after: milestone.after.map(it => view(it)),
       }

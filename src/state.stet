@@ -4,7 +4,7 @@ import server/saved_state { Tx }
 import server/store
 import ./access
 import ./checks { Answers, Check, Round }
-import ./coverage { Change, Coverage, Summary }
+import ./coverage { Change, Coverage, RangeKm, Summary }
 import ./geo { Position }
 import ./travel { Roads, Trip }
 
@@ -71,7 +71,8 @@ pub AssignmentIndexes is store.Indexes<Text, Assignment> {
 
 pub type Event = installed | retired
 
-// Both summaries are for the cluster as it was then, so that they differ only by this station.
+// Both summaries are for the cluster and the range as they were then, so that they differ only by
+// this station.
 pub data Milestone {
   time: Moment,
   site: Text,
@@ -80,11 +81,13 @@ pub data Milestone {
   before: Summary?,
   after: Summary?,
   is_permanent: Bool = false,
+  range_km: RangeKm? = none,
 }
 
 pub type State {
   pub sites: store.Table<Text, Site, store.InMemory, SiteIndexes> = store.Table(),
   pub permanent: store.Table<Text, PermanentStation> = store.Table(),
+  pub range_km: RangeKm? = none,
   pub roads: Roads = store.Table(),
   pub aftershocks: store.Table<Text, Aftershock, store.InMemory, AftershockIndexes> = store.Table(),
   pub crews: store.Table<Text, Crew> = store.Table(),
@@ -172,8 +175,9 @@ pub fn State.stations(self) -> List<Position> {
 
 pub fn State.coverage(self) -> Coverage {
   claim result.epicenters == @epicenters() and result.stations == @stations()
+  claim result.range_km == @range_km
 
-  Coverage(@epicenters(), @stations())
+  Coverage(@epicenters(), @stations(), @range_km)
 }
 
 // Returns the site's name too.
@@ -230,7 +234,7 @@ fn State.milestones(self, before: State, now: Moment) -> List<Milestone> {
     _ = staying.remove(staying.find(lost.position) else panic("a station that's lost had counted"))
   }
 
-  summaries = Coverage(@epicenters(), staying).summaries(changes)
+  summaries = Coverage(@epicenters(), staying, @range_km).summaries(changes)
   var milestones = List<Milestone>()
   for i, event in events {
     count += if event.change.is_gain { 1 } else { -1 }
@@ -242,6 +246,7 @@ fn State.milestones(self, before: State, now: Moment) -> List<Milestone> {
       before: summaries[i],
       after: summaries[i + 1],
       is_permanent: event.is_permanent,
+      range_km: @range_km,
     })
   }
 
@@ -269,7 +274,7 @@ pub State is saved_state.Stored {
 
   fn rules(before: State, after: State, edit tx: Tx) {
     // A new table won't compile until it's listed here.
-    State { sites, permanent, roads, aftershocks, crews, assignments, history: _ } = after
+    State { sites, permanent, range_km, roads, aftershocks, crews, assignments, history: _ } = after
 
     one_crew = assignments.all_changes(before.assignments, (_, was, now) => {
       was is none or now is none or was?.crew == now?.crew
@@ -405,9 +410,10 @@ pub State is saved_state.Stored {
     by_coordinator = tx.role >= access.coordinator_role or is_fieldwork
     tx.guard_rule("only a coordinator enters sites, roads, aftershocks and crews", by_coordinator)
 
-    is_untouched = permanent.all_changes(before.permanent, (_, _, _) => false)
+    is_untouched =
+      permanent.all_changes(before.permanent, (_, _, _) => false) and range_km == before.range_km
     tx.guard_rule(
-      "only a coordinator changes permanent stations",
+      "only a coordinator changes permanent stations or the range",
       tx.role >= access.coordinator_role or is_untouched,
     )
   }

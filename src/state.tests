@@ -293,3 +293,10 @@ test "a permanent station that counts isn't moved, whatever its new answers" {
 
   expect if was == good { broken.contains("isn't moved") } else { broken == "" }
 }
+
+test "only a coordinator changes the range" {
+  expect broken_by(state => state.range_km = 60).contains("only a coordinator")
+  expect broken_after(state => state.range_km = 60, state => state.range_km = none)
+    .contains("only a coordinator")
+  expect broken_by(state => state.range_km = 60, access.coordinator_role) == ""
+}
