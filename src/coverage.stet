@@ -174,11 +174,14 @@ pub fn Coverage.summaries(self, changes: [Change]) -> List<Summary?> {
 // A site that a crew can visit and return from in time.
 pub data Candidate { name: Text, position: Position, minutes_out: u32 }
 
-// Lower is better, and each field only breaks ties in those before it.
-pub data Rank is Ordered { total_gap: Int, unevenness: Int, minutes_out: u32 }
+// Lower is better, and each field only breaks ties in those before it. `out_of_range` counts the
+// aftershocks that are too far from the site.
+pub data Rank is Ordered { total_gap: Int, out_of_range: Int, unevenness: Int, minutes_out: u32 }
 
 pub fn Coverage.rank(self, candidate: Candidate) -> Rank {
   claim result.total_gap == total_gap(@epicenters, @stations + [candidate.position], @range_km)
+  claim result.out_of_range
+    == @epicenters.size - @epicenters.count(it => is_in_range(it, candidate.position, @range_km))
   claim result.minutes_out == candidate.minutes_out
 
   spec stations = @stations + [candidate.position]
@@ -196,7 +199,13 @@ pub fn Coverage.rank(self, candidate: Candidate) -> Rank {
     unevenness += trial.compass.unevenness()
   }
 
-  Rank { total_gap: gaps, unevenness, minutes_out: candidate.minutes_out }
+  in_range = @viewpoints.count(it => is_in_range(it.epicenter, candidate.position, @range_km))
+  Rank {
+    total_gap: gaps,
+    out_of_range: @viewpoints.size - in_range,
+    unevenness,
+    minutes_out: candidate.minutes_out,
+  }
 }
 
 pub fn Coverage.best(self, candidates: [Candidate]) -> Candidate? {

@@ -107,3 +107,15 @@ test "a site that's out of an aftershock's range does nothing for its gap or its
   rank = coverage.rank(Candidate { name: "", position: Position(-0.3, 0.0), minutes_out: 0 })
   expect rank.total_gap == 270_00 and rank.unevenness == 90_00 * 90_00 + 270_00 * 270_00
 }
+
+test "being in range of more aftershocks beats a better spread, but not a narrower gap" {
+  // Only the site behind north is also in range of the second aftershock.
+  epicenters = [center, Position(0.5, 0.0)]
+  candidates = [
+    Candidate { name: "west", position: west, minutes_out: 5 },
+    Candidate { name: "behind", position: Position(0.25, 0.0), minutes_out: 50 },
+  ]
+
+  expect Coverage(epicenters, [north, south], 30).best(candidates)?.name == "behind"
+  expect Coverage(epicenters, [north], 30).best(candidates)?.name == "west"
+}

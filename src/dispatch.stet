@@ -1,6 +1,6 @@
 // Sending crews to sites.
 import error
-import ./coverage { Candidate, Coverage, total_gap }
+import ./coverage { Candidate, Coverage, is_in_range, total_gap }
 import ./state { Assignment, Crew, State }
 import ./travel { Planner, Shift }
 
@@ -11,8 +11,8 @@ pub fn planner_for(state: State, crew: Crew, origin: Str, departs: Moment) -> Pl
   Planner(state.roads, Shift { origin, departs, base: crew.base, cutoff: crew.cutoff })
 }
 
-// Whether the crew could be sent to this site, as this candidate.
-spec fn is_on_offer(state: State, planner: Planner, candidate: Candidate) -> Bool {
+// Whether the crew could work at this site, as this candidate.
+spec fn is_in_reach(state: State, planner: Planner, candidate: Candidate) -> Bool {
   state.sites.row(candidate.name) is some(site)
     and site.status is :open
     and site.position == candidate.position
@@ -21,10 +21,17 @@ spec fn is_on_offer(state: State, planner: Planner, candidate: Candidate) -> Boo
       == some(candidate.minutes_out)
 }
 
+// Whether the crew could be sent there.
+spec fn is_on_offer(state: State, planner: Planner, candidate: Candidate) -> Bool {
+  is_in_reach(state, planner, candidate) and any epicenter in state.epicenters() {
+    is_in_range(epicenter, candidate.position, state.range_km)
+  }
+}
+
 // The open sites that nobody holds, and that leave time to get home, in order of their names.
 fn candidates(state: State, planner: Planner) -> List<Candidate> {
   claim every candidate: Candidate {
-    result.has(candidate) == is_on_offer(state, planner, candidate)
+    result.has(candidate) == is_in_reach(state, planner, candidate)
   }
 
   claim every i in 0..result.size {
@@ -70,8 +77,12 @@ spec fn is_preferred(coverage: Coverage, chosen: Candidate, other: Candidate) ->
   gap = total_gap(coverage.epicenters, coverage.stations + [chosen.position], coverage.range_km)
   other_gap =
     total_gap(coverage.epicenters, coverage.stations + [other.position], coverage.range_km)
+  near = coverage.epicenters.count(it => is_in_range(it, chosen.position, coverage.range_km))
+  other_near = coverage.epicenters.count(it => is_in_range(it, other.position, coverage.range_km))
   gap < other_gap
+    or (gap == other_gap and near > other_near)
     or (gap == other_gap
+      and near == other_near
       and (coverage.rank(chosen).unevenness, chosen.minutes_out, chosen.name)
         <= (coverage.rank(other).unevenness, other.minutes_out, other.name))
 }
@@ -84,7 +95,12 @@ fn best_site(state: State, planner: Planner) -> Candidate? {
     }
   }
 
-  expected_coverage(state).best(candidates(state, planner))
+  epicenters = state.epicenters()
+  offered = candidates(state, planner).filter(candidate => {
+    epicenters.any(epicenter => is_in_range(epicenter, candidate.position, state.range_km))
+  })
+
+  expected_coverage(state).best(offered)
 }
 
 // No road leads from a mistyped place, so its crew would be sent home for nothing.
@@ -97,7 +113,7 @@ pub fn check_place(state: State, crew: Crew, place: Str) {
   }
 }
 
-pub type Idle = no_aftershocks | no_site_in_reach | trip_expired
+pub type Idle = no_aftershocks | no_site_in_reach | no_site_in_range | trip_expired
 
 // Gives the crew the best site that it can reach from `origin`, or returns why there's none.
 pub fn assign(edit state: State, crew_name: Str, origin: Str, now: Moment) -> Idle? {
@@ -110,8 +126,10 @@ pub fn assign(edit state: State, crew_name: Str, origin: Str, now: Moment) -> Id
       result == some(:no_aftershocks)
     } else if best_site(old state, planner_for(old state, crew, origin, now)) is some(best) {
       result is none and state.assignments.row(best.name)?.crew == some(crew_name)
-    } else {
+    } else if candidates(old state, planner_for(old state, crew, origin, now)).is_empty() {
       result == some(:no_site_in_reach)
+    } else {
+      result == some(:no_site_in_range)
     }
   }
 
@@ -124,7 +142,10 @@ pub fn assign(edit state: State, crew_name: Str, origin: Str, now: Moment) -> Id
   if state.aftershocks.size() == 0 { return :no_aftershocks }
 
   planner = planner_for(state, crew, origin, now)
-  chosen = best_site(state, planner) else return :no_site_in_reach
+  chosen = best_site(state, planner) else {
+    return if candidates(state, planner).is_empty() { :no_site_in_reach } else { :no_site_in_range }
+  }
+
   site = state.sites.get(chosen.name) else panic("a candidate is a site")
   trip = planner.trip(chosen.name, u32(site.work_minutes)) else panic("a candidate is in reach")
   state.assignments.insert(chosen.name, Assignment { crew: crew_name, trip })

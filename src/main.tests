@@ -1350,6 +1350,46 @@ test "a held site that's out of range isn't expected to close a gap" {
   })
 }
 
+test "a site that's in range of no aftershock isn't offered" {
+  with_server(() => {
+    cora = set_up_region()
+    enter_pair(cora)
+    set_range(cora, 60)
+    if each(false, true) {
+      expect send_out(cora, "alpha").text_at("site") == "south"
+      return
+    }
+
+    // Only far is left in reach, and it's out of range.
+    for site in ["south", "east"] { _ = cora.delete("/roads/camp/{site}") }
+    expect send_out(cora, "alpha").text_at("site") == "north"
+    expect answer(cora, "alpha", "north", 1, good).text_at("orders.reason") == "no_site_in_range"
+  })
+}
+
+test "of sites that tie, the one in range of the most aftershocks beats a nearer one" {
+  with_server(() => {
+    cora = set_up_region()
+    _ = put_aftershock(cora, "a2", at_minute(-30), 0.0, 0.6)
+    has_range = each(true, false)
+    if has_range { set_range(cora, 50) }
+    expect send_out(cora, "alpha").text_at("site") == if has_range { "east" } else { "north" }
+  })
+}
+
+test "a crew that's sent home is told whether the range or its time was too short" {
+  with_server(() => {
+    cora = set_up_region()
+    set_range(cora, 20)
+    sent = send_out(cora, "alpha")
+    expect sent.text_at("action") == "go_home" and sent.text_at("reason") == "no_site_in_range"
+    expect not cora.get("/sites").contains("held_by")
+
+    _ = put_alpha(cora, 100)
+    expect send_out(cora, "alpha").text_at("reason") == "no_site_in_reach"
+  })
+}
+
 // A server and a model of it, which are given the same random day. Places are on a small grid and
 // times are round, so that there are ties, and trips that end just at a cutoff.
 type Day { cora: TestClient, rng: random.Rng, model: Model = Model {} }
