@@ -1433,6 +1433,51 @@ fn Day.enter_aftershock(edit self) {
   @model.shocks[id] = shock
 }
 
+const permanent_names: List<Text> = ["p", "q", "r", "s", "t", "u"]
+
+// Most keep their positions, and a few have a site's name.
+fn Day.enter_permanent(edit self) {
+  var sent = List<(Text, model.Permanent)>(), entries = List<Text>()
+  for _ in 0..@rng.between(1, 4) {
+    name = if @rng.chance(0.03) { @pick(site_names) } else { @pick(permanent_names) }
+    if sent.any(other => other.0 == name) and @rng.chance(0.9) { continue }
+
+    elsewhere = @spot(4)
+    position = if @rng.chance(0.9) {
+      @model.permanent.get(name)?.position else elsewhere
+    } else {
+      elsewhere
+    }
+
+    answers = @pick([good, good, good, loose, faulty, `{"recording":"clean"}`])
+    sent.push((name, model.Permanent { position, passes: answers == good }))
+    entries.push(station(name, position.latitude(), position.longitude(), answers))
+  }
+
+  expect (post_permanent(@cora, entries).status() == 204) == @model.enter_permanent(sent)
+}
+
+fn Day.change_network(edit self) {
+  match @rng.below(8) {
+    0 => {
+      name = @pick(permanent_names)
+      expect @cora.delete("/permanent/{name}").status()
+        == if @model.permanent.has(name) { 204 } else { 404 }
+      @model.set_permanent(name, none)
+    }
+    1 => {
+      expect @cora.delete("/range").status() == 204
+      @model.range_km = none
+    }
+    2 | 3 => {
+      km = @rng.between(5, 60)
+      set_range(@cora, km)
+      @model.range_km = km
+    }
+    else => @enter_permanent()
+  }
+}
+
 fn Day.enter_crew(edit self, name: Str) {
   (base, cutoff) = (@pick(["camp", "ford"]), @model.now + 10 * @rng.between(15, 50))
   is_extension = @rng.chance(0.5)
@@ -1455,6 +1500,10 @@ fn Day.expect_orders(edit self, reply: Reply, orders: Str, name: Str, from: Str)
     expect time_at_work(reply, orders) == 1m * work_minutes
     @expect_route(reply.json_at("{orders}route_out"), from, site)
     @model.crews[name].trip.route = json.decode<List<Text>>(reply.json_at("{orders}route_out"))
+  }
+
+  if crew.site is none and reply.text_at("{orders}reason") != "trip_expired" {
+    expect reply.text_at("{orders}reason") == @model.idle_reason(crew, from)
   }
 
   last_stop = crew.site else from
@@ -1568,7 +1617,7 @@ fn Day.expect_standing_orders(self) {
 fn Day.reopen(edit self, name: Str) {
   is_closed = @model.sites.get(name)?.standing is some(:installed | :rejected)
   expect (@cora.post("/sites/{name}/reopen", "").status() == 200) == is_closed
-  if is_closed { @model.sites[name].standing = :open }
+  if is_closed { @model.set_standing(name, :open) }
 }
 
 fn Day.expect_reports(self) {
@@ -1583,9 +1632,40 @@ fn Day.expect_reports(self) {
   expect shown.int_at("gaps.size") == @model.cluster().size
   for i in 0..shown.int_at("gaps.size") {
     epicenter = @model.shocks[shown.text_at("gaps.{i}.aftershock")].position
+    near = @model.in_range(epicenter, stations)
     expect json.decode<F64>(shown.json_at("gaps.{i}.gap"))
-      == F64(model.widest_arc(epicenter, stations)) / 100.0
+      == F64(model.widest_arc(epicenter, near)) / 100.0
+    expect shown.int_at("gaps.{i}.in_range") == near.size
+    expect json.parse(shown.json_at("gaps.{i}")).at("nearest_km").opt_float()
+      == stations.map(it => F64(epicenter.meters_to(it)) / 1000.0).min()
   }
+}
+
+data MeanGap { mean_gap: F64 }
+
+data ShownEntry is json.Json {
+  site: Text,
+  event: Text,
+  is_permanent: Bool,
+  stations: Int,
+  range_km: Int?,
+  before: MeanGap?,
+  after: MeanGap?,
+}
+
+fn hundredths(summary: MeanGap?) -> Int? { ((try summary).mean_gap * 100.0).round().to_int() }
+
+fn Day.expect_history(self) {
+  shown = json.decode<List<ShownEntry>>(@cora.get("/coverage/history").json_at("history"))
+  expect @model.history == shown.map(entry => model.Entry {
+    name: entry.site,
+    event: entry.event,
+    is_permanent: entry.is_permanent,
+    stations: entry.stations,
+    range_km: entry.range_km,
+    before: hundredths(entry.before),
+    after: hundredths(entry.after),
+  })
 }
 
 test "through a random day, the server agrees with a plain model" (seed: u64) {
@@ -1600,7 +1680,11 @@ test "through a random day, the server agrees with a plain model" (seed: u64) {
 
     for _ in 0..day.rng.below(8) { day.enter_aftershock() }
     for name in crew_names { day.enter_crew(name) }
+
+    // Some days have no permanent stations and no range.
+    network_changes = [0.0, 0.3, 0.6][day.rng.below(3)]
     for step in 1..=40 {
+      if day.rng.chance(network_changes) { day.change_network() }
       match day.rng.below(16) {
         0 => day.enter_aftershock()
         1 => day.enter_road(day.pick(place_names), day.pick(place_names))
@@ -1619,6 +1703,8 @@ test "through a random day, the server agrees with a plain model" (seed: u64) {
       if step % 2 == 0 { day.expect_standing_orders() }
       if step % 10 == 0 { day.expect_reports() }
     }
+
+    day.expect_history()
   })
 }
 

@@ -1,10 +1,11 @@
 // A slow, plain version of the rules in NOTES.md, which main.tests compares with the server. It
-// shares no code with the server but `bearing_to`, which is tested by itself.
+// shares no code with the server but `bearing_to` and `meters_to`, which are tested by themselves.
 // Times are whole minutes after 09:00 on the first day.
 import ./geo { Position }
 
 pub type Standing = open | assigned | installed | rejected
 pub data Site { position: Position, work_minutes: Int, standing: Standing = :open }
+pub data Permanent { position: Position, passes: Bool }
 pub data Shock { position: Position, minute: Int }
 pub data Crew { base: Text, cutoff: Int, site: Text? = none, round: Int = 1, trip: Trip = Trip {} }
 
@@ -19,12 +20,26 @@ pub data Trip {
   is_expired: Bool = false,
 }
 
+// An entry in the history. Its mean gaps are none if there were no aftershocks.
+pub data Entry {
+  name: Text,
+  event: Text,
+  is_permanent: Bool,
+  stations: Int,
+  range_km: Int?,
+  before: Int?,
+  after: Int?,
+}
+
 pub data Model {
   now: Int = 0,
   sites: Map<Text, Site> = Map(),
   roads: Map<(Text, Text), Int> = Map(),
   shocks: Map<Text, Shock> = Map(),
   crews: Map<Text, Crew> = Map(),
+  permanent: Map<Text, Permanent> = Map(),
+  range_km: Int? = none,
+  history: List<Entry> = [],
 }
 
 pub fn Model.places(self, crew: Str) -> Set<Text> {
@@ -63,8 +78,15 @@ pub fn Model.cluster(self) -> List<Position> {
   recent.map(shock => shock.position)
 }
 
+// Those sites, and the permanent stations that count.
 pub fn Model.positions(self, standings: [Standing]) -> List<Position> {
   @sites.values().filter(site => standings.has(site.standing)).map(site => site.position)
+    + @permanent.values().filter(station => station.passes).map(station => station.position)
+}
+
+pub fn Model.in_range(self, epicenter: Position, stations: [Position]) -> List<Position> {
+  km = @range_km else return copy stations
+  stations.filter(station => F64(epicenter.meters_to(station)) / 1000.0 <= F64(km))
 }
 
 // The angle from each direction that has a station to the next one clockwise.
@@ -80,6 +102,48 @@ pub fn widest_arc(epicenter: Position, stations: [Position]) -> Int {
   arcs(epicenter, stations).max() else panic("there's always an arc")
 }
 
+fn Model.mean_gap(self) -> Int? {
+  (cluster, stations) = (@cluster(), @positions([:installed]))
+  total = cluster.sum(epicenter => widest_arc(epicenter, @in_range(epicenter, stations)))
+  (F64(total) / F64(cluster.size)).round().to_int()
+}
+
+// Adds to the history if a station has started or stopped counting since `earlier`.
+fn Model.note(edit self, earlier: Model, name: Str, is_permanent: Bool) {
+  (had, stations) = (earlier.positions([:installed]).size, @positions([:installed]).size)
+  if had == stations { return }
+  event = if stations > had { "installed" } else { "retired" }
+  (before, after) = (earlier.mean_gap(), @mean_gap())
+  @history.push(Entry { name, event, is_permanent, stations, range_km: @range_km, before, after })
+}
+
+pub fn Model.set_standing(edit self, site: Str, standing: Standing) {
+  earlier = copy self
+  @sites[site].standing = standing
+  @note(earlier, site, is_permanent: false)
+}
+
+// Saves a permanent station, or with none deletes it.
+pub fn Model.set_permanent(edit self, name: Str, station: Permanent?) {
+  earlier = copy self
+  @permanent.retain((other, _) => other != name)
+  if station is some(saved) { @permanent[name] = saved }
+  @note(earlier, name, is_permanent: true)
+}
+
+// Returns false if the request is refused.
+pub fn Model.enter_permanent(edit self, sent: [(Text, Permanent)]) -> Bool {
+  for (name, station) in sent {
+    if @sites.has(name) or sent.count(other => other.0 == name) > 1 { return false }
+    if @permanent.get(name) is some(was) and was.passes and was.position != station.position {
+      return false
+    }
+  }
+
+  for (name, station) in sent { @set_permanent(name, station) }
+  true
+}
+
 pub fn Model.best_site(self, crew: Crew, from: Str) -> Text? {
   cluster = @cluster()
   if cluster.is_empty() { return none }
@@ -87,13 +151,27 @@ pub fn Model.best_site(self, crew: Crew, from: Str) -> Text? {
   scores = @sites.filter_map((name, site) => {
     if site.standing is not :open { return none }
     out = try @drive_out(crew, from, name, site.work_minutes)
+    served = cluster.sum(epicenter => @in_range(epicenter, [site.position]).size)
+    if served == 0 { return none }
+
     network = @positions([:installed, :assigned]) + [site.position]
-    gaps = cluster.sum(epicenter => widest_arc(epicenter, network))
-    squares = cluster.sum(epicenter => arcs(epicenter, network).sum(arc => arc * arc))
-    (gaps, squares, out, copy name)
+    gaps = cluster.sum(epicenter => widest_arc(epicenter, @in_range(epicenter, network)))
+    squares =
+      cluster.sum(epicenter => arcs(epicenter, @in_range(epicenter, network)).sum(arc => arc * arc))
+    (gaps, -served, squares, out, copy name)
   })
 
-  (try scores.min()).3
+  (try scores.min()).4
+}
+
+// Why a crew that asked for a site got none.
+pub fn Model.idle_reason(self, crew: Crew, from: Str) -> Text {
+  if @cluster().is_empty() { return "no_aftershocks" }
+  could_work = @sites.any((name, site) => {
+    site.standing is :open and @drive_out(crew, from, name, site.work_minutes) is not none
+  })
+
+  if could_work { "no_site_in_range" } else { "no_site_in_reach" }
 }
 
 // Gives the crew the best site, if there's one in reach.
@@ -147,7 +225,7 @@ pub fn Model.change_crew(edit self, name: Str, base: Str, cutoff: Int, is_extens
 
 pub fn Model.leave(edit self, crew: Str, standing: Standing) {
   site = @crews[crew].site.take() else panic("the crew has a site")
-  @sites[site].standing = standing
+  @set_standing(site, standing)
 }
 
 pub type Finding = good | fixable | hopeless
