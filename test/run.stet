@@ -1,5 +1,5 @@
-// Runs the built server at its limits: 500 sites, 10,000 road times and a full cluster. One crew
-// installs some stations, and the server is then killed.
+// Runs the built server at its limits: 500 sites, 10,000 road times, a full cluster and 200
+// permanent stations. One crew installs some stations, and the server is then killed.
 import exec
 import json { Json }
 import random
@@ -14,6 +14,8 @@ data Roads is Json { roads: List<Road> }
 data Site is Json { latitude: F64, longitude: F64 }
 data Aftershock { id: Text, time: Moment, latitude: F64, longitude: F64 }
 data Aftershocks is Json { aftershocks: List<Aftershock> }
+data Permanent { name: Text, latitude: F64, longitude: F64, answers: Map<Text, Text> }
+data Permanents is Json { stations: List<Permanent> }
 data Crew is Json { base: Text, cutoff: Moment, people: List<Text> }
 data Orders is Json { site: Text? }
 data Judged is Json { orders: Orders }
@@ -82,9 +84,30 @@ fn enter_field(api: web.Client) {
   put(api, "/crews/alpha", json.encode(Crew { base: "p0", cutoff: now + 1000h, people: [] }))
 }
 
+// Sends `count` permanent stations in one request. Those whose number `passes` get good answers.
+fn send_permanent(api: web.Client, count: Int, passes: fn(Int) -> Bool) {
+  var rng = random.new(2)
+  stations = List.filled_by(count, i => Permanent {
+    name: "{i}".pad_start(64, 'x'),
+    latitude: 35.0 + rng.float(),
+    longitude: -118.0 + rng.float(),
+    answers: if passes(i) { good } else { Map() },
+  })
+
+  began = Clock.monotonic()
+  post(api, "/permanent", json.encode(Permanents { stations }))
+  Console.print("Sending {count} permanent stations took {Clock.monotonic() - began}.")
+}
+
 fn install_stations(api: web.Client, count: Int) {
   var orders = api.post_json<Orders>("/crews/alpha/dispatch", `{"at":"p0"}`), slowest = 0s
   for i in 0..count {
+    // Every site is in range of some of the aftershocks.
+    if i == count / 2 {
+      send_permanent(api, 200, _ => true)
+      put(api, "/range", `{"km":70}`)
+    }
+
     site = orders.site else panic("the crew was sent home")
     var report = json.object().put("site", site).put("round", 1).put("answers", good)
 
@@ -98,7 +121,7 @@ fn install_stations(api: web.Client, count: Int) {
   Console.print("The slowest report took {slowest}.")
 }
 
-fn main() { deploy(40) }
+fn main() { deploy(80) }
 
 pub fn deploy(stations: Int) {
   url = settings.url("URL") else panic("URL isn't set")
@@ -109,11 +132,18 @@ pub fn deploy(stations: Int) {
   enter_field(api)
   install_stations(api, stations)
 
+  // Each of these adds 100 or 200 entries to the history.
+  send_permanent(api, 200, _ => false)
+  send_permanent(api, 200, _ => true)
+  send_permanent(api, 200, i => i % 2 == 0)
+  send_permanent(api, 200, i => i % 2 == 1)
+  send_permanent(api, 200, _ => true)
+
   // The stations are really on the disk.
   _ = exec.stop(server, :kill, 0s)
   server = start()
   summary = Summary { aftershocks: 200, surrounded: 200 }
-  if api.get_json<Coverage>("/coverage") != (Coverage { stations, summary }) {
+  if api.get_json<Coverage>("/coverage") != (Coverage { stations: stations + 200, summary }) {
     panic("the coverage is wrong")
   }
 
