@@ -1390,6 +1390,24 @@ test "a crew that's sent home is told whether the range or its time was too shor
   })
 }
 
+test "far too many permanent stations are refused before their history is worked out" {
+  with_server(() => {
+    cora = log_in("cora")
+    shocks = List.filled_by(200, i => {
+      json.object()
+        .put("id", "a{i}")
+        .put("time", at_minute(-60))
+        .put("latitude", 0.4)
+        .put("longitude", 9)
+        .finish()
+    })
+
+    expect cora.post("/aftershocks", "\{\"aftershocks\":[{shocks.join(",")}]}").status() == 204
+    refused = post_permanent(cora, more_stations(1900))
+    expect refused.status() == 409 and refused.text_at("message").contains("200 permanent stations")
+  })
+}
+
 // A server and a model of it, which are given the same random day. Places are on a small grid and
 // times are round, so that there are ties, and trips that end just at a cutoff.
 type Day { cora: TestClient, rng: random.Rng, model: Model = Model {} }

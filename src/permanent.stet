@@ -6,7 +6,7 @@ import server/verbs { Verbs }
 import ./checks { Answers }
 import ./geo { Latitude, Longitude, Position }
 import ./names { Name }
-import ./state { database, PermanentStation }
+import ./state { database, max_permanent, PermanentStation }
 
 pub fn add_routes(edit router: http.Router<Text>) {
   router.read("GET /permanent", list)
@@ -62,6 +62,11 @@ fn record(caller: Staff<Text>, request: Request, entries: StationEntries) -> Res
       }
 
       state.permanent.put(entry.name, PermanentStation { position, answers: entry.answers, order })
+    }
+
+    // The rule on this comes after the history, which could take too long for so many.
+    if state.permanent.size() > max_permanent {
+      fail error.conflict("The limit is 200 permanent stations.")
     }
 
     http.empty(204)

@@ -34,6 +34,8 @@ pub data PermanentStation {
   order: Int = 0,  // its place in the request that last sent it, which the history follows
 }
 
+pub const max_permanent = 200
+
 pub fn PermanentStation.is_counted(self) -> Bool { @answers.all_pass() }
 
 pub data Aftershock { time: Moment, position: Position }
@@ -385,7 +387,7 @@ pub State is saved_state.Stored {
     tx.guard_rule("few enough sites", sites.size() <= 500, message: "The limit is 500 sites.")
     tx.guard_rule(
       "few enough permanent stations",
-      permanent.size() <= 200,
+      permanent.size() <= max_permanent,
       message: "The limit is 200 permanent stations.",
     )
 
