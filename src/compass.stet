@@ -57,6 +57,24 @@ spec fn clear_turn(from: Bearing, bearings: [Bearing]) -> Int {
   min(turn(from, last), clear_turn(from, bearings[..bearings.size - 1]))
 }
 
+pub proof fn order_is_ignored(one: [Bearing], other: [Bearing]) {
+  require every bearing: Bearing { one.has(bearing) == other.has(bearing) }
+  claim widest_turn(one) == widest_turn(other)
+
+  prove every from: Bearing { clear_turn(from, one) == clear_turn(from, other) }
+  prove every from in one {
+    other.has(from) and clear_turn(from, one) <= widest_from(other, other)
+  }
+
+  prove every from in other {
+    one.has(from) and clear_turn(from, other) <= widest_from(one, one)
+  }
+
+  prove widest_from(one, one) == widest_from(other, other)
+  prove if one.size > 0 { other.has(one[0]) }
+  prove if other.size > 0 { one.has(other[0]) }
+}
+
 // The gap between one station and the next one clockwise.
 fn Compass.gap_after(self, at: Size) -> Gap {
   require at < @bearings.size

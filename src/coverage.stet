@@ -32,6 +32,30 @@ pub spec fn total_gap(epicenters: [Position], stations: [Position], range_km: Ra
   epicenters.sum(epicenter => gap_at(epicenter, stations, range_km))
 }
 
+pub spec fn count_in_range(epicenters: [Position], site: Position, range_km: RangeKm?) -> Int {
+  epicenters.count(epicenter => is_in_range(epicenter, site, range_km))
+}
+
+// No station beyond the range changes an aftershock's gap, and nor does the stations' order.
+pub proof fn only_near_stations_count(
+  epicenter: Position,
+  one: [Position],
+  other: [Position],
+  range_km: RangeKm?,
+) {
+  require every station: Position {
+    one.has(station) == other.has(station)
+      or (range_km is some(km) and epicenter.meters_to(station) > km * 1000)
+  }
+
+  claim gap_at(epicenter, one, range_km) == gap_at(epicenter, other, range_km)
+
+  compass.order_is_ignored(
+    bearings_from(epicenter, one, range_km),
+    bearings_from(epicenter, other, range_km),
+  )
+}
+
 // The stations as they're seen from one aftershock.
 type Viewpoint { epicenter: Position, compass: Compass }
 
@@ -116,26 +140,40 @@ pub fn Coverage.gaps(self) -> List<Gap> {
     }
   }
 
+  // Nor is a station ever passed over while it's within the range, or there's none.
+  claim every i, gap in result {
+    every station in @stations {
+      (@range_km is some(km) and @epicenters[i].meters_to(station) > km * 1000)
+        or @epicenters[i].bearing_to(station) is not some(bearing)
+        or compass.turn(gap.start, bearing) >= gap.width
+    }
+  }
+
   @viewpoints.map(it => it.compass.widest_gap())
 }
 
 // An aftershock is surrounded if its gap is under 180 degrees, which puts it inside the network.
 pub data Summary { aftershocks: Int, surrounded: Int, mean_gap: Angle, worst_gap: Angle }
 
-// Returns none if there are no aftershocks.
+// Whether the figures are those of these stations' gaps. With no aftershocks, there are none.
+pub spec fn sums_up(
+  figures: Summary?,
+  epicenters: [Position],
+  stations: [Position],
+  range_km: RangeKm?,
+) -> Bool {
+  summary = figures else return epicenters.size == 0
+  total = total_gap(epicenters, stations, range_km)
+  summary.aftershocks == epicenters.size
+    and summary.surrounded == epicenters.count(it => gap_at(it, stations, range_km) < 180_00)
+    and (every it in epicenters { gap_at(it, stations, range_km) <= summary.worst_gap })
+    and (any it in epicenters { gap_at(it, stations, range_km) == summary.worst_gap })
+    and 2 * (summary.mean_gap * summary.aftershocks - total).abs() <= summary.aftershocks
+}
+
 pub fn Coverage.summary(self) -> Summary? {
   claim (result is none) == @epicenters.is_empty()
-  claim if result is some(summary) {
-    summary.aftershocks == @epicenters.size
-      and summary.surrounded == @epicenters.count(it => gap_at(it, @stations, @range_km) < 180_00)
-      and (every it in @epicenters { gap_at(it, @stations, @range_km) <= summary.worst_gap })
-      and (any it in @epicenters { gap_at(it, @stations, @range_km) == summary.worst_gap })
-      and 2
-          * (
-            summary.mean_gap * summary.aftershocks - total_gap(@epicenters, @stations, @range_km)
-          ).abs()
-        <= summary.aftershocks
-  }
+  claim sums_up(result, @epicenters, @stations, @range_km)
 
   widths = @gaps().map<Angle>(gap => gap.width)
   worst_gap = try widths.max()
@@ -151,24 +189,95 @@ pub fn Coverage.summary(self) -> Summary? {
 pub data Change { position: Position, is_gain: Bool }
 
 fn Coverage.plus(self, changes: [Change], is_gain: Bool) -> Coverage {
+  claim result.epicenters == @epicenters and result.range_km == @range_km
+  claim every position: Position {
+    result.stations.has(position)
+      == (@stations.has(position) or changes.has(Change { position, is_gain }))
+  }
+
   var larger = copy self
-  for change in changes {
+  for done, change in changes {
+    invariant larger.epicenters == @epicenters and larger.range_km == @range_km
+    invariant every position: Position {
+      larger.stations.has(position)
+        == (@stations.has(position) or changes[..done].has(Change { position, is_gain }))
+    }
+
     if change.is_gain == is_gain { larger.add(change.position) }
   }
 
   larger
 }
 
+// Whether `network` has our stations, those gained in the first `done` changes and those still to
+// be lost.
+spec fn Coverage.becomes(self, changes: [Change], done: Int, network: [Position]) -> Bool {
+  every position: Position {
+    network.has(position)
+      == (@stations.has(position) or any i, change in changes {
+        change.position == position and change.is_gain == (i < done)
+      })
+  }
+}
+
+proof fn same_summary(
+  summary: Summary?,
+  epicenters: [Position],
+  one: [Position],
+  other: [Position],
+  range_km: RangeKm?,
+) {
+  require every station: Position { one.has(station) == other.has(station) }
+  require sums_up(summary, epicenters, one, range_km)
+  claim sums_up(summary, epicenters, other, range_km)
+
+  prove every it in epicenters { gap_at(it, one, range_km) == gap_at(it, other, range_km) } by {
+    only_near_stations_count(it, one, other, range_km)
+  }
+}
+
 // The summaries before the first change and after each one, where `self` has just the stations that
 // stay throughout. Working each out afresh would take seconds for 200 changes, so each half of them
 // shares the stations that count all through that half.
 pub fn Coverage.summaries(self, changes: [Change]) -> List<Summary?> {
-  if changes.is_empty() { return [@summary()] }
+  claim terminates
+  claim result.size == changes.size + 1
+  claim every done: Size, network: List<Position> {
+    if done <= changes.size and @becomes(changes, done, network) {
+      sums_up(result[done], @epicenters, network, @range_km)
+    }
+  }
+
+  if changes.is_empty() {
+    summary = @summary()
+    prove every network: List<Position> {
+      if @becomes(changes, 0, network) { sums_up(summary, @epicenters, network, @range_km) }
+    } by {
+      if @becomes(changes, 0, network) {
+        same_summary(summary, @epicenters, @stations, network, @range_km)
+      }
+    }
+
+    return [summary]
+  }
 
   middle = changes.size / 2
-  earlier = @plus(changes[middle..], is_gain: false).summaries(changes[..middle])
-  later = @plus(changes[..middle + 1], is_gain: true).summaries(changes[middle + 1..])
-  earlier + later
+  earlier = @plus(changes[middle..], is_gain: false)
+  later = @plus(changes[..middle + 1], is_gain: true)
+  prove every done: Size, network: List<Position> {
+    if done <= middle and @becomes(changes, done, network) {
+      earlier.becomes(changes[..middle], done, network)
+    }
+  }
+
+  prove every done: Size, network: List<Position> {
+    if done > middle and @becomes(changes, done, network) {
+      later.becomes(changes[middle + 1..], done - middle - 1, network)
+    }
+  }
+
+  // allow(deep-input): each call has at most half of the changes
+  earlier.summaries(changes[..middle]) + later.summaries(changes[middle + 1..])
 }
 
 // A site that a crew can visit and return from in time.
@@ -181,7 +290,7 @@ pub data Rank is Ordered { total_gap: Int, out_of_range: Int, unevenness: Int, m
 pub fn Coverage.rank(self, candidate: Candidate) -> Rank {
   claim result.total_gap == total_gap(@epicenters, @stations + [candidate.position], @range_km)
   claim result.out_of_range
-    == @epicenters.size - @epicenters.count(it => is_in_range(it, candidate.position, @range_km))
+    == @epicenters.size - count_in_range(@epicenters, candidate.position, @range_km)
   claim result.minutes_out == candidate.minutes_out
 
   spec stations = @stations + [candidate.position]

@@ -1,6 +1,6 @@
 // Sending crews to sites.
 import error
-import ./coverage { Candidate, Coverage, is_in_range, total_gap }
+import ./coverage { Candidate, Coverage, count_in_range, is_in_range, total_gap }
 import ./state { Assignment, Crew, State }
 import ./travel { Planner, Shift }
 
@@ -77,14 +77,20 @@ spec fn is_preferred(coverage: Coverage, chosen: Candidate, other: Candidate) ->
   gap = total_gap(coverage.epicenters, coverage.stations + [chosen.position], coverage.range_km)
   other_gap =
     total_gap(coverage.epicenters, coverage.stations + [other.position], coverage.range_km)
-  near = coverage.epicenters.count(it => is_in_range(it, chosen.position, coverage.range_km))
-  other_near = coverage.epicenters.count(it => is_in_range(it, other.position, coverage.range_km))
+  near = count_in_range(coverage.epicenters, chosen.position, coverage.range_km)
+  other_near = count_in_range(coverage.epicenters, other.position, coverage.range_km)
   gap < other_gap
     or (gap == other_gap and near > other_near)
     or (gap == other_gap
       and near == other_near
       and (coverage.rank(chosen).unevenness, chosen.minutes_out, chosen.name)
         <= (coverage.rank(other).unevenness, other.minutes_out, other.name))
+}
+
+proof fn rank_gives_preference(coverage: Coverage, chosen: Candidate, other: Candidate) {
+  require coverage.rank(chosen) <= coverage.rank(other)
+  require coverage.rank(chosen) < coverage.rank(other) or chosen.name <= other.name
+  claim is_preferred(coverage, chosen, other)
 }
 
 fn best_site(state: State, planner: Planner) -> Candidate? {
@@ -100,7 +106,21 @@ fn best_site(state: State, planner: Planner) -> Candidate? {
     epicenters.any(epicenter => is_in_range(epicenter, candidate.position, state.range_km))
   })
 
-  expected_coverage(state).best(offered)
+  prove every candidate: Candidate {
+    offered.has(candidate) == is_on_offer(state, planner, candidate)
+  }
+
+  prove every i in 0..offered.size {
+    every j in 0..i { offered[j].name < offered[i].name }
+  }
+
+  coverage = expected_coverage(state)
+  chosen = try coverage.best(offered)
+  prove every other in offered { is_preferred(coverage, chosen, other) } by {
+    rank_gives_preference(coverage, chosen, other)
+  }
+
+  chosen
 }
 
 // No road leads from a mistyped place, so its crew would be sent home for nothing.
