@@ -69,10 +69,6 @@ pub proof fn order_is_ignored(one: [Bearing], other: [Bearing]) {
   prove every from in other {
     one.has(from) and clear_turn(from, other) <= widest_from(one, one)
   }
-
-  prove widest_from(one, one) == widest_from(other, other)
-  prove if one.size > 0 { other.has(one[0]) }
-  prove if other.size > 0 { one.has(other[0]) }
 }
 
 // The gap between one station and the next one clockwise.

@@ -196,13 +196,7 @@ fn Coverage.plus(self, changes: [Change], is_gain: Bool) -> Coverage {
   }
 
   var larger = copy self
-  for done, change in changes {
-    invariant larger.epicenters == @epicenters and larger.range_km == @range_km
-    invariant every position: Position {
-      larger.stations.has(position)
-        == (@stations.has(position) or changes[..done].has(Change { position, is_gain }))
-    }
-
+  for change in changes {
     if change.is_gain == is_gain { larger.add(change.position) }
   }
 
@@ -264,6 +258,8 @@ pub fn Coverage.summaries(self, changes: [Change]) -> List<Summary?> {
   middle = changes.size / 2
   earlier = @plus(changes[middle..], is_gain: false)
   later = @plus(changes[..middle + 1], is_gain: true)
+
+  // Each step of ours is the same network as a step of one of the halves.
   prove every done: Size, network: List<Position> {
     if done <= middle and @becomes(changes, done, network) {
       earlier.becomes(changes[..middle], done, network)

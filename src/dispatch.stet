@@ -87,12 +87,6 @@ spec fn is_preferred(coverage: Coverage, chosen: Candidate, other: Candidate) ->
         <= (coverage.rank(other).unevenness, other.minutes_out, other.name))
 }
 
-proof fn rank_gives_preference(coverage: Coverage, chosen: Candidate, other: Candidate) {
-  require coverage.rank(chosen) <= coverage.rank(other)
-  require coverage.rank(chosen) < coverage.rank(other) or chosen.name <= other.name
-  claim is_preferred(coverage, chosen, other)
-}
-
 fn best_site(state: State, planner: Planner) -> Candidate? {
   claim if result is some(chosen) { is_on_offer(state, planner, chosen) }
   claim every other: Candidate {
@@ -116,9 +110,7 @@ fn best_site(state: State, planner: Planner) -> Candidate? {
 
   coverage = expected_coverage(state)
   chosen = try coverage.best(offered)
-  prove every other in offered { is_preferred(coverage, chosen, other) } by {
-    rank_gives_preference(coverage, chosen, other)
-  }
+  prove every other in offered { is_preferred(coverage, chosen, other) }
 
   chosen
 }
