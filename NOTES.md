@@ -41,9 +41,11 @@ None.
   in range.
 - A permanent station that counts can't be moved, even by a request whose answers would retire it.
   It may share its position with anything, and is then still a station of its own in every count.
-- A site and a permanent station can't share a name. A permanent station isn't a place on the roads.
+- A permanent station isn't a place on the roads.
 - Each permanent station that starts or stops counting gets an entry in the history, in the order
   sent, and that entry's summaries differ by that station alone.
+- A permanent station's `answers` may be `{}`, but can't be left out. Deleting a range that isn't set
+  gets 204, as there's then no range either way.
 - A history entry uses the range that was in force when it was made. Changing the range adds no
   entry, and changes none.
 - Bearings are rounded to a hundredth of a degree, and positions to a millionth.

@@ -1,9 +1,10 @@
 # Aftershock Station Placement
 
 An HTTP service that sends field crews to the seismometer sites that best surround a cluster of
-aftershocks. A coordinator enters sites, road times and aftershocks. Each crew gets the site that
-most narrows the gaps, among those that it can return from in time, and its answers there lead to a
-station, a remedy or another site. Scientists see what each station did for the coverage.
+aftershocks. A coordinator enters sites, road times, aftershocks and any permanent stations, and may
+set a range beyond which a station is of no use. Each crew gets the site that most narrows the gaps,
+among those in range that it can return from in time, and its answers there lead to a station, a
+remedy or another site. Scientists see what each station did for the coverage.
 
 ## Running it
     stet build
@@ -21,13 +22,15 @@ api PUT /sites/ridge '{"latitude":35.9,"longitude":-117.6}'
 api PUT /sites/playa '{"latitude":35.6,"longitude":-117.4,"work_minutes":120}'
 api POST /roads '{"roads":[{"from":"camp","to":"ridge","minutes":25},{"from":"camp","to":"playa","minutes":40}]}'
 api POST /aftershocks '{"aftershocks":[{"id":"a1","time":"2027-01-08T06:00:00Z","latitude":35.77,"longitude":-117.6}]}'
+api POST /permanent '{"stations":[{"name":"peak","latitude":35.8,"longitude":-117.9,"answers":{"ground":"rock","noise":"quiet","sunlight":"open","recording":"clean"}}]}'
+api PUT /range '{"km":60}'
 api POST /people '{"name":"ann","password":"another long one"}'
 api PUT /crews/alpha '{"base":"camp","cutoff":"2099-01-01T18:00:00Z","people":["ann"]}'
 
 api POST /crews/alpha/dispatch '{"at":"camp"}'
-api POST /crews/alpha/checks '{"site":"ridge","round":1,"answers":{"ground":"loose","noise":"quiet","sunlight":"open","recording":"clean"}}'
-api POST /crews/alpha/checks '{"site":"ridge","round":2,"answers":{"ground":"firm","noise":"quiet","sunlight":"open","recording":"clean"}}'
-api POST /crews/alpha/checks '{"site":"playa","round":1,"answers":{"ground":"rock","noise":"quiet","sunlight":"open","recording":"clean"}}'
+api POST /crews/alpha/checks '{"site":"playa","round":1,"answers":{"ground":"loose","noise":"quiet","sunlight":"open","recording":"clean"}}'
+api POST /crews/alpha/checks '{"site":"playa","round":2,"answers":{"ground":"firm","noise":"quiet","sunlight":"open","recording":"clean"}}'
+api POST /crews/alpha/checks '{"site":"ridge","round":1,"answers":{"ground":"rock","noise":"quiet","sunlight":"open","recording":"clean"}}'
 api GET /coverage
 api GET /coverage/history
 ```
@@ -39,6 +42,7 @@ api GET /coverage/history
 | Any account | `GET /coverage` | Each aftershock's widest gap, clockwise `from` one bearing `to` another, in degrees |
 | | `GET /coverage/history` | The coverage before and after each station was installed or retired |
 | | `GET /sites`, `/roads`, `/aftershocks`, `/crews` | What has been entered, and each site's status and answers |
+| | `GET /permanent` | The permanent `stations` by name, and whether each `is_counted` |
 | | `GET /crews/:crew/orders` | The orders of a crew that holds a site, by the latest roads and cutoff |
 | | `POST /password`, `POST /logout` | The first takes `old_password` and `new_password` |
 | The crew's people, or a coordinator | `POST /crews/:crew/dispatch` | Sends the crew out from where it's `at` |
@@ -46,6 +50,8 @@ api GET /coverage/history
 | | `POST /crews/:crew/release` | Gives up a `site`, which is rejected if `is_unusable` is true |
 | Coordinators | `PUT`, `DELETE /sites/:site` | A site is also the place on the roads that has its name |
 | | `POST /sites/:site/reopen` | Offers a rejected site again, or retires a station |
+| | `POST /permanent`, `DELETE /permanent/:name` | Takes up to 200 `stations`. Sending a name again replaces its station, answers and all |
+| | `PUT`, `DELETE /range` | Takes `km`, a whole number from 1 to 1000. With no range, as at first, everything is in range |
 | | `POST /roads`, `DELETE /roads/:from/:to` | With `"both_ways":false`, a time is for one direction. Deleting closes both |
 | | `POST /aftershocks`, `DELETE /aftershocks/:id` | Sending an id again replaces its aftershock |
 | | `PUT`, `DELETE /crews/:crew` | Send a new `cutoff` each day, once the crew is back. To give it longer today, add `"is_extension":true` |
@@ -54,9 +60,22 @@ api GET /coverage/history
 Roads, aftershocks and the history come in pages: pass a reply's `next` as `?cursor=`. A write that
 repeats an `idempotency-key` header gets its first reply again.
 
+A permanent station counts, as a crew's does, while its operator's four `answers` all pass. A request
+saves nothing if it would move one that counts (409 `installed`), uses a site's name (409
+`name_taken`, as does a site with a permanent station's), has a name twice (400 `repeated_name`) or
+would leave more than 200 (409).
+
+An aftershock's gap uses only the stations in range of it. Its entry in `gaps` gives how many are
+`in_range`, and `nearest_km`, the distance to the nearest station that counts, in range or not, if
+there is one. The coverage gives `range_km` if it's set. Each entry in the history gives the
+`range_km` that it used, if any, and whether its `site` `is_permanent`.
+
 The `action` in a crew's orders is `install`, `go_home` or `turn_back`. A crew that turns back
 releases its site, and asks to be dispatched from where it is. The `way_home` in those orders starts
 at the site, even if the crew isn't there yet. If it's missing, no recorded road leads to the base.
+
+The `reason` for `go_home` is `no_aftershocks`, `no_site_in_reach`, `trip_expired`, or
+`no_site_in_range` if sites are in reach but none is in range of an aftershock in the cluster.
 
 Orders to install give `set_out_before`, which is `leave_before` less the work and the drive out
 that they allow. It's left out when `route_out` is only the site. A crew that hasn't set out by then
@@ -77,6 +96,10 @@ While a crew holds a site, its trip hasn't expired and its time to leave hasn't 
 gets 409 `crew_is_out` and nothing changes, unless the request has `"is_extension":true`. In every
 other case the flag makes no difference.
 
+**A new cutoff for a crew that holds no site counts at once.** So if tomorrow's is entered while a
+crew is on its way home, and it asks to be dispatched that evening, it can be sent from site to site
+all night.
+
 **The service can't see where a crew is.** The times hold for a crew that sets out before
 `set_out_before`, and gives `at` when it reports from elsewhere.
 
@@ -87,18 +110,26 @@ other case the flag makes no difference.
 | `sunlight` | `open` | `partial` | `shaded` |
 | `recording` | `clean` | `faulty` | |
 
-NOTES.md has the finer rules, and the open questions.
+NOTES.md has the finer rules.
 
 ## What's proved, and what isn't
 - **Stations.** It's proved that answers pass exactly when all four are good, that a report makes a
   station exactly when its round's latest answers pass, and that no answer outlasts a remedy. It's
   also proved that a station is at the position that a crew held, and that the coverage is worked
-  out from every installed site and no other. Which poor answers get a remedy is only tested.
+  out from every installed site and every permanent station whose saved answers all pass, and from
+  nothing else. Which poor answers get a remedy is only tested, and so is that sending a permanent
+  station again replaces its answers. That one that counts isn't moved, and that none shares a name
+  with a site, is checked on every change.
 - **Gaps.** It's proved that each aftershock's gap is the widest between its bearings to the
-  stations, across north too, and that the summary's figures are those of these gaps. It's proved
-  which aftershocks are in the cluster, but only tested that none is in it twice. Working out
-  bearings from positions is only tested, against outside values from around the globe. So is
-  copying the figures into the reports and the history.
+  stations in its range, across north too, that a station beyond the range never changes it, and
+  that the summary's figures are those of these gaps. It's proved that the present coverage and the
+  choice of a site use the saved range. It's proved which aftershocks are in the cluster, but only
+  tested that none is in it twice. Working out bearings and distances from positions is only tested,
+  against outside values from around the globe. So are `in_range`, `nearest_km` and copying the
+  figures into the reports.
+- **History.** Given the stations that a request gained and lost, and a range, it's proved that each
+  summary is that of the network at its step. Finding those stations, their order, passing on the
+  range and copying the figures into the entries are only tested.
 - **One crew to a site.** A site has room for one assignment, and it's proved that no request
   hands a held site to another crew, or sends a crew to a site that isn't open. That a held site
   stays as it is, and that no two sites have the same coordinates, is checked on every change.
@@ -123,12 +154,14 @@ NOTES.md has the finer rules, and the open questions.
   the drive, the work and the way home in those orders, and that this limit gives it all the time
   that its trip has to spare.
 - **The best site.** It's proved that a crew that's dispatched or sent on gets a site if there's an
-  aftershock and any recorded roads put an open, unheld one in reach, and that no such site would
-  leave a smaller mean gap around the cluster, counting the stations and the held sites. It's also
-  proved that a new trip's drives are the quickest, and that ties go to the spread, the drive and
-  the name, in that order. Measuring the spread is only tested.
-- **Access** is tested for each role. That only a coordinator enters sites, roads, aftershocks and
-  crews, and who may speak for a crew, is also checked on every change.
+  aftershock and any recorded roads put in reach an open, unheld one that's in range of the cluster,
+  and that it gets no other kind. It's proved that no such site would leave a smaller mean gap
+  around the cluster, counting the stations of both kinds and the held sites. It's also proved that
+  a new trip's drives are the quickest, and that ties go to the most aftershocks in range, the
+  spread, the drive and the name, in that order. Measuring the spread is only tested.
+- **Access** is tested for each role. That only a coordinator enters sites, roads, aftershocks,
+  crews, permanent stations and the range, and who may speak for a crew, is also checked on every
+  change.
 
 The proofs cover the calls that return, so they don't rule out a panic, which fails its request and
 saves nothing. They take the store's word for what its tables do, and start from the stored rows:
@@ -136,4 +169,5 @@ that a request's values are saved as they were sent is only tested.
 
 Tests also compare the server with a plain model (src/model.tests) through random days of fieldwork,
 and cover crashes, retries and crews that ask at once. test/run.stet runs the built server with 500
-sites and 10,000 road times, where a report and the next choice take about 0.1 s at worst.
+sites, 10,000 road times, 200 permanent stations and a range. There a report and the next choice take
+about 0.1 s at worst, and so does a request that changes all 200 stations.
