@@ -1,7 +1,10 @@
 # Notes
 
 ## Open questions
-None.
+- Should `PUT /cutoff` give longer to crews that are out? Its ticket says that every crew gets the
+  cutoff, even a later one, but rule 7 forbids that unless it's called an extension. So for now the
+  whole request gets 409 `crew_is_out` wherever saving one of the crews would, and it takes the same
+  `is_extension`. That holds even if the cutoff is earlier for all the other crews.
 
 ## What must always hold
 1. A station counts toward coverage only after its checks pass, and a permanent one only while its
@@ -21,6 +24,9 @@ None.
    coordinator called it an extension.
 8. A station beyond the range of an aftershock never narrows that aftershock's gap, in any report or
    choice.
+9. Setting the cutoff for all crews never changes a crew's base or people, or takes a site from it.
+10. The reply to that shows the cutoff that each crew really has, and a refused request changes
+    nothing.
 
 ## Other rules
 - The cluster is the latest 200 aftershocks within 72 hours of the newest one. Each weighs the same.
@@ -65,8 +71,8 @@ None.
 - Nothing is pushed to a crew: it has to ask. If a road or its cutoff changes while it's out, the
   times in its orders change too, and they say to turn back if the trip no longer fits.
 - An extension counts only if it's entered before the crew has to leave its site. Saving the crew
-  after that expires its trip. The crew keeps its site and its answers count, but it gets no more
-  work until it's dispatched again.
+  after that, or setting the cutoff for all crews, expires its trip. The crew keeps its site and its
+  answers count, but it gets no more work until it's dispatched again.
 - A cutoff is later if it's after the crew's present one, so putting back one that was brought
   forward is an extension too.
 - A crew keeps the route out that it was given, and never arrives sooner than was first planned.
