@@ -6,12 +6,13 @@ import server/members { Members }
 import server/verbs { Verbs }
 import ./dispatch
 import ./names { Name }
-import ./state { Crew, database }
+import ./state { Crew, State, database }
 
 pub fn add_routes(edit router: http.Router<Text>) {
   router.read("GET /crews", list)
   router.write("PUT /crews/:crew*", save)
   router.write("DELETE /crews/:crew", delete)
+  router.write("PUT /cutoff", set_cutoff)
 }
 
 data CrewView is Json { name: Text, base: Text, cutoff: Moment, people: List<Text> }
@@ -23,10 +24,11 @@ fn view(name: Str, crew: Crew, accounts: Members) -> CrewView {
   CrewView { name, base: crew.base, cutoff: crew.cutoff, people }
 }
 
-fn list(_: SignedIn<Text>) -> CrewList {
-  (crews, accounts) = (database.state().crews.all().to_list(), database.members())
-  CrewList { crews: crews.map(((name, crew)) => view(name, crew, accounts)) }
+fn view_all(state: State, accounts: Members) -> CrewList {
+  CrewList { crews: state.crews.all().to_list().map(((name, crew)) => view(name, crew, accounts)) }
 }
+
+fn list(_: SignedIn<Text>) -> CrewList { view_all(database.state(), database.members()) }
 
 data CrewEntry is Json {
   base: Name,
@@ -53,6 +55,15 @@ fn save(
     saved = Crew { base: entry.base, cutoff: entry.cutoff, member_ids }
     dispatch.save_crew(edit state, name, saved, entry.is_extension, tx.now)
     http.json_of(200, view(name, saved, tx.members))
+  })
+}
+
+data CutoffEntry is Json { cutoff: Moment, is_extension: Bool = false }
+
+fn set_cutoff(caller: Staff<Text>, request: Request, entry: CutoffEntry) -> Response {
+  database.write(request, caller, (state, tx) => {
+    dispatch.set_cutoff(edit state, entry.cutoff, entry.is_extension, tx.now)
+    http.json_of(200, view_all(state, tx.members))
   })
 }
 

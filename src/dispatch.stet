@@ -208,3 +208,10 @@ pub fn save_crew(edit state: State, name: Str, saved: Crew, is_extension: Bool, 
 
   state.crews.put(name, saved)
 }
+
+// Saves every crew with this cutoff. If one is refused, the store undoes the others.
+pub fn set_cutoff(edit state: State, cutoff: Moment, is_extension: Bool, now: Moment) {
+  for (name, crew) in state.crews.all().to_list() {
+    save_crew(edit state, name, Crew { ..crew, cutoff }, is_extension, now)
+  }
+}

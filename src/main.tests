@@ -1408,6 +1408,210 @@ test "far too many permanent stations are refused before their history is worked
   })
 }
 
+fn put_cutoff(client: TestClient, cutoff: Int, is_extension: Bool = false) -> Reply {
+  var body = json.object().put("cutoff", at_minute(cutoff))
+  if is_extension { body = body.put("is_extension", true) }
+  client.put("/cutoff", body.finish())
+}
+
+fn put_crew_at(
+  client: TestClient,
+  name: Str,
+  base: Str,
+  cutoff: Int,
+  people: List<Text> = [],
+) -> Reply {
+  crew = json.object().put("base", base).put("cutoff", at_minute(cutoff))
+  client.put("/crews/{name}", crew.put("people", people).finish())
+}
+
+// Two sites, and two crews whose cutoffs have passed. Returns the coordinator, and Ann of alpha.
+fn set_up_morning() -> (TestClient, TestClient) {
+  cora = log_in("cora")
+  ann = add_person(cora, "ann")
+  expect put_aftershock(cora, "a1", at_minute(-60), 0.0, 0.0).status() == 204
+  for (site, latitude) in [("north", 0.2), ("south", -0.2)] {
+    expect put_site(cora, site, latitude, 0.0).status() == 200
+  }
+
+  for (place, minutes) in [("north", 10), ("south", 20), ("town", 15)] {
+    expect put_road(cora, "camp", place, minutes).status() == 204
+  }
+
+  expect put_crew_at(cora, "alpha", "camp", -60, ["ann"]).status() == 200
+  expect put_crew_at(cora, "bravo", "town", -120).status() == 200
+  (cora, ann)
+}
+
+// Each crew's cutoff, in order of their names.
+fn cutoffs(client: TestClient) -> List<Int> {
+  listed = client.get("/crews")
+  List.filled_by(listed.int_at("crews.size"), i => minute_at(listed, "crews.{i}.cutoff"))
+}
+
+fn is_sent_home(reply: Reply) -> Bool {
+  reply.text_at("action") == "go_home" and reply.text_at("reason") == "no_site_in_reach"
+}
+
+test "one request gives every crew a cutoff, and leaves its base and people" {
+  with_server(() => {
+    (cora, ann) = set_up_morning()
+    expect is_sent_home(send_out(cora, "alpha"))
+
+    reply = put_cutoff(cora, 600)
+    expect reply.status() == 200 and reply.int_at("crews.size") == 2
+    expect reply.json_at("crews.0")
+      == `{"name":"alpha","base":"camp","cutoff":"2027-03-01T19:00:00.000Z","people":["ann"]}`
+    expect reply.json_at("crews.1")
+      == `{"name":"bravo","base":"town","cutoff":"2027-03-01T19:00:00.000Z","people":[]}`
+    expect cora.get("/crews").body == reply.body
+
+    sent = send_out(ann, "alpha")
+    expect sent.text_at("site") == "north" and minute_at(sent, "leave_before") == 590
+  })
+}
+
+test "the cutoff can be sent again and outlasts a restart, but isn't a default" {
+  with_server(() => {
+    (cora, _) = set_up_morning()
+    first = put_cutoff(cora, 600)
+    expect first.status() == 200 and put_cutoff(cora, 600).body == first.body
+    kill()
+    start([])
+    expect cora.get("/crews").body == first.body
+
+    _ = put_crew_at(cora, "bravo", "town", 300)
+    _ = put_crew_at(cora, "charlie", "camp", 180)
+    expect cutoffs(cora) == [600, 300, 180]
+  })
+}
+
+test "an earlier cutoff for all changes the orders of crews that are out, and takes no site" {
+  with_server(() => {
+    (cora, ann) = set_up_morning()
+    _ = put_cutoff(cora, 600)
+    expect send_out(ann, "alpha").text_at("site") == "north"
+    expect cora.post("/crews/bravo/dispatch", `{"at":"town"}`).text_at("site") == "south"
+    _ = answer(ann, "alpha", "north", 1, `{"ground":"rock"}`)
+
+    expect put_cutoff(cora, 120).status() == 200
+    (alpha, bravo) = (cora.get("/crews/alpha/orders"), cora.get("/crews/bravo/orders"))
+    expect alpha.text_at("action") == "install" and alpha.text_at("site") == "north"
+    expect alpha.int_at("questions.size") == 3 and minute_at(alpha, "leave_before") == 110
+    expect bravo.text_at("action") == "turn_back" and bravo.int_at("way_home.minutes") == 35
+
+    listed = cora.get("/sites")
+    expect [0, 1].map(i => listed.text_at("sites.{i}.held_by")) == ["alpha", "bravo"]
+
+    wait(80m)
+    expect answer(ann, "alpha", "north", 1, loose).text_at("verdict") == "out_of_time"
+  })
+}
+
+test "the cutoff for all crews may be in the past" {
+  with_server(() => {
+    (cora, _) = set_up_morning()
+    for cutoff in [600, -1] { expect put_cutoff(cora, cutoff).status() == 200 }
+    expect is_sent_home(send_out(cora, "alpha"))
+  })
+}
+
+test "with no crews, setting the cutoff lists none, and a new crew still needs its own" {
+  with_server(() => {
+    (cora, _) = set_up_morning()
+    for crew in ["alpha", "bravo"] { expect cora.delete("/crews/{crew}").status() == 204 }
+    reply = put_cutoff(cora, 600)
+    expect reply.status() == 200 and reply.json_at("crews") == "[]"
+    expect cora.put("/crews/charlie", `{"base":"camp","people":[]}`).status() == 400
+  })
+}
+
+test "only a coordinator sets the cutoff, to a time with a zone" {
+  with_server(() => {
+    (cora, ann) = set_up_morning()
+    listed = cora.get("/crews").body
+    for body in [`{}`, `{"cutoff":"tomorrow"}`, `{"cutoff":"2099-01-01T18:00:00"}`] {
+      expect cora.put("/cutoff", body).status() == 400
+    }
+
+    expect put_cutoff(ann, 600).status() == 403 and put_cutoff(anonymous(), 600).status() == 401
+    expect cora.get("/crews").body == listed
+
+    expect cora.put("/cutoff", `{"cutoff":"2027-03-01T11:00:00-08:00"}`).status() == 200
+    expect cutoffs(cora) == [600, 600]
+  })
+}
+
+test "a later cutoff for all is refused whole while a crew is out, unless it's an extension" {
+  with_server(() => {
+    (cora, _) = set_up_morning()
+    _ = put_cutoff(cora, 600)
+    out = each("alpha", "bravo")
+    orders = send_out(cora, out)
+    expect is_refused(put_cutoff(cora, 601), 409, "crew_is_out")
+    expect cutoffs(cora) == [600, 600] and put_cutoff(cora, 600).status() == 200
+    expect cora.get("/crews/{out}/orders").body == orders.body
+
+    expect put_cutoff(cora, 660, is_extension: true).status() == 200
+    expect cutoffs(cora) == [660, 660]
+    expect minute_at(cora.get("/crews/{out}/orders"), "leave_before")
+      == minute_at(orders, "leave_before") + 60
+  })
+}
+
+// Both crews are due back at minute 600. Alpha has to leave north at 590, and bravo south at 565.
+fn send_both_out() -> TestClient {
+  (cora, _) = set_up_morning()
+  expect put_cutoff(cora, 600).status() == 200
+  expect send_out(cora, "alpha").text_at("site") == "north"
+  expect send_out(cora, "bravo").text_at("site") == "south"
+  cora
+}
+
+fn actions(client: TestClient) -> List<Text> {
+  ["alpha", "bravo"].map(crew => client.get("/crews/{crew}/orders").text_at("action"))
+}
+
+test "an extension for all keeps only the crews whose own time to leave hasn't come" {
+  with_server(() => {
+    cora = send_both_out()
+    (minute, alpha, bravo) = each(
+      (564, "install", "install"),
+      (565, "install", "turn_back"),
+      (589, "install", "turn_back"),
+      (590, "turn_back", "turn_back"),
+    )
+
+    wait(1m * minute)
+    expect put_cutoff(cora, 900, is_extension: true).status() == 200
+    expect actions(cora) == [alpha, bravo]
+  })
+}
+
+test "the next day's cutoff for all brings back nobody's orders, though their answers count" {
+  with_server(() => {
+    cora = send_both_out()
+    _ = answer(cora, "alpha", "north", 1, `{"ground":"rock","noise":"quiet","sunlight":"open"}`)
+    wait(24h)
+    for cutoff in [2040, 2100] { expect put_cutoff(cora, cutoff).status() == 200 }
+    expect actions(cora) == ["turn_back", "turn_back"]
+
+    done = answer(cora, "alpha", "north", 1, `{"recording":"clean"}`)
+    expect done.text_at("verdict") == "installed"
+      and done.text_at("orders.reason") == "trip_expired"
+  })
+}
+
+test "a cutoff that's refused for one crew doesn't expire another's trip" {
+  with_server(() => {
+    cora = send_both_out()
+    _ = put_road(cora, "camp", "north", 600)
+    expect is_refused(put_cutoff(cora, 900), 409, "crew_is_out")
+    _ = put_road(cora, "camp", "north", 10)
+    expect actions(cora) == ["install", "install"]
+  })
+}
+
 // A server and a model of it, which are given the same random day. Places are on a small grid and
 // times are round, so that there are ties, and trips that end just at a cutoff.
 type Day { cora: TestClient, rng: random.Rng, model: Model = Model {} }
