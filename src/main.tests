@@ -1612,6 +1612,51 @@ test "a cutoff that's refused for one crew doesn't expire another's trip" {
   })
 }
 
+test "when a dispatch races a later cutoff for all, every crew gets it or none does" {
+  with_server(() => {
+    (cora, _) = set_up_morning()
+    _ = put_cutoff(cora, 600)
+    replies = simulate(only: [], () => {
+      tasks.map_index(2, i => if i == 0 { send_out(cora, "bravo") } else { put_cutoff(cora, 900) })
+    })
+
+    kept = cutoffs(cora)[0]
+    expect (replies[1].status(), kept) is (200, 900) | (409, 600)
+    expect cutoffs(cora) == [kept, kept] and minute_at(replies[0], "leave_before") == kept - 25
+  })
+}
+
+test "when the cutoff for all races a crew's new base and people, the crew keeps those" {
+  with_server(() => {
+    (cora, _) = set_up_morning()
+    replies = simulate(only: [], () => {
+      tasks.map_index(2, i => {
+        if i == 0 {
+          put_cutoff(cora, 600)
+        } else {
+          put_crew_at(cora, "bravo", "camp", 300, ["ann"])
+        }
+      })
+    })
+
+    listed = cora.get("/crews")
+    expect listed.text_at("crews.1.base") == "camp"
+      and listed.json_at("crews.1.people") == `["ann"]`
+    was_last = replies[0].text_at("crews.1.base") == "camp"
+    expect cutoffs(cora) == [600, if was_last { 600 } else { 300 }]
+  })
+}
+
+test "whatever fails, the cutoff is saved for every crew or for none" {
+  with_server(() => {
+    cora = send_both_out()
+    sent = simulate(() => put_cutoff(cora, 120))
+    saved = cutoffs(cora)
+    expect saved == [120, 120] or (saved == [600, 600] and sent.end is not :status(200))
+    expect site_status(cora, "north") == "assigned" and site_status(cora, "south") == "assigned"
+  })
+}
+
 // A server and a model of it, which are given the same random day. Places are on a small grid and
 // times are round, so that there are ties, and trips that end just at a cutoff.
 type Day { cora: TestClient, rng: random.Rng, model: Model = Model {} }
@@ -1710,6 +1755,23 @@ fn Day.enter_crew(edit self, name: Str) {
   reply = @cora.put("/crews/{name}", body.put("people", List<Text>()).finish())
   expect reply.status()
     == if @model.change_crew(name, base, cutoff, is_extension) { 200 } else { 409 }
+}
+
+// A few of these are in the past.
+fn Day.set_cutoff(edit self) {
+  (cutoff, is_extension) = (@model.now + 10 * @rng.between(-3, 50), @rng.chance(0.5))
+  reply = put_cutoff(@cora, cutoff, is_extension)
+  listed = @cora.get("/crews")
+  if @model.set_cutoff(cutoff, is_extension) {
+    expect reply.status() == 200 and reply.body == listed.body
+  } else {
+    expect is_refused(reply, 409, "crew_is_out")
+  }
+
+  for i, name in crew_names {
+    expect listed.text_at("crews.{i}.base") == @model.crews[name].base
+    expect minute_at(listed, "crews.{i}.cutoff") == @model.crews[name].cutoff
+  }
 }
 
 // Checks orders that were just given to a crew at `from`.
@@ -1907,7 +1969,7 @@ test "through a random day, the server agrees with a plain model" (seed: u64) {
     network_changes = [0.0, 0.3, 0.6][day.rng.below(3)]
     for step in 1..=40 {
       if day.rng.chance(network_changes) { day.change_network() }
-      match day.rng.below(16) {
+      match day.rng.below(17) {
         0 => day.enter_aftershock()
         1 => day.enter_road(day.pick(place_names), day.pick(place_names))
         2 => day.reopen(day.pick(site_names))
@@ -1919,6 +1981,7 @@ test "through a random day, the server agrees with a plain model" (seed: u64) {
         5 => day.enter_crew(day.pick(crew_names))
         6 => day.answer_one(day.pick(crew_names))
         7 => day.disturb_route(day.pick(crew_names))
+        8 => day.set_cutoff()
         else => day.work(day.pick(crew_names))
       }
 
@@ -1951,6 +2014,7 @@ fn set_up_team(name: Str) -> Customer {
   second = answer(worker, name, first, 2, good).text_at("orders.site")
   _ = worker.post("/crews/{name}/release", json.object().put("site", second).finish())
   _ = answer(worker, name, send_out(worker, name).text_at("site"), 1, `{"ground":"firm"}`)
+  _ = put_cutoff(cora, 600, is_extension: true)
   _ = cora.post("/sites/{first}/reopen", "")
   change = json.object().put("old_password", "{name}-mover password")
   _ = add_person(cora, "{name}-mover")

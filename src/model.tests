@@ -223,6 +223,17 @@ pub fn Model.change_crew(edit self, name: Str, base: Str, cutoff: Int, is_extens
   true
 }
 
+// Gives every crew the cutoff. Returns false if that's refused for any, and then none changes.
+pub fn Model.set_cutoff(edit self, cutoff: Int, is_extension: Bool) -> Bool {
+  var changed = copy self
+  for name, crew in @crews {
+    if not changed.change_crew(name, crew.base, cutoff, is_extension) { return false }
+  }
+
+  @crews = changed.crews
+  true
+}
+
 pub fn Model.leave(edit self, crew: Str, standing: Standing) {
   site = @crews[crew].site.take() else panic("the crew has a site")
   @set_standing(site, standing)
