@@ -12,7 +12,9 @@ pub fn add_routes(edit router: http.Router<Text>) {
   router.read("GET /crews", list)
   router.write("PUT /crews/:crew*", save)
   router.write("DELETE /crews/:crew", delete)
-  router.write("PUT /cutoff", set_cutoff)
+
+  // This has to be one change, and takes seconds if it expires 500 trips with very long routes.
+  router.with(http.Options { cpu: 10s }, group => group.write("PUT /cutoff", set_cutoff))
 }
 
 data CrewView is Json { name: Text, base: Text, cutoff: Moment, people: List<Text> }

@@ -1,6 +1,7 @@
 // Sending crews to sites.
 import error
 import ./coverage { Candidate, Coverage, count_in_range, is_in_range, total_gap }
+import ./routes { RoadMap, Routes }
 import ./state { Assignment, Crew, State }
 import ./travel { Planner, Shift }
 
@@ -165,10 +166,29 @@ pub fn assign(edit state: State, crew_name: Str, origin: Str, now: Moment) -> Id
 }
 
 // When a crew has to leave its site. If no road leads home, that's when it had planned to.
-fn time_to_leave(state: State, crew: Crew, site: Str, held: Assignment, now: Moment) -> Moment {
-  minutes_home =
-    planner_for(state, crew, site, now).minutes_home(site) else held.trip.times.minutes_home
-  crew.cutoff - 1m * minutes_home
+fn time_to_leave(map: Frozen<RoadMap>, crew: Crew, site: Str, held: Assignment) -> Moment {
+  quickest = Routes(map, :home, crew.base).minutes(site)
+  crew.cutoff - 1m * u32(quickest else held.trip.times.minutes_home)
+}
+
+fn map_for(state: State, bases: [Str]) -> Frozen<RoadMap> { Frozen.of(RoadMap(state.roads, bases)) }
+
+// `is_due` says that the crew holds a site, and its time to leave has come.
+fn replace_crew(edit state: State, name: Str, saved: Crew, is_extension: Bool, is_due: Bool) {
+  if state.crews.get(name) is some(crew) and state.assignment_of(name) is some((site, held)) {
+    if is_due {
+      // A crew that's due to have left its site may have, so a new cutoff or base can't keep it
+      // there. It still holds the site, in case it hasn't.
+      state.assignments.put(site, Assignment { ..held, is_expired: true })
+    } else if saved.cutoff > crew.cutoff and not held.is_expired and not is_extension {
+      fail error.conflict(
+        `The crew is out, so a later cutoff would extend its trip. To do that, send "is_extension":true.`,
+        code: "crew_is_out",
+      )
+    }
+  }
+
+  state.crews.put(name, saved)
 }
 
 // Adds a crew, or replaces one that may be out.
@@ -184,7 +204,8 @@ pub fn save_crew(edit state: State, name: Str, saved: Crew, is_extension: Bool, 
   // Nothing else is refused, and an extension never keeps a trip from expiring.
   claim if (old state).crews.row(name) is some(was)
       and (old state).assignment_of(name) is some((site, held)) {
-    is_over = held.is_expired or now >= time_to_leave(old state, was, site, held, now)
+    is_over =
+      held.is_expired or now >= time_to_leave(map_for(old state, [was.base]), was, site, held)
     fails == (saved.cutoff > was.cutoff and not is_over and not is_extension)
       and state.assignments.row(site)?.is_expired == some(is_over)
   } else {
@@ -193,25 +214,21 @@ pub fn save_crew(edit state: State, name: Str, saved: Crew, is_extension: Bool, 
 
   claim if succeeds { state.crews.row(name) == some(saved) } else { identical(state, old state) }
 
-  if state.crews.get(name) is some(crew) and state.assignment_of(name) is some((site, held)) {
-    if now >= time_to_leave(state, crew, site, held, now) {
-      // A crew that's due to have left its site may have, so a new cutoff or base can't keep it
-      // there. It still holds the site, in case it hasn't.
-      state.assignments.put(site, Assignment { ..held, is_expired: true })
-    } else if saved.cutoff > crew.cutoff and not held.is_expired and not is_extension {
-      fail error.conflict(
-        `The crew is out, so a later cutoff would extend its trip. To do that, send "is_extension":true.`,
-        code: "crew_is_out",
-      )
-    }
-  }
-
-  state.crews.put(name, saved)
+  is_due = state.crews.get(name) is some(crew)
+    and state.assignment_of(name) is some((site, held))
+    and now >= time_to_leave(map_for(state, [crew.base]), crew, site, held)
+  replace_crew(edit state, name, saved, is_extension, is_due)
 }
 
 // Saves every crew with this cutoff. If one is refused, the store undoes the others.
 pub fn set_cutoff(edit state: State, cutoff: Moment, is_extension: Bool, now: Moment) {
-  for (name, crew) in state.crews.all().to_list() {
-    save_crew(edit state, name, Crew { ..crew, cutoff }, is_extension, now)
+  crews = state.crews.all().to_list()
+
+  // Making the map takes far longer than searching it, so the crews share one.
+  map = map_for(state, crews.map(((_, crew)) => crew.base[..]))
+  for (name, crew) in crews {
+    is_due = state.assignment_of(name) is some((site, held))
+      and now >= time_to_leave(map, crew, site, held)
+    replace_crew(edit state, name, Crew { ..crew, cutoff }, is_extension, is_due)
   }
 }

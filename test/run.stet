@@ -16,8 +16,8 @@ data Aftershock { id: Text, time: Moment, latitude: F64, longitude: F64 }
 data Aftershocks is Json { aftershocks: List<Aftershock> }
 data Permanent { name: Text, latitude: F64, longitude: F64, answers: Map<Text, Text> }
 data Permanents is Json { stations: List<Permanent> }
-data Crew is Json { base: Text, cutoff: Moment, people: List<Text> }
-data Orders is Json { site: Text? }
+pub data Crew is Json { base: Text, cutoff: Moment, people: List<Text> }
+pub data Orders is Json { site: Text? }
 data Judged is Json { orders: Orders }
 data Summary { aftershocks: Int, surrounded: Int }
 data Coverage is Json { stations: Int, summary: Summary }
@@ -32,7 +32,7 @@ const good: Map<Text, Text> = Map.of_pairs([
 ])
 
 // Starts the server, and waits until it says that it's ready.
-fn start() -> exec.Child {
+pub fn start() -> exec.Child {
   program = settings.program("PROGRAM") else panic("PROGRAM isn't set")
   options = exec.Start {
     output: :pipe,
@@ -49,14 +49,23 @@ fn start() -> exec.Child {
   server
 }
 
-fn put(api: web.Client, path: Url, body: Str) {
+pub fn log_in() -> web.Client {
+  url = settings.url("URL") else panic("URL isn't set")
+  var api = web.Client { site: web.site(url) }
+  login = Login { name: "cora", password: "a long password" }
+  token = api.post_json<Session>("/login", json.encode(login)).token
+  api.auth = web.bearer_from_secret(copy token, url)
+  api
+}
+
+pub fn put(api: web.Client, path: Url, body: Str) {
   _ = api.request(path, web.Request { method: "PUT", body: :json(body) })
 }
 
 fn post(api: web.Client, path: Url, body: Str) { _ = api.post(path, :json(body)) }
 
 // The roads form one long chain, with the sites at its far end, so that routes are long too.
-fn enter_field(api: web.Client) {
+pub fn enter_field(api: web.Client) {
   for batch in 0..10 {
     roads = List.filled_by(500, i => {
       Road { from: "p{batch * 500 + i}", to: "p{batch * 500 + i + 1}", minutes: 1 }
@@ -124,11 +133,8 @@ fn install_stations(api: web.Client, count: Int) {
 fn main() { deploy(80) }
 
 pub fn deploy(stations: Int) {
-  url = settings.url("URL") else panic("URL isn't set")
-  var api = web.Client { site: web.site(url) }, server = start()
-  login = Login { name: "cora", password: "a long password" }
-  token = api.post_json<Session>("/login", json.encode(login)).token
-  api.auth = web.bearer_from_secret(copy token, url)
+  var server = start()
+  api = log_in()
   enter_field(api)
   install_stations(api, stations)
 
