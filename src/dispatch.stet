@@ -222,11 +222,67 @@ pub fn save_crew(edit state: State, name: Str, saved: Crew, is_extension: Bool, 
 
 // Saves every crew with this cutoff. If one is refused, the store undoes the others.
 pub fn set_cutoff(edit state: State, cutoff: Moment, is_extension: Bool, now: Moment) {
+  // Every crew gets the cutoff, and keeps its base and people.
+  claim if succeeds {
+    every name: Text {
+      state.crews.row(name) == (old state).crews.row(name).map(was => Crew { ..was, cutoff })
+    }
+  }
+
+  // Each site is held as it was, with its crew, trip and answers, though the trip may have expired.
+  claim every site: Text {
+    if (old state).assignments.row(site) is some(held) {
+      state.assignments.row(site) is some(kept)
+        and (kept == held or kept == Assignment { ..held, is_expired: true })
+    } else {
+      state.assignments.row(site) is none
+    }
+  }
+
+  // A trip never gains time from a later cutoff, unless that was called an extension.
+  claim every name: Text {
+    if (old state).crews.row(name) is some(was)
+        and (old state).assignment_of(name) is some((site, _))
+        and not is_extension {
+      (state.crews.row(name) is some(crew) and crew.cutoff <= was.cutoff)
+        or state.assignments.row(site)?.is_expired == some(true)
+    }
+  }
+
+  // Nor does it outlive a cutoff that has passed, whatever this is called.
+  claim if succeeds {
+    every site: Text {
+      if state.assignments.row(site) is some(held)
+          and (old state).crews.row(held.crew) is some(was)
+          and now >= was.cutoff {
+        held.is_expired
+      }
+    }
+  }
+
+  // Only a later cutoff for a crew that's out is refused, so it can always be brought forward.
+  claim if fails {
+    not is_extension and any (_, held) in (old state).assignments.entries() {
+      not held.is_expired and (old state).crews.row(held.crew) is some(was) and cutoff > was.cutoff
+    }
+  }
+
   crews = state.crews.all().to_list()
 
   // Making the map takes far longer than searching it, so the crews share one.
   map = map_for(state, crews.map(((_, crew)) => crew.base[..]))
-  for (name, crew) in crews {
+  for done, (name, crew) in crews {
+    invariant every i in done..crews.size { state.crews.row(crews[i].0) == some(crews[i].1) }
+    invariant every i in 0..done {
+      every site: Text {
+        if state.assignments.row(site) is some(held)
+            and held.crew == crews[i].0
+            and now >= crews[i].1.cutoff {
+          held.is_expired
+        }
+      }
+    }
+
     is_due = state.assignment_of(name) is some((site, held))
       and now >= time_to_leave(map, crew, site, held)
     replace_crew(edit state, name, Crew { ..crew, cutoff }, is_extension, is_due)
