@@ -145,6 +145,12 @@ NOTES.md has the finer rules.
   expired trip leads to no more work. It's proved that saving a later cutoff for a crew that holds
   a site is refused or leaves its trip expired, unless it's called an extension, and that the flag
   never keeps a trip from expiring. Working out the time to leave for this is only tested.
+- **The cutoff for all crews.** It's proved that setting it gives it to every crew, and changes no
+  crew's base or people, and no site's holder, trip or answers, except that a trip may expire. It's
+  proved that no trip outlives a cutoff that has passed, or gains time unless it's an extension, and
+  that nothing is refused but a later cutoff for a crew whose trip hasn't expired, without the flag.
+  That just the trips whose time to leave has come expire is only tested. So is that the reply
+  shows what was saved, and that a refused request changes nothing.
 - **Where a trip starts.** It's proved that the remedy, next trip or way home that follows a report
   starts from the place that the report gives, and that such work gets the crew back before its
   cutoff. It's proved that an incomplete report from elsewhere is refused, as is a dispatch or a
@@ -176,3 +182,5 @@ Tests also compare the server with a plain model (src/model.tests) through rando
 and cover crashes, retries and crews that ask at once. test/run.stet runs the built server with 500
 sites, 10,000 road times, 200 permanent stations and a range. There a report and the next choice take
 about 0.1 s at worst, and so does a request that changes all 200 stations.
+test/every_crew.stet sets the cutoff with a crew at each of those sites. That takes about 0.3 s, or
+2.3 s if it expires all 500 trips, whose routes there pass through thousands of places.
