@@ -118,65 +118,69 @@ all night.
 NOTES.md has the finer rules.
 
 ## What's proved, and what isn't
-- **Stations.** It's proved that answers pass exactly when all four are good, that a report makes a
-  station exactly when its round's latest answers pass, and that no answer outlasts a remedy. It's
-  also proved that a station is at the position that a crew held, and that the coverage is worked
-  out from every installed site and every permanent station whose saved answers all pass, and from
-  nothing else. Which poor answers get a remedy is only tested, and so is that sending a permanent
-  station again replaces its answers. That one that counts isn't moved, and that none shares a name
-  with a site, is checked on every change.
+- **Stations.** It's proved that a crew's site becomes a station exactly when the round's answers are
+  all good, that no answer outlasts a remedy, and that a station is at the position that its crew
+  held. It's proved that the coverage counts every installed site and every permanent station whose
+  saved answers all pass, and nothing else. Keeping a round's latest answers, when they come in
+  several reports, is only tested. So are which poor answers get a remedy, and that sending a
+  permanent station again replaces its answers. Every change is checked for moving a permanent
+  station that counts, or letting one share a name with a site.
 - **Gaps.** It's proved that each aftershock's gap is the widest between its bearings to the
   stations in its range, across north too, that a station beyond the range never changes it, and
   that the summary's figures are those of these gaps. It's proved that the present coverage and the
   choice of a site use the saved range. It's proved which aftershocks are in the cluster, but only
   tested that none is in it twice. Working out bearings and distances from positions is only tested,
-  against outside values from around the globe. So are `in_range`, `nearest_km` and copying the
-  figures into the reports.
-- **History.** Given the stations that a request gained and lost, and a range, it's proved that each
-  summary is that of the network at its step. Finding those stations, their order, passing on the
-  range and copying the figures into the entries are only tested.
-- **One crew to a site.** A site has room for one assignment, and it's proved that no request
-  hands a held site to another crew, or sends a crew to a site that isn't open. That a held site
-  stays as it is, and that no two sites have the same coordinates, is checked on every change.
-- **Cutoffs.** It's proved that no trip is saved unless its drive out, work and drive home end
-  before the crew's cutoff, that its drives follow recorded roads to the site and then to the base
-  and take those roads' times, and that it allows the site's `work_minutes`, or a remedy's time.
-  It's also proved that replacing a cutoff that has passed expires the crew's trip, and that an
-  expired trip leads to no more work. It's proved that saving a later cutoff for a crew that holds
-  a site is refused or leaves its trip expired, unless it's called an extension, and that the flag
-  never keeps a trip from expiring. Working out the time to leave for this is only tested.
-- **The cutoff for all crews.** It's proved that setting it gives it to every crew, and changes no
-  crew's base or people, and no site's holder, trip or answers, except that a trip may expire. It's
-  proved that no trip outlives a cutoff that has passed, or gains time unless it's an extension, and
-  that nothing is refused but a later cutoff for a crew whose trip hasn't expired, without the flag.
-  That just the trips whose time to leave has come expire is only tested. So is that the reply
-  shows what was saved, and that a refused request changes nothing.
+  against outside values from around the globe. So are the count of `stations`, `in_range` and
+  `nearest_km`.
+- **History.** It's proved that, as stations are gained and lost one by one, each summary is that of
+  the network at that step. Finding the stations, their order, the cluster and the range for a
+  request's entries is only tested.
+- **One crew to a site.** It's proved that no request hands a held site to another crew, or sends a
+  crew to a site that isn't open. That a held site stays as it is, and that no two sites have the
+  same coordinates, is checked on every change.
+- **Cutoffs.** It's proved that no trip is given unless its drive out, work and drive home end before
+  the crew's cutoff. Its drives follow recorded roads at those roads' times, and it allows the
+  site's `work_minutes`, or a remedy's time. It's proved that a crew that holds a site gains no time
+  from a later cutoff, unless that's called an extension.
+- **Trips that have run out.** A trip expires if its crew is saved, or gets a cutoff, after its time
+  to leave. It's proved that an expired trip leads to no more work, and that replacing a cutoff that
+  has passed always expires the trip, even in an extension. Working out the time to leave is only
+  tested. **Time alone doesn't expire a trip,** so a quicker road home can revive one that has run
+  out. That's a bug, which REVIEWS.md describes.
+- **The cutoff for all crews.** It's proved that every crew gets it, and keeps its base, people,
+  site, trip and answers, though the trip may expire. It's proved that the only thing refused is a
+  later cutoff, without `is_extension`, for a crew whose trip hasn't expired. It's only tested that
+  trips expire just when their time to leave has come, and that a refused request changes nothing.
 - **Where a trip starts.** It's proved that the remedy, next trip or way home that follows a report
   starts from the place that the report gives, and that such work gets the crew back before its
   cutoff. It's proved that an incomplete report from elsewhere is refused, as is a dispatch or a
   report from an unknown place. Which places are known is only tested, and so is that a dispatch
   starts at the request's `at`.
-- **Orders.** It's proved that any route in a crew's orders follows the roads as they now are, that
-  the way home ends at its base, and that orders to install leave time to get there by the cutoff.
-  It's proved that they never change its route out or bring its arrival forward, and that its
-  route out can't turn it back once it has answered. The other reasons for turning back are only
-  tested, and so is getting a way home if there is one.
+- **Orders.** It's proved that any route in a crew's orders follows the roads as they now are, and
+  that a crew that leaves its site before `leave_before` has time to get to its base by the cutoff.
+  It's proved that `arrives` is never sooner than was first planned, and that the route out stays
+  the same until the crew answers, after which that route can't turn it back. It's only tested that
+  a crew isn't turned back for nothing on its way out, and that it gets a way home if there is one.
 - **Setting out late.** It's proved that a crew that sets out before `set_out_before` has time for
   the drive, the work and the way home in those orders, and that this limit gives it all the time
   that its trip has to spare.
-- **The best site.** It's proved that a crew that's dispatched or sent on gets a site if there's an
-  aftershock and any recorded roads put in reach an open, unheld one that's in range of the cluster,
-  and that it gets no other kind. It's proved that no such site would leave a smaller mean gap
-  around the cluster, counting the stations of both kinds and the held sites. It's also proved that
-  a new trip's drives are the quickest, and that ties go to the most aftershocks in range, the
-  spread, the drive and the name, in that order. Measuring the spread is only tested.
+- **The best site.** It's proved that the choice finds a site exactly when one is open, unheld, in
+  reach and in range of the cluster, and that no other such site would leave a smaller mean gap,
+  counting the stations of both kinds and the held sites. It's proved that it goes by the quickest
+  drives, and that ties go to the most aftershocks in range, the spread, the drive and the name, in
+  that order. Measuring the spread is only tested. So is that a dispatch, or the end of a visit,
+  leads to this choice rather than sending the crew home.
 - **Access** is tested for each role. That only a coordinator enters sites, roads, aftershocks,
   crews, permanent stations and the range, and who may speak for a crew, is also checked on every
   change.
 
-The proofs cover the calls that return, so they don't rule out a panic, which fails its request and
-saves nothing. They take the store's word for what its tables do, and start from the stored rows:
-that a request's values are saved as they were sent is only tested.
+The proofs share these limits:
+- Times are proved for the roads and the cutoff as they are when the orders are given. If those
+  change, the new orders still assume that the crew set out at once, and hasn't turned back.
+- They start from the stored rows, and take the store's word for what its tables do. That a request's
+  values are saved as they were sent, and copied rightly into replies and the history, is only
+  tested.
+- They don't rule out a panic, which fails its request and saves nothing.
 
 Tests also compare the server with a plain model (src/model.tests) through random days of fieldwork,
 and cover crashes, retries and crews that ask at once. test/run.stet runs the built server with 500
