@@ -1657,6 +1657,96 @@ test "whatever fails, the cutoff is saved for every crew or for none" {
   })
 }
 
+// The minute at which the first day's clock shows this time.
+fn clock(hour: Int, minute: Int = 0) -> Int { 60 * (hour - 9) + minute }
+
+fn wait_until(minute: Int) { wait(minute_zero + 1m * minute - Clock.now()) }
+
+// Sends them in one request. Each goes both ways.
+fn put_roads(client: TestClient, roads: [(Str, Str, Int)]) {
+  entries = roads.map(((from, to, minutes)) => {
+    json.object().put("from", from).put("to", to).put("minutes", minutes).finish()
+  })
+
+  expect client.post("/roads", "\{\"roads\":[{entries.join(",")}]}").status() == 204
+}
+
+// One aftershock, the site north, and the crew alpha. Returns the coordinator.
+fn set_up_north(roads: [(Str, Str, Int)], cutoff: Int = 540) -> TestClient {
+  cora = log_in("cora")
+  expect put_aftershock(cora, "a1", at_minute(-60), 0.0, 0.0).status() == 204
+  expect put_site(cora, "north", 0.2, 0.0).status() == 200
+  put_roads(cora, roads)
+  expect put_alpha(cora, cutoff).status() == 200
+  cora
+}
+
+fn add_south(client: TestClient) {
+  expect put_site(client, "south", -0.2, 0.0).status() == 200
+  put_roads(client, [("camp", "south", 20)])
+}
+
+fn orders_of(client: TestClient, crew: Str) -> Reply { client.get("/crews/{crew}/orders") }
+
+fn release_north(client: TestClient) {
+  expect client.post("/crews/alpha/release", `{"site":"north"}`).status() == 204
+}
+
+fn restart() {
+  kill()
+  start([])
+}
+
+test "a repeated dispatch is refused once its crew has been turned back, or has lost the site" {
+  with_server(() => {
+    cora = set_up_north([("camp", "north", 10)])
+    keyed = cora.with_header("idempotency-key", "k1")
+    first = send_out(keyed, "alpha")
+    expect first.text_at("site") == "north" and minute_at(first, "leave_before") == clock(17, 50)
+    expect send_out(keyed, "alpha").body == first.body
+    restart()
+    expect send_out(keyed, "alpha").body == first.body
+
+    _ = put_cutoff(cora, clock(10))
+    refused = send_out(keyed, "alpha")
+    expect is_refused(refused, 409, "orders_changed")
+    expect refused.text_at("message").contains("first request was saved")
+    expect refused.text_at("message").contains("ask for its orders")
+    expect cora.get("/sites").text_at("sites.0.held_by") == "alpha"
+    expect orders_of(cora, "alpha").text_at("action") == "turn_back"
+
+    release_north(cora)
+    _ = put_crew(cora, "bravo", "18:00")
+    expect send_out(cora, "bravo").text_at("site") == "north"
+    expect is_refused(send_out(keyed, "alpha"), 409, "orders_changed")
+    expect cora.get("/sites").text_at("sites.0.held_by") == "bravo"
+
+    expect cora.delete("/crews/alpha").status() == 204
+    expect is_refused(send_out(keyed, "alpha"), 409, "orders_changed")
+  })
+}
+
+test "a repeated report is refused once the times in its orders have changed" {
+  with_server(() => {
+    cora = set_up_north([("camp", "north", 10)])
+    add_south(cora)
+    expect send_out(cora, "alpha").text_at("site") == "north"
+    wait_until(clock(10, 40))
+    keyed = cora.with_header("idempotency-key", "k2")
+    first = answer(keyed, "alpha", "north", 1, good)
+    expect first.text_at("verdict") == "installed" and first.text_at("orders.site") == "south"
+    expect minute_at(first, "orders.leave_before") == clock(17, 40)
+    expect answer(keyed, "alpha", "north", 1, good).body == first.body
+
+    _ = put_cutoff(cora, clock(17))
+    expect is_refused(answer(keyed, "alpha", "north", 1, good), 409, "orders_changed")
+    orders = orders_of(cora, "alpha")
+    expect orders.text_at("action") == "install" and orders.text_at("site") == "south"
+    expect minute_at(orders, "leave_before") == clock(16, 40)
+    expect cora.get("/coverage/history").int_at("history.size") == 1
+  })
+}
+
 // A server and a model of it, which are given the same random day. Places are on a small grid and
 // times are round, so that there are ties, and trips that end just at a cutoff.
 type Day { cora: TestClient, rng: random.Rng, model: Model = Model {} }
