@@ -454,6 +454,11 @@ test "any coordinator may speak for a crew, but a crew's people aren't coordinat
 const good = `{"ground":"rock","noise":"quiet","sunlight":"open","recording":"clean"}`
 const loose = `{"ground":"loose","noise":"quiet","sunlight":"open","recording":"clean"}`
 
+fn report_body(site: Str, round: Int, answers: Str, at: Str?) -> Text {
+  place = if at is some(name) { ",\"at\":{json.quote(name)}" } else { "" }
+  "\{\"site\":\"{site}\",\"round\":{round},\"answers\":{answers}{place}}"
+}
+
 fn answer(
   client: TestClient,
   crew: Str,
@@ -462,11 +467,7 @@ fn answer(
   answers: Str,
   at: Str? = none,
 ) -> Reply {
-  place = if at is some(name) { ",\"at\":{json.quote(name)}" } else { "" }
-  client.post(
-    "/crews/{crew}/checks",
-    "\{\"site\":\"{site}\",\"round\":{round},\"answers\":{answers}{place}}",
-  )
+  client.post("/crews/{crew}/checks", report_body(site, round, answers, at))
 }
 
 fn site_status(client: TestClient, site: Str) -> Text {
@@ -1749,7 +1750,10 @@ test "a repeated report is refused once the times in its orders have changed" {
 
 // A server and a model of it, which are given the same random day. Places are on a small grid and
 // times are round, so that there are ties, and trips that end just at a cutoff.
-type Day { cora: TestClient, rng: random.Rng, model: Model = Model {} }
+type Day { cora: TestClient, rng: random.Rng, model: Model = Model {}, saved: List<Saved> = [] }
+
+// A dispatch or a report that was saved, and its reply.
+data Saved { crew: Text, route: Text, key: Text, body: Text, reply: Reply }
 
 const site_names: List<Text> = ["a", "b", "c", "d", "e", "f", "g", "h", "i", "j"]
 const place_names: List<Text> = site_names + ["camp", "ford"]
@@ -1896,10 +1900,32 @@ fn Day.expect_route(self, route_json: Str, from: Str, to: Str) {
   expect @model.quickest(from, to) == some(legs.sum())
 }
 
+// Sends a dispatch or a report with a key of its own, so that it can be retried.
+fn Day.send(edit self, crew: Str, route: Str, body: Str) -> Reply {
+  key = "key-{@saved.size}"
+  reply = @cora.with_header("idempotency-key", key).post("/crews/{crew}/{route}", body)
+  if reply.status() == 200 { @saved.push(Saved { crew, route, key, body, reply }) }
+  reply
+}
+
+// Repeats one of the latest few. It may only say `install` if those are the crew's orders now.
+fn Day.retry(edit self) {
+  if @saved.is_empty() { return }
+  first = @saved[@saved.size - 1 - @rng.below(min(@saved.size, 4))]
+  reply = @cora.with_header("idempotency-key", first.key)
+    .post("/crews/{first.crew}/{first.route}", first.body)
+  given = if first.route == "checks" { first.reply.json_at("orders") } else { first.reply.body }
+  if given.contains(`"action":"install"`) and given != orders_of(@cora, first.crew).body {
+    expect is_refused(reply, 409, "orders_changed")
+  } else {
+    expect reply.status() == 200 and reply.body == first.reply.body
+  }
+}
+
 fn Day.work(edit self, crew: Str) {
   site = @model.crews[crew].site else {
     from = @typed_place()
-    reply = @cora.post("/crews/{crew}/dispatch", json.object().put("at", from).finish())
+    reply = @send(crew, "dispatch", json.object().put("at", from).finish())
     if @refuses_place(reply, crew, from) { return }
     @model.send(crew, from)
     return @expect_orders(reply, "", crew, from)
@@ -1919,7 +1945,7 @@ fn Day.work(edit self, crew: Str) {
   }
 
   at = @report_place()
-  reply = answer(@cora, crew, site, @model.crews[crew].round, answers, at)
+  reply = @send(crew, "checks", report_body(site, @model.crews[crew].round, answers, at))
   if @refuses_place(reply, crew, at else site) { return }
   expect reply.text_at("verdict") == @model.report(crew, site, finding, at else site)
   @expect_orders(reply, "orders.", crew, at else site)
@@ -1956,7 +1982,8 @@ fn Day.disturb_route(edit self, crew: Str) {
 fn Day.answer_one(edit self, crew: Str) {
   site = @model.crews[crew].site else return
   at = @report_place()
-  reply = answer(@cora, crew, site, @model.crews[crew].round, `{"ground":"firm"}`, at)
+  body = report_body(site, @model.crews[crew].round, `{"ground":"firm"}`, at)
+  reply = @send(crew, "checks", body)
   if @refuses_place(reply, crew, at else site) { return }
   if (at else site) != site {
     expect reply.text_at("error") == "not_at_site"
@@ -2042,18 +2069,29 @@ fn Day.expect_history(self) {
   })
 }
 
+fn Day.new(seed: u64) -> Day {
+  var day = Day { cora: log_in("cora"), rng: random.new(seed) }
+  for name in site_names {
+    day.enter_site(name)
+    for _ in 0..2 { day.enter_road(day.pick(place_names), name) }
+    if day.rng.chance(0.4) { day.enter_road(name, day.pick(["camp", "ford"])) }
+  }
+
+  for _ in 0..day.rng.below(8) { day.enter_aftershock() }
+  for name in crew_names { day.enter_crew(name) }
+  day
+}
+
+fn Day.pass_time(edit self) {
+  minutes = 10 * @rng.between(1, 8)
+  wait(1m * minutes)
+  @model.now += minutes
+}
+
 test "through a random day, the server agrees with a plain model" (seed: u64) {
   set_time_limit(2m)
   with_server(() => {
-    var day = Day { cora: log_in("cora"), rng: random.new(seed) }
-    for name in site_names {
-      day.enter_site(name)
-      for _ in 0..2 { day.enter_road(day.pick(place_names), name) }
-      if day.rng.chance(0.4) { day.enter_road(name, day.pick(["camp", "ford"])) }
-    }
-
-    for _ in 0..day.rng.below(8) { day.enter_aftershock() }
-    for name in crew_names { day.enter_crew(name) }
+    var day = Day(seed)
 
     // Some days have no permanent stations and no range.
     network_changes = [0.0, 0.3, 0.6][day.rng.below(3)]
@@ -2063,11 +2101,7 @@ test "through a random day, the server agrees with a plain model" (seed: u64) {
         0 => day.enter_aftershock()
         1 => day.enter_road(day.pick(place_names), day.pick(place_names))
         2 => day.reopen(day.pick(site_names))
-        3 | 4 => {
-          minutes = 10 * day.rng.between(1, 8)
-          wait(1m * minutes)
-          day.model.now += minutes
-        }
+        3 | 4 => day.pass_time()
         5 => day.enter_crew(day.pick(crew_names))
         6 => day.answer_one(day.pick(crew_names))
         7 => day.disturb_route(day.pick(crew_names))
@@ -2079,6 +2113,35 @@ test "through a random day, the server agrees with a plain model" (seed: u64) {
       if step % 10 == 0 { day.expect_reports() }
     }
 
+    day.expect_history()
+  })
+}
+
+test "through a stormy day, every order that's given or repeated is still safe" (seed: u64) {
+  set_time_limit(2m)
+  with_server(() => {
+    var day = Day(seed)
+    day.enter_aftershock()
+
+    // Most steps change something under a crew that's out.
+    for _ in 0..60 {
+      crew = day.pick(crew_names)
+      if day.model.crews[crew].site is none { day.work(crew) }
+      match day.rng.below(16) {
+        0 | 1 => day.pass_time()
+        2 | 3 => day.enter_crew(crew)
+        4 => day.set_cutoff()
+        5 => day.answer_one(crew)
+        6 | 7 | 8 => day.work(crew)
+        9 => day.enter_road(day.pick(place_names), day.pick(place_names))
+        else => day.disturb_route(crew)
+      }
+
+      day.retry()
+      day.expect_standing_orders()
+    }
+
+    day.expect_reports()
     day.expect_history()
   })
 }
