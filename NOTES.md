@@ -27,6 +27,8 @@
 9. Setting the cutoff for all crews never changes a crew's base or people, or takes a site from it.
 10. The reply to that shows the cutoff that each crew really has, and a refused request changes
     nothing.
+11. No reply, even to a retry, tells a crew to install at a site that it doesn't hold, or on a trip
+    that no longer fits.
 
 ## Other rules
 - The cluster is the latest 200 aftershocks within 72 hours of the newest one. Each weighs the same.

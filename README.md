@@ -59,7 +59,9 @@ api GET /coverage/history
 | | `GET`, `POST /people`, `DELETE /people/:name` | A new person may have `"is_coordinator":true` |
 
 Roads, aftershocks and the history come in pages: pass a reply's `next` as `?cursor=`. A write that
-repeats an `idempotency-key` header gets its first reply again.
+repeats an `idempotency-key` header gets its first reply again. But if a dispatch or a report gave
+orders to install, and those aren't exactly the crew's orders now, its repeat gets 409
+`orders_changed` and changes nothing. The first request was saved, so the crew asks for its orders.
 
 A permanent station counts, as a crew's does, while its operator's four `answers` all pass. A request
 saves nothing if it would move one that counts (409 `installed`), uses a site's name (409

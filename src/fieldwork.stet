@@ -28,6 +28,28 @@ fn show_orders(_: SignedIn<Text>, request: Request, crew: Name) -> Orders {
   })
 }
 
+// A repeated request gets its first reply from the store, however old. This refuses one whose
+// orders to install aren't the crew's orders now.
+fn unless_outdated(request: Request, crew: Str, take reply: Response) -> Response {
+  if not reply.is_repeat { return reply }
+
+  // A report's reply has orders in it, and a dispatch's is just the orders.
+  body = json.parse(reply.bytes() else panic("a stored reply has a body"))
+  given = if body.at("orders").has_value() { body.at("orders") } else { body.root() }
+  if given.at("action").text() != "install" { return reply }
+
+  now = Clock.now()
+  standing = database.read(request, state => {
+    orders.current(state, crew, state.crews.get(crew) else return none, now)
+  })
+
+  if standing is some(current) and json.encode(current) == given.json() { return reply }
+  fail error.conflict(
+    "The first request was saved, but its orders have changed. The crew should ask for its orders.",
+    code: "orders_changed",
+  )
+}
+
 // The crew always says where it is, since a remembered place could be a day old.
 data Departure is Json { at: Text }
 
@@ -37,17 +59,21 @@ fn send_out(
   crew: Name,
   departure: Departure,
 ) -> Response {
-  database.write(request, caller, (state, tx) => {
+  reply = database.write(request, caller, (state, tx) => {
     found = access.own_crew(state, tx, crew)
     http.json_of(200, orders.send_on(edit state, crew, found, departure.at, tx.now))
   })
+
+  unless_outdated(request, crew, reply)
 }
 
 fn report_checks(caller: SignedIn<Text>, request: Request, crew: Name, report: Report) -> Response {
-  database.write(request, caller, (state, tx) => {
+  reply = database.write(request, caller, (state, tx) => {
     found = access.own_crew(state, tx, crew)
     http.json_of(200, orders.after_report(edit state, crew, found, report, tx.now))
   })
+
+  unless_outdated(request, crew, reply)
 }
 
 // This doesn't send the crew on, since it could be anywhere along its route.

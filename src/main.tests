@@ -452,6 +452,7 @@ test "any coordinator may speak for a crew, but a crew's people aren't coordinat
 }
 
 const good = `{"ground":"rock","noise":"quiet","sunlight":"open","recording":"clean"}`
+const rock = `{"ground":"rock"}`
 const loose = `{"ground":"loose","noise":"quiet","sunlight":"open","recording":"clean"}`
 
 fn report_body(site: Str, round: Int, answers: Str, at: Str?) -> Text {
@@ -1661,7 +1662,8 @@ test "whatever fails, the cutoff is saved for every crew or for none" {
 // The minute at which the first day's clock shows this time.
 fn clock(hour: Int, minute: Int = 0) -> Int { 60 * (hour - 9) + minute }
 
-fn wait_until(minute: Int) { wait(minute_zero + 1m * minute - Clock.now()) }
+// Ends just after that minute begins, since the server's clock can be a millisecond behind ours.
+fn wait_until(minute: Int) { wait(minute_zero + 1m * minute + 10ms - Clock.now()) }
 
 // Sends them in one request. Each goes both ways.
 fn put_roads(client: TestClient, roads: [(Str, Str, Int)]) {
@@ -1745,6 +1747,45 @@ test "a repeated report is refused once the times in its orders have changed" {
     expect orders.text_at("action") == "install" and orders.text_at("site") == "south"
     expect minute_at(orders, "leave_before") == clock(16, 40)
     expect cora.get("/coverage/history").int_at("history.size") == 1
+  })
+}
+
+test "a repeated dispatch is refused once the time to leave has come, though nothing was changed" {
+  with_server(() => {
+    keyed = set_up_north([("camp", "north", 10)]).with_header("idempotency-key", "k1")
+    first = send_out(keyed, "alpha")
+    wait_until(clock(17, 49))
+    expect send_out(keyed, "alpha").body == first.body
+    wait_until(clock(17, 50))
+    expect is_refused(send_out(keyed, "alpha"), 409, "orders_changed")
+  })
+}
+
+test "a repeat of a request that gave no work still gets its first reply" {
+  with_server(() => {
+    cora = set_up_north([("camp", "north", 10)], cutoff: clock(10))
+    (k1, k2) =
+      (cora.with_header("idempotency-key", "k1"), cora.with_header("idempotency-key", "k2"))
+    sent_home = send_out(k1, "alpha")
+    _ = put_cutoff(cora, clock(18))
+    _ = send_out(cora, "alpha")
+    expect is_sent_home(sent_home) and send_out(k1, "alpha").body == sent_home.body
+
+    _ = put_cutoff(cora, clock(10))
+    turned_back = answer(k2, "alpha", "north", 1, rock)
+    release_north(cora)
+    expect turned_back.text_at("orders.action") == "turn_back"
+    expect answer(k2, "alpha", "north", 1, rock).body == turned_back.body
+    expect is_refused(answer(k2, "alpha", "north", 1, good), 409, "key_reused")
+  })
+}
+
+test "a retry that overtakes its first request gets the same orders" {
+  with_server(() => {
+    keyed = set_up_north([("camp", "north", 10)]).with_header("idempotency-key", "k1")
+    replies = simulate(only: [], () => tasks.map_index(3, _ => send_out(keyed, "alpha")))
+    expect replies[0].text_at("site") == "north"
+    expect replies.all(reply => reply.body == replies[0].body)
   })
 }
 
