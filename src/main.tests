@@ -1789,6 +1789,122 @@ test "a retry that overtakes its first request gets the same orders" {
   })
 }
 
+fn action_of(client: TestClient, crew: Str) -> Text { orders_of(client, crew).text_at("action") }
+
+// North is 120 minutes away, so alpha has to leave it at 16:00. Returns the coordinator at 17:00.
+fn open_bridge_at(minute: Int) -> TestClient {
+  cora = set_up_north([("camp", "north", 120)])
+  _ = send_out(cora, "alpha")
+  wait_until(clock(15))
+  _ = answer(cora, "alpha", "north", 1, rock)
+  wait_until(minute)
+  put_roads(cora, [("camp", "bridge", 10), ("bridge", "north", 10)])
+  if minute < clock(17) { wait_until(clock(17)) }
+  cora
+}
+
+test "a quicker road doesn't call back a crew whose time to leave has come" {
+  with_server(() => {
+    cora = open_bridge_at(each(clock(16), clock(17)))
+    orders = orders_of(cora, "alpha")
+    expect orders.text_at("action") == "turn_back" and orders.int_at("way_home.minutes") == 20
+    expect put_cutoff(cora, clock(20), is_extension: true).status() == 200
+    expect orders_of(cora, "alpha").body == orders.body
+    restart()
+    expect orders_of(cora, "alpha").body == orders.body
+
+    done = answer(cora, "alpha", "north", 1, good)
+    expect done.text_at("verdict") == "installed" and done.text_at("orders.action") == "go_home"
+    expect done.text_at("orders.reason") == "trip_expired"
+  })
+}
+
+test "a quicker road gives a crew longer if it opens before the time to leave" {
+  with_server(() => {
+    orders = orders_of(open_bridge_at(clock(15, 59)), "alpha")
+    expect orders.text_at("action") == "install"
+    expect minute_at(orders, "leave_before") == clock(17, 40)
+  })
+}
+
+test "closing the road home doesn't let a trip that has run out be extended" {
+  with_server(() => {
+    cora = set_up_north([("camp", "north", 10)])
+    _ = send_out(cora, "alpha")
+    wait_until(clock(10))
+    _ = answer(cora, "alpha", "north", 1, rock)
+    put_roads(cora, [("camp", "north", 180)])
+    flooded = orders_of(cora, "alpha")
+    expect flooded.text_at("action") == "install"
+    expect minute_at(flooded, "leave_before") == clock(15)
+
+    wait_until(clock(17))
+    expect cora.delete("/roads/camp/north").status() == 204
+    is_extension = each(true, false)
+    if each(true, false) {
+      expect put_cutoff(cora, clock(21), is_extension).status() == 200
+    } else {
+      expect put_alpha(cora, clock(21), is_extension).status() == 200
+    }
+
+    put_roads(cora, [("camp", "north", 180)])
+    expect action_of(cora, "alpha") == "turn_back" and cutoffs(cora) == [clock(21)]
+  })
+}
+
+test "undoing a mistyped cutoff, road or base doesn't bring back the trip that it ended" {
+  with_server(() => {
+    cora = set_up_north([("camp", "north", 10)])
+    _ = send_out(cora, "alpha")
+    match each(0..4) {
+      0 => {
+        expect put_cutoff(cora, clock(10)).status() == 200
+        expect put_cutoff(cora, clock(18), is_extension: true).status() == 200
+      }
+      1 => {
+        expect cora.delete("/roads/camp/north").status() == 204
+        put_roads(cora, [("camp", "north", 10)])
+      }
+      2 => for minutes in [1000, 10] { put_roads(cora, [("camp", "north", minutes)]) }
+      else => for base in ["Camp", "camp"] {
+        expect put_crew_at(cora, "alpha", base, clock(18)).status() == 200
+      }
+    }
+
+    expect action_of(cora, "alpha") == "turn_back"
+    expect answer(cora, "alpha", "north", 1, rock).text_at("orders.action") == "turn_back"
+    expect action_of(cora, "alpha") == "turn_back"
+
+    release_north(cora)
+    again = send_out(cora, "alpha")
+    expect again.text_at("action") == "install" and again.text_at("site") == "north"
+  })
+}
+
+test "an answer doesn't call back a crew that the road out has turned back" {
+  with_server(() => {
+    cora = set_up_north([("camp", "north", 10)])
+    _ = send_out(cora, "alpha")
+    _ = put_road(cora, "camp", "north", 500, both_ways: false)
+    (answers, verdict, action) =
+      each((rock, "incomplete", "turn_back"), (loose, "out_of_time", "go_home"))
+    late = answer(cora, "alpha", "north", 1, answers)
+    expect late.text_at("verdict") == verdict and late.text_at("orders.action") == action
+  })
+}
+
+test "time alone expires a trip" {
+  with_server(() => {
+    cora = set_up_north([("camp", "north", 10)])
+    _ = send_out(cora, "alpha")
+    (minute, reason) = each((clock(17, 49), "no_site_in_reach"), (clock(17, 50), "trip_expired"))
+    wait_until(minute)
+    done = answer(cora, "alpha", "north", 1, good)
+    expect done.text_at("verdict") == "installed" and done.text_at("orders.action") == "go_home"
+    expect done.text_at("orders.reason") == reason
+  })
+}
+
 // A server and a model of it, which are given the same random day. Places are on a small grid and
 // times are round, so that there are ties, and trips that end just at a cutoff.
 type Day { cora: TestClient, rng: random.Rng, model: Model = Model {}, saved: List<Saved> = [] }
