@@ -1938,8 +1938,9 @@ fn Day.enter_road(edit self, from: Str, to: Str) {
   if from == to { return }
   (minutes, both_ways) = (10 * @rng.between(1, 6), @rng.chance(0.7))
   expect put_road(@cora, from, to, minutes, both_ways).status() == 204
-  @model.roads[(from, to)] = minutes
-  if both_ways { @model.roads[(to, from)] = minutes }
+  var changes: List<((Text, Text), Int?)> = [((from, to), minutes)]
+  if both_ways { changes.push(((to, from), minutes)) }
+  @model.change_roads(changes)
 }
 
 // Some are too old to be in the cluster, and one that's entered again has moved.
@@ -2037,8 +2038,10 @@ fn Day.expect_orders(edit self, reply: Reply, orders: Str, name: Str, from: Str)
     @model.crews[name].trip.route = json.decode<List<Text>>(reply.json_at("{orders}route_out"))
   }
 
-  if crew.site is none and reply.text_at("{orders}reason") != "trip_expired" {
-    expect reply.text_at("{orders}reason") == @model.idle_reason(crew, from)
+  if crew.site is none {
+    is_after_expiry = orders == "orders." and crew.trip.is_expired
+    expect reply.text_at("{orders}reason")
+      == if is_after_expiry { "trip_expired" } else { @model.idle_reason(crew, from) }
   }
 
   last_stop = crew.site else from
@@ -2133,7 +2136,7 @@ fn Day.disturb_route(edit self, crew: Str) {
   if @rng.chance(0.6) { return @enter_road(from, to) }
 
   _ = @cora.delete("/roads/{from}/{to}")
-  @model.roads.retain((road, _) => road != (from, to) and road != (to, from))
+  @model.change_roads([((from, to), none), ((to, from), none)])
 }
 
 fn Day.answer_one(edit self, crew: Str) {
@@ -2242,7 +2245,7 @@ fn Day.new(seed: u64) -> Day {
 fn Day.pass_time(edit self) {
   minutes = 10 * @rng.between(1, 8)
   wait(1m * minutes)
-  @model.now += minutes
+  @model.pass_time(minutes)
 }
 
 test "through a random day, the server agrees with a plain model" (seed: u64) {

@@ -15,7 +15,6 @@ pub data Trip {
   departs: Int = 0,
   minutes_out: Int = 0,
   work_minutes: Int = 0,
-  minutes_home: Int = 0,
   has_answered: Bool = false,
   is_expired: Bool = false,
 }
@@ -185,8 +184,7 @@ pub fn Model.send(edit self, crew: Str, from: Str) {
 
 fn Model.set_out(edit self, crew: Str, from: Str, site: Str, work_minutes: Int) {
   minutes_out = @quickest(from, site) else panic("the site is in reach")
-  minutes_home = @quickest(site, @crews[crew].base) else panic("the site is in reach")
-  @crews[crew].trip = Trip { departs: @now, minutes_out, work_minutes, minutes_home }
+  @crews[crew].trip = Trip { departs: @now, minutes_out, work_minutes }
 }
 
 // The minute at which a crew gets to its site, or none if it has to turn back.
@@ -210,16 +208,37 @@ pub fn Model.set_out_before(self, crew: Crew, site: Str) -> Int? {
   crew.cutoff - (try @quickest(site, crew.base)) - trip.work_minutes - drive_out
 }
 
-// Returns false if the change is refused.
-pub fn Model.change_crew(edit self, name: Str, base: Str, cutoff: Int, is_extension: Bool) -> Bool {
-  var crew = copy (@crews.get(name) else Crew { base, cutoff })
-  if crew.site is some(site) {
-    minutes_home = @quickest(site, crew.base) else crew.trip.minutes_home
-    if @now + minutes_home >= crew.cutoff { crew.trip.is_expired = true }
-    if not crew.trip.is_expired and cutoff > crew.cutoff and not is_extension { return false }
+// Follows every change, and every wait, as if each crew asked for its orders all the time.
+fn Model.watch_trips(edit self) {
+  for name in @crews.keys() {
+    site = @crews[name].site else continue
+    if @arrival(@crews[name], site) is none { @crews[name].trip.is_expired = true }
+  }
+}
+
+pub fn Model.pass_time(edit self, minutes: Int) {
+  @now += minutes
+  @watch_trips()
+}
+
+// Gives these roads a time all at once, or with none closes them.
+pub fn Model.change_roads(edit self, changes: [((Text, Text), Int?)]) {
+  for (road, time) in changes {
+    @roads.retain((other, _) => other != road)
+    if time is some(minutes) { @roads[road] = minutes }
   }
 
+  @watch_trips()
+}
+
+// Returns false if the change is refused.
+pub fn Model.change_crew(edit self, name: Str, base: Str, cutoff: Int, is_extension: Bool) -> Bool {
+  crew = copy (@crews.get(name) else Crew { base, cutoff })
+  is_out = crew.site is not none and not crew.trip.is_expired
+  if is_out and cutoff > crew.cutoff and not is_extension { return false }
+
   @crews[name] = Crew { ..crew, base, cutoff }
+  @watch_trips()
   true
 }
 
