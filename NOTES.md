@@ -29,6 +29,7 @@
     nothing.
 11. No reply, even to a retry, tells a crew to install at a site that it doesn't hold, or on a trip
     that no longer fits.
+12. A trip that has been turned back stays turned back.
 
 ## Other rules
 - The cluster is the latest 200 aftershocks within 72 hours of the newest one. Each weighs the same.
@@ -72,11 +73,8 @@
 - A site that's moved keeps its road times.
 - Nothing is pushed to a crew: it has to ask. If a road or its cutoff changes while it's out, the
   times in its orders change too, and they say to turn back if the trip no longer fits.
-- An extension counts only if it's entered before the crew has to leave its site. Saving the crew
-  after that, or setting the cutoff for all crews, expires its trip. The crew keeps its site and its
-  answers count, but it gets no more work until it's dispatched again.
 - A cutoff is later if it's after the crew's present one, so putting back one that was brought
-  forward is an extension too.
+  forward is an extension too. An extension counts only for a trip that hasn't expired.
 - A crew keeps the route out that it was given, and never arrives sooner than was first planned.
   Closing a road on that route turns it back, even if there's a detour or the road is behind it.
   Once it has given an answer, it's known to be at its site, and its route out no longer matters.

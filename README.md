@@ -85,8 +85,16 @@ that they allow. It's left out when `route_out` is only the site. A crew that ha
 releases its site, and asks to be dispatched again.
 
 A `verdict` is `incomplete`, `remedy`, `installed`, `rejected` or `out_of_time`, and after the last
-three the crew is sent on at once. But if it got a new cutoff after its time to leave, it's told
-`go_home` with the `reason` `trip_expired`, and asks to be dispatched from where it is.
+three the crew is sent on at once. But if its trip has expired, it's told `go_home` with the `reason`
+`trip_expired`, and asks to be dispatched from where it is.
+
+A trip expires as soon as its orders would say `turn_back`, for any reason, whether or not anyone
+asks for them. No later road, cutoff, base or answer undoes that. The crew keeps its site and its
+answers count, but it gets no more work, not even a remedy, until it's dispatched again.
+
+**So a mistyped road or cutoff can end a trip,** even if it's put right at once. So can a mistyped
+base, or a road that closes behind a crew that hasn't answered yet. The crew then has to release its
+site, and ask to be dispatched from where it is.
 
 An `at`, in a dispatch or a report, has to be a site, the crew's base or an end of a recorded road.
 Any other gets 400 `unknown_place`, and nothing changes.
@@ -95,9 +103,9 @@ A remedy, a next trip or a way home starts now, from the report's `at`, so a rem
 drive back to the site. A report from elsewhere that would be `incomplete` gets 409 `not_at_site`,
 and none of its answers is saved.
 
-While a crew holds a site, its trip hasn't expired and its time to leave hasn't come, a later cutoff
-gets 409 `crew_is_out` and nothing changes, unless the request has `"is_extension":true`. In every
-other case the flag makes no difference.
+While a crew holds a site and its trip hasn't expired, saving it with a later cutoff gets 409
+`crew_is_out` and nothing changes, unless the request has `"is_extension":true`. In every other case
+the flag makes no difference.
 
 `PUT /cutoff` treats each crew as saving it with that cutoff would. So if one of them would get 409
 `crew_is_out`, the request does, and no crew changes. `GET /sites` shows which crews hold a site.

@@ -1,7 +1,8 @@
 // Sending crews to sites.
 import error
 import ./coverage { Candidate, Coverage, count_in_range, is_in_range, total_gap }
-import ./routes { RoadMap, Routes }
+import ./expiry
+import ./orders
 import ./state { Assignment, Crew, State }
 import ./travel { Planner, Shift }
 
@@ -165,27 +166,16 @@ pub fn assign(edit state: State, crew_name: Str, origin: Str, now: Moment) -> Id
   none
 }
 
-// When a crew has to leave its site. If no road leads home, that's when it had planned to.
-fn time_to_leave(map: Frozen<RoadMap>, crew: Crew, site: Str, held: Assignment) -> Moment {
-  quickest = Routes(map, :home, crew.base).minutes(site)
-  crew.cutoff - 1m * u32(quickest else held.trip.times.minutes_home)
-}
-
-fn map_for(state: State, bases: [Str]) -> Frozen<RoadMap> { Frozen.of(RoadMap(state.roads, bases)) }
-
-// `is_due` says that the crew holds a site, and its time to leave has come.
-fn replace_crew(edit state: State, name: Str, saved: Crew, is_extension: Bool, is_due: Bool) {
-  if state.crews.get(name) is some(crew) and state.assignment_of(name) is some((site, held)) {
-    if is_due {
-      // A crew that's due to have left its site may have, so a new cutoff or base can't keep it
-      // there. It still holds the site, in case it hasn't.
-      state.assignments.put(site, Assignment { ..held, is_expired: true })
-    } else if saved.cutoff > crew.cutoff and not held.is_expired and not is_extension {
-      fail error.conflict(
-        `The crew is out, so a later cutoff would extend its trip. To do that, send "is_extension":true.`,
-        code: "crew_is_out",
-      )
-    }
+fn replace_crew(edit state: State, name: Str, saved: Crew, is_extension: Bool) {
+  if not is_extension
+      and state.crews.get(name) is some(crew)
+      and saved.cutoff > crew.cutoff
+      and state.assignment_of(name) is some((_, held))
+      and not held.is_expired {
+    fail error.conflict(
+      `The crew is out, so a later cutoff would extend its trip. To do that, send "is_extension":true.`,
+      code: "crew_is_out",
+    )
   }
 
   state.crews.put(name, saved)
@@ -203,9 +193,8 @@ pub fn save_crew(edit state: State, name: Str, saved: Crew, is_extension: Bool, 
 
   // Nothing else is refused, and an extension never keeps a trip from expiring.
   claim if (old state).crews.row(name) is some(was)
-      and (old state).assignment_of(name) is some((site, held)) {
-    is_over =
-      held.is_expired or now >= time_to_leave(map_for(old state, [was.base]), was, site, held)
+      and (old state).assignment_of(name) is some((site, _)) {
+    is_over = orders.current(old state, name, was, now) is some(:turn_back(_))
     fails == (saved.cutoff > was.cutoff and not is_over and not is_extension)
       and state.assignments.row(site)?.is_expired == some(is_over)
   } else {
@@ -214,10 +203,8 @@ pub fn save_crew(edit state: State, name: Str, saved: Crew, is_extension: Bool, 
 
   claim if succeeds { state.crews.row(name) == some(saved) } else { identical(state, old state) }
 
-  is_due = state.crews.get(name) is some(crew)
-    and state.assignment_of(name) is some((site, held))
-    and now >= time_to_leave(map_for(state, [crew.base]), crew, site, held)
-  replace_crew(edit state, name, saved, is_extension, is_due)
+  expiry.note_for(edit state, name, now)
+  replace_crew(edit state, name, saved, is_extension)
 }
 
 // Saves every crew with this cutoff. If one is refused, the store undoes the others.
@@ -267,24 +254,11 @@ pub fn set_cutoff(edit state: State, cutoff: Moment, is_extension: Bool, now: Mo
     }
   }
 
+  expiry.note_all(edit state, now)
   crews = state.crews.all().to_list()
-
-  // Making the map takes far longer than searching it, so the crews share one.
-  map = map_for(state, crews.map(((_, crew)) => crew.base[..]))
   for done, (name, crew) in crews {
     invariant every i in done..crews.size { state.crews.row(crews[i].0) == some(crews[i].1) }
-    invariant every i in 0..done {
-      every site: Text {
-        if state.assignments.row(site) is some(held)
-            and held.crew == crews[i].0
-            and now >= crews[i].1.cutoff {
-          held.is_expired
-        }
-      }
-    }
 
-    is_due = state.assignment_of(name) is some((site, held))
-      and now >= time_to_leave(map, crew, site, held)
-    replace_crew(edit state, name, Crew { ..crew, cutoff }, is_extension, is_due)
+    replace_crew(edit state, name, Crew { ..crew, cutoff }, is_extension)
   }
 }

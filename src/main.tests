@@ -1604,13 +1604,13 @@ test "the next day's cutoff for all brings back nobody's orders, though their an
   })
 }
 
-test "a cutoff that's refused for one crew doesn't expire another's trip" {
+test "a road that ends one crew's trip leaves another's, which a later cutoff would still extend" {
   with_server(() => {
     cora = send_both_out()
     _ = put_road(cora, "camp", "north", 600)
     expect is_refused(put_cutoff(cora, 900), 409, "crew_is_out")
     _ = put_road(cora, "camp", "north", 10)
-    expect actions(cora) == ["install", "install"]
+    expect actions(cora) == ["turn_back", "install"]
   })
 }
 

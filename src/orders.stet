@@ -2,8 +2,9 @@
 import json { Json }
 import ./checks { Answers, Check }
 import ./dispatch { Idle }
+import ./expiry
 import ./routes { driving_time, is_drive, leg_time }
-import ./state { Crew, State }
+import ./state { Crew, Schedule, State }
 import ./travel { Planner, Trip }
 import ./visits { Report, Verdict }
 
@@ -147,8 +148,9 @@ pub fn current(state: State, crew_name: Str, crew: Crew, now: Moment) -> Orders?
   }
 
   (site, assignment) = try state.assignment_of(crew_name)
-  given = assignment.remaining_trip(site)
-  planner = dispatch.planner_for(state, crew, given.route_out[0], given.times.departs)
+  given = assignment.trip
+  route_out: List<Text> = if assignment.has_answered() { [site] } else { given.route_out }
+  planner = dispatch.planner_for(state, crew, route_out[0], given.times.departs)
   home = way_home(planner, site)
   prove if is_drive(state.roads, given.route_home, site, crew.base, given.times.minutes_home) {
     is_drive(planner.roads(), given.route_home, site, planner.shift.base, given.times.minutes_home)
@@ -157,13 +159,9 @@ pub fn current(state: State, crew_name: Str, crew: Crew, now: Moment) -> Orders?
   }
 
   turn_back = Orders.turn_back(TurnBack { site, way_home: home })
-  if assignment.is_expired { return turn_back }
-
   way = home else return turn_back
-  arrives = given.arrives_by(state.roads) else return turn_back
-  work_ends = arrives + 1m * given.times.work_minutes
-  leave_before = crew.cutoff - 1m * way.minutes
-  if max(now, work_ends) >= leave_before { return turn_back }
+  Schedule { arrives, work_ends, leave_before } =
+    assignment.schedule(state.roads, crew.cutoff, way.minutes, now) else return turn_back
 
   drive_and_work = work_ends - given.times.departs
   position = state.held_site(site).position
@@ -172,8 +170,8 @@ pub fn current(state: State, crew_name: Str, crew: Crew, now: Moment) -> Orders?
     latitude: position.latitude(),
     longitude: position.longitude(),
     round: assignment.round,
-    route_out: given.route_out,
-    set_out_before: if given.route_out == [site] { none } else { leave_before - drive_and_work },
+    route_out,
+    set_out_before: if route_out == [site] { none } else { leave_before - drive_and_work },
     arrives,
     work_ends,
     leave_before,
@@ -238,6 +236,7 @@ pub fn after_report(
     }
   }
 
+  expiry.note_for(edit state, crew_name, now)
   is_expired = state.assignments.get(sent.site)?.is_expired == some(true)
   outcome = visits.report(edit state, crew_name, crew, sent, now)
   next = if outcome.verdict is :incomplete | :remedy {

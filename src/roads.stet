@@ -3,6 +3,7 @@ import error
 import json { Json }
 import server/http { Request, Response, SignedIn, Staff }
 import server/verbs { Verbs }
+import ./expiry
 import ./names { Name }
 import ./paging { Wanted }
 import ./state { database }
@@ -10,8 +11,10 @@ import ./travel { DriveMinutes }
 
 pub fn add_routes(edit router: http.Router<Text>) {
   router.read("GET /roads", list)
-  router.write("POST /roads", record)
   router.write("DELETE /roads/:from/:to", close)
+
+  // This looks at every trip, which takes seconds if there are 500 with very long routes.
+  router.with(http.Options { cpu: 10s }, group => group.write("POST /roads", record))
 }
 
 data RoadView is Json { from: Text, to: Text, minutes: Int }
@@ -34,7 +37,8 @@ data RoadEntries is Json { roads: List<RoadEntry> }
 
 // A later entry replaces an earlier one's time.
 fn record(caller: Staff<Text>, request: Request, entries: RoadEntries) -> Response {
-  database.write(request, caller, (state, _) => {
+  database.write(request, caller, (state, tx) => {
+    expiry.note_all(edit state, tx.now)
     for road in entries.roads {
       state.roads.put((road.from, road.to), road.minutes)
       if road.both_ways { state.roads.put((road.to, road.from), road.minutes) }

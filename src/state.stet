@@ -56,13 +56,30 @@ pub data Assignment {
   remedies: List<Check> = [],     // what this round has to mend
   answers: Answers = Answers {},  // this round's, so far
 
-  // The crew's time to leave came before it got its present cutoff, so it could be anywhere.
+  // The crew has been turned back, so it could be anywhere. A trip may be over before this is
+  // saved, so call a function in expiry.stet before relying on it.
   is_expired: Bool = false,
 }
 
 // A crew that has answered is at its site, so it has no more roads to drive on its way out.
-pub fn Assignment.remaining_trip(self, site: Str) -> Trip {
-  if @answers == (Answers {}) { @trip } else { Trip { ..@trip, route_out: [site] } }
+pub fn Assignment.has_answered(self) -> Bool { @answers != (Answers {}) }
+
+pub data Schedule { arrives: Moment, work_ends: Moment, leave_before: Moment }
+
+// The trip's times by today's roads, or none if the crew has to turn back.
+pub fn Assignment.schedule(
+  self,
+  roads: Roads,
+  cutoff: Moment,
+  minutes_home: Int,
+  now: Moment,
+) -> Schedule? {
+  if @is_expired { return none }
+  arrives = if @has_answered() { @trip.times.arrives() } else { try @trip.arrives_by(roads) }
+  work_ends = arrives + 1m * @trip.times.work_minutes
+  leave_before = cutoff - 1m * minutes_home
+  if max(now, work_ends) >= leave_before { return none }
+  Schedule { arrives, work_ends, leave_before }
 }
 
 pub data AssignmentIndexes { crew: store.Index<Text> }
