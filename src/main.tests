@@ -1905,6 +1905,62 @@ test "time alone expires a trip" {
   })
 }
 
+// Alpha sets out over the pass. Returns the coordinator at 11:30, when it has got there, and the
+// two roads' times have just been swapped.
+fn swap_roads_at_the_pass(cutoff: Int) -> TestClient {
+  cora = set_up_north([("camp", "pass", 150), ("pass", "north", 10)], cutoff)
+  _ = send_out(cora, "alpha")
+  wait_until(clock(11, 30))
+  put_roads(cora, [("camp", "pass", 10), ("pass", "north", 150)])
+  cora
+}
+
+test "a quicker road behind a crew doesn't hide a slower one ahead" {
+  with_server(() => {
+    expect action_of(swap_roads_at_the_pass(cutoff: clock(16)), "alpha") == "turn_back"
+  })
+}
+
+test "each road out counts at the longest time that it has had, until the crew answers" {
+  with_server(() => {
+    cora = swap_roads_at_the_pass(cutoff: clock(20))
+    orders = orders_of(cora, "alpha")
+    expect orders.text_at("action") == "install"
+    fields = ["arrives", "work_ends", "leave_before", "set_out_before"]
+    expect fields.map(field => minute_at(orders, field))
+      == [clock(14), clock(15, 30), clock(17, 20), clock(10, 50)]
+
+    put_roads(cora, [("pass", "north", 10)])
+    eased = orders_of(cora, "alpha")
+    expect minute_at(eased, "arrives") == clock(14)
+    expect minute_at(eased, "leave_before") == clock(19, 40)
+    restart()
+    expect orders_of(cora, "alpha").body == eased.body
+
+    expect minute_at(answer(cora, "alpha", "north", 1, rock), "orders.arrives") == clock(11, 40)
+  })
+}
+
+test "a remedy's drive back has longest times of its own, in its own direction" {
+  with_server(() => {
+    cora = swap_roads_at_the_pass(cutoff: clock(23))
+    put_roads(cora, [("camp", "pass", 50), ("pass", "north", 10)])
+    poor = answer(cora, "alpha", "north", 1, loose, at: "camp")
+    expect minute_at(poor, "orders.arrives") == clock(12, 30)
+
+    for minutes in [90, 10] {
+      _ = put_road(cora, "north", "pass", minutes, both_ways: false)
+    }
+
+    put_roads(cora, [("pass", "north", 1000), ("pass", "north", 10)])  // It never had the first.
+    expect orders_of(cora, "alpha").body == poor.json_at("orders")
+
+    put_roads(cora, [("camp", "pass", 10)])
+    put_roads(cora, [("pass", "north", 50)])
+    expect minute_at(orders_of(cora, "alpha"), "arrives") == clock(13, 10)
+  })
+}
+
 // A server and a model of it, which are given the same random day. Places are on a small grid and
 // times are round, so that there are ties, and trips that end just at a cutoff.
 type Day { cora: TestClient, rng: random.Rng, model: Model = Model {}, saved: List<Saved> = [] }
