@@ -15,6 +15,7 @@ pub data Trip {
   departs: Int = 0,
   minutes_out: Int = 0,
   work_minutes: Int = 0,
+  longest: Map<(Text, Text), Int> = Map(),  // for every road, since the trip was given
   has_answered: Bool = false,
   is_expired: Bool = false,
 }
@@ -184,18 +185,23 @@ pub fn Model.send(edit self, crew: Str, from: Str) {
 
 fn Model.set_out(edit self, crew: Str, from: Str, site: Str, work_minutes: Int) {
   minutes_out = @quickest(from, site) else panic("the site is in reach")
-  @crews[crew].trip = Trip { departs: @now, minutes_out, work_minutes }
+  @crews[crew].trip = Trip { departs: @now, minutes_out, work_minutes, longest: @roads }
 }
 
 // The minute at which a crew gets to its site, or none if it has to turn back.
 pub fn Model.arrival(self, crew: Crew, site: Str) -> Int? {
   trip = crew.trip
-  var driven = 0
+  var driven = trip.minutes_out
   if not trip.has_answered {
-    for i in 1..trip.route.size { driven += try @roads.get((trip.route[i - 1], trip.route[i])) }
+    driven = 0
+    for i in 1..trip.route.size {
+      road = (copy trip.route[i - 1], copy trip.route[i])
+      if not @roads.has(road) { return none }
+      driven += trip.longest[road]
+    }
   }
 
-  arrives = trip.departs + max(driven, trip.minutes_out)
+  arrives = trip.departs + driven
   returns = max(@now, arrives + trip.work_minutes) + try @quickest(site, crew.base)
   if returns < crew.cutoff and not trip.is_expired { arrives } else { none }
 }
@@ -212,6 +218,11 @@ pub fn Model.set_out_before(self, crew: Crew, site: Str) -> Int? {
 fn Model.watch_trips(edit self) {
   for name in @crews.keys() {
     site = @crews[name].site else continue
+    for road, minutes in @roads {
+      edit longest = @crews[name].trip.longest.get_or_insert(road, minutes)
+      longest = max(longest, minutes)
+    }
+
     if @arrival(@crews[name], site) is none { @crews[name].trip.is_expired = true }
   }
 }
