@@ -84,6 +84,9 @@ Orders to install give `set_out_before`, which is `leave_before` less the work a
 that they allow. It's left out when `route_out` is only the site. A crew that hasn't set out by then
 releases its site, and asks to be dispatched again.
 
+Until a crew answers, each road on its route out counts at the longest time that it has had, in that
+direction, since the trip or remedy was given. The way home goes by today's times.
+
 A `verdict` is `incomplete`, `remedy`, `installed`, `rejected` or `out_of_time`, and after the last
 three the crew is sent on at once. But if its trip has expired, it's told `go_home` with the `reason`
 `trip_expired`, and asks to be dispatched from where it is.

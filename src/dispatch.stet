@@ -1,7 +1,7 @@
 // Sending crews to sites.
 import error
 import ./coverage { Candidate, Coverage, count_in_range, is_in_range, total_gap }
-import ./expiry
+import ./trips
 import ./orders
 import ./state { Assignment, Crew, State }
 import ./travel { Planner, Shift }
@@ -203,7 +203,7 @@ pub fn save_crew(edit state: State, name: Str, saved: Crew, is_extension: Bool, 
 
   claim if succeeds { state.crews.row(name) == some(saved) } else { identical(state, old state) }
 
-  expiry.note_for(edit state, name, now)
+  trips.note_expiry(edit state, name, now)
   replace_crew(edit state, name, saved, is_extension)
 }
 
@@ -254,7 +254,7 @@ pub fn set_cutoff(edit state: State, cutoff: Moment, is_extension: Bool, now: Mo
     }
   }
 
-  expiry.note_all(edit state, now)
+  trips.note_expiries(edit state, now)
   crews = state.crews.all().to_list()
   for done, (name, crew) in crews {
     invariant every i in done..crews.size { state.crews.row(crews[i].0) == some(crews[i].1) }

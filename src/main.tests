@@ -910,8 +910,8 @@ test "orders say how long a crew may wait, by the drive out that they allow" {
     _ = put_road(cora, "camp", "ridge", 45)
     expect minute_at(cora.get("/crews/alpha/orders"), "set_out_before") == 220
 
-    _ = put_road(cora, "camp", "ridge", 10)  // The way home is quicker, but the drive out stays 25.
-    expect minute_at(cora.get("/crews/alpha/orders"), "set_out_before") == 275
+    _ = put_road(cora, "camp", "ridge", 10)  // The way home is quicker, but the drive out stays 45.
+    expect minute_at(cora.get("/crews/alpha/orders"), "set_out_before") == 255
 
     part = answer(cora, "alpha", "ridge", 1, `{"ground":"firm"}`)
     expect part.text_at("orders.action") == "install" and not part.contains("set_out_before")

@@ -2,7 +2,7 @@
 import json { Json }
 import ./checks { Answers, Check }
 import ./dispatch { Idle }
-import ./expiry
+import ./trips
 import ./routes { driving_time, is_drive, leg_time }
 import ./state { Crew, Schedule, State }
 import ./travel { Planner, Trip }
@@ -236,7 +236,7 @@ pub fn after_report(
     }
   }
 
-  expiry.note_for(edit state, crew_name, now)
+  trips.note_expiry(edit state, crew_name, now)
   is_expired = state.assignments.get(sent.site)?.is_expired == some(true)
   outcome = visits.report(edit state, crew_name, crew, sent, now)
   next = if outcome.verdict is :incomplete | :remedy {

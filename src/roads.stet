@@ -3,7 +3,7 @@ import error
 import json { Json }
 import server/http { Request, Response, SignedIn, Staff }
 import server/verbs { Verbs }
-import ./expiry
+import ./trips
 import ./names { Name }
 import ./paging { Wanted }
 import ./state { database }
@@ -38,7 +38,8 @@ data RoadEntries is Json { roads: List<RoadEntry> }
 // A later entry replaces an earlier one's time.
 fn record(caller: Staff<Text>, request: Request, entries: RoadEntries) -> Response {
   database.write(request, caller, (state, tx) => {
-    expiry.note_all(edit state, tx.now)
+    trips.note_expiries(edit state, tx.now)
+    trips.note_longest_legs(edit state)
     for road in entries.roads {
       state.roads.put((road.from, road.to), road.minutes)
       if road.both_ways { state.roads.put((road.to, road.from), road.minutes) }

@@ -6,7 +6,7 @@ import ./access
 import ./checks { Answers, Check, Round }
 import ./coverage { Change, Coverage, RangeKm, Summary }
 import ./geo { Position }
-import ./travel { Roads, Trip }
+import ./travel { DriveMinutes, Roads, Trip }
 
 // How long a crew needs at a site, from parking to finishing its first checks.
 pub type WorkMinutes = Int where 30 <= it <= 1440
@@ -57,12 +57,29 @@ pub data Assignment {
   answers: Answers = Answers {},  // this round's, so far
 
   // The crew has been turned back, so it could be anywhere. A trip may be over before this is
-  // saved, so call a function in expiry.stet before relying on it.
+  // saved, so call a function in trips.stet before relying on it.
   is_expired: Bool = false,
+
+  // The longest time that each road on the route out has had, up to the last change of road times.
+  // It's empty before the first.
+  longest_legs: List<DriveMinutes> = [],
 }
 
 // A crew that has answered is at its site, so it has no more roads to drive on its way out.
 pub fn Assignment.has_answered(self) -> Bool { @answers != (Answers {}) }
+
+// The minutes to allow for each road on the route out, or none if one has closed. The crew could be
+// anywhere along it, so it can't take another route, or gain from a road that gets quicker.
+pub fn Assignment.legs_out(self, roads: Roads) -> List<DriveMinutes>? {
+  route = @trip.route_out
+  var legs = List<DriveMinutes>()
+  for i in 0..route.size - 1 {
+    today = try roads.get((route[i], route[i + 1]))
+    legs.push(max(today, @longest_legs.get(i) else today))
+  }
+
+  legs
+}
 
 pub data Schedule { arrives: Moment, work_ends: Moment, leave_before: Moment }
 
@@ -75,7 +92,8 @@ pub fn Assignment.schedule(
   now: Moment,
 ) -> Schedule? {
   if @is_expired { return none }
-  arrives = if @has_answered() { @trip.times.arrives() } else { try @trip.arrives_by(roads) }
+  driven = if @has_answered() { 0 } else { (try @legs_out(roads)).sum(minutes => Int(minutes)) }
+  arrives = max(@trip.times.departs + 1m * driven, @trip.times.arrives())
   work_ends = arrives + 1m * @trip.times.work_minutes
   leave_before = cutoff - 1m * minutes_home
   if max(now, work_ends) >= leave_before { return none }

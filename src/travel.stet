@@ -47,13 +47,6 @@ fn recorded_minutes(roads: Roads, route: [Text]) -> Int? {
   total
 }
 
-// When a crew on this trip gets to its site by today's roads, or none if one on its way has closed.
-// It could be anywhere along its route, so it can't take another, or gain from a quicker road.
-pub fn Trip.arrives_by(self, roads: Roads) -> Moment? {
-  minutes = try recorded_minutes(roads, @route_out)
-  max(@times.departs + 1m * minutes, @times.arrives())
-}
-
 // Checks a trip against the roads, without trusting the search that found it.
 pub fn Trip.follows(self, roads: Roads, site: Str, base: Str) -> Bool {
   claim result
