@@ -1961,6 +1961,26 @@ test "a remedy's drive back has longest times of its own, in its own direction" 
   })
 }
 
+test "a crew that's out keeps its earlier cutoff, and doesn't block a storm's for the others" {
+  with_server(() => {
+    cora = set_up_north([("camp", "north", 10)], cutoff: clock(19))
+    add_south(cora)
+    _ = put_crew(cora, "bravo", "11:50")
+    _ = put_crew(cora, "charlie", "10:00")
+    expect send_out(cora, "alpha").text_at("site") == "north"
+    expect send_out(cora, "bravo").text_at("site") == "south"
+
+    storm = put_cutoff(cora, clock(12))
+    expect storm.status() == 200 and storm.json_at("kept") == `["bravo"]`
+    expect cora.get("/crews").body == "\{\"crews\":{storm.json_at("crews")}}"
+    expect cutoffs(cora) == [clock(12), clock(11, 50), clock(12)]
+    expect is_refused(put_crew(cora, "bravo", "12:00"), 409, "crew_is_out")
+
+    expect put_cutoff(cora, clock(12), is_extension: true).json_at("kept") == "[]"
+    expect cutoffs(cora) == [clock(12), clock(12), clock(12)]
+  })
+}
+
 // A server and a model of it, which are given the same random day. Places are on a small grid and
 // times are round, so that there are ties, and trips that end just at a cutoff.
 type Day { cora: TestClient, rng: random.Rng, model: Model = Model {}, saved: List<Saved> = [] }
