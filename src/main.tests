@@ -2090,12 +2090,11 @@ fn Day.set_cutoff(edit self) {
   (cutoff, is_extension) = (@model.now + 10 * @rng.between(-3, 50), @rng.chance(0.5))
   reply = put_cutoff(@cora, cutoff, is_extension)
   listed = @cora.get("/crews")
-  if @model.set_cutoff(cutoff, is_extension) {
-    expect reply.status() == 200 and reply.body == listed.body
-  } else {
-    expect is_refused(reply, 409, "crew_is_out")
-  }
 
+  // Whatever else happens, no crew is left with a later cutoff.
+  expect cutoffs(@cora).all(minute => minute <= cutoff)
+  expect reply.status() == 200 and reply.json_at("crews") == listed.json_at("crews")
+  expect reply.json_at("kept") == json.encode(@model.set_cutoff(cutoff, is_extension))
   for i, name in crew_names {
     expect listed.text_at("crews.{i}.base") == @model.crews[name].base
     expect minute_at(listed, "crews.{i}.cutoff") == @model.crews[name].cutoff

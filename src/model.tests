@@ -253,15 +253,14 @@ pub fn Model.change_crew(edit self, name: Str, base: Str, cutoff: Int, is_extens
   true
 }
 
-// Gives every crew the cutoff. Returns false if that's refused for any, and then none changes.
-pub fn Model.set_cutoff(edit self, cutoff: Int, is_extension: Bool) -> Bool {
-  var changed = copy self
-  for name, crew in @crews {
-    if not changed.change_crew(name, crew.base, cutoff, is_extension) { return false }
+// Gives the cutoff to every crew that can be saved with it, and returns the others.
+pub fn Model.set_cutoff(edit self, cutoff: Int, is_extension: Bool) -> List<Text> {
+  var kept = List<Text>()
+  for name, crew in copy @crews {
+    if not @change_crew(name, crew.base, cutoff, is_extension) { kept.push(name) }
   }
 
-  @crews = changed.crews
-  true
+  kept.sorted()
 }
 
 pub fn Model.leave(edit self, crew: Str, standing: Standing) {
