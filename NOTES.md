@@ -1,11 +1,5 @@
 # Notes
 
-## Open questions
-- Should `PUT /cutoff` give longer to crews that are out? Its ticket says that every crew gets the
-  cutoff, even a later one, but rule 7 forbids that unless it's called an extension. So for now the
-  whole request gets 409 `crew_is_out` wherever saving one of the crews would, and it takes the same
-  `is_extension`. That holds even if the cutoff is earlier for all the other crews.
-
 ## What must always hold
 1. A station counts toward coverage only after its checks pass, and a permanent one only while its
    latest answers all pass.
@@ -30,6 +24,7 @@
 11. No reply, even to a retry, tells a crew to install at a site that it doesn't hold, or on a trip
     that no longer fits.
 12. A trip that has been turned back stays turned back.
+13. An earlier cutoff for all always reaches every crew that had a later one.
 
 ## Other rules
 - The cluster is the latest 200 aftershocks within 72 hours of the newest one. Each weighs the same.

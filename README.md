@@ -55,7 +55,7 @@ api GET /coverage/history
 | | `POST /roads`, `DELETE /roads/:from/:to` | With `"both_ways":false`, a time is for one direction. Deleting closes both |
 | | `POST /aftershocks`, `DELETE /aftershocks/:id` | Sending an id again replaces its aftershock |
 | | `PUT`, `DELETE /crews/:crew` | Send a new `cutoff` each day, once the crew is back. To give it longer today, add `"is_extension":true` |
-| | `PUT /cutoff` | Gives one `cutoff` to every crew, and returns the `crews`. It also takes `is_extension`. A crew that's added later needs its own |
+| | `PUT /cutoff` | Gives one `cutoff` to every crew, and returns the `crews` and those that `kept` their own. It also takes `is_extension`. A crew that's added later needs its own |
 | | `GET`, `POST /people`, `DELETE /people/:name` | A new person may have `"is_coordinator":true` |
 
 Roads, aftershocks and the history come in pages: pass a reply's `next` as `?cursor=`. A write that
@@ -110,9 +110,10 @@ While a crew holds a site and its trip hasn't expired, saving it with a later cu
 `crew_is_out` and nothing changes, unless the request has `"is_extension":true`. In every other case
 the flag makes no difference.
 
-`PUT /cutoff` treats each crew as saving it with that cutoff would. So if one of them would get 409
-`crew_is_out`, the request does, and no crew changes. `GET /sites` shows which crews hold a site.
-With `"is_extension":true`, it extends every trip that still can be.
+`PUT /cutoff` treats each crew as saving it with that cutoff would, but never gives `crew_is_out`. A
+crew that would get that keeps its own cutoff, and every other crew gets the new one. `kept` has the
+sorted names of those that kept theirs. With `"is_extension":true`, it's empty, and every trip that
+hasn't expired is extended.
 
 **A new cutoff for a crew that holds no site counts at once.** So if tomorrow's is entered while a
 crew is on its way home, and it asks to be dispatched that evening, it can be sent from site to site

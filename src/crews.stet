@@ -61,11 +61,12 @@ fn save(
 }
 
 data CutoffEntry is Json { cutoff: Moment, is_extension: Bool = false }
+data CutoffReply is Json { crews: List<CrewView>, kept: List<Text> }
 
 fn set_cutoff(caller: Staff<Text>, request: Request, entry: CutoffEntry) -> Response {
   database.write(request, caller, (state, tx) => {
-    dispatch.set_cutoff(edit state, entry.cutoff, entry.is_extension, tx.now)
-    http.json_of(200, view_all(state, tx.members))
+    kept = dispatch.set_cutoff(edit state, entry.cutoff, entry.is_extension, tx.now)
+    http.json_of(200, CutoffReply { crews: view_all(state, tx.members).crews, kept })
   })
 }
 

@@ -166,19 +166,12 @@ pub fn assign(edit state: State, crew_name: Str, origin: Str, now: Moment) -> Id
   none
 }
 
-fn replace_crew(edit state: State, name: Str, saved: Crew, is_extension: Bool) {
-  if not is_extension
-      and state.crews.get(name) is some(crew)
-      and saved.cutoff > crew.cutoff
-      and state.assignment_of(name) is some((_, held))
-      and not held.is_expired {
-    fail error.conflict(
-      `The crew is out, so a later cutoff would extend its trip. To do that, send "is_extension":true.`,
-      code: "crew_is_out",
-    )
-  }
-
-  state.crews.put(name, saved)
+// Whether this cutoff would give the crew longer for a trip that hasn't expired.
+fn would_extend(state: State, name: Str, cutoff: Moment) -> Bool {
+  state.crews.get(name) is some(crew)
+    and cutoff > crew.cutoff
+    and state.assignment_of(name) is some((_, held))
+    and not held.is_expired
 }
 
 // Adds a crew, or replaces one that may be out.
@@ -204,16 +197,34 @@ pub fn save_crew(edit state: State, name: Str, saved: Crew, is_extension: Bool, 
   claim if succeeds { state.crews.row(name) == some(saved) } else { identical(state, old state) }
 
   trips.note_expiry(edit state, name, now)
-  replace_crew(edit state, name, saved, is_extension)
+  if not is_extension and would_extend(state, name, saved.cutoff) {
+    fail error.conflict(
+      `The crew is out, so a later cutoff would extend its trip. To do that, send "is_extension":true.`,
+      code: "crew_is_out",
+    )
+  }
+
+  state.crews.put(name, saved)
 }
 
-// Saves every crew with this cutoff. If one is refused, the store undoes the others.
-pub fn set_cutoff(edit state: State, cutoff: Moment, is_extension: Bool, now: Moment) {
-  // Every crew gets the cutoff, and keeps its base and people.
-  claim if succeeds {
-    every name: Text {
-      state.crews.row(name) == (old state).crews.row(name).map(was => Crew { ..was, cutoff })
-    }
+// Gives every crew this cutoff, apart from those that couldn't be saved with it. Returns their
+// names, in order.
+pub fn set_cutoff(
+  edit state: State,
+  cutoff: Moment,
+  is_extension: Bool,
+  now: Moment,
+) -> List<Text> {
+  // Every other crew gets the cutoff, and they all keep their bases and people.
+  claim every name: Text {
+    state.crews.row(name) == (old state).crews.row(name).map(was => {
+      if result.has(name) { was } else { Crew { ..was, cutoff } }
+    })
+  }
+
+  // No crew is left with a later one, so it can always be brought forward.
+  claim every name: Text {
+    if state.crews.row(name) is some(crew) { crew.cutoff <= cutoff }
   }
 
   // Each site is held as it was, with its crew, trip and answers, though the trip may have expired.
@@ -237,28 +248,26 @@ pub fn set_cutoff(edit state: State, cutoff: Moment, is_extension: Bool, now: Mo
   }
 
   // Nor does it outlive a cutoff that has passed, whatever this is called.
-  claim if succeeds {
-    every site: Text {
-      if state.assignments.row(site) is some(held)
-          and (old state).crews.row(held.crew) is some(was)
-          and now >= was.cutoff {
-        held.is_expired
-      }
-    }
-  }
-
-  // Only a later cutoff for a crew that's out is refused, so it can always be brought forward.
-  claim if fails {
-    not is_extension and any (_, held) in (old state).assignments.entries() {
-      not held.is_expired and (old state).crews.row(held.crew) is some(was) and cutoff > was.cutoff
+  claim every site: Text {
+    if state.assignments.row(site) is some(held)
+        and (old state).crews.row(held.crew) is some(was)
+        and now >= was.cutoff {
+      held.is_expired
     }
   }
 
   trips.note_expiries(edit state, now)
   crews = state.crews.all().to_list()
+  var kept = List<Text>()
   for done, (name, crew) in crews {
     invariant every i in done..crews.size { state.crews.row(crews[i].0) == some(crews[i].1) }
 
-    replace_crew(edit state, name, Crew { ..crew, cutoff }, is_extension)
+    if not is_extension and would_extend(state, name, cutoff) {
+      kept.push(name)
+    } else {
+      state.crews.put(name, Crew { ..crew, cutoff })
+    }
   }
+
+  kept
 }

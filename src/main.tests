@@ -1466,7 +1466,7 @@ test "one request gives every crew a cutoff, and leaves its base and people" {
       == `{"name":"alpha","base":"camp","cutoff":"2027-03-01T19:00:00.000Z","people":["ann"]}`
     expect reply.json_at("crews.1")
       == `{"name":"bravo","base":"town","cutoff":"2027-03-01T19:00:00.000Z","people":[]}`
-    expect cora.get("/crews").body == reply.body
+    expect cora.get("/crews").json_at("crews") == reply.json_at("crews")
 
     sent = send_out(ann, "alpha")
     expect sent.text_at("site") == "north" and minute_at(sent, "leave_before") == 590
@@ -1480,7 +1480,7 @@ test "the cutoff can be sent again and outlasts a restart, but isn't a default" 
     expect first.status() == 200 and put_cutoff(cora, 600).body == first.body
     kill()
     start([])
-    expect cora.get("/crews").body == first.body
+    expect cora.get("/crews").json_at("crews") == first.json_at("crews")
 
     _ = put_crew_at(cora, "bravo", "town", 300)
     _ = put_crew_at(cora, "charlie", "camp", 180)
@@ -1523,7 +1523,7 @@ test "with no crews, setting the cutoff lists none, and a new crew still needs i
     (cora, _) = set_up_morning()
     for crew in ["alpha", "bravo"] { expect cora.delete("/crews/{crew}").status() == 204 }
     reply = put_cutoff(cora, 600)
-    expect reply.status() == 200 and reply.json_at("crews") == "[]"
+    expect reply.status() == 200 and reply.body == `{"crews":[],"kept":[]}`
     expect cora.put("/crews/charlie", `{"base":"camp","people":[]}`).status() == 400
   })
 }
@@ -1544,14 +1544,15 @@ test "only a coordinator sets the cutoff, to a time with a zone" {
   })
 }
 
-test "a later cutoff for all is refused whole while a crew is out, unless it's an extension" {
+test "a later cutoff for all passes over a crew that's out, unless it's an extension" {
   with_server(() => {
     (cora, _) = set_up_morning()
     _ = put_cutoff(cora, 600)
     out = each("alpha", "bravo")
     orders = send_out(cora, out)
-    expect is_refused(put_cutoff(cora, 601), 409, "crew_is_out")
-    expect cutoffs(cora) == [600, 600] and put_cutoff(cora, 600).status() == 200
+    expect put_cutoff(cora, 601).json_at("kept") == "[\"{out}\"]"
+    expect cutoffs(cora) == if out == "alpha" { [600, 601] } else { [601, 600] }
+    expect put_cutoff(cora, 600).json_at("kept") == "[]"
     expect cora.get("/crews/{out}/orders").body == orders.body
 
     expect put_cutoff(cora, 660, is_extension: true).status() == 200
@@ -1608,13 +1609,13 @@ test "a road that ends one crew's trip leaves another's, which a later cutoff wo
   with_server(() => {
     cora = send_both_out()
     _ = put_road(cora, "camp", "north", 600)
-    expect is_refused(put_cutoff(cora, 900), 409, "crew_is_out")
+    expect put_cutoff(cora, 900).json_at("kept") == `["bravo"]` and cutoffs(cora) == [900, 600]
     _ = put_road(cora, "camp", "north", 10)
     expect actions(cora) == ["turn_back", "install"]
   })
 }
 
-test "when a dispatch races a later cutoff for all, every crew gets it or none does" {
+test "when a dispatch races a later cutoff for all, the reply says which came first" {
   with_server(() => {
     (cora, _) = set_up_morning()
     _ = put_cutoff(cora, 600)
@@ -1622,9 +1623,9 @@ test "when a dispatch races a later cutoff for all, every crew gets it or none d
       tasks.map_index(2, i => if i == 0 { send_out(cora, "bravo") } else { put_cutoff(cora, 900) })
     })
 
-    kept = cutoffs(cora)[0]
-    expect (replies[1].status(), kept) is (200, 900) | (409, 600)
-    expect cutoffs(cora) == [kept, kept] and minute_at(replies[0], "leave_before") == kept - 25
+    bravo = cutoffs(cora)[1]
+    expect (replies[1].json_at("kept"), bravo) is ("[]", 900) | (`["bravo"]`, 600)
+    expect cutoffs(cora) == [900, bravo] and minute_at(replies[0], "leave_before") == bravo - 25
   })
 }
 
@@ -1842,7 +1843,7 @@ test "closing the road home doesn't let a trip that has run out be extended" {
     expect cora.delete("/roads/camp/north").status() == 204
     is_extension = each(true, false)
     if each(true, false) {
-      expect put_cutoff(cora, clock(21), is_extension).status() == 200
+      expect put_cutoff(cora, clock(21), is_extension).json_at("kept") == "[]"
     } else {
       expect put_alpha(cora, clock(21), is_extension).status() == 200
     }
