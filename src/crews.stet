@@ -5,6 +5,7 @@ import server/http { Request, Response, SignedIn, Staff }
 import server/members { Members }
 import server/verbs { Verbs }
 import ./dispatch
+import ./limits
 import ./names { Name }
 import ./state { Crew, State, database }
 
@@ -13,8 +14,7 @@ pub fn add_routes(edit router: http.Router<Text>) {
   router.write("PUT /crews/:crew*", save)
   router.write("DELETE /crews/:crew", delete)
 
-  // This has to be one change, and takes seconds if it expires 500 trips with very long routes.
-  router.with(http.Options { cpu: 10s }, group => group.write("PUT /cutoff", set_cutoff))
+  router.with(limits.for_every_trip, group => group.write("PUT /cutoff", set_cutoff))
 }
 
 data CrewView is Json { name: Text, base: Text, cutoff: Moment, people: List<Text> }

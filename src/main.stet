@@ -14,6 +14,7 @@ import ./accounts
 import ./aftershocks
 import ./crews
 import ./fieldwork
+import ./limits
 import ./permanent
 import ./range
 import ./reports
@@ -50,7 +51,7 @@ fn main() {
 
   // Check the settings first, since opening the data may upgrade it, and that can't be undone.
   http_config.validate(host)
-  with saved_state.Store = database.open() {
+  with saved_state.Store = database.open(limits.for_store) {
     admin_role = access.admin_role(database.members(), settings.text("ADMIN_NAME") else "")
     members.add_admin_from_env("ADMIN_NAME", "ADMIN_PASSWORD", database, admin_role)
     cores.each(config.core_count(port), _ => {

@@ -4,6 +4,7 @@ import json { Json }
 import server/http { Request, Response, SignedIn, Staff }
 import server/verbs { Verbs }
 import ./trips
+import ./limits
 import ./names { Name }
 import ./paging { Wanted }
 import ./state { database }
@@ -11,10 +12,8 @@ import ./travel { DriveMinutes }
 
 pub fn add_routes(edit router: http.Router<Text>) {
   router.read("GET /roads", list)
+  router.with(limits.for_every_trip, group => group.write("POST /roads", record))
   router.write("DELETE /roads/:from/:to", close)
-
-  // This looks at every trip, which takes seconds if there are 500 with very long routes.
-  router.with(http.Options { cpu: 10s }, group => group.write("POST /roads", record))
 }
 
 data RoadView is Json { from: Text, to: Text, minutes: Int }

@@ -9,7 +9,7 @@ import web
 
 data Login is Json { name: Text, password: Text }
 data Session is Json { token: Text }
-data Road { from: Text, to: Text, minutes: Int }
+pub data Road { from: Text, to: Text, minutes: Int }
 data Roads is Json { roads: List<Road> }
 data Site is Json { latitude: F64, longitude: F64 }
 data Aftershock { id: Text, time: Moment, latitude: F64, longitude: F64 }
@@ -64,33 +64,35 @@ pub fn put(api: web.Client, path: Url, body: Str) {
 
 fn post(api: web.Client, path: Url, body: Str) { _ = api.post(path, :json(body)) }
 
-// The roads form one long chain, with the sites at its far end, so that routes are long too.
-pub fn enter_field(api: web.Client) {
-  for batch in 0..10 {
-    roads = List.filled_by(500, i => {
-      Road { from: "p{batch * 500 + i}", to: "p{batch * 500 + i + 1}", minutes: 1 }
-    })
+pub fn post_roads(api: web.Client, roads: List<Road>) {
+  post(api, "/roads", json.encode(Roads { roads }))
+}
 
-    post(api, "/roads", json.encode(Roads { roads }))
+// The roads form one long chain, with the sites at its far end, so that routes are long too.
+pub fn enter_field(api: web.Client, aftershock_count: Size, place: fn(Int) -> Text) {
+  for first in 0..5000 by 250 {
+    post_roads(api, List.filled_by(250, i => {
+      Road { from: place(first + i), to: place(first + i + 1), minutes: 1 }
+    }))
   }
 
   var rng = random.new(1)
   for i in 0..site_count {
     site = Site { latitude: 35.0 + rng.float(), longitude: -118.0 + rng.float() }
-    put(api, "/sites/p{5000 - i}", json.encode(site))
+    put(api, "/sites/{place(5000 - i)}", json.encode(site))
   }
 
   now = Clock.now()
-  for batch in 0..40 {
-    aftershocks = List.filled_by(500, i => {
+  for first in 0..aftershock_count by 500 {
+    aftershocks = List.filled_by(min(500, aftershock_count - first), i => {
       (latitude, longitude) = (35.4 + rng.float() / 5.0, -117.6 + rng.float() / 5.0)
-      Aftershock { id: "a{batch}-{i}", time: now - 1s * (batch * 500 + i), latitude, longitude }
+      Aftershock { id: "a{first + i}", time: now - 1s * (first + i), latitude, longitude }
     })
 
     post(api, "/aftershocks", json.encode(Aftershocks { aftershocks }))
   }
 
-  put(api, "/crews/alpha", json.encode(Crew { base: "p0", cutoff: now + 1000h, people: [] }))
+  put(api, "/crews/alpha", json.encode(Crew { base: place(0), cutoff: now + 1000h, people: [] }))
 }
 
 // Sends `count` permanent stations in one request. Those whose number `passes` get good answers.
@@ -135,7 +137,7 @@ fn main() { deploy(80) }
 pub fn deploy(stations: Int) {
   var server = start()
   api = log_in()
-  enter_field(api)
+  enter_field(api, aftershock_count: 20_000, i => "p{i}")
   install_stations(api, stations)
 
   // Each of these adds 100 or 200 entries to the history.
