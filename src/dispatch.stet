@@ -2,7 +2,6 @@
 import error
 import ./coverage { Candidate, Coverage, count_in_range, is_in_range, total_gap }
 import ./trips
-import ./orders
 import ./state { Assignment, Crew, State }
 import ./travel { Planner, Shift }
 
@@ -147,6 +146,10 @@ pub fn assign(edit state: State, crew_name: Str, origin: Str, now: Moment) -> Id
     }
   }
 
+  claim every site: Text {
+    fails or (old state).assignments.row(site)?.crew != some(crew_name)
+  }
+
   crew = error.found(state.crews.get(crew_name))
   check_place(state, crew, origin)
   if state.assignment_of(crew_name) is not none {
@@ -186,8 +189,8 @@ pub fn save_crew(edit state: State, name: Str, saved: Crew, is_extension: Bool, 
 
   // Nothing else is refused, and an extension never keeps a trip from expiring.
   claim if (old state).crews.row(name) is some(was)
-      and (old state).assignment_of(name) is some((site, _)) {
-    is_over = orders.current(old state, name, was, now) is some(:turn_back(_))
+      and (old state).assignment_of(name) is some((site, held)) {
+    is_over = not held.fits((old state).roads, site, was, now)
     fails == (saved.cutoff > was.cutoff and not is_over and not is_extension)
       and state.assignments.row(site)?.is_expired == some(is_over)
   } else {
@@ -196,7 +199,7 @@ pub fn save_crew(edit state: State, name: Str, saved: Crew, is_extension: Bool, 
 
   claim if succeeds { state.crews.row(name) == some(saved) } else { identical(state, old state) }
 
-  trips.note_expiry(edit state, name, now)
+  if state.assignment_of(name) is some((site, _)) { trips.note_expiry(edit state, site, now) }
   if not is_extension and would_extend(state, name, saved.cutoff) {
     fail error.conflict(
       `The crew is out, so a later cutoff would extend its trip. To do that, send "is_extension":true.`,
@@ -220,6 +223,17 @@ pub fn set_cutoff(
     state.crews.row(name) == (old state).crews.row(name).map(was => {
       if result.has(name) { was } else { Crew { ..was, cutoff } }
     })
+  }
+
+  // Only a crew whose trip would be extended keeps its own.
+  claim every name in result {
+    not is_extension and any site: Text {
+      (old state).assignments.row(site)?.crew == some(name) and (old state).is_working(site, now)
+    }
+  }
+
+  claim every name in result {
+    (old state).crews.row(name) is some(was) and was.cutoff < cutoff
   }
 
   // No crew is left with a later one, so it can always be brought forward.
@@ -247,6 +261,13 @@ pub fn set_cutoff(
     }
   }
 
+  // Whatever it's called, it doesn't bring back a trip that no longer fits.
+  claim every site: Text {
+    if state.assignments.row(site) is some(held) {
+      held.is_expired == not (old state).is_working(site, now)
+    }
+  }
+
   // Nor does it outlive a cutoff that has passed, whatever this is called.
   claim every site: Text {
     if state.assignments.row(site) is some(held)
@@ -261,6 +282,22 @@ pub fn set_cutoff(
   var kept = List<Text>()
   for done, (name, crew) in crews {
     invariant every i in done..crews.size { state.crews.row(crews[i].0) == some(crews[i].1) }
+    invariant every i in 0..done {
+      state.crews.row(crews[i].0)
+        == some(if kept.has(crews[i].0) { crews[i].1 } else { Crew { ..crews[i].1, cutoff } })
+    }
+
+    invariant every other in kept {
+      any i in 0..done { crews[i].0 == other }
+    }
+
+    invariant every i in 0..done {
+      kept.has(crews[i].0)
+        == (not is_extension
+          and cutoff > crews[i].1.cutoff
+          and state.assignment_of(crews[i].0) is some((_, held))
+          and not held.is_expired)
+    }
 
     if not is_extension and would_extend(state, name, cutoff) {
       kept.push(name)

@@ -4,7 +4,7 @@ import ./checks { Answers, Check }
 import ./dispatch { Idle }
 import ./trips
 import ./routes { driving_time, is_drive, leg_time }
-import ./state { Crew, Schedule, State }
+import ./state { Assignment, Crew, Schedule, State }
 import ./travel { Planner, Trip }
 import ./visits { Report, Verdict }
 
@@ -43,12 +43,10 @@ spec fn Install.sets_out(self, state: State, from: Str, departs: Moment) -> Bool
   )
 }
 
-// Whether the route out is open, and is allowed the longer of its time today and its time at first.
-spec fn Install.keeps_to(self, state: State, given: Trip) -> Bool {
-  legs = @route_out.size - 1
-  minutes = max(driving_time(state.roads, @route_out, 0, legs), given.times.minutes_out)
-  (every i in 0..legs { leg_time(state.roads, @route_out, i) is not none })
-    and @arrives == given.times.departs + 1m * minutes
+// Whether the route out is open, and each of its roads is allowed the longest time that it has had.
+spec fn Install.keeps_to(self, state: State, held: Assignment) -> Bool {
+  (every i in 0..@route_out.size - 1 { leg_time(state.roads, @route_out, i) is not none })
+    and @arrives == held.trip.times.departs + 1m * held.minutes_out(state.roads)
 }
 
 spec fn WayHome.leads(self, state: State, from: Str, crew: Crew) -> Bool {
@@ -61,7 +59,18 @@ spec fn Install.returns_in_time(self, state: State, crew: Crew) -> Bool {
 
 // Returns none if no recorded road leads to the base.
 fn way_home(planner: Planner, from: Str) -> WayHome? {
-  WayHome { route: try planner.route_home(from), minutes: try planner.minutes_home(from) }
+  claim if result is some(way) {
+    is_drive(planner.roads(), way.route, from, planner.shift.base, way.minutes)
+      and u32.of(way.minutes) is not none
+  }
+
+  claim every route: List<Text>, minutes: u32 {
+    if is_drive(planner.roads(), route, from, planner.shift.base, minutes) {
+      result is some(way) and way.minutes <= minutes
+    }
+  }
+
+  WayHome { minutes: try planner.minutes_home(from), route: try planner.route_home(from) }
 }
 
 // The orders of a crew that holds a site. The trip is timed again each time, since the roads or
@@ -98,6 +107,11 @@ pub fn current(state: State, crew_name: Str, crew: Crew, now: Moment) -> Orders?
     }
   }
 
+  // A crew is turned back exactly when its trip doesn't fit.
+  claim if state.assignment_of(crew_name) is some((site, held)) {
+    (result is some(:install(_))) == held.fits(state.roads, site, crew, now)
+  }
+
   claim if state.assignment_of(crew_name) is some((_, held)) and held.is_expired {
     result is some(:turn_back(_))
   }
@@ -126,6 +140,7 @@ pub fn current(state: State, crew_name: Str, crew: Crew, now: Moment) -> Orders?
   claim if state.assignment_of(crew_name) is some((site, held))
       and not held.is_expired
       and held.answers == (Answers {})
+      and held.longest_legs.is_empty()
       and held.trip.times.departs == now
       and held.trip.times.ends_before(crew.cutoff)
       and held.trip.follows(state.roads, site, crew.base) {
@@ -138,7 +153,7 @@ pub fn current(state: State, crew_name: Str, crew: Crew, now: Moment) -> Orders?
     match result {
       some(:install(orders)) => orders.site == site
         and orders.round == held.round
-        and orders.keeps_to(state, held.trip)
+        and orders.keeps_to(state, held)
         and orders.work_ends == orders.arrives + 1m * held.trip.times.work_minutes
         and orders.way_home.leads(state, site, crew)
       some(:turn_back(orders)) =>
@@ -161,7 +176,7 @@ pub fn current(state: State, crew_name: Str, crew: Crew, now: Moment) -> Orders?
   turn_back = Orders.turn_back(TurnBack { site, way_home: home })
   way = home else return turn_back
   Schedule { arrives, work_ends, leave_before } =
-    assignment.schedule(state.roads, crew.cutoff, way.minutes, now) else return turn_back
+    assignment.schedule(state.roads, crew.cutoff, u32(way.minutes), now) else return turn_back
 
   drive_and_work = work_ends - given.times.departs
   position = state.held_site(site).position
@@ -236,7 +251,7 @@ pub fn after_report(
     }
   }
 
-  trips.note_expiry(edit state, crew_name, now)
+  trips.note_expiry(edit state, sent.site, now)
   is_expired = state.assignments.get(sent.site)?.is_expired == some(true)
   outcome = visits.report(edit state, crew_name, crew, sent, now)
   next = if outcome.verdict is :incomplete | :remedy {
