@@ -167,11 +167,6 @@ pub fn current(state: State, crew_name: Str, crew: Crew, now: Moment) -> Orders?
   route_out: List<Text> = if assignment.has_answered() { [site] } else { given.route_out }
   planner = dispatch.planner_for(state, crew, route_out[0], given.times.departs)
   home = way_home(planner, site)
-  prove if is_drive(state.roads, given.route_home, site, crew.base, given.times.minutes_home) {
-    is_drive(planner.roads(), given.route_home, site, planner.shift.base, given.times.minutes_home)
-      and home is some(quickest)
-      and quickest.minutes <= given.times.minutes_home
-  }
 
   turn_back = Orders.turn_back(TurnBack { site, way_home: home })
   way = home else return turn_back
