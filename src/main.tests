@@ -1982,6 +1982,21 @@ test "a crew that's out keeps its earlier cutoff, and doesn't block a storm's fo
   })
 }
 
+test "whatever fails, and whoever is first, a trip that has run out stays turned back" {
+  with_server(() => {
+    cora = set_up_north([("camp", "north", 120)])
+    _ = send_out(cora, "alpha")
+    wait_until(clock(17))
+    _ = simulate(() => tasks.map_index(3, i => match i {
+      0 => put_road(cora, "camp", "north", 10)
+      1 => put_cutoff(cora, clock(21), is_extension: true)
+      else => answer(cora, "alpha", "north", 1, rock)
+    }))
+
+    expect action_of(cora, "alpha") == "turn_back"
+  })
+}
+
 // A server and a model of it, which are given the same random day. Places are on a small grid and
 // times are round, so that there are ties, and trips that end just at a cutoff.
 type Day { cora: TestClient, rng: random.Rng, model: Model = Model {}, saved: List<Saved> = [] }
