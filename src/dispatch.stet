@@ -1,9 +1,9 @@
 // Sending crews to sites.
 import error
 import ./coverage { Candidate, Coverage, count_in_range, is_in_range, total_gap }
-import ./trips
 import ./state { Assignment, Crew, State }
 import ./travel { Planner, Shift }
+import ./trips
 
 pub fn planner_for(state: State, crew: Crew, origin: Str, departs: Moment) -> Planner {
   claim identical(result.roads(), state.roads)
@@ -146,6 +146,7 @@ pub fn assign(edit state: State, crew_name: Str, origin: Str, now: Moment) -> Id
     }
   }
 
+  // A crew that holds a site isn't given another.
   claim every site: Text {
     fails or (old state).assignments.row(site)?.crew != some(crew_name)
   }

@@ -2,10 +2,10 @@
 import json { Json }
 import ./checks { Answers, Check }
 import ./dispatch { Idle }
-import ./trips
 import ./routes { driving_time, is_drive, leg_time }
 import ./state { Assignment, Crew, Schedule, State }
 import ./travel { Planner, Trip }
+import ./trips
 import ./visits { Report, Verdict }
 
 pub type Orders = install(Install) | turn_back(TurnBack) | go_home(GoHome)

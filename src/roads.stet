@@ -3,12 +3,12 @@ import error
 import json { Json }
 import server/http { Request, Response, SignedIn, Staff }
 import server/verbs { Verbs }
-import ./trips
 import ./limits
 import ./names { Name }
 import ./paging { Wanted }
 import ./state { database }
 import ./travel { DriveMinutes }
+import ./trips
 
 pub fn add_routes(edit router: http.Router<Text>) {
   router.read("GET /roads", list)

@@ -11,6 +11,7 @@ pub spec fn noted(state: State, site: Str, now: Moment) -> Assignment? {
   Assignment { ..try state.assignments.row(site), is_expired: not state.is_working(site, now) }
 }
 
+// Every crew's base is on it.
 fn map_for(state: State) -> Frozen<RoadMap> {
   claim identical(result.roads, state.roads)
 
@@ -33,7 +34,7 @@ fn fits(state: State, map: Frozen<RoadMap>, site: Str, held: Assignment, now: Mo
     routes.no_drive_is_quicker(homeward, home, site, minutes)
   }
 
-  // The route shows the proof that some drive really takes this long.
+  // The route is only needed to prove that some drive really takes this long.
   (some(_), some(minutes_home)) = (homeward.route(site), homeward.minutes(site)) else return false
   held.schedule(state.roads, crew.cutoff, u32(minutes_home), now) is not none
 }
@@ -82,6 +83,7 @@ pub fn note_expiries(edit state: State, now: Moment) {
   }
 }
 
+// Whether `saved` is the same row, but with its longest times up to date if its crew is on its way.
 pub spec fn has_longest_legs(roads: Roads, row: Assignment?, saved: Assignment?) -> Bool {
   was = row else return saved is none
   saved is some(held)
