@@ -73,7 +73,11 @@
 - A crew keeps the route out that it was given, and never arrives sooner than was first planned.
   Closing a road on that route turns it back, even if there's a detour or the road is behind it.
   Once it has given an answer, it's known to be at its site, and its route out no longer matters.
-- If one request gives a road two times, it has only ever had the later entry's.
+- If one request gives a road two times, only the later entry counts toward its longest time.
+- For a trip that an older version gave, longest times start from the upgrade.
+- A repeat's orders are compared with the crew's orders now, so one that got `orders_changed` gets
+  its first reply again if they change back. A reply that was too large to keep, at over 1 MiB, isn't
+  compared, and its repeat gets 409 `already_done`.
 - A name is 1 to 64 letters, digits, dashes or underscores, and its case matters. A PUT of a site or
   a crew under any other name gets 400, which says so. But `.`, `..` and a name with a control
   character get the server's own 400, about the path.

@@ -156,15 +156,16 @@ NOTES.md has the finer rules.
   the crew's cutoff. Its drives follow recorded roads at those roads' times, and it allows the
   site's `work_minutes`, or a remedy's time. It's proved that a crew that holds a site gains no time
   from a later cutoff, unless that's called an extension.
-- **Trips that have run out.** A trip expires if its crew is saved, or gets a cutoff, after its time
-  to leave. It's proved that an expired trip leads to no more work, and that replacing a cutoff that
-  has passed always expires the trip, even in an extension. Working out the time to leave is only
-  tested. **Time alone doesn't expire a trip,** so a quicker road home can revive one that has run
-  out. That's a bug, which REVIEWS.md describes.
-- **The cutoff for all crews.** It's proved that every crew gets it, and keeps its base, people,
-  site, trip and answers, though the trip may expire. It's proved that the only thing refused is a
-  later cutoff, without `is_extension`, for a crew whose trip hasn't expired. It's only tested that
-  trips expire just when their time to leave has come, and that a refused request changes nothing.
+- **Trips that have been turned back.** It's proved that a crew's orders say `install` exactly when
+  its trip hasn't expired and still fits, by some way home. It's proved that once they don't, no
+  request or wait changes them back while it holds the site, and no report sends it on to another.
+  That the `reason` is then `trip_expired` is only tested.
+- **The cutoff for all crews.** It's proved that no crew is left with a later cutoff, and that each
+  gets this one unless it's in `kept`. It's proved that a crew is only in `kept` if it has an earlier
+  cutoff and orders to install, and the request isn't an extension. It's proved that every crew keeps
+  its base, people, site, trip and answers, and that just the trips that no longer fit expire. The
+  order of `kept` is only tested, and so is that a refused request changes nothing.
+- **Retries.** That a repeat never gives orders to install that have changed is only tested.
 - **Where a trip starts.** It's proved that the remedy, next trip or way home that follows a report
   starts from the place that the report gives, and that such work gets the crew back before its
   cutoff. It's proved that an incomplete report from elsewhere is refused, as is a dispatch or a
@@ -173,8 +174,9 @@ NOTES.md has the finer rules.
 - **Orders.** It's proved that any route in a crew's orders follows the roads as they now are, and
   that a crew that leaves its site before `leave_before` has time to get to its base by the cutoff.
   It's proved that `arrives` is never sooner than was first planned, and that the route out stays
-  the same until the crew answers, after which that route can't turn it back. It's only tested that
-  a crew isn't turned back for nothing on its way out, and that it gets a way home if there is one.
+  the same until the crew answers, after which that route can't turn it back. It's proved that until
+  then each of its roads counts at the longest time that it has had, whatever requests come. It's
+  only tested that a crew that's turned back or sent home gets a way home if there is one.
 - **Setting out late.** It's proved that a crew that sets out before `set_out_before` has time for
   the drive, the work and the way home in those orders, and that this limit gives it all the time
   that its trip has to spare.
@@ -190,15 +192,20 @@ NOTES.md has the finer rules.
 
 The proofs share these limits:
 - Times are proved for the roads and the cutoff as they are when the orders are given. If those
-  change, the new orders still assume that the crew set out at once, and hasn't turned back.
+  change, the new orders still assume that the crew set out at once.
+- They take time to go forward. A trip's expiry is only saved by the next change that could undo it,
+  so setting the server's clock back can bring back one that had just run out. So can a change that
+  came in time, but was still being saved when the crew asked for its orders.
 - They start from the stored rows, and take the store's word for what its tables do. That a request's
   values are saved as they were sent, and copied rightly into replies and the history, is only
   tested.
 - They don't rule out a panic, which fails its request and saves nothing.
 
 Tests also compare the server with a plain model (src/model.tests) through random days of fieldwork,
-and cover crashes, retries and crews that ask at once. test/run.stet runs the built server with 500
-sites, 10,000 road times, 200 permanent stations and a range. There a report and the next choice take
-about 0.1 s at worst, and so does a request that changes all 200 stations.
-test/every_crew.stet sets the cutoff with a crew at each of those sites. That takes about 0.3 s, or
-2.3 s if it expires all 500 trips, whose routes there pass through thousands of places.
+calm and stormy, and cover crashes, retries and crews that ask at once. test/run.stet runs the built
+server with 500 sites, 10,000 road times, 200 permanent stations and a range. There a report and the
+next choice take about 0.1 s at worst, and so does a request that changes all 200 stations.
+test/every_crew.stet has a crew at each of those sites, on routes through thousands of places. There
+a change of road times, or the cutoff for all, takes about 0.5 s, or 1.5 s if it has to save all 500
+trips again. slow/longest_names.stet does the same with names of 64 letters, which takes twice as
+long. With routes twice as long again, the most that the limits allow, it took 8 s and 3 GB.

@@ -146,3 +146,8 @@ Each of these was seen, and README.md or NOTES.md allows it. The first could hur
   coordinator can add another, but can't remove them or themselves.
 - Offsets that take a time outside years 0 to 9999, other spellings of times and numbers, and the
   example in README.md. A cursor that's damaged, or from another list, gets the first page again.
+
+## Since those reviews
+All three bugs are fixed. So are the first review's gaps 1 and 3, and the second's gap 1. In the first
+review's gap 5, an answer no longer calls back a crew that was turned back, though it still forgets a
+shorter delay. The other gaps stay as they are.
