@@ -15,6 +15,21 @@ fn with_server(scene: fn()) {
   scenarios.run(main, settings: ["ADMIN_NAME=cora", "ADMIN_PASSWORD=cora password"], scene)
 }
 
+// A time on the first day. Add 24h for the next.
+fn clock(hour: Int, minute: Int = 0) -> Moment {
+  Moment.from_seconds(1_803_859_200) + 1h * hour + 1m * minute
+}
+
+// Ends just after that time, since the server's clock can be a millisecond behind ours.
+fn wait_until(time: Moment) { wait(time + 10ms - Clock.now()) }
+
+fn time_at(reply: Reply, path: Str) -> Moment { json.decode<Moment>(reply.json_at(path)) }
+
+// Rounds down to the minute, since the clock starts a little after 09:00.
+fn minute_at(reply: Reply, path: Str) -> Moment {
+  Moment.from_seconds(60 * time_at(reply, path).seconds().floor_div(60))
+}
+
 fn log_in(name: Str) -> TestClient {
   as_user(name)
     .with_login(anonymous().post("/login", "name={name}&password={name}+password", :form))
@@ -84,7 +99,13 @@ test "a road has a time in each direction, until it's closed" {
   })
 }
 
-fn put_aftershock(client: TestClient, id: Str, time: Str, latitude: F64, longitude: F64) -> Reply {
+fn put_aftershock(
+  client: TestClient,
+  id: Str,
+  time: Moment,
+  latitude: F64,
+  longitude: F64,
+) -> Reply {
   shock = json.object().put("id", id).put("time", time).put("latitude", latitude)
   client.post("/aftershocks", "\{\"aftershocks\":[{shock.put("longitude", longitude).finish()}]}")
 }
@@ -92,10 +113,10 @@ fn put_aftershock(client: TestClient, id: Str, time: Str, latitude: F64, longitu
 test "aftershocks can be relocated and deleted, but can't be in the future" {
   with_server(() => {
     cora = log_in("cora")
-    expect put_aftershock(cora, "b", "2027-03-01T07:00:00Z", 1.0, 1.0).status() == 204
-    expect put_aftershock(cora, "a", "2027-03-01T08:00:00Z", 1.0, 1.0).status() == 204
-    expect put_aftershock(cora, "a", "2027-03-01T08:00:00Z", 2.5, 1.0).status() == 204
-    expect put_aftershock(cora, "c", "2072-03-01T08:00:00Z", 1.0, 1.0).text_at("error")
+    expect put_aftershock(cora, "b", clock(7), 1.0, 1.0).status() == 204
+    expect put_aftershock(cora, "a", clock(8), 1.0, 1.0).status() == 204
+    expect put_aftershock(cora, "a", clock(8), 2.5, 1.0).status() == 204
+    expect put_aftershock(cora, "c", clock(8) + 24h * 365 * 45, 1.0, 1.0).text_at("error")
       == "in_the_future"
 
     listed = cora.get("/aftershocks")
@@ -111,7 +132,7 @@ test "aftershocks can be relocated and deleted, but can't be in the future" {
 test "an aftershock may be five minutes ahead, and a later one takes its batch with it" {
   with_server(() => {
     cora = log_in("cora")
-    expect put_aftershock(cora, "a", "2027-03-01T09:05:00Z", 1.0, 1.0).status() == 204
+    expect put_aftershock(cora, "a", clock(9, 5), 1.0, 1.0).status() == 204
 
     past = `{"id":"b","time":"2027-03-01T08:00:00Z","latitude":1,"longitude":1}`
     future = `{"id":"c","time":"2027-03-01T09:06:00Z","latitude":1,"longitude":1}`
@@ -196,18 +217,18 @@ test "people can replace the password that they were given" {
   })
 }
 
-// The crew's base is "camp", and its cutoff is a time on the first day, such as "18:00".
-fn put_crew(client: TestClient, name: Str, cutoff: Str, people: List<Text> = []) -> Reply {
-  crew = json.object().put("base", "camp").put("cutoff", "2027-03-01T{cutoff}:00Z")
+// The crew's base is "camp".
+fn put_crew(client: TestClient, name: Str, cutoff: Moment, people: List<Text> = []) -> Reply {
+  crew = json.object().put("base", "camp").put("cutoff", cutoff)
   client.put("/crews/{name}", crew.put("people", people).finish())
 }
 
 test "a crew is made of people who have accounts" {
   with_server(() => {
     cora = log_in("cora")
-    expect put_crew(cora, "alpha", "18:00", ["ann"]).text_at("error") == "unknown_person"
+    expect put_crew(cora, "alpha", clock(18), ["ann"]).text_at("error") == "unknown_person"
     _ = add_person(cora, "ann")
-    expect put_crew(cora, "alpha", "18:00", ["Ann", "ann"]).json_at("people") == `["ann"]`
+    expect put_crew(cora, "alpha", clock(18), ["Ann", "ann"]).json_at("people") == `["ann"]`
 
     expect cora.delete("/people/ann").status() == 204
     _ = add_person(cora, "ann")  // This is someone else.
@@ -222,7 +243,7 @@ test "a crew is made of people who have accounts" {
 // back at 18:00. Returns the coordinator.
 fn set_up_field() -> TestClient {
   cora = log_in("cora")
-  expect put_aftershock(cora, "first", "2027-03-01T08:00:00Z", 0.0, 0.0).status() == 204
+  expect put_aftershock(cora, "first", clock(8), 0.0, 0.0).status() == 204
   sites = [
     ("north", 0.2, 0.0, 10),
     ("east", 0.0, 0.2, 20),
@@ -234,7 +255,7 @@ fn set_up_field() -> TestClient {
     expect put_road(cora, "camp", name, minutes).status() == 204
   }
 
-  for crew in ["alpha", "bravo"] { expect put_crew(cora, crew, "18:00").status() == 200 }
+  for crew in ["alpha", "bravo"] { expect put_crew(cora, crew, clock(18)).status() == 200 }
   cora
 }
 
@@ -243,8 +264,7 @@ fn send_out(client: TestClient, crew: Str) -> Reply {
 }
 
 fn time_at_work(reply: Reply, orders: Str = "") -> Duration {
-  json.decode<Moment>(reply.json_at("{orders}work_ends"))
-    - json.decode<Moment>(reply.json_at("{orders}arrives"))
+  time_at(reply, "{orders}work_ends") - time_at(reply, "{orders}arrives")
 }
 
 test "the second crew goes to the far side from the first" {
@@ -291,9 +311,11 @@ test "a crew gets a worse site, or none, if the best would keep it out too late"
   with_server(() => {
     cora = set_up_field()
     _ = send_out(cora, "alpha")
-    _ = put_crew(cora, "bravo", "11:10")  // East takes 130 minutes in all, and it's after 09:00.
+
+    // East takes 130 minutes in all, and it's after 09:00.
+    _ = put_crew(cora, "bravo", clock(11, 10))
     expect send_out(cora, "bravo").text_at("reason") == "no_site_in_reach"
-    _ = put_crew(cora, "bravo", "11:11")
+    _ = put_crew(cora, "bravo", clock(11, 11))
     expect send_out(cora, "bravo").text_at("site") == "east"
   })
 }
@@ -326,14 +348,14 @@ test "a crew is told to turn back once its trip no longer fits, and keeps its si
     _ = send_out(cora, "alpha")
     expect cora.get("/crews/alpha/orders").text_at("action") == "install"
     match each(0..4) {
-      0 => { _ = put_crew(cora, "alpha", "10:00") }
+      0 => { _ = put_crew(cora, "alpha", clock(10)) }
       1 => { _ = put_road(cora, "north", "camp", 500, both_ways: false) }
       2 => { _ = cora.delete("/roads/camp/north") }
-      else => wait(8h + 50m)
+      else => wait_until(clock(17, 50))
     }
 
     expect cora.get("/crews/alpha/orders").text_at("action") == "turn_back"
-    _ = put_crew(cora, "bravo", "23:59")
+    _ = put_crew(cora, "bravo", clock(23, 59))
     expect send_out(cora, "bravo").text_at("site") == "south"
   })
 }
@@ -349,9 +371,9 @@ fn drive_to_the_pass() -> TestClient {
   }
 
   for place in ["camp", "north"] { _ = put_road(cora, place, "ford", 65) }
-  _ = put_crew(cora, "alpha", "15:00")
+  _ = put_crew(cora, "alpha", clock(15))
   expect send_out(cora, "alpha").json_at("route_out") == `["camp","pass","north"]`
-  wait(100m)
+  wait_until(clock(10, 40))
   cora
 }
 
@@ -372,7 +394,7 @@ test "a slower road on a crew's way delays it, until the work no longer fits" {
   with_server(() => {
     cora = drive_to_the_pass()
     _ = put_road(cora, "pass", "north", 49, both_ways: false)
-    expect cora.get("/crews/alpha/orders").text_at("arrives").starts_with("2027-03-01T11:29")
+    expect minute_at(cora.get("/crews/alpha/orders"), "arrives") == clock(11, 29)
     _ = put_road(cora, "pass", "north", 50, both_ways: false)
     expect cora.get("/crews/alpha/orders").text_at("action") == "turn_back"
   })
@@ -383,10 +405,10 @@ test "a road that gets quicker behind a crew doesn't bring its arrival forward" 
     cora = drive_to_the_pass()
     _ = put_road(cora, "camp", each("pass", "north"), 10, both_ways: false)
     orders = cora.get("/crews/alpha/orders")
-    expect orders.text_at("arrives").starts_with("2027-03-01T11:00")
+    expect minute_at(orders, "arrives") == clock(11)
     expect orders.json_at("route_out") == `["camp","pass","north"]`
 
-    _ = put_crew(cora, "alpha", "12:50")  // Without even stopping, it would be home at 13:00.
+    _ = put_crew(cora, "alpha", clock(12, 50))  // Without even stopping, it would be home at 13:00.
     expect cora.get("/crews/alpha/orders").text_at("action") == "turn_back"
   })
 }
@@ -399,7 +421,7 @@ test "orders give the way home from the site, by the latest roads and base" {
     sent = send_out(cora, "alpha")
     expect sent.json_at("route_out") == `["camp","north"]`
     expect sent.json_at("way_home") == `{"route":["north","ford","camp"],"minutes":7}`
-    expect sent.text_at("leave_before") == "2027-03-01T17:53:00.000Z"
+    expect time_at(sent, "leave_before") == clock(17, 53)
     expect sent.json_at("latitude") == "0.2" and sent.json_at("longitude") == "0"
 
     _ = cora.delete("/roads/ford/camp")
@@ -410,7 +432,7 @@ test "orders give the way home from the site, by the latest roads and base" {
     to_east = `{"route":["north","camp","east"],"minutes":30}`
     expect cora.get("/crews/alpha/orders").json_at("way_home") == to_east
 
-    wait(8h + 30m)
+    wait_until(clock(17, 30))
     late = cora.get("/crews/alpha/orders")
     expect late.text_at("action") == "turn_back" and late.json_at("way_home") == to_east
   })
@@ -430,7 +452,7 @@ test "only a crew's own people can send it out" {
   with_server(() => {
     cora = set_up_field()
     ann = add_person(cora, "ann")
-    _ = put_crew(cora, "alpha", "18:00", ["ann"])
+    _ = put_crew(cora, "alpha", clock(18), ["ann"])
     expect send_out(ann, "bravo").status() == 403 and send_out(ann, "alpha").status() == 200
   })
 }
@@ -439,12 +461,12 @@ test "any coordinator may speak for a crew, but a crew's people aren't coordinat
   with_server(() => {
     cora = set_up_field()
     (ann, dee) = (add_person(cora, "ann"), add_person(cora, "dee", is_coordinator: true))
-    _ = put_crew(cora, "alpha", "18:00", ["ann"])
+    _ = put_crew(cora, "alpha", clock(18), ["ann"])
     expect send_out(dee, "bravo").text_at("site") == "north"
     expect answer(ann, "bravo", "north", 1, good).status() == 403
     expect ann.post("/crews/bravo/release", `{"site":"north"}`).status() == 403
 
-    expect put_crew(ann, "alpha", "23:00", ["ann"]).status() == 403
+    expect put_crew(ann, "alpha", clock(23), ["ann"]).status() == 403
     for path in ["/roads/camp/east", "/sites/east", "/aftershocks/first", "/crews/alpha"] {
       expect ann.delete(path).status() == 403
     }
@@ -511,7 +533,7 @@ test "a crew that has answered from its site isn't turned back by the road behin
 
     orders = cora.get("/crews/alpha/orders")
     expect orders.text_at("action") == "install" and orders.json_at("route_out") == `["north"]`
-    expect orders.text_at("work_ends").starts_with("2027-03-01T12:30")
+    expect minute_at(orders, "work_ends") == clock(12, 30)
     expect orders.json_at("way_home") == `{"route":["north","ford","camp"],"minutes":130}`
 
     _ = put_road(cora, "ford", "camp", 85)  // Its way home still counts.
@@ -563,7 +585,7 @@ test "a crew may work until it has to leave, and its passing answers count even 
   with_server(() => {
     cora = set_up_field()
     _ = send_out(cora, "alpha")
-    wait(8h + 49m)
+    wait_until(clock(17, 49))
     expect cora.get("/crews/alpha/orders").text_at("action") == "install"
 
     wait(3h)
@@ -588,7 +610,7 @@ test "with no time for a remedy, the crew goes home and the site stays open" {
   with_server(() => {
     cora = set_up_field()
     _ = send_out(cora, "alpha")
-    wait(8h + 20m)
+    wait_until(clock(17, 20))
     late = answer(cora, "alpha", "north", 1, loose)
     expect late.text_at("verdict") == "out_of_time" and site_status(cora, "north") == "open"
     expect late.json_at("orders.way_home.route") == `["north","camp"]`
@@ -608,7 +630,7 @@ fn hold_overnight() -> TestClient {
     _ = put_road(cora, from, to, minutes)
   }
 
-  _ = put_crew(cora, "alpha", "19:00")
+  _ = put_crew(cora, "alpha", clock(19))
   expect send_out(cora, "alpha").text_at("site") == "north"
   wait(24h)
   next_day = `{"base":"camp","cutoff":"2027-03-02T15:00:00Z","people":[]}`
@@ -648,9 +670,9 @@ test "an extension lets a crew stay only if it comes before the crew has to leav
   with_server(() => {
     cora = set_up_field()
     _ = send_out(cora, "alpha")
-    (waited, action) = each((8h + 49m, "install"), (8h + 50m, "turn_back"))
-    wait(waited)
-    expect put_alpha(cora, 13 * 60, is_extension: true).status() == 200  // It was 9 hours.
+    (time, action) = each((clock(17, 49), "install"), (clock(17, 50), "turn_back"))
+    wait_until(time)
+    expect put_alpha(cora, clock(22), is_extension: true).status() == 200
     wait(2h)
     expect cora.get("/crews/alpha/orders").text_at("action") == action
   })
@@ -725,14 +747,14 @@ test "the reports say who installed a station and when, and sum up every aftersh
     _ = send_out(cora, "alpha")
     wait(2h)
     for site in ["north", "south", "east", "west"] { _ = answer(cora, "alpha", site, 1, good) }
-    expect cora.get("/coverage/history").text_at("history.0.time").starts_with("2027-03-01T11:00")
+    expect minute_at(cora.get("/coverage/history"), "history.0.time") == clock(11)
 
     listed = cora.get("/sites")
     expect listed.text_at("sites.0.visit.crew") == "alpha"
       and listed.json_at("sites.0.visit.answers") == good
-    expect listed.text_at("sites.0.visit.time").starts_with("2027-03-01T11:00")
+    expect minute_at(listed, "sites.0.visit.time") == clock(11)
 
-    _ = put_aftershock(cora, "outside", "2027-03-01T08:30:00Z", 0.0, 0.4)
+    _ = put_aftershock(cora, "outside", clock(8, 30), 0.0, 0.4)
     expect cora.get("/coverage").json_at("summary")
       == `{"aftershocks":2,"surrounded":1,"mean_gap":198.43,"worst_gap":306.86}`
   })
@@ -744,8 +766,8 @@ test "the next site follows the cluster as it shifts" {
     _ = send_out(cora, "alpha")
 
     // Seen from the first aftershock, the site opposite north is south. From this one, it's east.
-    _ = put_aftershock(cora, "second", "2027-03-01T08:30:00Z", 0.1, 0.1)
-    _ = put_aftershock(cora, "first", "2027-02-20T08:00:00Z", 0.0, 0.0)
+    _ = put_aftershock(cora, "second", clock(8, 30), 0.1, 0.1)
+    _ = put_aftershock(cora, "first", clock(8) - 24h * 9, 0.0, 0.0)
     expect answer(cora, "alpha", "north", 1, good).text_at("orders.site") == "east"
   })
 }
@@ -765,27 +787,18 @@ test "whatever fails, a retried report installs one station and gets one next si
   })
 }
 
-const minute_zero = Moment.from_seconds(1_803_891_600)  // 2027-03-01T09:00:00Z
-
-fn at_minute(minute: Int) -> Text { "{minute_zero + 1m * minute}" }
-
-// Rounds down, since the clock starts a little after minute 0.
-fn minute_at(reply: Reply, path: Str) -> Int {
-  (json.decode<Moment>(reply.json_at(path)) - minute_zero).seconds().floor_div(60)
-}
-
-fn put_alpha(client: TestClient, cutoff: Int, is_extension: Bool = false) -> Reply {
-  var crew = json.object().put("base", "camp").put("cutoff", at_minute(cutoff))
+fn put_alpha(client: TestClient, cutoff: Moment, is_extension: Bool = false) -> Reply {
+  var crew = json.object().put("base", "camp").put("cutoff", cutoff)
   if is_extension { crew = crew.put("is_extension", true) }
   client.put("/crews/alpha", crew.put("people", List<Text>()).finish())
 }
 
 // Two sites near camp, and a town beyond one of them. Returns the coordinator.
-fn set_up_valley(cutoff: Int = 400) -> TestClient {
+fn set_up_valley(cutoff: Moment = clock(15, 40)) -> TestClient {
   cora = log_in("cora")
   expect put_site(cora, "ridge", 35.9, -117.6).status() == 200
   expect put_site(cora, "playa", 35.6, -117.4).status() == 200
-  expect put_aftershock(cora, "first", at_minute(-60), 35.77, -117.6).status() == 204
+  expect put_aftershock(cora, "first", clock(8), 35.77, -117.6).status() == 204
   for (from, to, minutes) in [("camp", "ridge", 25), ("camp", "playa", 40), ("ridge", "town", 60)] {
     expect put_road(cora, from, to, minutes).status() == 204
   }
@@ -794,11 +807,11 @@ fn set_up_valley(cutoff: Int = 400) -> TestClient {
   cora
 }
 
-// Alpha is sent there at minute 0. Returns the coordinator at minute 180.
-fn work_at_ridge(cutoff: Int = 400) -> TestClient {
+// Alpha is sent there at 09:00. Returns the coordinator at 12:00.
+fn work_at_ridge(cutoff: Moment = clock(15, 40)) -> TestClient {
   cora = set_up_valley(cutoff)
   expect send_out(cora, "alpha").text_at("site") == "ridge"
-  wait(180m)
+  wait_until(clock(12))
   cora
 }
 
@@ -817,17 +830,19 @@ test "a report is from the site, whether it says so or names no place" {
   with_server(() => {
     at: Str? = if each(false, true) { "ridge" } else { none }
     done = answer(work_at_ridge(), "alpha", "ridge", 1, good, at)
-    expect done.text_at("orders.site") == "playa" and minute_at(done, "orders.arrives") == 245
+    expect done.text_at("orders.site") == "playa"
+      and minute_at(done, "orders.arrives") == clock(13, 5)
   })
 }
 
 test "the next trip starts where the crew reports from" {
   with_server(() => {
-    done = answer(work_at_ridge(cutoff: 600), "alpha", "ridge", 1, good, at: "town")
+    done = answer(work_at_ridge(cutoff: clock(19)), "alpha", "ridge", 1, good, at: "town")
     expect done.json_at("orders.route_out") == `["town","ridge","camp","playa"]`
-    expect minute_at(done, "orders.arrives") == 305 and minute_at(done, "orders.work_ends") == 395
-    expect minute_at(done, "orders.leave_before") == 560
-    expect minute_at(done, "orders.set_out_before") == 345
+    expect minute_at(done, "orders.arrives") == clock(14, 5)
+      and minute_at(done, "orders.work_ends") == clock(15, 35)
+    expect minute_at(done, "orders.leave_before") == clock(18, 20)
+    expect minute_at(done, "orders.set_out_before") == clock(14, 45)
   })
 }
 
@@ -837,9 +852,10 @@ test "a remedy includes the drive back to the site, and outlasts a restart" {
     poor = answer(cora, "alpha", "ridge", 1, loose, at: "town")
     expect poor.text_at("verdict") == "remedy" and poor.int_at("orders.round") == 2
     expect poor.json_at("orders.route_out") == `["town","ridge"]`
-    expect minute_at(poor, "orders.arrives") == 240 and minute_at(poor, "orders.work_ends") == 270
-    expect minute_at(poor, "orders.leave_before") == 375
-    expect minute_at(poor, "orders.set_out_before") == 285
+    expect minute_at(poor, "orders.arrives") == clock(13)
+      and minute_at(poor, "orders.work_ends") == clock(13, 30)
+    expect minute_at(poor, "orders.leave_before") == clock(15, 15)
+    expect minute_at(poor, "orders.set_out_before") == clock(13, 45)
 
     kill()
     start([])
@@ -850,7 +866,7 @@ test "a remedy includes the drive back to the site, and outlasts a restart" {
 test "there's no remedy if the drive back doesn't fit, or has no road" {
   with_server(() => {
     has_road = each(true, false)
-    cora = work_at_ridge(cutoff: if has_road { 295 } else { 400 })
+    cora = work_at_ridge(cutoff: if has_road { clock(13, 55) } else { clock(15, 40) })
     if not has_road {
       _ = cora.delete("/roads/town/ridge")
       _ = put_road(cora, "ridge", "town", 60, both_ways: false)
@@ -895,7 +911,7 @@ test "an expired trip's way home starts where the crew reports from" {
   with_server(() => {
     cora = work_at_ridge()
     wait(24h)
-    _ = put_alpha(cora, 3000)
+    _ = put_alpha(cora, clock(11) + 48h)
     late = answer(cora, "alpha", "ridge", 1, each(good, loose), at: "town")
     expect late.text_at("orders.reason") == "trip_expired"
     expect late.json_at("orders.way_home") == home_from_town
@@ -905,13 +921,13 @@ test "an expired trip's way home starts where the crew reports from" {
 test "orders say how long a crew may wait, by the drive out that they allow" {
   with_server(() => {
     cora = set_up_valley()
-    expect minute_at(send_out(cora, "alpha"), "set_out_before") == 260
+    expect minute_at(send_out(cora, "alpha"), "set_out_before") == clock(13, 20)
 
     _ = put_road(cora, "camp", "ridge", 45)
-    expect minute_at(cora.get("/crews/alpha/orders"), "set_out_before") == 220
+    expect minute_at(cora.get("/crews/alpha/orders"), "set_out_before") == clock(12, 40)
 
     _ = put_road(cora, "camp", "ridge", 10)  // The way home is quicker, but the drive out stays 45.
-    expect minute_at(cora.get("/crews/alpha/orders"), "set_out_before") == 255
+    expect minute_at(cora.get("/crews/alpha/orders"), "set_out_before") == clock(13, 15)
 
     part = answer(cora, "alpha", "ridge", 1, `{"ground":"firm"}`)
     expect part.text_at("orders.action") == "install" and not part.contains("set_out_before")
@@ -923,23 +939,24 @@ test "a later cutoff for a crew that's out has to be called an extension" {
   with_server(() => {
     cora = set_up_valley()
     _ = send_out(cora, "alpha")
-    wait(100m)
-    tomorrow = put_alpha(cora, 1840)
+    wait_until(clock(10, 40))
+    tomorrow = put_alpha(cora, clock(15, 40) + 24h)
     expect tomorrow.status() == 409 and tomorrow.text_at("error") == "crew_is_out"
     expect tomorrow.text_at("message").contains("is_extension")
-    expect minute_at(cora.get("/crews"), "crews.0.cutoff") == 400
+    expect minute_at(cora.get("/crews"), "crews.0.cutoff") == clock(15, 40)
 
-    expect put_alpha(cora, 400).status() == 200 and put_alpha(cora, 390).status() == 200
-    expect put_alpha(cora, 400).status() == 409
-    expect put_alpha(cora, 500, is_extension: true).status() == 200
-    expect minute_at(cora.get("/crews/alpha/orders"), "leave_before") == 475
+    expect put_alpha(cora, clock(15, 40)).status() == 200
+      and put_alpha(cora, clock(15, 30)).status() == 200
+    expect put_alpha(cora, clock(15, 40)).status() == 409
+    expect put_alpha(cora, clock(17, 20), is_extension: true).status() == 200
+    expect minute_at(cora.get("/crews/alpha/orders"), "leave_before") == clock(16, 55)
 
-    wait(375m)
-    expect put_alpha(cora, 1840, is_extension: each(false, true)).status() == 200
+    wait_until(clock(16, 55))
+    expect put_alpha(cora, clock(15, 40) + 24h, is_extension: each(false, true)).status() == 200
     expect cora.get("/crews/alpha/orders").text_at("action") == "turn_back"
 
     // The trip has expired, so there's nothing left to extend.
-    expect put_alpha(cora, 1900, is_extension: each(false, true)).status() == 200
+    expect put_alpha(cora, clock(16, 40) + 24h, is_extension: each(false, true)).status() == 200
     expect cora.get("/crews/alpha/orders").text_at("action") == "turn_back"
   })
 }
@@ -948,12 +965,16 @@ test "when a dispatch races a later cutoff, the crew's orders are for the cutoff
   with_server(() => {
     cora = set_up_valley()
     replies = simulate(only: [], () => {
-      tasks.map_index(2, i => if i == 0 { send_out(cora, "alpha") } else { put_alpha(cora, 1840) })
+      tasks.map_index(2, i => if i == 0 {
+        send_out(cora, "alpha")
+      } else {
+        put_alpha(cora, clock(15, 40) + 24h)
+      })
     })
 
     cutoff = minute_at(cora.get("/crews"), "crews.0.cutoff")
-    expect (replies[1].status(), cutoff) is (200, 1840) | (409, 400)
-    expect minute_at(replies[0], "leave_before") == cutoff - 25
+    expect [(200, clock(15, 40) + 24h), (409, clock(15, 40))].has((replies[1].status(), cutoff))
+    expect minute_at(replies[0], "leave_before") == cutoff - 25m
   })
 }
 
@@ -984,7 +1005,7 @@ test "a crew may be at its own base or either end of a road, until that road is 
   with_server(() => {
     cora = set_up_valley()
     for (crew, base) in [("alpha", "depot"), ("bravo", "yard")] {
-      entry = json.object().put("base", base).put("cutoff", at_minute(400))
+      entry = json.object().put("base", base).put("cutoff", clock(15, 40))
       _ = cora.put("/crews/{crew}", entry.put("people", List<Text>()).finish())
     }
 
@@ -998,7 +1019,7 @@ test "a crew may be at its own base or either end of a road, until that road is 
 
 // Enters a site or a crew, with a good body. `name` is as it's written in the path.
 fn put_named(client: TestClient, kind: Str, name: Str) -> Reply {
-  if kind == "sites" { put_site(client, name, 1.0, 2.0) } else { put_crew(client, name, "18:00") }
+  if kind == "sites" { put_site(client, name, 1.0, 2.0) } else { put_crew(client, name, clock(18)) }
 }
 
 fn explains_names(reply: Reply) -> Bool {
@@ -1039,7 +1060,7 @@ test "whatever is in a new name, it's either saved as it is or explained" {
 // the coordinator.
 fn set_up_region() -> TestClient {
   cora = log_in("cora")
-  expect put_aftershock(cora, "a1", at_minute(-60), 0.0, 0.0).status() == 204
+  expect put_aftershock(cora, "a1", clock(8), 0.0, 0.0).status() == 204
   sites = [
     ("north", 0.2, 0.0, 10),
     ("south", -0.2, 0.0, 20),
@@ -1051,7 +1072,7 @@ fn set_up_region() -> TestClient {
     expect put_road(cora, "camp", name, minutes).status() == 204
   }
 
-  expect put_alpha(cora, 600).status() == 200
+  expect put_alpha(cora, clock(19)).status() == 200
   cora
 }
 
@@ -1110,7 +1131,7 @@ test "a refused change to the network saves nothing" {
   with_server(() => {
     cora = set_up_region()
     ann = add_person(cora, "ann")
-    _ = put_crew(cora, "alpha", "19:00", ["ann"])
+    _ = put_crew(cora, "alpha", clock(19), ["ann"])
     enter_pair(cora)
     (shown, px) = (network_shown(cora), station("px", 0.1, 0.1))
 
@@ -1312,7 +1333,7 @@ test "each aftershock has its own stations in range" {
     cora = set_up_region()
     enter_pair(cora)
     set_range(cora, 60)
-    _ = put_aftershock(cora, "a2", at_minute(-30), 0.0, 1.0)
+    _ = put_aftershock(cora, "a2", clock(8, 30), 0.0, 1.0)
     shown = cora.get("/coverage")
     expect shown.json_at("gaps.0")
       == `{"aftershock":"a2","gap":360,"from":0,"to":0,"in_range":0,"nearest_km":116.09}`
@@ -1344,7 +1365,7 @@ test "a held site that's out of range isn't expected to close a gap" {
     cora = set_up_region()
     enter_pair(cora)
     _ = send_out(cora, "alpha")
-    _ = put_crew(cora, "bravo", "19:00")
+    _ = put_crew(cora, "bravo", clock(19))
     _ = put_site(cora, "short", -0.2, 0.2)  // It's on the way to far.
     _ = put_road(cora, "camp", "short", 50)
     set_range(cora, 60)
@@ -1372,7 +1393,7 @@ test "a site that's in range of no aftershock isn't offered" {
 test "of sites that tie, the one in range of the most aftershocks beats a nearer one" {
   with_server(() => {
     cora = set_up_region()
-    _ = put_aftershock(cora, "a2", at_minute(-30), 0.0, 0.6)
+    _ = put_aftershock(cora, "a2", clock(8, 30), 0.0, 0.6)
     has_range = each(true, false)
     if has_range { set_range(cora, 50) }
     expect send_out(cora, "alpha").text_at("site") == if has_range { "east" } else { "north" }
@@ -1387,7 +1408,7 @@ test "a crew that's sent home is told whether the range or its time was too shor
     expect sent.text_at("action") == "go_home" and sent.text_at("reason") == "no_site_in_range"
     expect not cora.get("/sites").contains("held_by")
 
-    _ = put_alpha(cora, 100)
+    _ = put_alpha(cora, clock(10, 40))
     expect send_out(cora, "alpha").text_at("reason") == "no_site_in_reach"
   })
 }
@@ -1398,7 +1419,7 @@ test "far too many permanent stations are refused before their history is worked
     shocks = List.filled_by(200, i => {
       json.object()
         .put("id", "a{i}")
-        .put("time", at_minute(-60))
+        .put("time", clock(8))
         .put("latitude", 0.4)
         .put("longitude", 9)
         .finish()
@@ -1410,8 +1431,8 @@ test "far too many permanent stations are refused before their history is worked
   })
 }
 
-fn put_cutoff(client: TestClient, cutoff: Int, is_extension: Bool = false) -> Reply {
-  var body = json.object().put("cutoff", at_minute(cutoff))
+fn put_cutoff(client: TestClient, cutoff: Moment, is_extension: Bool = false) -> Reply {
+  var body = json.object().put("cutoff", cutoff)
   if is_extension { body = body.put("is_extension", true) }
   client.put("/cutoff", body.finish())
 }
@@ -1420,10 +1441,10 @@ fn put_crew_at(
   client: TestClient,
   name: Str,
   base: Str,
-  cutoff: Int,
+  cutoff: Moment,
   people: List<Text> = [],
 ) -> Reply {
-  crew = json.object().put("base", base).put("cutoff", at_minute(cutoff))
+  crew = json.object().put("base", base).put("cutoff", cutoff)
   client.put("/crews/{name}", crew.put("people", people).finish())
 }
 
@@ -1431,7 +1452,7 @@ fn put_crew_at(
 fn set_up_morning() -> (TestClient, TestClient) {
   cora = log_in("cora")
   ann = add_person(cora, "ann")
-  expect put_aftershock(cora, "a1", at_minute(-60), 0.0, 0.0).status() == 204
+  expect put_aftershock(cora, "a1", clock(8), 0.0, 0.0).status() == 204
   for (site, latitude) in [("north", 0.2), ("south", -0.2)] {
     expect put_site(cora, site, latitude, 0.0).status() == 200
   }
@@ -1440,13 +1461,13 @@ fn set_up_morning() -> (TestClient, TestClient) {
     expect put_road(cora, "camp", place, minutes).status() == 204
   }
 
-  expect put_crew_at(cora, "alpha", "camp", -60, ["ann"]).status() == 200
-  expect put_crew_at(cora, "bravo", "town", -120).status() == 200
+  expect put_crew_at(cora, "alpha", "camp", clock(8), ["ann"]).status() == 200
+  expect put_crew_at(cora, "bravo", "town", clock(7)).status() == 200
   (cora, ann)
 }
 
 // Each crew's cutoff, in order of their names.
-fn cutoffs(client: TestClient) -> List<Int> {
+fn cutoffs(client: TestClient) -> List<Moment> {
   listed = client.get("/crews")
   List.filled_by(listed.int_at("crews.size"), i => minute_at(listed, "crews.{i}.cutoff"))
 }
@@ -1460,7 +1481,7 @@ test "one request gives every crew a cutoff, and leaves its base and people" {
     (cora, ann) = set_up_morning()
     expect is_sent_home(send_out(cora, "alpha"))
 
-    reply = put_cutoff(cora, 600)
+    reply = put_cutoff(cora, clock(19))
     expect reply.status() == 200 and reply.int_at("crews.size") == 2
     expect reply.json_at("crews.0")
       == `{"name":"alpha","base":"camp","cutoff":"2027-03-01T19:00:00.000Z","people":["ann"]}`
@@ -1469,43 +1490,43 @@ test "one request gives every crew a cutoff, and leaves its base and people" {
     expect cora.get("/crews").json_at("crews") == reply.json_at("crews")
 
     sent = send_out(ann, "alpha")
-    expect sent.text_at("site") == "north" and minute_at(sent, "leave_before") == 590
+    expect sent.text_at("site") == "north" and minute_at(sent, "leave_before") == clock(18, 50)
   })
 }
 
 test "the cutoff can be sent again and outlasts a restart, but isn't a default" {
   with_server(() => {
     (cora, _) = set_up_morning()
-    first = put_cutoff(cora, 600)
-    expect first.status() == 200 and put_cutoff(cora, 600).body == first.body
+    first = put_cutoff(cora, clock(19))
+    expect first.status() == 200 and put_cutoff(cora, clock(19)).body == first.body
     kill()
     start([])
     expect cora.get("/crews").json_at("crews") == first.json_at("crews")
 
-    _ = put_crew_at(cora, "bravo", "town", 300)
-    _ = put_crew_at(cora, "charlie", "camp", 180)
-    expect cutoffs(cora) == [600, 300, 180]
+    _ = put_crew_at(cora, "bravo", "town", clock(14))
+    _ = put_crew_at(cora, "charlie", "camp", clock(12))
+    expect cutoffs(cora) == [clock(19), clock(14), clock(12)]
   })
 }
 
 test "an earlier cutoff for all changes the orders of crews that are out, and takes no site" {
   with_server(() => {
     (cora, ann) = set_up_morning()
-    _ = put_cutoff(cora, 600)
+    _ = put_cutoff(cora, clock(19))
     expect send_out(ann, "alpha").text_at("site") == "north"
     expect cora.post("/crews/bravo/dispatch", `{"at":"town"}`).text_at("site") == "south"
     _ = answer(ann, "alpha", "north", 1, `{"ground":"rock"}`)
 
-    expect put_cutoff(cora, 120).status() == 200
+    expect put_cutoff(cora, clock(11)).status() == 200
     (alpha, bravo) = (cora.get("/crews/alpha/orders"), cora.get("/crews/bravo/orders"))
     expect alpha.text_at("action") == "install" and alpha.text_at("site") == "north"
-    expect alpha.int_at("questions.size") == 3 and minute_at(alpha, "leave_before") == 110
+    expect alpha.int_at("questions.size") == 3 and minute_at(alpha, "leave_before") == clock(10, 50)
     expect bravo.text_at("action") == "turn_back" and bravo.int_at("way_home.minutes") == 35
 
     listed = cora.get("/sites")
     expect [0, 1].map(i => listed.text_at("sites.{i}.held_by")) == ["alpha", "bravo"]
 
-    wait(80m)
+    wait_until(clock(10, 20))
     expect answer(ann, "alpha", "north", 1, loose).text_at("verdict") == "out_of_time"
   })
 }
@@ -1513,7 +1534,7 @@ test "an earlier cutoff for all changes the orders of crews that are out, and ta
 test "the cutoff for all crews may be in the past" {
   with_server(() => {
     (cora, _) = set_up_morning()
-    for cutoff in [600, -1] { expect put_cutoff(cora, cutoff).status() == 200 }
+    for cutoff in [clock(19), clock(8, 59)] { expect put_cutoff(cora, cutoff).status() == 200 }
     expect is_sent_home(send_out(cora, "alpha"))
   })
 }
@@ -1522,7 +1543,7 @@ test "with no crews, setting the cutoff lists none, and a new crew still needs i
   with_server(() => {
     (cora, _) = set_up_morning()
     for crew in ["alpha", "bravo"] { expect cora.delete("/crews/{crew}").status() == 204 }
-    reply = put_cutoff(cora, 600)
+    reply = put_cutoff(cora, clock(19))
     expect reply.status() == 200 and reply.body == `{"crews":[],"kept":[]}`
     expect cora.put("/crews/charlie", `{"base":"camp","people":[]}`).status() == 400
   })
@@ -1536,36 +1557,38 @@ test "only a coordinator sets the cutoff, to a time with a zone" {
       expect cora.put("/cutoff", body).status() == 400
     }
 
-    expect put_cutoff(ann, 600).status() == 403 and put_cutoff(anonymous(), 600).status() == 401
+    expect put_cutoff(ann, clock(19)).status() == 403
+      and put_cutoff(anonymous(), clock(19)).status() == 401
     expect cora.get("/crews").body == listed
 
     expect cora.put("/cutoff", `{"cutoff":"2027-03-01T11:00:00-08:00"}`).status() == 200
-    expect cutoffs(cora) == [600, 600]
+    expect cutoffs(cora) == [clock(19), clock(19)]
   })
 }
 
 test "a later cutoff for all passes over a crew that's out, unless it's an extension" {
   with_server(() => {
     (cora, _) = set_up_morning()
-    _ = put_cutoff(cora, 600)
+    _ = put_cutoff(cora, clock(19))
     out = each("alpha", "bravo")
     orders = send_out(cora, out)
-    expect put_cutoff(cora, 601).json_at("kept") == "[\"{out}\"]"
-    expect cutoffs(cora) == if out == "alpha" { [600, 601] } else { [601, 600] }
-    expect put_cutoff(cora, 600).json_at("kept") == "[]"
+    expect put_cutoff(cora, clock(19, 1)).json_at("kept") == "[\"{out}\"]"
+    expect cutoffs(cora)
+      == if out == "alpha" { [clock(19), clock(19, 1)] } else { [clock(19, 1), clock(19)] }
+    expect put_cutoff(cora, clock(19)).json_at("kept") == "[]"
     expect cora.get("/crews/{out}/orders").body == orders.body
 
-    expect put_cutoff(cora, 660, is_extension: true).status() == 200
-    expect cutoffs(cora) == [660, 660]
+    expect put_cutoff(cora, clock(20), is_extension: true).status() == 200
+    expect cutoffs(cora) == [clock(20), clock(20)]
     expect minute_at(cora.get("/crews/{out}/orders"), "leave_before")
-      == minute_at(orders, "leave_before") + 60
+      == minute_at(orders, "leave_before") + 1h
   })
 }
 
-// Both crews are due back at minute 600. Alpha has to leave north at 590, and bravo south at 565.
+// Both crews are due back at 19:00. Alpha has to leave north at 18:50, and bravo south at 18:25.
 fn send_both_out() -> TestClient {
   (cora, _) = set_up_morning()
-  expect put_cutoff(cora, 600).status() == 200
+  expect put_cutoff(cora, clock(19)).status() == 200
   expect send_out(cora, "alpha").text_at("site") == "north"
   expect send_out(cora, "bravo").text_at("site") == "south"
   cora
@@ -1578,15 +1601,15 @@ fn actions(client: TestClient) -> List<Text> {
 test "an extension for all keeps only the crews whose own time to leave hasn't come" {
   with_server(() => {
     cora = send_both_out()
-    (minute, alpha, bravo) = each(
-      (564, "install", "install"),
-      (565, "install", "turn_back"),
-      (589, "install", "turn_back"),
-      (590, "turn_back", "turn_back"),
+    (time, alpha, bravo) = each(
+      (clock(18, 24), "install", "install"),
+      (clock(18, 25), "install", "turn_back"),
+      (clock(18, 49), "install", "turn_back"),
+      (clock(18, 50), "turn_back", "turn_back"),
     )
 
-    wait(1m * minute)
-    expect put_cutoff(cora, 900, is_extension: true).status() == 200
+    wait_until(time)
+    expect put_cutoff(cora, clock(24), is_extension: true).status() == 200
     expect actions(cora) == [alpha, bravo]
   })
 }
@@ -1596,7 +1619,10 @@ test "the next day's cutoff for all brings back nobody's orders, though their an
     cora = send_both_out()
     _ = answer(cora, "alpha", "north", 1, `{"ground":"rock","noise":"quiet","sunlight":"open"}`)
     wait(24h)
-    for cutoff in [2040, 2100] { expect put_cutoff(cora, cutoff).status() == 200 }
+    for cutoff in [clock(19) + 24h, clock(20) + 24h] {
+      expect put_cutoff(cora, cutoff).status() == 200
+    }
+
     expect actions(cora) == ["turn_back", "turn_back"]
 
     done = answer(cora, "alpha", "north", 1, `{"recording":"clean"}`)
@@ -1609,7 +1635,8 @@ test "a road that ends one crew's trip leaves another's, which a later cutoff wo
   with_server(() => {
     cora = send_both_out()
     _ = put_road(cora, "camp", "north", 600)
-    expect put_cutoff(cora, 900).json_at("kept") == `["bravo"]` and cutoffs(cora) == [900, 600]
+    expect put_cutoff(cora, clock(24)).json_at("kept") == `["bravo"]`
+      and cutoffs(cora) == [clock(24), clock(19)]
     _ = put_road(cora, "camp", "north", 10)
     expect actions(cora) == ["turn_back", "install"]
   })
@@ -1618,14 +1645,19 @@ test "a road that ends one crew's trip leaves another's, which a later cutoff wo
 test "when a dispatch races a later cutoff for all, the reply says which came first" {
   with_server(() => {
     (cora, _) = set_up_morning()
-    _ = put_cutoff(cora, 600)
+    _ = put_cutoff(cora, clock(19))
     replies = simulate(only: [], () => {
-      tasks.map_index(2, i => if i == 0 { send_out(cora, "bravo") } else { put_cutoff(cora, 900) })
+      tasks.map_index(2, i => if i == 0 {
+        send_out(cora, "bravo")
+      } else {
+        put_cutoff(cora, clock(24))
+      })
     })
 
     bravo = cutoffs(cora)[1]
-    expect (replies[1].json_at("kept"), bravo) is ("[]", 900) | (`["bravo"]`, 600)
-    expect cutoffs(cora) == [900, bravo] and minute_at(replies[0], "leave_before") == bravo - 25
+    expect [("[]", clock(24)), (`["bravo"]`, clock(19))].has((replies[1].json_at("kept"), bravo))
+    expect cutoffs(cora) == [clock(24), bravo]
+      and minute_at(replies[0], "leave_before") == bravo - 25m
   })
 }
 
@@ -1635,9 +1667,9 @@ test "when the cutoff for all races a crew's new base and people, the crew keeps
     replies = simulate(only: [], () => {
       tasks.map_index(2, i => {
         if i == 0 {
-          put_cutoff(cora, 600)
+          put_cutoff(cora, clock(19))
         } else {
-          put_crew_at(cora, "bravo", "camp", 300, ["ann"])
+          put_crew_at(cora, "bravo", "camp", clock(14), ["ann"])
         }
       })
     })
@@ -1646,25 +1678,20 @@ test "when the cutoff for all races a crew's new base and people, the crew keeps
     expect listed.text_at("crews.1.base") == "camp"
       and listed.json_at("crews.1.people") == `["ann"]`
     was_last = replies[0].text_at("crews.1.base") == "camp"
-    expect cutoffs(cora) == [600, if was_last { 600 } else { 300 }]
+    expect cutoffs(cora) == [clock(19), if was_last { clock(19) } else { clock(14) }]
   })
 }
 
 test "whatever fails, the cutoff is saved for every crew or for none" {
   with_server(() => {
     cora = send_both_out()
-    sent = simulate(() => put_cutoff(cora, 120))
+    sent = simulate(() => put_cutoff(cora, clock(11)))
     saved = cutoffs(cora)
-    expect saved == [120, 120] or (saved == [600, 600] and sent.end is not :status(200))
+    expect saved == [clock(11), clock(11)]
+      or (saved == [clock(19), clock(19)] and sent.end is not :status(200))
     expect site_status(cora, "north") == "assigned" and site_status(cora, "south") == "assigned"
   })
 }
-
-// The minute at which the first day's clock shows this time.
-fn clock(hour: Int, minute: Int = 0) -> Int { 60 * (hour - 9) + minute }
-
-// Ends just after that minute begins, since the server's clock can be a millisecond behind ours.
-fn wait_until(minute: Int) { wait(minute_zero + 1m * minute + 10ms - Clock.now()) }
 
 // Sends them in one request. Each goes both ways.
 fn put_roads(client: TestClient, roads: [(Str, Str, Int)]) {
@@ -1676,9 +1703,9 @@ fn put_roads(client: TestClient, roads: [(Str, Str, Int)]) {
 }
 
 // One aftershock, the site north, and the crew alpha. Returns the coordinator.
-fn set_up_north(roads: [(Str, Str, Int)], cutoff: Int = 540) -> TestClient {
+fn set_up_north(roads: [(Str, Str, Int)], cutoff: Moment = clock(18)) -> TestClient {
   cora = log_in("cora")
-  expect put_aftershock(cora, "a1", at_minute(-60), 0.0, 0.0).status() == 204
+  expect put_aftershock(cora, "a1", clock(8), 0.0, 0.0).status() == 204
   expect put_site(cora, "north", 0.2, 0.0).status() == 200
   put_roads(cora, roads)
   expect put_alpha(cora, cutoff).status() == 200
@@ -1720,7 +1747,7 @@ test "a repeated dispatch is refused once its crew has been turned back, or has 
     expect orders_of(cora, "alpha").text_at("action") == "turn_back"
 
     release_north(cora)
-    _ = put_crew(cora, "bravo", "18:00")
+    _ = put_crew(cora, "bravo", clock(18))
     expect send_out(cora, "bravo").text_at("site") == "north"
     expect is_refused(send_out(keyed, "alpha"), 409, "orders_changed")
     expect cora.get("/sites").text_at("sites.0.held_by") == "bravo"
@@ -1793,14 +1820,14 @@ test "a retry that overtakes its first request gets the same orders" {
 fn action_of(client: TestClient, crew: Str) -> Text { orders_of(client, crew).text_at("action") }
 
 // North is 120 minutes away, so alpha has to leave it at 16:00. Returns the coordinator at 17:00.
-fn open_bridge_at(minute: Int) -> TestClient {
+fn open_bridge_at(time: Moment) -> TestClient {
   cora = set_up_north([("camp", "north", 120)])
   _ = send_out(cora, "alpha")
   wait_until(clock(15))
   _ = answer(cora, "alpha", "north", 1, rock)
-  wait_until(minute)
+  wait_until(time)
   put_roads(cora, [("camp", "bridge", 10), ("bridge", "north", 10)])
-  if minute < clock(17) { wait_until(clock(17)) }
+  if time < clock(17) { wait_until(clock(17)) }
   cora
 }
 
@@ -1898,8 +1925,8 @@ test "time alone expires a trip" {
   with_server(() => {
     cora = set_up_north([("camp", "north", 10)])
     _ = send_out(cora, "alpha")
-    (minute, reason) = each((clock(17, 49), "no_site_in_reach"), (clock(17, 50), "trip_expired"))
-    wait_until(minute)
+    (time, reason) = each((clock(17, 49), "no_site_in_reach"), (clock(17, 50), "trip_expired"))
+    wait_until(time)
     done = answer(cora, "alpha", "north", 1, good)
     expect done.text_at("verdict") == "installed" and done.text_at("orders.action") == "go_home"
     expect done.text_at("orders.reason") == reason
@@ -1908,7 +1935,7 @@ test "time alone expires a trip" {
 
 // Alpha sets out over the pass. Returns the coordinator at 11:30, when it has got there, and the
 // two roads' times have just been swapped.
-fn swap_roads_at_the_pass(cutoff: Int) -> TestClient {
+fn swap_roads_at_the_pass(cutoff: Moment) -> TestClient {
   cora = set_up_north([("camp", "pass", 150), ("pass", "north", 10)], cutoff)
   _ = send_out(cora, "alpha")
   wait_until(clock(11, 30))
@@ -1966,8 +1993,8 @@ test "a crew that's out keeps its earlier cutoff, and doesn't block a storm's fo
   with_server(() => {
     cora = set_up_north([("camp", "north", 10)], cutoff: clock(19))
     add_south(cora)
-    _ = put_crew(cora, "bravo", "11:50")
-    _ = put_crew(cora, "charlie", "10:00")
+    _ = put_crew(cora, "bravo", clock(11, 50))
+    _ = put_crew(cora, "charlie", clock(10))
     expect send_out(cora, "alpha").text_at("site") == "north"
     expect send_out(cora, "bravo").text_at("site") == "south"
 
@@ -1975,7 +2002,7 @@ test "a crew that's out keeps its earlier cutoff, and doesn't block a storm's fo
     expect storm.status() == 200 and storm.json_at("kept") == `["bravo"]`
     expect cora.get("/crews").body == "\{\"crews\":{storm.json_at("crews")}}"
     expect cutoffs(cora) == [clock(12), clock(11, 50), clock(12)]
-    expect is_refused(put_crew(cora, "bravo", "12:00"), 409, "crew_is_out")
+    expect is_refused(put_crew(cora, "bravo", clock(12)), 409, "crew_is_out")
 
     expect put_cutoff(cora, clock(12), is_extension: true).json_at("kept") == "[]"
     expect cutoffs(cora) == [clock(12), clock(12), clock(12)]
@@ -2007,6 +2034,9 @@ data Saved { crew: Text, route: Text, key: Text, body: Text, reply: Reply }
 const site_names: List<Text> = ["a", "b", "c", "d", "e", "f", "g", "h", "i", "j"]
 const place_names: List<Text> = site_names + ["camp", "ford"]
 const crew_names: List<Text> = ["alpha", "bravo", "delta"]
+
+// The model counts minutes from 09:00.
+fn at_minute(minute: Int) -> Moment { clock(9) + 1m * minute }
 
 fn Day.pick(edit self, names: [Text]) -> Text { names[@rng.below(names.size)] }
 
@@ -2104,16 +2134,16 @@ fn Day.enter_crew(edit self, name: Str) {
 // A few of these are in the past.
 fn Day.set_cutoff(edit self) {
   (cutoff, is_extension) = (@model.now + 10 * @rng.between(-3, 50), @rng.chance(0.5))
-  reply = put_cutoff(@cora, cutoff, is_extension)
+  reply = put_cutoff(@cora, at_minute(cutoff), is_extension)
   listed = @cora.get("/crews")
 
   // Whatever else happens, no crew is left with a later cutoff.
-  expect cutoffs(@cora).all(minute => minute <= cutoff)
+  expect cutoffs(@cora).all(time => time <= at_minute(cutoff))
   expect reply.status() == 200 and reply.json_at("crews") == listed.json_at("crews")
   expect reply.json_at("kept") == json.encode(@model.set_cutoff(cutoff, is_extension))
   for i, name in crew_names {
     expect listed.text_at("crews.{i}.base") == @model.crews[name].base
-    expect minute_at(listed, "crews.{i}.cutoff") == @model.crews[name].cutoff
+    expect minute_at(listed, "crews.{i}.cutoff") == at_minute(@model.crews[name].cutoff)
   }
 }
 
@@ -2252,9 +2282,9 @@ fn Day.expect_standing_orders(self) {
     reply = @cora.get("/crews/{name}/orders")
     if @model.arrival(crew, site) is some(minute) {
       expect reply.text_at("action") == "install"
-      expect reply.text_at("arrives").first_bytes(16) == at_minute(minute).first_bytes(16)
+      expect minute_at(reply, "arrives") == at_minute(minute)
       if @model.set_out_before(crew, site) is some(limit) {
-        expect minute_at(reply, "set_out_before") == limit
+        expect minute_at(reply, "set_out_before") == at_minute(limit)
       } else {
         expect not reply.contains("set_out_before")
       }
@@ -2408,7 +2438,7 @@ fn set_up_team(name: Str) -> Customer {
   _ = cora.delete("/permanent/failed")
   _ = cora.delete("/range")
   set_range(cora, 60)
-  _ = put_crew(cora, name, "18:00", [name])
+  _ = put_crew(cora, name, clock(18), [name])
   unfit = send_out(worker, name).text_at("site")
   hopeless = `{"ground":"unstable","noise":"everywhere","sunlight":"shaded"}`
   first = answer(worker, name, unfit, 1, hopeless).text_at("orders.site")
@@ -2418,7 +2448,7 @@ fn set_up_team(name: Str) -> Customer {
   second = answer(worker, name, first, 2, good).text_at("orders.site")
   _ = worker.post("/crews/{name}/release", json.object().put("site", second).finish())
   _ = answer(worker, name, send_out(worker, name).text_at("site"), 1, `{"ground":"firm"}`)
-  _ = put_cutoff(cora, 600, is_extension: true)
+  _ = put_cutoff(cora, clock(19), is_extension: true)
   _ = cora.post("/sites/{first}/reopen", "")
   change = json.object().put("old_password", "{name}-mover password")
   _ = add_person(cora, "{name}-mover")
