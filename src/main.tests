@@ -35,9 +35,15 @@ fn log_in(name: Str) -> TestClient {
     .with_login(anonymous().post("/login", "name={name}&password={name}+password", :form))
 }
 
-fn put_site(client: TestClient, name: Str, latitude: F64, longitude: F64) -> Reply {
+fn put_site(
+  client: TestClient,
+  name: Str,
+  latitude: F64,
+  longitude: F64,
+  work_minutes: Int = 90,
+) -> Reply {
   body = json.object().put("latitude", latitude).put("longitude", longitude)
-  client.put("/sites/{name}", body.put("work_minutes", 90).finish())
+  client.put("/sites/{name}", body.put("work_minutes", work_minutes).finish())
 }
 
 test "a site survives a crash, and strangers can't see or change it" {
@@ -47,8 +53,7 @@ test "a site survives a crash, and strangers can't see or change it" {
     expect put_site(anonymous(), "ridge", 0.0, 0.0).status() == 401
     expect anonymous().get("/sites").status() == 401
 
-    kill()
-    start([])
+    restart()
     expect cora.get("/sites").json_at("sites.0.longitude") == "-117.25"
   })
 }
@@ -58,8 +63,7 @@ test "a site takes 30 to 1440 minutes of work, or 90 if it doesn't say" {
     cora = log_in("cora")
     expect cora.put("/sites/ridge", `{"latitude":1,"longitude":2}`).int_at("work_minutes") == 90
     for (minutes, status) in [(29, 400), (30, 200), (1440, 200), (1441, 400)] {
-      body = json.object().put("latitude", 1).put("longitude", 2).put("work_minutes", minutes)
-      expect cora.put("/sites/ridge", body.finish()).status() == status
+      expect put_site(cora, "ridge", 1.0, 2.0, minutes).status() == status
     }
 
     expect cora.get("/sites").int_at("sites.0.work_minutes") == 1440
@@ -72,22 +76,38 @@ test "a site has to be on the Earth, and one spot can't have two names" {
     expect put_site(cora, "ridge", 90.5, 0.0).status() == 400
     expect put_site(cora, "ridge", -17.0, 180.0).status() == 200
     expect put_site(cora, "ridge", -17.0, 180.0).status() == 200
-    expect put_site(cora, "crest", -17.0, -180.0).text_at("error") == "position_taken"
+    expect is_refused(put_site(cora, "crest", -17.0, -180.0), 409, "position_taken")
   })
 }
 
-fn put_road(client: TestClient, from: Str, to: Str, minutes: Int, both_ways: Bool = true) -> Reply {
-  road = json.object().put("from", from).put("to", to).put("minutes", minutes)
-  client.post("/roads", "\{\"roads\":[{road.put("both_ways", both_ways).finish()}]}")
+// Finishes a body. A flag that's none is left out, so that the server's default applies.
+fn with_flag(take body: json.Writer, name: Str, flag: Bool?) -> Text {
+  if flag is some(value) { body.put(name, value).finish() } else { body.finish() }
+}
+
+// From where, to where, and in how many minutes.
+type Road = (Text, Text, Int)
+
+fn post_roads(client: TestClient, roads: [Road], both_ways: Bool? = none) -> Reply {
+  entries = roads.map(((from, to, minutes)) => {
+    road = json.object().put("from", from).put("to", to).put("minutes", minutes)
+    with_flag(road, "both_ways", both_ways)
+  })
+
+  client.post("/roads", "\{\"roads\":[{entries.join(",")}]}")
+}
+
+fn set_roads(client: TestClient, roads: [Road], both_ways: Bool? = none) {
+  expect post_roads(client, roads, both_ways).status() == 204
 }
 
 test "a road has a time in each direction, until it's closed" {
   with_server(() => {
     cora = log_in("cora")
-    expect put_road(cora, "camp", "ridge", 0).status() == 400
-    expect put_road(cora, "camp", "camp", 5).status() == 400
-    expect put_road(cora, "camp", "ridge", 40).status() == 204
-    expect put_road(cora, "ridge", "camp", 25, both_ways: false).status() == 204
+    expect post_roads(cora, [("camp", "ridge", 0)]).status() == 400
+    expect post_roads(cora, [("camp", "camp", 5)]).status() == 400
+    set_roads(cora, [("camp", "ridge", 40)])
+    set_roads(cora, [("ridge", "camp", 25)], both_ways: false)
 
     first = cora.get("/roads?limit=1")
     expect first.json_at("roads") == `[{"from":"camp","to":"ridge","minutes":40}]`
@@ -99,25 +119,28 @@ test "a road has a time in each direction, until it's closed" {
   })
 }
 
-fn put_aftershock(
-  client: TestClient,
-  id: Str,
-  time: Moment,
-  latitude: F64,
-  longitude: F64,
-) -> Reply {
-  shock = json.object().put("id", id).put("time", time).put("latitude", latitude)
-  client.post("/aftershocks", "\{\"aftershocks\":[{shock.put("longitude", longitude).finish()}]}")
+// An aftershock, as it's sent.
+fn aftershock(id: Str, time: Moment, latitude: F64, longitude: F64) -> Text {
+  shock = json.object().put("id", id).put("time", time)
+  shock.put("latitude", latitude).put("longitude", longitude).finish()
+}
+
+fn post_aftershocks(client: TestClient, aftershocks: [Text]) -> Reply {
+  client.post("/aftershocks", "\{\"aftershocks\":[{aftershocks.join(",")}]}")
+}
+
+fn set_aftershock(client: TestClient, id: Str, time: Moment, latitude: F64, longitude: F64) {
+  expect post_aftershocks(client, [aftershock(id, time, latitude, longitude)]).status() == 204
 }
 
 test "aftershocks can be relocated and deleted, but can't be in the future" {
   with_server(() => {
     cora = log_in("cora")
-    expect put_aftershock(cora, "b", clock(7), 1.0, 1.0).status() == 204
-    expect put_aftershock(cora, "a", clock(8), 1.0, 1.0).status() == 204
-    expect put_aftershock(cora, "a", clock(8), 2.5, 1.0).status() == 204
-    expect put_aftershock(cora, "c", clock(8) + 24h * 365 * 45, 1.0, 1.0).text_at("error")
-      == "in_the_future"
+    set_aftershock(cora, "b", clock(7), 1.0, 1.0)
+    set_aftershock(cora, "a", clock(8), 1.0, 1.0)
+    set_aftershock(cora, "a", clock(8), 2.5, 1.0)
+    mistyped = aftershock("c", clock(8) + 24h * 365 * 45, 1.0, 1.0)
+    expect is_refused(post_aftershocks(cora, [mistyped]), 400, "in_the_future")
 
     listed = cora.get("/aftershocks")
     expect listed.int_at("aftershocks.size") == 2
@@ -132,11 +155,10 @@ test "aftershocks can be relocated and deleted, but can't be in the future" {
 test "an aftershock may be five minutes ahead, and a later one takes its batch with it" {
   with_server(() => {
     cora = log_in("cora")
-    expect put_aftershock(cora, "a", clock(9, 5), 1.0, 1.0).status() == 204
+    set_aftershock(cora, "a", clock(9, 5), 1.0, 1.0)
 
-    past = `{"id":"b","time":"2027-03-01T08:00:00Z","latitude":1,"longitude":1}`
-    future = `{"id":"c","time":"2027-03-01T09:06:00Z","latitude":1,"longitude":1}`
-    expect cora.post("/aftershocks", "\{\"aftershocks\":[{past},{future}]}").status() == 400
+    batch = [aftershock("b", clock(8), 1.0, 1.0), aftershock("c", clock(9, 6), 1.0, 1.0)]
+    expect post_aftershocks(cora, batch).status() == 400
     expect cora.get("/aftershocks").int_at("aftershocks.size") == 1
   })
 }
@@ -217,16 +239,22 @@ test "people can replace the password that they were given" {
   })
 }
 
-// The crew's base is "camp".
-fn put_crew(client: TestClient, name: Str, cutoff: Moment, people: List<Text> = []) -> Reply {
-  crew = json.object().put("base", "camp").put("cutoff", cutoff)
-  client.put("/crews/{name}", crew.put("people", people).finish())
+fn put_crew(
+  client: TestClient,
+  name: Str,
+  cutoff: Moment,
+  people: List<Text> = [],
+  base: Str = "camp",
+  is_extension: Bool? = none,
+) -> Reply {
+  crew = json.object().put("base", base).put("cutoff", cutoff).put("people", people)
+  client.put("/crews/{name}", with_flag(crew, "is_extension", is_extension))
 }
 
 test "a crew is made of people who have accounts" {
   with_server(() => {
     cora = log_in("cora")
-    expect put_crew(cora, "alpha", clock(18), ["ann"]).text_at("error") == "unknown_person"
+    expect is_refused(put_crew(cora, "alpha", clock(18), ["ann"]), 400, "unknown_person")
     _ = add_person(cora, "ann")
     expect put_crew(cora, "alpha", clock(18), ["Ann", "ann"]).json_at("people") == `["ann"]`
 
@@ -243,7 +271,7 @@ test "a crew is made of people who have accounts" {
 // back at 18:00. Returns the coordinator.
 fn set_up_field() -> TestClient {
   cora = log_in("cora")
-  expect put_aftershock(cora, "first", clock(8), 0.0, 0.0).status() == 204
+  set_aftershock(cora, "first", clock(8), 0.0, 0.0)
   sites = [
     ("north", 0.2, 0.0, 10),
     ("east", 0.0, 0.2, 20),
@@ -252,15 +280,20 @@ fn set_up_field() -> TestClient {
   ]
   for (name, latitude, longitude, minutes) in sites {
     expect put_site(cora, name, latitude, longitude).status() == 200
-    expect put_road(cora, "camp", name, minutes).status() == 204
+    set_roads(cora, [("camp", name, minutes)])
   }
 
   for crew in ["alpha", "bravo"] { expect put_crew(cora, crew, clock(18)).status() == 200 }
   cora
 }
 
-fn send_out(client: TestClient, crew: Str) -> Reply {
-  client.post("/crews/{crew}/dispatch", `{"at":"camp"}`)
+fn send_out(client: TestClient, crew: Str, at: Str = "camp") -> Reply {
+  client.post("/crews/{crew}/dispatch", json.object().put("at", at).finish())
+}
+
+fn release(client: TestClient, crew: Str, site: Str, is_unusable: Bool? = none) -> Reply {
+  body = with_flag(json.object().put("site", site), "is_unusable", is_unusable)
+  client.post("/crews/{crew}/release", body)
 }
 
 fn time_at_work(reply: Reply, orders: Str = "") -> Duration {
@@ -275,7 +308,7 @@ test "the second crew goes to the far side from the first" {
     expect first.text_at("leave_before") == "2027-03-01T17:50:00.000Z"
     expect first.int_at("questions.size") == 4
     expect send_out(cora, "bravo").text_at("site") == "south"
-    expect send_out(cora, "alpha").text_at("error") == "has_site"
+    expect is_refused(send_out(cora, "alpha"), 409, "has_site")
     expect put_site(cora, "north", 5.0, 5.0).status() == 409
     expect cora.delete("/crews/alpha").status() == 409
   })
@@ -286,9 +319,9 @@ test "a full tie goes to the first name, whichever was entered first" {
     cora = set_up_field()
     _ = send_out(cora, "alpha")
     _ = cora.delete("/sites/south")
-    _ = put_road(cora, "camp", "west", 20)  // It's now the mirror image of east.
+    set_roads(cora, [("camp", "west", 20)])  // It's now the mirror image of east.
     _ = put_site(cora, "distant", 0.0, -0.4)
-    _ = put_road(cora, "camp", "distant", 20)
+    set_roads(cora, [("camp", "distant", 20)])
     expect send_out(cora, "bravo").text_at("site") == "distant"
   })
 }
@@ -296,14 +329,14 @@ test "a full tie goes to the first name, whichever was entered first" {
 test "a trip starts where the crew says it is" {
   with_server(() => {
     cora = set_up_field()
-    _ = put_road(cora, "motel", "west", 5, both_ways: false)
-    sent = cora.post("/crews/alpha/dispatch", `{"at":"motel"}`)
+    set_roads(cora, [("motel", "west", 5)], both_ways: false)
+    sent = send_out(cora, "alpha", at: "motel")
     expect sent.json_at("route_out") == `["motel","west"]`
-    expect cora.get("/crews/alpha/orders").json_at("route_out") == `["motel","west"]`
+    expect orders_of(cora, "alpha").json_at("route_out") == `["motel","west"]`
     expect answer(cora, "alpha", "west", 1, loose).json_at("orders.route_out") == `["west"]`
 
-    lost = cora.post("/crews/bravo/dispatch", `{"at":"nowhere"}`)
-    expect lost.status() == 400 and lost.text_at("error") == "unknown_place"
+    lost = send_out(cora, "bravo", at: "nowhere")
+    expect is_refused(lost, 400, "unknown_place")
   })
 }
 
@@ -323,10 +356,10 @@ test "a crew gets a worse site, or none, if the best would keep it out too late"
 test "a site's own work time decides whether it fits in the day" {
   with_server(() => {
     cora = set_up_field()
-    _ = cora.put("/sites/north", `{"latitude":0.2,"longitude":0,"work_minutes":520}`)
+    _ = put_site(cora, "north", 0.2, 0.0, work_minutes: 520)
     expect send_out(cora, "alpha").text_at("site") == "east"  // North takes 9 hours in all.
 
-    _ = cora.put("/sites/north", `{"latitude":0.2,"longitude":0,"work_minutes":519}`)
+    _ = put_site(cora, "north", 0.2, 0.0, work_minutes: 519)
     for site in ["west", "south"] { _ = cora.delete("/sites/{site}") }
     sent = send_out(cora, "bravo")
     expect sent.text_at("site") == "north" and time_at_work(sent) == 519m
@@ -337,7 +370,7 @@ test "without aftershocks, there's nothing to surround" {
   with_server(() => {
     cora = set_up_field()
     _ = cora.delete("/aftershocks/first")
-    reply = cora.post("/crews/alpha/dispatch", `{"at":"west"}`)
+    reply = send_out(cora, "alpha", at: "west")
     expect reply.text_at("reason") == "no_aftershocks" and reply.int_at("way_home.minutes") == 30
   })
 }
@@ -346,15 +379,15 @@ test "a crew is told to turn back once its trip no longer fits, and keeps its si
   with_server(() => {
     cora = set_up_field()
     _ = send_out(cora, "alpha")
-    expect cora.get("/crews/alpha/orders").text_at("action") == "install"
+    expect action_of(cora, "alpha") == "install"
     match each(0..4) {
       0 => { _ = put_crew(cora, "alpha", clock(10)) }
-      1 => { _ = put_road(cora, "north", "camp", 500, both_ways: false) }
+      1 => set_roads(cora, [("north", "camp", 500)], both_ways: false)
       2 => { _ = cora.delete("/roads/camp/north") }
       else => wait_until(clock(17, 50))
     }
 
-    expect cora.get("/crews/alpha/orders").text_at("action") == "turn_back"
+    expect action_of(cora, "alpha") == "turn_back"
     _ = put_crew(cora, "bravo", clock(23, 59))
     expect send_out(cora, "bravo").text_at("site") == "south"
   })
@@ -367,10 +400,10 @@ fn drive_to_the_pass() -> TestClient {
   for site in ["east", "west", "south"] { _ = cora.delete("/sites/{site}") }
   _ = cora.delete("/roads/camp/north")
   for (from, to, minutes) in [("camp", "pass", 100), ("pass", "north", 20)] {
-    _ = put_road(cora, from, to, minutes)
+    set_roads(cora, [(from, to, minutes)])
   }
 
-  for place in ["camp", "north"] { _ = put_road(cora, place, "ford", 65) }
+  for place in ["camp", "north"] { set_roads(cora, [(place, "ford", 65)]) }
   _ = put_crew(cora, "alpha", clock(15))
   expect send_out(cora, "alpha").json_at("route_out") == `["camp","pass","north"]`
   wait_until(clock(10, 40))
@@ -383,41 +416,40 @@ test "a crew whose road closes isn't given a detour that it would have had to st
     _ = cora.delete("/roads/pass/north")
 
     // By the ford, it would now get to north at 14:30, and home at 16:40 with no work done.
-    expect cora.get("/crews/alpha/orders").text_at("action") == "turn_back"
-    _ = cora.post("/crews/alpha/release", `{"site":"north"}`)
-    expect cora.post("/crews/alpha/dispatch", `{"at":"pass"}`).json_at("way_home.route")
-      == `["pass","camp"]`
+    expect action_of(cora, "alpha") == "turn_back"
+    _ = release(cora, "alpha", "north")
+    expect send_out(cora, "alpha", at: "pass").json_at("way_home.route") == `["pass","camp"]`
   })
 }
 
 test "a slower road on a crew's way delays it, until the work no longer fits" {
   with_server(() => {
     cora = drive_to_the_pass()
-    _ = put_road(cora, "pass", "north", 49, both_ways: false)
-    expect minute_at(cora.get("/crews/alpha/orders"), "arrives") == clock(11, 29)
-    _ = put_road(cora, "pass", "north", 50, both_ways: false)
-    expect cora.get("/crews/alpha/orders").text_at("action") == "turn_back"
+    set_roads(cora, [("pass", "north", 49)], both_ways: false)
+    expect minute_at(orders_of(cora, "alpha"), "arrives") == clock(11, 29)
+    set_roads(cora, [("pass", "north", 50)], both_ways: false)
+    expect action_of(cora, "alpha") == "turn_back"
   })
 }
 
 test "a road that gets quicker behind a crew doesn't bring its arrival forward" {
   with_server(() => {
     cora = drive_to_the_pass()
-    _ = put_road(cora, "camp", each("pass", "north"), 10, both_ways: false)
-    orders = cora.get("/crews/alpha/orders")
+    set_roads(cora, [("camp", each("pass", "north"), 10)], both_ways: false)
+    orders = orders_of(cora, "alpha")
     expect minute_at(orders, "arrives") == clock(11)
     expect orders.json_at("route_out") == `["camp","pass","north"]`
 
     _ = put_crew(cora, "alpha", clock(12, 50))  // Without even stopping, it would be home at 13:00.
-    expect cora.get("/crews/alpha/orders").text_at("action") == "turn_back"
+    expect action_of(cora, "alpha") == "turn_back"
   })
 }
 
 test "orders give the way home from the site, by the latest roads and base" {
   with_server(() => {
     cora = set_up_field()
-    _ = put_road(cora, "north", "ford", 3, both_ways: false)
-    _ = put_road(cora, "ford", "camp", 4, both_ways: false)
+    set_roads(cora, [("north", "ford", 3)], both_ways: false)
+    set_roads(cora, [("ford", "camp", 4)], both_ways: false)
     sent = send_out(cora, "alpha")
     expect sent.json_at("route_out") == `["camp","north"]`
     expect sent.json_at("way_home") == `{"route":["north","ford","camp"],"minutes":7}`
@@ -425,15 +457,14 @@ test "orders give the way home from the site, by the latest roads and base" {
     expect sent.json_at("latitude") == "0.2" and sent.json_at("longitude") == "0"
 
     _ = cora.delete("/roads/ford/camp")
-    expect cora.get("/crews/alpha/orders").json_at("way_home")
-      == `{"route":["north","camp"],"minutes":10}`
+    expect orders_of(cora, "alpha").json_at("way_home") == `{"route":["north","camp"],"minutes":10}`
 
-    _ = cora.put("/crews/alpha", `{"base":"east","cutoff":"2027-03-01T18:00:00Z","people":[]}`)
+    _ = put_crew(cora, "alpha", clock(18), base: "east")
     to_east = `{"route":["north","camp","east"],"minutes":30}`
-    expect cora.get("/crews/alpha/orders").json_at("way_home") == to_east
+    expect orders_of(cora, "alpha").json_at("way_home") == to_east
 
     wait_until(clock(17, 30))
-    late = cora.get("/crews/alpha/orders")
+    late = orders_of(cora, "alpha")
     expect late.text_at("action") == "turn_back" and late.json_at("way_home") == to_east
   })
 }
@@ -464,7 +495,7 @@ test "any coordinator may speak for a crew, but a crew's people aren't coordinat
     _ = put_crew(cora, "alpha", clock(18), ["ann"])
     expect send_out(dee, "bravo").text_at("site") == "north"
     expect answer(ann, "bravo", "north", 1, good).status() == 403
-    expect ann.post("/crews/bravo/release", `{"site":"north"}`).status() == 403
+    expect release(ann, "bravo", "north").status() == 403
 
     expect put_crew(ann, "alpha", clock(23), ["ann"]).status() == 403
     for path in ["/roads/camp/east", "/sites/east", "/aftershocks/first", "/crews/alpha"] {
@@ -514,9 +545,9 @@ test "a crew answers in parts, installs its station and is sent on from there" {
     expect done.text_at("verdict") == "installed" and site_status(cora, "north") == "installed"
     expect done.json_at("orders.route_out") == `["north","camp","south"]`
 
-    expect answer(cora, "alpha", "north", 1, good).text_at("error") == "not_your_site"
-    expect answer(cora, "bravo", "south", 1, good).text_at("error") == "not_your_site"
-    expect put_site(cora, "north", 0.3, 0.0).text_at("error") == "installed"
+    expect is_refused(answer(cora, "alpha", "north", 1, good), 409, "not_your_site")
+    expect is_refused(answer(cora, "bravo", "south", 1, good), 409, "not_your_site")
+    expect is_refused(put_site(cora, "north", 0.3, 0.0), 409, "installed")
     expect put_site(cora, "north", 0.2, 0.0).text_at("status") == "installed"
   })
 }
@@ -528,16 +559,16 @@ test "a crew that has answered from its site isn't turned back by the road behin
     _ = answer(cora, "alpha", "north", 1, `{"ground":"firm"}`)
     match each(0..2) {
       0 => { _ = cora.delete("/roads/camp/pass") }
-      else => { _ = put_road(cora, "camp", "pass", 600) }
+      else => set_roads(cora, [("camp", "pass", 600)])
     }
 
-    orders = cora.get("/crews/alpha/orders")
+    orders = orders_of(cora, "alpha")
     expect orders.text_at("action") == "install" and orders.json_at("route_out") == `["north"]`
     expect minute_at(orders, "work_ends") == clock(12, 30)
     expect orders.json_at("way_home") == `{"route":["north","ford","camp"],"minutes":130}`
 
-    _ = put_road(cora, "ford", "camp", 85)  // Its way home still counts.
-    expect cora.get("/crews/alpha/orders").text_at("action") == "turn_back"
+    set_roads(cora, [("ford", "camp", 85)])  // Its way home still counts.
+    expect action_of(cora, "alpha") == "turn_back"
   })
 }
 
@@ -560,7 +591,7 @@ test "after a remedy, every question is asked again" {
     expect poor.text_at("verdict") == "remedy"
       and poor.text_at("orders.remedies.0.check") == "ground"
     expect time_at_work(poor, "orders.") == 30m
-    expect answer(cora, "alpha", "north", 1, loose).text_at("error") == "wrong_round"
+    expect is_refused(answer(cora, "alpha", "north", 1, loose), 409, "wrong_round")
     expect answer(cora, "alpha", "north", 2, `{"ground":"firm"}`).int_at("orders.questions.size")
       == 3
     expect answer(cora, "alpha", "north", 2, good).text_at("verdict") == "installed"
@@ -586,7 +617,7 @@ test "a crew may work until it has to leave, and its passing answers count even 
     cora = set_up_field()
     _ = send_out(cora, "alpha")
     wait_until(clock(17, 49))
-    expect cora.get("/crews/alpha/orders").text_at("action") == "install"
+    expect action_of(cora, "alpha") == "install"
 
     wait(3h)
     late = answer(cora, "alpha", "north", 1, good)
@@ -598,11 +629,10 @@ test "editing a site doesn't reopen it, or change the work of a crew that's ther
   with_server(() => {
     cora = set_up_field()
     _ = send_out(cora, "alpha")
-    longer = `{"latitude":0.2,"longitude":0,"work_minutes":600}`
-    expect cora.put("/sites/north", longer).status() == 409
+    expect put_site(cora, "north", 0.2, 0.0, work_minutes: 600).status() == 409
 
     _ = answer(cora, "alpha", "north", 1, `{"ground":"unstable"}`)
-    expect cora.put("/sites/north", longer).text_at("status") == "rejected"
+    expect put_site(cora, "north", 0.2, 0.0, work_minutes: 600).text_at("status") == "rejected"
   })
 }
 
@@ -627,24 +657,23 @@ fn hold_overnight() -> TestClient {
     ("camp", "east", 250),
     ("north", "east", 10),
   ] {
-    _ = put_road(cora, from, to, minutes)
+    set_roads(cora, [(from, to, minutes)])
   }
 
   _ = put_crew(cora, "alpha", clock(19))
   expect send_out(cora, "alpha").text_at("site") == "north"
   wait(24h)
-  next_day = `{"base":"camp","cutoff":"2027-03-02T15:00:00Z","people":[]}`
-  expect cora.put("/crews/alpha", next_day).status() == 200
+  expect put_crew(cora, "alpha", clock(15) + 24h).status() == 200
   cora
 }
 
 test "the next day's cutoff doesn't bring back yesterday's orders" {
   with_server(() => {
     cora = hold_overnight()
-    expect cora.get("/crews/alpha/orders").text_at("action") == "turn_back"
+    expect action_of(cora, "alpha") == "turn_back"
     expect site_status(cora, "north") == "assigned"
 
-    expect cora.post("/crews/alpha/release", `{"site":"north"}`).status() == 204
+    expect release(cora, "alpha", "north").status() == 204
     expect send_out(cora, "alpha").text_at("reason") == "no_site_in_reach"
   })
 }
@@ -672,9 +701,9 @@ test "an extension lets a crew stay only if it comes before the crew has to leav
     _ = send_out(cora, "alpha")
     (time, action) = each((clock(17, 49), "install"), (clock(17, 50), "turn_back"))
     wait_until(time)
-    expect put_alpha(cora, clock(22), is_extension: true).status() == 200
+    expect put_crew(cora, "alpha", clock(22), is_extension: true).status() == 200
     wait(2h)
-    expect cora.get("/crews/alpha/orders").text_at("action") == action
+    expect action_of(cora, "alpha") == action
   })
 }
 
@@ -682,12 +711,12 @@ test "a released site goes to the next crew, unless it's unusable" {
   with_server(() => {
     cora = set_up_field()
     _ = send_out(cora, "alpha")
-    expect cora.post("/crews/bravo/release", `{"site":"north"}`).status() == 409
-    expect cora.post("/crews/alpha/release", `{"site":"north"}`).status() == 204
-    expect cora.get("/crews/alpha/orders").status() == 404
+    expect release(cora, "bravo", "north").status() == 409
+    expect release(cora, "alpha", "north").status() == 204
+    expect orders_of(cora, "alpha").status() == 404
     expect send_out(cora, "bravo").text_at("site") == "north"
 
-    expect cora.post("/crews/bravo/release", `{"site":"north","is_unusable":true}`).status() == 204
+    expect release(cora, "bravo", "north", is_unusable: true).status() == 204
     expect send_out(cora, "alpha").text_at("site") == "east"
     expect cora.post("/sites/north/reopen", "").text_at("status") == "open"
   })
@@ -725,18 +754,12 @@ test "coverage counts only stations that passed, and its history shows each one"
     expect cora.get("/coverage").json_at("gaps.0")
       == `{"aftershock":"first","gap":180,"from":270,"to":90,"in_range":3,"nearest_km":22.239}`
 
-    history = cora.get("/coverage/history")
-    steps = List.filled_by(history.int_at("history.size"), i => {
-      fields = ["site", "event", "stations", "before.mean_gap", "after.mean_gap"]
-      fields.map(field => history.text_at("history.{i}.{field}")).join(" ")
-    })
-
-    expect steps == [
-      "north installed 1 360 360",
-      "south installed 2 360 180",
-      "east installed 3 180 180",
-      "west installed 4 180 90",
-      "north retired 3 90 180",
+    expect history_steps(cora) == [
+      "north installed 1 360 360 false",
+      "south installed 2 360 180 false",
+      "east installed 3 180 180 false",
+      "west installed 4 180 90 false",
+      "north retired 3 90 180 false",
     ]
   })
 }
@@ -754,7 +777,7 @@ test "the reports say who installed a station and when, and sum up every aftersh
       and listed.json_at("sites.0.visit.answers") == good
     expect minute_at(listed, "sites.0.visit.time") == clock(11)
 
-    _ = put_aftershock(cora, "outside", clock(8, 30), 0.0, 0.4)
+    set_aftershock(cora, "outside", clock(8, 30), 0.0, 0.4)
     expect cora.get("/coverage").json_at("summary")
       == `{"aftershocks":2,"surrounded":1,"mean_gap":198.43,"worst_gap":306.86}`
   })
@@ -766,8 +789,8 @@ test "the next site follows the cluster as it shifts" {
     _ = send_out(cora, "alpha")
 
     // Seen from the first aftershock, the site opposite north is south. From this one, it's east.
-    _ = put_aftershock(cora, "second", clock(8, 30), 0.1, 0.1)
-    _ = put_aftershock(cora, "first", clock(8) - 24h * 9, 0.0, 0.0)
+    set_aftershock(cora, "second", clock(8, 30), 0.1, 0.1)
+    set_aftershock(cora, "first", clock(8) - 24h * 9, 0.0, 0.0)
     expect answer(cora, "alpha", "north", 1, good).text_at("orders.site") == "east"
   })
 }
@@ -776,21 +799,15 @@ test "whatever fails, a retried report installs one station and gets one next si
   with_server(() => {
     cora = set_up_field()
     _ = send_out(cora, "alpha")
-    keyed = cora.with_header("idempotency-key", "report")
+    keyed = with_key(cora, "report")
     first = simulate(() => answer(keyed, "alpha", "north", 1, good))
     if first.end is :status(200) { expect site_status(cora, "north") == "installed" }
 
     expect answer(keyed, "alpha", "north", 1, good).text_at("orders.site") == "south"
-    expect cora.get("/coverage/history").int_at("history.size") == 1
-    expect cora.get("/crews/alpha/orders").text_at("site") == "south"
+    expect history_steps(cora).size == 1
+    expect orders_of(cora, "alpha").text_at("site") == "south"
     expect send_out(cora, "bravo").text_at("site") == "east"
   })
-}
-
-fn put_alpha(client: TestClient, cutoff: Moment, is_extension: Bool = false) -> Reply {
-  var crew = json.object().put("base", "camp").put("cutoff", cutoff)
-  if is_extension { crew = crew.put("is_extension", true) }
-  client.put("/crews/alpha", crew.put("people", List<Text>()).finish())
 }
 
 // Two sites near camp, and a town beyond one of them. Returns the coordinator.
@@ -798,12 +815,12 @@ fn set_up_valley(cutoff: Moment = clock(15, 40)) -> TestClient {
   cora = log_in("cora")
   expect put_site(cora, "ridge", 35.9, -117.6).status() == 200
   expect put_site(cora, "playa", 35.6, -117.4).status() == 200
-  expect put_aftershock(cora, "first", clock(8), 35.77, -117.6).status() == 204
+  set_aftershock(cora, "first", clock(8), 35.77, -117.6)
   for (from, to, minutes) in [("camp", "ridge", 25), ("camp", "playa", 40), ("ridge", "town", 60)] {
-    expect put_road(cora, from, to, minutes).status() == 204
+    set_roads(cora, [(from, to, minutes)])
   }
 
-  expect put_alpha(cora, cutoff).status() == 200
+  expect put_crew(cora, "alpha", cutoff).status() == 200
   cora
 }
 
@@ -857,9 +874,8 @@ test "a remedy includes the drive back to the site, and outlasts a restart" {
     expect minute_at(poor, "orders.leave_before") == clock(15, 15)
     expect minute_at(poor, "orders.set_out_before") == clock(13, 45)
 
-    kill()
-    start([])
-    expect cora.get("/crews/alpha/orders").body == poor.json_at("orders")
+    restart()
+    expect orders_of(cora, "alpha").body == poor.json_at("orders")
   })
 }
 
@@ -869,7 +885,7 @@ test "there's no remedy if the drive back doesn't fit, or has no road" {
     cora = work_at_ridge(cutoff: if has_road { clock(13, 55) } else { clock(15, 40) })
     if not has_road {
       _ = cora.delete("/roads/town/ridge")
-      _ = put_road(cora, "ridge", "town", 60, both_ways: false)
+      set_roads(cora, [("ridge", "town", 60)], both_ways: false)
     }
 
     poor = answer(cora, "alpha", "ridge", 1, loose, at: "town")
@@ -887,8 +903,8 @@ test "answers from elsewhere are refused unless they settle the round" {
   with_server(() => {
     cora = work_at_ridge()
     part = answer(cora, "alpha", "ridge", 1, `{"ground":"firm"}`, at: "town")
-    expect part.status() == 409 and part.text_at("error") == "not_at_site"
-    expect cora.get("/crews/alpha/orders").int_at("questions.size") == 4
+    expect is_refused(part, 409, "not_at_site")
+    expect orders_of(cora, "alpha").int_at("questions.size") == 4
 
     hopeless = answer(cora, "alpha", "ridge", 1, `{"ground":"unstable"}`, at: "town")
     expect hopeless.text_at("verdict") == "rejected" and site_status(cora, "ridge") == "rejected"
@@ -911,7 +927,7 @@ test "an expired trip's way home starts where the crew reports from" {
   with_server(() => {
     cora = work_at_ridge()
     wait(24h)
-    _ = put_alpha(cora, clock(11) + 48h)
+    _ = put_crew(cora, "alpha", clock(11) + 48h)
     late = answer(cora, "alpha", "ridge", 1, each(good, loose), at: "town")
     expect late.text_at("orders.reason") == "trip_expired"
     expect late.json_at("orders.way_home") == home_from_town
@@ -923,15 +939,16 @@ test "orders say how long a crew may wait, by the drive out that they allow" {
     cora = set_up_valley()
     expect minute_at(send_out(cora, "alpha"), "set_out_before") == clock(13, 20)
 
-    _ = put_road(cora, "camp", "ridge", 45)
-    expect minute_at(cora.get("/crews/alpha/orders"), "set_out_before") == clock(12, 40)
+    set_roads(cora, [("camp", "ridge", 45)])
+    expect minute_at(orders_of(cora, "alpha"), "set_out_before") == clock(12, 40)
 
-    _ = put_road(cora, "camp", "ridge", 10)  // The way home is quicker, but the drive out stays 45.
-    expect minute_at(cora.get("/crews/alpha/orders"), "set_out_before") == clock(13, 15)
+    // The way home is quicker, but the drive out stays 45.
+    set_roads(cora, [("camp", "ridge", 10)])
+    expect minute_at(orders_of(cora, "alpha"), "set_out_before") == clock(13, 15)
 
     part = answer(cora, "alpha", "ridge", 1, `{"ground":"firm"}`)
     expect part.text_at("orders.action") == "install" and not part.contains("set_out_before")
-    expect not cora.get("/crews/alpha/orders").contains("set_out_before")
+    expect not orders_of(cora, "alpha").contains("set_out_before")
   })
 }
 
@@ -940,24 +957,28 @@ test "a later cutoff for a crew that's out has to be called an extension" {
     cora = set_up_valley()
     _ = send_out(cora, "alpha")
     wait_until(clock(10, 40))
-    tomorrow = put_alpha(cora, clock(15, 40) + 24h)
-    expect tomorrow.status() == 409 and tomorrow.text_at("error") == "crew_is_out"
+    tomorrow = put_crew(cora, "alpha", clock(15, 40) + 24h)
+    expect is_refused(tomorrow, 409, "crew_is_out")
     expect tomorrow.text_at("message").contains("is_extension")
     expect minute_at(cora.get("/crews"), "crews.0.cutoff") == clock(15, 40)
 
-    expect put_alpha(cora, clock(15, 40)).status() == 200
-      and put_alpha(cora, clock(15, 30)).status() == 200
-    expect put_alpha(cora, clock(15, 40)).status() == 409
-    expect put_alpha(cora, clock(17, 20), is_extension: true).status() == 200
-    expect minute_at(cora.get("/crews/alpha/orders"), "leave_before") == clock(16, 55)
+    expect put_crew(cora, "alpha", clock(15, 40)).status() == 200
+      and put_crew(cora, "alpha", clock(15, 30)).status() == 200
+    expect put_crew(cora, "alpha", clock(15, 40)).status() == 409
+    expect put_crew(cora, "alpha", clock(17, 20), is_extension: true).status() == 200
+    expect minute_at(orders_of(cora, "alpha"), "leave_before") == clock(16, 55)
 
     wait_until(clock(16, 55))
-    expect put_alpha(cora, clock(15, 40) + 24h, is_extension: each(false, true)).status() == 200
-    expect cora.get("/crews/alpha/orders").text_at("action") == "turn_back"
+    expect put_crew(cora, "alpha", clock(15, 40) + 24h, is_extension: each<Bool?>(none, true))
+        .status()
+      == 200
+    expect action_of(cora, "alpha") == "turn_back"
 
     // The trip has expired, so there's nothing left to extend.
-    expect put_alpha(cora, clock(16, 40) + 24h, is_extension: each(false, true)).status() == 200
-    expect cora.get("/crews/alpha/orders").text_at("action") == "turn_back"
+    expect put_crew(cora, "alpha", clock(16, 40) + 24h, is_extension: each<Bool?>(none, true))
+        .status()
+      == 200
+    expect action_of(cora, "alpha") == "turn_back"
   })
 }
 
@@ -968,7 +989,7 @@ test "when a dispatch races a later cutoff, the crew's orders are for the cutoff
       tasks.map_index(2, i => if i == 0 {
         send_out(cora, "alpha")
       } else {
-        put_alpha(cora, clock(15, 40) + 24h)
+        put_crew(cora, "alpha", clock(15, 40) + 24h)
       })
     })
 
@@ -978,24 +999,21 @@ test "when a dispatch races a later cutoff, the crew's orders are for the cutoff
   })
 }
 
-fn send_out_from(client: TestClient, at: Str) -> Reply {
-  client.post("/crews/alpha/dispatch", json.object().put("at", at).finish())
-}
-
 test "a mistyped place is refused, and nothing changes" {
   with_server(() => {
     cora = set_up_valley()
     (not_camp, not_town) = each(("Camp", "Town"), ("the camp", "tówn"), ("", ""))
-    lost = send_out_from(cora, not_camp)
-    expect lost.status() == 400 and lost.text_at("error") == "unknown_place"
+    lost = send_out(cora, "alpha", at: not_camp)
+    expect is_refused(lost, 400, "unknown_place")
     expect not cora.get("/sites").contains("held_by")
 
     _ = put_site(cora, "island", 35.7, -117.8)
-    expect send_out_from(cora, "island").body == `{"action":"go_home","reason":"no_site_in_reach"}`
-    expect send_out_from(cora, "camp").text_at("site") == "ridge"
+    expect send_out(cora, "alpha", at: "island").body
+      == `{"action":"go_home","reason":"no_site_in_reach"}`
+    expect send_out(cora, "alpha", at: "camp").text_at("site") == "ridge"
 
     done = answer(cora, "alpha", "ridge", 1, good, at: not_town)
-    expect done.status() == 400 and done.text_at("error") == "unknown_place"
+    expect is_refused(done, 400, "unknown_place")
     expect site_status(cora, "ridge") == "assigned"
       and cora.get("/coverage").int_at("stations") == 0
   })
@@ -1005,15 +1023,18 @@ test "a crew may be at its own base or either end of a road, until that road is 
   with_server(() => {
     cora = set_up_valley()
     for (crew, base) in [("alpha", "depot"), ("bravo", "yard")] {
-      entry = json.object().put("base", base).put("cutoff", clock(15, 40))
-      _ = cora.put("/crews/{crew}", entry.put("people", List<Text>()).finish())
+      _ = put_crew(cora, crew, clock(15, 40), base: base)
     }
 
-    _ = put_road(cora, "summit", "gully", 5, both_ways: false)
-    for place in ["depot", "summit", "gully"] { expect send_out_from(cora, place).status() == 200 }
+    set_roads(cora, [("summit", "gully", 5)], both_ways: false)
+    for place in ["depot", "summit", "gully"] {
+      expect send_out(cora, "alpha", at: place).status() == 200
+    }
 
     _ = cora.delete("/roads/summit/gully")
-    for place in ["yard", "summit", "gully"] { expect send_out_from(cora, place).status() == 400 }
+    for place in ["yard", "summit", "gully"] {
+      expect send_out(cora, "alpha", at: place).status() == 400
+    }
   })
 }
 
@@ -1060,7 +1081,7 @@ test "whatever is in a new name, it's either saved as it is or explained" {
 // the coordinator.
 fn set_up_region() -> TestClient {
   cora = log_in("cora")
-  expect put_aftershock(cora, "a1", clock(8), 0.0, 0.0).status() == 204
+  set_aftershock(cora, "a1", clock(8), 0.0, 0.0)
   sites = [
     ("north", 0.2, 0.0, 10),
     ("south", -0.2, 0.0, 20),
@@ -1069,10 +1090,10 @@ fn set_up_region() -> TestClient {
   ]
   for (name, latitude, longitude, minutes) in sites {
     expect put_site(cora, name, latitude, longitude).status() == 200
-    expect put_road(cora, "camp", name, minutes).status() == 204
+    set_roads(cora, [("camp", name, minutes)])
   }
 
-  expect put_alpha(cora, clock(19)).status() == 200
+  expect put_crew(cora, "alpha", clock(19)).status() == 200
   cora
 }
 
@@ -1244,8 +1265,7 @@ test "a permanent station counts only while its latest answers all pass" {
     ]
 
     shown = network_shown(cora)
-    kill()
-    start([])
+    restart()
     expect network_shown(cora) == shown
   })
 }
@@ -1318,8 +1338,7 @@ test "a station exactly at the range is in it, and a new range leaves the histor
 
     set_range(cora, 59)
     expect first_gap(cora) == 270 and cora.get("/coverage/history").body == history.body
-    kill()
-    start([])
+    restart()
     expect cora.get("/coverage").int_at("range_km") == 59
 
     for _ in 0..2 { expect cora.delete("/range").status() == 204 }
@@ -1333,7 +1352,7 @@ test "each aftershock has its own stations in range" {
     cora = set_up_region()
     enter_pair(cora)
     set_range(cora, 60)
-    _ = put_aftershock(cora, "a2", clock(8, 30), 0.0, 1.0)
+    set_aftershock(cora, "a2", clock(8, 30), 0.0, 1.0)
     shown = cora.get("/coverage")
     expect shown.json_at("gaps.0")
       == `{"aftershock":"a2","gap":360,"from":0,"to":0,"in_range":0,"nearest_km":116.09}`
@@ -1347,7 +1366,7 @@ test "a new range leaves a crew its site and its remedies, though the station th
     enter_pair(cora)
     expect send_out(cora, "alpha").text_at("site") == "far"
     set_range(cora, 60)
-    orders = cora.get("/crews/alpha/orders")
+    orders = orders_of(cora, "alpha")
     expect orders.text_at("action") == "install" and orders.text_at("site") == "far"
     expect answer(cora, "alpha", "far", 1, loose).text_at("verdict") == "remedy"
 
@@ -1367,7 +1386,7 @@ test "a held site that's out of range isn't expected to close a gap" {
     _ = send_out(cora, "alpha")
     _ = put_crew(cora, "bravo", clock(19))
     _ = put_site(cora, "short", -0.2, 0.2)  // It's on the way to far.
-    _ = put_road(cora, "camp", "short", 50)
+    set_roads(cora, [("camp", "short", 50)])
     set_range(cora, 60)
     expect send_out(cora, "bravo").text_at("site") == "short"
   })
@@ -1393,7 +1412,7 @@ test "a site that's in range of no aftershock isn't offered" {
 test "of sites that tie, the one in range of the most aftershocks beats a nearer one" {
   with_server(() => {
     cora = set_up_region()
-    _ = put_aftershock(cora, "a2", clock(8, 30), 0.0, 0.6)
+    set_aftershock(cora, "a2", clock(8, 30), 0.0, 0.6)
     has_range = each(true, false)
     if has_range { set_range(cora, 50) }
     expect send_out(cora, "alpha").text_at("site") == if has_range { "east" } else { "north" }
@@ -1408,7 +1427,7 @@ test "a crew that's sent home is told whether the range or its time was too shor
     expect sent.text_at("action") == "go_home" and sent.text_at("reason") == "no_site_in_range"
     expect not cora.get("/sites").contains("held_by")
 
-    _ = put_alpha(cora, clock(10, 40))
+    _ = put_crew(cora, "alpha", clock(10, 40))
     expect send_out(cora, "alpha").text_at("reason") == "no_site_in_reach"
   })
 }
@@ -1416,53 +1435,35 @@ test "a crew that's sent home is told whether the range or its time was too shor
 test "far too many permanent stations are refused before their history is worked out" {
   with_server(() => {
     cora = log_in("cora")
-    shocks = List.filled_by(200, i => {
-      json.object()
-        .put("id", "a{i}")
-        .put("time", clock(8))
-        .put("latitude", 0.4)
-        .put("longitude", 9)
-        .finish()
-    })
-
-    expect cora.post("/aftershocks", "\{\"aftershocks\":[{shocks.join(",")}]}").status() == 204
+    shocks = List.filled_by(200, i => aftershock("a{i}", clock(8), 0.4, 9.0))
+    expect post_aftershocks(cora, shocks).status() == 204
     refused = post_permanent(cora, more_stations(1900))
     expect refused.status() == 409 and refused.text_at("message").contains("200 permanent stations")
   })
 }
 
-fn put_cutoff(client: TestClient, cutoff: Moment, is_extension: Bool = false) -> Reply {
-  var body = json.object().put("cutoff", cutoff)
-  if is_extension { body = body.put("is_extension", true) }
-  client.put("/cutoff", body.finish())
-}
-
-fn put_crew_at(
-  client: TestClient,
-  name: Str,
-  base: Str,
-  cutoff: Moment,
-  people: List<Text> = [],
-) -> Reply {
-  crew = json.object().put("base", base).put("cutoff", cutoff)
-  client.put("/crews/{name}", crew.put("people", people).finish())
+fn put_cutoff(client: TestClient, cutoff: Moment, is_extension: Bool? = none) -> Reply {
+  client.put(
+    "/cutoff",
+    with_flag(json.object().put("cutoff", cutoff), "is_extension", is_extension),
+  )
 }
 
 // Two sites, and two crews whose cutoffs have passed. Returns the coordinator, and Ann of alpha.
 fn set_up_morning() -> (TestClient, TestClient) {
   cora = log_in("cora")
   ann = add_person(cora, "ann")
-  expect put_aftershock(cora, "a1", clock(8), 0.0, 0.0).status() == 204
+  set_aftershock(cora, "a1", clock(8), 0.0, 0.0)
   for (site, latitude) in [("north", 0.2), ("south", -0.2)] {
     expect put_site(cora, site, latitude, 0.0).status() == 200
   }
 
   for (place, minutes) in [("north", 10), ("south", 20), ("town", 15)] {
-    expect put_road(cora, "camp", place, minutes).status() == 204
+    set_roads(cora, [("camp", place, minutes)])
   }
 
-  expect put_crew_at(cora, "alpha", "camp", clock(8), ["ann"]).status() == 200
-  expect put_crew_at(cora, "bravo", "town", clock(7)).status() == 200
+  expect put_crew(cora, "alpha", clock(8), ["ann"]).status() == 200
+  expect put_crew(cora, "bravo", clock(7), base: "town").status() == 200
   (cora, ann)
 }
 
@@ -1499,12 +1500,11 @@ test "the cutoff can be sent again and outlasts a restart, but isn't a default" 
     (cora, _) = set_up_morning()
     first = put_cutoff(cora, clock(19))
     expect first.status() == 200 and put_cutoff(cora, clock(19)).body == first.body
-    kill()
-    start([])
+    restart()
     expect cora.get("/crews").json_at("crews") == first.json_at("crews")
 
-    _ = put_crew_at(cora, "bravo", "town", clock(14))
-    _ = put_crew_at(cora, "charlie", "camp", clock(12))
+    _ = put_crew(cora, "bravo", clock(14), base: "town")
+    _ = put_crew(cora, "charlie", clock(12))
     expect cutoffs(cora) == [clock(19), clock(14), clock(12)]
   })
 }
@@ -1514,11 +1514,11 @@ test "an earlier cutoff for all changes the orders of crews that are out, and ta
     (cora, ann) = set_up_morning()
     _ = put_cutoff(cora, clock(19))
     expect send_out(ann, "alpha").text_at("site") == "north"
-    expect cora.post("/crews/bravo/dispatch", `{"at":"town"}`).text_at("site") == "south"
-    _ = answer(ann, "alpha", "north", 1, `{"ground":"rock"}`)
+    expect send_out(cora, "bravo", at: "town").text_at("site") == "south"
+    _ = answer(ann, "alpha", "north", 1, rock)
 
     expect put_cutoff(cora, clock(11)).status() == 200
-    (alpha, bravo) = (cora.get("/crews/alpha/orders"), cora.get("/crews/bravo/orders"))
+    (alpha, bravo) = (orders_of(cora, "alpha"), orders_of(cora, "bravo"))
     expect alpha.text_at("action") == "install" and alpha.text_at("site") == "north"
     expect alpha.int_at("questions.size") == 3 and minute_at(alpha, "leave_before") == clock(10, 50)
     expect bravo.text_at("action") == "turn_back" and bravo.int_at("way_home.minutes") == 35
@@ -1576,12 +1576,11 @@ test "a later cutoff for all passes over a crew that's out, unless it's an exten
     expect cutoffs(cora)
       == if out == "alpha" { [clock(19), clock(19, 1)] } else { [clock(19, 1), clock(19)] }
     expect put_cutoff(cora, clock(19)).json_at("kept") == "[]"
-    expect cora.get("/crews/{out}/orders").body == orders.body
+    expect orders_of(cora, out).body == orders.body
 
     expect put_cutoff(cora, clock(20), is_extension: true).status() == 200
     expect cutoffs(cora) == [clock(20), clock(20)]
-    expect minute_at(cora.get("/crews/{out}/orders"), "leave_before")
-      == minute_at(orders, "leave_before") + 1h
+    expect minute_at(orders_of(cora, out), "leave_before") == minute_at(orders, "leave_before") + 1h
   })
 }
 
@@ -1595,7 +1594,7 @@ fn send_both_out() -> TestClient {
 }
 
 fn actions(client: TestClient) -> List<Text> {
-  ["alpha", "bravo"].map(crew => client.get("/crews/{crew}/orders").text_at("action"))
+  ["alpha", "bravo"].map(crew => action_of(client, crew))
 }
 
 test "an extension for all keeps only the crews whose own time to leave hasn't come" {
@@ -1634,10 +1633,10 @@ test "the next day's cutoff for all brings back nobody's orders, though their an
 test "a road that ends one crew's trip leaves another's, which a later cutoff would still extend" {
   with_server(() => {
     cora = send_both_out()
-    _ = put_road(cora, "camp", "north", 600)
+    set_roads(cora, [("camp", "north", 600)])
     expect put_cutoff(cora, clock(24)).json_at("kept") == `["bravo"]`
       and cutoffs(cora) == [clock(24), clock(19)]
-    _ = put_road(cora, "camp", "north", 10)
+    set_roads(cora, [("camp", "north", 10)])
     expect actions(cora) == ["turn_back", "install"]
   })
 }
@@ -1669,7 +1668,7 @@ test "when the cutoff for all races a crew's new base and people, the crew keeps
         if i == 0 {
           put_cutoff(cora, clock(19))
         } else {
-          put_crew_at(cora, "bravo", "camp", clock(14), ["ann"])
+          put_crew(cora, "bravo", clock(14), ["ann"], base: "camp")
         }
       })
     })
@@ -1693,34 +1692,25 @@ test "whatever fails, the cutoff is saved for every crew or for none" {
   })
 }
 
-// Sends them in one request. Each goes both ways.
-fn put_roads(client: TestClient, roads: [(Str, Str, Int)]) {
-  entries = roads.map(((from, to, minutes)) => {
-    json.object().put("from", from).put("to", to).put("minutes", minutes).finish()
-  })
-
-  expect client.post("/roads", "\{\"roads\":[{entries.join(",")}]}").status() == 204
-}
-
 // One aftershock, the site north, and the crew alpha. Returns the coordinator.
-fn set_up_north(roads: [(Str, Str, Int)], cutoff: Moment = clock(18)) -> TestClient {
+fn set_up_north(roads: [Road], cutoff: Moment = clock(18)) -> TestClient {
   cora = log_in("cora")
-  expect put_aftershock(cora, "a1", clock(8), 0.0, 0.0).status() == 204
+  set_aftershock(cora, "a1", clock(8), 0.0, 0.0)
   expect put_site(cora, "north", 0.2, 0.0).status() == 200
-  put_roads(cora, roads)
-  expect put_alpha(cora, cutoff).status() == 200
+  set_roads(cora, roads)
+  expect put_crew(cora, "alpha", cutoff).status() == 200
   cora
 }
 
 fn add_south(client: TestClient) {
   expect put_site(client, "south", -0.2, 0.0).status() == 200
-  put_roads(client, [("camp", "south", 20)])
+  set_roads(client, [("camp", "south", 20)])
 }
 
 fn orders_of(client: TestClient, crew: Str) -> Reply { client.get("/crews/{crew}/orders") }
 
-fn release_north(client: TestClient) {
-  expect client.post("/crews/alpha/release", `{"site":"north"}`).status() == 204
+fn with_key(client: TestClient, key: Str) -> TestClient {
+  client.with_header("idempotency-key", key)
 }
 
 fn restart() {
@@ -1731,7 +1721,7 @@ fn restart() {
 test "a repeated dispatch is refused once its crew has been turned back, or has lost the site" {
   with_server(() => {
     cora = set_up_north([("camp", "north", 10)])
-    keyed = cora.with_header("idempotency-key", "k1")
+    keyed = with_key(cora, "k1")
     first = send_out(keyed, "alpha")
     expect first.text_at("site") == "north" and minute_at(first, "leave_before") == clock(17, 50)
     expect send_out(keyed, "alpha").body == first.body
@@ -1744,9 +1734,9 @@ test "a repeated dispatch is refused once its crew has been turned back, or has 
     expect refused.text_at("message").contains("first request was saved")
     expect refused.text_at("message").contains("ask for its orders")
     expect cora.get("/sites").text_at("sites.0.held_by") == "alpha"
-    expect orders_of(cora, "alpha").text_at("action") == "turn_back"
+    expect action_of(cora, "alpha") == "turn_back"
 
-    release_north(cora)
+    expect release(cora, "alpha", "north").status() == 204
     _ = put_crew(cora, "bravo", clock(18))
     expect send_out(cora, "bravo").text_at("site") == "north"
     expect is_refused(send_out(keyed, "alpha"), 409, "orders_changed")
@@ -1763,7 +1753,7 @@ test "a repeated report is refused once the times in its orders have changed" {
     add_south(cora)
     expect send_out(cora, "alpha").text_at("site") == "north"
     wait_until(clock(10, 40))
-    keyed = cora.with_header("idempotency-key", "k2")
+    keyed = with_key(cora, "k2")
     first = answer(keyed, "alpha", "north", 1, good)
     expect first.text_at("verdict") == "installed" and first.text_at("orders.site") == "south"
     expect minute_at(first, "orders.leave_before") == clock(17, 40)
@@ -1774,13 +1764,13 @@ test "a repeated report is refused once the times in its orders have changed" {
     orders = orders_of(cora, "alpha")
     expect orders.text_at("action") == "install" and orders.text_at("site") == "south"
     expect minute_at(orders, "leave_before") == clock(16, 40)
-    expect cora.get("/coverage/history").int_at("history.size") == 1
+    expect history_steps(cora).size == 1
   })
 }
 
 test "a repeated dispatch is refused once the time to leave has come, though nothing was changed" {
   with_server(() => {
-    keyed = set_up_north([("camp", "north", 10)]).with_header("idempotency-key", "k1")
+    keyed = with_key(set_up_north([("camp", "north", 10)]), "k1")
     first = send_out(keyed, "alpha")
     wait_until(clock(17, 49))
     expect send_out(keyed, "alpha").body == first.body
@@ -1792,8 +1782,7 @@ test "a repeated dispatch is refused once the time to leave has come, though not
 test "a repeat of a request that gave no work still gets its first reply" {
   with_server(() => {
     cora = set_up_north([("camp", "north", 10)], cutoff: clock(10))
-    (k1, k2) =
-      (cora.with_header("idempotency-key", "k1"), cora.with_header("idempotency-key", "k2"))
+    (k1, k2) = (with_key(cora, "k1"), with_key(cora, "k2"))
     sent_home = send_out(k1, "alpha")
     _ = put_cutoff(cora, clock(18))
     _ = send_out(cora, "alpha")
@@ -1801,7 +1790,7 @@ test "a repeat of a request that gave no work still gets its first reply" {
 
     _ = put_cutoff(cora, clock(10))
     turned_back = answer(k2, "alpha", "north", 1, rock)
-    release_north(cora)
+    expect release(cora, "alpha", "north").status() == 204
     expect turned_back.text_at("orders.action") == "turn_back"
     expect answer(k2, "alpha", "north", 1, rock).body == turned_back.body
     expect is_refused(answer(k2, "alpha", "north", 1, good), 409, "key_reused")
@@ -1810,7 +1799,7 @@ test "a repeat of a request that gave no work still gets its first reply" {
 
 test "a retry that overtakes its first request gets the same orders" {
   with_server(() => {
-    keyed = set_up_north([("camp", "north", 10)]).with_header("idempotency-key", "k1")
+    keyed = with_key(set_up_north([("camp", "north", 10)]), "k1")
     replies = simulate(only: [], () => tasks.map_index(3, _ => send_out(keyed, "alpha")))
     expect replies[0].text_at("site") == "north"
     expect replies.all(reply => reply.body == replies[0].body)
@@ -1826,7 +1815,7 @@ fn open_bridge_at(time: Moment) -> TestClient {
   wait_until(clock(15))
   _ = answer(cora, "alpha", "north", 1, rock)
   wait_until(time)
-  put_roads(cora, [("camp", "bridge", 10), ("bridge", "north", 10)])
+  set_roads(cora, [("camp", "bridge", 10), ("bridge", "north", 10)])
   if time < clock(17) { wait_until(clock(17)) }
   cora
 }
@@ -1861,21 +1850,21 @@ test "closing the road home doesn't let a trip that has run out be extended" {
     _ = send_out(cora, "alpha")
     wait_until(clock(10))
     _ = answer(cora, "alpha", "north", 1, rock)
-    put_roads(cora, [("camp", "north", 180)])
+    set_roads(cora, [("camp", "north", 180)])
     flooded = orders_of(cora, "alpha")
     expect flooded.text_at("action") == "install"
     expect minute_at(flooded, "leave_before") == clock(15)
 
     wait_until(clock(17))
     expect cora.delete("/roads/camp/north").status() == 204
-    is_extension = each(true, false)
+    is_extension = each<Bool?>(true, none)
     if each(true, false) {
       expect put_cutoff(cora, clock(21), is_extension).json_at("kept") == "[]"
     } else {
-      expect put_alpha(cora, clock(21), is_extension).status() == 200
+      expect put_crew(cora, "alpha", clock(21), is_extension: is_extension).status() == 200
     }
 
-    put_roads(cora, [("camp", "north", 180)])
+    set_roads(cora, [("camp", "north", 180)])
     expect action_of(cora, "alpha") == "turn_back" and cutoffs(cora) == [clock(21)]
   })
 }
@@ -1891,11 +1880,11 @@ test "undoing a mistyped cutoff, road or base doesn't bring back the trip that i
       }
       1 => {
         expect cora.delete("/roads/camp/north").status() == 204
-        put_roads(cora, [("camp", "north", 10)])
+        set_roads(cora, [("camp", "north", 10)])
       }
-      2 => for minutes in [1000, 10] { put_roads(cora, [("camp", "north", minutes)]) }
+      2 => for minutes in [1000, 10] { set_roads(cora, [("camp", "north", minutes)]) }
       else => for base in ["Camp", "camp"] {
-        expect put_crew_at(cora, "alpha", base, clock(18)).status() == 200
+        expect put_crew(cora, "alpha", clock(18), base: base).status() == 200
       }
     }
 
@@ -1903,7 +1892,7 @@ test "undoing a mistyped cutoff, road or base doesn't bring back the trip that i
     expect answer(cora, "alpha", "north", 1, rock).text_at("orders.action") == "turn_back"
     expect action_of(cora, "alpha") == "turn_back"
 
-    release_north(cora)
+    expect release(cora, "alpha", "north").status() == 204
     again = send_out(cora, "alpha")
     expect again.text_at("action") == "install" and again.text_at("site") == "north"
   })
@@ -1913,7 +1902,7 @@ test "an answer doesn't call back a crew that the road out has turned back" {
   with_server(() => {
     cora = set_up_north([("camp", "north", 10)])
     _ = send_out(cora, "alpha")
-    _ = put_road(cora, "camp", "north", 500, both_ways: false)
+    set_roads(cora, [("camp", "north", 500)], both_ways: false)
     (answers, verdict, action) =
       each((rock, "incomplete", "turn_back"), (loose, "out_of_time", "go_home"))
     late = answer(cora, "alpha", "north", 1, answers)
@@ -1939,7 +1928,7 @@ fn swap_roads_at_the_pass(cutoff: Moment) -> TestClient {
   cora = set_up_north([("camp", "pass", 150), ("pass", "north", 10)], cutoff)
   _ = send_out(cora, "alpha")
   wait_until(clock(11, 30))
-  put_roads(cora, [("camp", "pass", 10), ("pass", "north", 150)])
+  set_roads(cora, [("camp", "pass", 10), ("pass", "north", 150)])
   cora
 }
 
@@ -1958,7 +1947,7 @@ test "each road out counts at the longest time that it has had, until the crew a
     expect fields.map(field => minute_at(orders, field))
       == [clock(14), clock(15, 30), clock(17, 20), clock(10, 50)]
 
-    put_roads(cora, [("pass", "north", 10)])
+    set_roads(cora, [("pass", "north", 10)])
     eased = orders_of(cora, "alpha")
     expect minute_at(eased, "arrives") == clock(14)
     expect minute_at(eased, "leave_before") == clock(19, 40)
@@ -1972,19 +1961,19 @@ test "each road out counts at the longest time that it has had, until the crew a
 test "a remedy's drive back has longest times of its own, in its own direction" {
   with_server(() => {
     cora = swap_roads_at_the_pass(cutoff: clock(23))
-    put_roads(cora, [("camp", "pass", 50), ("pass", "north", 10)])
+    set_roads(cora, [("camp", "pass", 50), ("pass", "north", 10)])
     poor = answer(cora, "alpha", "north", 1, loose, at: "camp")
     expect minute_at(poor, "orders.arrives") == clock(12, 30)
 
     for minutes in [90, 10] {
-      _ = put_road(cora, "north", "pass", minutes, both_ways: false)
+      set_roads(cora, [("north", "pass", minutes)], both_ways: false)
     }
 
-    put_roads(cora, [("pass", "north", 1000), ("pass", "north", 10)])  // It never had the first.
+    set_roads(cora, [("pass", "north", 1000), ("pass", "north", 10)])  // It never had the first.
     expect orders_of(cora, "alpha").body == poor.json_at("orders")
 
-    put_roads(cora, [("camp", "pass", 10)])
-    put_roads(cora, [("pass", "north", 50)])
+    set_roads(cora, [("camp", "pass", 10)])
+    set_roads(cora, [("pass", "north", 50)])
     expect minute_at(orders_of(cora, "alpha"), "arrives") == clock(13, 10)
   })
 }
@@ -2015,7 +2004,7 @@ test "whatever fails, and whoever is first, a trip that has run out stays turned
     _ = send_out(cora, "alpha")
     wait_until(clock(17))
     _ = simulate(() => tasks.map_index(3, i => match i {
-      0 => put_road(cora, "camp", "north", 10)
+      0 => post_roads(cora, [("camp", "north", 10)])
       1 => put_cutoff(cora, clock(21), is_extension: true)
       else => answer(cora, "alpha", "north", 1, rock)
     }))
@@ -2047,10 +2036,8 @@ fn Day.spot(edit self, reach: Int) -> Position {
 
 fn Day.enter_site(edit self, name: Str) {
   site = model.Site { position: @spot(3), work_minutes: 30 * @rng.between(1, 6) }
-  body = json.object()
-    .put("latitude", site.position.latitude())
-    .put("longitude", site.position.longitude())
-  reply = @cora.put("/sites/{name}", body.put("work_minutes", site.work_minutes).finish())
+  (latitude, longitude) = (site.position.latitude(), site.position.longitude())
+  reply = put_site(@cora, name, latitude, longitude, site.work_minutes)
   is_taken = @model.sites.any((_, other) => other.position == site.position)
   expect reply.status() == if is_taken { 409 } else { 200 }
   if not is_taken { @model.sites[name] = site }
@@ -2059,7 +2046,7 @@ fn Day.enter_site(edit self, name: Str) {
 fn Day.enter_road(edit self, from: Str, to: Str) {
   if from == to { return }
   (minutes, both_ways) = (10 * @rng.between(1, 6), @rng.chance(0.7))
-  expect put_road(@cora, from, to, minutes, both_ways).status() == 204
+  set_roads(@cora, [(from, to, minutes)], both_ways)
   var changes: List<((Text, Text), Int?)> = [((from, to), minutes)]
   if both_ways { changes.push(((to, from), minutes)) }
   @model.change_roads(changes)
@@ -2070,7 +2057,7 @@ fn Day.enter_aftershock(edit self) {
   id = "shock-{@rng.below(8)}"
   shock = model.Shock { position: @spot(2), minute: -24 * 60 * @rng.below(6) }
   (latitude, longitude) = (shock.position.latitude(), shock.position.longitude())
-  expect put_aftershock(@cora, id, at_minute(shock.minute), latitude, longitude).status() == 204
+  set_aftershock(@cora, id, at_minute(shock.minute), latitude, longitude)
   @model.shocks[id] = shock
 }
 
@@ -2122,11 +2109,7 @@ fn Day.change_network(edit self) {
 fn Day.enter_crew(edit self, name: Str) {
   (base, cutoff) = (@pick(["camp", "ford"]), @model.now + 10 * @rng.between(15, 50))
   is_extension = @rng.chance(0.5)
-  body = json.object()
-    .put("base", base)
-    .put("cutoff", at_minute(cutoff))
-    .put("is_extension", is_extension)
-  reply = @cora.put("/crews/{name}", body.put("people", List<Text>()).finish())
+  reply = put_crew(@cora, name, at_minute(cutoff), [], base, is_extension)
   expect reply.status()
     == if @model.change_crew(name, base, cutoff, is_extension) { 200 } else { 409 }
 }
@@ -2184,7 +2167,7 @@ fn Day.expect_route(self, route_json: Str, from: Str, to: Str) {
 // Sends a dispatch or a report with a key of its own, so that it can be retried.
 fn Day.send(edit self, crew: Str, route: Str, body: Str) -> Reply {
   key = "key-{@saved.size}"
-  reply = @cora.with_header("idempotency-key", key).post("/crews/{crew}/{route}", body)
+  reply = with_key(@cora, key).post("/crews/{crew}/{route}", body)
   if reply.status() == 200 { @saved.push(Saved { crew, route, key, body, reply }) }
   reply
 }
@@ -2193,8 +2176,7 @@ fn Day.send(edit self, crew: Str, route: Str, body: Str) -> Reply {
 fn Day.retry(edit self) {
   if @saved.is_empty() { return }
   first = @saved[@saved.size - 1 - @rng.below(min(@saved.size, 4))]
-  reply = @cora.with_header("idempotency-key", first.key)
-    .post("/crews/{first.crew}/{first.route}", first.body)
+  reply = with_key(@cora, first.key).post("/crews/{first.crew}/{first.route}", first.body)
   given = if first.route == "checks" { first.reply.json_at("orders") } else { first.reply.body }
   if given.contains(`"action":"install"`) and given != orders_of(@cora, first.crew).body {
     expect is_refused(reply, 409, "orders_changed")
@@ -2214,8 +2196,7 @@ fn Day.work(edit self, crew: Str) {
 
   if @rng.chance(0.1) {
     is_unusable = @rng.chance(0.5)
-    body = json.object().put("site", site).put("is_unusable", is_unusable).finish()
-    expect @cora.post("/crews/{crew}/release", body).status() == 204
+    expect release(@cora, crew, site, is_unusable).status() == 204
     return @model.leave(crew, if is_unusable { :rejected } else { :open })
   }
 
@@ -2240,7 +2221,7 @@ fn Day.typed_place(edit self) -> Text {
 // Returns whether the place is unknown, and expects a refusal if so.
 fn Day.refuses_place(self, reply: Reply, crew: Str, place: Str) -> Bool {
   if @model.places(crew).has(place) { return false }
-  expect reply.status() == 400 and reply.text_at("error") == "unknown_place"
+  expect is_refused(reply, 400, "unknown_place")
   true
 }
 
@@ -2267,7 +2248,7 @@ fn Day.answer_one(edit self, crew: Str) {
   reply = @send(crew, "checks", body)
   if @refuses_place(reply, crew, at else site) { return }
   if (at else site) != site {
-    expect reply.text_at("error") == "not_at_site"
+    expect is_refused(reply, 409, "not_at_site")
     return
   }
 
@@ -2279,7 +2260,7 @@ fn Day.answer_one(edit self, crew: Str) {
 fn Day.expect_standing_orders(self) {
   for name, crew in @model.crews {
     site = crew.site else continue
-    reply = @cora.get("/crews/{name}/orders")
+    reply = orders_of(@cora, name)
     if @model.arrival(crew, site) is some(minute) {
       expect reply.text_at("action") == "install"
       expect minute_at(reply, "arrives") == at_minute(minute)
@@ -2432,8 +2413,9 @@ fn set_up_team(name: Str) -> Customer {
   cora = set_up_field()
   (worker, scientist) = (add_person(cora, name), add_person(cora, "{name}-scientist"))
   leaver = add_person(cora, "{name}-leaver", is_coordinator: true)
-  _ = cora.put("/sites/mistake", `{"latitude":1,"longitude":1,"work_minutes":60}`)
+  _ = put_site(cora, "mistake", 1.0, 1.0, work_minutes: 60)
   _ = cora.delete("/sites/mistake")
+  set_roads(cora, [("camp", "north", 10)], both_ways: true)
   _ = post_permanent(cora, [station("old", 0.0, -0.3), station("failed", 0.3, 0.0, faulty)])
   _ = cora.delete("/permanent/failed")
   _ = cora.delete("/range")
@@ -2446,7 +2428,7 @@ fn set_up_team(name: Str) -> Customer {
   poor = `{"ground":"loose","noise":"nearby_source","sunlight":"partial","recording":"faulty"}`
   _ = answer(worker, name, first, 1, poor, at: "camp")
   second = answer(worker, name, first, 2, good).text_at("orders.site")
-  _ = worker.post("/crews/{name}/release", json.object().put("site", second).finish())
+  _ = release(worker, name, second)
   _ = answer(worker, name, send_out(worker, name).text_at("site"), 1, `{"ground":"firm"}`)
   _ = put_cutoff(cora, clock(19), is_extension: true)
   _ = cora.post("/sites/{first}/reopen", "")
