@@ -267,23 +267,49 @@ test "a crew is made of people who have accounts" {
   })
 }
 
-// One aftershock with sites around it, each on its own road from camp, and two crews that are due
-// back at 18:00. Returns the coordinator.
-fn set_up_field() -> TestClient {
+// The places that `set_up` makes into sites, with their latitudes and longitudes.
+const known_sites: List<(Text, F64, F64)> = [
+  ("north", 0.2, 0.0),
+  ("east", 0.0, 0.2),
+  ("west", 0.0, -0.2),
+  ("south", -0.2, 0.0),
+  ("far", -0.9, 0.9),
+]
+
+const one_site: List<Road> = [("camp", "north", 10)]
+const two_sites: List<Road> = [("camp", "north", 10), ("camp", "south", 20)]
+
+const four_sites: List<Road> = [
+  ("camp", "north", 10),
+  ("camp", "east", 20),
+  ("camp", "west", 30),
+  ("camp", "south", 40),
+]
+
+// The town is beyond north.
+const valley: List<Road> = [("camp", "north", 25), ("camp", "south", 40), ("north", "town", 60)]
+
+// Far is 142 km from the aftershock, and the others are 22.
+const region: List<Road> = [
+  ("camp", "north", 10),
+  ("camp", "south", 20),
+  ("camp", "east", 30),
+  ("camp", "far", 100),
+]
+
+// Enters the aftershock a1 at (0, 0), these roads in both directions, each known site that's on
+// them, and crews that are based at camp. Returns the coordinator.
+fn set_up(roads: [Road], cutoff: Moment = clock(18), crews: [Str] = ["alpha"]) -> TestClient {
   cora = log_in("cora")
-  set_aftershock(cora, "first", clock(8), 0.0, 0.0)
-  sites = [
-    ("north", 0.2, 0.0, 10),
-    ("east", 0.0, 0.2, 20),
-    ("west", 0.0, -0.2, 30),
-    ("south", -0.2, 0.0, 40),
-  ]
-  for (name, latitude, longitude, minutes) in sites {
-    expect put_site(cora, name, latitude, longitude).status() == 200
-    set_roads(cora, [("camp", name, minutes)])
+  set_aftershock(cora, "a1", clock(8), 0.0, 0.0)
+  set_roads(cora, roads)
+  for (site, latitude, longitude) in known_sites {
+    if roads.any(((from, to, _)) => from == site or to == site) {
+      expect put_site(cora, site, latitude, longitude).status() == 200
+    }
   }
 
-  for crew in ["alpha", "bravo"] { expect put_crew(cora, crew, clock(18)).status() == 200 }
+  for crew in crews { expect put_crew(cora, crew, cutoff).status() == 200 }
   cora
 }
 
@@ -302,7 +328,7 @@ fn time_at_work(reply: Reply, orders: Str = "") -> Duration {
 
 test "the second crew goes to the far side from the first" {
   with_server(() => {
-    cora = set_up_field()
+    cora = set_up(four_sites, crews: ["alpha", "bravo"])
     first = send_out(cora, "alpha")
     expect first.text_at("site") == "north" and first.json_at("route_out") == `["camp","north"]`
     expect first.text_at("leave_before") == "2027-03-01T17:50:00.000Z"
@@ -316,7 +342,7 @@ test "the second crew goes to the far side from the first" {
 
 test "a full tie goes to the first name, whichever was entered first" {
   with_server(() => {
-    cora = set_up_field()
+    cora = set_up(four_sites, crews: ["alpha", "bravo"])
     _ = send_out(cora, "alpha")
     _ = cora.delete("/sites/south")
     set_roads(cora, [("camp", "west", 20)])  // It's now the mirror image of east.
@@ -328,7 +354,7 @@ test "a full tie goes to the first name, whichever was entered first" {
 
 test "a trip starts where the crew says it is" {
   with_server(() => {
-    cora = set_up_field()
+    cora = set_up(four_sites, crews: ["alpha", "bravo"])
     set_roads(cora, [("motel", "west", 5)], both_ways: false)
     sent = send_out(cora, "alpha", at: "motel")
     expect sent.json_at("route_out") == `["motel","west"]`
@@ -342,7 +368,7 @@ test "a trip starts where the crew says it is" {
 
 test "a crew gets a worse site, or none, if the best would keep it out too late" {
   with_server(() => {
-    cora = set_up_field()
+    cora = set_up(four_sites, crews: ["alpha", "bravo"])
     _ = send_out(cora, "alpha")
 
     // East takes 130 minutes in all, and it's after 09:00.
@@ -355,7 +381,7 @@ test "a crew gets a worse site, or none, if the best would keep it out too late"
 
 test "a site's own work time decides whether it fits in the day" {
   with_server(() => {
-    cora = set_up_field()
+    cora = set_up(four_sites, crews: ["alpha", "bravo"])
     _ = put_site(cora, "north", 0.2, 0.0, work_minutes: 520)
     expect send_out(cora, "alpha").text_at("site") == "east"  // North takes 9 hours in all.
 
@@ -368,8 +394,8 @@ test "a site's own work time decides whether it fits in the day" {
 
 test "without aftershocks, there's nothing to surround" {
   with_server(() => {
-    cora = set_up_field()
-    _ = cora.delete("/aftershocks/first")
+    cora = set_up(four_sites)
+    _ = cora.delete("/aftershocks/a1")
     reply = send_out(cora, "alpha", at: "west")
     expect reply.text_at("reason") == "no_aftershocks" and reply.int_at("way_home.minutes") == 30
   })
@@ -377,7 +403,7 @@ test "without aftershocks, there's nothing to surround" {
 
 test "a crew is told to turn back once its trip no longer fits, and keeps its site till it has" {
   with_server(() => {
-    cora = set_up_field()
+    cora = set_up(four_sites, crews: ["alpha", "bravo"])
     _ = send_out(cora, "alpha")
     expect action_of(cora, "alpha") == "install"
     match each(0..4) {
@@ -396,15 +422,8 @@ test "a crew is told to turn back once its trip no longer fits, and keeps its si
 // Alpha is sent to north over the pass, which takes 120 minutes, and is due back at 15:00. Returns
 // the coordinator at 10:40, when the crew has got to the pass.
 fn drive_to_the_pass() -> TestClient {
-  cora = set_up_field()
-  for site in ["east", "west", "south"] { _ = cora.delete("/sites/{site}") }
-  _ = cora.delete("/roads/camp/north")
-  for (from, to, minutes) in [("camp", "pass", 100), ("pass", "north", 20)] {
-    set_roads(cora, [(from, to, minutes)])
-  }
-
-  for place in ["camp", "north"] { set_roads(cora, [(place, "ford", 65)]) }
-  _ = put_crew(cora, "alpha", clock(15))
+  cora = set_up([("camp", "pass", 100), ("pass", "north", 20)], cutoff: clock(15))
+  set_roads(cora, [("camp", "ford", 65), ("ford", "north", 65)])
   expect send_out(cora, "alpha").json_at("route_out") == `["camp","pass","north"]`
   wait_until(clock(10, 40))
   cora
@@ -447,7 +466,7 @@ test "a road that gets quicker behind a crew doesn't bring its arrival forward" 
 
 test "orders give the way home from the site, by the latest roads and base" {
   with_server(() => {
-    cora = set_up_field()
+    cora = set_up(four_sites)
     set_roads(cora, [("north", "ford", 3)], both_ways: false)
     set_roads(cora, [("ford", "camp", 4)], both_ways: false)
     sent = send_out(cora, "alpha")
@@ -471,7 +490,7 @@ test "orders give the way home from the site, by the latest roads and base" {
 
 test "crews that ask at once get different sites" {
   with_server(() => {
-    cora = set_up_field()
+    cora = set_up(four_sites, crews: ["alpha", "bravo"])
     crews = ["alpha", "bravo", "alpha"]
     replies = simulate(only: [], () => tasks.map_index(3, i => send_out(cora, crews[i])))
     sent = replies.filter(reply => reply.status() == 200).map(reply => reply.text_at("site"))
@@ -481,7 +500,7 @@ test "crews that ask at once get different sites" {
 
 test "only a crew's own people can send it out" {
   with_server(() => {
-    cora = set_up_field()
+    cora = set_up(four_sites, crews: ["alpha", "bravo"])
     ann = add_person(cora, "ann")
     _ = put_crew(cora, "alpha", clock(18), ["ann"])
     expect send_out(ann, "bravo").status() == 403 and send_out(ann, "alpha").status() == 200
@@ -490,7 +509,7 @@ test "only a crew's own people can send it out" {
 
 test "any coordinator may speak for a crew, but a crew's people aren't coordinators" {
   with_server(() => {
-    cora = set_up_field()
+    cora = set_up(four_sites, crews: ["alpha", "bravo"])
     (ann, dee) = (add_person(cora, "ann"), add_person(cora, "dee", is_coordinator: true))
     _ = put_crew(cora, "alpha", clock(18), ["ann"])
     expect send_out(dee, "bravo").text_at("site") == "north"
@@ -498,7 +517,7 @@ test "any coordinator may speak for a crew, but a crew's people aren't coordinat
     expect release(ann, "bravo", "north").status() == 403
 
     expect put_crew(ann, "alpha", clock(23), ["ann"]).status() == 403
-    for path in ["/roads/camp/east", "/sites/east", "/aftershocks/first", "/crews/alpha"] {
+    for path in ["/roads/camp/east", "/sites/east", "/aftershocks/a1", "/crews/alpha"] {
       expect ann.delete(path).status() == 403
     }
   })
@@ -535,7 +554,7 @@ fn site_status(client: TestClient, site: Str) -> Text {
 
 test "a crew answers in parts, installs its station and is sent on from there" {
   with_server(() => {
-    cora = set_up_field()
+    cora = set_up(four_sites, crews: ["alpha", "bravo"])
     _ = send_out(cora, "alpha")
     part = answer(cora, "alpha", "north", 1, `{"ground":"firm","noise":"quiet","sunlight":"open"}`)
     expect part.text_at("verdict") == "incomplete" and site_status(cora, "north") == "assigned"
@@ -574,7 +593,7 @@ test "a crew that has answered from its site isn't turned back by the road behin
 
 test "a poor answer replaces a good one from earlier in the round" {
   with_server(() => {
-    cora = set_up_field()
+    cora = set_up(four_sites)
     _ = send_out(cora, "alpha")
     _ = answer(cora, "alpha", "north", 1, `{"ground":"firm","noise":"quiet","sunlight":"open"}`)
     second_look = answer(cora, "alpha", "north", 1, `{"noise":"nearby_source","recording":"clean"}`)
@@ -585,7 +604,7 @@ test "a poor answer replaces a good one from earlier in the round" {
 
 test "after a remedy, every question is asked again" {
   with_server(() => {
-    cora = set_up_field()
+    cora = set_up(four_sites)
     _ = send_out(cora, "alpha")
     poor = answer(cora, "alpha", "north", 1, loose)
     expect poor.text_at("verdict") == "remedy"
@@ -600,7 +619,7 @@ test "after a remedy, every question is asked again" {
 
 test "a hopeless site, or one that remedies don't mend, leads to another" {
   with_server(() => {
-    cora = set_up_field()
+    cora = set_up(four_sites)
     _ = send_out(cora, "alpha")
     hopeless = answer(cora, "alpha", "north", 1, `{"sunlight":"shaded"}`)
     expect hopeless.json_at("poor") == `["sunlight"]` and hopeless.text_at("orders.site") == "east"
@@ -614,7 +633,7 @@ test "a hopeless site, or one that remedies don't mend, leads to another" {
 
 test "a crew may work until it has to leave, and its passing answers count even after that" {
   with_server(() => {
-    cora = set_up_field()
+    cora = set_up(four_sites)
     _ = send_out(cora, "alpha")
     wait_until(clock(17, 49))
     expect action_of(cora, "alpha") == "install"
@@ -627,7 +646,7 @@ test "a crew may work until it has to leave, and its passing answers count even 
 
 test "editing a site doesn't reopen it, or change the work of a crew that's there" {
   with_server(() => {
-    cora = set_up_field()
+    cora = set_up(four_sites)
     _ = send_out(cora, "alpha")
     expect put_site(cora, "north", 0.2, 0.0, work_minutes: 600).status() == 409
 
@@ -638,7 +657,7 @@ test "editing a site doesn't reopen it, or change the work of a crew that's ther
 
 test "with no time for a remedy, the crew goes home and the site stays open" {
   with_server(() => {
-    cora = set_up_field()
+    cora = set_up(four_sites)
     _ = send_out(cora, "alpha")
     wait_until(clock(17, 20))
     late = answer(cora, "alpha", "north", 1, loose)
@@ -650,17 +669,8 @@ test "with no time for a remedy, the crew goes home and the site stays open" {
 // Alpha is sent to north, four hours from camp, and comes home without reporting. The next morning
 // at 09:00 it has six hours, which would be plenty if it were still there. Returns the coordinator.
 fn hold_overnight() -> TestClient {
-  cora = set_up_field()
-  for site in ["west", "south"] { _ = cora.delete("/sites/{site}") }
-  for (from, to, minutes) in [
-    ("camp", "north", 240),
-    ("camp", "east", 250),
-    ("north", "east", 10),
-  ] {
-    set_roads(cora, [(from, to, minutes)])
-  }
-
-  _ = put_crew(cora, "alpha", clock(19))
+  roads: List<Road> = [("camp", "north", 240), ("camp", "east", 250), ("north", "east", 10)]
+  cora = set_up(roads, cutoff: clock(19))
   expect send_out(cora, "alpha").text_at("site") == "north"
   wait(24h)
   expect put_crew(cora, "alpha", clock(15) + 24h).status() == 200
@@ -697,7 +707,7 @@ test "yesterday's answers count, but lead to no work that starts from yesterday'
 
 test "an extension lets a crew stay only if it comes before the crew has to leave" {
   with_server(() => {
-    cora = set_up_field()
+    cora = set_up(four_sites)
     _ = send_out(cora, "alpha")
     (time, action) = each((clock(17, 49), "install"), (clock(17, 50), "turn_back"))
     wait_until(time)
@@ -709,7 +719,7 @@ test "an extension lets a crew stay only if it comes before the crew has to leav
 
 test "a released site goes to the next crew, unless it's unusable" {
   with_server(() => {
-    cora = set_up_field()
+    cora = set_up(four_sites, crews: ["alpha", "bravo"])
     _ = send_out(cora, "alpha")
     expect release(cora, "bravo", "north").status() == 409
     expect release(cora, "alpha", "north").status() == 204
@@ -724,7 +734,7 @@ test "a released site goes to the next crew, unless it's unusable" {
 
 test "a site can't be deleted while it has a crew or a station" {
   with_server(() => {
-    cora = set_up_field()
+    cora = set_up(four_sites)
     _ = send_out(cora, "alpha")
     expect cora.delete("/sites/north").status() == 409
     expect cora.post("/sites/north/reopen", "").status() == 409
@@ -738,7 +748,7 @@ test "a site can't be deleted while it has a crew or a station" {
 
 test "coverage counts only stations that passed, and its history shows each one" {
   with_server(() => {
-    cora = set_up_field()
+    cora = set_up(four_sites)
     _ = send_out(cora, "alpha")
     _ = answer(cora, "alpha", "north", 1, good)
     _ = answer(cora, "alpha", "south", 1, loose)
@@ -752,7 +762,7 @@ test "coverage counts only stations that passed, and its history shows each one"
 
     _ = cora.post("/sites/north/reopen", "")
     expect cora.get("/coverage").json_at("gaps.0")
-      == `{"aftershock":"first","gap":180,"from":270,"to":90,"in_range":3,"nearest_km":22.239}`
+      == `{"aftershock":"a1","gap":180,"from":270,"to":90,"in_range":3,"nearest_km":22.239}`
 
     expect history_steps(cora) == [
       "north installed 1 360 360 false",
@@ -766,7 +776,7 @@ test "coverage counts only stations that passed, and its history shows each one"
 
 test "the reports say who installed a station and when, and sum up every aftershock" {
   with_server(() => {
-    cora = set_up_field()
+    cora = set_up(four_sites)
     _ = send_out(cora, "alpha")
     wait(2h)
     for site in ["north", "south", "east", "west"] { _ = answer(cora, "alpha", site, 1, good) }
@@ -785,19 +795,19 @@ test "the reports say who installed a station and when, and sum up every aftersh
 
 test "the next site follows the cluster as it shifts" {
   with_server(() => {
-    cora = set_up_field()
+    cora = set_up(four_sites)
     _ = send_out(cora, "alpha")
 
-    // Seen from the first aftershock, the site opposite north is south. From this one, it's east.
-    set_aftershock(cora, "second", clock(8, 30), 0.1, 0.1)
-    set_aftershock(cora, "first", clock(8) - 24h * 9, 0.0, 0.0)
+    // Seen from a1, the site opposite north is south. From this one, it's east.
+    set_aftershock(cora, "a2", clock(8, 30), 0.1, 0.1)
+    set_aftershock(cora, "a1", clock(8) - 24h * 9, 0.0, 0.0)
     expect answer(cora, "alpha", "north", 1, good).text_at("orders.site") == "east"
   })
 }
 
 test "whatever fails, a retried report installs one station and gets one next site" {
   with_server(() => {
-    cora = set_up_field()
+    cora = set_up(four_sites, crews: ["alpha", "bravo"])
     _ = send_out(cora, "alpha")
     keyed = with_key(cora, "report")
     first = simulate(() => answer(keyed, "alpha", "north", 1, good))
@@ -810,33 +820,19 @@ test "whatever fails, a retried report installs one station and gets one next si
   })
 }
 
-// Two sites near camp, and a town beyond one of them. Returns the coordinator.
-fn set_up_valley(cutoff: Moment = clock(15, 40)) -> TestClient {
-  cora = log_in("cora")
-  expect put_site(cora, "ridge", 35.9, -117.6).status() == 200
-  expect put_site(cora, "playa", 35.6, -117.4).status() == 200
-  set_aftershock(cora, "first", clock(8), 35.77, -117.6)
-  for (from, to, minutes) in [("camp", "ridge", 25), ("camp", "playa", 40), ("ridge", "town", 60)] {
-    set_roads(cora, [(from, to, minutes)])
-  }
-
-  expect put_crew(cora, "alpha", cutoff).status() == 200
-  cora
-}
-
-// Alpha is sent there at 09:00. Returns the coordinator at 12:00.
-fn work_at_ridge(cutoff: Moment = clock(15, 40)) -> TestClient {
-  cora = set_up_valley(cutoff)
-  expect send_out(cora, "alpha").text_at("site") == "ridge"
+// Alpha is sent up the valley to north at 09:00. Returns the coordinator at 12:00.
+fn work_at_north(cutoff: Moment = clock(15, 40)) -> TestClient {
+  cora = set_up(valley, cutoff)
+  expect send_out(cora, "alpha").text_at("site") == "north"
   wait_until(clock(12))
   cora
 }
 
-const home_from_town = `{"route":["town","ridge","camp"],"minutes":85}`
+const home_from_town = `{"route":["town","north","camp"],"minutes":85}`
 
 test "a crew that reports from town goes home, if the next site is too far from there" {
   with_server(() => {
-    done = answer(work_at_ridge(), "alpha", "ridge", 1, good, at: "town")
+    done = answer(work_at_north(), "alpha", "north", 1, good, at: "town")
     expect done.text_at("verdict") == "installed" and done.text_at("orders.action") == "go_home"
     expect done.text_at("orders.reason") == "no_site_in_reach"
     expect done.json_at("orders.way_home") == home_from_town
@@ -845,17 +841,17 @@ test "a crew that reports from town goes home, if the next site is too far from 
 
 test "a report is from the site, whether it says so or names no place" {
   with_server(() => {
-    at: Str? = if each(false, true) { "ridge" } else { none }
-    done = answer(work_at_ridge(), "alpha", "ridge", 1, good, at)
-    expect done.text_at("orders.site") == "playa"
+    at: Str? = if each(false, true) { "north" } else { none }
+    done = answer(work_at_north(), "alpha", "north", 1, good, at)
+    expect done.text_at("orders.site") == "south"
       and minute_at(done, "orders.arrives") == clock(13, 5)
   })
 }
 
 test "the next trip starts where the crew reports from" {
   with_server(() => {
-    done = answer(work_at_ridge(cutoff: clock(19)), "alpha", "ridge", 1, good, at: "town")
-    expect done.json_at("orders.route_out") == `["town","ridge","camp","playa"]`
+    done = answer(work_at_north(cutoff: clock(19)), "alpha", "north", 1, good, at: "town")
+    expect done.json_at("orders.route_out") == `["town","north","camp","south"]`
     expect minute_at(done, "orders.arrives") == clock(14, 5)
       and minute_at(done, "orders.work_ends") == clock(15, 35)
     expect minute_at(done, "orders.leave_before") == clock(18, 20)
@@ -865,10 +861,10 @@ test "the next trip starts where the crew reports from" {
 
 test "a remedy includes the drive back to the site, and outlasts a restart" {
   with_server(() => {
-    cora = work_at_ridge()
-    poor = answer(cora, "alpha", "ridge", 1, loose, at: "town")
+    cora = work_at_north()
+    poor = answer(cora, "alpha", "north", 1, loose, at: "town")
     expect poor.text_at("verdict") == "remedy" and poor.int_at("orders.round") == 2
-    expect poor.json_at("orders.route_out") == `["town","ridge"]`
+    expect poor.json_at("orders.route_out") == `["town","north"]`
     expect minute_at(poor, "orders.arrives") == clock(13)
       and minute_at(poor, "orders.work_ends") == clock(13, 30)
     expect minute_at(poor, "orders.leave_before") == clock(15, 15)
@@ -882,14 +878,14 @@ test "a remedy includes the drive back to the site, and outlasts a restart" {
 test "there's no remedy if the drive back doesn't fit, or has no road" {
   with_server(() => {
     has_road = each(true, false)
-    cora = work_at_ridge(cutoff: if has_road { clock(13, 55) } else { clock(15, 40) })
+    cora = work_at_north(cutoff: if has_road { clock(13, 55) } else { clock(15, 40) })
     if not has_road {
-      _ = cora.delete("/roads/town/ridge")
-      set_roads(cora, [("ridge", "town", 60)], both_ways: false)
+      _ = cora.delete("/roads/town/north")
+      set_roads(cora, [("north", "town", 60)], both_ways: false)
     }
 
-    poor = answer(cora, "alpha", "ridge", 1, loose, at: "town")
-    expect poor.text_at("verdict") == "out_of_time" and site_status(cora, "ridge") == "open"
+    poor = answer(cora, "alpha", "north", 1, loose, at: "town")
+    expect poor.text_at("verdict") == "out_of_time" and site_status(cora, "north") == "open"
     expect poor.text_at("orders.action") == "go_home"
     expect if has_road {
       poor.json_at("orders.way_home") == home_from_town
@@ -901,13 +897,13 @@ test "there's no remedy if the drive back doesn't fit, or has no road" {
 
 test "answers from elsewhere are refused unless they settle the round" {
   with_server(() => {
-    cora = work_at_ridge()
-    part = answer(cora, "alpha", "ridge", 1, `{"ground":"firm"}`, at: "town")
+    cora = work_at_north()
+    part = answer(cora, "alpha", "north", 1, `{"ground":"firm"}`, at: "town")
     expect is_refused(part, 409, "not_at_site")
     expect orders_of(cora, "alpha").int_at("questions.size") == 4
 
-    hopeless = answer(cora, "alpha", "ridge", 1, `{"ground":"unstable"}`, at: "town")
-    expect hopeless.text_at("verdict") == "rejected" and site_status(cora, "ridge") == "rejected"
+    hopeless = answer(cora, "alpha", "north", 1, `{"ground":"unstable"}`, at: "town")
+    expect hopeless.text_at("verdict") == "rejected" and site_status(cora, "north") == "rejected"
     expect hopeless.text_at("orders.action") == "go_home"
     expect hopeless.json_at("orders.way_home") == home_from_town
   })
@@ -915,20 +911,20 @@ test "answers from elsewhere are refused unless they settle the round" {
 
 test "a round that was begun at the site can be finished from elsewhere" {
   with_server(() => {
-    cora = work_at_ridge()
-    _ = answer(cora, "alpha", "ridge", 1, `{"ground":"loose","noise":"quiet","sunlight":"open"}`)
-    rest = answer(cora, "alpha", "ridge", 1, `{"recording":"clean"}`, at: "town")
+    cora = work_at_north()
+    _ = answer(cora, "alpha", "north", 1, `{"ground":"loose","noise":"quiet","sunlight":"open"}`)
+    rest = answer(cora, "alpha", "north", 1, `{"recording":"clean"}`, at: "town")
     expect rest.text_at("verdict") == "remedy"
-    expect rest.json_at("orders.route_out") == `["town","ridge"]`
+    expect rest.json_at("orders.route_out") == `["town","north"]`
   })
 }
 
 test "an expired trip's way home starts where the crew reports from" {
   with_server(() => {
-    cora = work_at_ridge()
+    cora = work_at_north()
     wait(24h)
     _ = put_crew(cora, "alpha", clock(11) + 48h)
-    late = answer(cora, "alpha", "ridge", 1, each(good, loose), at: "town")
+    late = answer(cora, "alpha", "north", 1, each(good, loose), at: "town")
     expect late.text_at("orders.reason") == "trip_expired"
     expect late.json_at("orders.way_home") == home_from_town
   })
@@ -936,17 +932,17 @@ test "an expired trip's way home starts where the crew reports from" {
 
 test "orders say how long a crew may wait, by the drive out that they allow" {
   with_server(() => {
-    cora = set_up_valley()
+    cora = set_up(valley, cutoff: clock(15, 40))
     expect minute_at(send_out(cora, "alpha"), "set_out_before") == clock(13, 20)
 
-    set_roads(cora, [("camp", "ridge", 45)])
+    set_roads(cora, [("camp", "north", 45)])
     expect minute_at(orders_of(cora, "alpha"), "set_out_before") == clock(12, 40)
 
     // The way home is quicker, but the drive out stays 45.
-    set_roads(cora, [("camp", "ridge", 10)])
+    set_roads(cora, [("camp", "north", 10)])
     expect minute_at(orders_of(cora, "alpha"), "set_out_before") == clock(13, 15)
 
-    part = answer(cora, "alpha", "ridge", 1, `{"ground":"firm"}`)
+    part = answer(cora, "alpha", "north", 1, `{"ground":"firm"}`)
     expect part.text_at("orders.action") == "install" and not part.contains("set_out_before")
     expect not orders_of(cora, "alpha").contains("set_out_before")
   })
@@ -954,7 +950,7 @@ test "orders say how long a crew may wait, by the drive out that they allow" {
 
 test "a later cutoff for a crew that's out has to be called an extension" {
   with_server(() => {
-    cora = set_up_valley()
+    cora = set_up(valley, cutoff: clock(15, 40))
     _ = send_out(cora, "alpha")
     wait_until(clock(10, 40))
     tomorrow = put_crew(cora, "alpha", clock(15, 40) + 24h)
@@ -984,7 +980,7 @@ test "a later cutoff for a crew that's out has to be called an extension" {
 
 test "when a dispatch races a later cutoff, the crew's orders are for the cutoff that's kept" {
   with_server(() => {
-    cora = set_up_valley()
+    cora = set_up(valley, cutoff: clock(15, 40))
     replies = simulate(only: [], () => {
       tasks.map_index(2, i => if i == 0 {
         send_out(cora, "alpha")
@@ -1001,27 +997,27 @@ test "when a dispatch races a later cutoff, the crew's orders are for the cutoff
 
 test "a mistyped place is refused, and nothing changes" {
   with_server(() => {
-    cora = set_up_valley()
+    cora = set_up(valley, cutoff: clock(15, 40))
     (not_camp, not_town) = each(("Camp", "Town"), ("the camp", "tówn"), ("", ""))
     lost = send_out(cora, "alpha", at: not_camp)
     expect is_refused(lost, 400, "unknown_place")
     expect not cora.get("/sites").contains("held_by")
 
-    _ = put_site(cora, "island", 35.7, -117.8)
+    _ = put_site(cora, "island", 0.1, -0.1)
     expect send_out(cora, "alpha", at: "island").body
       == `{"action":"go_home","reason":"no_site_in_reach"}`
-    expect send_out(cora, "alpha", at: "camp").text_at("site") == "ridge"
+    expect send_out(cora, "alpha", at: "camp").text_at("site") == "north"
 
-    done = answer(cora, "alpha", "ridge", 1, good, at: not_town)
+    done = answer(cora, "alpha", "north", 1, good, at: not_town)
     expect is_refused(done, 400, "unknown_place")
-    expect site_status(cora, "ridge") == "assigned"
+    expect site_status(cora, "north") == "assigned"
       and cora.get("/coverage").int_at("stations") == 0
   })
 }
 
 test "a crew may be at its own base or either end of a road, until that road is closed" {
   with_server(() => {
-    cora = set_up_valley()
+    cora = set_up(valley, cutoff: clock(15, 40))
     for (crew, base) in [("alpha", "depot"), ("bravo", "yard")] {
       _ = put_crew(cora, crew, clock(15, 40), base: base)
     }
@@ -1077,26 +1073,6 @@ test "whatever is in a new name, it's either saved as it is or explained" {
   })
 }
 
-// One aftershock with three sites near it and one far off, and a crew that has ten hours. Returns
-// the coordinator.
-fn set_up_region() -> TestClient {
-  cora = log_in("cora")
-  set_aftershock(cora, "a1", clock(8), 0.0, 0.0)
-  sites = [
-    ("north", 0.2, 0.0, 10),
-    ("south", -0.2, 0.0, 20),
-    ("east", 0.0, 0.2, 30),
-    ("far", -0.9, 0.9, 100),
-  ]
-  for (name, latitude, longitude, minutes) in sites {
-    expect put_site(cora, name, latitude, longitude).status() == 200
-    set_roads(cora, [("camp", name, minutes)])
-  }
-
-  expect put_crew(cora, "alpha", clock(19)).status() == 200
-  cora
-}
-
 const faulty = `{"ground":"rock","noise":"quiet","sunlight":"open","recording":"faulty"}`
 
 // A permanent station, as it's sent.
@@ -1122,7 +1098,7 @@ fn is_refused(reply: Reply, status: Int, code: Str) -> Bool {
 
 test "permanent stations are listed by name, replaced whole and deleted" {
   with_server(() => {
-    cora = set_up_region()
+    cora = set_up(region, cutoff: clock(19))
     enter_pair(cora)
     expect post_permanent(cora, [station("pw", 0.0, -0.3, `{"noise":"quiet"}`)]).status() == 204
     listed = add_person(cora, "sam").get("/permanent")
@@ -1150,7 +1126,7 @@ fn network_shown(client: TestClient) -> List<Text> {
 
 test "a refused change to the network saves nothing" {
   with_server(() => {
-    cora = set_up_region()
+    cora = set_up(region, cutoff: clock(19))
     ann = add_person(cora, "ann")
     _ = put_crew(cora, "alpha", clock(19), ["ann"])
     enter_pair(cora)
@@ -1215,7 +1191,7 @@ test "when a site and a permanent station race for a name, only one gets it" {
 
 test "a crew closes the gap that the permanent stations leave" {
   with_server(() => {
-    cora = set_up_region()
+    cora = set_up(region, cutoff: clock(19))
     has_pair = each(false, true)
     if has_pair {
       enter_pair(cora)
@@ -1241,7 +1217,7 @@ fn first_gap(client: TestClient) -> Int { client.get("/coverage").int_at("gaps.0
 
 test "a permanent station counts only while its latest answers all pass" {
   with_server(() => {
-    cora = set_up_region()
+    cora = set_up(region, cutoff: clock(19))
     for _ in 0..2 { enter_pair(cora) }
     expect cora.get("/permanent").json_at("stations.0.is_counted") == "true"
 
@@ -1272,7 +1248,7 @@ test "a permanent station counts only while its latest answers all pass" {
 
 test "the history takes a request's stations one at a time, even if they share a position" {
   with_server(() => {
-    cora = set_up_region()
+    cora = set_up(region, cutoff: clock(19))
     enter_pair(cora)
     _ = post_permanent(cora, [
       station("twin", 0.3, 0.0),
@@ -1298,7 +1274,7 @@ test "the history takes a request's stations one at a time, even if they share a
 
 test "whatever fails, a request's stations are saved with their history or not at all" {
   with_server(() => {
-    cora = set_up_region()
+    cora = set_up(region, cutoff: clock(19))
     sent = simulate(() => post_permanent(cora, [station("pw", 0.0, -0.3), station("pn", 0.3, 0.0)]))
     saved = (cora.get("/permanent").int_at("stations.size"), history_steps(cora).size)
     expect saved == (2, 2) or (saved == (0, 0) and sent.end is not :status(204))
@@ -1310,7 +1286,7 @@ test "whatever fails, a request's stations are saved with their history or not a
 
 test "an aftershock has no nearest station until one counts" {
   with_server(() => {
-    cora = set_up_region()
+    cora = set_up(region, cutoff: clock(19))
     _ = post_permanent(cora, [station("near", 0.1, 0.0, faulty)])
     _ = send_out(cora, "alpha")
     expect not cora.get("/coverage").contains("nearest_km")
@@ -1323,7 +1299,7 @@ test "an aftershock has no nearest station until one counts" {
 
 test "a station exactly at the range is in it, and a new range leaves the history alone" {
   with_server(() => {
-    cora = set_up_region()
+    cora = set_up(region, cutoff: clock(19))
     enter_pair(cora)
     _ = post_permanent(cora, [station("pe", 0.0, 0.539593), station("ps", -0.539602, 0.0)])
     history = cora.get("/coverage/history")
@@ -1349,7 +1325,7 @@ test "a station exactly at the range is in it, and a new range leaves the histor
 
 test "each aftershock has its own stations in range" {
   with_server(() => {
-    cora = set_up_region()
+    cora = set_up(region, cutoff: clock(19))
     enter_pair(cora)
     set_range(cora, 60)
     set_aftershock(cora, "a2", clock(8, 30), 0.0, 1.0)
@@ -1362,7 +1338,7 @@ test "each aftershock has its own stations in range" {
 
 test "a new range leaves a crew its site and its remedies, though the station then closes no gap" {
   with_server(() => {
-    cora = set_up_region()
+    cora = set_up(region, cutoff: clock(19))
     enter_pair(cora)
     expect send_out(cora, "alpha").text_at("site") == "far"
     set_range(cora, 60)
@@ -1381,7 +1357,7 @@ test "a new range leaves a crew its site and its remedies, though the station th
 
 test "a held site that's out of range isn't expected to close a gap" {
   with_server(() => {
-    cora = set_up_region()
+    cora = set_up(region, cutoff: clock(19))
     enter_pair(cora)
     _ = send_out(cora, "alpha")
     _ = put_crew(cora, "bravo", clock(19))
@@ -1394,7 +1370,7 @@ test "a held site that's out of range isn't expected to close a gap" {
 
 test "a site that's in range of no aftershock isn't offered" {
   with_server(() => {
-    cora = set_up_region()
+    cora = set_up(region, cutoff: clock(19))
     enter_pair(cora)
     set_range(cora, 60)
     if each(false, true) {
@@ -1411,7 +1387,7 @@ test "a site that's in range of no aftershock isn't offered" {
 
 test "of sites that tie, the one in range of the most aftershocks beats a nearer one" {
   with_server(() => {
-    cora = set_up_region()
+    cora = set_up(region, cutoff: clock(19))
     set_aftershock(cora, "a2", clock(8, 30), 0.0, 0.6)
     has_range = each(true, false)
     if has_range { set_range(cora, 50) }
@@ -1421,7 +1397,7 @@ test "of sites that tie, the one in range of the most aftershocks beats a nearer
 
 test "a crew that's sent home is told whether the range or its time was too short" {
   with_server(() => {
-    cora = set_up_region()
+    cora = set_up(region, cutoff: clock(19))
     set_range(cora, 20)
     sent = send_out(cora, "alpha")
     expect sent.text_at("action") == "go_home" and sent.text_at("reason") == "no_site_in_range"
@@ -1449,19 +1425,11 @@ fn put_cutoff(client: TestClient, cutoff: Moment, is_extension: Bool? = none) ->
   )
 }
 
-// Two sites, and two crews whose cutoffs have passed. Returns the coordinator, and Ann of alpha.
-fn set_up_morning() -> (TestClient, TestClient) {
-  cora = log_in("cora")
+// Alpha is at camp and bravo in town, and both their cutoffs have passed. Returns the coordinator,
+// and Ann of alpha.
+fn await_cutoffs() -> (TestClient, TestClient) {
+  cora = set_up(two_sites + [("camp", "town", 15)], crews: [])
   ann = add_person(cora, "ann")
-  set_aftershock(cora, "a1", clock(8), 0.0, 0.0)
-  for (site, latitude) in [("north", 0.2), ("south", -0.2)] {
-    expect put_site(cora, site, latitude, 0.0).status() == 200
-  }
-
-  for (place, minutes) in [("north", 10), ("south", 20), ("town", 15)] {
-    set_roads(cora, [("camp", place, minutes)])
-  }
-
   expect put_crew(cora, "alpha", clock(8), ["ann"]).status() == 200
   expect put_crew(cora, "bravo", clock(7), base: "town").status() == 200
   (cora, ann)
@@ -1479,7 +1447,7 @@ fn is_sent_home(reply: Reply) -> Bool {
 
 test "one request gives every crew a cutoff, and leaves its base and people" {
   with_server(() => {
-    (cora, ann) = set_up_morning()
+    (cora, ann) = await_cutoffs()
     expect is_sent_home(send_out(cora, "alpha"))
 
     reply = put_cutoff(cora, clock(19))
@@ -1497,7 +1465,7 @@ test "one request gives every crew a cutoff, and leaves its base and people" {
 
 test "the cutoff can be sent again and outlasts a restart, but isn't a default" {
   with_server(() => {
-    (cora, _) = set_up_morning()
+    (cora, _) = await_cutoffs()
     first = put_cutoff(cora, clock(19))
     expect first.status() == 200 and put_cutoff(cora, clock(19)).body == first.body
     restart()
@@ -1511,7 +1479,7 @@ test "the cutoff can be sent again and outlasts a restart, but isn't a default" 
 
 test "an earlier cutoff for all changes the orders of crews that are out, and takes no site" {
   with_server(() => {
-    (cora, ann) = set_up_morning()
+    (cora, ann) = await_cutoffs()
     _ = put_cutoff(cora, clock(19))
     expect send_out(ann, "alpha").text_at("site") == "north"
     expect send_out(cora, "bravo", at: "town").text_at("site") == "south"
@@ -1533,7 +1501,7 @@ test "an earlier cutoff for all changes the orders of crews that are out, and ta
 
 test "the cutoff for all crews may be in the past" {
   with_server(() => {
-    (cora, _) = set_up_morning()
+    (cora, _) = await_cutoffs()
     for cutoff in [clock(19), clock(8, 59)] { expect put_cutoff(cora, cutoff).status() == 200 }
     expect is_sent_home(send_out(cora, "alpha"))
   })
@@ -1541,7 +1509,7 @@ test "the cutoff for all crews may be in the past" {
 
 test "with no crews, setting the cutoff lists none, and a new crew still needs its own" {
   with_server(() => {
-    (cora, _) = set_up_morning()
+    (cora, _) = await_cutoffs()
     for crew in ["alpha", "bravo"] { expect cora.delete("/crews/{crew}").status() == 204 }
     reply = put_cutoff(cora, clock(19))
     expect reply.status() == 200 and reply.body == `{"crews":[],"kept":[]}`
@@ -1551,7 +1519,7 @@ test "with no crews, setting the cutoff lists none, and a new crew still needs i
 
 test "only a coordinator sets the cutoff, to a time with a zone" {
   with_server(() => {
-    (cora, ann) = set_up_morning()
+    (cora, ann) = await_cutoffs()
     listed = cora.get("/crews").body
     for body in [`{}`, `{"cutoff":"tomorrow"}`, `{"cutoff":"2099-01-01T18:00:00"}`] {
       expect cora.put("/cutoff", body).status() == 400
@@ -1568,7 +1536,7 @@ test "only a coordinator sets the cutoff, to a time with a zone" {
 
 test "a later cutoff for all passes over a crew that's out, unless it's an extension" {
   with_server(() => {
-    (cora, _) = set_up_morning()
+    (cora, _) = await_cutoffs()
     _ = put_cutoff(cora, clock(19))
     out = each("alpha", "bravo")
     orders = send_out(cora, out)
@@ -1586,7 +1554,7 @@ test "a later cutoff for all passes over a crew that's out, unless it's an exten
 
 // Both crews are due back at 19:00. Alpha has to leave north at 18:50, and bravo south at 18:25.
 fn send_both_out() -> TestClient {
-  (cora, _) = set_up_morning()
+  (cora, _) = await_cutoffs()
   expect put_cutoff(cora, clock(19)).status() == 200
   expect send_out(cora, "alpha").text_at("site") == "north"
   expect send_out(cora, "bravo").text_at("site") == "south"
@@ -1643,7 +1611,7 @@ test "a road that ends one crew's trip leaves another's, which a later cutoff wo
 
 test "when a dispatch races a later cutoff for all, the reply says which came first" {
   with_server(() => {
-    (cora, _) = set_up_morning()
+    (cora, _) = await_cutoffs()
     _ = put_cutoff(cora, clock(19))
     replies = simulate(only: [], () => {
       tasks.map_index(2, i => if i == 0 {
@@ -1662,7 +1630,7 @@ test "when a dispatch races a later cutoff for all, the reply says which came fi
 
 test "when the cutoff for all races a crew's new base and people, the crew keeps those" {
   with_server(() => {
-    (cora, _) = set_up_morning()
+    (cora, _) = await_cutoffs()
     replies = simulate(only: [], () => {
       tasks.map_index(2, i => {
         if i == 0 {
@@ -1692,21 +1660,6 @@ test "whatever fails, the cutoff is saved for every crew or for none" {
   })
 }
 
-// One aftershock, the site north, and the crew alpha. Returns the coordinator.
-fn set_up_north(roads: [Road], cutoff: Moment = clock(18)) -> TestClient {
-  cora = log_in("cora")
-  set_aftershock(cora, "a1", clock(8), 0.0, 0.0)
-  expect put_site(cora, "north", 0.2, 0.0).status() == 200
-  set_roads(cora, roads)
-  expect put_crew(cora, "alpha", cutoff).status() == 200
-  cora
-}
-
-fn add_south(client: TestClient) {
-  expect put_site(client, "south", -0.2, 0.0).status() == 200
-  set_roads(client, [("camp", "south", 20)])
-}
-
 fn orders_of(client: TestClient, crew: Str) -> Reply { client.get("/crews/{crew}/orders") }
 
 fn with_key(client: TestClient, key: Str) -> TestClient {
@@ -1720,7 +1673,7 @@ fn restart() {
 
 test "a repeated dispatch is refused once its crew has been turned back, or has lost the site" {
   with_server(() => {
-    cora = set_up_north([("camp", "north", 10)])
+    cora = set_up(one_site)
     keyed = with_key(cora, "k1")
     first = send_out(keyed, "alpha")
     expect first.text_at("site") == "north" and minute_at(first, "leave_before") == clock(17, 50)
@@ -1749,8 +1702,7 @@ test "a repeated dispatch is refused once its crew has been turned back, or has 
 
 test "a repeated report is refused once the times in its orders have changed" {
   with_server(() => {
-    cora = set_up_north([("camp", "north", 10)])
-    add_south(cora)
+    cora = set_up(two_sites)
     expect send_out(cora, "alpha").text_at("site") == "north"
     wait_until(clock(10, 40))
     keyed = with_key(cora, "k2")
@@ -1770,7 +1722,7 @@ test "a repeated report is refused once the times in its orders have changed" {
 
 test "a repeated dispatch is refused once the time to leave has come, though nothing was changed" {
   with_server(() => {
-    keyed = with_key(set_up_north([("camp", "north", 10)]), "k1")
+    keyed = with_key(set_up(one_site), "k1")
     first = send_out(keyed, "alpha")
     wait_until(clock(17, 49))
     expect send_out(keyed, "alpha").body == first.body
@@ -1781,7 +1733,7 @@ test "a repeated dispatch is refused once the time to leave has come, though not
 
 test "a repeat of a request that gave no work still gets its first reply" {
   with_server(() => {
-    cora = set_up_north([("camp", "north", 10)], cutoff: clock(10))
+    cora = set_up(one_site, cutoff: clock(10))
     (k1, k2) = (with_key(cora, "k1"), with_key(cora, "k2"))
     sent_home = send_out(k1, "alpha")
     _ = put_cutoff(cora, clock(18))
@@ -1799,7 +1751,7 @@ test "a repeat of a request that gave no work still gets its first reply" {
 
 test "a retry that overtakes its first request gets the same orders" {
   with_server(() => {
-    keyed = with_key(set_up_north([("camp", "north", 10)]), "k1")
+    keyed = with_key(set_up(one_site), "k1")
     replies = simulate(only: [], () => tasks.map_index(3, _ => send_out(keyed, "alpha")))
     expect replies[0].text_at("site") == "north"
     expect replies.all(reply => reply.body == replies[0].body)
@@ -1810,7 +1762,7 @@ fn action_of(client: TestClient, crew: Str) -> Text { orders_of(client, crew).te
 
 // North is 120 minutes away, so alpha has to leave it at 16:00. Returns the coordinator at 17:00.
 fn open_bridge_at(time: Moment) -> TestClient {
-  cora = set_up_north([("camp", "north", 120)])
+  cora = set_up([("camp", "north", 120)])
   _ = send_out(cora, "alpha")
   wait_until(clock(15))
   _ = answer(cora, "alpha", "north", 1, rock)
@@ -1846,7 +1798,7 @@ test "a quicker road gives a crew longer if it opens before the time to leave" {
 
 test "closing the road home doesn't let a trip that has run out be extended" {
   with_server(() => {
-    cora = set_up_north([("camp", "north", 10)])
+    cora = set_up(one_site)
     _ = send_out(cora, "alpha")
     wait_until(clock(10))
     _ = answer(cora, "alpha", "north", 1, rock)
@@ -1871,7 +1823,7 @@ test "closing the road home doesn't let a trip that has run out be extended" {
 
 test "undoing a mistyped cutoff, road or base doesn't bring back the trip that it ended" {
   with_server(() => {
-    cora = set_up_north([("camp", "north", 10)])
+    cora = set_up(one_site)
     _ = send_out(cora, "alpha")
     match each(0..4) {
       0 => {
@@ -1900,7 +1852,7 @@ test "undoing a mistyped cutoff, road or base doesn't bring back the trip that i
 
 test "an answer doesn't call back a crew that the road out has turned back" {
   with_server(() => {
-    cora = set_up_north([("camp", "north", 10)])
+    cora = set_up(one_site)
     _ = send_out(cora, "alpha")
     set_roads(cora, [("camp", "north", 500)], both_ways: false)
     (answers, verdict, action) =
@@ -1912,7 +1864,7 @@ test "an answer doesn't call back a crew that the road out has turned back" {
 
 test "time alone expires a trip" {
   with_server(() => {
-    cora = set_up_north([("camp", "north", 10)])
+    cora = set_up(one_site)
     _ = send_out(cora, "alpha")
     (time, reason) = each((clock(17, 49), "no_site_in_reach"), (clock(17, 50), "trip_expired"))
     wait_until(time)
@@ -1925,7 +1877,7 @@ test "time alone expires a trip" {
 // Alpha sets out over the pass. Returns the coordinator at 11:30, when it has got there, and the
 // two roads' times have just been swapped.
 fn swap_roads_at_the_pass(cutoff: Moment) -> TestClient {
-  cora = set_up_north([("camp", "pass", 150), ("pass", "north", 10)], cutoff)
+  cora = set_up([("camp", "pass", 150), ("pass", "north", 10)], cutoff)
   _ = send_out(cora, "alpha")
   wait_until(clock(11, 30))
   set_roads(cora, [("camp", "pass", 10), ("pass", "north", 150)])
@@ -1980,8 +1932,7 @@ test "a remedy's drive back has longest times of its own, in its own direction" 
 
 test "a crew that's out keeps its earlier cutoff, and doesn't block a storm's for the others" {
   with_server(() => {
-    cora = set_up_north([("camp", "north", 10)], cutoff: clock(19))
-    add_south(cora)
+    cora = set_up(two_sites, cutoff: clock(19))
     _ = put_crew(cora, "bravo", clock(11, 50))
     _ = put_crew(cora, "charlie", clock(10))
     expect send_out(cora, "alpha").text_at("site") == "north"
@@ -2000,7 +1951,7 @@ test "a crew that's out keeps its earlier cutoff, and doesn't block a storm's fo
 
 test "whatever fails, and whoever is first, a trip that has run out stays turned back" {
   with_server(() => {
-    cora = set_up_north([("camp", "north", 120)])
+    cora = set_up([("camp", "north", 120)])
     _ = send_out(cora, "alpha")
     wait_until(clock(17))
     _ = simulate(() => tasks.map_index(3, i => match i {
@@ -2410,7 +2361,7 @@ test "through a stormy day, every order that's given or repeated is still safe" 
 
 // Takes a crew through a day's work, so that the next two tests have requests to vary.
 fn set_up_team(name: Str) -> Customer {
-  cora = set_up_field()
+  cora = set_up(four_sites, crews: ["alpha", "bravo"])
   (worker, scientist) = (add_person(cora, name), add_person(cora, "{name}-scientist"))
   leaver = add_person(cora, "{name}-leaver", is_coordinator: true)
   _ = put_site(cora, "mistake", 1.0, 1.0, work_minutes: 60)
