@@ -302,7 +302,7 @@ const region: List<Road> = [
 fn set_up(roads: [Road], cutoff: Moment = clock(18), crews: [Str] = ["alpha"]) -> TestClient {
   cora = log_in("cora")
   set_aftershock(cora, "a1", clock(8), 0.0, 0.0)
-  set_roads(cora, roads)
+  set_roads(cora, roads, both_ways: true)
   for (site, latitude, longitude) in known_sites {
     if roads.any(((from, to, _)) => from == site or to == site) {
       expect put_site(cora, site, latitude, longitude).status() == 200
@@ -2366,7 +2366,6 @@ fn set_up_team(name: Str) -> Customer {
   leaver = add_person(cora, "{name}-leaver", is_coordinator: true)
   _ = put_site(cora, "mistake", 1.0, 1.0, work_minutes: 60)
   _ = cora.delete("/sites/mistake")
-  set_roads(cora, [("camp", "north", 10)], both_ways: true)
   _ = post_permanent(cora, [station("old", 0.0, -0.3), station("failed", 0.3, 0.0, faulty)])
   _ = cora.delete("/permanent/failed")
   _ = cora.delete("/range")
