@@ -5,46 +5,18 @@ import random
 import tasks
 import server/access_test { Customer }
 import server/request_search
-import server/scenarios { Reply, TestClient, anonymous, as_user, kill, start, wait }
+import server/scenarios { Reply, TestClient, anonymous, start, wait }
 import ./geo { Position }
 import ./model { Finding, Model, Standing }
+import ./scenes/helpers {
+  Road, action_of, add_person, aftershock, answer, clock, cutoffs, enter_pair, faulty, first_gap,
+  four_sites, good, history_steps, is_refused, is_sent_home, log_in, loose, minute_at, one_site,
+  orders_of, post_aftershocks, post_permanent, post_roads, put_crew, put_cutoff, put_site, region,
+  release, report_body, restart, rock, send_out, set_aftershock, set_range, set_roads, set_up,
+  site_status, station, time_at, time_at_work, two_sites, valley, wait_until, with_key, with_server,
+}
 
 with scenarios
-
-fn with_server(scene: fn()) {
-  scenarios.run(main, settings: ["ADMIN_NAME=cora", "ADMIN_PASSWORD=cora password"], scene)
-}
-
-// A time on the first day. Add 24h for the next.
-fn clock(hour: Int, minute: Int = 0) -> Moment {
-  Moment.from_seconds(1_803_859_200) + 1h * hour + 1m * minute
-}
-
-// Ends just after that time, since the server's clock can be a millisecond behind ours.
-fn wait_until(time: Moment) { wait(time + 10ms - Clock.now()) }
-
-fn time_at(reply: Reply, path: Str) -> Moment { json.decode<Moment>(reply.json_at(path)) }
-
-// Rounds down to the minute, since the clock starts a little after 09:00.
-fn minute_at(reply: Reply, path: Str) -> Moment {
-  Moment.from_seconds(60 * time_at(reply, path).seconds().floor_div(60))
-}
-
-fn log_in(name: Str) -> TestClient {
-  as_user(name)
-    .with_login(anonymous().post("/login", "name={name}&password={name}+password", :form))
-}
-
-fn put_site(
-  client: TestClient,
-  name: Str,
-  latitude: F64,
-  longitude: F64,
-  work_minutes: Int = 90,
-) -> Reply {
-  body = json.object().put("latitude", latitude).put("longitude", longitude)
-  client.put("/sites/{name}", body.put("work_minutes", work_minutes).finish())
-}
 
 test "a site survives a crash, and strangers can't see or change it" {
   with_server(() => {
@@ -80,27 +52,6 @@ test "a site has to be on the Earth, and one spot can't have two names" {
   })
 }
 
-// Finishes a body. A flag that's none is left out, so that the server's default applies.
-fn with_flag(take body: json.Writer, name: Str, flag: Bool?) -> Text {
-  if flag is some(value) { body.put(name, value).finish() } else { body.finish() }
-}
-
-// From where, to where, and in how many minutes.
-type Road = (Text, Text, Int)
-
-fn post_roads(client: TestClient, roads: [Road], both_ways: Bool? = none) -> Reply {
-  entries = roads.map(((from, to, minutes)) => {
-    road = json.object().put("from", from).put("to", to).put("minutes", minutes)
-    with_flag(road, "both_ways", both_ways)
-  })
-
-  client.post("/roads", "\{\"roads\":[{entries.join(",")}]}")
-}
-
-fn set_roads(client: TestClient, roads: [Road], both_ways: Bool? = none) {
-  expect post_roads(client, roads, both_ways).status() == 204
-}
-
 test "a road has a time in each direction, until it's closed" {
   with_server(() => {
     cora = log_in("cora")
@@ -117,20 +68,6 @@ test "a road has a time in each direction, until it's closed" {
     expect cora.get("/roads").int_at("roads.size") == 0
     expect cora.delete("/roads/ridge/camp").status() == 404
   })
-}
-
-// An aftershock, as it's sent.
-fn aftershock(id: Str, time: Moment, latitude: F64, longitude: F64) -> Text {
-  shock = json.object().put("id", id).put("time", time)
-  shock.put("latitude", latitude).put("longitude", longitude).finish()
-}
-
-fn post_aftershocks(client: TestClient, aftershocks: [Text]) -> Reply {
-  client.post("/aftershocks", "\{\"aftershocks\":[{aftershocks.join(",")}]}")
-}
-
-fn set_aftershock(client: TestClient, id: Str, time: Moment, latitude: F64, longitude: F64) {
-  expect post_aftershocks(client, [aftershock(id, time, latitude, longitude)]).status() == 204
 }
 
 test "aftershocks can be relocated and deleted, but can't be in the future" {
@@ -161,13 +98,6 @@ test "an aftershock may be five minutes ahead, and a later one takes its batch w
     expect post_aftershocks(cora, batch).status() == 400
     expect cora.get("/aftershocks").int_at("aftershocks.size") == 1
   })
-}
-
-fn add_person(coordinator: TestClient, name: Str, is_coordinator: Bool = false) -> TestClient {
-  person = json.object().put("name", name).put("password", "{name} password")
-  expect coordinator.post("/people", person.put("is_coordinator", is_coordinator).finish()).status()
-    == 201
-  log_in(name)
 }
 
 test "a scientist can read but not write, until they're removed" {
@@ -239,18 +169,6 @@ test "people can replace the password that they were given" {
   })
 }
 
-fn put_crew(
-  client: TestClient,
-  name: Str,
-  cutoff: Moment,
-  people: List<Text> = [],
-  base: Str = "camp",
-  is_extension: Bool? = none,
-) -> Reply {
-  crew = json.object().put("base", base).put("cutoff", cutoff).put("people", people)
-  client.put("/crews/{name}", with_flag(crew, "is_extension", is_extension))
-}
-
 test "a crew is made of people who have accounts" {
   with_server(() => {
     cora = log_in("cora")
@@ -265,65 +183,6 @@ test "a crew is made of people who have accounts" {
     expect cora.delete("/crews/alpha").status() == 204
     expect cora.delete("/crews/alpha").status() == 404
   })
-}
-
-// The places that `set_up` makes into sites, with their latitudes and longitudes.
-const known_sites: List<(Text, F64, F64)> = [
-  ("north", 0.2, 0.0),
-  ("east", 0.0, 0.2),
-  ("west", 0.0, -0.2),
-  ("south", -0.2, 0.0),
-  ("far", -0.9, 0.9),
-]
-
-const one_site: List<Road> = [("camp", "north", 10)]
-const two_sites: List<Road> = [("camp", "north", 10), ("camp", "south", 20)]
-
-const four_sites: List<Road> = [
-  ("camp", "north", 10),
-  ("camp", "east", 20),
-  ("camp", "west", 30),
-  ("camp", "south", 40),
-]
-
-// The town is beyond north.
-const valley: List<Road> = [("camp", "north", 25), ("camp", "south", 40), ("north", "town", 60)]
-
-// Far is 142 km from the aftershock, and the others are 22.
-const region: List<Road> = [
-  ("camp", "north", 10),
-  ("camp", "south", 20),
-  ("camp", "east", 30),
-  ("camp", "far", 100),
-]
-
-// Enters the aftershock a1 at (0, 0), these roads in both directions, each known site that's on
-// them, and crews that are based at camp. Returns the coordinator.
-fn set_up(roads: [Road], cutoff: Moment = clock(18), crews: [Str] = ["alpha"]) -> TestClient {
-  cora = log_in("cora")
-  set_aftershock(cora, "a1", clock(8), 0.0, 0.0)
-  set_roads(cora, roads, both_ways: true)
-  for (site, latitude, longitude) in known_sites {
-    if roads.any(((from, to, _)) => from == site or to == site) {
-      expect put_site(cora, site, latitude, longitude).status() == 200
-    }
-  }
-
-  for crew in crews { expect put_crew(cora, crew, cutoff).status() == 200 }
-  cora
-}
-
-fn send_out(client: TestClient, crew: Str, at: Str = "camp") -> Reply {
-  client.post("/crews/{crew}/dispatch", json.object().put("at", at).finish())
-}
-
-fn release(client: TestClient, crew: Str, site: Str, is_unusable: Bool? = none) -> Reply {
-  body = with_flag(json.object().put("site", site), "is_unusable", is_unusable)
-  client.post("/crews/{crew}/release", body)
-}
-
-fn time_at_work(reply: Reply, orders: Str = "") -> Duration {
-  time_at(reply, "{orders}work_ends") - time_at(reply, "{orders}arrives")
 }
 
 test "the second crew goes to the far side from the first" {
@@ -521,35 +380,6 @@ test "any coordinator may speak for a crew, but a crew's people aren't coordinat
       expect ann.delete(path).status() == 403
     }
   })
-}
-
-const good = `{"ground":"rock","noise":"quiet","sunlight":"open","recording":"clean"}`
-const rock = `{"ground":"rock"}`
-const loose = `{"ground":"loose","noise":"quiet","sunlight":"open","recording":"clean"}`
-
-fn report_body(site: Str, round: Int, answers: Str, at: Str?) -> Text {
-  place = if at is some(name) { ",\"at\":{json.quote(name)}" } else { "" }
-  "\{\"site\":\"{site}\",\"round\":{round},\"answers\":{answers}{place}}"
-}
-
-fn answer(
-  client: TestClient,
-  crew: Str,
-  site: Str,
-  round: Int,
-  answers: Str,
-  at: Str? = none,
-) -> Reply {
-  client.post("/crews/{crew}/checks", report_body(site, round, answers, at))
-}
-
-fn site_status(client: TestClient, site: Str) -> Text {
-  listed = client.get("/sites")
-  for i in 0..listed.int_at("sites.size") {
-    if listed.text_at("sites.{i}.name") == site { return listed.text_at("sites.{i}.status") }
-  }
-
-  "missing"
 }
 
 test "a crew answers in parts, installs its station and is sent on from there" {
@@ -1073,29 +903,6 @@ test "whatever is in a new name, it's either saved as it is or explained" {
   })
 }
 
-const faulty = `{"ground":"rock","noise":"quiet","sunlight":"open","recording":"faulty"}`
-
-// A permanent station, as it's sent.
-fn station(name: Str, latitude: F64, longitude: F64, answers: Str = good) -> Text {
-  "\{\"name\":\"{name}\",\"latitude\":{latitude},\"longitude\":{longitude},\"answers\":{answers}}"
-}
-
-fn post_permanent(client: TestClient, stations: [Text]) -> Reply {
-  client.post("/permanent", "\{\"stations\":[{stations.join(",")}]}")
-}
-
-fn enter_pair(client: TestClient) {
-  expect post_permanent(client, [station("pw", 0.0, -0.3), station("pn", 0.3, 0.0)]).status() == 204
-}
-
-fn set_range(client: TestClient, km: Int) {
-  expect client.put("/range", "\{\"km\":{km}}").int_at("km") == km
-}
-
-fn is_refused(reply: Reply, status: Int, code: Str) -> Bool {
-  reply.status() == status and reply.text_at("error") == code
-}
-
 test "permanent stations are listed by name, replaced whole and deleted" {
   with_server(() => {
     cora = set_up(region, cutoff: clock(19))
@@ -1204,16 +1011,6 @@ test "a crew closes the gap that the permanent stations leave" {
     expect send_out(cora, "alpha").text_at("site") == if has_pair { "far" } else { "north" }
   })
 }
-
-fn history_steps(client: TestClient) -> List<Text> {
-  history = client.get("/coverage/history?limit=1000")
-  List.filled_by(history.int_at("history.size"), i => {
-    fields = ["site", "event", "stations", "before.mean_gap", "after.mean_gap", "is_permanent"]
-    fields.map(field => history.text_at("history.{i}.{field}")).join(" ")
-  })
-}
-
-fn first_gap(client: TestClient) -> Int { client.get("/coverage").int_at("gaps.0.gap") }
 
 test "a permanent station counts only while its latest answers all pass" {
   with_server(() => {
@@ -1418,13 +1215,6 @@ test "far too many permanent stations are refused before their history is worked
   })
 }
 
-fn put_cutoff(client: TestClient, cutoff: Moment, is_extension: Bool? = none) -> Reply {
-  client.put(
-    "/cutoff",
-    with_flag(json.object().put("cutoff", cutoff), "is_extension", is_extension),
-  )
-}
-
 // Alpha is at camp and bravo in town, and both their cutoffs have passed. Returns the coordinator,
 // and Ann of alpha.
 fn await_cutoffs() -> (TestClient, TestClient) {
@@ -1433,16 +1223,6 @@ fn await_cutoffs() -> (TestClient, TestClient) {
   expect put_crew(cora, "alpha", clock(8), ["ann"]).status() == 200
   expect put_crew(cora, "bravo", clock(7), base: "town").status() == 200
   (cora, ann)
-}
-
-// Each crew's cutoff, in order of their names.
-fn cutoffs(client: TestClient) -> List<Moment> {
-  listed = client.get("/crews")
-  List.filled_by(listed.int_at("crews.size"), i => minute_at(listed, "crews.{i}.cutoff"))
-}
-
-fn is_sent_home(reply: Reply) -> Bool {
-  reply.text_at("action") == "go_home" and reply.text_at("reason") == "no_site_in_reach"
 }
 
 test "one request gives every crew a cutoff, and leaves its base and people" {
@@ -1660,17 +1440,6 @@ test "whatever fails, the cutoff is saved for every crew or for none" {
   })
 }
 
-fn orders_of(client: TestClient, crew: Str) -> Reply { client.get("/crews/{crew}/orders") }
-
-fn with_key(client: TestClient, key: Str) -> TestClient {
-  client.with_header("idempotency-key", key)
-}
-
-fn restart() {
-  kill()
-  start([])
-}
-
 test "a repeated dispatch is refused once its crew has been turned back, or has lost the site" {
   with_server(() => {
     cora = set_up(one_site)
@@ -1757,8 +1526,6 @@ test "a retry that overtakes its first request gets the same orders" {
     expect replies.all(reply => reply.body == replies[0].body)
   })
 }
-
-fn action_of(client: TestClient, crew: Str) -> Text { orders_of(client, crew).text_at("action") }
 
 // North is 120 minutes away, so alpha has to leave it at 16:00. Returns the coordinator at 17:00.
 fn open_bridge_at(time: Moment) -> TestClient {
