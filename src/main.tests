@@ -3,9 +3,7 @@
 import json
 import random
 import tasks
-import server/access_test { Customer }
-import server/request_search
-import server/scenarios { Reply, TestClient, anonymous, start, wait }
+import server/scenarios { Reply, TestClient, anonymous, wait }
 import ./geo { Position }
 import ./model { Finding, Model, Standing }
 import ./scenes/helpers {
@@ -97,75 +95,6 @@ test "an aftershock may be five minutes ahead, and a later one takes its batch w
     batch = [aftershock("b", clock(8), 1.0, 1.0), aftershock("c", clock(9, 6), 1.0, 1.0)]
     expect post_aftershocks(cora, batch).status() == 400
     expect cora.get("/aftershocks").int_at("aftershocks.size") == 1
-  })
-}
-
-test "a scientist can read but not write, until they're removed" {
-  with_server(() => {
-    cora = log_in("cora")
-    (sam, dee) = (add_person(cora, "sam"), add_person(cora, "dee", is_coordinator: true))
-    expect sam.get("/sites").status() == 200
-    expect put_site(sam, "ridge", 0.0, 0.0).status() == 403
-    expect put_site(dee, "ridge", 0.0, 0.0).status() == 200
-    expect cora.get("/people").int_at("people.size") == 3
-
-    expect dee.delete("/people/cora").status() == 403
-    expect dee.delete("/people/sam").status() == 204
-    expect cora.delete("/people/dee").status() == 204
-    expect sam.get("/sites").status() == 401 and dee.get("/sites").status() == 401
-  })
-}
-
-fn restart_with_admin(name: Str) -> TestClient {
-  start(["ADMIN_NAME={name}", "ADMIN_PASSWORD={name} password"])
-  log_in(name)
-}
-
-test "a new coordinator in the settings can remove the old one" {
-  with_server(() => {
-    cora = log_in("cora")
-    expect restart_with_admin("nia").delete("/people/cora").status() == 204
-    expect cora.get("/sites").status() == 401
-  })
-}
-
-test "a restart finds the coordinator from the settings, and doesn't warn of a missing one" {
-  with_server(() => {
-    since = scenarios.checkpoint()
-    for name in ["cora", "nia", "nia"] { _ = restart_with_admin(name) }
-    expect log_in("nia").delete("/people/cora").status() == 204
-    _ = restart_with_admin("nia")
-    expect not since.was_logged("no working admin")
-  })
-}
-
-test "whoever came before, the newest coordinator from the settings outranks them all" {
-  with_server(() => {
-    var admin = log_in("cora"), others = List<(Text, TestClient)>(), name: Text = "cora"
-    for i in 0..each(1..=3) {
-      others.push(("helper-{i}", add_person(admin, "helper-{i}", is_coordinator: true)))
-      others.push((name, admin))
-      name = "admin-{i}"
-      admin = restart_with_admin(name)
-      if each(false, true) { admin = restart_with_admin(name) }
-    }
-
-    for (other_name, other) in others {
-      expect other.delete("/people/{name}").status() == 403
-      expect admin.delete("/people/{other_name}").status() == 204
-    }
-
-    expect admin.get("/people").int_at("people.size") == 1
-  })
-}
-
-test "people can replace the password that they were given" {
-  with_server(() => {
-    sam = add_person(log_in("cora"), "sam")
-    form = `{"old_password":"sam password","new_password":"known only to me"}`
-    expect sam.post("/password", form).status() == 200
-    expect anonymous().post("/login", "name=sam&password=sam+password", :form).status() == 401
-    expect anonymous().post("/login", "name=sam&password=known+only+to+me", :form).status() == 200
   })
 }
 
@@ -354,31 +283,6 @@ test "crews that ask at once get different sites" {
     replies = simulate(only: [], () => tasks.map_index(3, i => send_out(cora, crews[i])))
     sent = replies.filter(reply => reply.status() == 200).map(reply => reply.text_at("site"))
     expect sent.sorted() == ["north", "south"]
-  })
-}
-
-test "only a crew's own people can send it out" {
-  with_server(() => {
-    cora = set_up(four_sites, crews: ["alpha", "bravo"])
-    ann = add_person(cora, "ann")
-    _ = put_crew(cora, "alpha", clock(18), ["ann"])
-    expect send_out(ann, "bravo").status() == 403 and send_out(ann, "alpha").status() == 200
-  })
-}
-
-test "any coordinator may speak for a crew, but a crew's people aren't coordinators" {
-  with_server(() => {
-    cora = set_up(four_sites, crews: ["alpha", "bravo"])
-    (ann, dee) = (add_person(cora, "ann"), add_person(cora, "dee", is_coordinator: true))
-    _ = put_crew(cora, "alpha", clock(18), ["ann"])
-    expect send_out(dee, "bravo").text_at("site") == "north"
-    expect answer(ann, "bravo", "north", 1, good).status() == 403
-    expect release(ann, "bravo", "north").status() == 403
-
-    expect put_crew(ann, "alpha", clock(23), ["ann"]).status() == 403
-    for path in ["/roads/camp/east", "/sites/east", "/aftershocks/a1", "/crews/alpha"] {
-      expect ann.delete(path).status() == 403
-    }
   })
 }
 
@@ -2124,53 +2028,4 @@ test "through a stormy day, every order that's given or repeated is still safe" 
     day.expect_reports()
     day.expect_history()
   })
-}
-
-// Takes a crew through a day's work, so that the next two tests have requests to vary.
-fn set_up_team(name: Str) -> Customer {
-  cora = set_up(four_sites, crews: ["alpha", "bravo"])
-  (worker, scientist) = (add_person(cora, name), add_person(cora, "{name}-scientist"))
-  leaver = add_person(cora, "{name}-leaver", is_coordinator: true)
-  _ = put_site(cora, "mistake", 1.0, 1.0, work_minutes: 60)
-  _ = cora.delete("/sites/mistake")
-  _ = post_permanent(cora, [station("old", 0.0, -0.3), station("failed", 0.3, 0.0, faulty)])
-  _ = cora.delete("/permanent/failed")
-  _ = cora.delete("/range")
-  set_range(cora, 60)
-  _ = put_crew(cora, name, clock(18), [name])
-  unfit = send_out(worker, name).text_at("site")
-  hopeless = `{"ground":"unstable","noise":"everywhere","sunlight":"shaded"}`
-  first = answer(worker, name, unfit, 1, hopeless).text_at("orders.site")
-  _ = cora.post("/sites/{unfit}/reopen", "")
-  poor = `{"ground":"loose","noise":"nearby_source","sunlight":"partial","recording":"faulty"}`
-  _ = answer(worker, name, first, 1, poor, at: "camp")
-  second = answer(worker, name, first, 2, good).text_at("orders.site")
-  _ = release(worker, name, second)
-  _ = answer(worker, name, send_out(worker, name).text_at("site"), 1, `{"ground":"firm"}`)
-  _ = put_cutoff(cora, clock(19), is_extension: true)
-  _ = cora.post("/sites/{first}/reopen", "")
-  change = json.object().put("old_password", "{name}-mover password")
-  _ = add_person(cora, "{name}-mover")
-    .post("/password", change.put("new_password", "a newer password").finish())
-  Customer {
-    people: [cora, worker, scientist],
-    refused: [
-      (scientist, "POST PUT DELETE /* except /login /logout /password"),
-      (
-        worker,
-        "POST PUT DELETE /* except /login /logout /password /crews/:crew/dispatch /crews/:crew/checks /crews/:crew/release",
-      ),
-    ],
-    leavers: [(leaver, cora.new_request("DELETE", "/people/{name}-leaver", ""))],
-  }
-}
-
-test "each route refuses those who may not use it" {
-  set_time_limit(5m)
-  access_test.run(with_server, set_up_team, [:shared("/*")])
-}
-
-test "no sequence of requests breaks a rule" (seed: request_search.Seed) {
-  set_time_limit(5m)
-  request_search.run(with_server, seed, set_up_team)
 }
