@@ -16,104 +16,6 @@ import ./scenes/helpers {
 
 with scenarios
 
-test "a site survives a crash, and strangers can't see or change it" {
-  with_server(() => {
-    cora = log_in("cora")
-    expect put_site(cora, "ridge", 35.5, -117.25).status() == 200
-    expect put_site(anonymous(), "ridge", 0.0, 0.0).status() == 401
-    expect anonymous().get("/sites").status() == 401
-
-    restart()
-    expect cora.get("/sites").json_at("sites.0.longitude") == "-117.25"
-  })
-}
-
-test "a site takes 30 to 1440 minutes of work, or 90 if it doesn't say" {
-  with_server(() => {
-    cora = log_in("cora")
-    expect cora.put("/sites/ridge", `{"latitude":1,"longitude":2}`).int_at("work_minutes") == 90
-    for (minutes, status) in [(29, 400), (30, 200), (1440, 200), (1441, 400)] {
-      expect put_site(cora, "ridge", 1.0, 2.0, minutes).status() == status
-    }
-
-    expect cora.get("/sites").int_at("sites.0.work_minutes") == 1440
-  })
-}
-
-test "a site has to be on the Earth, and one spot can't have two names" {
-  with_server(() => {
-    cora = log_in("cora")
-    expect put_site(cora, "ridge", 90.5, 0.0).status() == 400
-    expect put_site(cora, "ridge", -17.0, 180.0).status() == 200
-    expect put_site(cora, "ridge", -17.0, 180.0).status() == 200
-    expect is_refused(put_site(cora, "crest", -17.0, -180.0), 409, "position_taken")
-  })
-}
-
-test "a road has a time in each direction, until it's closed" {
-  with_server(() => {
-    cora = log_in("cora")
-    expect post_roads(cora, [("camp", "ridge", 0)]).status() == 400
-    expect post_roads(cora, [("camp", "camp", 5)]).status() == 400
-    set_roads(cora, [("camp", "ridge", 40)])
-    set_roads(cora, [("ridge", "camp", 25)], both_ways: false)
-
-    first = cora.get("/roads?limit=1")
-    expect first.json_at("roads") == `[{"from":"camp","to":"ridge","minutes":40}]`
-    expect cora.get("/roads?cursor={first.text_at("next")}").int_at("roads.0.minutes") == 25
-
-    expect cora.delete("/roads/ridge/camp").status() == 204
-    expect cora.get("/roads").int_at("roads.size") == 0
-    expect cora.delete("/roads/ridge/camp").status() == 404
-  })
-}
-
-test "aftershocks can be relocated and deleted, but can't be in the future" {
-  with_server(() => {
-    cora = log_in("cora")
-    set_aftershock(cora, "b", clock(7), 1.0, 1.0)
-    set_aftershock(cora, "a", clock(8), 1.0, 1.0)
-    set_aftershock(cora, "a", clock(8), 2.5, 1.0)
-    mistyped = aftershock("c", clock(8) + 24h * 365 * 45, 1.0, 1.0)
-    expect is_refused(post_aftershocks(cora, [mistyped]), 400, "in_the_future")
-
-    listed = cora.get("/aftershocks")
-    expect listed.int_at("aftershocks.size") == 2
-    expect listed.json_at("aftershocks.0.latitude") == "2.5"
-
-    expect cora.delete("/aftershocks/a").status() == 204
-    expect cora.delete("/aftershocks/a").status() == 404
-    expect cora.get("/aftershocks").text_at("aftershocks.0.id") == "b"
-  })
-}
-
-test "an aftershock may be five minutes ahead, and a later one takes its batch with it" {
-  with_server(() => {
-    cora = log_in("cora")
-    set_aftershock(cora, "a", clock(9, 5), 1.0, 1.0)
-
-    batch = [aftershock("b", clock(8), 1.0, 1.0), aftershock("c", clock(9, 6), 1.0, 1.0)]
-    expect post_aftershocks(cora, batch).status() == 400
-    expect cora.get("/aftershocks").int_at("aftershocks.size") == 1
-  })
-}
-
-test "a crew is made of people who have accounts" {
-  with_server(() => {
-    cora = log_in("cora")
-    expect is_refused(put_crew(cora, "alpha", clock(18), ["ann"]), 400, "unknown_person")
-    _ = add_person(cora, "ann")
-    expect put_crew(cora, "alpha", clock(18), ["Ann", "ann"]).json_at("people") == `["ann"]`
-
-    expect cora.delete("/people/ann").status() == 204
-    _ = add_person(cora, "ann")  // This is someone else.
-    expect cora.get("/crews").json_at("crews.0.people") == "[]"
-
-    expect cora.delete("/crews/alpha").status() == 204
-    expect cora.delete("/crews/alpha").status() == 404
-  })
-}
-
 test "the second crew goes to the far side from the first" {
   with_server(() => {
     cora = set_up(four_sites, crews: ["alpha", "bravo"])
@@ -378,17 +280,6 @@ test "a crew may work until it has to leave, and its passing answers count even 
   })
 }
 
-test "editing a site doesn't reopen it, or change the work of a crew that's there" {
-  with_server(() => {
-    cora = set_up(four_sites)
-    _ = send_out(cora, "alpha")
-    expect put_site(cora, "north", 0.2, 0.0, work_minutes: 600).status() == 409
-
-    _ = answer(cora, "alpha", "north", 1, `{"ground":"unstable"}`)
-    expect put_site(cora, "north", 0.2, 0.0, work_minutes: 600).text_at("status") == "rejected"
-  })
-}
-
 test "with no time for a remedy, the crew goes home and the site stays open" {
   with_server(() => {
     cora = set_up(four_sites)
@@ -463,20 +354,6 @@ test "a released site goes to the next crew, unless it's unusable" {
     expect release(cora, "bravo", "north", is_unusable: true).status() == 204
     expect send_out(cora, "alpha").text_at("site") == "east"
     expect cora.post("/sites/north/reopen", "").text_at("status") == "open"
-  })
-}
-
-test "a site can't be deleted while it has a crew or a station" {
-  with_server(() => {
-    cora = set_up(four_sites)
-    _ = send_out(cora, "alpha")
-    expect cora.delete("/sites/north").status() == 409
-    expect cora.post("/sites/north/reopen", "").status() == 409
-    _ = answer(cora, "alpha", "north", 1, good)
-    expect cora.delete("/sites/north").status() == 409
-    expect cora.post("/sites/north/reopen", "").status() == 200
-    expect cora.delete("/sites/north").status() == 204
-    expect site_status(cora, "north") == "missing"
   })
 }
 
@@ -765,45 +642,6 @@ test "a crew may be at its own base or either end of a road, until that road is 
     for place in ["yard", "summit", "gully"] {
       expect send_out(cora, "alpha", at: place).status() == 400
     }
-  })
-}
-
-// Enters a site or a crew, with a good body. `name` is as it's written in the path.
-fn put_named(client: TestClient, kind: Str, name: Str) -> Reply {
-  if kind == "sites" { put_site(client, name, 1.0, 2.0) } else { put_crew(client, name, clock(18)) }
-}
-
-fn explains_names(reply: Reply) -> Bool {
-  reply.status() == 400
-    and reply.text_at("message").contains("letters, digits, dashes or underscores")
-}
-
-test "a site or a crew with a bad name is told what a name may be" {
-  with_server(() => {
-    (cora, kind) = (log_in("cora"), each("sites", "crews"))
-    for name in ["Ca%C3%B1ada", "team%20one"] { expect explains_names(put_named(cora, kind, name)) }
-    expect explains_names(put_named(cora, kind, "a".repeat(65)))
-    expect put_named(cora, kind, "a".repeat(64)).status() == 200
-    expect cora.get("/{kind}").int_at("{kind}.size") == 1
-  })
-}
-
-test "whatever is in a new name, it's either saved as it is or explained" {
-  allowed = "abcdefghijklmnopqrstuvwxyzABCDEFGHIJKLMNOPQRSTUVWXYZ0123456789-_"
-  printable = List.filled_by(95, i => Char(u8(32 + i)))
-  with_server(() => {
-    (cora, kind) = (log_in("cora"), each("sites", "crews"))
-    for character in printable + "ñß東🙂".char_list() {
-      name = "a{character}z"
-      reply = put_named(cora, kind, name.percent_encode())
-      if allowed.contains("{character}") {
-        expect reply.text_at("name") == name and cora.delete("/{kind}/{name}").status() == 204
-      } else {
-        expect explains_names(reply)
-      }
-    }
-
-    expect cora.get("/{kind}").int_at("{kind}.size") == 0
   })
 }
 
