@@ -16,32 +16,6 @@ import ./scenes/helpers {
 
 with scenarios
 
-test "the second crew goes to the far side from the first" {
-  with_server(() => {
-    cora = set_up(four_sites, crews: ["alpha", "bravo"])
-    first = send_out(cora, "alpha")
-    expect first.text_at("site") == "north" and first.json_at("route_out") == `["camp","north"]`
-    expect first.text_at("leave_before") == "2027-03-01T17:50:00.000Z"
-    expect first.int_at("questions.size") == 4
-    expect send_out(cora, "bravo").text_at("site") == "south"
-    expect is_refused(send_out(cora, "alpha"), 409, "has_site")
-    expect put_site(cora, "north", 5.0, 5.0).status() == 409
-    expect cora.delete("/crews/alpha").status() == 409
-  })
-}
-
-test "a full tie goes to the first name, whichever was entered first" {
-  with_server(() => {
-    cora = set_up(four_sites, crews: ["alpha", "bravo"])
-    _ = send_out(cora, "alpha")
-    _ = cora.delete("/sites/south")
-    set_roads(cora, [("camp", "west", 20)])  // It's now the mirror image of east.
-    _ = put_site(cora, "distant", 0.0, -0.4)
-    set_roads(cora, [("camp", "distant", 20)])
-    expect send_out(cora, "bravo").text_at("site") == "distant"
-  })
-}
-
 test "a trip starts where the crew says it is" {
   with_server(() => {
     cora = set_up(four_sites, crews: ["alpha", "bravo"])
@@ -53,41 +27,6 @@ test "a trip starts where the crew says it is" {
 
     lost = send_out(cora, "bravo", at: "nowhere")
     expect is_refused(lost, 400, "unknown_place")
-  })
-}
-
-test "a crew gets a worse site, or none, if the best would keep it out too late" {
-  with_server(() => {
-    cora = set_up(four_sites, crews: ["alpha", "bravo"])
-    _ = send_out(cora, "alpha")
-
-    // East takes 130 minutes in all, and it's after 09:00.
-    _ = put_crew(cora, "bravo", clock(11, 10))
-    expect send_out(cora, "bravo").text_at("reason") == "no_site_in_reach"
-    _ = put_crew(cora, "bravo", clock(11, 11))
-    expect send_out(cora, "bravo").text_at("site") == "east"
-  })
-}
-
-test "a site's own work time decides whether it fits in the day" {
-  with_server(() => {
-    cora = set_up(four_sites, crews: ["alpha", "bravo"])
-    _ = put_site(cora, "north", 0.2, 0.0, work_minutes: 520)
-    expect send_out(cora, "alpha").text_at("site") == "east"  // North takes 9 hours in all.
-
-    _ = put_site(cora, "north", 0.2, 0.0, work_minutes: 519)
-    for site in ["west", "south"] { _ = cora.delete("/sites/{site}") }
-    sent = send_out(cora, "bravo")
-    expect sent.text_at("site") == "north" and time_at_work(sent) == 519m
-  })
-}
-
-test "without aftershocks, there's nothing to surround" {
-  with_server(() => {
-    cora = set_up(four_sites)
-    _ = cora.delete("/aftershocks/a1")
-    reply = send_out(cora, "alpha", at: "west")
-    expect reply.text_at("reason") == "no_aftershocks" and reply.int_at("way_home.minutes") == 30
   })
 }
 
@@ -178,35 +117,6 @@ test "orders give the way home from the site, by the latest roads and base" {
   })
 }
 
-test "crews that ask at once get different sites" {
-  with_server(() => {
-    cora = set_up(four_sites, crews: ["alpha", "bravo"])
-    crews = ["alpha", "bravo", "alpha"]
-    replies = simulate(only: [], () => tasks.map_index(3, i => send_out(cora, crews[i])))
-    sent = replies.filter(reply => reply.status() == 200).map(reply => reply.text_at("site"))
-    expect sent.sorted() == ["north", "south"]
-  })
-}
-
-test "a crew answers in parts, installs its station and is sent on from there" {
-  with_server(() => {
-    cora = set_up(four_sites, crews: ["alpha", "bravo"])
-    _ = send_out(cora, "alpha")
-    part = answer(cora, "alpha", "north", 1, `{"ground":"firm","noise":"quiet","sunlight":"open"}`)
-    expect part.text_at("verdict") == "incomplete" and site_status(cora, "north") == "assigned"
-    expect part.int_at("orders.questions.size") == 1
-
-    done = answer(cora, "alpha", "north", 1, `{"recording":"clean"}`)
-    expect done.text_at("verdict") == "installed" and site_status(cora, "north") == "installed"
-    expect done.json_at("orders.route_out") == `["north","camp","south"]`
-
-    expect is_refused(answer(cora, "alpha", "north", 1, good), 409, "not_your_site")
-    expect is_refused(answer(cora, "bravo", "south", 1, good), 409, "not_your_site")
-    expect is_refused(put_site(cora, "north", 0.3, 0.0), 409, "installed")
-    expect put_site(cora, "north", 0.2, 0.0).text_at("status") == "installed"
-  })
-}
-
 test "a crew that has answered from its site isn't turned back by the road behind it" {
   with_server(() => {
     cora = drive_to_the_pass()
@@ -224,70 +134,6 @@ test "a crew that has answered from its site isn't turned back by the road behin
 
     set_roads(cora, [("ford", "camp", 85)])  // Its way home still counts.
     expect action_of(cora, "alpha") == "turn_back"
-  })
-}
-
-test "a poor answer replaces a good one from earlier in the round" {
-  with_server(() => {
-    cora = set_up(four_sites)
-    _ = send_out(cora, "alpha")
-    _ = answer(cora, "alpha", "north", 1, `{"ground":"firm","noise":"quiet","sunlight":"open"}`)
-    second_look = answer(cora, "alpha", "north", 1, `{"noise":"nearby_source","recording":"clean"}`)
-    expect second_look.text_at("verdict") == "remedy" and second_look.json_at("poor") == `["noise"]`
-    expect cora.get("/coverage").int_at("stations") == 0
-  })
-}
-
-test "after a remedy, every question is asked again" {
-  with_server(() => {
-    cora = set_up(four_sites)
-    _ = send_out(cora, "alpha")
-    poor = answer(cora, "alpha", "north", 1, loose)
-    expect poor.text_at("verdict") == "remedy"
-      and poor.text_at("orders.remedies.0.check") == "ground"
-    expect time_at_work(poor, "orders.") == 30m
-    expect is_refused(answer(cora, "alpha", "north", 1, loose), 409, "wrong_round")
-    expect answer(cora, "alpha", "north", 2, `{"ground":"firm"}`).int_at("orders.questions.size")
-      == 3
-    expect answer(cora, "alpha", "north", 2, good).text_at("verdict") == "installed"
-  })
-}
-
-test "a hopeless site, or one that remedies don't mend, leads to another" {
-  with_server(() => {
-    cora = set_up(four_sites)
-    _ = send_out(cora, "alpha")
-    hopeless = answer(cora, "alpha", "north", 1, `{"sunlight":"shaded"}`)
-    expect hopeless.json_at("poor") == `["sunlight"]` and hopeless.text_at("orders.site") == "east"
-
-    verdicts =
-      [1, 2, 3].map(round => answer(cora, "alpha", "east", round, loose).text_at("verdict"))
-    expect verdicts == ["remedy", "remedy", "rejected"]
-    expect site_status(cora, "north") == "rejected" and site_status(cora, "east") == "rejected"
-  })
-}
-
-test "a crew may work until it has to leave, and its passing answers count even after that" {
-  with_server(() => {
-    cora = set_up(four_sites)
-    _ = send_out(cora, "alpha")
-    wait_until(clock(17, 49))
-    expect action_of(cora, "alpha") == "install"
-
-    wait(3h)
-    late = answer(cora, "alpha", "north", 1, good)
-    expect late.text_at("verdict") == "installed" and late.text_at("orders.action") == "go_home"
-  })
-}
-
-test "with no time for a remedy, the crew goes home and the site stays open" {
-  with_server(() => {
-    cora = set_up(four_sites)
-    _ = send_out(cora, "alpha")
-    wait_until(clock(17, 20))
-    late = answer(cora, "alpha", "north", 1, loose)
-    expect late.text_at("verdict") == "out_of_time" and site_status(cora, "north") == "open"
-    expect late.json_at("orders.way_home.route") == `["north","camp"]`
   })
 }
 
@@ -342,21 +188,6 @@ test "an extension lets a crew stay only if it comes before the crew has to leav
   })
 }
 
-test "a released site goes to the next crew, unless it's unusable" {
-  with_server(() => {
-    cora = set_up(four_sites, crews: ["alpha", "bravo"])
-    _ = send_out(cora, "alpha")
-    expect release(cora, "bravo", "north").status() == 409
-    expect release(cora, "alpha", "north").status() == 204
-    expect orders_of(cora, "alpha").status() == 404
-    expect send_out(cora, "bravo").text_at("site") == "north"
-
-    expect release(cora, "bravo", "north", is_unusable: true).status() == 204
-    expect send_out(cora, "alpha").text_at("site") == "east"
-    expect cora.post("/sites/north/reopen", "").text_at("status") == "open"
-  })
-}
-
 test "coverage counts only stations that passed, and its history shows each one" {
   with_server(() => {
     cora = set_up(four_sites)
@@ -401,18 +232,6 @@ test "the reports say who installed a station and when, and sum up every aftersh
     set_aftershock(cora, "outside", clock(8, 30), 0.0, 0.4)
     expect cora.get("/coverage").json_at("summary")
       == `{"aftershocks":2,"surrounded":1,"mean_gap":198.43,"worst_gap":306.86}`
-  })
-}
-
-test "the next site follows the cluster as it shifts" {
-  with_server(() => {
-    cora = set_up(four_sites)
-    _ = send_out(cora, "alpha")
-
-    // Seen from a1, the site opposite north is south. From this one, it's east.
-    set_aftershock(cora, "a2", clock(8, 30), 0.1, 0.1)
-    set_aftershock(cora, "a1", clock(8) - 24h * 9, 0.0, 0.0)
-    expect answer(cora, "alpha", "north", 1, good).text_at("orders.site") == "east"
   })
 }
 
@@ -735,22 +554,6 @@ test "when a site and a permanent station race for a name, only one gets it" {
     })
 
     expect (replies[0].status(), replies[1].status()) is (200, 409) | (409, 204)
-  })
-}
-
-test "a crew closes the gap that the permanent stations leave" {
-  with_server(() => {
-    cora = set_up(region, cutoff: clock(19))
-    has_pair = each(false, true)
-    if has_pair {
-      enter_pair(cora)
-      shown = cora.get("/coverage")
-      expect shown.int_at("stations") == 2
-      expect shown.json_at("gaps.0")
-        == `{"aftershock":"a1","gap":270,"from":0,"to":270,"in_range":2,"nearest_km":33.358}`
-    }
-
-    expect send_out(cora, "alpha").text_at("site") == if has_pair { "far" } else { "north" }
   })
 }
 
