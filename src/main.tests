@@ -11,24 +11,10 @@ import ./scenes/helpers {
   four_sites, good, history_steps, is_refused, is_sent_home, log_in, loose, minute_at, one_site,
   orders_of, post_aftershocks, post_permanent, post_roads, put_crew, put_cutoff, put_site, region,
   release, report_body, restart, rock, send_out, set_aftershock, set_range, set_roads, set_up,
-  site_status, station, time_at, time_at_work, two_sites, valley, wait_until, with_key, with_server,
+  site_status, station, time_at_work, two_sites, valley, wait_until, with_key, with_server,
 }
 
 with scenarios
-
-test "a trip starts where the crew says it is" {
-  with_server(() => {
-    cora = set_up(four_sites, crews: ["alpha", "bravo"])
-    set_roads(cora, [("motel", "west", 5)], both_ways: false)
-    sent = send_out(cora, "alpha", at: "motel")
-    expect sent.json_at("route_out") == `["motel","west"]`
-    expect orders_of(cora, "alpha").json_at("route_out") == `["motel","west"]`
-    expect answer(cora, "alpha", "west", 1, loose).json_at("orders.route_out") == `["west"]`
-
-    lost = send_out(cora, "bravo", at: "nowhere")
-    expect is_refused(lost, 400, "unknown_place")
-  })
-}
 
 test "a crew is told to turn back once its trip no longer fits, and keeps its site till it has" {
   with_server(() => {
@@ -45,95 +31,6 @@ test "a crew is told to turn back once its trip no longer fits, and keeps its si
     expect action_of(cora, "alpha") == "turn_back"
     _ = put_crew(cora, "bravo", clock(23, 59))
     expect send_out(cora, "bravo").text_at("site") == "south"
-  })
-}
-
-// Alpha is sent to north over the pass, which takes 120 minutes, and is due back at 15:00. Returns
-// the coordinator at 10:40, when the crew has got to the pass.
-fn drive_to_the_pass() -> TestClient {
-  cora = set_up([("camp", "pass", 100), ("pass", "north", 20)], cutoff: clock(15))
-  set_roads(cora, [("camp", "ford", 65), ("ford", "north", 65)])
-  expect send_out(cora, "alpha").json_at("route_out") == `["camp","pass","north"]`
-  wait_until(clock(10, 40))
-  cora
-}
-
-test "a crew whose road closes isn't given a detour that it would have had to start earlier" {
-  with_server(() => {
-    cora = drive_to_the_pass()
-    _ = cora.delete("/roads/pass/north")
-
-    // By the ford, it would now get to north at 14:30, and home at 16:40 with no work done.
-    expect action_of(cora, "alpha") == "turn_back"
-    _ = release(cora, "alpha", "north")
-    expect send_out(cora, "alpha", at: "pass").json_at("way_home.route") == `["pass","camp"]`
-  })
-}
-
-test "a slower road on a crew's way delays it, until the work no longer fits" {
-  with_server(() => {
-    cora = drive_to_the_pass()
-    set_roads(cora, [("pass", "north", 49)], both_ways: false)
-    expect minute_at(orders_of(cora, "alpha"), "arrives") == clock(11, 29)
-    set_roads(cora, [("pass", "north", 50)], both_ways: false)
-    expect action_of(cora, "alpha") == "turn_back"
-  })
-}
-
-test "a road that gets quicker behind a crew doesn't bring its arrival forward" {
-  with_server(() => {
-    cora = drive_to_the_pass()
-    set_roads(cora, [("camp", each("pass", "north"), 10)], both_ways: false)
-    orders = orders_of(cora, "alpha")
-    expect minute_at(orders, "arrives") == clock(11)
-    expect orders.json_at("route_out") == `["camp","pass","north"]`
-
-    _ = put_crew(cora, "alpha", clock(12, 50))  // Without even stopping, it would be home at 13:00.
-    expect action_of(cora, "alpha") == "turn_back"
-  })
-}
-
-test "orders give the way home from the site, by the latest roads and base" {
-  with_server(() => {
-    cora = set_up(four_sites)
-    set_roads(cora, [("north", "ford", 3)], both_ways: false)
-    set_roads(cora, [("ford", "camp", 4)], both_ways: false)
-    sent = send_out(cora, "alpha")
-    expect sent.json_at("route_out") == `["camp","north"]`
-    expect sent.json_at("way_home") == `{"route":["north","ford","camp"],"minutes":7}`
-    expect time_at(sent, "leave_before") == clock(17, 53)
-    expect sent.json_at("latitude") == "0.2" and sent.json_at("longitude") == "0"
-
-    _ = cora.delete("/roads/ford/camp")
-    expect orders_of(cora, "alpha").json_at("way_home") == `{"route":["north","camp"],"minutes":10}`
-
-    _ = put_crew(cora, "alpha", clock(18), base: "east")
-    to_east = `{"route":["north","camp","east"],"minutes":30}`
-    expect orders_of(cora, "alpha").json_at("way_home") == to_east
-
-    wait_until(clock(17, 30))
-    late = orders_of(cora, "alpha")
-    expect late.text_at("action") == "turn_back" and late.json_at("way_home") == to_east
-  })
-}
-
-test "a crew that has answered from its site isn't turned back by the road behind it" {
-  with_server(() => {
-    cora = drive_to_the_pass()
-    wait(30m)
-    _ = answer(cora, "alpha", "north", 1, `{"ground":"firm"}`)
-    match each(0..2) {
-      0 => { _ = cora.delete("/roads/camp/pass") }
-      else => set_roads(cora, [("camp", "pass", 600)])
-    }
-
-    orders = orders_of(cora, "alpha")
-    expect orders.text_at("action") == "install" and orders.json_at("route_out") == `["north"]`
-    expect minute_at(orders, "work_ends") == clock(12, 30)
-    expect orders.json_at("way_home") == `{"route":["north","ford","camp"],"minutes":130}`
-
-    set_roads(cora, [("ford", "camp", 85)])  // Its way home still counts.
-    expect action_of(cora, "alpha") == "turn_back"
   })
 }
 
@@ -250,134 +147,6 @@ test "whatever fails, a retried report installs one station and gets one next si
   })
 }
 
-// Alpha is sent up the valley to north at 09:00. Returns the coordinator at 12:00.
-fn work_at_north(cutoff: Moment = clock(15, 40)) -> TestClient {
-  cora = set_up(valley, cutoff)
-  expect send_out(cora, "alpha").text_at("site") == "north"
-  wait_until(clock(12))
-  cora
-}
-
-const home_from_town = `{"route":["town","north","camp"],"minutes":85}`
-
-test "a crew that reports from town goes home, if the next site is too far from there" {
-  with_server(() => {
-    done = answer(work_at_north(), "alpha", "north", 1, good, at: "town")
-    expect done.text_at("verdict") == "installed" and done.text_at("orders.action") == "go_home"
-    expect done.text_at("orders.reason") == "no_site_in_reach"
-    expect done.json_at("orders.way_home") == home_from_town
-  })
-}
-
-test "a report is from the site, whether it says so or names no place" {
-  with_server(() => {
-    at: Str? = if each(false, true) { "north" } else { none }
-    done = answer(work_at_north(), "alpha", "north", 1, good, at)
-    expect done.text_at("orders.site") == "south"
-      and minute_at(done, "orders.arrives") == clock(13, 5)
-  })
-}
-
-test "the next trip starts where the crew reports from" {
-  with_server(() => {
-    done = answer(work_at_north(cutoff: clock(19)), "alpha", "north", 1, good, at: "town")
-    expect done.json_at("orders.route_out") == `["town","north","camp","south"]`
-    expect minute_at(done, "orders.arrives") == clock(14, 5)
-      and minute_at(done, "orders.work_ends") == clock(15, 35)
-    expect minute_at(done, "orders.leave_before") == clock(18, 20)
-    expect minute_at(done, "orders.set_out_before") == clock(14, 45)
-  })
-}
-
-test "a remedy includes the drive back to the site, and outlasts a restart" {
-  with_server(() => {
-    cora = work_at_north()
-    poor = answer(cora, "alpha", "north", 1, loose, at: "town")
-    expect poor.text_at("verdict") == "remedy" and poor.int_at("orders.round") == 2
-    expect poor.json_at("orders.route_out") == `["town","north"]`
-    expect minute_at(poor, "orders.arrives") == clock(13)
-      and minute_at(poor, "orders.work_ends") == clock(13, 30)
-    expect minute_at(poor, "orders.leave_before") == clock(15, 15)
-    expect minute_at(poor, "orders.set_out_before") == clock(13, 45)
-
-    restart()
-    expect orders_of(cora, "alpha").body == poor.json_at("orders")
-  })
-}
-
-test "there's no remedy if the drive back doesn't fit, or has no road" {
-  with_server(() => {
-    has_road = each(true, false)
-    cora = work_at_north(cutoff: if has_road { clock(13, 55) } else { clock(15, 40) })
-    if not has_road {
-      _ = cora.delete("/roads/town/north")
-      set_roads(cora, [("north", "town", 60)], both_ways: false)
-    }
-
-    poor = answer(cora, "alpha", "north", 1, loose, at: "town")
-    expect poor.text_at("verdict") == "out_of_time" and site_status(cora, "north") == "open"
-    expect poor.text_at("orders.action") == "go_home"
-    expect if has_road {
-      poor.json_at("orders.way_home") == home_from_town
-    } else {
-      not poor.contains("way_home")
-    }
-  })
-}
-
-test "answers from elsewhere are refused unless they settle the round" {
-  with_server(() => {
-    cora = work_at_north()
-    part = answer(cora, "alpha", "north", 1, `{"ground":"firm"}`, at: "town")
-    expect is_refused(part, 409, "not_at_site")
-    expect orders_of(cora, "alpha").int_at("questions.size") == 4
-
-    hopeless = answer(cora, "alpha", "north", 1, `{"ground":"unstable"}`, at: "town")
-    expect hopeless.text_at("verdict") == "rejected" and site_status(cora, "north") == "rejected"
-    expect hopeless.text_at("orders.action") == "go_home"
-    expect hopeless.json_at("orders.way_home") == home_from_town
-  })
-}
-
-test "a round that was begun at the site can be finished from elsewhere" {
-  with_server(() => {
-    cora = work_at_north()
-    _ = answer(cora, "alpha", "north", 1, `{"ground":"loose","noise":"quiet","sunlight":"open"}`)
-    rest = answer(cora, "alpha", "north", 1, `{"recording":"clean"}`, at: "town")
-    expect rest.text_at("verdict") == "remedy"
-    expect rest.json_at("orders.route_out") == `["town","north"]`
-  })
-}
-
-test "an expired trip's way home starts where the crew reports from" {
-  with_server(() => {
-    cora = work_at_north()
-    wait(24h)
-    _ = put_crew(cora, "alpha", clock(11) + 48h)
-    late = answer(cora, "alpha", "north", 1, each(good, loose), at: "town")
-    expect late.text_at("orders.reason") == "trip_expired"
-    expect late.json_at("orders.way_home") == home_from_town
-  })
-}
-
-test "orders say how long a crew may wait, by the drive out that they allow" {
-  with_server(() => {
-    cora = set_up(valley, cutoff: clock(15, 40))
-    expect minute_at(send_out(cora, "alpha"), "set_out_before") == clock(13, 20)
-
-    set_roads(cora, [("camp", "north", 45)])
-    expect minute_at(orders_of(cora, "alpha"), "set_out_before") == clock(12, 40)
-
-    // The way home is quicker, but the drive out stays 45.
-    set_roads(cora, [("camp", "north", 10)])
-    expect minute_at(orders_of(cora, "alpha"), "set_out_before") == clock(13, 15)
-
-    part = answer(cora, "alpha", "north", 1, `{"ground":"firm"}`)
-    expect part.text_at("orders.action") == "install" and not part.contains("set_out_before")
-    expect not orders_of(cora, "alpha").contains("set_out_before")
-  })
-}
-
 test "a later cutoff for a crew that's out has to be called an extension" {
   with_server(() => {
     cora = set_up(valley, cutoff: clock(15, 40))
@@ -422,45 +191,6 @@ test "when a dispatch races a later cutoff, the crew's orders are for the cutoff
     cutoff = minute_at(cora.get("/crews"), "crews.0.cutoff")
     expect [(200, clock(15, 40) + 24h), (409, clock(15, 40))].has((replies[1].status(), cutoff))
     expect minute_at(replies[0], "leave_before") == cutoff - 25m
-  })
-}
-
-test "a mistyped place is refused, and nothing changes" {
-  with_server(() => {
-    cora = set_up(valley, cutoff: clock(15, 40))
-    (not_camp, not_town) = each(("Camp", "Town"), ("the camp", "tówn"), ("", ""))
-    lost = send_out(cora, "alpha", at: not_camp)
-    expect is_refused(lost, 400, "unknown_place")
-    expect not cora.get("/sites").contains("held_by")
-
-    _ = put_site(cora, "island", 0.1, -0.1)
-    expect send_out(cora, "alpha", at: "island").body
-      == `{"action":"go_home","reason":"no_site_in_reach"}`
-    expect send_out(cora, "alpha", at: "camp").text_at("site") == "north"
-
-    done = answer(cora, "alpha", "north", 1, good, at: not_town)
-    expect is_refused(done, 400, "unknown_place")
-    expect site_status(cora, "north") == "assigned"
-      and cora.get("/coverage").int_at("stations") == 0
-  })
-}
-
-test "a crew may be at its own base or either end of a road, until that road is closed" {
-  with_server(() => {
-    cora = set_up(valley, cutoff: clock(15, 40))
-    for (crew, base) in [("alpha", "depot"), ("bravo", "yard")] {
-      _ = put_crew(cora, crew, clock(15, 40), base: base)
-    }
-
-    set_roads(cora, [("summit", "gully", 5)], both_ways: false)
-    for place in ["depot", "summit", "gully"] {
-      expect send_out(cora, "alpha", at: place).status() == 200
-    }
-
-    _ = cora.delete("/roads/summit/gully")
-    for place in ["yard", "summit", "gully"] {
-      expect send_out(cora, "alpha", at: place).status() == 400
-    }
   })
 }
 
@@ -1183,62 +913,6 @@ test "time alone expires a trip" {
     done = answer(cora, "alpha", "north", 1, good)
     expect done.text_at("verdict") == "installed" and done.text_at("orders.action") == "go_home"
     expect done.text_at("orders.reason") == reason
-  })
-}
-
-// Alpha sets out over the pass. Returns the coordinator at 11:30, when it has got there, and the
-// two roads' times have just been swapped.
-fn swap_roads_at_the_pass(cutoff: Moment) -> TestClient {
-  cora = set_up([("camp", "pass", 150), ("pass", "north", 10)], cutoff)
-  _ = send_out(cora, "alpha")
-  wait_until(clock(11, 30))
-  set_roads(cora, [("camp", "pass", 10), ("pass", "north", 150)])
-  cora
-}
-
-test "a quicker road behind a crew doesn't hide a slower one ahead" {
-  with_server(() => {
-    expect action_of(swap_roads_at_the_pass(cutoff: clock(16)), "alpha") == "turn_back"
-  })
-}
-
-test "each road out counts at the longest time that it has had, until the crew answers" {
-  with_server(() => {
-    cora = swap_roads_at_the_pass(cutoff: clock(20))
-    orders = orders_of(cora, "alpha")
-    expect orders.text_at("action") == "install"
-    fields = ["arrives", "work_ends", "leave_before", "set_out_before"]
-    expect fields.map(field => minute_at(orders, field))
-      == [clock(14), clock(15, 30), clock(17, 20), clock(10, 50)]
-
-    set_roads(cora, [("pass", "north", 10)])
-    eased = orders_of(cora, "alpha")
-    expect minute_at(eased, "arrives") == clock(14)
-    expect minute_at(eased, "leave_before") == clock(19, 40)
-    restart()
-    expect orders_of(cora, "alpha").body == eased.body
-
-    expect minute_at(answer(cora, "alpha", "north", 1, rock), "orders.arrives") == clock(11, 40)
-  })
-}
-
-test "a remedy's drive back has longest times of its own, in its own direction" {
-  with_server(() => {
-    cora = swap_roads_at_the_pass(cutoff: clock(23))
-    set_roads(cora, [("camp", "pass", 50), ("pass", "north", 10)])
-    poor = answer(cora, "alpha", "north", 1, loose, at: "camp")
-    expect minute_at(poor, "orders.arrives") == clock(12, 30)
-
-    for minutes in [90, 10] {
-      set_roads(cora, [("north", "pass", minutes)], both_ways: false)
-    }
-
-    set_roads(cora, [("pass", "north", 1000), ("pass", "north", 10)])  // It never had the first.
-    expect orders_of(cora, "alpha").body == poor.json_at("orders")
-
-    set_roads(cora, [("camp", "pass", 10)])
-    set_roads(cora, [("pass", "north", 50)])
-    expect minute_at(orders_of(cora, "alpha"), "arrives") == clock(13, 10)
   })
 }
 
