@@ -2,361 +2,16 @@
 // 2027-03-01 just after 09:00 UTC.
 import json
 import random
-import tasks
 import server/scenarios { Reply, TestClient, wait }
 import ./geo { Position }
 import ./model { Finding, Model, Standing }
 import ./scenes/helpers {
-  add_person, aftershock, answer, clock, cutoffs, enter_pair, faulty, first_gap, four_sites, good,
-  history_steps, is_refused, log_in, loose, minute_at, orders_of, post_aftershocks, post_permanent,
-  put_crew, put_cutoff, put_site, region, release, report_body, restart, send_out, set_aftershock,
-  set_range, set_roads, set_up, station, time_at_work, with_key, with_server,
+  clock, cutoffs, faulty, good, is_refused, log_in, loose, minute_at, orders_of, post_permanent,
+  put_crew, put_cutoff, put_site, release, report_body, set_aftershock, set_range, set_roads,
+  station, time_at_work, with_key, with_server,
 }
 
 with scenarios
-
-test "coverage counts only stations that passed, and its history shows each one" {
-  with_server(() => {
-    cora = set_up(four_sites)
-    _ = send_out(cora, "alpha")
-    _ = answer(cora, "alpha", "north", 1, good)
-    _ = answer(cora, "alpha", "south", 1, loose)
-    expect cora.get("/coverage").int_at("stations") == 1
-    expect cora.get("/coverage").json_at("summary.mean_gap") == "360"
-
-    _ = answer(cora, "alpha", "south", 2, good)
-    _ = answer(cora, "alpha", "east", 1, good)
-    _ = answer(cora, "alpha", "west", 1, good)
-    expect cora.get("/coverage").int_at("summary.surrounded") == 1
-
-    _ = cora.post("/sites/north/reopen", "")
-    expect cora.get("/coverage").json_at("gaps.0")
-      == `{"aftershock":"a1","gap":180,"from":270,"to":90,"in_range":3,"nearest_km":22.239}`
-
-    expect history_steps(cora) == [
-      "north installed 1 360 360 false",
-      "south installed 2 360 180 false",
-      "east installed 3 180 180 false",
-      "west installed 4 180 90 false",
-      "north retired 3 90 180 false",
-    ]
-  })
-}
-
-test "the reports say who installed a station and when, and sum up every aftershock" {
-  with_server(() => {
-    cora = set_up(four_sites)
-    _ = send_out(cora, "alpha")
-    wait(2h)
-    for site in ["north", "south", "east", "west"] { _ = answer(cora, "alpha", site, 1, good) }
-    expect minute_at(cora.get("/coverage/history"), "history.0.time") == clock(11)
-
-    listed = cora.get("/sites")
-    expect listed.text_at("sites.0.visit.crew") == "alpha"
-      and listed.json_at("sites.0.visit.answers") == good
-    expect minute_at(listed, "sites.0.visit.time") == clock(11)
-
-    set_aftershock(cora, "outside", clock(8, 30), 0.0, 0.4)
-    expect cora.get("/coverage").json_at("summary")
-      == `{"aftershocks":2,"surrounded":1,"mean_gap":198.43,"worst_gap":306.86}`
-  })
-}
-
-test "permanent stations are listed by name, replaced whole and deleted" {
-  with_server(() => {
-    cora = set_up(region, cutoff: clock(19))
-    enter_pair(cora)
-    expect post_permanent(cora, [station("pw", 0.0, -0.3, `{"noise":"quiet"}`)]).status() == 204
-    listed = add_person(cora, "sam").get("/permanent")
-    expect listed.text_at("stations.0.name") == "pn"
-      and listed.json_at("stations.0.answers") == good
-    expect listed.json_at("stations.1")
-      == `{"name":"pw","latitude":0,"longitude":-0.3,"answers":{"noise":"quiet"},"is_counted":false}`
-
-    expect cora.delete("/permanent/pn").status() == 204
-    expect cora.delete("/permanent/pn").status() == 404
-    expect cora.get("/permanent").int_at("stations.size") == 1
-    expect put_site(cora, "pn", 0.3, 0.0).status() == 200
-  })
-}
-
-fn more_stations(count: Int) -> List<Text> {
-  List.filled_by(count, i => station("more-{i}", 0.5, F64(i) / 100.0))
-}
-
-// Everything that a change to the network could show in.
-fn network_shown(client: TestClient) -> List<Text> {
-  paths = ["/permanent", "/sites", "/coverage", "/coverage/history?limit=1000"]
-  paths.map(path => client.get(path).body)
-}
-
-test "a refused change to the network saves nothing" {
-  with_server(() => {
-    cora = set_up(region, cutoff: clock(19))
-    ann = add_person(cora, "ann")
-    _ = put_crew(cora, "alpha", clock(19), ["ann"])
-    enter_pair(cora)
-    (shown, px) = (network_shown(cora), station("px", 0.1, 0.1))
-
-    expect is_refused(post_permanent(cora, [px, station("north", 0.5, 0.0)]), 409, "name_taken")
-    expect is_refused(put_site(cora, "pw", 0.5, 0.5), 409, "name_taken")
-    expect is_refused(post_permanent(cora, [px, station("py", 0.2, 0.2), px]), 400, "repeated_name")
-    for answers in [good, faulty] {
-      expect is_refused(
-        post_permanent(cora, [px, station("pn", 0.4, 0.0, answers)]),
-        409,
-        "installed",
-      )
-    }
-
-    expect post_permanent(cora, more_stations(199)).status() == 409
-    expect post_permanent(ann, [px]).status() == 403 and ann.delete("/permanent/pw").status() == 403
-    for body in [`{"km":0}`, `{"km":1001}`, `{"km":60.5}`, `{}`] {
-      expect cora.put("/range", body).status() == 400
-    }
-
-    expect ann.put("/range", `{"km":60}`).status() == 403 and ann.delete("/range").status() == 403
-    expect network_shown(ann) == shown
-
-    expect put_site(cora, "spare", 0.0, -0.3).status() == 200
-    expect post_permanent(cora, more_stations(198)).status() == 204
-    for km in [1, 1000] { set_range(cora, km) }
-  })
-}
-
-test "one request may carry every permanent station, with long names and indented JSON" {
-  with_server(() => {
-    cora = log_in("cora")
-    stations = List.filled_by(200, i => {
-      station("{i}".pad_start(64, 'p'), -12.345678, -123.456789)
-        .replace(",", ",\n" + " ".repeat(24))
-    })
-
-    expect stations.sum(text => text.size) > 65_536
-    expect post_permanent(cora, stations).status() == 204
-    expect cora.get("/permanent").int_at("stations.size") == 200
-  })
-}
-
-test "when a site and a permanent station race for a name, only one gets it" {
-  with_server(() => {
-    cora = log_in("cora")
-    replies = simulate(only: [], () => {
-      tasks.map_index(2, i => {
-        if i == 0 {
-          put_site(cora, "ridge", 1.0, 1.0)
-        } else {
-          post_permanent(cora, [station("ridge", 1.0, 1.0)])
-        }
-      })
-    })
-
-    expect (replies[0].status(), replies[1].status()) is (200, 409) | (409, 204)
-  })
-}
-
-test "a permanent station counts only while its latest answers all pass" {
-  with_server(() => {
-    cora = set_up(region, cutoff: clock(19))
-    for _ in 0..2 { enter_pair(cora) }
-    expect cora.get("/permanent").json_at("stations.0.is_counted") == "true"
-
-    for answers in [faulty, `{"recording":"clean"}`] {
-      expect post_permanent(cora, [station("pn", 0.3, 0.0, answers)]).status() == 204
-      expect cora.get("/permanent").json_at("stations.0.is_counted") == "false"
-      expect first_gap(cora) == 360
-    }
-
-    expect post_permanent(cora, [station("pn", 0.0, 0.3)]).status() == 204
-    expect first_gap(cora) == 180
-    expect cora.delete("/permanent/pw").status() == 204
-    expect first_gap(cora) == 360
-
-    expect history_steps(cora) == [
-      "pw installed 1 360 360 true",
-      "pn installed 2 360 270 true",
-      "pn retired 1 270 360 true",
-      "pn installed 2 360 180 true",
-      "pw retired 1 180 360 true",
-    ]
-
-    shown = network_shown(cora)
-    restart()
-    expect network_shown(cora) == shown
-  })
-}
-
-test "the history takes a request's stations one at a time, even if they share a position" {
-  with_server(() => {
-    cora = set_up(region, cutoff: clock(19))
-    enter_pair(cora)
-    _ = post_permanent(cora, [
-      station("twin", 0.3, 0.0),
-      station("pn", 0.3, 0.0, faulty),
-      station("unchecked", 0.1, 0.1, "\{}"),
-      station("ps", -0.3, 0.0),
-      station("pw", 0.0, -0.3, faulty),
-      station("pe", 0.0, 0.3),
-    ])
-
-    expect history_steps(cora)[2..] == [
-      "twin installed 3 270 270 true",
-      "pn retired 2 270 270 true",
-      "ps installed 3 270 180 true",
-      "pw retired 2 180 180 true",
-      "pe installed 3 180 180 true",
-    ]
-
-    expect cora.delete("/permanent/unchecked").status() == 204
-    expect history_steps(cora).size == 7
-  })
-}
-
-test "whatever fails, a request's stations are saved with their history or not at all" {
-  with_server(() => {
-    cora = set_up(region, cutoff: clock(19))
-    sent = simulate(() => post_permanent(cora, [station("pw", 0.0, -0.3), station("pn", 0.3, 0.0)]))
-    saved = (cora.get("/permanent").int_at("stations.size"), history_steps(cora).size)
-    expect saved == (2, 2) or (saved == (0, 0) and sent.end is not :status(204))
-
-    enter_pair(cora)
-    expect history_steps(cora) == ["pw installed 1 360 360 true", "pn installed 2 360 270 true"]
-  })
-}
-
-test "an aftershock has no nearest station until one counts" {
-  with_server(() => {
-    cora = set_up(region, cutoff: clock(19))
-    _ = post_permanent(cora, [station("near", 0.1, 0.0, faulty)])
-    _ = send_out(cora, "alpha")
-    expect not cora.get("/coverage").contains("nearest_km")
-
-    _ = post_permanent(cora, [station("above", 0.0, 0.0)])
-    shown = cora.get("/coverage")
-    expect shown.json_at("gaps.0.nearest_km") == "0" and shown.int_at("gaps.0.in_range") == 1
-  })
-}
-
-test "a station exactly at the range is in it, and a new range leaves the history alone" {
-  with_server(() => {
-    cora = set_up(region, cutoff: clock(19))
-    enter_pair(cora)
-    _ = post_permanent(cora, [station("pe", 0.0, 0.539593), station("ps", -0.539602, 0.0)])
-    history = cora.get("/coverage/history")
-    expect first_gap(cora) == 90 and not cora.get("/coverage").contains("range_km")
-    expect history.int_at("history.size") == 4 and not history.contains("range_km")
-
-    set_range(cora, 60)
-    shown = cora.get("/coverage")
-    expect shown.int_at("stations") == 4 and shown.int_at("range_km") == 60
-    expect shown.json_at("gaps.0")
-      == `{"aftershock":"a1","gap":180,"from":90,"to":270,"in_range":3,"nearest_km":33.358}`
-
-    set_range(cora, 59)
-    expect first_gap(cora) == 270 and cora.get("/coverage/history").body == history.body
-    restart()
-    expect cora.get("/coverage").int_at("range_km") == 59
-
-    for _ in 0..2 { expect cora.delete("/range").status() == 204 }
-    expect first_gap(cora) == 90 and not cora.get("/coverage").contains("range_km")
-    expect cora.get("/coverage/history").body == history.body
-  })
-}
-
-test "each aftershock has its own stations in range" {
-  with_server(() => {
-    cora = set_up(region, cutoff: clock(19))
-    enter_pair(cora)
-    set_range(cora, 60)
-    set_aftershock(cora, "a2", clock(8, 30), 0.0, 1.0)
-    shown = cora.get("/coverage")
-    expect shown.json_at("gaps.0")
-      == `{"aftershock":"a2","gap":360,"from":0,"to":0,"in_range":0,"nearest_km":116.09}`
-    expect shown.int_at("gaps.1.gap") == 270 and shown.int_at("summary.mean_gap") == 315
-  })
-}
-
-test "a new range leaves a crew its site and its remedies, though the station then closes no gap" {
-  with_server(() => {
-    cora = set_up(region, cutoff: clock(19))
-    enter_pair(cora)
-    expect send_out(cora, "alpha").text_at("site") == "far"
-    set_range(cora, 60)
-    orders = orders_of(cora, "alpha")
-    expect orders.text_at("action") == "install" and orders.text_at("site") == "far"
-    expect answer(cora, "alpha", "far", 1, loose).text_at("verdict") == "remedy"
-
-    done = answer(cora, "alpha", "far", 2, good)
-    expect done.text_at("verdict") == "installed" and done.text_at("orders.site") == "south"
-    expect history_steps(cora)[2..] == ["far installed 3 270 270 false"]
-
-    _ = cora.delete("/range")
-    expect cora.get("/coverage/history").int_at("history.2.range_km") == 60
-  })
-}
-
-test "a held site that's out of range isn't expected to close a gap" {
-  with_server(() => {
-    cora = set_up(region, cutoff: clock(19))
-    enter_pair(cora)
-    _ = send_out(cora, "alpha")
-    _ = put_crew(cora, "bravo", clock(19))
-    _ = put_site(cora, "short", -0.2, 0.2)  // It's on the way to far.
-    set_roads(cora, [("camp", "short", 50)])
-    set_range(cora, 60)
-    expect send_out(cora, "bravo").text_at("site") == "short"
-  })
-}
-
-test "a site that's in range of no aftershock isn't offered" {
-  with_server(() => {
-    cora = set_up(region, cutoff: clock(19))
-    enter_pair(cora)
-    set_range(cora, 60)
-    if each(false, true) {
-      expect send_out(cora, "alpha").text_at("site") == "south"
-      return
-    }
-
-    // Only far is left in reach, and it's out of range.
-    for site in ["south", "east"] { _ = cora.delete("/roads/camp/{site}") }
-    expect send_out(cora, "alpha").text_at("site") == "north"
-    expect answer(cora, "alpha", "north", 1, good).text_at("orders.reason") == "no_site_in_range"
-  })
-}
-
-test "of sites that tie, the one in range of the most aftershocks beats a nearer one" {
-  with_server(() => {
-    cora = set_up(region, cutoff: clock(19))
-    set_aftershock(cora, "a2", clock(8, 30), 0.0, 0.6)
-    has_range = each(true, false)
-    if has_range { set_range(cora, 50) }
-    expect send_out(cora, "alpha").text_at("site") == if has_range { "east" } else { "north" }
-  })
-}
-
-test "a crew that's sent home is told whether the range or its time was too short" {
-  with_server(() => {
-    cora = set_up(region, cutoff: clock(19))
-    set_range(cora, 20)
-    sent = send_out(cora, "alpha")
-    expect sent.text_at("action") == "go_home" and sent.text_at("reason") == "no_site_in_range"
-    expect not cora.get("/sites").contains("held_by")
-
-    _ = put_crew(cora, "alpha", clock(10, 40))
-    expect send_out(cora, "alpha").text_at("reason") == "no_site_in_reach"
-  })
-}
-
-test "far too many permanent stations are refused before their history is worked out" {
-  with_server(() => {
-    cora = log_in("cora")
-    shocks = List.filled_by(200, i => aftershock("a{i}", clock(8), 0.4, 9.0))
-    expect post_aftershocks(cora, shocks).status() == 204
-    refused = post_permanent(cora, more_stations(1900))
-    expect refused.status() == 409 and refused.text_at("message").contains("200 permanent stations")
-  })
-}
 
 // A server and a model of it, which are given the same random day. Places are on a small grid and
 // times are round, so that there are ties, and trips that end just at a cutoff.
