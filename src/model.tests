@@ -1,4 +1,4 @@
-// A slow, plain version of the rules in NOTES.md, which main.tests compares with the server. It
+// A slow, plain version of the rules in NOTES.md, which random days compare with the server. It
 // shares no code with the server but `bearing_to` and `meters_to`, which are tested by themselves.
 // Times are whole minutes after 09:00 on the first day.
 import ./geo { Position }

@@ -103,7 +103,6 @@ pub fn set_aftershock(client: TestClient, id: Str, time: Moment, latitude: F64, 
 pub const good = `{"ground":"rock","noise":"quiet","sunlight":"open","recording":"clean"}`
 pub const rock = `{"ground":"rock"}`
 pub const loose = `{"ground":"loose","noise":"quiet","sunlight":"open","recording":"clean"}`
-
 pub const faulty = `{"ground":"rock","noise":"quiet","sunlight":"open","recording":"faulty"}`
 
 // A permanent station, as it's sent.
@@ -115,6 +114,7 @@ pub fn post_permanent(client: TestClient, stations: [Text]) -> Reply {
   client.post("/permanent", "\{\"stations\":[{stations.join(",")}]}")
 }
 
+// Two permanent stations, 33 km to the west and to the north of the aftershock.
 pub fn enter_pair(client: TestClient) {
   expect post_permanent(client, [station("pw", 0.0, -0.3), station("pn", 0.3, 0.0)]).status() == 204
 }
@@ -136,10 +136,8 @@ pub fn put_crew(
 }
 
 pub fn put_cutoff(client: TestClient, cutoff: Moment, is_extension: Bool? = none) -> Reply {
-  client.put(
-    "/cutoff",
-    with_flag(json.object().put("cutoff", cutoff), "is_extension", is_extension),
-  )
+  body = json.object().put("cutoff", cutoff)
+  client.put("/cutoff", with_flag(body, "is_extension", is_extension))
 }
 
 pub fn send_out(client: TestClient, crew: Str, at: Str = "camp") -> Reply {

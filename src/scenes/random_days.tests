@@ -1,11 +1,10 @@
-// These tests run the real server on a simulated network, disk and clock, which starts on
-// 2027-03-01 just after 09:00 UTC.
+// Random days of fieldwork, in which the server has to agree with the plain model in model.tests.
 import json
 import random
 import server/scenarios { Reply, TestClient, wait }
-import ./geo { Position }
-import ./model { Finding, Model, Standing }
-import ./scenes/helpers {
+import ../geo { Position }
+import ../model { Finding, Model, Standing }
+import ./helpers {
   clock, cutoffs, faulty, good, is_refused, log_in, loose, minute_at, orders_of, post_permanent,
   put_crew, put_cutoff, put_site, release, report_body, set_aftershock, set_range, set_roads,
   station, time_at_work, with_key, with_server,
