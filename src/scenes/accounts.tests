@@ -72,3 +72,12 @@ test "people can replace the password that they were given" {
     expect anonymous().post("/login", "name=sam&password=known+only+to+me", :form).status() == 200
   })
 }
+
+test "logging out ends only that session, and the health check needs none" {
+  with_server(() => {
+    (first, second) = (log_in("cora"), log_in("cora"))
+    expect first.post("/logout", "").status() == 204
+    expect first.get("/sites").status() == 401 and second.get("/sites").status() == 200
+    expect anonymous().get("/healthz").status() == 200
+  })
+}

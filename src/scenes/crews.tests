@@ -1,6 +1,9 @@
 // Entering and deleting crews. Their cutoffs are in cutoffs.tests.
 import server/scenarios
-import ./helpers { add_person, clock, is_refused, log_in, put_crew, with_server }
+import ./helpers {
+  add_person, clock, is_conflict, is_refused, log_in, one_site, put_crew, send_out, set_up,
+  with_server,
+}
 
 with scenarios
 
@@ -17,5 +20,13 @@ test "a crew is made of people who have accounts" {
 
     expect cora.delete("/crews/alpha").status() == 204
     expect cora.delete("/crews/alpha").status() == 404
+  })
+}
+
+test "a crew that holds a site can't be deleted" {
+  with_server(() => {
+    cora = set_up(one_site)
+    _ = send_out(cora, "alpha")
+    expect is_conflict(cora.delete("/crews/alpha"), "That crew holds a site.")
   })
 }

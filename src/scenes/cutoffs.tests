@@ -204,6 +204,21 @@ test "a crew that's out keeps its earlier cutoff, and doesn't block a storm's fo
   })
 }
 
+test "the crews that keep their cutoffs are listed by name, whichever set out first" {
+  with_server(() => {
+    cora = set_up(two_sites)
+    expect put_crew(cora, "bravo", clock(17)).status() == 200
+    expect send_out(cora, "bravo").text_at("site") == "north"
+    expect send_out(cora, "alpha").text_at("site") == "south"
+
+    later = put_cutoff(cora, clock(19))
+    expect later.status() == 200 and later.json_at("kept") == `["alpha","bravo"]`
+    expect cutoffs(cora) == [clock(18), clock(17)]
+    expect put_cutoff(cora, clock(17, 30)).json_at("kept") == `["bravo"]`
+    expect cutoffs(cora) == [clock(17, 30), clock(17)]
+  })
+}
+
 // Both crews are due back at 19:00. Alpha has to leave north at 18:50, and bravo south at 18:25.
 fn send_both_out() -> TestClient {
   (cora, _) = await_cutoffs()

@@ -171,6 +171,10 @@ pub fn is_refused(reply: Reply, status: Int, code: Str) -> Bool {
   reply.status() == status and reply.text_at("error") == code
 }
 
+pub fn is_conflict(reply: Reply, message: Str) -> Bool {
+  reply.status() == 409 and reply.text_at("message") == message
+}
+
 pub fn is_sent_home(reply: Reply) -> Bool {
   reply.text_at("action") == "go_home" and reply.text_at("reason") == "no_site_in_reach"
 }

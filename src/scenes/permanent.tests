@@ -3,8 +3,8 @@ import tasks
 import server/scenarios { TestClient }
 import ./helpers {
   add_person, aftershock, clock, enter_pair, faulty, first_gap, good, history_steps, is_refused,
-  log_in, post_aftershocks, post_permanent, put_crew, put_site, region, restart, set_range, set_up,
-  station, with_server,
+  log_in, one_site, post_aftershocks, post_permanent, put_crew, put_site, region, restart, send_out,
+  set_range, set_up, station, with_server,
 }
 
 with scenarios
@@ -24,6 +24,15 @@ test "permanent stations are listed by name, replaced whole and deleted" {
     expect cora.delete("/permanent/pn").status() == 404
     expect cora.get("/permanent").int_at("stations.size") == 1
     expect put_site(cora, "pn", 0.3, 0.0).status() == 200
+  })
+}
+
+test "a permanent station needs its answers, and isn't a place on the roads" {
+  with_server(() => {
+    cora = set_up(one_site)
+    expect post_permanent(cora, [`{"name":"peak","latitude":0,"longitude":0.3}`]).status() == 400
+    expect post_permanent(cora, [station("peak", 0.0, 0.3)]).status() == 204
+    expect is_refused(send_out(cora, "alpha", at: "peak"), 400, "unknown_place")
   })
 }
 

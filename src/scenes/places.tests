@@ -1,8 +1,9 @@
 // Where a crew says that it is, in a dispatch or a report.
 import server/scenarios { TestClient, wait }
 import ./helpers {
-  answer, clock, four_sites, good, is_refused, loose, minute_at, orders_of, put_crew, put_site,
-  restart, send_out, set_roads, set_up, site_status, valley, wait_until, with_server,
+  answer, clock, four_sites, good, is_refused, loose, minute_at, one_site, orders_of, put_crew,
+  put_site, restart, rock, send_out, set_roads, set_up, site_status, valley, wait_until,
+  with_server,
 }
 
 with scenarios
@@ -38,6 +39,21 @@ test "a mistyped place is refused, and nothing changes" {
     expect is_refused(done, 400, "unknown_place")
     expect site_status(cora, "north") == "assigned"
       and cora.get("/coverage").int_at("stations") == 0
+  })
+}
+
+test "an unknown place is refused first, then another site, another round and being elsewhere" {
+  with_server(() => {
+    cora = set_up(one_site)
+    expect send_out(cora, "alpha").text_at("site") == "north"
+    expect is_refused(send_out(cora, "alpha", at: "Camp"), 400, "unknown_place")
+    expect is_refused(send_out(cora, "alpha", at: "camp"), 409, "has_site")
+
+    expect is_refused(answer(cora, "alpha", "south", 2, rock, at: "Camp"), 400, "unknown_place")
+    expect is_refused(answer(cora, "alpha", "south", 2, rock, at: "camp"), 409, "not_your_site")
+    expect is_refused(answer(cora, "alpha", "north", 2, rock, at: "camp"), 409, "wrong_round")
+    expect is_refused(answer(cora, "alpha", "north", 1, rock, at: "camp"), 409, "not_at_site")
+    expect orders_of(cora, "alpha").int_at("questions.size") == 4
   })
 }
 

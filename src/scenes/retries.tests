@@ -69,6 +69,21 @@ test "a repeated dispatch is refused once the time to leave has come, though not
   })
 }
 
+test "a repeat gets its first reply again if the orders change back" {
+  with_server(() => {
+    cora = set_up(one_site)
+    keyed = with_key(cora, "k1")
+    first = send_out(keyed, "alpha")
+    expect first.text_at("site") == "north"
+
+    expect put_cutoff(cora, clock(17)).status() == 200
+    expect is_refused(send_out(keyed, "alpha"), 409, "orders_changed")
+    expect put_cutoff(cora, clock(18), is_extension: true).status() == 200
+    again = send_out(keyed, "alpha")
+    expect again.status() == 200 and again.body == first.body
+  })
+}
+
 test "a repeat of a request that gave no work still gets its first reply" {
   with_server(() => {
     cora = set_up(one_site, cutoff: clock(10))

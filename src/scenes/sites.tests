@@ -1,8 +1,8 @@
 // Entering, editing and deleting sites.
 import server/scenarios { anonymous }
 import ./helpers {
-  answer, four_sites, good, is_refused, log_in, put_site, restart, send_out, set_up, site_status,
-  with_server,
+  answer, four_sites, good, is_conflict, is_refused, log_in, one_site, put_site, restart, send_out,
+  set_up, site_status, with_server,
 }
 
 with scenarios
@@ -63,5 +63,27 @@ test "a site can't be deleted while it has a crew or a station" {
     expect cora.post("/sites/north/reopen", "").status() == 200
     expect cora.delete("/sites/north").status() == 204
     expect site_status(cora, "north") == "missing"
+  })
+}
+
+test "a held site can't be moved or deleted, and the refusal says why" {
+  with_server(() => {
+    cora = set_up(one_site)
+    _ = send_out(cora, "alpha")
+    expect is_conflict(put_site(cora, "north", 0.3, 0.0), "A crew holds that site.")
+    expect is_conflict(cora.delete("/sites/north"), "A crew holds that site.")
+  })
+}
+
+test "there may be 500 sites, and one of them can still be moved" {
+  with_server(() => {
+    cora = set_up(one_site)
+    _ = send_out(cora, "alpha")
+    for i in 0..499 {
+      expect put_site(cora, "s{i}", 1.0, F64(i) / 100.0).status() == 200
+    }
+
+    expect is_conflict(put_site(cora, "extra", 2.0, 0.0), "The limit is 500 sites.")
+    expect put_site(cora, "s0", 2.0, 0.0).status() == 200
   })
 }

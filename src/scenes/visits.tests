@@ -1,8 +1,8 @@
 // A crew's visit to its site: its answers, its remedies, and giving the site up.
 import server/scenarios { wait }
 import ./helpers {
-  action_of, answer, clock, four_sites, good, is_refused, loose, orders_of, put_site, release,
-  send_out, set_up, site_status, time_at_work, wait_until, with_server,
+  action_of, answer, clock, four_sites, good, history_steps, is_refused, loose, one_site, orders_of,
+  put_site, release, rock, send_out, set_up, site_status, time_at_work, wait_until, with_server,
 }
 
 with scenarios
@@ -102,5 +102,23 @@ test "a released site goes to the next crew, unless it's unusable" {
     expect release(cora, "bravo", "north", is_unusable: true).status() == 204
     expect send_out(cora, "alpha").text_at("site") == "east"
     expect cora.post("/sites/north/reopen", "").text_at("status") == "open"
+  })
+}
+
+test "an unusable site shows the answers so far until it's reopened, and isn't in the history" {
+  with_server(() => {
+    cora = set_up(one_site)
+    _ = send_out(cora, "alpha")
+    _ = answer(cora, "alpha", "north", 1, rock)
+    expect release(cora, "alpha", "north", is_unusable: true).status() == 204
+
+    listed = cora.get("/sites")
+    expect listed.text_at("sites.0.status") == "rejected"
+    expect listed.text_at("sites.0.visit.crew") == "alpha"
+    expect listed.json_at("sites.0.visit.answers") == rock
+    expect history_steps(cora).is_empty()
+
+    expect cora.post("/sites/north/reopen", "").status() == 200
+    expect site_status(cora, "north") == "open" and not cora.get("/sites").contains("visit")
   })
 }
