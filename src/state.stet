@@ -4,8 +4,9 @@ import server/saved_state { Tx }
 import server/store
 import ./access
 import ./checks { Answers, Check, Round }
-import ./coverage { Change, Coverage, RangeKm, Summary }
+import ./coverage { Coverage, RangeKm, Summary }
 import ./geo { Position }
+import ./history
 import ./routes { driving_time, is_drive, leg_time }
 import ./travel { DriveMinutes, Roads, Trip }
 
@@ -317,63 +318,6 @@ pub fn State.held_site(self, name: Str) -> Site {
   @sites.get(name) else panic("a held site can't be deleted")
 }
 
-data StationEvent { name: Text, change: Change, is_permanent: Bool = false, order: Int = 0 }
-
-// The stations that have started or stopped counting, in the order that they were sent.
-fn State.station_events(self, before: State) -> List<StationEvent> {
-  var events = List<StationEvent>()
-  _ = @sites.all_changes(before.sites, (name, was, now) => {
-    (had, has) = (was?.status is some(:installed(_)), now?.status is some(:installed(_)))
-    if had != has and (if has { now } else { was }) is some(site) {
-      events.push(StationEvent { name, change: Change { position: site.position, is_gain: has } })
-    }
-
-    true
-  })
-
-  _ = @permanent.all_changes(before.permanent, (name, was, now) => {
-    (had, has) = (was?.is_counted() == some(true), now?.is_counted() == some(true))
-    if had != has and (if has { now } else { was }) is some(station) {
-      change = Change { position: station.position, is_gain: has }
-      events.push(StationEvent { name, change, is_permanent: true, order: now?.order else 0 })
-    }
-
-    true
-  })
-
-  events.sorted_by(event => event.order)
-}
-
-// The history's entries for a change to the state, with one station gained or lost in each.
-fn State.milestones(self, before: State, now: Moment) -> List<Milestone> {
-  events = @station_events(before)
-  if events.is_empty() { return [] }
-
-  changes = events.map(event => event.change)
-  var staying = before.stations(), count = staying.size
-  for lost in changes.filter(change => not change.is_gain) {
-    _ = staying.remove(staying.find(lost.position) else panic("a station that's lost had counted"))
-  }
-
-  summaries = Coverage(@epicenters(), staying, @range_km).summaries(changes)
-  var milestones = List<Milestone>()
-  for i, event in events {
-    count += if event.change.is_gain { 1 } else { -1 }
-    milestones.push(Milestone {
-      time: now,
-      site: event.name,
-      event: if event.change.is_gain { :installed } else { :retired },
-      stations: count,
-      before: summaries[i],
-      after: summaries[i + 1],
-      is_permanent: event.is_permanent,
-      range_km: @range_km,
-    })
-  }
-
-  milestones
-}
-
 // Tests the work that a change gave out, along with its site's name and its crew. Another round is
 // new work, even if its trip is the old one.
 fn State.all_new_work(self, before: State, rule: fn(Str, Crew, Assignment) -> Bool) -> Bool {
@@ -389,7 +333,7 @@ pub State is saved_state.Stored {
 
   // Notes each station that's gained or lost, whichever route did it.
   fn add_to_change(before: State, edit after: State, edit tx: Tx) {
-    milestones = after.milestones(before, tx.now)
+    milestones = history.milestones(before, after, tx.now)
     for milestone in milestones { after.history.insert(tx.new_id(), milestone) }
   }
 
