@@ -191,7 +191,7 @@ pub fn save_crew(edit state: State, name: Str, saved: Crew, is_extension: Bool, 
   // Nothing else is refused, and an extension never keeps a trip from expiring.
   claim if (old state).crews.row(name) is some(was)
       and (old state).assignment_of(name) is some((site, held)) {
-    is_over = not held.fits((old state).roads, site, was, now)
+    is_over = not trips.fits(held, (old state).roads, site, was, now)
     fails == (saved.cutoff > was.cutoff and not is_over and not is_extension)
       and state.assignments.row(site)?.is_expired == some(is_over)
   } else {
@@ -229,7 +229,8 @@ pub fn set_cutoff(
   // Only a crew whose trip would be extended keeps its own.
   claim every name in result {
     not is_extension and any site: Text {
-      (old state).assignments.row(site)?.crew == some(name) and (old state).is_working(site, now)
+      (old state).assignments.row(site)?.crew == some(name)
+        and trips.has_orders_to_install(old state, site, now)
     }
   }
 
@@ -265,7 +266,7 @@ pub fn set_cutoff(
   // Whatever it's called, it doesn't bring back a trip that no longer fits.
   claim every site: Text {
     if state.assignments.row(site) is some(held) {
-      held.is_expired == not (old state).is_working(site, now)
+      held.is_expired == not trips.has_orders_to_install(old state, site, now)
     }
   }
 

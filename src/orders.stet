@@ -3,9 +3,9 @@ import json { Json }
 import ./checks { Answers, Check }
 import ./dispatch { Idle }
 import ./routes { driving_time, is_drive, leg_time }
-import ./state { Assignment, Crew, Schedule, State }
+import ./state { Assignment, Crew, State }
 import ./travel { Planner, Trip }
-import ./trips
+import ./trips { Schedule }
 import ./visits { Report, Verdict }
 
 pub type Orders = install(Install) | turn_back(TurnBack) | go_home(GoHome)
@@ -46,7 +46,7 @@ spec fn Install.sets_out(self, state: State, from: Str, departs: Moment) -> Bool
 // Whether the route out is open, and each of its roads is allowed the longest time that it has had.
 spec fn Install.keeps_to(self, state: State, held: Assignment) -> Bool {
   (every i in 0..@route_out.size - 1 { leg_time(state.roads, @route_out, i) is not none })
-    and @arrives == held.trip.times.departs + 1m * held.minutes_out(state.roads)
+    and @arrives == held.trip.times.departs + 1m * trips.minutes_out(held, state.roads)
 }
 
 spec fn WayHome.leads(self, state: State, from: Str, crew: Crew) -> Bool {
@@ -109,7 +109,7 @@ pub fn current(state: State, crew_name: Str, crew: Crew, now: Moment) -> Orders?
 
   // A crew is turned back exactly when its trip doesn't fit.
   claim if state.assignment_of(crew_name) is some((site, held)) {
-    (result is some(:install(_))) == held.fits(state.roads, site, crew, now)
+    (result is some(:install(_))) == trips.fits(held, state.roads, site, crew, now)
   }
 
   claim if state.assignment_of(crew_name) is some((_, held)) and held.is_expired {
@@ -170,8 +170,13 @@ pub fn current(state: State, crew_name: Str, crew: Crew, now: Moment) -> Orders?
 
   turn_back = Orders.turn_back(TurnBack { site, way_home: home })
   way = home else return turn_back
-  Schedule { arrives, work_ends, leave_before } =
-    assignment.schedule(state.roads, crew.cutoff, u32(way.minutes), now) else return turn_back
+  Schedule { arrives, work_ends, leave_before } = trips.schedule(
+    assignment,
+    state.roads,
+    crew.cutoff,
+    u32(way.minutes),
+    now,
+  ) else return turn_back
 
   drive_and_work = work_ends - given.times.departs
   position = state.held_site(site).position

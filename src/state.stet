@@ -7,8 +7,9 @@ import ./checks { Answers, Check, Round }
 import ./coverage { Coverage, RangeKm, Summary }
 import ./geo { Position }
 import ./history
-import ./routes { driving_time, is_drive, leg_time }
+import ./routes { leg_time }
 import ./travel { DriveMinutes, Roads, Trip }
+import ./trips
 
 // How long a crew needs at a site, from parking to finishing its first checks.
 pub type WorkMinutes = Int where 30 <= it <= 1440
@@ -69,114 +70,6 @@ pub data Assignment {
 
 // A crew that has answered is at its site, so it has no more roads to drive on its way out.
 pub fn Assignment.has_answered(self) -> Bool { @answers != (Answers {}) }
-
-pub spec fn Assignment.is_route_open(self, roads: Roads) -> Bool {
-  every i in 0..@trip.route_out.size - 1 { leg_time(roads, @trip.route_out, i) is not none }
-}
-
-// The longest time that this road of the route out has had, counting today's.
-pub spec fn Assignment.leg(self, roads: Roads, i: Int) -> Int {
-  max(leg_time(roads, @trip.route_out, i) else 0, @longest_legs.get(i) else 0)
-}
-
-pub spec fn Assignment.minutes_out(self, roads: Roads) -> Int {
-  opaque
-
-  claim result >= @trip.times.minutes_out
-  claim if not @has_answered() {
-    today = driving_time(roads, @trip.route_out, 0, @trip.route_out.size - 1)
-    result >= today
-      and if @longest_legs.is_empty() { result == max(today, @trip.times.minutes_out) }
-  }
-
-  if @has_answered() { return @trip.times.minutes_out }
-  max(range_list(0, @trip.route_out.size - 1).sum(i => @leg(roads, i)), @trip.times.minutes_out)
-}
-
-// Whether the crew can get to its site, do the work, and be back in time by a drive this long.
-pub spec fn Assignment.has_time(
-  self,
-  roads: Roads,
-  cutoff: Moment,
-  minutes_home: Int,
-  now: Moment,
-) -> Bool {
-  minutes = @minutes_out(roads) + @trip.times.work_minutes
-  leaves = max(now.micros(), @trip.times.departs.micros() + 60_000_000 * minutes)
-  not @is_expired
-    and (@has_answered() or @is_route_open(roads))
-    and leaves + 60_000_000 * minutes_home < cutoff.micros()
-}
-
-// Whether some way home leaves time for the trip. If not, its orders are to turn back.
-pub spec fn Assignment.fits(self, roads: Roads, site: Str, crew: Crew, now: Moment) -> Bool {
-  opaque
-
-  claim if result {
-    not @is_expired and now < crew.cutoff and (@has_answered() or @is_route_open(roads))
-  }
-
-  any home: List<Text>, minutes: u32 {
-    is_drive(roads, home, site, crew.base, minutes) and @has_time(roads, crew.cutoff, minutes, now)
-  }
-}
-
-pub proof fn waiting_never_helps(
-  held: Assignment,
-  roads: Roads,
-  site: Text,
-  crew: Crew,
-  now: Moment,
-  later: Moment,
-) {
-  require now <= later
-  claim if held.fits(roads, site, crew, later) { held.fits(roads, site, crew, now) }
-}
-
-// The minutes to allow for each road on the route out, or none if one has closed. The crew could be
-// anywhere along it, so it can't take another route, or gain from a road that gets quicker.
-pub fn Assignment.legs_out(self, roads: Roads) -> List<DriveMinutes>? {
-  claim (result is not none) == @is_route_open(roads)
-  claim if result is some(legs) {
-    legs.size == max(@trip.route_out.size - 1, 0)
-      and every i, minutes in legs { minutes == @leg(roads, i) }
-  }
-
-  route = @trip.route_out
-  var legs = List<DriveMinutes>()
-  for i in 0..route.size - 1 {
-    today = try roads.get((route[i], route[i + 1]))
-    legs.push(max(today, @longest_legs.get(i) else today))
-  }
-
-  legs
-}
-
-pub data Schedule { arrives: Moment, work_ends: Moment, leave_before: Moment }
-
-// The trip's times by today's roads, or none if the crew has to turn back.
-pub fn Assignment.schedule(
-  self,
-  roads: Roads,
-  cutoff: Moment,
-  minutes_home: u32,
-  now: Moment,
-) -> Schedule? {
-  claim (result is not none) == @has_time(roads, cutoff, minutes_home, now)
-  claim if result is some(times) {
-    times.arrives == @trip.times.departs + 1m * @minutes_out(roads)
-      and times.work_ends == times.arrives + 1m * @trip.times.work_minutes
-      and times.leave_before == cutoff - 1m * minutes_home
-  }
-
-  if @is_expired { return none }
-  driven = if @has_answered() { 0 } else { (try @legs_out(roads)).sum(minutes => Int(minutes)) }
-  arrives = max(@trip.times.departs + 1m * driven, @trip.times.arrives())
-  work_ends = arrives + 1m * @trip.times.work_minutes
-  leave_before = cutoff - 1m * minutes_home
-  if max(now, work_ends) >= leave_before { return none }
-  Schedule { arrives, work_ends, leave_before }
-}
 
 pub data AssignmentIndexes { crew: store.Index<Text> }
 
@@ -300,13 +193,6 @@ pub fn State.assignment_of(self, crew: Str) -> (Text, Assignment)? {
   @assignments.find(it => it.crew, crew)
 }
 
-// Whether a crew has orders to install at this site.
-pub spec fn State.is_working(self, site: Str, now: Moment) -> Bool {
-  @assignments.row(site) is some(held)
-    and @crews.row(held.crew) is some(crew)
-    and held.fits(@roads, site, crew, now)
-}
-
 // Whether the crew could be there: it's a site, its base or an end of a recorded road.
 pub fn State.knows_place(self, crew: Crew, place: Str) -> Bool {
   @sites.has(place)
@@ -408,7 +294,8 @@ pub State is saved_state.Stored {
       // A trip that has been turned back stays turned back.
       proved require every site: Text {
         if before.assignments.row(site) is some(was) and before.crews.row(was.crew) is not none {
-          before.is_working(site, tx.now) or not after.is_working(site, tx.now)
+          trips.has_orders_to_install(before, site, tx.now)
+            or not trips.has_orders_to_install(after, site, tx.now)
         }
       }
 
@@ -417,7 +304,7 @@ pub State is saved_state.Stored {
         if assignments.row(site) is some(work)
             and before.assignments.row(site) is none
             and before.assignments.row(left)?.crew == some(work.crew) {
-          before.is_working(left, tx.now)
+          trips.has_orders_to_install(before, left, tx.now)
         }
       }
 
@@ -430,7 +317,7 @@ pub State is saved_state.Stored {
             and not held.has_answered() {
           held.trip == was.trip and every i in 0..held.trip.route_out.size - 1 {
             if leg_time(roads, held.trip.route_out, i) is some(today) {
-              held.leg(roads, i) == max(was.leg(before.roads, i), today)
+              trips.leg(held, roads, i) == max(trips.leg(was, before.roads, i), today)
             }
           }
         }
