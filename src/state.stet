@@ -1,15 +1,14 @@
-// The stored data, and the rules that every change to it has to pass.
+// The stored data, and the ways to look things up in it. Every change has to pass `State.rules`, at
+// the end of this file.
 import json { Json }
 import server/saved_state { Tx }
 import server/store
-import ./access
 import ./checks { Answers, Check, Round }
 import ./coverage { Coverage, RangeKm, Summary }
 import ./geo { Position }
 import ./history
-import ./routes { leg_time }
+import ./rules
 import ./travel { DriveMinutes, Roads, Trip }
-import ./trips
 
 // How long a crew needs at a site, from parking to finishing its first checks.
 pub type WorkMinutes = Int where 30 <= it <= 1440
@@ -204,16 +203,6 @@ pub fn State.held_site(self, name: Str) -> Site {
   @sites.get(name) else panic("a held site can't be deleted")
 }
 
-// Tests the work that a change gave out, along with its site's name and its crew. Another round is
-// new work, even if its trip is the old one.
-fn State.all_new_work(self, before: State, rule: fn(Str, Crew, Assignment) -> Bool) -> Bool {
-  @assignments.all_changes(before.assignments, (site, was, now) => {
-    work = now else return true
-    (was?.trip == some(work.trip) and was?.round == some(work.round))
-      or (@crews.get(work.crew) is some(crew) and rule(site, crew, work))
-  })
-}
-
 pub State is saved_state.Stored {
   keeps_members = true
 
@@ -224,183 +213,18 @@ pub State is saved_state.Stored {
   }
 
   fn rules(before: State, after: State, edit tx: Tx) {
-    // A new table won't compile until it's listed here.
-    State { sites, permanent, range_km, roads, aftershocks, crews, assignments, history: _ } = after
-
-    one_crew = assignments.all_changes(before.assignments, (_, was, now) => {
-      was is none or now is none or was?.crew == now?.crew
-    })
-
-    kept_one_crew = tx.keeps_rule("a site that one crew holds isn't given to another", one_crew)
-    proved require kept_one_crew
-
-    in_time = after.all_new_work(before, (_, crew, work) => {
-      work.trip.times.departs == tx.now and work.trip.times.ends_before(crew.cutoff)
-    })
-
-    kept_in_time = tx.keeps_rule("a trip ends before its crew's cutoff", in_time)
-    proved require kept_in_time
-
-    // A trip that allowed less would end in time only on paper.
-    time_to_work = after.all_new_work(before, (name, _, work) => {
-      allowed = Int(work.trip.times.work_minutes)
-      if work.round == 1 {
-        return sites.get(name) is some(site) and allowed == site.work_minutes
-      }
-
-      before.assignments.get(name)?.round == some(work.round - 1)
-        and allowed == checks.remedy_minutes
-    })
-
-    kept_time_to_work = tx.keeps_rule("a trip allows the time that its work takes", time_to_work)
-    proved require kept_time_to_work
-
-    to_open_site = after.all_new_work(before, (name, _, work) => {
-      work.round > 1 or sites.get(name)?.status is some(:open)
-    })
-
-    kept_to_open_site = tx.keeps_rule("a crew is only sent to an open site", to_open_site)
-    proved require kept_to_open_site
-
-    on_roads =
-      after.all_new_work(before, (site, crew, work) => work.trip.follows(roads, site, crew.base))
-    kept_on_roads = tx.keeps_rule("a trip's times are those of the recorded roads", on_roads)
-    proved require kept_on_roads
-
-    // Otherwise, yesterday's trip would fit in today's cutoff.
-    expires = crews.all_changes(before.crews, (name, was, now) => {
-      (_, held) = after.assignment_of(name) else return true
-      held.is_expired or now is none or was is not some(crew) or tx.now < crew.cutoff
-    })
-
-    kept_expires = tx.keeps_rule("a trip doesn't outlive a cutoff that has passed", expires)
-    proved require kept_expires
-
-    stays_expired = assignments.all_changes(before.assignments, (_, was, now) => {
-      was?.is_expired != some(true) or now?.is_expired != some(false)
-    })
-
-    nothing_follows = after.all_new_work(before, (_, _, work) => {
-      (_, held) = before.assignment_of(work.crew) else return true
-      not held.is_expired
-    })
-
-    kept_expired =
-      tx.keeps_rule("an expired trip leads to no more work", stays_expired and nothing_follows)
-    proved require kept_expired
+    rules.for_new_work(before, after, edit tx)
+    rules.for_expiry(before, after, edit tx)
+    rules.for_stations(before, after, edit tx)
+    rules.for_holds(before, after, edit tx)
+    rules.for_sizes(after, edit tx)
+    rules.for_access(before, after, edit tx)
 
     // These would have to time every trip again, so they're proved and never run.
     if not tx.skips_proof {
-      // A trip that has been turned back stays turned back.
-      proved require every site: Text {
-        if before.assignments.row(site) is some(was) and before.crews.row(was.crew) is not none {
-          trips.has_orders_to_install(before, site, tx.now)
-            or not trips.has_orders_to_install(after, site, tx.now)
-        }
-      }
-
-      // Nor is its crew sent on to another site.
-      proved require every site: Text, left: Text {
-        if assignments.row(site) is some(work)
-            and before.assignments.row(site) is none
-            and before.assignments.row(left)?.crew == some(work.crew) {
-          trips.has_orders_to_install(before, left, tx.now)
-        }
-      }
-
-      // A crew on its way out is allowed the longest time that each road has had.
-      proved require every site: Text {
-        if before.assignments.row(site) is some(was)
-            and assignments.row(site) is some(held)
-            and held.trip.times.departs != tx.now
-            and not held.is_expired
-            and not held.has_answered() {
-          held.trip == was.trip and every i in 0..held.trip.route_out.size - 1 {
-            if leg_time(roads, held.trip.route_out, i) is some(today) {
-              trips.leg(held, roads, i) == max(trips.leg(was, before.roads, i), today)
-            }
-          }
-        }
-      }
+      proved require rules.keeps_turned_back(before, after, tx.now)
+      proved require rules.sends_on_only_unexpired(before, after, tx.now)
+      proved require rules.keeps_longest_times(before, after, tx.now)
     }
-
-    // A station that was moved would count at a spot that nobody has checked.
-    checked_there = sites.all_changes(before.sites, (name, was, now) => {
-      site = now else return true
-      site.status is not :installed(_)
-        or (was?.position == some(site.position)
-          and (was?.status == some(site.status) or before.assignments.has(name)))
-    })
-
-    kept_checked_there = tx.keeps_rule("a station is where its crew checked it", checked_there)
-    proved require kept_checked_there
-
-    stays_put = permanent.all_changes(before.permanent, (_, was, now) => {
-      now is none or was?.is_counted() != some(true) or was?.position == now?.position
-    })
-
-    tx.guard_rule("a permanent station that counts isn't moved", stays_put)
-
-    // The history gives a station of either kind by its name.
-    names_apart = sites.all_changes(
-      before.sites,
-      (name, _, now) => now is none or not permanent.has(name),
-    )
-      and permanent.all_changes(
-        before.permanent,
-        (name, _, now) => now is none or not sites.has(name),
-      )
-    tx.guard_rule("a site and a permanent station don't share a name", names_apart)
-
-    site_stays = sites.all_changes(before.sites, (name, _, _) => not assignments.has(name))
-    tx.guard_rule("a held site stays as it is", site_stays, message: "A crew holds that site.")
-
-    crew_stays = crews.all_changes(before.crews, (name, _, crew) => {
-      crew is not none or after.assignment_of(name) is none
-    })
-
-    tx.guard_rule("a crew that's out stays", crew_stays, message: "That crew holds a site.")
-
-    by_own_crew = assignments.all_changes(before.assignments, (_, was, now) => {
-      crews.get(now?.crew else was?.crew else "") is some(crew) and access.speaks_for(tx, crew)
-    })
-
-    tx.guard_rule("only a crew's people or a coordinator speak for it", by_own_crew)
-
-    // These keep the choice of a site quick enough to make inside one change.
-    tx.guard_rule("few enough sites", sites.size() <= 500, message: "The limit is 500 sites.")
-    tx.guard_rule(
-      "few enough permanent stations",
-      permanent.size() <= max_permanent,
-      message: "The limit is 200 permanent stations.",
-    )
-
-    tx.guard_rule(
-      "few enough roads",
-      roads.size() <= 10_000,
-      message: "The limit is 10,000 road times, counting each direction.",
-    )
-
-    // A crew's people change nothing but their assignment, and the status of the site that it's
-    // for.
-    is_fieldwork = roads.all_changes(before.roads, (_, _, _) => false)
-      and aftershocks.all_changes(before.aftershocks, (_, _, _) => false)
-      and crews.all_changes(before.crews, (_, _, _) => false)
-      and sites.all_changes(before.sites, (name, was, now) => {
-        before.assignments.has(name)
-          and now is some(site)
-          and was?.position == some(site.position)
-          and was?.work_minutes == some(site.work_minutes)
-      })
-
-    by_coordinator = tx.role >= access.coordinator_role or is_fieldwork
-    tx.guard_rule("only a coordinator enters sites, roads, aftershocks and crews", by_coordinator)
-
-    is_untouched =
-      permanent.all_changes(before.permanent, (_, _, _) => false) and range_km == before.range_km
-    tx.guard_rule(
-      "only a coordinator changes permanent stations or the range",
-      tx.role >= access.coordinator_role or is_untouched,
-    )
   }
 }
