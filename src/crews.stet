@@ -8,6 +8,7 @@ import ./dispatch
 import ./limits
 import ./names { Name }
 import ./state { Crew, State, database }
+import ./cutoffs
 
 pub fn add_routes(edit router: http.Router<Text>) {
   router.read("GET /crews", list)
@@ -55,7 +56,7 @@ fn save(
     }
 
     saved = Crew { base: entry.base, cutoff: entry.cutoff, member_ids }
-    dispatch.save_crew(edit state, name, saved, entry.is_extension, tx.now)
+    cutoffs.save_crew(edit state, name, saved, entry.is_extension, tx.now)
     http.json_of(200, view(name, saved, tx.members))
   })
 }
@@ -65,7 +66,7 @@ data CutoffReply is Json { crews: List<CrewView>, kept: List<Text> }
 
 fn set_cutoff(caller: Staff<Text>, request: Request, entry: CutoffEntry) -> Response {
   database.write(request, caller, (state, tx) => {
-    kept = dispatch.set_cutoff(edit state, entry.cutoff, entry.is_extension, tx.now)
+    kept = cutoffs.set_cutoff(edit state, entry.cutoff, entry.is_extension, tx.now)
     http.json_of(200, CutoffReply { crews: view_all(state, tx.members).crews, kept })
   })
 }

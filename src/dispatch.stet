@@ -3,7 +3,6 @@ import error
 import ./coverage { Candidate, Coverage, count_in_range, is_in_range, total_gap }
 import ./state { Assignment, Crew, State }
 import ./travel { Planner, Shift }
-import ./trips
 
 pub fn planner_for(state: State, crew: Crew, origin: Str, departs: Moment) -> Planner {
   claim identical(result.roads(), state.roads)
@@ -168,145 +167,4 @@ pub fn assign(edit state: State, crew_name: Str, origin: Str, now: Moment) -> Id
   trip = planner.trip(chosen.name, u32(site.work_minutes)) else panic("a candidate is in reach")
   state.assignments.insert(chosen.name, Assignment { crew: crew_name, trip })
   none
-}
-
-// Whether this cutoff would give the crew longer for a trip that hasn't expired.
-fn would_extend(state: State, name: Str, cutoff: Moment) -> Bool {
-  state.crews.get(name) is some(crew)
-    and cutoff > crew.cutoff
-    and state.assignment_of(name) is some((_, held))
-    and not held.is_expired
-}
-
-// Adds a crew, or replaces one that may be out.
-pub fn save_crew(edit state: State, name: Str, saved: Crew, is_extension: Bool, now: Moment) {
-  // A trip never gains time from a later cutoff, unless that was called an extension.
-  claim if (old state).crews.row(name) is some(was)
-      and (old state).assignment_of(name) is some((site, _))
-      and not is_extension {
-    (state.crews.row(name) is some(crew) and crew.cutoff <= was.cutoff)
-      or state.assignments.row(site)?.is_expired == some(true)
-  }
-
-  // Nothing else is refused, and an extension never keeps a trip from expiring.
-  claim if (old state).crews.row(name) is some(was)
-      and (old state).assignment_of(name) is some((site, held)) {
-    is_over = not trips.fits(held, (old state).roads, site, was, now)
-    fails == (saved.cutoff > was.cutoff and not is_over and not is_extension)
-      and state.assignments.row(site)?.is_expired == some(is_over)
-  } else {
-    succeeds
-  }
-
-  claim if succeeds { state.crews.row(name) == some(saved) } else { identical(state, old state) }
-
-  if state.assignment_of(name) is some((site, _)) { trips.note_expiry(edit state, site, now) }
-  if not is_extension and would_extend(state, name, saved.cutoff) {
-    fail error.conflict(
-      `The crew is out, so a later cutoff would extend its trip. To do that, send "is_extension":true.`,
-      code: "crew_is_out",
-    )
-  }
-
-  state.crews.put(name, saved)
-}
-
-// Gives every crew this cutoff, apart from those that couldn't be saved with it. Returns their
-// names, in order.
-pub fn set_cutoff(
-  edit state: State,
-  cutoff: Moment,
-  is_extension: Bool,
-  now: Moment,
-) -> List<Text> {
-  // Every other crew gets the cutoff, and they all keep their bases and people.
-  claim every name: Text {
-    state.crews.row(name) == (old state).crews.row(name).map(was => {
-      if result.has(name) { was } else { Crew { ..was, cutoff } }
-    })
-  }
-
-  // Only a crew whose trip would be extended keeps its own.
-  claim every name in result {
-    not is_extension and any site: Text {
-      (old state).assignments.row(site)?.crew == some(name)
-        and trips.has_orders_to_install(old state, site, now)
-    }
-  }
-
-  claim every name in result {
-    (old state).crews.row(name) is some(was) and was.cutoff < cutoff
-  }
-
-  // No crew is left with a later one, so it can always be brought forward.
-  claim every name: Text {
-    if state.crews.row(name) is some(crew) { crew.cutoff <= cutoff }
-  }
-
-  // Each site is held as it was, with its crew, trip and answers, though the trip may have expired.
-  claim every site: Text {
-    if (old state).assignments.row(site) is some(held) {
-      state.assignments.row(site) is some(kept)
-        and (kept == held or kept == Assignment { ..held, is_expired: true })
-    } else {
-      state.assignments.row(site) is none
-    }
-  }
-
-  // A trip never gains time from a later cutoff, unless that was called an extension.
-  claim every name: Text {
-    if (old state).crews.row(name) is some(was)
-        and (old state).assignment_of(name) is some((site, _))
-        and not is_extension {
-      (state.crews.row(name) is some(crew) and crew.cutoff <= was.cutoff)
-        or state.assignments.row(site)?.is_expired == some(true)
-    }
-  }
-
-  // Whatever it's called, it doesn't bring back a trip that no longer fits.
-  claim every site: Text {
-    if state.assignments.row(site) is some(held) {
-      held.is_expired == not trips.has_orders_to_install(old state, site, now)
-    }
-  }
-
-  // Nor does it outlive a cutoff that has passed, whatever this is called.
-  claim every site: Text {
-    if state.assignments.row(site) is some(held)
-        and (old state).crews.row(held.crew) is some(was)
-        and now >= was.cutoff {
-      held.is_expired
-    }
-  }
-
-  trips.note_expiries(edit state, now)
-  crews = state.crews.all().to_list()
-  var kept = List<Text>()
-  for done, (name, crew) in crews {
-    invariant every i in done..crews.size { state.crews.row(crews[i].0) == some(crews[i].1) }
-    invariant every i in 0..done {
-      state.crews.row(crews[i].0)
-        == some(if kept.has(crews[i].0) { crews[i].1 } else { Crew { ..crews[i].1, cutoff } })
-    }
-
-    invariant every other in kept {
-      any i in 0..done { crews[i].0 == other }
-    }
-
-    invariant every i in 0..done {
-      kept.has(crews[i].0)
-        == (not is_extension
-          and cutoff > crews[i].1.cutoff
-          and state.assignment_of(crews[i].0) is some((_, held))
-          and not held.is_expired)
-    }
-
-    if not is_extension and would_extend(state, name, cutoff) {
-      kept.push(name)
-    } else {
-      state.crews.put(name, Crew { ..crew, cutoff })
-    }
-  }
-
-  kept
 }
