@@ -3,12 +3,9 @@ import error
 import ./state { Assignment, Crew, State }
 import ./trips
 
-// Whether this cutoff would give the crew longer for a trip that hasn't expired.
-fn would_extend(state: State, name: Str, cutoff: Moment) -> Bool {
-  state.crews.get(name) is some(crew)
-    and cutoff > crew.cutoff
-    and state.assignment_of(name) is some((_, held))
-    and not held.is_expired
+// Whether this cutoff would give the crew longer for a trip that it still has orders for.
+fn would_extend(crew: Crew, has_orders: Bool, cutoff: Moment) -> Bool {
+  has_orders and cutoff > crew.cutoff
 }
 
 // Adds a crew, or replaces one that may be out.
@@ -33,8 +30,10 @@ pub fn save_crew(edit state: State, name: Str, saved: Crew, is_extension: Bool, 
 
   claim if succeeds { state.crews.row(name) == some(saved) } else { identical(state, old state) }
 
-  if state.assignment_of(name) is some((site, _)) { trips.note_expiry(edit state, site, now) }
-  if not is_extension and would_extend(state, name, saved.cutoff) {
+  has_orders = trips.note_expiry(edit state, name, now)
+  if not is_extension
+      and state.crews.get(name) is some(was)
+      and would_extend(was, has_orders, saved.cutoff) {
     fail error.conflict(
       `The crew is out, so a later cutoff would extend its trip. To do that, send "is_extension":true.`,
       code: "crew_is_out",
@@ -112,7 +111,7 @@ pub fn set_cutoff(
     }
   }
 
-  trips.note_expiries(edit state, now)
+  with_orders = trips.note_expiries(edit state, now)
   crews = state.crews.all().to_list()
   var kept = List<Text>()
   for done, (name, crew) in crews {
@@ -128,13 +127,10 @@ pub fn set_cutoff(
 
     invariant every i in 0..done {
       kept.has(crews[i].0)
-        == (not is_extension
-          and cutoff > crews[i].1.cutoff
-          and state.assignment_of(crews[i].0) is some((_, held))
-          and not held.is_expired)
+        == (not is_extension and would_extend(crews[i].1, with_orders.has(crews[i].0), cutoff))
     }
 
-    if not is_extension and would_extend(state, name, cutoff) {
+    if not is_extension and would_extend(crew, with_orders.has(name), cutoff) {
       kept.push(name)
     } else {
       state.crews.put(name, Crew { ..crew, cutoff })

@@ -251,15 +251,13 @@ pub fn after_report(
     }
   }
 
-  trips.note_expiry(edit state, sent.site, now)
-  is_expired = state.assignments.get(sent.site)?.is_expired == some(true)
   outcome = visits.report(edit state, crew_name, crew, sent, now)
   next = if outcome.verdict is :incomplete | :remedy {
     standing = current(state, crew_name, crew, now) else panic("the crew still holds its site")
     prove identical(state.roads, (old state).roads)
     prove if outcome.verdict is :remedy { state.assignment_of(crew_name)?.0 == some(sent.site) }
     standing
-  } else if is_expired {
+  } else if outcome.had_expired {
     go_home(state, crew, sent.place(), now, :trip_expired)
   } else {
     send_on(edit state, crew_name, crew, sent.place(), now)

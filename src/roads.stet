@@ -37,7 +37,7 @@ data RoadEntries is Json { roads: List<RoadEntry> }
 // A later entry replaces an earlier one's time.
 fn record(caller: Staff<Text>, request: Request, entries: RoadEntries) -> Response {
   database.write(request, caller, (state, tx) => {
-    trips.note_expiries(edit state, tx.now)
+    _ = trips.note_expiries(edit state, tx.now)
     trips.note_longest_legs(edit state)
     for road in entries.roads {
       state.roads.put((road.from, road.to), road.minutes)

@@ -59,7 +59,7 @@ pub data Assignment {
   answers: Answers = Answers {},  // this round's, so far
 
   // The crew has been turned back, so it could be anywhere. A trip may be over before this is
-  // saved, so call a function in trips.stet before relying on it.
+  // saved, so ask `trips.has_expired`.
   is_expired: Bool = false,
 
   // The longest time that each road on the route out has had, up to the last change of road times.

@@ -1,7 +1,9 @@
 // A trip that's under way: its times by today's roads, and whether it has expired.
 //
 // A trip expires as soon as its orders would say to turn back. Time alone never undoes that, and
-// nor does closing a road, so it's only saved just before a change that could.
+// nor does closing a road, so it's only saved by a change that could: new road times, a crew's new
+// base or cutoff, or an answer. Until then `Assignment.is_expired` is out of date. So ask
+// `has_expired`, or use the result of `note_expiry` or `note_expiries`.
 import ./routes { RoadMap, Routes, driving_time, is_drive, leg_time }
 import ./state { Assignment, Crew, State }
 import ./travel { DriveMinutes, Roads }
@@ -226,10 +228,25 @@ fn has_run_out(
   schedule(held, state.roads, crew.cutoff, u32(minutes_home), now) is none
 }
 
-fn expire_if_over(edit state: State, map: Frozen<RoadMap>, site: Str, now: Moment) {
+// Whether the trip to this site is over by now, even if that hasn't been saved yet.
+pub fn has_expired(state: State, site: Str, held: Assignment, now: Moment) -> Bool {
+  proved require state.assignments.row(site) == some(held)
+  claim result == not has_orders_to_install(state, site, now)
+
+  held.is_expired or has_run_out(state, map_for(state), site, held, now)
+}
+
+// Returns the site's crew if it still has orders to install.
+fn expire_if_over(edit state: State, map: Frozen<RoadMap>, site: Str, now: Moment) -> Text? {
   proved require identical(map.roads, state.roads)
   claim state.assignments.row(site) == noted(old state, site, now)
   claim state.assignments.differs_only_at((old state).assignments, site)
+  claim result
+    == if has_orders_to_install(old state, site, now) {
+      (old state).assignments.row(site)?.crew
+    } else {
+      none
+    }
 
   is_over = state.assignments.read(
     site,
@@ -240,19 +257,29 @@ fn expire_if_over(edit state: State, map: Frozen<RoadMap>, site: Str, now: Momen
   if is_over == some(true) {
     _ = state.assignments.update(site, held => { held.is_expired = true })
   }
+
+  try state.assignments.read(site, held => if held.is_expired { none } else { some(held.crew) })
 }
 
-// Saves the expiry of the trip to this site, if there's one that's over.
-pub fn note_expiry(edit state: State, site: Str, now: Moment) {
-  expire_if_over(edit state, map_for(state), site, now)
+// Saves the expiry of this crew's trip, if it's over. Returns whether it has orders to install.
+pub fn note_expiry(edit state: State, crew: Str, now: Moment) -> Bool {
+  (site, _) = state.assignment_of(crew) else return false
+  expire_if_over(edit state, map_for(state), site, now) is not none
 }
 
-// The same, for every site.
-pub fn note_expiries(edit state: State, now: Moment) {
+// The same, for every crew. Returns those that have orders to install.
+pub fn note_expiries(edit state: State, now: Moment) -> Set<Text> {
   claim every site: Text { state.assignments.row(site) == noted(old state, site, now) }
+  claim every crew: Text {
+    result.has(crew) == any site: Text {
+      (old state).assignments.row(site)?.crew == some(crew)
+        and has_orders_to_install(old state, site, now)
+    }
+  }
 
   sites = state.assignments.all().keys()
-  if sites.is_empty() { return }
+  var with_orders = Set<Text>()
+  if sites.is_empty() { return with_orders }
 
   // Making the map takes far longer than searching it, so the crews share one.
   map = map_for(state)
@@ -266,6 +293,15 @@ pub fn note_expiries(edit state: State, now: Moment) {
         }
     }
 
-    expire_if_over(edit state, map, site, now)
+    invariant every crew: Text {
+      with_orders.has(crew) == any other in sites[..done] {
+        (old state).assignments.row(other)?.crew == some(crew)
+          and has_orders_to_install(old state, other, now)
+      }
+    }
+
+    if expire_if_over(edit state, map, site, now) is some(crew) { with_orders.add(crew) }
   }
+
+  with_orders
 }

@@ -4,12 +4,16 @@ import json { Json }
 import ./checks { Answers, Check, Round }
 import ./dispatch
 import ./state { Assignment, Crew, State, Station, Status, Visit }
+import ./trips
 
 // The first two keep the crew at its site. The others end its visit.
 pub type Verdict = incomplete | remedy | installed | rejected | out_of_time
 
-// `poor` lists the checks that are behind a remedy, a rejection or a lack of time.
-pub data Outcome { verdict: Verdict, poor: List<Check> = [] }
+pub data Outcome {
+  verdict: Verdict,
+  poor: List<Check> = [],  // the checks that are behind a remedy, a rejection or a lack of time
+  had_expired: Bool,       // whether the trip was already over, so that no work may follow
+}
 
 // The site and the round show which questions were answered. Without them, a report that was sent
 // twice would count as a failed remedy, or pass the crew's next site unseen. `at` is where
@@ -53,6 +57,20 @@ pub fn report(edit state: State, crew_name: Str, crew: Crew, sent: Report, now: 
     other == sent.site or state.sites.row(other) == (old state).sites.row(other)
   }
 
+  // A trip that has expired gets no remedy, and stays expired if its crew keeps the site.
+  claim if succeeds and (old state).assignments.row(sent.site) is some(held) {
+    answers = held.answers.updated_by(sent.answers)
+    result.had_expired == not trips.has_orders_to_install(old state, sent.site, now)
+      and match result.verdict {
+        :incomplete => state.assignments.row(sent.site)
+          == some(Assignment { ..held, answers, is_expired: result.had_expired })
+        :remedy => not result.had_expired
+        else => state.assignments.row(sent.site) is none
+      }
+  }
+
+  claim state.assignments.differs_only_at((old state).assignments, sent.site)
+
   // No answer outlasts a remedy.
   claim if succeeds and result.verdict is :remedy {
     state.assignments.row(sent.site)?.answers == some(Answers {})
@@ -76,16 +94,17 @@ pub fn report(edit state: State, crew_name: Str, crew: Crew, sent: Report, now: 
     fail error.conflict("Those answers are for another round.", code: "wrong_round")
   }
 
+  had_expired = trips.has_expired(state, site, held, now)
   answers = held.answers.updated_by(sent.answers)
   visit = Visit { crew: crew_name, time: now, answers }
   match checks.judge(answers, held.round) {
     :pass => {
       end_visit(edit state, site, :installed(Station { visit }))
-      Outcome { verdict: :installed }
+      Outcome { verdict: :installed, had_expired }
     }
     :reject(poor) => {
       end_visit(edit state, site, :rejected(visit))
-      Outcome { verdict: :rejected, poor }
+      Outcome { verdict: :rejected, poor, had_expired }
     }
     :ask(_) => {
       // A saved answer shows that the crew is at its site, so its orders would skip the drive back.
@@ -96,22 +115,23 @@ pub fn report(edit state: State, crew_name: Str, crew: Crew, sent: Report, now: 
         )
       }
 
-      state.assignments.put(site, Assignment { ..held, answers })
-      Outcome { verdict: :incomplete }
+      // The route out no longer counts once there's an answer, which mustn't bring the trip back.
+      state.assignments.put(site, Assignment { ..held, answers, is_expired: had_expired })
+      Outcome { verdict: :incomplete, had_expired }
     }
     :remedy(poor) => {
       // A remedy is more work, so it has to leave time to get home like any other.
       planner = dispatch.planner_for(state, crew, sent.place(), now)
-      possible = if held.is_expired { none } else { planner.trip(site, checks.remedy_minutes) }
+      possible = if had_expired { none } else { planner.trip(site, checks.remedy_minutes) }
       trip = possible else {
         end_visit(edit state, site, :open)
-        return Outcome { verdict: :out_of_time, poor }
+        return Outcome { verdict: :out_of_time, poor, had_expired }
       }
 
       // Moving the sensor or the panel can spoil what was good, so no answer carries over.
       next_round = Assignment { crew: crew_name, trip, round: held.round + 1, remedies: poor }
       state.assignments.put(site, next_round)
-      Outcome { verdict: :remedy, poor }
+      Outcome { verdict: :remedy, poor, had_expired }
     }
   }
 }
