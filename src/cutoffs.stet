@@ -1,6 +1,6 @@
 // Saving a crew, or a cutoff for all of them, while some may be out.
 import error
-import ./state { Assignment, Crew, State }
+import ./state { Crew, State }
 import ./trips
 
 // Whether this cutoff would give the crew longer for a trip that it still has orders for.
@@ -60,29 +60,18 @@ pub fn set_cutoff(
 
   // Only a crew whose trip would be extended keeps its own.
   claim every name in result {
-    not is_extension and any site: Text {
-      (old state).assignments.row(site)?.crew == some(name)
-        and trips.has_orders_to_install(old state, site, now)
-    }
-  }
-
-  claim every name in result {
-    (old state).crews.row(name) is some(was) and was.cutoff < cutoff
+    not is_extension
+      and (old state).crews.row(name) is some(was)
+      and was.cutoff < cutoff
+      and any site: Text {
+        (old state).assignments.row(site)?.crew == some(name)
+          and trips.has_orders_to_install(old state, site, now)
+      }
   }
 
   // No crew is left with a later one, so it can always be brought forward.
   claim every name: Text {
     if state.crews.row(name) is some(crew) { crew.cutoff <= cutoff }
-  }
-
-  // Each site is held as it was, with its crew, trip and answers, though the trip may have expired.
-  claim every site: Text {
-    if (old state).assignments.row(site) is some(held) {
-      state.assignments.row(site) is some(kept)
-        and (kept == held or kept == Assignment { ..held, is_expired: true })
-    } else {
-      state.assignments.row(site) is none
-    }
   }
 
   // A trip never gains time from a later cutoff, unless that was called an extension.
@@ -95,20 +84,10 @@ pub fn set_cutoff(
     }
   }
 
-  // Whatever it's called, it doesn't bring back a trip that no longer fits.
+  // Each site is held as it was, with its crew, trip and answers. Just the trips that were over
+  // are saved as expired, so whatever this is called, it brings none of them back.
   claim every site: Text {
-    if state.assignments.row(site) is some(held) {
-      held.is_expired == not trips.has_orders_to_install(old state, site, now)
-    }
-  }
-
-  // Nor does it outlive a cutoff that has passed, whatever this is called.
-  claim every site: Text {
-    if state.assignments.row(site) is some(held)
-        and (old state).crews.row(held.crew) is some(was)
-        and now >= was.cutoff {
-      held.is_expired
-    }
+    state.assignments.row(site) == trips.noted(old state, site, now)
   }
 
   with_orders = trips.note_expiries(edit state, now)

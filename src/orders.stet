@@ -76,6 +76,58 @@ fn way_home(planner: Planner, from: Str) -> WayHome? {
 // The orders of a crew that holds a site. The trip is timed again each time, since the roads or
 // the cutoff may have changed, or the crew may be running late.
 pub fn current(state: State, crew_name: Str, crew: Crew, now: Moment) -> Orders? {
+  // They're for the site that the crew holds, and their routes and times are on today's roads.
+  claim (result is none) == (state.assignment_of(crew_name) is none)
+  claim if state.assignment_of(crew_name) is some((site, held)) {
+    match result {
+      some(:install(orders)) => orders.site == site
+        and orders.round == held.round
+        and orders.keeps_to(state, held)
+        and orders.work_ends == orders.arrives + 1m * held.trip.times.work_minutes
+        and orders.way_home.leads(state, site, crew)
+      some(:turn_back(orders)) =>
+        orders.site == site and (orders.way_home is not some(way) or way.leads(state, site, crew))
+      else => false
+    }
+  }
+
+  // Orders never count on driving that the crew wasn't told to do.
+  claim if state.assignment_of(crew_name) is some((site, held))
+      and result is some(:install(orders)) {
+    orders.arrives >= held.trip.times.arrives()
+      and if held.answers == (Answers {}) {
+        orders.route_out == held.trip.route_out
+      } else {
+        orders.route_out == [site]
+      }
+  }
+
+  // A crew is turned back exactly when its trip doesn't fit.
+  claim if state.assignment_of(crew_name) is some((site, held)) {
+    (result is some(:install(_))) == trips.fits(held, state.roads, site, crew, now)
+  }
+
+  // Only its way home can turn back a crew that has answered from its site.
+  claim if state.assignment_of(crew_name) is some((_, held))
+      and held.answers != (Answers {})
+      and not held.is_expired
+      and result is some(:turn_back(orders))
+      and orders.way_home is some(way) {
+    max(now, held.trip.times.work_ends()) + 1m * way.minutes >= crew.cutoff
+  }
+
+  // A trip that has just been given is ordered as it was planned.
+  claim if state.assignment_of(crew_name) is some((site, held))
+      and not held.is_expired
+      and held.answers == (Answers {})
+      and held.longest_legs.is_empty()
+      and held.trip.times.departs == now
+      and held.trip.times.ends_before(crew.cutoff)
+      and held.trip.follows(state.roads, site, crew.base) {
+    result is some(:install(orders)) and orders.arrives == held.trip.times.arrives()
+  }
+
+  // A crew that leaves its site when its orders say to is back before its cutoff.
   claim if result is some(:install(orders)) {
     now < orders.leave_before
       and orders.work_ends < orders.leave_before
@@ -104,61 +156,6 @@ pub fn current(state: State, crew_name: Str, crew: Crew, now: Moment) -> Orders?
           == crew.cutoff - 1m * orders.way_home.minutes - orders.work_ends
     } else {
       orders.route_out == [site]
-    }
-  }
-
-  // A crew is turned back exactly when its trip doesn't fit.
-  claim if state.assignment_of(crew_name) is some((site, held)) {
-    (result is some(:install(_))) == trips.fits(held, state.roads, site, crew, now)
-  }
-
-  claim if state.assignment_of(crew_name) is some((_, held)) and held.is_expired {
-    result is some(:turn_back(_))
-  }
-
-  // Only its way home can turn back a crew that has answered from its site.
-  claim if state.assignment_of(crew_name) is some((_, held))
-      and held.answers != (Answers {})
-      and not held.is_expired
-      and result is some(:turn_back(orders))
-      and orders.way_home is some(way) {
-    max(now, held.trip.times.work_ends()) + 1m * way.minutes >= crew.cutoff
-  }
-
-  // Orders never count on driving that the crew wasn't told to do.
-  claim if state.assignment_of(crew_name) is some((site, held))
-      and result is some(:install(orders)) {
-    orders.arrives >= held.trip.times.arrives()
-      and if held.answers == (Answers {}) {
-        orders.route_out == held.trip.route_out
-      } else {
-        orders.route_out == [site]
-      }
-  }
-
-  // A trip that has just been given is ordered as it was planned.
-  claim if state.assignment_of(crew_name) is some((site, held))
-      and not held.is_expired
-      and held.answers == (Answers {})
-      and held.longest_legs.is_empty()
-      and held.trip.times.departs == now
-      and held.trip.times.ends_before(crew.cutoff)
-      and held.trip.follows(state.roads, site, crew.base) {
-    result is some(:install(orders)) and orders.arrives == held.trip.times.arrives()
-  }
-
-  // They're for the site that the crew holds, and their routes and times are on today's roads.
-  claim (result is none) == (state.assignment_of(crew_name) is none)
-  claim if state.assignment_of(crew_name) is some((site, held)) {
-    match result {
-      some(:install(orders)) => orders.site == site
-        and orders.round == held.round
-        and orders.keeps_to(state, held)
-        and orders.work_ends == orders.arrives + 1m * held.trip.times.work_minutes
-        and orders.way_home.leads(state, site, crew)
-      some(:turn_back(orders)) =>
-        orders.site == site and (orders.way_home is not some(way) or way.leads(state, site, crew))
-      else => false
     }
   }
 
