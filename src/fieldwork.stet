@@ -4,6 +4,7 @@ import json { Json }
 import server/http { Request, Response, SignedIn }
 import server/verbs { Verbs }
 import ./access
+import ./limits
 import ./names { Name }
 import ./orders { Orders }
 import ./state { database }
@@ -13,8 +14,7 @@ pub fn add_routes(edit router: http.Router<Text>) {
   router.read("GET /crews/:crew/orders", show_orders)
   router.write("POST /crews/:crew/release", give_up)
 
-  // These choose a site, which at the limits could pass the usual 250 ms on a slow machine.
-  router.with(http.Options { cpu: 1s }, group => {
+  router.with(limits.for_choosing_a_site, group => {
     group.write("POST /crews/:crew/dispatch", send_out)
     group.write("POST /crews/:crew/checks", report_checks)
   })

@@ -44,7 +44,7 @@ fn main() {
   host = settings.host("HOST") else "127.0.0.1"
   port = settings.port("PORT") else 8080
   http_config = http.Config {
-    max_body: 65_536,
+    max_body: limits.max_body,
     staff_role: access.coordinator_role,
     logged_params: ["site", "from", "to", "id", "crew", "station"],
   }

@@ -5,18 +5,14 @@ import server/http { Request, Response, SignedIn, Staff }
 import server/verbs { Verbs }
 import ./checks { Answers }
 import ./geo { Latitude, Longitude, Position }
+import ./limits
 import ./names { Name }
-import ./state { database, max_permanent, PermanentStation }
+import ./state { database, PermanentStation }
 
 pub fn add_routes(edit router: http.Router<Text>) {
   router.read("GET /permanent", list)
   router.write("DELETE /permanent/:station", delete)
-
-  // One request may carry every station, which takes over 64 KiB if its JSON is indented. Their
-  // entries in the history could pass the usual 250 ms.
-  router.with(http.Options { max_body: 262_144, cpu: 1s }, group => {
-    group.write("POST /permanent", record)
-  })
+  router.with(limits.for_every_permanent, group => group.write("POST /permanent", record))
 }
 
 data StationView { name: Text, latitude: F64, longitude: F64, answers: Answers, is_counted: Bool }
@@ -65,8 +61,8 @@ fn record(caller: Staff<Text>, request: Request, entries: StationEntries) -> Res
     }
 
     // The rule on this comes after the history, which could take too long for so many.
-    if state.permanent.size() > max_permanent {
-      fail error.conflict("The limit is 200 permanent stations.")
+    if state.permanent.size() > limits.max_permanent {
+      fail error.conflict("{limits.too_many_permanent}")
     }
 
     http.empty(204)

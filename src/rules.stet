@@ -3,8 +3,9 @@
 import server/saved_state { Tx }
 import ./access
 import ./checks
+import ./limits
 import ./routes { leg_time }
-import ./state { Assignment, Crew, State, max_permanent }
+import ./state { Assignment, Crew, State }
 import ./trips
 
 // Tests the work that a change gave out, along with its site's name and its crew. Another round is
@@ -129,20 +130,15 @@ pub inline fn for_holds(before: State, after: State, edit tx: Tx) {
   tx.guard_rule("a crew that's out stays", crew_stays, message: "That crew holds a site.")
 }
 
-// These keep the choice of a site quick enough to make inside one change.
 pub inline fn for_sizes(after: State, edit tx: Tx) {
-  tx.guard_rule("few enough sites", after.sites.size() <= 500, message: "The limit is 500 sites.")
-  tx.guard_rule(
-    "few enough permanent stations",
-    after.permanent.size() <= max_permanent,
-    message: "The limit is 200 permanent stations.",
-  )
+  few_sites = after.sites.size() <= limits.max_sites
+  tx.guard_rule("few enough sites", few_sites, message: limits.too_many_sites)
 
-  tx.guard_rule(
-    "few enough roads",
-    after.roads.size() <= 10_000,
-    message: "The limit is 10,000 road times, counting each direction.",
-  )
+  few_permanent = after.permanent.size() <= limits.max_permanent
+  tx.guard_rule("few enough permanent stations", few_permanent, message: limits.too_many_permanent)
+
+  few_roads = after.roads.size() <= limits.max_road_times
+  tx.guard_rule("few enough roads", few_roads, message: limits.too_many_road_times)
 }
 
 pub inline fn for_access(before: State, after: State, edit tx: Tx) {

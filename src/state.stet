@@ -36,8 +36,6 @@ pub data PermanentStation {
   order: Int = 0,  // its place in the request that last sent it, which the history follows
 }
 
-pub const max_permanent = 200
-
 pub fn PermanentStation.is_counted(self) -> Bool { @answers.all_pass() }
 
 pub data Aftershock { time: Moment, position: Position }

@@ -42,3 +42,13 @@ test "whatever is in a new name, it's either saved as it is or explained" {
     expect cora.get("/{kind}").int_at("{kind}.size") == 0
   })
 }
+
+test "a bad name gets the same explanation in a path as in a body" {
+  with_server(() => {
+    cora = log_in("cora")
+    explanation = "must be 1 to 64 letters, digits, dashes or underscores"
+    expect put_site(cora, "a%20b", 1.0, 2.0).text_at("message") == "site: {explanation}"
+    expect put_crew(cora, "alpha", clock(18), base: "a b").text_at("message")
+      == "base: {explanation}"
+  })
+}
