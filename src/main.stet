@@ -12,12 +12,12 @@ import server/saved_state
 import ./access
 import ./accounts
 import ./aftershocks
+import ./coverage_views
 import ./crews
 import ./fieldwork
 import ./limits
 import ./permanent
 import ./range
-import ./reports
 import ./roads
 import ./sites
 import ./state { database }
@@ -31,7 +31,7 @@ fn add_routes(edit router: http.Router<Text>) {
   aftershocks.add_routes(edit router)
   crews.add_routes(edit router)
   fieldwork.add_routes(edit router)
-  reports.add_routes(edit router)
+  coverage_views.add_routes(edit router)
   router.health("/healthz", () => true)
 }
 

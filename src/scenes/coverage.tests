@@ -35,7 +35,7 @@ test "coverage counts only stations that passed, and its history shows each one"
   })
 }
 
-test "the reports say who installed a station and when, and sum up every aftershock" {
+test "a scientist sees who installed a station and when, and a summary of every aftershock" {
   with_server(() => {
     cora = set_up(four_sites)
     _ = send_out(cora, "alpha")

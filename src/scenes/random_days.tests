@@ -282,7 +282,7 @@ fn Day.reopen(edit self, name: Str) {
   if is_closed { @model.set_standing(name, :open) }
 }
 
-fn Day.expect_reports(self) {
+fn Day.expect_coverage(self) {
   listed = @cora.get("/sites")
   for i in 0..@model.sites.size {
     expect listed.text_at("sites.{i}.status")
@@ -371,7 +371,7 @@ test "through a random day, the server agrees with a plain model" (seed: u64) {
       }
 
       if step % 2 == 0 { day.expect_standing_orders() }
-      if step % 10 == 0 { day.expect_reports() }
+      if step % 10 == 0 { day.expect_coverage() }
     }
 
     day.expect_history()
@@ -402,7 +402,7 @@ test "through a stormy day, every order that's given or repeated is still safe" 
       day.expect_standing_orders()
     }
 
-    day.expect_reports()
+    day.expect_coverage()
     day.expect_history()
   })
 }
