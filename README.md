@@ -202,7 +202,7 @@ The proofs share these limits:
 - They don't rule out a panic, which fails its request and saves nothing.
 
 Tests also compare the server with a plain model (src/model.tests) through random days of fieldwork,
-calm and stormy, and cover crashes, retries and crews that ask at once. test/run.stet runs the built
+calm and stormy, and cover crashes, retries and crews that ask at once. test/many_stations.stet runs the built
 server with 500 sites, 10,000 road times, 200 permanent stations and a range. There a report and the
 next choice take about 0.1 s at worst, and so does a request that changes all 200 stations.
 test/every_crew.stet has a crew at each of those sites, on routes through thousands of places. There

@@ -3,4 +3,4 @@
 // is.
 import /test/every_crew
 
-fn main() { every_crew.deploy(i => "p{i}".pad_start(64, 'x')) }
+fn main() { every_crew.change_every_trip(i => "p{i}".pad_start(64, 'x')) }

@@ -4,7 +4,7 @@
 import exec
 import json { Json }
 import web
-import ./run { Crew, Orders, Road, site_count }
+import ./harness { Crew, Orders, Road, site_count }
 
 data Cutoff is Json { cutoff: Moment, is_extension: Bool }
 data Crews is Json { crews: List<Crew> }
@@ -12,7 +12,7 @@ data Standing is Json { action: Text, arrives: Moment? }
 
 fn set_cutoff(api: web.Client, cutoff: Moment, is_extension: Bool, kept: Int = 0) {
   began = Clock.monotonic()
-  run.put(api, "/cutoff", json.encode(Cutoff { cutoff, is_extension }))
+  harness.put(api, "/cutoff", json.encode(Cutoff { cutoff, is_extension }))
   Console.print("Setting the cutoff took {Clock.monotonic() - began}.")
 
   crews = api.get_json<Crews>("/crews").crews
@@ -23,23 +23,23 @@ fn set_cutoff(api: web.Client, cutoff: Moment, is_extension: Bool, kept: Int = 0
 
 fn set_road(api: web.Client, road: Road) {
   began = Clock.monotonic()
-  run.post_roads(api, [road])
+  harness.post_roads(api, [road])
   Console.print("Changing a road took {Clock.monotonic() - began}.")
 }
 
 fn standing(api: web.Client) -> Standing { api.get_json<Standing>("/crews/c0/orders") }
 
-fn main() { deploy(i => "p{i}") }
+fn main() { change_every_trip(i => "p{i}") }
 
-pub fn deploy(place: fn(Int) -> Text) {
-  var server = run.start()
-  api = run.log_in()
-  run.enter_field(api, aftershock_count: 1, place)
+pub fn change_every_trip(place: fn(Int) -> Text) {
+  var server = harness.start()
+  api = harness.log_in()
+  harness.enter_field(api, aftershock_count: 1, place)
 
   now = Moment.from_seconds(Clock.now().seconds())
   for i in 0..2 * site_count {
     crew = Crew { base: place(i), cutoff: now + 1000h, people: [] }
-    run.put(api, "/crews/c{i}", json.encode(crew))
+    harness.put(api, "/crews/c{i}", json.encode(crew))
   }
 
   departure = json.object().put("at", place(0)).finish()
@@ -62,7 +62,7 @@ pub fn deploy(place: fn(Int) -> Text) {
   set_cutoff(api, now + 1100h, is_extension: false)  // This saves every trip's expiry.
 
   _ = exec.stop(server, :kill, 0s)
-  server = run.start()
+  server = harness.start()
   if standing(api).action != "turn_back" { panic("a trip came back") }
   _ = exec.stop(server, :term, 10s)
 }
